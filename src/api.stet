@@ -1,0 +1,25 @@
+// What the routes have in common.
+import json { Json }
+import sql { Row }
+import unicode
+import server/owned
+
+// A name or a document's number. It has to be unique and is printed in reminders, so it has no
+// stray spaces or line breaks.
+pub type Name = Text
+  where is_name(it), "must be one line of 1 to 100 characters, with no space around it"
+
+fn is_name(text: Str) -> Bool {
+  1 <= text.char_count() <= 100
+    and unicode.trim(text) == text
+    and not text.char_list().any(c => c.is_unsafe_to_print())
+}
+
+// The reply to a request that adds a row.
+pub data Added is Json, Row { id: Int }
+
+// Reads a list's `after` and `limit` from the query string.
+pub type Paging = owned.Wanted<100>
+
+expect is_name("Crèmerie d'Aligre")
+expect not is_name(each("", " F-1", "F-1\u{a0}", "F\n1"))

@@ -1,0 +1,39 @@
+// The tables. They hold only what people entered. Matches are worked out when they're asked for.
+import server/db
+import server/idempotency_sql
+import server/tables
+
+pub type Migrations {}
+
+// At startup the server runs any of these that it hasn't run before. To change a table, add a step
+// at the end, and never edit one that has run.
+pub Migrations is db.Schema {
+  steps = [
+    // Another app has another id, so neither starts on the other's database.
+    db.app_id("017bb2cdb8086ae3"),
+    idempotency_sql.create_table,
+    db.step(
+      "create_account",
+      """
+        create table account (
+          id bigserial primary key,
+          name text not null,
+          role text not null,
+          token_hash bytea unique);
+        insert into account (name, role) values ('admin', 'manager')
+        """,
+    ),
+    db.step(
+      "create_supplier",
+      """
+        create table supplier (
+          id bigserial primary key,
+          name text not null,
+          name_key text not null unique)
+        """,
+    ),
+  ]
+
+  // These belong to the whole bistro, so any statement may name them.
+  plain = tables.plain(["supplier"])
+}
