@@ -2,6 +2,7 @@
 import json { Json }
 import sql { Row }
 import unicode
+import server/http
 import server/owned
 
 // A name or a document's number. It has to be unique and is printed in reminders, so it has no
@@ -20,6 +21,8 @@ pub data Added is Json, Row { id: Int }
 
 // Reads a list's `after` and `limit` from the query string.
 pub type Paging = owned.Wanted<100>
+
+pub data BySupplier is http.Query { supplier_id: Int? = none }
 
 expect is_name("Crèmerie d'Aligre")
 expect not is_name(each("", " F-1", "F-1\u{a0}", "F\n1"))

@@ -32,8 +32,23 @@ pub Migrations is db.Schema {
           name_key text not null unique)
         """,
     ),
+    db.step(
+      "create_product",
+      """
+        create table product (
+          id bigserial primary key,
+          supplier_id bigint not null references supplier,
+          name text not null,
+          name_key text not null,
+          unit text not null,
+          pieces_per_crate integer,
+          kilos_per_crate numeric(6, 3),
+          average_piece_kilos numeric(6, 3),
+          unique (supplier_id, name_key))
+        """,
+    ),
   ]
 
   // These belong to the whole bistro, so any statement may name them.
-  plain = tables.plain(["supplier"])
+  plain = tables.plain(["supplier", "product"])
 }

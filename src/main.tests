@@ -52,3 +52,51 @@ test "a supplier is added once, however its name is typed" {
     expect admin().get("/suppliers").json_at("items") == `[{"id":1,"name":"Primeurs Émile"}]`
   })
 }
+
+// Supplier 1 sells tomatoes, which are product 1, and melons, which are product 2. Supplier 2 sells
+// eggs, which are product 3.
+fn with_products(scene: fn()) {
+  with_server(() => {
+    _ = add("/suppliers", `{"name":"Primeurs Émile"}`)
+    _ = add("/suppliers", `{"name":"Ferme du Vexin"}`)
+    for product in [
+      `{"supplier_id":1,"name":"Tomates","unit":"kilo","sizes":{"kilos_per_crate":6}}`,
+      `{"supplier_id":1,"name":"Melons","unit":"kilo","sizes":{"average_piece_kilos":1.2}}`,
+      `{"supplier_id":2,"name":"Œufs","unit":"piece","sizes":{"pieces_per_crate":180}}`,
+    ] {
+      _ = add("/products", product)
+    }
+
+    scene()
+  })
+}
+
+test "a product belongs to one supplier, and is added once" {
+  with_products(() => {
+    expect admin().post("/products", `{"supplier_id":1,"name":"MELONS","unit":"piece"}`).status()
+      == 409
+    expect admin().post("/products", `{"supplier_id":9,"name":"Melons","unit":"piece"}`).status()
+      == 404
+    _ = add("/products", `{"supplier_id":2,"name":"Melons","unit":"piece"}`)
+    listed = admin().get("/products?supplier_id=2")
+    expect listed.int_at("items.size") == 2
+      and listed.int_at("items.0.sizes.pieces_per_crate") == 180
+  })
+}
+
+test "sizes can be added, but a crate only changes as a correction" {
+  with_products(() => {
+    path = "/products/1/sizes"
+    expect admin().put(path, `{"kilos_per_crate":6,"average_piece_kilos":0.1}`).status() == 204
+    expect admin().put(path, `{"kilos_per_crate":6}`).contains("unit_dropped")
+    expect admin()
+        .put(path, `{"kilos_per_crate":6,"average_piece_kilos":0.1,"pieces_per_crate":9}`)
+        .status()
+      == 400
+
+    smaller = `{"kilos_per_crate":5,"average_piece_kilos":0.1}`
+    expect admin().put(path, smaller).contains("crate_changed")
+    expect admin().put("{path}?is_correction=true", smaller).status() == 204
+    expect admin().get("/products").json_at("items.0.sizes.kilos_per_crate") == "5.000"
+  })
+}

@@ -16,6 +16,11 @@ pub fn add_routes(edit router: http.Router<Text>) {
 
 pub data Supplier is Json, Row { id: Int, name: Text }
 
+pub fn find(edit tx: Tx, id: Int) -> Supplier {
+  tx.one<Supplier>("select id, name from supplier where id = {id}")
+    else fail error.not_found("There's no supplier {id}.")
+}
+
 fn list_suppliers(_: Employee, paging: Paging) -> Page<Supplier> {
   rows: sql.Rows<Supplier> = "select id, name from supplier"
   db.page<Supplier>(rows, "id", paging.page())
