@@ -1,9 +1,27 @@
 // The records that people enter, as they're stored.
 import json { Json }
 import sql { Row }
-import ./units { Sizes, Unit }
+import time { Date }
+import ./units { Quantity, Sizes, Unit }
 
 // One supplier's article. Every quantity of it is in a unit that converts to `unit`.
 pub data Product is Json, Row { id: Int, supplier_id: Int, name: Text, unit: Unit, sizes: Sizes }
 
 pub fn Product.accepts(self, unit: Unit) -> Bool { @sizes.converts(unit, @unit) }
+
+pub type ProblemKind = missing | refused
+pub ProblemKind is Json
+pub ProblemKind is Row
+
+// What the sous chef noted at the back door. `ordered` is all that should have come that day.
+pub data Problem is Json, Row {
+  id: Int,
+  product_id: Int,
+  day: Date,
+  kind: ProblemKind,
+  quantity: Quantity,
+  unit: Unit,
+  ordered: Quantity,
+  ordered_unit: Unit,
+  note: Text,
+}

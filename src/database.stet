@@ -47,8 +47,25 @@ pub Migrations is db.Schema {
           unique (supplier_id, name_key))
         """,
     ),
+    db.step(
+      "create_problem",
+      """
+        create table problem (
+          id bigserial primary key,
+          product_id bigint not null references product,
+          day date not null,
+          kind text not null,
+          quantity numeric(8, 3) not null check (quantity > 0),
+          unit text not null,
+          ordered numeric(8, 3) not null check (ordered > 0),
+          ordered_unit text not null,
+          note text not null,
+          unique (product_id, day, kind));
+        create index problem_by_day on problem (day, id)
+        """,
+    ),
   ]
 
   // These belong to the whole bistro, so any statement may name them.
-  plain = tables.plain(["supplier", "product"])
+  plain = tables.plain(["supplier", "product", "problem"])
 }

@@ -11,6 +11,7 @@ import server/http
 import ./access { Role }
 import ./accounts
 import ./database
+import ./problems
 import ./products
 import ./suppliers
 
@@ -18,6 +19,7 @@ fn add_routes(edit router: http.Router<Text>) {
   accounts.add_routes(edit router)
   suppliers.add_routes(edit router)
   products.add_routes(edit router)
+  problems.add_routes(edit router)
   router.health("/healthz", () => true)
 }
 

@@ -2,8 +2,9 @@
 // clock starts on 2027-03-01.
 import json
 import keys { FakeKeys }
+import tasks
 import server/db { Schema }
-import server/scenarios { TestClient, anonymous, as_user }
+import server/scenarios { TestClient, anonymous, as_user, kill, start, wait }
 import server/test_db
 
 with scenarios
@@ -98,5 +99,74 @@ test "sizes can be added, but a crate only changes as a correction" {
     expect admin().put(path, smaller).contains("crate_changed")
     expect admin().put("{path}?is_correction=true", smaller).status() == 204
     expect admin().get("/products").json_at("items.0.sizes.kilos_per_crate") == "5.000"
+  })
+}
+
+// Two of the five crates of tomatoes that were ordered for Monday 4 January.
+const spoiled_tomatoes: Str =
+  `{"product_id":1,"day":"2027-01-04","kind":"refused","quantity":2,"unit":"crate","ordered":5}`
+
+test "a problem is noted, listed and deleted" {
+  with_products(() => {
+    chef = hire("ann", "kitchen")
+    id = chef.post("/problems", spoiled_tomatoes).int_at("id")
+    expect chef.get("/problems?supplier_id=1").text_at("items.0.ordered_unit") == "crate"
+    expect chef.get("/problems?supplier_id=2").int_at("items.size") == 0
+    expect chef.delete("/problems/{id}").status() == 204
+    expect chef.get("/problems").int_at("items.size") == 0
+  })
+}
+
+test "a problem that can't be right is refused, and isn't saved" {
+  with_products(() => {
+    for (right, wrong, reason) in [
+      (`"quantity":2`, `"quantity":0`, "quantity"),
+      (`"quantity":2`, `"quantity":5.001`, "more_than_ordered"),
+      (`"ordered":5`, `"ordered":11,"ordered_unit":"kilo"`, "more_than_ordered"),
+      ("crate", "piece", "unknown_size"),
+      ("2027-01-04", "2027-03-02", "bad_day"),
+      ("2027-01-04", "0027-01-04", "bad_day"),
+    ] {
+      reply = admin().post("/problems", spoiled_tomatoes.replace(right, wrong))
+      expect reply.status() == 400 and reply.contains(reason)
+    }
+
+    expect admin().get("/problems").int_at("items.size") == 0
+  })
+}
+
+test "a shortage and a refusal on one day share an order" {
+  with_products(() => {
+    _ = add("/problems", spoiled_tomatoes)
+    missing = spoiled_tomatoes.replace("refused", "missing")
+    expect admin().post("/problems", missing.replace(":5", ":6")).contains("orders_differ")
+    expect admin().post("/problems", missing.replace(":2", ":4")).contains("more_than_ordered")
+    _ = add("/problems", missing.replace(":5", `:30,"ordered_unit":"kilo"`))
+  })
+}
+
+test "the day changes at midnight in Paris" {
+  with_products(() => {
+    kill()
+    wait(14h + 10m)  // It's now 23:10 in UTC.
+    start([])
+    _ = add("/problems", spoiled_tomatoes.replace("2027-01-04", "2027-03-02"))
+  })
+}
+
+test "when two cooks note the same problem at once, it counts once" {
+  with_products(() => {
+    cooks = [hire("ann", "kitchen"), hire("bo", "kitchen")]
+    statuses = tasks.map_index(2, i => cooks[i].post("/problems", spoiled_tomatoes).status())
+    expect statuses.sorted() == [201, 409]
+  })
+}
+
+test "a retry gets the first answer, even if a reply is lost" {
+  with_products(() => {
+    chef = hire("ann", "kitchen").with_header("idempotency-key", "k")
+    _ = simulate(only: [:lost_reply], () => chef.post("/problems", spoiled_tomatoes))
+    expect chef.post("/problems", spoiled_tomatoes).status() == 201
+    expect chef.get("/problems").int_at("items.size") == 1
   })
 }

@@ -24,6 +24,14 @@ pub fn find(edit tx: Tx, id: Int) -> Product {
     else fail error.not_found("There's no product {id}.")
 }
 
+pub fn check_unit(product: Product, unit: Unit) {
+  error.check(
+    product.accepts(unit),
+    "Product {product.id} has no size that converts a {unit} to a {product.unit}. Add one first.",
+    code: "unknown_size",
+  )
+}
+
 fn list_products(_: Employee, filter: BySupplier, paging: Paging) -> Page<Product> {
   var rows: sql.Rows<Product> = "select * from product"
   if filter.supplier_id is some(id) { rows = rows.where("supplier_id = {id}") }

@@ -11,6 +11,7 @@ pub Unit is Row
 
 pub type Thousandths = Decimal(3)
 pub type Quantity = Thousandths where 0 <= it <= 10_000
+pub type PositiveQuantity = Quantity where it > 0
 pub type Weight = Thousandths where 0 < it <= 100
 pub type PieceCount = Int where 1 <= it <= 1000
 
