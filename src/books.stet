@@ -25,3 +25,12 @@ pub data Problem is Json, Row {
   ordered_unit: Unit,
   note: Text,
 }
+
+// Goods that a driver brought to make up for a problem.
+pub data Replacement is Json, Row {
+  id: Int,
+  problem_id: Int,
+  day: Date,
+  quantity: Quantity,
+  unit: Unit,
+}

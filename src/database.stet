@@ -64,8 +64,20 @@ pub Migrations is db.Schema {
         create index problem_by_day on problem (day, id)
         """,
     ),
+    db.step(
+      "create_replacement",
+      """
+        create table replacement (
+          id bigserial primary key,
+          problem_id bigint not null references problem on delete cascade,
+          day date not null,
+          quantity numeric(8, 3) not null check (quantity > 0),
+          unit text not null,
+          unique (problem_id, day))
+        """,
+    ),
   ]
 
   // These belong to the whole bistro, so any statement may name them.
-  plain = tables.plain(["supplier", "product", "problem"])
+  plain = tables.plain(["supplier", "product", "problem", "replacement"])
 }

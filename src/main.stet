@@ -13,6 +13,7 @@ import ./accounts
 import ./database
 import ./problems
 import ./products
+import ./replacements
 import ./suppliers
 
 fn add_routes(edit router: http.Router<Text>) {
@@ -20,6 +21,7 @@ fn add_routes(edit router: http.Router<Text>) {
   suppliers.add_routes(edit router)
   products.add_routes(edit router)
   problems.add_routes(edit router)
+  replacements.add_routes(edit router)
   router.health("/healthz", () => true)
 }
 

@@ -170,3 +170,19 @@ test "a retry gets the first answer, even if a reply is lost" {
     expect chef.get("/problems").int_at("items.size") == 1
   })
 }
+
+const one_crate_on_tuesday: Str = `{"day":"2027-01-05","quantity":6,"unit":"kilo"}`
+
+test "a replacement comes after its problem, counts once, and doesn't exceed it" {
+  with_products(() => {
+    path = "/problems/{add("/problems", spoiled_tomatoes)}/replacements"
+    expect admin().post(path, one_crate_on_tuesday.replace("-05", "-03")).contains("bad_day")
+    id = add(path, one_crate_on_tuesday)
+    expect admin().post(path, one_crate_on_tuesday).contains("duplicate")
+
+    rest = `{"day":"2027-01-06","quantity":1.5,"unit":"crate"}`
+    expect admin().post(path, rest).contains("more_than_short")
+    expect admin().delete("/replacements/{id}").status() == 204
+    _ = add(path, rest)
+  })
+}

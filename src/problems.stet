@@ -19,6 +19,11 @@ pub fn add_routes(edit router: http.Router<Text>) {
   router.change("DELETE /problems/:id", delete_problem)
 }
 
+pub fn find(edit tx: Tx, id: Int) -> Problem {
+  tx.one<Problem>("select * from problem where id = {id}")
+    else fail error.not_found("There's no problem {id}.")
+}
+
 fn list_problems(_: Employee, filter: BySupplier, paging: Paging) -> Page<Problem> {
   var rows: sql.Rows<Problem> = "select * from problem"
   if filter.supplier_id is some(id) {
