@@ -2,6 +2,8 @@
 import json { Json }
 import sql { Row }
 import time { Date }
+import ./calendar { Days }
+import ./money { UnitPrice }
 import ./units { Quantity, Sizes, Unit }
 
 // One supplier's article. Every quantity of it is in a unit that converts to `unit`.
@@ -33,4 +35,20 @@ pub data Replacement is Json, Row {
   day: Date,
   quantity: Quantity,
   unit: Unit,
+}
+
+// An invoice bills the deliveries of its `days`. A product that has no line wasn't charged for.
+pub data Invoice is Json, Row { id: Int, supplier_id: Int, number: Text, days: Days }
+
+// `ordered` is the total on the delivery slips of the line's days. A line with a price of 0 is for
+// free goods.
+pub data InvoiceLine is Json, Row {
+  invoice_id: Int,
+  product_id: Int,
+  days: Days,
+  quantity: Quantity,
+  unit: Unit,
+  unit_price: UnitPrice,
+  ordered: Quantity?,
+  ordered_unit: Unit,
 }

@@ -1,7 +1,20 @@
 // Days, as they are in Paris.
 import error
+import json { Json }
+import sql { Row }
 import time { Date }
 import zone
+
+// Both ends are included.
+pub data Days is Json { first: Date, last: Date }
+  where 0 <= time.days_between(first, last) < 366, "must be in order, and span at most 366 days"
+
+pub Days is Row {
+  first as "first_day"
+  last as "last_day"
+}
+
+pub fn Days.has(self, day: Date) -> Bool { @first <= day <= @last }
 
 pub fn today() -> Date {
   paris = zone.parse_posix("CET-1CEST,M3.5.0,M10.5.0/3") else panic("that's a valid zone")

@@ -76,8 +76,34 @@ pub Migrations is db.Schema {
           unique (problem_id, day))
         """,
     ),
+    db.step(
+      "create_invoice",
+      """
+        create table invoice (
+          id bigserial primary key,
+          supplier_id bigint not null references supplier,
+          number text not null,
+          number_key text not null,
+          first_day date not null,
+          last_day date not null check (last_day >= first_day),
+          unique (supplier_id, number_key));
+        create table invoice_line (
+          id bigserial primary key,
+          invoice_id bigint not null references invoice on delete cascade,
+          product_id bigint not null references product,
+          first_day date not null,
+          last_day date not null check (last_day >= first_day),
+          quantity numeric(8, 3) not null check (quantity >= 0),
+          unit text not null,
+          unit_price numeric(9, 4) not null check (unit_price >= 0),
+          ordered numeric(8, 3) check (ordered >= 0),
+          ordered_unit text not null);
+        create index invoice_line_by_invoice on invoice_line (invoice_id);
+        create index invoice_line_by_product on invoice_line (product_id, last_day)
+        """,
+    ),
   ]
 
   // These belong to the whole bistro, so any statement may name them.
-  plain = tables.plain(["supplier", "product", "problem", "replacement"])
+  plain = tables.plain(["supplier", "product", "problem", "replacement", "invoice", "invoice_line"])
 }

@@ -186,3 +186,50 @@ test "a replacement comes after its problem, counts once, and doesn't exceed it"
     _ = add(path, rest)
   })
 }
+
+// This bills all 30 kilos of Monday's tomatoes.
+const full_invoice: Str = `
+  {"supplier_id":1, "number":"F-101", "days":{"first":"2027-01-04","last":"2027-01-08"},
+  "lines":[{
+    "product_id":1, "days":{"first":"2027-01-04","last":"2027-01-04"},
+    "quantity":30, "unit":"kilo", "unit_price":3.5}]}
+  `
+
+test "a bookkeeper enters and deletes an invoice, and the kitchen can only read it" {
+  with_products(() => {
+    (chef, bookkeeper) = (hire("ann", "kitchen"), hire("bo", "bookkeeper"))
+    expect chef.post("/invoices", full_invoice).status() == 403
+    path = "/invoices/{bookkeeper.post("/invoices", full_invoice).int_at("id")}"
+    expect chef.get(path).json_at("lines.0.unit_price") == "3.5000"
+    expect chef.get("/invoices?supplier_id=1").text_at("items.0.number") == "F-101"
+    expect chef.delete(path).status() == 403
+    expect bookkeeper.delete(path).status() == 204
+    expect chef.get(path).status() == 404
+  })
+}
+
+test "an invoice with a mistake isn't saved" {
+  with_products(() => {
+    for (right, wrong, status) in [
+      (`"product_id":1`, `"product_id":3`, 404),
+      (`"unit":"kilo"`, `"unit":"piece"`, 400),
+      (`"quantity":30`, `"quantity":30,"ordered":9,"ordered_unit":"piece"`, 400),
+      ("3.5", "-3.5", 400),
+      (`"last":"2027-01-04"`, `"last":"2027-01-09"`, 400),
+      ("2027-01-08", "2027-01-03", 400),
+      ("2027-01-08", "2027-04-01", 400),
+    ] {
+      expect admin().post("/invoices", full_invoice.replace(right, wrong)).status() == status
+    }
+
+    expect admin().get("/invoices").int_at("items.size") == 0
+  })
+}
+
+test "an invoice that's entered twice at once counts once" {
+  with_products(() => {
+    bodies = [copy full_invoice, full_invoice.replace("F-101", "f-101")]
+    statuses = tasks.map_index(2, i => admin().post("/invoices", bodies[i]).status())
+    expect statuses.sorted() == [201, 409]
+  })
+}

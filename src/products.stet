@@ -24,6 +24,18 @@ pub fn find(edit tx: Tx, id: Int) -> Product {
     else fail error.not_found("There's no product {id}.")
 }
 
+// One supplier's products.
+pub type Catalog { by_id: Map<Int, Product> }
+
+pub fn catalog(edit tx: Tx, supplier_id: Int) -> Catalog {
+  all = tx.all<Product>("select * from product where supplier_id = {supplier_id}")
+  Catalog { by_id: Map.of(all, product => (product.id, product)) }
+}
+
+pub fn Catalog.find(self, id: Int) -> Product {
+  @by_id.get(id) else fail error.not_found("This supplier has no product {id}.")
+}
+
 pub fn check_unit(product: Product, unit: Unit) {
   error.check(
     product.accepts(unit),
