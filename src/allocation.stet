@@ -1,0 +1,204 @@
+// Shares out what suppliers gave among the problems that it may be for. It's used for goods and for
+// money, since either may be lumped over several days.
+import graph
+
+pub type Amount = Int where it >= 0
+
+// An offer may go toward a need only if they're linked. Both are positions in their lists.
+pub data Link { offer: Size, need: Size, amount: Amount = 0 }
+
+// `links` has what was given, `left` the rest of each offer, and `lacking` the rest of each need.
+pub data Allocation { links: List<Link>, left: List<Amount>, lacking: List<Amount> }
+
+// Nothing is lost or counted twice, and it only goes along the links.
+pub spec fn is_balanced(
+  shared: Allocation,
+  offers: [Amount],
+  needs: [Amount],
+  links: [Link],
+) -> Bool {
+  shared.left.size == offers.size
+    and shared.lacking.size == needs.size
+    and shared.links.size == links.size
+    and (every at in 0..links.size {
+      shared.links[at].offer == links[at].offer and shared.links[at].need == links[at].need
+    })
+    and (every offer in 0..offers.size {
+      shared.left[offer]
+          + shared.links.sum(link => if link.offer == offer { link.amount } else { 0 })
+        == offers[offer]
+    })
+    and (every need in 0..needs.size {
+      shared.lacking[need]
+          + shared.links.sum(link => if link.need == need { link.amount } else { 0 })
+        == needs[need]
+    })
+}
+
+// Meets as much of the needs as the links allow. Where there's a choice, it follows the amounts
+// that the links suggest, and then their order.
+pub fn allocate(offers: [Amount], needs: [Amount], links: [Link]) -> Allocation {
+  require links.all(link => link.offer < offers.size and link.need < needs.size)
+  claim is_balanced(result, offers, needs, links)
+
+  // Nothing is asked for while something that was given for it goes unused.
+  claim every link in links {
+    result.left[link.offer] == 0 or result.lacking[link.need] == 0
+  }
+
+  fill(offers, needs, links, rerouted(fill(offers, needs, links, links.map(link => link.amount))))
+}
+
+// Gives each link its suggested amount as far as that's possible, and then whatever else it can
+// take.
+fn fill(offers: [Amount], needs: [Amount], links: [Link], suggested: [Amount]) -> Allocation {
+  require links.all(link => link.offer < offers.size and link.need < needs.size)
+  require suggested.size == links.size
+  claim is_balanced(result, offers, needs, links)
+  claim every link in links {
+    result.left[link.offer] == 0 or result.lacking[link.need] == 0
+  }
+
+  var shared = Allocation {
+    links: links.map(link => Link { ..link, amount: 0 }),
+    left: copy offers,
+    lacking: copy needs,
+  }
+
+  for at, amount in suggested {
+    invariant is_balanced(shared, offers, needs, links)
+
+    shared.give(at, amount)
+  }
+
+  for at, link in links {
+    invariant is_balanced(shared, offers, needs, links)
+    invariant every done in links[..at] {
+      shared.left[done.offer] == 0 or shared.lacking[done.need] == 0
+    }
+
+    shared.give(at, needs[link.need])
+  }
+
+  shared
+}
+
+fn Allocation.give(edit self, at: Size, most: Amount) {
+  Link { offer, need, .. } = @links[at]
+  amount = min(most, min(@left[offer], @lacking[need]))
+  @links[at].amount += amount
+  @left[offer] -= amount
+  @lacking[need] -= amount
+}
+
+// ## Rerouting
+// A credit for Monday to Friday may have gone to Monday's problem, and left no use for one that's
+// only for Monday. Moving the first to Friday lets both count. These are the augmenting paths of a
+// maximum flow. They only suggest amounts, so a mistake here can't unbalance the result.
+
+// A path's offer takes over a need by the link `gains`, from the offer that had it by `loses`.
+data Handover { gains: Size, loses: Size }
+
+// It begins at an offer with something left, and its `last` link is to a need that lacks something.
+data Route { handovers: List<Handover>, last: Size }
+
+type Search {
+  links_by_offer: List<List<Size>>,
+  links_by_need: List<List<Size>>,
+  dead_ends: Set<Size>,
+}
+
+// Returns an amount for each link.
+fn rerouted(take shared: Allocation) -> List<Amount> {
+  var search = Search {
+    links_by_offer: List.filled(shared.left.size, List<Size>()),
+    links_by_need: List.filled(shared.lacking.size, List<Size>()),
+    dead_ends: Set(),
+  }
+
+  for at, link in shared.links {
+    search.links_by_offer[link.offer].push(at)
+    search.links_by_need[link.need].push(at)
+  }
+
+  for offer in 0..shared.left.size {
+    while shared.left[offer] > 0 {
+      route = search.route_from(offer, shared) else break
+      shared.send(offer, route)
+    }
+  }
+
+  shared.links.map(link => link.amount)
+}
+
+fn Search.route_from(edit self, start: Size, shared: Allocation) -> Route? {
+  var queue: List<Size> = [start], next = 0
+  var reached_by = Map<Size, Handover>(), seen_needs = Set<Size>()
+  while queue.get(next) is some(offer) {
+    next += 1
+    for gains in @links_by_offer[offer] {
+      need = shared.links[gains].need
+      if shared.lacking[need] > 0 { return route_to(gains, reached_by, shared.links) }
+      if not seen_needs.add(need) { continue }
+      for loses in @links_by_need[need] {
+        Link { offer: other, amount, .. } = shared.links[loses]
+        if amount > 0
+            and other != start
+            and not reached_by.has(other)
+            and not @dead_ends.has(other) {
+          reached_by[other] = Handover { gains, loses }
+          queue.push(other)
+        }
+      }
+    }
+  }
+
+  @dead_ends.extend(queue)
+  none
+}
+
+fn route_to(last: Size, reached_by: Map<Size, Handover>, links: [Link]) -> Route {
+  var handovers = List<Handover>(), offer = links[last].offer
+  while reached_by.get(offer) is some(handover) {
+    handovers.push(handover)
+    offer = links[handover.gains].offer
+  }
+
+  Route { handovers, last }
+}
+
+fn Allocation.send(edit self, offer: Size, route: Route) {
+  need = @links[route.last].need
+  var amount = min(@left[offer], @lacking[need])
+  for handover in route.handovers { amount = min(amount, @links[handover.loses].amount) }
+
+  for handover in route.handovers {
+    @links[handover.gains].amount += amount
+    @links[handover.loses].amount -= amount
+  }
+
+  @links[route.last].amount += amount
+  @left[offer] -= amount
+  @lacking[need] -= amount
+}
+
+// ## What a share depends on
+
+// A set of marks for each offer and each need.
+pub data Marks<T: Key> { offers: List<Set<T>>, needs: List<Set<T>> }
+
+// Gives each offer and need the marks of all that it's linked to, however indirectly. Those are the
+// only ones whose amounts can affect it.
+pub fn spread<T: Key + Copy + Owned>(marks: Marks<T>, links: [Link]) -> Marks<T> {
+  first_need = marks.offers.size
+  var groups = graph.UnionFind.new()
+  for link in links { _ = groups.union(link.offer, first_need + link.need) }
+
+  var by_group = marks.offers + marks.needs
+  for at, own in marks.offers + marks.needs { by_group[groups.find(at)].add_all(own) }
+
+  var all = List<Set<T>>()
+  for at in 0..by_group.size { all.push(by_group[groups.find(at)]) }
+  needs = all.split_off(first_need)
+  Marks { offers: all, needs }
+}
