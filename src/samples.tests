@@ -1,0 +1,53 @@
+// Short ways to write records in tests. A day is a number, which counts from 1 January 2027.
+import time { Date }
+import ./books { Invoice, InvoiceLine, Problem }
+import ./calendar { Days }
+import ./money { UnitPrice }
+import ./units { Quantity, Unit }
+
+pub type Measure = (Quantity, Unit)
+
+pub fn day(n: Int) -> Date {
+  Date.of(2026, 12, 31)?.plus_days(n) else panic("that's a date")
+}
+
+pub fn days(first: Int, last: Int) -> Days { Days { first: day(first), last: day(last) } }
+
+// A problem with product 1. Its id is its day.
+pub fn short(on: Int, missing: Measure, of: Measure) -> Problem {
+  Problem {
+    id: on,
+    product_id: 1,
+    day: day(on),
+    kind: :missing,
+    quantity: missing.0,
+    unit: missing.1,
+    ordered: of.0,
+    ordered_unit: of.1,
+    note: "",
+  }
+}
+
+pub fn invoice(first: Int, last: Int) -> Invoice {
+  Invoice { id: 1, supplier_id: 1, number: "F-1", days: days(first, last) }
+}
+
+// A line of invoice 1, for product 1.
+pub fn billed(
+  first: Int,
+  last: Int,
+  goods: Measure,
+  unit_price: UnitPrice,
+  ordered: Measure? = none,
+) -> InvoiceLine {
+  InvoiceLine {
+    invoice_id: 1,
+    product_id: 1,
+    days: days(first, last),
+    quantity: goods.0,
+    unit: goods.1,
+    unit_price,
+    ordered: ordered.map(each => each.0),
+    ordered_unit: (ordered else goods).1,
+  }
+}
