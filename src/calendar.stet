@@ -16,6 +16,8 @@ pub Days is Row {
 
 pub fn Days.has(self, day: Date) -> Bool { @first <= day <= @last }
 
+pub fn Days.count(self) -> Int { time.days_between(@first, @last) + 1 }
+
 pub fn today() -> Date {
   paris = zone.parse_posix("CET-1CEST,M3.5.0,M10.5.0/3") else panic("that's a valid zone")
   paris.to_local(Clock.now()).date

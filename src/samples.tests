@@ -1,6 +1,6 @@
 // Short ways to write records in tests. A day is a number, which counts from 1 January 2027.
 import time { Date }
-import ./books { Invoice, InvoiceLine, Problem }
+import ./books { Invoice, InvoiceLine, Problem, Replacement }
 import ./calendar { Days }
 import ./money { UnitPrice }
 import ./units { Quantity, Unit }
@@ -26,6 +26,10 @@ pub fn short(on: Int, missing: Measure, of: Measure) -> Problem {
     ordered_unit: of.1,
     note: "",
   }
+}
+
+pub fn replaced(problem_id: Int, on: Int, goods: Measure) -> Replacement {
+  Replacement { id: on, problem_id, day: day(on), quantity: goods.0, unit: goods.1 }
 }
 
 pub fn invoice(first: Int, last: Int) -> Invoice {

@@ -1,0 +1,114 @@
+import ./samples { billed, invoice, replaced, short }
+
+const crates_of_six_kilos = Sizes { kilos_per_crate: 6, average_piece_kilos: 1.2 }
+
+// Two of five crates on day 4, which is 12 of 30 kilos.
+fn monday() -> Problem { short(4, (2, :crate), of: (5, :crate)) }
+
+// Days 1 to 31 have been invoiced.
+fn settled(
+  problems: [Problem],
+  lines: [InvoiceLine],
+  replacements: [Replacement] = [],
+) -> List<Settlement> {
+  invoices = [invoice(1, 31)]
+  settle(History { sizes: crates_of_six_kilos, problems, replacements, invoices, lines })
+}
+
+fn claims(
+  problems: [Problem],
+  lines: [InvoiceLine],
+  replacements: [Replacement] = [],
+) -> List<Euros> {
+  settled(problems, lines, replacements).map(each => each.expected() else panic("it's held"))
+}
+
+test "only what was billed and not received is claimed" {
+  expect claims([monday()], [billed(4, 4, (30, :kilo), 3.5)]) == [42]
+  expect claims([monday()], [billed(4, 4, (24, :kilo), 3.5)]) == [21]
+  expect claims([monday()], [billed(4, 4, (each(0, 17, 18), :kilo), 3.5)]) == [0]
+  expect claims([monday()], [billed(4, 4, (40, :kilo), 3.5)]) == [42]
+}
+
+test "a product with no line was left off" {
+  [only] = settled([monday()], [billed(5, 5, (30, :kilo), 3.5)]) else panic("there's one")
+  expect only.expected() == 0 and only.made_good.map(each => each.source) == [:left_off(1)]
+}
+
+test "later and earlier prices don't matter" {
+  lines = [
+    billed(3, 3, (5, :crate), 9),
+    billed(4, 4, (5, :crate), 20),
+    billed(5, 9, (5, :crate), 90),
+  ]
+  expect claims([monday()], lines) == [40]
+}
+
+test "a shortage and a refusal share one order" {
+  refusal = Problem { ..short(4, (6, :kilo), of: (30, :kilo)), id: 40, kind: :refused }
+  expect claims([monday(), refusal], [billed(4, 4, (24, :kilo), 1)]) == [12, 0]
+}
+
+fn hold_on(problem: Problem, lines: [InvoiceLine]) -> Hold? {
+  only = settled([problem], lines)[0]
+  expect only.expected() is none
+  only.hold
+}
+
+test "nothing is claimed until the invoice can be read" {
+  expect hold_on(short(40, (1, :kilo), of: (2, :kilo)), []) == :awaiting_invoice
+  expect hold_on(monday(), [billed(4, 5, (60, :kilo), 1)]) == :needs_ordered_total
+  halves = [billed(4, 4, (15, :kilo), 1), billed(4, 4, (15, :kilo), 2)]
+  expect hold_on(monday(), halves) == :billed_twice
+}
+
+test "a line for several days is compared with their whole order" {
+  problems = [monday(), short(6, (1, :crate), of: (2, :crate))]
+  expect claims(problems, [billed(4, 8, (60, :kilo), 1, ordered: (10, :crate))]) == [12, 6]
+  expect claims(problems, [billed(4, 8, (54, :kilo), 1, ordered: (10, :crate))]) == [12, 0]
+  expect claims(problems, [billed(4, 8, (45, :kilo), 1, ordered: (10, :crate))]) == [0, 3]
+}
+
+test "an ordered total that's too small doesn't hide what was left off" {
+  expect claims([monday()], [billed(4, 8, (18, :kilo), 1, ordered: (18, :kilo))]) == [0]
+}
+
+test "a free replacement isn't claimed" {
+  lines = [billed(4, 4, (30, :kilo), 1)]
+  expect claims([monday()], lines, [replaced(4, on: 5, (9, :kilo))]) == [3]
+  expect claims([monday()], lines, [replaced(4, on: 5, (2, :crate))]) == [0]
+}
+
+test "a replacement that was billed on top of the order wasn't free" {
+  lines = [billed(4, 4, (30, :kilo), 1), billed(5, 5, (36, :kilo), 9, ordered: (5, :crate))]
+  expect claims([monday()], lines, [replaced(4, on: 5, (2, :crate))]) == [6]
+}
+
+test "a free line makes up for a problem of the last two weeks" {
+  for (on, claimed) in [(3, Euros(12)), (4, 6), (18, 6), (19, 12)] {
+    lines = [billed(4, 4, (30, :kilo), 1), billed(on, on, (1, :crate), 0)]
+    expect claims([monday()], lines) == [claimed]
+  }
+}
+
+test "a replacement that's both noted and on the invoice counts once" {
+  lines = [billed(4, 4, (30, :kilo), 1), billed(5, 5, (1, :crate), 0)]
+  expect claims([monday()], lines, [replaced(4, on: 5, (6, :kilo))]) == [6]
+}
+
+test "what was left off goes to the problem that wasn't replaced" {
+  problems = [monday(), short(6, (2, :crate), of: (5, :crate))]
+  lines = [billed(4, 8, (8, :crate), 20, ordered: (10, :crate))]
+  expect claims(problems, lines, [replaced(4, on: 5, (2, :crate))]) == [0, 0]
+}
+
+test "comparing pieces with kilos is an estimate, and so is what shares a line with it" {
+  melons = short(6, (3, :piece), of: (10, :piece))
+  apart = [billed(4, 4, (30, :kilo), 1), billed(6, 6, (12, :kilo), 4)]
+  expect claims([monday(), melons], apart) == [12, 14.4]
+  expect settled([monday(), melons], apart).map(each => each.is_estimate) == [false, true]
+
+  lumped = [billed(4, 6, (40, :kilo), 1, ordered: (42, :kilo))]
+  expect settled([monday(), melons], lumped).all(each => each.is_estimate)
+  expect not settled([melons], [billed(6, 6, (10, :piece), 4)])[0].is_estimate
+}
