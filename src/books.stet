@@ -3,8 +3,8 @@ import json { Json }
 import sql { Row }
 import time { Date }
 import ./calendar { Days }
-import ./money { UnitPrice }
-import ./units { Quantity, Sizes, Unit }
+import ./money { Credit, UnitPrice }
+import ./units { PositiveQuantity, Quantity, Sizes, Unit }
 
 // One supplier's article. Every quantity of it is in a unit that converts to `unit`.
 pub data Product is Json, Row { id: Int, supplier_id: Int, name: Text, unit: Unit, sizes: Sizes }
@@ -51,4 +51,17 @@ pub data InvoiceLine is Json, Row {
   unit_price: UnitPrice,
   ordered: Quantity?,
   ordered_unit: Unit,
+}
+
+// `days` are those of the deliveries that it's for, and not the day that it was issued.
+pub data CreditNote is Json, Row { id: Int, supplier_id: Int, number: Text, days: Days }
+
+// A line with no product is for any problem of its days. `quantity` and `unit` come together.
+pub data CreditLine is Json, Row {
+  credit_note_id: Int,
+  product_id: Int?,
+  days: Days,
+  quantity: PositiveQuantity?,
+  unit: Unit?,
+  amount: Credit,
 }

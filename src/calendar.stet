@@ -28,3 +28,11 @@ pub fn check_is_past(day: Date) {
   error.check(day <= today(), "That day hasn't come yet.", code: "bad_day")
   error.check(day.year >= 2000, "That day is before the year 2000.", code: "bad_day")
 }
+
+pub fn check_line_is_within(line: Days, document: Days) {
+  error.check(
+    document.has(line.first) and document.has(line.last),
+    "A line has days outside the document's.",
+    code: "bad_day",
+  )
+}

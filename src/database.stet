@@ -102,8 +102,34 @@ pub Migrations is db.Schema {
         create index invoice_line_by_product on invoice_line (product_id, last_day)
         """,
     ),
+    db.step(
+      "create_credit_note",
+      """
+        create table credit_note (
+          id bigserial primary key,
+          supplier_id bigint not null references supplier,
+          number text not null,
+          number_key text not null,
+          first_day date not null,
+          last_day date not null check (last_day >= first_day),
+          unique (supplier_id, number_key));
+        create table credit_line (
+          id bigserial primary key,
+          credit_note_id bigint not null references credit_note on delete cascade,
+          product_id bigint references product,
+          first_day date not null,
+          last_day date not null check (last_day >= first_day),
+          quantity numeric(8, 3) check (quantity > 0),
+          unit text check ((unit is null) = (quantity is null)),
+          amount numeric(11, 2) not null check (amount > 0));
+        create index credit_line_by_note on credit_line (credit_note_id)
+        """,
+    ),
   ]
 
   // These belong to the whole bistro, so any statement may name them.
-  plain = tables.plain(["supplier", "product", "problem", "replacement", "invoice", "invoice_line"])
+  plain = tables.plain([
+    "supplier", "product", "problem", "replacement", "invoice", "invoice_line", "credit_note",
+    "credit_line",
+  ])
 }

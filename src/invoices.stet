@@ -67,11 +67,7 @@ fn add_invoice(_: Bookkeeper, edit tx: Tx, new: NewInvoice) -> Created<Added> {
   for line in lines {
     product = catalog.find(line.product_id)
     for unit in [line.unit, line.ordered_unit] { products.check_unit(product, unit) }
-    error.check(
-      new.days.has(line.days.first) and new.days.has(line.days.last),
-      "A line for product {product.id} has days outside the invoice's.",
-      code: "bad_day",
-    )
+    calendar.check_line_is_within(line.days, new.days)
   }
 
   _ = tx.insert_all_into("invoice_line", lines)

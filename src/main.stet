@@ -10,6 +10,7 @@ import server/db { Db, Tx }
 import server/http
 import ./access { Role }
 import ./accounts
+import ./credit_notes
 import ./database
 import ./invoices
 import ./problems
@@ -24,6 +25,7 @@ fn add_routes(edit router: http.Router<Text>) {
   problems.add_routes(edit router)
   replacements.add_routes(edit router)
   invoices.add_routes(edit router)
+  credit_notes.add_routes(edit router)
   router.health("/healthz", () => true)
 }
 

@@ -233,3 +233,47 @@ test "an invoice that's entered twice at once counts once" {
     expect statuses.sorted() == [201, 409]
   })
 }
+
+// This credits Monday's two crates, but at 3 euros a kilo and not 3.50.
+const cheap_credit: Str = `
+  {"supplier_id":1, "number":"AV-7", "days":{"first":"2027-01-04","last":"2027-01-08"},
+  "lines":[{"product_id":1, "quantity":12, "unit":"kilo", "amount":36}]}
+  `
+
+test "a bookkeeper enters and deletes a credit note, and the kitchen can only read it" {
+  with_products(() => {
+    (chef, bookkeeper) = (hire("ann", "kitchen"), hire("bo", "bookkeeper"))
+    expect chef.post("/credit-notes", cheap_credit).status() == 403
+    path = "/credit-notes/{bookkeeper.post("/credit-notes", cheap_credit).int_at("id")}"
+    expect chef.get(path).text_at("lines.0.days.last") == "2027-01-08"
+    expect chef.get("/credit-notes?supplier_id=1").text_at("items.0.number") == "AV-7"
+    expect chef.delete(path).status() == 403
+    expect bookkeeper.delete(path).status() == 204
+    expect chef.get(path).status() == 404
+  })
+}
+
+test "a credit note with a mistake isn't saved" {
+  with_products(() => {
+    for (right, wrong, status) in [
+      (`"product_id":1`, `"product_id":3`, 404),
+      (`"product_id":1,`, "", 400),
+      (`"unit":"kilo",`, "", 400),
+      ("kilo", "piece", 400),
+      ("36", "-36", 400),
+      ("36", "36.001", 400),
+      ("36", `36,"days":{"first":"2027-01-03","last":"2027-01-04"}`, 400),
+    ] {
+      expect admin().post("/credit-notes", cheap_credit.replace(right, wrong)).status() == status
+    }
+
+    expect admin().get("/credit-notes").int_at("items.size") == 0
+  })
+}
+
+test "a credit note that's entered twice at once counts once" {
+  with_products(() => {
+    statuses = tasks.map_index(2, _ => admin().post("/credit-notes", cheap_credit).status())
+    expect statuses.sorted() == [201, 409]
+  })
+}
