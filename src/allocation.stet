@@ -35,8 +35,8 @@ pub spec fn is_balanced(
     })
 }
 
-// Meets as much of the needs as the links allow. Where there's a choice, it follows the amounts
-// that the links suggest, and then their order.
+// Meets as much of the needs as the links allow. It starts from the amounts that the links suggest,
+// and then uses as much as it can of each offer in turn, by its earlier links if there's a choice.
 pub fn allocate(offers: [Amount], needs: [Amount], links: [Link]) -> Allocation {
   require links.all(link => link.offer < offers.size and link.need < needs.size)
   claim is_balanced(result, offers, needs, links)
@@ -46,31 +46,11 @@ pub fn allocate(offers: [Amount], needs: [Amount], links: [Link]) -> Allocation 
     result.left[link.offer] == 0 or result.lacking[link.need] == 0
   }
 
-  fill(offers, needs, links, rerouted(fill(offers, needs, links, links.map(link => link.amount))))
-}
+  best = search_from(as_suggested(offers, needs, links, links.map(link => link.amount)))
 
-// Gives each link its suggested amount as far as that's possible, and then whatever else it can
-// take.
-fn fill(offers: [Amount], needs: [Amount], links: [Link], suggested: [Amount]) -> Allocation {
-  require links.all(link => link.offer < offers.size and link.need < needs.size)
-  require suggested.size == links.size
-  claim is_balanced(result, offers, needs, links)
-  claim every link in links {
-    result.left[link.offer] == 0 or result.lacking[link.need] == 0
-  }
-
-  var shared = Allocation {
-    links: links.map(link => Link { ..link, amount: 0 }),
-    left: copy offers,
-    lacking: copy needs,
-  }
-
-  for at, amount in suggested {
-    invariant is_balanced(shared, offers, needs, links)
-
-    shared.give(at, amount)
-  }
-
+  // The search isn't proved. Replaying it, and giving out anything that it missed, makes the claims
+  // hold whatever it found.
+  var shared = as_suggested(offers, needs, links, best)
   for at, link in links {
     invariant is_balanced(shared, offers, needs, links)
     invariant every done in links[..at] {
@@ -78,6 +58,27 @@ fn fill(offers: [Amount], needs: [Amount], links: [Link], suggested: [Amount]) -
     }
 
     shared.give(at, needs[link.need])
+  }
+
+  shared
+}
+
+// Gives each link its suggested amount, as far as that's possible.
+fn as_suggested(offers: [Amount], needs: [Amount], links: [Link], amounts: [Amount]) -> Allocation {
+  require links.all(link => link.offer < offers.size and link.need < needs.size)
+  require amounts.size == links.size
+  claim is_balanced(result, offers, needs, links)
+
+  var shared = Allocation {
+    links: links.map(link => Link { ..link, amount: 0 }),
+    left: copy offers,
+    lacking: copy needs,
+  }
+
+  for at, amount in amounts {
+    invariant is_balanced(shared, offers, needs, links)
+
+    shared.give(at, amount)
   }
 
   shared
@@ -91,10 +92,10 @@ fn Allocation.give(edit self, at: Size, most: Amount) {
   @lacking[need] -= amount
 }
 
-// ## Rerouting
+// ## The search
 // A credit for Monday to Friday may have gone to Monday's problem, and left no use for one that's
 // only for Monday. Moving the first to Friday lets both count. These are the augmenting paths of a
-// maximum flow. They only suggest amounts, so a mistake here can't unbalance the result.
+// maximum flow.
 
 // A path's offer takes over a need by the link `gains`, from the offer that had it by `loses`.
 data Handover { gains: Size, loses: Size }
@@ -109,7 +110,7 @@ type Search {
 }
 
 // Returns an amount for each link.
-fn rerouted(take shared: Allocation) -> List<Amount> {
+fn search_from(take shared: Allocation) -> List<Amount> {
   var search = Search {
     links_by_offer: List.filled(shared.left.size, List<Size>()),
     links_by_need: List.filled(shared.lacking.size, List<Size>()),
@@ -122,6 +123,7 @@ fn rerouted(take shared: Allocation) -> List<Amount> {
   }
 
   for offer in 0..shared.left.size {
+    for at in search.links_by_offer[offer] { shared.give(at, shared.left[offer]) }
     while shared.left[offer] > 0 {
       route = search.route_from(offer, shared) else break
       shared.send(offer, route)

@@ -53,6 +53,21 @@ test "no other way of sharing would meet more of the needs" (
   expect given == most_possible(offers, needs, links)
 }
 
+test "a later offer takes nothing from an earlier one" (
+  offered: [Small; 4],
+  needed: [Small; 4],
+  pairs: List<(Position, Position)>,
+) {
+  offers: List<Amount> = offered.map(n => Amount(n))
+  needs: List<Amount> = needed.map(n => Amount(n))
+  links = pairs.map(((offer, need)) => Link { offer, need })
+  given = allocate(offers, needs, links).links
+  for count in 0..=offers.size {
+    expect given.filter(link => link.offer < count).sum(link => link.amount)
+      == most_possible(offers[..count], needs, links.filter(link => link.offer < count))
+  }
+}
+
 test "a mark spreads along links in both directions, and no further" {
   (marked, plain) = (Set.of([1]), Set<Int>())
   marks = Marks { offers: [plain, plain, plain], needs: [plain, marked, plain] }
