@@ -65,3 +65,17 @@ pub data CreditLine is Json, Row {
   unit: Unit?,
   amount: Credit,
 }
+
+pub fn CreditLine.covers(self, problem: Problem) -> Bool {
+  @days.has(problem.day) and (@product_id is none or @product_id == problem.product_id)
+}
+
+// What's been entered about one supplier.
+pub data Books {
+  products: List<Product>,
+  problems: List<Problem> = [],
+  replacements: List<Replacement> = [],
+  invoices: List<Invoice> = [],
+  invoice_lines: List<InvoiceLine> = [],
+  credit_lines: List<CreditLine> = [],
+}

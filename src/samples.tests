@@ -1,9 +1,9 @@
 // Short ways to write records in tests. A day is a number, which counts from 1 January 2027.
 import time { Date }
-import ./books { Invoice, InvoiceLine, Problem, Replacement }
+import ./books { CreditLine, Invoice, InvoiceLine, Problem, Replacement }
 import ./calendar { Days }
-import ./money { UnitPrice }
-import ./units { Quantity, Unit }
+import ./money { Credit, UnitPrice }
+import ./units { PositiveQuantity, Quantity, Unit }
 
 pub type Measure = (Quantity, Unit)
 
@@ -53,5 +53,23 @@ pub fn billed(
     unit_price,
     ordered: ordered.map(each => each.0),
     ordered_unit: (ordered else goods).1,
+  }
+}
+
+// A line of credit note 1.
+pub fn credit(
+  first: Int,
+  last: Int,
+  amount: Credit,
+  product_id: Int? = 1,
+  goods: Measure? = none,
+) -> CreditLine {
+  CreditLine {
+    credit_note_id: 1,
+    product_id,
+    days: days(first, last),
+    quantity: if goods is some((quantity, _)) { PositiveQuantity(quantity) } else { none },
+    unit: goods.map(each => each.1),
+    amount,
   }
 }

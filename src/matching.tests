@@ -1,0 +1,69 @@
+import ./books { InvoiceLine, Problem, Product }
+import ./samples { billed, credit, invoice, short }
+import ./units { Sizes }
+
+fn product(id: Int) -> Product {
+  sizes = Sizes { kilos_per_crate: 6, average_piece_kilos: 1.2 }
+  Product { id, supplier_id: 1, name: "", unit: :kilo, sizes }
+}
+
+// Product 1 was 12 kilos short at 3 euros on day 4, and 6 kilos at 4 euros on day 6. Product 2 was
+// 1 kilo short at 10 euros on day 7. So 36, 24 and 10 euros are due.
+fn week() -> Books {
+  Books {
+    products: [product(1), product(2)],
+    problems: [
+      Problem { ..short(7, (1, :kilo), of: (2, :kilo)), product_id: 2 },
+      short(6, (1, :crate), of: (5, :crate)),
+      short(4, (2, :crate), of: (5, :crate)),
+    ],
+    invoices: [invoice(1, 31)],
+    invoice_lines: [
+      billed(4, 4, (30, :kilo), 3),
+      billed(6, 6, (30, :kilo), 4),
+      InvoiceLine { ..billed(7, 7, (2, :kilo), 10), product_id: 2 },
+    ],
+  }
+}
+
+// What's unpaid for each problem, and what's left of the credits.
+fn after(credit_lines: [CreditLine], books: Books = week()) -> (List<Euros>, Euros) {
+  matches = match_up(Books { ..books, credit_lines })
+  unpaid = matches.findings.map(finding => finding.unpaid() else panic("it's held"))
+  (unpaid, matches.unmatched.sum(each => each.amount))
+}
+
+test "a credit only counts toward its product and its days" {
+  expect after([]) == ([36, 24, 10], 0)
+  expect after([credit(4, 8, 100)]) == ([0, 0, 10], 40)
+  expect after([credit(5, 8, 100)]) == ([36, 0, 10], 76)
+  expect after([credit(1, 3, 100)]) == ([36, 24, 10], 100)
+}
+
+test "a lump sum pays a problem of that very amount, or else the oldest" {
+  expect after([credit(4, 8, 10, product_id: none)]) == ([36, 24, 0], 0)
+  expect after([credit(4, 8, 65, product_id: none)]) == ([0, 0, 5], 0)
+}
+
+test "overlapping credits all count" {
+  lines = [credit(4, 8, 30), credit(4, 4, 36, product_id: none)]
+  expect after(lines) == ([0, 0, 10], 6)
+  expect after(lines.reversed()) == ([0, 0, 10], 6)
+}
+
+test "a credit waits for its problem's invoice" {
+  matches =
+    match_up(Books { ..week(), invoices: [], invoice_lines: [], credit_lines: [credit(4, 4, 36)] })
+  expect matches.findings.all(finding => finding.unpaid() is none)
+  expect matches.unmatched.map(each => each.amount) == [36]
+}
+
+test "a problem that shares a credit with an estimate is one too" {
+  var books = week()
+  books.problems[2] = short(4, (3, :piece), of: (30, :kilo))
+  books.credit_lines = [credit(4, 8, 20)]
+  expect match_up(books).findings.map(finding => finding.is_estimate) == [true, true, false]
+  books.credit_lines = [credit(4, 4, 20), credit(6, 6, 20)]
+  expect match_up(books).findings.map(finding => finding.is_estimate) == [true, false, false]
+  expect match_up(books).unmatched.map(each => each.is_estimate) == [true]
+}
