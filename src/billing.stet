@@ -1,6 +1,6 @@
 // Finds what a delivery was charged, and prices goods by that.
 import ./books { Invoice, InvoiceLine, Problem }
-import ./money { Euros }
+import ./money { Credit, Euros }
 import ./units { Grains, Sizes }
 
 pub type Billing =
@@ -51,4 +51,12 @@ pub fn value_of(goods: Grains, sizes: Sizes, line: InvoiceLine) -> Euros {
 
   cents = goods.mul_div(line.unit_price.units, sizes.scale(line.unit) * 100_000, :floor)
   Euros.units(cents else panic("the limits on goods and prices keep this in range"))
+}
+
+// About how much of what the line billed would cost this amount.
+pub fn goods_worth(amount: Credit, sizes: Sizes, line: InvoiceLine) -> Grains {
+  require line.unit_price > 0
+
+  thousandths = (amount.units * 100_000).ceil_div(line.unit_price.units)
+  min(thousandths, line.quantity.units) * sizes.scale(line.unit)
 }

@@ -3,7 +3,7 @@
 import time
 import ./allocation { Amount, Link, Marks }
 import ./billing { Billing }
-import ./books { Invoice, InvoiceLine, Problem, Replacement }
+import ./books { CreditLine, Invoice, InvoiceLine, Problem, Replacement }
 import ./calendar { Days }
 import ./money { Euros }
 import ./units { Grains, Quantity, Sizes, Unit }
@@ -11,13 +11,15 @@ import ./units { Grains, Quantity, Sizes, Unit }
 // Free goods that nobody noted at the door make up for problems of up to this many days before.
 const free_goods_reach = 14
 
-// What's been entered about one product. Its problems are in order of their days.
+// What's been entered about one product. Its problems are in order of their days, and the credit
+// lines, which may be for other products too, in the order that they choose.
 pub data History {
   sizes: Sizes,
   problems: [Problem],
   replacements: [Replacement],
   invoices: [Invoice],
   lines: [InvoiceLine],
+  credit_lines: [CreditLine],
 }
 
 pub type Source = left_off(invoice_id: Int) | replacement(id: Int) | free_line(invoice_id: Int)
@@ -27,13 +29,17 @@ pub data MadeGood { source: Source, goods: Grains }
 // Why it can't yet be told how much was left off, or at what price.
 pub type Hold = awaiting_invoice | needs_ordered_total | billed_twice
 
+// The part of a credit line that its quantity says is for a problem. `line` is its position.
+pub data Earmark { line: Size, amount: Euros }
+
 pub data Settlement {
   problem: Problem,
   sizes: Sizes,
   line: InvoiceLine?,
   hold: Hold?,
-  made_good: List<MadeGood>,
-  is_estimate: Bool,
+  made_good: List<MadeGood> = [],
+  earmarks: List<Earmark> = [],
+  is_estimate: Bool = false,
 }
 
 // The goods that were neither left off nor replaced.
@@ -52,25 +58,32 @@ pub fn Settlement.expected(self) -> Euros? {
 pub fn settle(history: History) -> List<Settlement> {
   billings = history.problems.map(each => billing.billing_of(each, history.invoices, history.lines))
   balances = List.filled_by(history.lines.size, at => balance_of(history, billings, at))
-  offers = left_off(history, billings, balances) + free_goods(history, balances)
-  needs = history.problems.map(each => Goods.of(history.sizes, each.quantity, each.unit))
-  shared = share(offers.map(offer => offer.portion), needs)
-
   var settlements = List.filled_by(history.problems.size, at => Settlement {
     problem: history.problems[at],
     sizes: history.sizes,
     line: if billings[at] is :charged(line) { history.lines[line] } else { none },
     hold: hold_of(billings[at], balances),
-    made_good: [],
-    is_estimate: history.sizes.needs_average(shared.lacking[at].units),
   })
+
+  offers = left_off(history, billings, balances) + free_goods(history, balances)
+  credited = credited_goods(history, settlements)
+  shared = share(
+    offers.map(offer => offer.portion) + credited.map(each => each.portion),
+    history.problems.map(each => Goods.of(history.sizes, each.quantity, each.unit)),
+  )
+
+  for at, lacking in shared.lacking {
+    settlements[at].is_estimate = history.sizes.needs_average(lacking.units)
+  }
 
   for link in shared.links {
     if link.amount == 0 { continue }
-    settlements[link.need].made_good.push(MadeGood {
-      source: offers[link.offer].source,
-      goods: link.amount,
-    })
+    edit settlement = settlements[link.need]
+    if offers.get(link.offer) is some(offer) {
+      settlement.made_good.push(MadeGood { source: offer.source, goods: link.amount })
+    } else if credited[link.offer - offers.size].earmark(history, link.amount) is some(earmark) {
+      settlement.earmarks.push(earmark)
+    }
   }
 
   settlements
@@ -247,4 +260,36 @@ fn brought_on(days: Days, replacements: [Replacement]) -> List<Size> {
 fn may_make_up_for(free_days: Days, problem: Problem) -> Bool {
   problem.day <= free_days.last
     and time.days_between(problem.day, free_days.first) <= free_goods_reach
+}
+
+// ## Credited goods
+// Credits take part in the sharing, though they come last and leave their goods open. If a line for
+// the week is two kilos smaller and Monday's two kilos were credited, then it's Wednesday's that
+// were left off.
+
+data Credited { line: Size, portion: Portion }
+
+fn credited_goods(history: History, settlements: [Settlement]) -> List<Credited> {
+  var credited = List<Credited>()
+  for at, line in history.credit_lines {
+    takers = positions(settlements, each => line.covers(each.problem) and each.hold is none)
+    prices = takers.filter_map(taker => settlements[taker].line)
+    worth = prices.map(price => billing.goods_worth(line.amount, history.sizes, price)).max()
+      else continue
+    goods = match (line.quantity, line.unit) {
+      (some(quantity), some(unit)) => Goods.of(history.sizes, quantity, unit)
+      else => Goods { grains: worth, units: Set() }  // The takers already have their prices' units.
+    }
+
+    credited.push(Credited { line: at, portion: Portion { goods, takers } })
+  }
+
+  credited
+}
+
+fn Credited.earmark(self, history: History, goods: Amount) -> Earmark? {
+  line = history.credit_lines[@line]
+  if line.quantity is none { return none }
+  amount = line.amount.mul_div(goods, @portion.goods.grains, :floor) else panic("it's only a part")
+  Earmark { line: @line, amount }
 }

@@ -12,7 +12,14 @@ fn settled(
   replacements: [Replacement] = [],
 ) -> List<Settlement> {
   invoices = [invoice(1, 31)]
-  settle(History { sizes: crates_of_six_kilos, problems, replacements, invoices, lines })
+  settle(History {
+    sizes: crates_of_six_kilos,
+    problems,
+    replacements,
+    invoices,
+    lines,
+    credit_lines: [],
+  })
 }
 
 fn claims(

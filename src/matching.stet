@@ -32,7 +32,7 @@ pub fn match_up(books: Books) -> Matches {
       -line.days.first.day_number(),
     )
   )
-  settlements = settle_goods(books)
+  settlements = settle_goods(books, lines)
   offers = lines.map(line => Amount(line.amount.units))
   needs = settlements.map(each => Amount(each.expected()?.units else 0))
   links = credit_links(lines, settlements, needs)
@@ -64,7 +64,7 @@ pub fn match_up(books: Books) -> Matches {
   Matches { findings, unmatched }
 }
 
-fn settle_goods(books: Books) -> List<Settlement> {
+fn settle_goods(books: Books, credit_lines: [CreditLine]) -> List<Settlement> {
   problems = books.problems.sorted_by(each => (each.day, each.id)).group_by(each => each.product_id)
   lines = books.invoice_lines.group_by(line => line.product_id)
   var settlements = List<Settlement>()
@@ -77,6 +77,7 @@ fn settle_goods(books: Books) -> List<Settlement> {
       replacements: books.replacements.filter(each => ids.has(each.problem_id)),
       invoices: books.invoices,
       lines: lines.get(product.id) else [],
+      credit_lines,
     }))
   }
 
@@ -93,7 +94,8 @@ fn credit_links(lines: [CreditLine], settlements: [Settlement], needs: [Amount])
     for need, settlement in settlements {
       // An estimate of nothing might have been something, so it still affects the others' shares.
       if line.covers(settlement.problem) and (needs[need] > 0 or settlement.is_estimate) {
-        own.push(Link { offer, need })
+        earmarks = settlement.earmarks.filter(earmark => earmark.line == offer)
+        own.push(Link { offer, need, amount: earmarks.sum(earmark => earmark.amount).units })
       }
     }
 

@@ -67,3 +67,31 @@ test "a problem that shares a credit with an estimate is one too" {
   expect match_up(books).findings.map(finding => finding.is_estimate) == [true, false, false]
   expect match_up(books).unmatched.map(each => each.is_estimate) == [true]
 }
+
+test "a credit's quantity is converted, and shows which deliveries were underpaid" {
+  expect after([credit(4, 8, 54)]) == ([0, 6, 10], 0)
+  expect after([credit(4, 8, 45, goods: (3, :crate))]) == ([6, 9, 10], 0)
+  expect after([credit(4, 8, 18, goods: (6, :kilo))]) == ([36, 6, 10], 0)
+}
+
+test "a credit in pieces for a problem in crates of kilos is an estimate" {
+  books = Books { ..week(), credit_lines: [credit(4, 4, 36, goods: (10, :piece))] }
+  expect match_up(books).findings.map(finding => finding.is_estimate) == [true, false, false]
+}
+
+test "what a lumped line left off is the problem that wasn't credited" {
+  books = Books {
+    products: [product(1)],
+    problems: [short(4, (2, :kilo), of: (5, :kilo)), short(6, (2, :kilo), of: (5, :kilo))],
+    invoices: [invoice(4, 8)],
+    invoice_lines: [billed(4, 8, (8, :kilo), 3, ordered: (10, :kilo))],
+  }
+
+  on = each(4, 6)
+  line = each(
+    credit(on, on, 6, goods: (2, :kilo)),
+    credit(on, on, 6),
+    credit(on, on, 6, product_id: none),
+  )
+  expect after([line], books) == ([0, 0], 0)
+}
