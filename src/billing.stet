@@ -1,7 +1,7 @@
 // Finds what a delivery was charged, and prices goods by that.
 import ./books { Invoice, InvoiceLine, Problem }
-import ./money { Credit, Euros }
-import ./units { Grains, Sizes }
+import ./money { Euros }
+import ./units { Grains, Quantity, Sizes, Unit }
 
 pub type Billing =
   | awaited
@@ -53,10 +53,13 @@ pub fn value_of(goods: Grains, sizes: Sizes, line: InvoiceLine) -> Euros {
   Euros.units(cents else panic("the limits on goods and prices keep this in range"))
 }
 
-// About how much of what the line billed would cost this amount.
-pub fn goods_worth(amount: Credit, sizes: Sizes, line: InvoiceLine) -> Grains {
-  require line.unit_price > 0
-
-  thousandths = (amount.units * 100_000).ceil_div(line.unit_price.units)
-  min(thousandths, line.quantity.units) * sizes.scale(line.unit)
+// How much costs this amount at the line's price, rounded up. The amount is at most a problem's
+// value.
+pub fn quantity_worth(amount: Euros, unit: Unit, sizes: Sizes, line: InvoiceLine) -> Quantity {
+  thousandths = (amount.units * 100_000).mul_div(
+    sizes.scale(line.unit),
+    line.unit_price.units * sizes.scale(unit),
+    :ceiling,
+  )
+  Quantity.units(thousandths else panic("it's at most the problem's quantity"))
 }

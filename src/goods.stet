@@ -32,12 +32,17 @@ pub type Hold = awaiting_invoice | needs_ordered_total | billed_twice
 // The part of a credit line that its quantity says is for a problem. `line` is its position.
 pub data Earmark { line: Size, amount: Euros }
 
+// A problem's part of goods that could be for other problems too, even if that part is nothing.
+// `offer` tells them from the product's other such goods.
+pub data Movable { offer: Size, goods: Grains }
+
 pub data Settlement {
   problem: Problem,
   sizes: Sizes,
   line: InvoiceLine?,
   hold: Hold?,
   made_good: List<MadeGood> = [],
+  movable: List<Movable> = [],
   earmarks: List<Earmark> = [],
   is_estimate: Bool = false,
 }
@@ -54,8 +59,14 @@ pub fn Settlement.expected(self) -> Euros? {
   billing.value_of(@open(), @sizes, @line else panic("goods that weren't charged are all left off"))
 }
 
-// Returns a settlement for each problem.
-pub fn settle(history: History) -> List<Settlement> {
+// Whether a credit is due, or might be with another average or with the movable goods elsewhere.
+pub fn Settlement.may_be_credited(self) -> Bool {
+  @hold is none and @line is not none and (@open() > 0 or @is_estimate or not @movable.is_empty())
+}
+
+// Returns a settlement for each problem. `planned` has the credit that problems are likely to get,
+// by their ids, and their goods are left open if there's a choice.
+pub fn settle(history: History, planned: Map<Int, Euros>) -> List<Settlement> {
   billings = history.problems.map(each => billing.billing_of(each, history.invoices, history.lines))
   balances = List.filled_by(history.lines.size, at => balance_of(history, billings, at))
   var settlements = List.filled_by(history.problems.size, at => Settlement {
@@ -66,26 +77,31 @@ pub fn settle(history: History) -> List<Settlement> {
   })
 
   offers = left_off(history, billings, balances) + free_goods(history, balances)
-  credited = credited_goods(history, settlements)
   shared = share(
-    offers.map(offer => offer.portion) + credited.map(each => each.portion),
+    offers.map(offer => offer.portion) + room_for_credits(settlements, planned),
     history.problems.map(each => Goods.of(history.sizes, each.quantity, each.unit)),
   )
 
-  for at, lacking in shared.lacking {
-    settlements[at].is_estimate = history.sizes.needs_average(lacking.units)
-  }
-
   for link in shared.links {
-    if link.amount == 0 { continue }
+    offer = offers.get(link.offer) else continue
     edit settlement = settlements[link.need]
-    if offers.get(link.offer) is some(offer) {
-      settlement.made_good.push(MadeGood { source: offer.source, goods: link.amount })
-    } else if credited[link.offer - offers.size].earmark(history, link.amount) is some(earmark) {
-      settlement.earmarks.push(earmark)
+    goods = Grains(link.amount)
+    if goods > 0 {
+      settlement.made_good.push(MadeGood { source: offer.source, goods })
+    }
+
+    if offer.portion.takers.size > 1 {
+      settlement.movable.push(Movable { offer: link.offer, goods })
     }
   }
 
+  var open = shared.lacking
+  for at, edit settlement in settlements {
+    open[at].grains = settlement.open()
+    settlement.is_estimate = history.sizes.needs_average(open[at].units)
+  }
+
+  earmark_credits(history, edit settlements, open)
   settlements
 }
 
@@ -263,33 +279,47 @@ fn may_make_up_for(free_days: Days, problem: Problem) -> Bool {
 }
 
 // ## Credited goods
-// Credits take part in the sharing, though they come last and leave their goods open. If a line for
-// the week is two kilos smaller and Monday's two kilos were credited, then it's Wednesday's that
-// were left off.
 
-data Credited { line: Size, portion: Portion }
-
-fn credited_goods(history: History, settlements: [Settlement]) -> List<Credited> {
-  var credited = List<Credited>()
-  for at, line in history.credit_lines {
-    takers = positions(settlements, each => line.covers(each.problem) and each.hold is none)
-    prices = takers.filter_map(taker => settlements[taker].line)
-    worth = prices.map(price => billing.goods_worth(line.amount, history.sizes, price)).max()
-      else continue
-    goods = match (line.quantity, line.unit) {
-      (some(quantity), some(unit)) => Goods.of(history.sizes, quantity, unit)
-      else => Goods { grains: worth, units: Set() }  // The takers already have their prices' units.
-    }
-
-    credited.push(Credited { line: at, portion: Portion { goods, takers } })
+// These come after the real offers, so they only make those move to other problems. They ask first
+// for the goods that each credit pays for, and then for the rest of its problem.
+fn room_for_credits(settlements: [Settlement], planned: Map<Int, Euros>) -> List<Portion> {
+  var paid_for = List<Portion>(), rest = List<Portion>()
+  for at, settlement in settlements {
+    Settlement { problem, sizes, line, .. } = settlement
+    amount = planned.get(problem.id) else continue
+    price = line else panic("only what was charged is credited")
+    quantity = billing.quantity_worth(amount, problem.unit, sizes, price)
+    paid_for.push(Portion { goods: Goods.of(sizes, quantity, problem.unit), takers: [at] })
+    rest.push(Portion { goods: Goods.of(sizes, problem.quantity, problem.unit), takers: [at] })
   }
 
-  credited
+  paid_for + rest
 }
 
-fn Credited.earmark(self, history: History, goods: Amount) -> Earmark? {
-  line = history.credit_lines[@line]
-  if line.quantity is none { return none }
-  amount = line.amount.mul_div(goods, @portion.goods.grains, :floor) else panic("it's only a part")
-  Earmark { line: @line, amount }
+// Splits each credit line that has a quantity among the open goods that it covers.
+fn earmark_credits(history: History, edit settlements: List<Settlement>, open: [Goods]) {
+  var lines = List<Size>(), portions = List<Portion>()
+  for at, line in history.credit_lines {
+    (some(quantity), some(unit)) = (line.quantity, line.unit) else continue
+    takers = positions(settlements, each => line.covers(each.problem) and each.may_be_credited())
+    if takers.is_empty() { continue }
+    lines.push(at)
+    portions.push(Portion { goods: Goods.of(history.sizes, quantity, unit), takers })
+  }
+
+  shared = share(portions, open)
+  for link in shared.links {
+    if link.amount == 0 { continue }
+    line = lines[link.offer]
+    amount = history.credit_lines[line].amount.mul_div(
+      link.amount,
+      portions[link.offer].goods.grains,
+      :floor,
+    ) else panic("it's only a part of the line")
+    settlements[link.need].earmarks.push(Earmark { line, amount })
+  }
+
+  for at, lacking in shared.lacking {
+    settlements[at].is_estimate = history.sizes.needs_average(lacking.units)
+  }
 }

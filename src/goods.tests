@@ -12,14 +12,17 @@ fn settled(
   replacements: [Replacement] = [],
 ) -> List<Settlement> {
   invoices = [invoice(1, 31)]
-  settle(History {
-    sizes: crates_of_six_kilos,
-    problems,
-    replacements,
-    invoices,
-    lines,
-    credit_lines: [],
-  })
+  settle(
+    History {
+      sizes: crates_of_six_kilos,
+      problems,
+      replacements,
+      invoices,
+      lines,
+      credit_lines: [],
+    },
+    Map(),
+  )
 }
 
 fn claims(

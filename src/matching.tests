@@ -95,3 +95,29 @@ test "what a lumped line left off is the problem that wasn't credited" {
   )
   expect after([line], books) == ([0, 0], 0)
 }
+
+test "a credit that spans two prices finds the problem that it's for" {
+  books = Books {
+    products: [product(1)],
+    problems: [7, 8, 10].map(on => short(on, (2, :kilo), of: (5, :kilo))),
+    invoices: [invoice(1, 14)],
+    invoice_lines: [
+      billed(7, 7, (5, :kilo), 3),
+      billed(8, 14, (8, :kilo), 4, ordered: (10, :kilo)),
+    ],
+  }
+
+  (unpaid, unmatched) = after([credit(7, 8, 8, goods: (2, :kilo))], books)
+  expect unpaid.sum() == 6 and unmatched == 0
+}
+
+test "a credit that's too small doesn't split what was left off" {
+  books = Books {
+    products: [product(1)],
+    problems: [4, 6].map(on => short(on, (2, :kilo), of: (5, :kilo))),
+    invoices: [invoice(4, 8)],
+    invoice_lines: [billed(4, 8, (8, :kilo), 3, ordered: (10, :kilo))],
+  }
+
+  expect after([credit(4, 4, 5, goods: (2, :kilo))], books) == ([1, 0], 0)
+}
