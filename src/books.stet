@@ -77,5 +77,6 @@ pub data Books {
   replacements: List<Replacement> = [],
   invoices: List<Invoice> = [],
   invoice_lines: List<InvoiceLine> = [],
+  credit_notes: List<CreditNote> = [],
   credit_lines: List<CreditLine> = [],
 }

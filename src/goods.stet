@@ -6,7 +6,7 @@ import ./billing { Billing }
 import ./books { CreditLine, Invoice, InvoiceLine, Problem, Replacement }
 import ./calendar { Days }
 import ./money { Euros }
-import ./units { Grains, Quantity, Sizes, Unit }
+import ./units { Grains, Quantity, Sizes, Thousandths, Unit }
 
 // Free goods that nobody noted at the door make up for problems of up to this many days before.
 const free_goods_reach = 14
@@ -50,6 +50,11 @@ pub data Settlement {
 // The goods that were neither left off nor replaced.
 pub fn Settlement.open(self) -> Grains {
   @sizes.grains(@problem.quantity, @problem.unit) - @made_good.sum(each => each.goods)
+}
+
+// In the unit that the problem was noted in.
+pub fn Settlement.quantity(self, goods: Grains) -> Thousandths {
+  @sizes.quantity(goods, @problem.unit)
 }
 
 // The credit that's due for the open goods, or none if that isn't known yet.

@@ -16,6 +16,7 @@ import ./invoices
 import ./problems
 import ./products
 import ./replacements
+import ./reports
 import ./suppliers
 
 fn add_routes(edit router: http.Router<Text>) {
@@ -26,6 +27,7 @@ fn add_routes(edit router: http.Router<Text>) {
   replacements.add_routes(edit router)
   invoices.add_routes(edit router)
   credit_notes.add_routes(edit router)
+  reports.add_routes(edit router)
   router.health("/healthz", () => true)
 }
 

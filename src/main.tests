@@ -4,7 +4,7 @@ import json
 import keys { FakeKeys }
 import tasks
 import server/db { Schema }
-import server/scenarios { TestClient, anonymous, as_user, kill, start, wait }
+import server/scenarios { Reply, TestClient, anonymous, as_user, kill, start, wait }
 import server/test_db
 
 with scenarios
@@ -275,5 +275,123 @@ test "a credit note that's entered twice at once counts once" {
   with_products(() => {
     statuses = tasks.map_index(2, _ => admin().post("/credit-notes", cheap_credit).status())
     expect statuses.sorted() == [201, 409]
+  })
+}
+
+fn problem(id: Int) -> Reply { admin().get("/problems/{id}") }
+
+fn standing(id: Int) -> Text {
+  "{problem(id).text_at("status")} {problem(id).json_at("owed")}"
+}
+
+test "a promise is followed from the back door until it's been credited in full" {
+  with_products(() => {
+    id = add("/problems", spoiled_tomatoes)
+    expect standing(id) == "awaiting_invoice 0.00"
+
+    _ = add("/invoices", full_invoice)
+    next_week = full_invoice.replace("-01-0", "-01-1").replace("F-101", "F-102")
+    _ = add("/invoices", next_week.replace("3.5", "3"))
+    expect standing(id) == "owed 42.00"
+    expect problem(id).json_at("charged") == `{"invoice":"F-101","unit_price":3.5000,"unit":"kilo"}`
+
+    first_credit = add("/credit-notes", cheap_credit)
+    expect standing(id) == "owed 6.00"
+    expect problem(id).json_at("matches")
+      == `[{"by":"credit","document":"AV-7","amount":36.00,"is_estimate":false}]`
+
+    _ = add("/credit-notes", cheap_credit.replace("AV-7", "AV-8").replace("36", "10"))
+    expect standing(id) == "settled 0.00"
+    expect admin().get("/suppliers/1/statement").json_at("unmatched_credits.0.amount") == "4.00"
+
+    expect admin().delete("/credit-notes/{first_credit}").status() == 204
+    expect standing(id) == "owed 32.00"
+  })
+}
+
+test "a promise may be met by a smaller invoice and a replacement together" {
+  with_products(() => {
+    id = add("/problems", spoiled_tomatoes)
+    _ = add("/problems/{id}/replacements", one_crate_on_tuesday)
+    _ = add("/invoices", full_invoice.replace(":30", ":24"))
+    expect standing(id) == "settled 0.00"
+    expect problem(id).json_at("matches.0")
+      == `{"by":"smaller_invoice","document":"F-101","quantity":1.000,"is_estimate":false}`
+    expect problem(id).json_at("matches.1")
+      == `{"by":"free_replacement","replacement_id":1,"quantity":1.000,"is_estimate":false}`
+  })
+}
+
+// Friday's invoice, with one line of tomatoes that ends in these fields.
+fn friday_invoice(fields: Str) -> Text {
+  `{"supplier_id":1,"number":"F-102","days":{"first":"2027-01-08","last":"2027-01-08"},`
+    + `"lines":[{"product_id":1,"quantity":1,"unit":"crate",`
+    + fields
+    + "}]}"
+}
+
+test "a line on a day with no problem can show a free or a billed replacement" {
+  with_products(() => {
+    id = add("/problems", spoiled_tomatoes)
+    _ = add("/invoices", full_invoice)
+    free = add("/invoices", friday_invoice(`"unit_price":0`))
+    expect standing(id) == "owed 21.00"
+    expect problem(id).text_at("matches.0.document") == "F-102"
+
+    expect admin().delete("/invoices/{free}").status() == 204
+    _ = add("/problems/{id}/replacements", one_crate_on_tuesday.replace("-05", "-08"))
+    _ = add("/invoices", friday_invoice(`"unit_price":25,"ordered":0`))
+    expect standing(id) == "owed 42.00"
+  })
+}
+
+test "a line that lumps days waits for its ordered total" {
+  with_products(() => {
+    id = add("/problems", spoiled_tomatoes)
+    lumped = full_invoice.replace(`"last":"2027-01-04"`, `"last":"2027-01-08"`)
+    first_try = add("/invoices", lumped.replace(":30", ":54"))
+    expect standing(id) == "needs_ordered_total 0.00"
+
+    _ = add("/invoices", full_invoice.replace("F-101", "F-100"))
+    expect standing(id) == "billed_twice 0.00"
+
+    for invoice in [first_try, first_try + 1] { _ = admin().delete("/invoices/{invoice}") }
+    _ = add("/invoices", lumped.replace(":30", `:54,"ordered":10,"ordered_unit":"crate"`))
+    expect standing(id) == "owed 21.00"
+  })
+}
+
+// Three of ten melons, which are billed by weight at 4 euros a kilo. Returns the problem's id.
+fn add_melons() -> Int {
+  _ = add(
+    "/invoices",
+    full_invoice
+      .replace("F-101", "F-200")
+      .replace(`"product_id":1`, `"product_id":2`)
+      .replace(":30", ":12")
+      .replace("3.5", "4"),
+  )
+  add(
+    "/problems",
+    `{"product_id":2,"day":"2027-01-04","kind":"missing","quantity":3,"unit":"piece","ordered":10}`,
+  )
+}
+
+test "a statement marks estimates, and keeps suppliers apart" {
+  with_products(() => {
+    (melons, _) = (add_melons(), add("/problems", spoiled_tomatoes.replace("-04", "-20")))
+    for_any_product = `"product_id":1, "quantity":12, "unit":"kilo",`
+    lump_sum = cheap_credit.replace(for_any_product, "").replace("36", "4")
+    _ = add("/credit-notes", lump_sum)
+    _ = add("/credit-notes", lump_sum.replace(`"supplier_id":1`, `"supplier_id":2`))
+    expect standing(melons) == "owed 10.40"
+    expect problem(melons).json_at("matches.0.is_estimate") == "true"
+
+    whole = admin().get("/suppliers/1/statement")
+    expect whole.json_at("owed") == "10.40" and whole.json_at("is_estimate") == "true"
+    expect whole.int_at("problems.size") == 2 and whole.int_at("unmatched_credits.size") == 0
+    expect admin().get("/suppliers/1/statement?status=owed").int_at("problems.size") == 1
+    expect admin().get("/suppliers/2/statement").json_at("unmatched_credits.0.amount") == "4.00"
+    expect admin().get("/suppliers/3/statement").status() == 404
   })
 }

@@ -1,0 +1,144 @@
+// Presents what became of one supplier's promises.
+import format
+import json { Json }
+import ./books { Books, CreditLine, Problem, Replacement }
+import ./calendar { Days }
+import ./goods { Hold, MadeGood, Settlement }
+import ./matching { Finding }
+import ./money { Euros, UnitPrice }
+import ./units { Thousandths, Unit }
+
+pub type Status = settled | owed | awaiting_invoice | needs_ordered_total | billed_twice
+pub Status is Json
+
+pub type Way = smaller_invoice | free_replacement | credit
+
+// One way in which a promise was met. `document` is an invoice's or a credit note's number, and
+// `quantity` is in the problem's unit.
+pub data Match {
+  by: Way,
+  document: Text? = none,
+  replacement_id: Int? = none,
+  quantity: Thousandths? = none,
+  amount: Euros? = none,
+  is_estimate: Bool,
+}
+
+pub data Charge { invoice: Text, unit_price: UnitPrice, unit: Unit }
+
+// `claimed_quantity` and `expected` are missing while the problem waits for its invoice.
+pub data Entry is Json {
+  problem: format.Flat<Problem>,
+  product: Text,
+  replacements: List<Replacement>,
+  status: Status,
+  is_estimate: Bool,
+  charged: Charge?,
+  matches: List<Match>,
+  claimed_quantity: Thousandths?,
+  expected: Euros?,
+  credited: Euros,
+  owed: Euros,
+}
+
+pub data UnmatchedCredit {
+  credit_note: Text,
+  product: Text?,
+  days: Days,
+  amount: Euros,
+  is_estimate: Bool,
+}
+
+// `is_estimate` says that part of `owed` is one.
+pub data Statement is Json {
+  owed: Euros,
+  is_estimate: Bool,
+  problems: List<Entry>,
+  unmatched_credits: List<UnmatchedCredit>,
+}
+
+pub fn of(books: Books) -> Statement {
+  matches = matching.match_up(books)
+  names = Names.of(books)
+  replacements = books.replacements.group_by(each => each.problem_id)
+  problems = matches.findings.map(finding => {
+    entry(finding, replacements.get(finding.settlement.problem.id) else [], names)
+  })
+
+  Statement {
+    owed: problems.sum(each => each.owed),
+    is_estimate: problems.any(each => each.is_estimate and each.owed > 0),
+    problems,
+    unmatched_credits: matches.unmatched.map(each => UnmatchedCredit {
+      credit_note: name_of(names.credit_notes, each.line.credit_note_id),
+      product: each.line.product_id.map(id => name_of(names.products, id)),
+      days: each.line.days,
+      amount: each.amount,
+      is_estimate: each.is_estimate,
+    }),
+  }
+}
+
+fn entry(finding: Finding, replacements: [Replacement], names: Names) -> Entry {
+  Finding { settlement, is_estimate, .. } = finding
+  credits = finding.credits.map(credit => Match {
+    by: :credit,
+    document: name_of(names.credit_notes, credit.credit_note_id),
+    amount: credit.amount,
+    is_estimate,
+  })
+
+  Entry {
+    problem: format.Flat(settlement.problem),
+    product: name_of(names.products, settlement.problem.product_id),
+    replacements,
+    status: status_of(finding.unpaid(), settlement.hold),
+    is_estimate,
+    charged: settlement.line.map(line => Charge {
+      invoice: name_of(names.invoices, line.invoice_id),
+      unit_price: line.unit_price,
+      unit: line.unit,
+    }),
+    matches: settlement.made_good.map(each => goods_match(each, finding, names)) + credits,
+    claimed_quantity: settlement.expected().map(_ => settlement.quantity(settlement.open())),
+    expected: settlement.expected(),
+    credited: finding.credited(),
+    owed: finding.unpaid() else 0,
+  }
+}
+
+fn status_of(unpaid: Euros?, hold: Hold?) -> Status {
+  if unpaid is some(amount) {
+    return if amount > 0 { :owed } else { :settled }
+  }
+
+  match hold else panic("only a hold leaves the amount unknown") {
+    :awaiting_invoice => :awaiting_invoice
+    :needs_ordered_total => :needs_ordered_total
+    :billed_twice => :billed_twice
+  }
+}
+
+fn goods_match(made_good: MadeGood, finding: Finding, names: Names) -> Match {
+  quantity = finding.settlement.quantity(made_good.goods)
+  free = Match { by: :free_replacement, quantity, is_estimate: finding.is_estimate }
+  match made_good.source {
+    :left_off(id) => Match { ..free, by: :smaller_invoice, document: name_of(names.invoices, id) }
+    :free_line(id) => Match { ..free, document: name_of(names.invoices, id) }
+    :replacement(id) => Match { ..free, replacement_id: id }
+  }
+}
+
+data Names { products: Map<Int, Text>, invoices: Map<Int, Text>, credit_notes: Map<Int, Text> }
+
+fn Names.of(books: Books) -> Names {
+  Names {
+    products: Map.of(books.products, each => (each.id, each.name)),
+    invoices: Map.of(books.invoices, each => (each.id, each.number)),
+    credit_notes: Map.of(books.credit_notes, each => (each.id, each.number)),
+  }
+}
+
+fn name_of(names: Map<Int, Text>, id: Int) -> Text {
+  names.get(id) else panic("the books have every row that they refer to")
+}
