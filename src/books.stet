@@ -26,6 +26,7 @@ pub data Problem is Json, Row {
   ordered: Quantity,
   ordered_unit: Unit,
   note: Text,
+  is_written_off: Bool = false,
 }
 
 // Goods that a driver brought to make up for a problem.

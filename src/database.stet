@@ -125,6 +125,12 @@ pub Migrations is db.Schema {
         create index credit_line_by_note on credit_line (credit_note_id)
         """,
     ),
+    db.step(
+      "add_write_off",
+      """
+        alter table problem add column is_written_off boolean not null default false
+        """,
+    ),
   ]
 
   // These belong to the whole bistro, so any statement may name them.

@@ -395,3 +395,17 @@ test "a statement marks estimates, and keeps suppliers apart" {
     expect admin().get("/suppliers/3/statement").status() == 404
   })
 }
+
+test "a bookkeeper writes off the rest of a claim, which keeps its credit" {
+  with_products(() => {
+    id = add("/problems", spoiled_tomatoes)
+    _ = add("/invoices", full_invoice)
+    _ = add("/credit-notes", cheap_credit)
+    (path, bookkeeper) = ("/problems/{id}/write-off", hire("bo", "bookkeeper"))
+    expect hire("ann", "kitchen").put(path, "").status() == 403
+    expect bookkeeper.put(path, "").status() == 204
+    expect standing(id) == "written_off 0.00" and problem(id).json_at("credited") == "36.00"
+    expect bookkeeper.delete(path).status() == 204
+    expect standing(id) == "owed 6.00"
+  })
+}

@@ -8,7 +8,14 @@ import ./matching { Finding }
 import ./money { Euros, UnitPrice }
 import ./units { Thousandths, Unit }
 
-pub type Status = settled | owed | awaiting_invoice | needs_ordered_total | billed_twice
+pub type Status =
+  | settled
+  | owed
+  | written_off
+  | awaiting_invoice
+  | needs_ordered_total
+  | billed_twice
+
 pub Status is Json
 
 pub type Way = smaller_invoice | free_replacement | credit
@@ -81,6 +88,7 @@ pub fn of(books: Books) -> Statement {
 
 fn entry(finding: Finding, replacements: [Replacement], names: Names) -> Entry {
   Finding { settlement, is_estimate, .. } = finding
+  (status, owed) = standing(finding.unpaid(), settlement.hold, settlement.problem.is_written_off)
   credits = finding.credits.map(credit => Match {
     by: :credit,
     document: name_of(names.credit_notes, credit.credit_note_id),
@@ -92,7 +100,7 @@ fn entry(finding: Finding, replacements: [Replacement], names: Names) -> Entry {
     problem: format.Flat(settlement.problem),
     product: name_of(names.products, settlement.problem.product_id),
     replacements,
-    status: status_of(finding.unpaid(), settlement.hold),
+    status,
     is_estimate,
     charged: settlement.line.map(line => Charge {
       invoice: name_of(names.invoices, line.invoice_id),
@@ -103,19 +111,19 @@ fn entry(finding: Finding, replacements: [Replacement], names: Names) -> Entry {
     claimed_quantity: settlement.expected().map(_ => settlement.quantity(settlement.open())),
     expected: settlement.expected(),
     credited: finding.credited(),
-    owed: finding.unpaid() else 0,
+    owed,
   }
 }
 
-fn status_of(unpaid: Euros?, hold: Hold?) -> Status {
-  if unpaid is some(amount) {
-    return if amount > 0 { :owed } else { :settled }
-  }
-
+// Returns a problem's status, and what the supplier is asked for.
+fn standing(unpaid: Euros?, hold: Hold?, is_written_off: Bool) -> (Status, Euros) {
+  if unpaid == 0 { return (:settled, 0) }
+  if is_written_off { return (:written_off, 0) }
+  if unpaid is some(amount) { return (:owed, amount) }
   match hold else panic("only a hold leaves the amount unknown") {
-    :awaiting_invoice => :awaiting_invoice
-    :needs_ordered_total => :needs_ordered_total
-    :billed_twice => :billed_twice
+    :awaiting_invoice => (:awaiting_invoice, 0)
+    :needs_ordered_total => (:needs_ordered_total, 0)
+    :billed_twice => (:billed_twice, 0)
   }
 }
 
