@@ -409,3 +409,58 @@ test "a bookkeeper writes off the rest of a claim, which keeps its credit" {
     expect standing(id) == "owed 6.00"
   })
 }
+
+test "a reminder asks for what's still owed, and marks its estimates" {
+  with_products(() => {
+    id = add("/problems", spoiled_tomatoes.replace("}", `,"note":"Livreur désagréable"}`))
+    _ = add("/problems/{id}/replacements", one_crate_on_tuesday)
+    _ = add("/invoices", full_invoice)
+    _ = add("/credit-notes", cheap_credit.replace(":12", ":6").replace("36", "18"))
+    _ = add_melons()
+    _ = add("/problems", spoiled_tomatoes.replace("-04", "-05"))  // It wasn't billed.
+    _ = add("/problems", spoiled_tomatoes.replace("-04", "-20"))  // It has no invoice yet.
+
+    reply = admin().get("/suppliers/1/reminder")
+    expect reply.json_at("total") == "17.40" and reply.json_at("problem_ids") == "[1,2]"
+    expect reply.text_at("subject") == "Avoirs en attente : 17,40 € HT (estimation)"
+    expect reply.text_at("text").split_text("\n\n").list()[2..].join("\n\n") == """
+      - Livraison du 04/01/2027, Tomates : refus de 2 caisses
+        Facture F-101 : 1 caisse à 3,50 € le kg, soit 21,00 €
+        Le reste a été remplacé ou n'a pas été facturé
+        Avoir AV-7 déjà reçu : 18,00 €
+        Reste dû : 3,00 €
+
+      - Livraison du 04/01/2027, Melons : manque de 3 pièces
+        Facture F-200 : 3 pièces à 4,00 € le kg, soit 14,40 €
+        Reste dû : 14,40 € (estimation)
+
+      Merci de nous adresser un avoir de 17,40 € HT (estimation).
+
+      Les estimations reposent sur un poids moyen par pièce.
+
+      Cordialement,
+      """
+  })
+}
+
+test "each supplier that owes something gets its own reminder" {
+  with_products(() => {
+    tomatoes = add("/problems", spoiled_tomatoes)
+    _ = add("/problems", spoiled_tomatoes.replace(":1,", ":3,"))
+    expect admin().get("/reminders").json_at("items") == "[]"
+
+    _ = add("/invoices", full_invoice)
+    eggs = full_invoice.replace(`"supplier_id":1`, `"supplier_id":2`).replace(":1,", ":3,")
+    _ = add(
+      "/invoices",
+      eggs.replace(":30", ":900").replace("kilo", "piece").replace("3.5", "0.235"),
+    )
+    all = admin().get("/reminders")
+    expect all.json_at("items.0.total") == "42.00" and all.json_at("items.1.total") == "84.60"
+    expect not all.contains("estimation")
+
+    _ = admin().put("/problems/{tomatoes}/write-off", "")
+    expect admin().get("/reminders").text_at("items.0.supplier.name") == "Ferme du Vexin"
+    expect admin().get("/suppliers/1/reminder").contains("nothing_owed")
+  })
+}

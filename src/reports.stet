@@ -1,5 +1,7 @@
 // The routes that match up a supplier's books. Nothing is stored, so papers may be entered,
 // corrected and deleted in any order.
+import error
+import json { Json }
 import server/db { Tx }
 import server/http
 import server/verbs { Verbs }
@@ -9,12 +11,15 @@ import ./books {
 }
 import ./problems
 import ./products
+import ./reminder { Reminder }
 import ./statement { Entry, Statement, Status }
-import ./suppliers
+import ./suppliers { Supplier }
 
 pub fn add_routes(edit router: http.Router<Text>) {
   router.read("GET /suppliers/:id/statement", show_statement)
   router.read("GET /problems/:id", show_problem)
+  router.read("GET /suppliers/:id/reminder", show_reminder)
+  router.read("GET /reminders", list_reminders)
 }
 
 data Filter is http.Query { status: Status? = none }
@@ -36,6 +41,27 @@ fn show_problem(_: Employee, request: http.Request, id: Int) -> Entry {
     statement.of(loaded).problems.first_where(entry => entry.problem.value.id == id)
       else panic("it was in the same snapshot")
   })
+}
+
+fn show_reminder(_: Employee, request: http.Request, id: Int) -> Reminder {
+  reminder_for(request, db.snapshot(tx => suppliers.find(edit tx, id)))
+    else fail error.new(404, "This supplier owes nothing.", code: "nothing_owed")
+}
+
+data Reminders is Json { items: List<Reminder> }
+
+fn list_reminders(_: Employee, request: http.Request) -> Reminders {
+  with_problems = db.all<Supplier>("""
+    select id, name from supplier
+    where id in (select supplier_id from product join problem on product_id = product.id)
+    order by id
+    """)
+  Reminders { items: with_problems.filter_map(supplier => reminder_for(request, supplier)) }
+}
+
+fn reminder_for(request: http.Request, supplier: Supplier) -> Reminder? {
+  loaded = db.snapshot(tx => load(edit tx, supplier.id))
+  request.compute(() => reminder.prepare(supplier, statement.of(loaded)))
 }
 
 fn load(edit tx: Tx, supplier_id: Int) -> Books {

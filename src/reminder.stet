@@ -1,0 +1,122 @@
+// Prepares a reminder for a supplier, in French. A person reads it and sends it.
+import json { Json }
+import time { Date }
+import ./books { ProblemKind }
+import ./money { Euros, UnitPrice }
+import ./statement { Entry, Statement, UnmatchedCredit }
+import ./suppliers { Supplier }
+import ./units { Thousandths, Unit }
+
+// `unmatched_credits` isn't in the text. It's for the bookkeeper to look at before sending, since a
+// credit with the wrong product or days may have been meant for one of these problems.
+pub data Reminder is Json {
+  supplier: Supplier,
+  total: Euros,
+  is_estimate: Bool,
+  problem_ids: List<Int>,
+  unmatched_credits: List<UnmatchedCredit>,
+  subject: Text,
+  text: Text,
+}
+
+// Returns none if nothing is owed.
+pub fn prepare(supplier: Supplier, account: Statement) -> Reminder? {
+  owed = account.problems.filter(entry => entry.status == :owed)
+  if owed.is_empty() { return none }
+
+  total = marked("{euros(account.owed)} HT", account.is_estimate)
+  var paragraphs: List<Text> = [
+    "Bonjour,",
+    "Sauf erreur de notre part, ces marchandises nous ont été facturées alors qu'elles manquaient"
+      + " ou ont été refusées à la livraison. Les montants sont hors taxes.",
+  ]
+  paragraphs.append(owed.map(item))
+  paragraphs.push("Merci de nous adresser un avoir de {total}.")
+  if account.is_estimate {
+    paragraphs.push("Les estimations reposent sur un poids moyen par pièce.")
+  }
+
+  paragraphs.push("Cordialement,")
+  Reminder {
+    supplier,
+    total: account.owed,
+    is_estimate: account.is_estimate,
+    problem_ids: owed.map(entry => entry.problem.value.id),
+    unmatched_credits: account.unmatched_credits,
+    subject: "Avoirs en attente : {total}",
+    text: paragraphs.join("\n\n"),
+  }
+}
+
+// The kitchen's own note is left out, since it wasn't written for the supplier.
+fn item(entry: Entry) -> Text {
+  problem = entry.problem.value
+  (some(charge), some(quantity), some(expected)) =
+    (entry.charged, entry.claimed_quantity, entry.expected) else panic("what's owed has a price")
+
+  price = "{unit_price(charge.unit_price)} {per(charge.unit)}"
+  var lines: List<Text> = [
+    "Livraison du {date(problem.day)}, {entry.product} : {kind(problem.kind)} de "
+      + measure(problem.quantity, problem.unit),
+    "Facture {charge.invoice} : {measure(quantity, problem.unit)} à {price}, soit {euros(expected)}",
+  ]
+  if quantity != problem.quantity { lines.push("Le reste a été remplacé ou n'a pas été facturé") }
+  for each in entry.matches {
+    if (each.document, each.amount) is (some(number), some(amount)) {
+      lines.push("Avoir {number} déjà reçu : {euros(amount)}")
+    }
+  }
+
+  lines.push("Reste dû : {marked(euros(entry.owed), entry.is_estimate)}")
+  "- " + lines.join("\n  ")
+}
+
+fn marked(amount: Str, is_estimate: Bool) -> Text {
+  if is_estimate { "{amount} (estimation)" } else { amount }
+}
+
+table kind(of: ProblemKind) -> Str {
+  :missing => "manque"
+  :refused => "refus"
+}
+
+table per(unit: Unit) -> Str {
+  :crate => "la caisse"
+  :piece => "la pièce"
+  :kilo  => "le kg"
+}
+
+fn measure(quantity: Thousandths, unit: Unit) -> Text {
+  plural = if quantity >= 2 { "s" } else { "" }
+  name = match unit {
+    :crate => "caisse{plural}"
+    :piece => "pièce{plural}"
+    :kilo => "kg"
+  }
+
+  "{with_comma(quantity.text().without_trailing_zeros())} {name}"
+}
+
+fn euros(amount: Euros) -> Text { "{with_comma(amount.text())} €" }
+
+// It has two places, or more if it needs them.
+fn unit_price(price: UnitPrice) -> Text {
+  "{with_comma(price.text().trim_suffix("0").trim_suffix("0"))} €"
+}
+
+fn with_comma(number: Str) -> Text { number.replace(".", ",") }
+
+fn date(day: Date) -> Text {
+  "{Int(day.day).zero_pad(2)}/{Int(day.month).zero_pad(2)}/{day.year}"
+}
+
+test unit_price {
+  10     => "10,00 €"
+  0.235  => "0,235 €"
+  0.2305 => "0,2305 €"
+}
+
+test measure {
+  1.5, :crate => "1,5 caisse"
+  20, :piece  => "20 pièces"
+}
