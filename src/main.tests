@@ -293,7 +293,8 @@ test "a promise is followed from the back door until it's been credited in full"
     next_week = full_invoice.replace("-01-0", "-01-1").replace("F-101", "F-102")
     _ = add("/invoices", next_week.replace("3.5", "3"))
     expect standing(id) == "owed 42.00"
-    expect problem(id).json_at("charged") == `{"invoice":"F-101","unit_price":3.5000,"unit":"kilo"}`
+    expect problem(id).json_at("charged")
+      == `{"invoice":"F-101","unit_price":3.5000,"unit":"kilo","open_quantity":12.000}`
 
     first_credit = add("/credit-notes", cheap_credit)
     expect standing(id) == "owed 6.00"
@@ -425,13 +426,13 @@ test "a reminder asks for what's still owed, and marks its estimates" {
     expect reply.text_at("subject") == "Avoirs en attente : 17,40 € HT (estimation)"
     expect reply.text_at("text").split_text("\n\n").list()[2..].join("\n\n") == """
       - Livraison du 04/01/2027, Tomates : refus de 2 caisses
-        Facture F-101 : 1 caisse à 3,50 € le kg, soit 21,00 €
+        Facture F-101 : 1 caisse (6 kg) à 3,50 € le kg, soit 21,00 €
         Le reste a été remplacé ou n'a pas été facturé
         Avoir AV-7 déjà reçu : 18,00 €
         Reste dû : 3,00 €
 
       - Livraison du 04/01/2027, Melons : manque de 3 pièces
-        Facture F-200 : 3 pièces à 4,00 € le kg, soit 14,40 €
+        Facture F-200 : 3 pièces (3,6 kg) à 4,00 € le kg, soit 14,40 €
         Reste dû : 14,40 € (estimation)
 
       Merci de nous adresser un avoir de 17,40 € HT (estimation).

@@ -54,11 +54,13 @@ fn item(entry: Entry) -> Text {
   (some(charge), some(quantity), some(expected)) =
     (entry.charged, entry.claimed_quantity, entry.expected) else panic("what's owed has a price")
 
+  var goods = measure(quantity, problem.unit)
+  if charge.unit != problem.unit { goods.add(" ({measure(charge.open_quantity, charge.unit)})") }
   price = "{unit_price(charge.unit_price)} {per(charge.unit)}"
   var lines: List<Text> = [
     "Livraison du {date(problem.day)}, {entry.product} : {kind(problem.kind)} de "
       + measure(problem.quantity, problem.unit),
-    "Facture {charge.invoice} : {measure(quantity, problem.unit)} à {price}, soit {euros(expected)}",
+    "Facture {charge.invoice} : {goods} à {price}, soit {euros(expected)}",
   ]
   if quantity != problem.quantity { lines.push("Le reste a été remplacé ou n'a pas été facturé") }
   for each in entry.matches {

@@ -31,7 +31,8 @@ pub data Match {
   is_estimate: Bool,
 }
 
-pub data Charge { invoice: Text, unit_price: UnitPrice, unit: Unit }
+// `open_quantity` is what was neither left off nor replaced, in the invoice's unit.
+pub data Charge { invoice: Text, unit_price: UnitPrice, unit: Unit, open_quantity: Thousandths }
 
 // `claimed_quantity` and `expected` are missing while the problem waits for its invoice.
 pub data Entry is Json {
@@ -106,6 +107,7 @@ fn entry(finding: Finding, replacements: [Replacement], names: Names) -> Entry {
       invoice: name_of(names.invoices, line.invoice_id),
       unit_price: line.unit_price,
       unit: line.unit,
+      open_quantity: settlement.sizes.quantity(settlement.open(), line.unit),
     }),
     matches: settlement.made_good.map(each => goods_match(each, finding, names)) + credits,
     claimed_quantity: settlement.expected().map(_ => settlement.quantity(settlement.open())),
