@@ -1,0 +1,116 @@
+#!/usr/bin/env python3
+"""Runs the built program on years of books, and on the largest documents that it accepts.
+
+An argument sets the number of years.
+"""
+import datetime
+import decimal
+import http.client
+import json
+import os
+import subprocess
+import sys
+import time
+
+TOKEN = "a token that's only for this test"
+START = datetime.date(2010, 1, 4)
+
+
+def call(method, path, body=None, status=200):
+    connection = http.client.HTTPConnection("127.0.0.1", int(os.environ["PORT"]))
+    headers = {"authorization": f"Bearer {TOKEN}", "content-type": "application/json"}
+    connection.request(method, path, None if body is None else json.dumps(body), headers)
+    reply = connection.getresponse()
+    text = reply.read()
+    assert reply.status == status, (method, path, reply.status, text[:300])
+    return json.loads(text, parse_float=decimal.Decimal)
+
+
+def add(path, **fields):
+    return call("POST", path, fields, 201)["id"]
+
+
+def timed(path):
+    began = time.monotonic()
+    reply = call("GET", path)
+    print(f"GET {path}: {time.monotonic() - began:.2f} s")
+    return reply
+
+
+def day(n):
+    return str(START + datetime.timedelta(days=n))
+
+
+def days(first, last):
+    return {"first": day(first), "last": day(last)}
+
+
+def busy_supplier(weeks):
+    """Bills 40 products daily, with two problems a day. Only one of those is ever credited."""
+    supplier = add("/suppliers", name="Busy")
+    products = [
+        add("/products", supplier_id=supplier, name=f"P{n}", unit="kilo", sizes={"kilos_per_crate": 6})
+        for n in range(40)
+    ]
+    owed = 0
+    for week in range(weeks):
+        price = 2 + week % 5
+        lines, credits = [], []
+        for n in range(7 * week, 7 * week + 7):
+            credited, forgotten = products[n % 20], products[20 + n % 20]
+            for product in credited, forgotten:
+                add("/problems", product_id=product, day=day(n), kind="missing",
+                    quantity=1, unit="crate", ordered=5)
+            lines += [
+                dict(product_id=product, days=days(n, n), quantity=30, unit="kilo", unit_price=price)
+                for product in products
+            ]
+            credits.append(dict(product_id=credited, quantity=6, unit="kilo", amount=6 * price))
+            owed += 6 * price
+        header = dict(supplier_id=supplier, number=f"{week}", days=days(7 * week, 7 * week + 6))
+        add("/invoices", **header, lines=lines)
+        add("/credit-notes", **header, lines=credits)
+    return supplier, owed
+
+
+def largest_supplier():
+    """Has every number at its limit, and 500 credit lines that each cover a year of problems."""
+    supplier = add("/suppliers", name="Largest")
+    product = add("/products", supplier_id=supplier, name="P", unit="crate",
+                  sizes={"pieces_per_crate": 1000, "kilos_per_crate": 100})
+    for n in range(366):
+        for kind in "missing", "refused":
+            add("/problems", product_id=product, day=day(n), kind=kind,
+                quantity=5000, unit="crate", ordered=10000, note="é" * 500)
+    header = dict(supplier_id=supplier, number="1", days=days(0, 365))
+    line = dict(product_id=product, quantity=10000, unit="crate")
+    charged = [dict(line, days=days(n, n), unit_price=10000) for n in range(366)]
+    add("/invoices", **header, lines=charged + [dict(line, unit_price=0)] * 134)
+    add("/credit-notes", **header, lines=[dict(line, amount=10_000_000)] * 500)
+    return supplier, (366 - 134) * 100_000_000 - 500 * 10_000_000
+
+
+def wait_for_server():
+    for _ in range(300):
+        try:
+            return call("GET", "/suppliers")
+        except ConnectionError:
+            time.sleep(0.1)
+    sys.exit("the server didn't start")
+
+
+server = subprocess.Popen([os.environ["PROGRAM"]], env=dict(os.environ, ADMIN_TOKEN=TOKEN))
+try:
+    wait_for_server()
+    years = int(sys.argv[1]) if len(sys.argv) > 1 else 3
+    expected = [busy_supplier(52 * years), largest_supplier()]
+    for supplier, owed in expected:
+        statement = timed(f"/suppliers/{supplier}/statement")
+        assert statement["owed"] == owed, (statement["owed"], owed)
+        assert statement["unmatched_credits"] == [] and not statement["is_estimate"]
+    assert timed("/problems/1")["status"] == "settled"
+    reminders = timed("/reminders")["items"]
+    assert [(each["supplier"]["id"], each["total"]) for each in reminders] == expected
+finally:
+    server.terminate()
+    server.wait()
