@@ -3,6 +3,7 @@
 import json
 import keys { FakeKeys }
 import tasks
+import server/access_test { Customer }
 import server/db { Schema }
 import server/scenarios { Reply, TestClient, anonymous, as_user, kill, start, wait }
 import server/test_db
@@ -464,4 +465,40 @@ test "each supplier that owes something gets its own reminder" {
     expect admin().get("/reminders").text_at("items.0.supplier.name") == "Ferme du Vexin"
     expect admin().get("/suppliers/1/reminder").contains("nothing_owed")
   })
+}
+
+fn set_up_team(name: Str) -> Customer {
+  (bookkeeper, chef) = (hire("{name} books", "bookkeeper"), hire("{name} chef", "kitchen"))
+  supplier = chef.post("/suppliers", `{"name":"NAME"}`.replace("NAME", name)).int_at("id")
+  tomatoes = `{"supplier_id":1,"name":"Tomates","unit":"kilo","sizes":{"kilos_per_crate":6}}`
+  product = chef.post("/products", for_ids(tomatoes, supplier, 0)).int_at("id")
+  _ = chef.put("/products/{product}/sizes", `{"kilos_per_crate":6,"average_piece_kilos":0.1}`)
+  id = chef.post("/problems", for_ids(spoiled_tomatoes, supplier, product)).int_at("id")
+  _ = chef.post("/problems/{id}/replacements", one_crate_on_tuesday)
+  _ = bookkeeper.post("/invoices", for_ids(full_invoice, supplier, product))
+  _ = bookkeeper.post("/credit-notes", for_ids(cheap_credit.replace("36", "9"), supplier, product))
+  Customer {
+    people: [bookkeeper, chef],
+    staff: [admin()],
+    staff_only: ["/accounts/*"],
+    never_changes: [
+      ([chef], "select * from invoice"),
+      ([chef], "select * from invoice_line"),
+      ([chef], "select * from credit_note"),
+      ([chef], "select * from credit_line"),
+    ],
+    refused: [(chef, "PUT DELETE /problems/:id/write-off")],
+  }
+}
+
+fn for_ids(body: Str, supplier: Int, product: Int) -> Text {
+  body
+    .replace(`"supplier_id":1`, "\"supplier_id\":{supplier}")
+    .replace(`"product_id":1`, "\"product_id\":{product}")
+}
+
+// This finds each route by itself, including any that's added later.
+test "no route lets in a stranger, or lets the kitchen change the bookkeeper's papers" {
+  set_time_limit(5m)
+  access_test.run(with_server, set_up_team, [:shared("/*")], read_rows: test_db.rows)
 }
