@@ -16,3 +16,41 @@
 4. A credit counts once, and only toward the supplier, the product and the days that it names.
 5. A reminder asks for all that's still owed, and never for money that has been credited.
 6. A problem, an invoice or a credit note that's entered twice doesn't count twice.
+
+## Other rules
+**Products**
+- A quantity is refused unless the product's sizes convert it to the product's own unit.
+- Sizes apply to past deliveries too. So a different crate is a new product, and changing a crate's
+  size needs `?is_correction=true`. A unit that converts can't be made to stop converting.
+
+**At the back door**
+- A product has at most one shortage and one refusal a day. They give the same order, and together
+  can't exceed it. A problem has at most one replacement a day, and those can't exceed the problem. An
+  estimate may exceed either, but no more is claimed than was billed.
+- A day is from the year 2000 up to today in Paris.
+- Deleting a problem deletes its replacements.
+
+**Matching**
+- If an invoice covers a day and no line charges for the product, it was left off. A later invoice that
+  charges for it reopens the problem.
+- A line's order counts as at least what the kitchen noted for its days.
+- Billing more than was ordered isn't claimed in itself. But if a replacement came on that line's days,
+  that much of it wasn't free. If the line's order isn't known, the replacement is taken to be free.
+- A free line that wasn't noted at the door makes up for problems of its own days and the 14 before.
+- Each claim is rounded down to a cent.
+- A credit is judged by its amount, so one at a lower price leaves the difference owed. Its quantity
+  only decides which problems it goes to. A surplus is listed as unmatched, and isn't taken off other
+  days or products.
+- Where something lumped could be for several problems, the choice that uses the most of it wins. Next
+  comes a problem of that very size, and then the oldest, or for a free line the newest. If the papers
+  fit several stories, the one that's found may split a problem, and be a few cents off.
+- A problem that shares an invoice line, a free line or a credit line with an estimate is marked too.
+  So are problems that share one if comparing their units takes an average. A crate's weight divided by
+  its count is an average.
+- A written-off problem is still matched, so its credit doesn't pass to another.
+
+**Sizes**
+- A quantity is at most 10,000, to three places. A price is at most 10,000 €, to four. A crate holds at
+  most 1,000 pieces, and a crate or a piece weighs at most 100 kg.
+- A document has at most 500 lines and spans at most 366 days. Its number is unique for its supplier,
+  whatever its case, as is a product's name.
