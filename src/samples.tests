@@ -1,6 +1,6 @@
 // Short ways to write records in tests. A day is a number, which counts from 1 January 2027.
 import time { Date }
-import ./books { CreditLine, Invoice, InvoiceLine, Problem, Replacement }
+import ./books { CreditLine, CreditNote, Invoice, InvoiceLine, Problem, Replacement }
 import ./calendar { Days }
 import ./money { Credit, UnitPrice }
 import ./units { PositiveQuantity, Quantity, Unit }
@@ -54,6 +54,10 @@ pub fn billed(
     ordered: ordered.map(each => each.0),
     ordered_unit: (ordered else goods).1,
   }
+}
+
+pub fn credit_note() -> CreditNote {
+  CreditNote { id: 1, supplier_id: 1, number: "AV-1", days: days(0, 365) }
 }
 
 // A line of credit note 1.
