@@ -5,6 +5,7 @@ import ./money { Credit, Euros, UnitPrice }
 import ./samples { Measure, billed, credit, credit_note, invoice, replaced, short }
 import ./statement { Entry, Way }
 import ./units { Quantity, Sizes, Thousandths, Unit }
+import ./matching
 
 // Five crates of each are ordered every day. A crate holds `noted` as the kitchen may count it, and
 // `billed` as the supplier does. So melons that are noted by the piece are estimates.
@@ -230,4 +231,85 @@ test "papers that go day by day tell what became of every crate" (stories: [Stor
 
     expect owed_that_day == stories.sum(story => story.owed(day, layout))
   }
+}
+
+// ## Lumped papers
+// These may fit several stories, which put the same goods on different days.
+
+data Lumping { days_apart: Few, days_per_line: Few, days_per_credit: Few }
+
+fn Lumping.layout(self) -> Layout {
+  Layout {
+    days_apart: @days_apart,
+    days_per_line: @days_per_line,
+    days_per_credit: @days_per_credit,
+  }
+}
+
+fn Story.count(self, is_counted: fn(Fate) -> Bool) -> Int {
+  @deliveries.sum(delivery => delivery.count(is_counted))
+}
+
+fn Story.owed_in_all(self, layout: Layout) -> Euros {
+  List.filled_by(layout.last_day(), day => @owed(day, layout)).sum()
+}
+
+// The same story, with some crates' fates changed.
+fn Story.retold(self, change: fn(Fate) -> Fate) -> Story {
+  var story = self
+  for edit delivery in story.deliveries {
+    for edit crate in delivery.crates { crate = crate.map(change) }
+  }
+
+  story
+}
+
+fn Story.at_one_price(self) -> Story { Story { ..self, prices: [@prices[0]; 5] } }
+
+fn Story.with_no_billed_replacement(self) -> Story {
+  @retold(fate => if fate.comeback == :charged { :left_off } else { fate })
+}
+
+// What's still asked for, and the credit that no problem accounts for. `splits` counts the problems
+// that were split within a crate.
+data Outcome { unpaid: Euros, unmatched: Euros, splits: Int }
+
+// Whichever story is found, it has to claim just as many crates of each article.
+fn outcome(stories: [Story], layout: Layout) -> Outcome {
+  matches = matching.match_up(papers(stories, layout))
+  var splits = 0
+  for article in Article.all {
+    crate = article.sizes.grains(1, :crate)
+    own = matches.findings.filter(each => each.settlement.problem.product_id == article.id())
+    expect own.sum(each => each.settlement.open())
+      == crate * stories[Int(article)].count(fate => fate.is_due())
+    splits += own.count(each => each.settlement.open() % crate != 0)
+  }
+
+  Outcome {
+    unpaid: matches.findings.sum(each => each.unpaid() else panic("nothing is held")),
+    unmatched: matches.unmatched.sum(each => each.amount),
+    splits,
+  }
+}
+
+// A split is to a thousandth of a crate, which is worth under 3 cents here.
+fn Outcome.matches_every_credit(self) -> Bool { @unmatched.units <= 3 * @splits }
+
+// Only a claim for a split crate is rounded, and it loses less than a cent.
+fn Outcome.comes_to(self, owed: Euros) -> Bool {
+  0 <= (owed - (@unpaid - @unmatched)).units <= @splits
+}
+
+test "lumped papers tell how much is owed, unless free lines cross prices" (
+  drawn: [Story; 3],
+  lumping: Lumping,
+) {
+  stories = drawn.map(story => {
+    (if story.lists_free_goods { story.at_one_price() } else { story }).with_no_billed_replacement()
+  })
+
+  found = outcome(stories, lumping.layout())
+  expect found.matches_every_credit()
+  expect found.comes_to(stories.sum(story => story.owed_in_all(lumping.layout())))
 }
