@@ -6,6 +6,10 @@
 - **How is a smaller invoice recognized?** Only against what was ordered. So the sous chef notes the
   ordered quantity with each problem, and the bookkeeper gives the ordered total of an invoice line
   that lumps several days. Until that's known, nothing is claimed.
+- **Which replacement was billed?** A line only gives a total, so billing a replacement and leaving
+  other goods off can cancel out. The replacement is then taken to be free, unless its own problem
+  was left off. Credits aren't used as evidence, so if the guess is wrong, the reminder claims the
+  wrong problem and comes with an unmatched credit for the right one.
 - **How close must a credit come to an estimate?** No tolerance is assumed. The difference stays
   owed, marked as an estimate, until the bookkeeper writes it off.
 
@@ -36,6 +40,8 @@
 - A line's order counts as at least what the kitchen noted for its days.
 - Billing more than was ordered isn't claimed in itself. But if a replacement came on that line's days,
   that much of it wasn't free. If the line's order isn't known, the replacement is taken to be free.
+- A replacement for goods that were left off is taken to be billed, unless it's on a free line. So
+  the line for its day left that much more off, or another replacement on it was free.
 - A free line that wasn't noted at the door makes up for problems of its own days and the 14 before.
 - Each claim is rounded down to a cent.
 - A credit is judged by its amount, so one at a lower price leaves the difference owed. Its quantity
@@ -44,9 +50,9 @@
 - Where something lumped could be for several problems, the choice that uses the most of it wins. Next
   comes a problem of that very size, and then the oldest, or for a free line the newest. If the papers
   fit several stories, the one that's found may split a problem, and be a few cents off.
-- A problem that shares an invoice line, a free line or a credit line with an estimate is marked too.
-  So are problems that share one if comparing their units takes an average. A crate's weight divided by
-  its count is an average.
+- A problem that shares an invoice line, a free line or a credit line with an estimate is marked too,
+  even if only a replacement puts it on that line. So are problems that share one if comparing their
+  units takes an average. A crate's weight divided by its count is an average.
 - A written-off problem is still matched, so its credit doesn't pass to another.
 
 **Sizes**

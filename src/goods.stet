@@ -81,10 +81,10 @@ pub fn settle(history: History, planned: Map<Int, Euros>) -> List<Settlement> {
     hold: hold_of(billings[at], balances),
   })
 
-  offers = left_off(history, billings, balances) + free_goods(history, balances)
+  offers = offers_of(history, billings, balances)
   shared = share(
     offers.map(offer => offer.portion) + room_for_credits(settlements, planned),
-    history.problems.map(each => Goods.of(history.sizes, each.quantity, each.unit)),
+    shortfalls(history),
   )
 
   for link in shared.links {
@@ -110,6 +110,15 @@ pub fn settle(history: History, planned: Map<Int, Euros>) -> List<Settlement> {
   settlements
 }
 
+fn offers_of(history: History, billings: [Billing], balances: [Balance?]) -> List<Offer> {
+  free_lines = history.lines.filter(line => line.unit_price == 0)
+  invoiced = find_on_invoices(history, balances, free_lines)
+  smaller = left_off(history, billings, balances)
+  replaced = free_replacements(history, invoiced.free)
+  hidden = find_hidden(history, suspects_of(history, balances, invoiced), smaller, replaced)
+  smaller + hidden + replaced + unnoted_goods(history, free_lines, invoiced.unnoted)
+}
+
 fn hold_of(billing: Billing, balances: [Balance?]) -> Hold? {
   match billing {
     :awaited => :awaiting_invoice
@@ -122,10 +131,14 @@ fn hold_of(billing: Billing, balances: [Balance?]) -> Hold? {
 // ## Sharing goods
 
 // `units` has the unit of every quantity that this one was worked out from.
-data Goods { grains: Amount, units: Set<Unit> }
+data Goods { grains: Amount, units: Set<Unit> = Set() }
 
 fn Goods.of(sizes: Sizes, quantity: Quantity, unit: Unit) -> Goods {
   Goods { grains: sizes.grains(quantity, unit), units: Set.of([unit]) }
+}
+
+fn shortfalls(history: History) -> List<Goods> {
+  history.problems.map(each => Goods.of(history.sizes, each.quantity, each.unit))
 }
 
 // Goods, and the positions of the needs that they may go to, with the likeliest first.
@@ -136,6 +149,10 @@ data Offer { source: Source, portion: Portion }
 data Shared { links: List<Link>, left: List<Goods>, lacking: List<Goods> }
 
 fn share(portions: [Portion], needs: [Goods]) -> Shared {
+  share_along(links_of(portions, needs), portions.map(portion => portion.goods), needs)
+}
+
+fn links_of(portions: [Portion], needs: [Goods]) -> List<Link> {
   var links = List<Link>()
   for offer, portion in portions {
     // The very same quantity is likelier still.
@@ -144,7 +161,10 @@ fn share(portions: [Portion], needs: [Goods]) -> Shared {
     }
   }
 
-  offers = portions.map(portion => portion.goods)
+  links
+}
+
+fn share_along(links: [Link], offers: [Goods], needs: [Goods]) -> Shared {
   given =
     allocation.allocate(offers.map(each => each.grains), needs.map(each => each.grains), links)
   marks = allocation.spread(
@@ -233,45 +253,58 @@ fn left_off(history: History, billings: [Billing], balances: [Balance?]) -> List
 
 // ## Free replacements
 
+// `free` has the part of each replacement that wasn't billed, and `unlisted` the part of that which
+// is on no free line. `billed` links a line to each replacement of its days. `unnoted` has the rest
+// of each free line.
+data Invoiced { free: List<Goods>, unlisted: List<Goods>, billed: List<Link>, unnoted: List<Goods> }
+
 // A replacement that was noted at the door may also be on an invoice. If it's there as a free line,
 // the two are the same goods. If it's billed on top of the order, it wasn't free.
-fn free_goods(history: History, balances: [Balance?]) -> List<Offer> {
+fn find_on_invoices(history: History, balances: [Balance?], free_lines: [InvoiceLine]) -> Invoiced {
   (sizes, replacements) = (history.sizes, history.replacements)
-  free_lines = history.lines.filter(line => line.unit_price == 0)
-  var invoiced = free_lines.map(line => Portion {
+  listed = free_lines.map(line => Portion {
     goods: Goods.of(sizes, line.quantity, line.unit),
     takers: brought_on(line.days, replacements),
   })
 
-  for at, line in history.lines {
-    balance = balances[at] else continue
-    invoiced.push(Portion { goods: balance.over, takers: brought_on(line.days, replacements) })
-  }
+  extras = List.filled_by(history.lines.size, at => match balances[at] {
+    some(balance) => Portion {
+      goods: balance.over,
+      takers: brought_on(history.lines[at].days, replacements),
+    }
+    none => Portion { goods: Goods { grains: 0 }, takers: [] }
+  })
 
-  shared = share(invoiced, replacements.map(each => Goods.of(sizes, each.quantity, each.unit)))
-  var free = shared.lacking
+  shared =
+    share(listed + extras, replacements.map(each => Goods.of(sizes, each.quantity, each.unit)))
+  var free = shared.lacking, billed = List<Link>()
   for link in shared.links {
-    if link.offer < free_lines.size { free[link.need].grains += link.amount }
+    if link.offer < listed.size {
+      free[link.need].grains += link.amount
+    } else {
+      billed.push(Link { ..link, offer: link.offer - listed.size })
+    }
   }
 
-  var offers = List<Offer>()
-  for at, replacement in replacements {
-    takers = positions(history.problems, problem => problem.id == replacement.problem_id)
-    offers.push(Offer {
-      source: :replacement(replacement.id),
-      portion: Portion { goods: free[at], takers },
-    })
-  }
+  Invoiced { free, unlisted: shared.lacking, billed, unnoted: shared.left[..listed.size] }
+}
 
-  for at, line in free_lines {
+fn free_replacements(history: History, free: [Goods]) -> List<Offer> {
+  List.filled_by(free.size, at => replacement_offer(history, at, free[at]))
+}
+
+fn replacement_offer(history: History, at: Size, goods: Goods) -> Offer {
+  Replacement { id, problem_id, .. } = history.replacements[at]
+  takers = positions(history.problems, problem => problem.id == problem_id)
+  Offer { source: :replacement(id), portion: Portion { goods, takers } }
+}
+
+fn unnoted_goods(history: History, free_lines: [InvoiceLine], unnoted: [Goods]) -> List<Offer> {
+  List.filled_by(free_lines.size, at => {
+    line = free_lines[at]
     takers = positions(history.problems, problem => may_make_up_for(line.days, problem)).reversed()
-    offers.push(Offer {
-      source: :free_line(line.invoice_id),
-      portion: Portion { goods: shared.left[at], takers },
-    })
-  }
-
-  offers
+    Offer { source: :free_line(line.invoice_id), portion: Portion { goods: unnoted[at], takers } }
+  })
 }
 
 fn brought_on(days: Days, replacements: [Replacement]) -> List<Size> {
@@ -281,6 +314,72 @@ fn brought_on(days: Days, replacements: [Replacement]) -> List<Size> {
 fn may_make_up_for(free_days: Days, problem: Problem) -> Bool {
   problem.day <= free_days.last
     and time.days_between(problem.day, free_days.first) <= free_goods_reach
+}
+
+// ## What a billed replacement hides
+// A supplier may leave goods off and bill their replacement. That makes the later line larger,
+// which can hide that it left other goods off, or that another replacement was free. So a
+// replacement that its problem doesn't need is taken to be billed, in place of goods that only
+// seemed to be.
+
+// The goods that a line seems to have billed, and may not have if it billed one of `replacements`.
+data Suspects { replacements: List<Size>, offers: List<Offer> }
+
+fn suspects_of(history: History, balances: [Balance?], invoiced: Invoiced) -> List<Suspects> {
+  var all = List<Suspects>()
+  for at, links in invoiced.billed.group_by(link => link.offer) {
+    balance = balances[at] else panic("only a line whose order is known bills a replacement")
+    unlisted = links.sum(link => invoiced.unlisted[link.need].grains)
+    short = Portion { goods: Goods { grains: unlisted }, takers: balance.problems }
+    others = links.map(link => replacement_offer(history, link.need, Goods { grains: link.amount }))
+
+    all.push(Suspects {
+      replacements: links.map(link => link.need),
+      offers: [Offer { source: :left_off(history.lines[at].invoice_id), portion: short }] + others,
+    })
+  }
+
+  all
+}
+
+// In a trial, each line's bill is a need that its suspects start by filling. Returns the part of
+// each that a spare replacement then pushes out, toward a problem that lacks it.
+fn find_hidden(
+  history: History,
+  suspects: [Suspects],
+  left_off: [Offer],
+  replaced: [Offer],
+) -> List<Offer> {
+  var hidden = suspects.flat_map(each => each.offers)
+  if hidden.is_empty() { return hidden }
+
+  var needs = shortfalls(history)
+  portions = (hidden + left_off + replaced).map(offer => offer.portion)
+  var links = links_of(portions, needs), in_bills = List<Size>()
+  for each in suspects {
+    for offer in each.offers {
+      in_bills.push(links.size)
+      links.push(Link {
+        offer: in_bills.size - 1,
+        need: needs.size,
+        amount: offer.portion.goods.grains,
+      })
+    }
+
+    for at in each.replacements {
+      links.push(Link { offer: hidden.size + left_off.size + at, need: needs.size })
+    }
+
+    needs.push(Goods { grains: each.offers.sum(offer => offer.portion.goods.grains) })
+  }
+
+  trial = share_along(links, portions.map(portion => portion.goods), needs)
+  for at, edit offer in hidden {
+    offer.portion.goods.grains -= trial.links[in_bills[at]].amount
+    offer.portion.goods.units = trial.left[at].units
+  }
+
+  hidden
 }
 
 // ## Credited goods

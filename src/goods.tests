@@ -94,6 +94,39 @@ test "a replacement that was billed on top of the order wasn't free" {
   expect claims([monday()], lines, [replaced(4, on: 5, (2, :crate))]) == [6]
 }
 
+test "a line that bills a replacement doesn't hide what it left off" {
+  // Each day is two crates short, which come the next day. Just what came is billed.
+  problems = [4, 5, 6].map(on => short(on, (2, :crate), of: (5, :crate)))
+  replacements = [4, 5].map(id => replaced(id, on: id + 1, (2, :crate)))
+  later = [billed(5, 5, (5, :crate), 20), billed(6, 6, (5, :crate), 20)]
+  expect claims(problems, [billed(4, 4, (3, :crate), 20)] + later, replacements) == [0, 0, 0]
+
+  // If the first day was billed in full, the replacements were free and the last day is owed.
+  expect claims(problems, [billed(4, 4, (5, :crate), 20)] + later, replacements) == [0, 0, 40]
+}
+
+test "of two replacements, the one that was billed is for the goods that were left off" {
+  problems = [3, 4].map(on => short(on, (2, :crate), of: (5, :crate)))
+  replacements = [replaced(3, on: 5, (2, :crate)), replaced(4, on: 6, (2, :crate))]
+  (third, fourth) = each((Quantity(3), Quantity(5)), (Quantity(5), Quantity(3)))
+  lines = [
+    billed(3, 3, (third, :crate), 20),
+    billed(4, 4, (fourth, :crate), 20),
+    billed(5, 6, (12, :crate), 20, ordered: (10, :crate)),
+  ]
+  expect claims(problems, lines, replacements) == [0, 0]
+}
+
+test "a replacement on a free line wasn't billed, even if its problem was left off" {
+  problems = [4, 5].map(on => short(on, (2, :crate), of: (5, :crate)))
+  lines = [
+    billed(4, 4, (3, :crate), 20),
+    billed(5, 5, (5, :crate), 20),
+    billed(5, 5, (2, :crate), 0),
+  ]
+  expect claims(problems, lines, [replaced(4, on: 5, (2, :crate))]) == [0, 40]
+}
+
 test "a free line makes up for a problem of the last two weeks" {
   for (on, claimed) in [(3, Euros(12)), (4, 6), (18, 6), (19, 12)] {
     lines = [billed(4, 4, (30, :kilo), 1), billed(on, on, (1, :crate), 0)]

@@ -313,3 +313,20 @@ test "lumped papers tell how much is owed, unless free lines cross prices" (
   expect found.matches_every_credit()
   expect found.comes_to(stories.sum(story => story.owed_in_all(lumping.layout())))
 }
+
+// The totals don't show which replacement was billed, so a credit may end up unmatched beside a
+// claim of the same size. NOTES.md has that question.
+test "lumped papers tell how many crates are due, even if replacements were billed" (
+  drawn: [Story; 3],
+  lumping: Lumping,
+  prices_change: Bool,
+) {
+  // A free line is taken for a noted replacement of its days, so here the kitchen notes them all.
+  stories = drawn.map(story => {
+    noted = story.retold(fate => if fate == :replaced_unnoted { :replaced } else { fate })
+    if prices_change { noted } else { noted.at_one_price() }
+  })
+
+  found = outcome(stories, lumping.layout())
+  expect prices_change or found.comes_to(stories.sum(story => story.owed_in_all(lumping.layout())))
+}
