@@ -10,6 +10,9 @@
   other goods off can cancel out. The replacement is then taken to be free, unless its own problem
   was left off. Credits aren't used as evidence, so if the guess is wrong, the reminder claims the
   wrong problem and comes with an unmatched credit for the right one.
+- **Which problem was a free line for?** If prices changed, the answer changes what's owed. A credit
+  for one product and one day settles it. One that lumps days or products may not, and the reminder
+  may then come with part of that credit unmatched. So look at those before sending one.
 - **How close must a credit come to an estimate?** No tolerance is assumed. The difference stays
   owed, marked as an estimate, until the bookkeeper writes it off.
 

@@ -53,13 +53,18 @@ pub fn value_of(goods: Grains, sizes: Sizes, line: InvoiceLine) -> Euros {
   Euros.units(cents else panic("the limits on goods and prices keep this in range"))
 }
 
-// How much costs this amount at the line's price, rounded up. The amount is at most a problem's
-// value.
-pub fn quantity_worth(amount: Euros, unit: Unit, sizes: Sizes, line: InvoiceLine) -> Quantity {
+// How much costs this amount at the line's price. The amount is at most a problem's value.
+pub fn quantity_worth(
+  amount: Euros,
+  unit: Unit,
+  sizes: Sizes,
+  line: InvoiceLine,
+  rounding: Round,
+) -> Quantity {
   thousandths = (amount.units * 100_000).mul_div(
     sizes.scale(line.unit),
     line.unit_price.units * sizes.scale(unit),
-    :ceiling,
+    rounding,
   )
   Quantity.units(thousandths else panic("it's at most the problem's quantity"))
 }

@@ -36,6 +36,10 @@ pub data Earmark { line: Size, amount: Euros }
 // `offer` tells them from the product's other such goods.
 pub data Movable { offer: Size, goods: Grains }
 
+// The credit that a problem is likely to get, and any more that covers it and has no other use.
+// Neither is more than the problem is worth.
+pub data Prospect { likely: Euros = 0, spare: Euros = 0 }
+
 pub data Settlement {
   problem: Problem,
   sizes: Sizes,
@@ -71,7 +75,7 @@ pub fn Settlement.may_be_credited(self) -> Bool {
 
 // Returns a settlement for each problem. `planned` has the credit that problems are likely to get,
 // by their ids, and their goods are left open if there's a choice.
-pub fn settle(history: History, planned: Map<Int, Euros>) -> List<Settlement> {
+pub fn settle(history: History, planned: Map<Int, Prospect>) -> List<Settlement> {
   billings = history.problems.map(each => billing.billing_of(each, history.invoices, history.lines))
   balances = List.filled_by(history.lines.size, at => balance_of(history, billings, at))
   var settlements = List.filled_by(history.problems.size, at => Settlement {
@@ -385,19 +389,23 @@ fn find_hidden(
 // ## Credited goods
 
 // These come after the real offers, so they only make those move to other problems. They ask first
-// for the goods that each credit pays for, and then for the rest of its problem.
-fn room_for_credits(settlements: [Settlement], planned: Map<Int, Euros>) -> List<Portion> {
-  var paid_for = List<Portion>(), rest = List<Portion>()
+// for the goods that each credit pays for, then for those that a spare credit could pay for in
+// full, and then for the rest of each credited problem.
+fn room_for_credits(settlements: [Settlement], planned: Map<Int, Prospect>) -> List<Portion> {
+  var paid_for = List<Portion>(), hoped_for = List<Portion>(), rest = List<Portion>()
   for at, settlement in settlements {
     Settlement { problem, sizes, line, .. } = settlement
-    amount = planned.get(problem.id) else continue
+    Prospect { likely, spare } = planned.get(problem.id) else continue
     price = line else panic("only what was charged is credited")
-    quantity = billing.quantity_worth(amount, problem.unit, sizes, price)
+    more = billing.quantity_worth(spare, problem.unit, sizes, price, :floor)
+    hoped_for.push(Portion { goods: Goods.of(sizes, more, problem.unit), takers: [at] })
+    if likely == 0 { continue }
+    quantity = billing.quantity_worth(likely, problem.unit, sizes, price, :ceiling)
     paid_for.push(Portion { goods: Goods.of(sizes, quantity, problem.unit), takers: [at] })
     rest.push(Portion { goods: Goods.of(sizes, problem.quantity, problem.unit), takers: [at] })
   }
 
-  paid_for + rest
+  paid_for + hoped_for + rest
 }
 
 // Splits each credit line that has a quantity among the open goods that it covers.

@@ -3,7 +3,7 @@
 import ./allocation { Amount, Link, Marks }
 import ./billing
 import ./books { Books, CreditLine }
-import ./goods { History, Settlement }
+import ./goods { History, Prospect, Settlement }
 import ./money { Euros }
 import ./units { Grains }
 
@@ -62,7 +62,7 @@ pub fn match_up(books: Books) -> Matches {
 fn settle_goods(
   books: Books,
   credit_lines: [CreditLine],
-  planned: Map<Int, Euros>,
+  planned: Map<Int, Prospect>,
 ) -> List<Settlement> {
   problems = books.problems.sorted_by(each => (each.day, each.id)).group_by(each => each.product_id)
   lines = books.invoice_lines.group_by(line => line.product_id)
@@ -113,12 +113,14 @@ fn cents_of(lines: [CreditLine]) -> List<Amount> { lines.map(line => Amount(line
 // ## Making room for credits
 // If a line for the week is two kilos smaller, that could be Monday's shortage or Wednesday's. If
 // Monday's was credited, it must be Wednesday's. So credits are first shared in a trial where such
-// goods may move. It's in money, since a credit may span several prices and products.
+// goods may move. It's in money, since a credit may span several prices and products. A free line
+// keeps its value there even if it moves to another price, so a credit that's left over may yet
+// fit.
 
 type Mark = estimate
 
 // `credits` is by problem id. `marks` has each credit line and problem that an estimate can affect.
-data Plan { credits: Map<Int, Euros>, marks: Marks<Mark> }
+data Plan { credits: Map<Int, Prospect>, marks: Marks<Mark> }
 
 fn plan_credits(lines: [CreditLine], drafts: [Settlement]) -> Plan {
   var offers = List<Amount>(), needs = List<Amount>(), links = List<Link>()
@@ -141,11 +143,15 @@ fn plan_credits(lines: [CreditLine], drafts: [Settlement]) -> Plan {
     links.push(Link { offer: first_credit + link.offer, need: link.need })
   }
 
-  var credits = Map<Int, Euros>()
-  for link in allocation.allocate(offers, needs, links).links {
-    if link.offer >= first_credit and link.amount > 0 {
-      credits.get_or_insert(drafts[link.need].problem.id, 0) += Euros.units(link.amount)
-    }
+  trial = allocation.allocate(offers, needs, links)
+  var credits = Map<Int, Prospect>()
+  for link in trial.links {
+    if link.offer < first_credit { continue }
+    (given, left) = (link.amount, trial.left[link.offer])
+    if given == 0 and left == 0 { continue }
+    edit prospect = credits.get_or_insert(drafts[link.need].problem.id, Prospect {})
+    prospect.likely += Euros.units(given)
+    prospect.spare = Euros.units(min(prospect.spare.units + left, needs[link.need]))
   }
 
   own = drafts.map(each => if each.is_estimate { Set.of([Mark.estimate]) } else { Set() })

@@ -121,3 +121,22 @@ test "a credit that's too small doesn't split what was left off" {
 
   expect after([credit(4, 4, 5, goods: (2, :kilo))], books) == ([1, 0], 0)
 }
+
+test "a free line moves to a cheaper problem, to make room for a credit" {
+  books = Books {
+    products: [product(1)],
+    problems: [
+      short(6, (2, :kilo), of: (5, :kilo)),
+      short(8, (1, :kilo), of: (5, :kilo)),
+      short(10, (1, :kilo), of: (5, :kilo)),
+    ],
+    invoices: [invoice(1, 14)],
+    invoice_lines: [
+      billed(6, 8, (9, :kilo), 6, ordered: (10, :kilo)),
+      billed(10, 10, (5, :kilo), 12),
+      billed(9, 11, (1, :kilo), 0),
+    ],
+  }
+
+  expect after([credit(6, 6, 6), credit(10, 10, 12)], books) == ([0, 0, 0], 0)
+}

@@ -314,6 +314,18 @@ test "lumped papers tell how much is owed, unless free lines cross prices" (
   expect found.comes_to(stories.sum(story => story.owed_in_all(lumping.layout())))
 }
 
+test "a credit for one product and one day is matched, even if free lines cross prices" (
+  drawn: [Story; 3],
+  lumping: Lumping,
+) {
+  stories = drawn.map(story => {
+    story.with_no_billed_replacement()
+      .retold(fate => if fate == :in_a_lump_sum { :credited } else { fate })
+  })
+
+  expect outcome(stories, Layout { ..lumping.layout(), days_per_credit: 1 }).matches_every_credit()
+}
+
 // The totals don't show which replacement was billed, so a credit may end up unmatched beside a
 // claim of the same size. NOTES.md has that question.
 test "lumped papers tell how many crates are due, even if replacements were billed" (
