@@ -107,6 +107,9 @@ pub fn settle(history: History, planned: Map<Int, Prospect>) -> List<Settlement>
   var open = shared.lacking
   for at, edit settlement in settlements {
     open[at].grains = settlement.open()
+
+    // The open goods are shown in this unit too, even if they're held.
+    if settlement.line is some(line) { _ = open[at].units.add(line.unit) }
     settlement.is_estimate = history.sizes.needs_average(open[at].units)
   }
 
