@@ -13,6 +13,9 @@
 - **Which problem was a free line for?** If prices changed, the answer changes what's owed. A credit
   for one product and one day settles it. One that lumps days or products may not, and the reminder
   may then come with part of that credit unmatched. So look at those before sending one.
+- **May a written-off problem take a later credit?** It does, since nothing records which came first.
+  So a credit that covers both it and a problem that's owed may leave the second in the reminder. To
+  avoid that, enter the credit for just the second's day. That doesn't help if they share a day.
 - **How close must a credit come to an estimate?** No tolerance is assumed. The difference stays
   owed, marked as an estimate, until the bookkeeper writes it off.
 

@@ -1,0 +1,86 @@
+// These read the reminder's text, as the supplier would.
+import ./books { Books, CreditLine, CreditNote }
+import ./calendar { Days }
+import ./drawn { Draw }
+import ./matching
+import ./money { Credit }
+import ./goods
+import ./samples
+
+const supplier = Supplier { id: 1, name: "Primeurs Émile" }
+
+// Reads the sum of euros that follows these words.
+fn amount_after(words: Str, text: Str) -> Euros {
+  (_, rest) = text.cut_text(words)
+  (number, _) = (rest else panic("the words are there")).cut_text(" €")
+  Euros.read(number.replace(",", ".")) else panic("it's a number")
+}
+
+test "a reminder's text asks for just what's still owed, and marks each estimate" (draw: Draw) {
+  books = drawn.of_supplier(draw.books(), 1)
+  owed = matching.match_up(books).findings.filter(each => {
+    (each.unpaid() else 0) > 0 and not each.settlement.problem.is_written_off
+  })
+
+  prepared = prepare(supplier, statement.of(books))
+  expect (prepared is none) == owed.is_empty()
+  Reminder { subject, text, .. } = prepared else return
+
+  paragraphs = text.split_text("\n\n").list()
+  items = paragraphs.filter(each => each.starts_with("- "))
+  expect items.size == owed.size
+  for at, finding in owed {
+    goods.Settlement { problem, line, .. } = finding.settlement
+    product = books.products.first_where(each => each.id == problem.product_id) else never
+    fault = if problem.kind == :missing { "manque" } else { "refus" }
+    lines = items[at].lines()
+    expect lines[0].starts_with(
+      "- Livraison du {Int(problem.day.day).zero_pad(2)}/01/2027, {product.name} : {fault} de "
+    )
+    expect lines[1].starts_with("  Facture F-{line?.invoice_id else 0} : ")
+
+    // The supplier can check the sum from the item alone.
+    received =
+      lines.filter(each => each.starts_with("  Avoir ")).sum(each => amount_after("reçu : ", each))
+    asked = amount_after("Reste dû : ", items[at])
+    expect asked == finding.unpaid() and asked == amount_after("soit ", lines[1]) - received
+    expect items[at].ends_with(if finding.is_estimate { " € (estimation)" } else { " €" })
+  }
+
+  total = items.sum(each => amount_after("Reste dû : ", each))
+  request = paragraphs[2 + items.size]
+  expect amount_after("un avoir de ", request) == total and amount_after(" : ", subject) == total
+
+  has_estimate = owed.any(each => each.is_estimate)
+  expect subject.ends_with("(estimation)") == has_estimate
+  expect request.ends_with("(estimation).") == has_estimate
+  expect text.contains("poids moyen") == has_estimate
+}
+
+// A credit may be taken for a written-off problem, or move a free line to another price. Those are
+// open questions in NOTES.md, so these books have neither.
+test "a supplier that credits each item as it was asked isn't asked again" (draw: Draw) {
+  var books = drawn.of_supplier(draw.books(), 1)
+  books.invoice_lines.retain(line => line.unit_price > 0)
+  for edit problem in books.problems { problem.is_written_off = false }
+
+  account = statement.of(books)
+  note = CreditNote { ..samples.credit_note(), id: 100 }
+  books.credit_notes.push(note)
+  for entry in account.problems.filter(each => each.owed > 0) {
+    problem = entry.problem.value
+    books.credit_lines.push(CreditLine {
+      credit_note_id: note.id,
+      product_id: problem.product_id,
+      days: Days { first: problem.day, last: problem.day },
+      quantity: none,
+      unit: none,
+      amount: Credit(entry.owed),
+    })
+  }
+
+  // What a line left off may be split anew among its problems, which is worth a cent or two each.
+  after = matching.match_up(books).findings
+  splits = after.count(each => each.settlement.movable.any(part => part.goods > 0))
+  expect (prepare(supplier, statement.of(books))?.total.units else 0) <= 2 * splits
+}
