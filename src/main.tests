@@ -7,6 +7,11 @@ import server/access_test { Customer }
 import server/db { Schema }
 import server/scenarios { Reply, TestClient, anonymous, as_user, kill, start, wait }
 import server/test_db
+import ./books { Books }
+import ./drawn { Draw }
+import ./reminder { Reminder }
+import ./statement
+import ./suppliers { Supplier }
 
 with scenarios
 
@@ -466,6 +471,93 @@ test "each supplier that owes something gets its own reminder" {
     expect admin().get("/suppliers/1/reminder").contains("nothing_owed")
   })
 }
+
+// ## Drawn books, through the database
+// The server has to answer as if it had read every one of the supplier's rows, and no others.
+
+// The record as a request's body, without the fields that the server fills in.
+fn body<T: json.Json>(record: T, without: [Str]) -> json.Tree {
+  var tree = json.parse(json.encode(record)).root().tree()
+  for name in without { _ = tree.remove(name) }
+  tree
+}
+
+fn with_lines(document: json.Tree, lines: [json.Tree]) -> Text {
+  json.encode(document).trim_suffix("}") + `,"lines":` + json.encode(lines) + "}"
+}
+
+fn enter(books: Books) {
+  for name in ["one", "two"] {
+    _ = add("/suppliers", json.object().put("name", name).finish())
+  }
+
+  for product in books.products {
+    expect add("/products", json.encode(body(product, ["id"]))) == product.id
+  }
+
+  for problem in books.problems {
+    expect add("/problems", json.encode(body(problem, ["id", "is_written_off"]))) == problem.id
+    if problem.is_written_off {
+      expect admin().put("/problems/{problem.id}/write-off", "").status() == 204
+    }
+  }
+
+  for each in books.replacements {
+    path = "/problems/{each.problem_id}/replacements"
+    expect add(path, json.encode(body(each, ["id", "problem_id"]))) == each.id
+  }
+
+  for invoice in books.invoices {
+    own = books.invoice_lines.filter(line => line.invoice_id == invoice.id)
+    lines = own.map(line => body(line, ["invoice_id"]))
+    expect add("/invoices", with_lines(body(invoice, ["id"]), lines)) == invoice.id
+  }
+
+  for note in books.credit_notes {
+    own = books.credit_lines.filter(line => line.credit_note_id == note.id)
+    lines = own.map(line => body(line, ["credit_note_id"]))
+    expect add("/credit-notes", with_lines(body(note, ["id"]), lines)) == note.id
+  }
+}
+
+fn expect_reports_of(books: Books) {
+  var reminders = List<Reminder>()
+  for at, name in ["one", "two"] {
+    id = at + 1
+    account = statement.of(drawn.of_supplier(books, id))
+    expect admin().get("/suppliers/{id}/statement").body == json.encode(account)
+    if account.problems.last() is some(entry) {
+      expect problem(entry.problem.value.id).body == json.encode(entry)
+    }
+
+    if reminder.prepare(Supplier { id, name }, account) is some(prepared) {
+      expect admin().get("/suppliers/{id}/reminder").body == json.encode(prepared)
+      reminders.push(prepared)
+    }
+  }
+
+  expect admin().get("/reminders").json_at("items") == json.encode(reminders)
+}
+
+fn delete(path: Str) { expect admin().delete(path).status() == 204 }
+
+test "the database gives the same reports as the whole books do" (seed: u64) {
+  set_time_limit(120s)
+  var books = Draw { seed, day_count: 30 }.books()
+  with_server(() => {
+    enter(books)
+    expect_reports_of(books)
+
+    // Deleting a row takes with it what belongs to it.
+    if books.replacements.pop() is some(last) { delete("/replacements/{last.id}") }
+    if books.problems.pop() is some(last) { delete("/problems/{last.id}") }
+    if books.invoices.pop() is some(last) { delete("/invoices/{last.id}") }
+    if books.credit_notes.pop() is some(last) { delete("/credit-notes/{last.id}") }
+    expect_reports_of(books)
+  })
+}
+
+// ## Access
 
 fn set_up_team(name: Str) -> Customer {
   (bookkeeper, chef) = (hire("{name} books", "bookkeeper"), hire("{name} chef", "kitchen"))
