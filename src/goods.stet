@@ -6,6 +6,7 @@ import ./billing { Billing }
 import ./books { CreditLine, Invoice, InvoiceLine, Problem, Replacement }
 import ./calendar { Days }
 import ./money { Euros }
+import ./rules
 import ./units { Grains, Quantity, Sizes, Thousandths, Unit }
 
 // Free goods that nobody noted at the door make up for problems of up to this many days before.
@@ -53,6 +54,8 @@ pub data Settlement {
 
 // The goods that were neither left off nor replaced.
 pub fn Settlement.open(self) -> Grains {
+  claim result == rules.open(self)
+
   @sizes.grains(@problem.quantity, @problem.unit) - @made_good.sum(each => each.goods)
 }
 
@@ -63,6 +66,9 @@ pub fn Settlement.quantity(self, goods: Grains) -> Thousandths {
 
 // The credit that's due for the open goods, or none if that isn't known yet.
 pub fn Settlement.expected(self) -> Euros? {
+  claim (result?.units else 0) == rules.due(self)
+  claim (result is none) == (@hold is not none and rules.open(self) > 0)
+
   if @open() == 0 { return 0 }
   if @hold is not none { return none }
   billing.value_of(@open(), @sizes, @line else panic("goods that weren't charged are all left off"))

@@ -1,13 +1,17 @@
 // Finds what became of each of a supplier's problems: first its goods, and then the credit that's
 // due for the rest.
-import ./allocation { Amount, Link, Marks }
+import ./allocation { Allocation, Amount, Link, Marks }
 import ./billing
 import ./books { Books, CreditLine }
 import ./goods { History, Prospect, Settlement }
 import ./money { Euros }
+import ./rules
+import ./sums
 import ./units { Grains }
 
-pub data Credited { credit_note_id: Int, amount: Euros }
+part proofs/matching
+
+pub data Credited { line: CreditLine, amount: Euros }
 
 pub data Finding { settlement: Settlement, credits: List<Credited>, is_estimate: Bool }
 
@@ -23,6 +27,9 @@ pub data Unmatched { line: CreditLine, amount: Euros, is_estimate: Bool }
 pub data Matches { findings: List<Finding>, unmatched: List<Unmatched> }
 
 pub fn match_up(books: Books) -> Matches {
+  claim rules.counts_credits_once(result, books.credit_lines)
+  claim every finding in result.findings { rules.is_credited_fairly(finding, result) }
+
   // A line that says more about what it's for chooses first.
   lines = books.credit_lines.sorted_by(
     line => (
@@ -34,29 +41,94 @@ pub fn match_up(books: Books) -> Matches {
   )
   plan = plan_credits(lines, settle_goods(books, lines, Map()))
   settlements = settle_goods(books, lines, plan.credits)
-  needs = settlements.map(each => Amount(each.expected()?.units else 0))
-  shared = allocation.allocate(cents_of(lines), needs, credit_links(lines, settlements, needs))
+  apply_credits(lines, settlements, plan.marks)
+}
+
+fn apply_credits(lines: [CreditLine], settlements: [Settlement], marks: Marks<Mark>) -> Matches {
+  claim result.findings.map(each => each.settlement) == settlements
+  claim rules.counts_credits_once(result, lines)
+  claim every finding in result.findings { rules.is_credited_fairly(finding, result) }
+
+  needs = cents_due(settlements)
+  links = credit_links(lines, settlements, needs)
+  shared = allocation.allocate(cents_of(lines), needs, links)
+  findings = findings_of(lines, settlements, shared.links, marks.needs)
+  unmatched = unmatched_of(lines, shared.left, marks.offers)
+
+  prove every line: CreditLine {
+    given_by(line, lines, shared.links) + left_of(line, lines, shared.left)
+      == rules.entered(line, lines)
+  } by {
+    lines_add_up(line, lines, shared)
+  }
+
+  Matches { findings, unmatched }
+}
+
+fn cents_due(settlements: [Settlement]) -> List<Amount> {
+  claim result.size == settlements.size
+  claim every at in 0..result.size { result[at] == rules.due(settlements[at]) }
+
+  settlements.map(each => Amount(each.expected()?.units else 0))
+}
+
+fn findings_of(
+  lines: [CreditLine],
+  settlements: [Settlement],
+  links: [Link],
+  marks: [Set<Mark>],
+) -> List<Finding> {
+  proved require every link in links {
+    link.offer < lines.size
+      and link.need < settlements.size
+      and rules.names(lines[link.offer], settlements[link.need].problem)
+  }
+
+  claim has_given(result, lines, settlements, links)
 
   var findings = List.filled_by(settlements.size, at => Finding {
     settlement: settlements[at],
     credits: [],
-    is_estimate: plan.marks.needs[at].has(:estimate),
+    is_estimate: marks[at].has(:estimate),
   })
 
-  for link in shared.links {
+  for at, link in links {
+    invariant has_given(findings, lines, settlements, links[..at])
+
     if link.amount == 0 { continue }
-    credit_note_id = lines[link.offer].credit_note_id
-    findings[link.need].credits.push(Credited { credit_note_id, amount: Euros.units(link.amount) })
+    findings[link.need].credits.push(Credited {
+      line: lines[link.offer],
+      amount: Euros.units(link.amount),
+    })
   }
+
+  findings
+}
+
+fn unmatched_of(lines: [CreditLine], left: [Amount], marks: [Set<Mark>]) -> List<Unmatched> {
+  proved require left.size == lines.size
+  claim every rest in result {
+    any at in 0..lines.size { rest.line == lines[at] and left[at] > 0 }
+  }
+
+  claim every line: CreditLine { rules.unmatched(line, result) == left_of(line, lines, left) }
 
   var unmatched = List<Unmatched>()
-  for at, left in shared.left {
-    if left == 0 { continue }
-    is_estimate = plan.marks.offers[at].has(:estimate)
-    unmatched.push(Unmatched { line: lines[at], amount: Euros.units(left), is_estimate })
+  for at, cents in left {
+    invariant every rest in unmatched {
+      any i in 0..lines.size { rest.line == lines[i] and left[i] > 0 }
+    }
+
+    invariant every line: CreditLine {
+      rules.unmatched(line, unmatched) == left_of(line, lines, left[..at])
+    }
+
+    if cents == 0 { continue }
+    is_estimate = marks[at].has(:estimate)
+    unmatched.push(Unmatched { line: lines[at], amount: Euros.units(cents), is_estimate })
   }
 
-  Matches { findings, unmatched }
+  unmatched
 }
 
 fn settle_goods(
@@ -92,20 +164,81 @@ fn settle_goods(
 // Links each line to the problems that it may pay for: one of that very amount, and then the
 // oldest.
 fn credit_links(lines: [CreditLine], settlements: [Settlement], needs: [Amount]) -> List<Link> {
+  claim every link in result {
+    link.offer < lines.size
+      and link.need < settlements.size
+      and rules.names(lines[link.offer], settlements[link.need].problem)
+  }
+
+  claim every offer, line in lines {
+    every need, settlement in settlements {
+      if rules.names(line, settlement.problem) and rules.due(settlement) > 0 {
+        any link in result { link.offer == offer and link.need == need }
+      }
+    }
+  }
+
   var links = List<Link>()
   for offer, line in lines {
-    var own = List<Link>()
-    for need, settlement in settlements {
-      if line.covers(settlement.problem) and settlement.may_be_credited() {
-        earmarks = settlement.earmarks.filter(earmark => earmark.line == offer)
-        own.push(Link { offer, need, amount: earmarks.sum(earmark => earmark.amount).units })
+    invariant every link in links {
+      link.offer < lines.size
+        and link.need < settlements.size
+        and rules.names(lines[link.offer], settlements[link.need].problem)
+    }
+
+    invariant every done in 0..offer {
+      every need, settlement in settlements {
+        if rules.names(lines[done], settlement.problem) and rules.due(settlement) > 0 {
+          any link in links { link.offer == done and link.need == need }
+        }
       }
     }
 
-    links.append(own.sorted_by(link => needs[link.need] != line.amount.units))
+    links.append(links_from(offer, line, settlements, needs))
   }
 
   links
+}
+
+fn links_from(
+  offer: Size,
+  line: CreditLine,
+  settlements: [Settlement],
+  needs: [Amount],
+) -> List<Link> {
+  claim every link in result {
+    link.offer == offer
+      and link.need < settlements.size
+      and rules.names(line, settlements[link.need].problem)
+  }
+
+  claim every need, settlement in settlements {
+    if rules.names(line, settlement.problem) and rules.due(settlement) > 0 {
+      any link in result { link.need == need }
+    }
+  }
+
+  var links = List<Link>()
+  for need, settlement in settlements {
+    invariant every link in links {
+      link.offer == offer
+        and link.need < settlements.size
+        and rules.names(line, settlements[link.need].problem)
+    }
+
+    invariant every done in 0..need {
+      if rules.names(line, settlements[done].problem) and rules.due(settlements[done]) > 0 {
+        any link in links { link.need == done }
+      }
+    }
+
+    if line.covers(settlement.problem) and settlement.may_be_credited() {
+      earmarks = settlement.earmarks.filter(earmark => earmark.line == offer)
+      links.push(Link { offer, need, amount: earmarks.sum(earmark => earmark.amount).units })
+    }
+  }
+
+  links.sorted_by(link => needs[link.need] != line.amount.units)
 }
 
 fn cents_of(lines: [CreditLine]) -> List<Amount> { lines.map(line => Amount(line.amount.units)) }

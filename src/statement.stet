@@ -92,7 +92,7 @@ fn entry(finding: Finding, replacements: [Replacement], names: Names) -> Entry {
   (status, owed) = standing(finding.unpaid(), settlement.hold, settlement.problem.is_written_off)
   credits = finding.credits.map(credit => Match {
     by: :credit,
-    document: name_of(names.credit_notes, credit.credit_note_id),
+    document: name_of(names.credit_notes, credit.line.credit_note_id),
     amount: credit.amount,
     is_estimate,
   })

@@ -1,0 +1,61 @@
+// What the proofs in matching.stet need to follow a credit along its links.
+part of matching
+
+spec fn given_by(line: CreditLine, lines: [CreditLine], links: [Link]) -> Int {
+  links.sum(link => if link.offer < lines.size and lines[link.offer] == line {
+    link.amount
+  } else {
+    0
+  })
+}
+
+spec fn left_of(line: CreditLine, lines: [CreditLine], left: [Amount]) -> Int {
+  range_list(0, left.size)
+    .sum(at => if at < lines.size and lines[at] == line { left[at] } else { 0 })
+}
+
+// The findings have just what these links gave.
+spec fn has_given(
+  findings: [Finding],
+  lines: [CreditLine],
+  settlements: [Settlement],
+  links: [Link],
+) -> Bool {
+  findings.size == settlements.size
+    and (every at, finding in findings {
+      finding.settlement == settlements[at]
+        and rules.credited(finding)
+          == links.sum(link => if link.need == at { link.amount } else { 0 })
+        and every credit in finding.credits {
+          credit.amount > 0 and rules.names(credit.line, finding.settlement.problem)
+        }
+    })
+    and every line: CreditLine {
+      findings.sum(finding => rules.credited_by(line, finding)) == given_by(line, lines, links)
+    }
+}
+
+proof fn lines_add_up(line: CreditLine, lines: [CreditLine], shared: Allocation) {
+  require shared.left.size == lines.size
+  require every at in 0..lines.size {
+    shared.left[at] + shared.links.sum(link => if link.offer == at { link.amount } else { 0 })
+      == lines[at].amount.units
+  }
+
+  claim given_by(line, lines, shared.links) + left_of(line, lines, shared.left)
+    == rules.entered(line, lines)
+
+  sums.by_place(
+    shared.links,
+    link => link.offer,
+    link => link.amount,
+    lines.size,
+    at => 0 <= at < lines.size and lines[at] == line,
+    at => if 0 <= at < lines.size {
+      lines[at].amount.units - (shared.left.get(at) else 0)
+    } else {
+      0
+    },
+  )
+  sums.by_index(lines, each => if each == line { each.amount.units } else { 0 })
+}
