@@ -1,6 +1,7 @@
 // Finds what a delivery was charged, and prices goods by that.
 import ./books { Invoice, InvoiceLine, Problem }
 import ./money { Euros }
+import ./rules { is_its_line }
 import ./units { Grains, Quantity, Sizes, Unit }
 
 pub type Billing =
@@ -13,12 +14,6 @@ fn charges_for(line: InvoiceLine, problem: Problem) -> Bool {
   line.product_id == problem.product_id and line.days.has(problem.day) and line.unit_price > 0
 }
 
-spec fn is_its_line(line: InvoiceLine, problem: Problem) -> Bool {
-  line.product_id == problem.product_id
-    and line.unit_price != 0
-    and not (problem.day < line.days.first or line.days.last < problem.day)
-}
-
 pub fn billing_of(problem: Problem, invoices: [Invoice], lines: [InvoiceLine]) -> Billing {
   // The price comes from the one line that charged for that product on that day.
   claim if result is :charged(at) { at < lines.size }
@@ -29,6 +24,10 @@ pub fn billing_of(problem: Problem, invoices: [Invoice], lines: [InvoiceLine]) -
   }
 
   claim (result is :awaited | :not_charged(_)) == not lines.any(line => is_its_line(line, problem))
+  claim (result is :charged(_)) == (lines.count(line => is_its_line(line, problem)) == 1)
+  claim if result is :awaited | :not_charged(_) {
+    (result is :awaited) == not invoices.any(each => rules.is_during(problem.day, each.days))
+  }
 
   first = lines.find_where(line => charges_for(line, problem)) else {
     invoice = invoices.first_where(each => each.days.has(problem.day)) else return :awaited

@@ -9,6 +9,8 @@ import ./money { Euros }
 import ./rules
 import ./units { Grains, Quantity, Sizes, Thousandths, Unit }
 
+part proofs/goods
+
 // Free goods that nobody noted at the door make up for problems of up to this many days before.
 const free_goods_reach = 14
 
@@ -82,22 +84,61 @@ pub fn Settlement.may_be_credited(self) -> Bool {
 // Returns a settlement for each problem. `planned` has the credit that problems are likely to get,
 // by their ids, and their goods are left open if there's a choice.
 pub fn settle(history: History, planned: Map<Int, Prospect>) -> List<Settlement> {
+  claim result.map(each => each.problem) == history.problems
+  claim every each in result {
+    each.sizes == history.sizes and rules.has_its_line(each, history.lines, history.invoices)
+  }
+
   billings = history.problems.map(each => billing.billing_of(each, history.invoices, history.lines))
   balances = List.filled_by(history.lines.size, at => balance_of(history, billings, at))
-  var settlements = List.filled_by(history.problems.size, at => Settlement {
-    problem: history.problems[at],
-    sizes: history.sizes,
-    line: if billings[at] is :charged(line) { history.lines[line] } else { none },
-    hold: hold_of(billings[at], balances),
-  })
+  var settlements = priced(history, billings, balances)
 
   offers = offers_of(history, billings, balances)
   shared = share(
     offers.map(offer => offer.portion) + room_for_credits(settlements, planned),
     shortfalls(history),
   )
+  hand_out(edit settlements, offers, shared.links)
 
-  for link in shared.links {
+  var open = shared.lacking
+  spec before = settlements
+  for at, edit settlement in settlements {
+    invariant have_same_goods(settlements, before)
+
+    open[at].grains = settlement.open()
+
+    // The open goods are shown in this unit too, even if they're held.
+    if settlement.line is some(line) { _ = open[at].units.add(line.unit) }
+    settlement.is_estimate = history.sizes.needs_average(open[at].units)
+  }
+
+  earmark_credits(history, edit settlements, open)
+  settlements
+}
+
+fn priced(history: History, billings: [Billing], balances: [Balance?]) -> List<Settlement> {
+  proved require are_read_from(history, billings, balances)
+  claim result.size == history.problems.size
+  claim every at, each in result {
+    each.problem == history.problems[at]
+      and each.sizes == history.sizes
+      and rules.has_its_line(each, history.lines, history.invoices)
+  }
+
+  List.filled_by(history.problems.size, at => Settlement {
+    problem: history.problems[at],
+    sizes: history.sizes,
+    line: if billings[at] is :charged(line) { history.lines[line] } else { none },
+    hold: hold_of(billings[at], balances),
+  })
+}
+
+fn hand_out(edit settlements: List<Settlement>, offers: [Offer], links: [Link]) {
+  claim have_same_prices(settlements, old settlements)
+
+  for link in links {
+    invariant have_same_prices(settlements, old settlements)
+
     offer = offers.get(link.offer) else continue
     edit settlement = settlements[link.need]
     goods = Grains(link.amount)
@@ -109,18 +150,6 @@ pub fn settle(history: History, planned: Map<Int, Prospect>) -> List<Settlement>
       settlement.movable.push(Movable { offer: link.offer, goods })
     }
   }
-
-  var open = shared.lacking
-  for at, edit settlement in settlements {
-    open[at].grains = settlement.open()
-
-    // The open goods are shown in this unit too, even if they're held.
-    if settlement.line is some(line) { _ = open[at].units.add(line.unit) }
-    settlement.is_estimate = history.sizes.needs_average(open[at].units)
-  }
-
-  earmark_credits(history, edit settlements, open)
-  settlements
 }
 
 fn offers_of(history: History, billings: [Billing], balances: [Balance?]) -> List<Offer> {
@@ -198,8 +227,12 @@ fn share_along(links: [Link], offers: [Goods], needs: [Goods]) -> Shared {
 }
 
 fn positions<T>(items: [T], is_wanted: fn(T) -> Bool) -> List<Size> {
+  claim every at: Size { result.has(at) == (at < items.size and is_wanted(items[at])) }
+
   var found = List<Size>()
   for at, item in items {
+    invariant every each: Size { found.has(each) == (each < at and is_wanted(items[each])) }
+
     if is_wanted(item) { found.push(at) }
   }
 
@@ -213,6 +246,8 @@ data Balance { under: Goods, over: Goods, problems: List<Size> }
 
 // Returns none for a free line, or if it isn't known what was ordered.
 fn balance_of(history: History, billings: [Billing], at: Size) -> Balance? {
+  claim is_balance_of(result, history, billings, at)
+
   (sizes, line) = (history.sizes, history.lines[at])
   if line.unit_price == 0 { return none }
   charged = positions(billings, each => each == :charged(at))
@@ -419,6 +454,8 @@ fn room_for_credits(settlements: [Settlement], planned: Map<Int, Prospect>) -> L
 
 // Splits each credit line that has a quantity among the open goods that it covers.
 fn earmark_credits(history: History, edit settlements: List<Settlement>, open: [Goods]) {
+  claim have_same_goods(settlements, old settlements)
+
   var lines = List<Size>(), portions = List<Portion>()
   for at, line in history.credit_lines {
     (some(quantity), some(unit)) = (line.quantity, line.unit) else continue
@@ -430,6 +467,8 @@ fn earmark_credits(history: History, edit settlements: List<Settlement>, open: [
 
   shared = share(portions, open)
   for link in shared.links {
+    invariant have_same_goods(settlements, old settlements)
+
     if link.amount == 0 { continue }
     line = lines[link.offer]
     amount = history.credit_lines[line].amount.mul_div(
@@ -441,6 +480,8 @@ fn earmark_credits(history: History, edit settlements: List<Settlement>, open: [
   }
 
   for at, lacking in shared.lacking {
+    invariant have_same_goods(settlements, old settlements)
+
     settlements[at].is_estimate = history.sizes.needs_average(lacking.units)
   }
 }

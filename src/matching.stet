@@ -2,7 +2,7 @@
 // due for the rest.
 import ./allocation { Allocation, Amount, Link, Marks }
 import ./billing
-import ./books { Books, CreditLine }
+import ./books { Books, CreditLine, Invoice, InvoiceLine, Problem, Product }
 import ./goods { History, Prospect, Settlement }
 import ./money { Euros }
 import ./rules
@@ -27,6 +27,12 @@ pub data Unmatched { line: CreditLine, amount: Euros, is_estimate: Bool }
 pub data Matches { findings: List<Finding>, unmatched: List<Unmatched> }
 
 pub fn match_up(books: Books) -> Matches {
+  claim rules.has_each_problem(
+    result.findings.map(each => each.settlement),
+    books.products,
+    books.problems,
+  )
+  claim every finding in result.findings { rules.is_priced(finding.settlement, books) }
   claim rules.counts_credits_once(result, books.credit_lines)
   claim every finding in result.findings { rules.is_credited_fairly(finding, result) }
 
@@ -136,28 +142,66 @@ fn settle_goods(
   credit_lines: [CreditLine],
   planned: Map<Int, Prospect>,
 ) -> List<Settlement> {
-  problems = books.problems.sorted_by(each => (each.day, each.id)).group_by(each => each.product_id)
+  claim rules.has_each_problem(result, books.products, books.problems)
+  claim every each in result { rules.is_priced(each, books) }
+
+  in_order = books.problems.sorted_by(each => (each.day, each.id))
+  problems = in_order.group_by(each => each.product_id)
   lines = books.invoice_lines.group_by(line => line.product_id)
   var settlements = List<Settlement>()
-  for product in books.products {
-    own_problems = problems.get(product.id) else continue
-    ids = Set.of(own_problems.map(problem => problem.id))
+  for at, product in books.products {
+    invariant rules.has_each_problem(settlements, books.products[..at], books.problems)
+    invariant every each in settlements { rules.is_priced(each, books) }
+
+    own_problems = problems.get(product.id) else []
+    prove own_problems == in_order.filter(each => each.product_id == product.id)
+    prove are_problems_of(product, own_problems, books)
+    if own_problems.is_empty() { continue }
+    own_lines = lines.get(product.id) else []
     settlements.append(
-      goods.settle(
-        History {
-          sizes: product.sizes,
-          problems: own_problems,
-          replacements: books.replacements.filter(each => ids.has(each.problem_id)),
-          invoices: books.invoices,
-          lines: lines.get(product.id) else [],
-          credit_lines,
-        },
-        planned,
-      )
+      settle_product(books, product, own_problems, own_lines, credit_lines, planned)
     )
   }
 
   settlements.sort_by(each => (each.problem.day, each.problem.id))
+  settlements
+}
+
+fn settle_product(
+  books: Books,
+  product: Product,
+  problems: [Problem],
+  lines: [InvoiceLine],
+  credit_lines: [CreditLine],
+  planned: Map<Int, Prospect>,
+) -> List<Settlement> {
+  proved require books.products.has(product)
+  proved require every problem in problems { problem.product_id == product.id }
+  proved require lines == books.invoice_lines.filter(line => line.product_id == product.id)
+  claim every problem: Problem {
+    result.count(each => each.problem == problem) == problems.count(each => each == problem)
+  }
+
+  claim every each in result { rules.is_priced(each, books) }
+
+  ids = Set.of(problems.map(problem => problem.id))
+  replacements = books.replacements.filter(each => ids.has(each.problem_id))
+  history = History {
+    sizes: product.sizes,
+    problems,
+    replacements,
+    invoices: books.invoices,
+    lines,
+    credit_lines,
+  }
+
+  settlements = goods.settle(history, planned)
+  prove every each in settlements {
+    rules.has_its_line(each, books.invoice_lines, books.invoices)
+  } by {
+    other_products_lines_are_ignored(each, books.invoice_lines, books.invoices)
+  }
+
   settlements
 }
 

@@ -1,4 +1,3 @@
-import ./books { InvoiceLine, Problem, Product }
 import ./samples { billed, credit, invoice, short }
 import ./units { Sizes }
 

@@ -1,10 +1,65 @@
 // The rules in NOTES.md, in terms of the papers. Only claims use these, and they call none of the
 // code that they judge, apart from converting units.
-import ./books { CreditLine, Problem }
+import time { Date }
+import ./books { Books, CreditLine, Invoice, InvoiceLine, Problem, Product }
+import ./calendar { Days }
 import ./goods { Settlement }
 import ./matching { Finding, Matches, Unmatched }
 
-// ## What's due
+pub spec fn is_during(day: Date, days: Days) -> Bool { not (day < days.first or days.last < day) }
+
+// ## The price
+
+// The database gives each problem one product, so this says that each appears once.
+pub spec fn has_each_problem(
+  settlements: [Settlement],
+  products: [Product],
+  problems: [Problem],
+) -> Bool {
+  every problem: Problem {
+    settlements.count(each => each.problem == problem)
+      == products.sum(product => if product.id == problem.product_id {
+        problems.count(each => each == problem)
+      } else {
+        0
+      })
+  }
+}
+
+pub spec fn is_its_line(line: InvoiceLine, problem: Problem) -> Bool {
+  line.product_id == problem.product_id
+    and line.unit_price != 0
+    and is_during(problem.day, line.days)
+}
+
+// It has a line if just one charged for its product on its day. It's only held for a true reason.
+pub spec fn has_its_line(
+  settlement: Settlement,
+  lines: [InvoiceLine],
+  invoices: [Invoice],
+) -> Bool {
+  problem = settlement.problem
+  count = lines.count(line => is_its_line(line, problem))
+  match (settlement.line, settlement.hold) {
+    (some(line), hold) => count == 1
+      and lines.has(line)
+      and is_its_line(line, problem)
+      and (hold is none
+        or (hold == :needs_ordered_total
+          and line.ordered is none
+          and line.days.first != line.days.last))
+    (none, some(:billed_twice)) => count > 1
+    (none, some(:needs_ordered_total)) => false
+    (none, hold) =>
+      count == 0 and (hold is none) == invoices.any(each => is_during(problem.day, each.days))
+  }
+}
+
+pub spec fn is_priced(settlement: Settlement, books: Books) -> Bool {
+  has_its_line(settlement, books.invoice_lines, books.invoices) and any product in books.products {
+    product.id == settlement.problem.product_id and product.sizes == settlement.sizes
+  }
+}
 
 // The goods that were neither left off nor replaced.
 pub spec fn open(settlement: Settlement) -> Int {
@@ -22,7 +77,7 @@ pub spec fn due(settlement: Settlement) -> Int {
 // ## Credits
 
 pub spec fn names(line: CreditLine, problem: Problem) -> Bool {
-  not (problem.day < line.days.first or line.days.last < problem.day)
+  is_during(problem.day, line.days)
     and (line.product_id is none or line.product_id == problem.product_id)
 }
 

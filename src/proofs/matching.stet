@@ -1,5 +1,35 @@
-// What the proofs in matching.stet need to follow a credit along its links.
+// The lemmas of matching.stet.
 part of matching
+
+// ## From one product to the whole books
+
+spec fn are_problems_of(product: Product, own: [Problem], books: Books) -> Bool {
+  every problem: Problem {
+    own.count(each => each == problem)
+      == if product.id == problem.product_id {
+        books.problems.count(each => each == problem)
+      } else {
+        0
+      }
+  }
+}
+
+proof fn other_products_lines_are_ignored(
+  settlement: Settlement,
+  lines: [InvoiceLine],
+  invoices: [Invoice],
+) {
+  spec own = lines.filter(line => line.product_id == settlement.problem.product_id)
+
+  require rules.has_its_line(settlement, own, invoices)
+
+  claim rules.has_its_line(settlement, lines, invoices)
+
+  prove own.count(line => rules.is_its_line(line, settlement.problem))
+    == lines.count(line => rules.is_its_line(line, settlement.problem))
+}
+
+// ## Following a credit along its links
 
 spec fn given_by(line: CreditLine, lines: [CreditLine], links: [Link]) -> Int {
   links.sum(link => if link.offer < lines.size and lines[link.offer] == line {
