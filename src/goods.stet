@@ -1,12 +1,12 @@
 // Finds how much of each problem with one product was left off an invoice or replaced for free.
 // Only the rest can be claimed.
-import time
+import time { Date }
 import ./allocation { Amount, Link, Marks }
 import ./billing { Billing }
 import ./books { CreditLine, Invoice, InvoiceLine, Problem, Replacement }
 import ./calendar { Days }
 import ./money { Euros }
-import ./rules
+import ./rules { Paper }
 import ./units { Grains, Quantity, Sizes, Thousandths, Unit }
 
 part proofs/goods
@@ -84,9 +84,14 @@ pub fn Settlement.may_be_credited(self) -> Bool {
 // Returns a settlement for each problem. `planned` has the credit that problems are likely to get,
 // by their ids, and their goods are left open if there's a choice.
 pub fn settle(history: History, planned: Map<Int, Prospect>) -> List<Settlement> {
+  proved require is_of_one_product(history)
   claim result.map(each => each.problem) == history.problems
   claim every each in result {
     each.sizes == history.sizes and rules.has_its_line(each, history.lines, history.invoices)
+  }
+
+  claim every each in result {
+    rules.keeps_goods_out(each, result, history.problems, history.replacements, history.lines)
   }
 
   billings = history.problems.map(each => billing.billing_of(each, history.invoices, history.lines))
@@ -94,18 +99,21 @@ pub fn settle(history: History, planned: Map<Int, Prospect>) -> List<Settlement>
   var settlements = priced(history, billings, balances)
 
   offers = offers_of(history, billings, balances)
-  shared = share(
-    offers.map(offer => offer.portion) + room_for_credits(settlements, planned),
-    shortfalls(history),
-  )
+  portions = offers.map(offer => offer.portion)
+  needs = shortfalls(history)
+  shared = share(portions, needs, room_for_credits(settlements, planned))
   hand_out(edit settlements, offers, shared.links)
 
-  var open = shared.lacking
-  spec before = settlements
-  for at, edit settlement in settlements {
-    invariant have_same_goods(settlements, before)
+  spec handed_out = settlements
+  prove every at, each in handed_out {
+    rules.keeps_goods_out(each, handed_out, history.problems, history.replacements, history.lines)
+  } by {
+    offers_are_taken_off(history, billings, balances, offers, needs, shared, handed_out, Size(at))
+  }
 
-    open[at].grains = settlement.open()
+  var open = shared.lacking
+  for at, edit settlement in settlements {
+    invariant have_same_goods(settlements, handed_out)
 
     // The open goods are shown in this unit too, even if they're held.
     if settlement.line is some(line) { _ = open[at].units.add(line.unit) }
@@ -113,6 +121,12 @@ pub fn settle(history: History, planned: Map<Int, Prospect>) -> List<Settlement>
   }
 
   earmark_credits(history, edit settlements, open)
+  prove every paper: Paper {
+    rules.taken_off(paper, settlements) == rules.taken_off(paper, handed_out)
+  } by {
+    same_goods_are_taken_off(paper, settlements, handed_out)
+  }
+
   settlements
 }
 
@@ -122,6 +136,8 @@ fn priced(history: History, billings: [Billing], balances: [Balance?]) -> List<S
   claim every at, each in result {
     each.problem == history.problems[at]
       and each.sizes == history.sizes
+      and each.made_good.is_empty()
+      and is_read_from(each, billings[at], history, balances)
       and rules.has_its_line(each, history.lines, history.invoices)
   }
 
@@ -134,12 +150,22 @@ fn priced(history: History, billings: [Billing], balances: [Balance?]) -> List<S
 }
 
 fn hand_out(edit settlements: List<Settlement>, offers: [Offer], links: [Link]) {
+  proved require every each in settlements { each.made_good.is_empty() }
   claim have_same_prices(settlements, old settlements)
+  claim have_received(settlements, offers, links)
 
-  for link in links {
+  for at, link in links {
     invariant have_same_prices(settlements, old settlements)
+    invariant every need, each in settlements {
+      each.made_good.sum(part => part.goods) == given_to(need, links[..at])
+    }
 
-    offer = offers.get(link.offer) else continue
+    invariant every paper: Paper {
+      rules.taken_off(paper, settlements)
+        == given_for(paper, offers, (old settlements).map(each => each.problem), links[..at])
+    }
+
+    offer = offers[link.offer]
     edit settlement = settlements[link.need]
     goods = Grains(link.amount)
     if goods > 0 {
@@ -153,6 +179,11 @@ fn hand_out(edit settlements: List<Settlement>, offers: [Offer], links: [Link]) 
 }
 
 fn offers_of(history: History, billings: [Billing], balances: [Balance?]) -> List<Offer> {
+  proved require are_read_from(history, billings, balances)
+  claim offer_what_was_left_off(result, history, billings, balances)
+  claim offer_the_replacements(result, history)
+  claim offer_the_free_lines(result, history)
+
   free_lines = history.lines.filter(line => line.unit_price == 0)
   invoiced = find_on_invoices(history, balances, free_lines)
   smaller = left_off(history, billings, balances)
@@ -190,23 +221,43 @@ data Offer { source: Source, portion: Portion }
 
 data Shared { links: List<Link>, left: List<Goods>, lacking: List<Goods> }
 
-fn share(portions: [Portion], needs: [Goods]) -> Shared {
-  share_along(links_of(portions, needs), portions.map(portion => portion.goods), needs)
+// If there's a choice, the portions go where they leave room for `later` ones, which aren't given.
+fn share(portions: [Portion], needs: [Goods], later: [Portion] = []) -> Shared {
+  claim is_shared(result, portions, needs)
+
+  var links = links_of(portions, needs)
+  if not later.is_empty() {
+    all = portions + later
+    trial = allocation.allocate(
+      all.map(each => each.goods.grains),
+      needs.map(each => each.grains),
+      links_of(all, needs),
+    )
+    links = List.filled_by(links.size, at => Link { ..links[at], amount: trial.links[at].amount })
+  }
+
+  prove are_links_of(links, portions)
+  share_along(links, portions.map(portion => portion.goods), needs)
 }
 
 fn links_of(portions: [Portion], needs: [Goods]) -> List<Link> {
+  claim are_links_of(result, portions)
+
   var links = List<Link>()
   for offer, portion in portions {
+    invariant are_links_of(links, portions[..offer])
+
     // The very same quantity is likelier still.
-    for need in portion.takers.sorted_by(at => needs[at].grains != portion.goods.grains) {
-      links.push(Link { offer, need })
-    }
+    takers = portion.takers.sorted_by(at => needs[at].grains != portion.goods.grains)
+    links.append(takers.map(need => Link { offer, need }))
   }
 
   links
 }
 
 fn share_along(links: [Link], offers: [Goods], needs: [Goods]) -> Shared {
+  claim is_shared_along(result, links, offers, needs)
+
   given =
     allocation.allocate(offers.map(each => each.grains), needs.map(each => each.grains), links)
   marks = allocation.spread(
@@ -246,24 +297,21 @@ data Balance { under: Goods, over: Goods, problems: List<Size> }
 
 // Returns none for a free line, or if it isn't known what was ordered.
 fn balance_of(history: History, billings: [Billing], at: Size) -> Balance? {
+  proved require are_billings_of(history, billings)
   claim is_balance_of(result, history, billings, at)
 
   (sizes, line) = (history.sizes, history.lines[at])
   if line.unit_price == 0 { return none }
   charged = positions(billings, each => each == :charged(at))
   problems = charged.map(problem => history.problems[problem])
+  ordered = try order_of(line, sizes, problems)
+  if line.ordered is none {
+    proof extra_is_at_least(line, history.problems, sizes, charged[0])
+  }
 
-  // Counting at least what was short means that no more is ever claimed than was billed.
-  noted_days = problems.group_by(problem => problem.day).values()
-  var ordered = noted_days.sum(same_day => least_ordered(sizes, same_day))
   var used = Set.of([line.unit] + problems.map(problem => problem.ordered_unit))
   used.extend(problems.map(problem => problem.unit))
-  if line.ordered is some(total) {
-    ordered = max(ordered, sizes.grains(total, line.ordered_unit))
-    _ = used.add(line.ordered_unit)
-  } else if noted_days.size < line.days.count() {
-    return none
-  }
+  if line.ordered is not none { _ = used.add(line.ordered_unit) }
 
   billed = sizes.grains(line.quantity, line.unit)
   Balance {
@@ -273,7 +321,29 @@ fn balance_of(history: History, billings: [Billing], at: Size) -> Balance? {
   }
 }
 
-fn least_ordered(sizes: Sizes, same_day: [Problem]) -> Int {
+// Counting at least what was short means that no more is ever claimed than was billed.
+fn order_of(line: InvoiceLine, sizes: Sizes, problems: [Problem]) -> Int? {
+  claim match result {
+    some(ordered) => (every each in problems {
+      ordered >= sizes.grains(each.ordered, each.ordered_unit)
+    })
+      and if line.ordered is some(total) {
+        ordered >= sizes.grains(total, line.ordered_unit)
+      } else {
+        not problems.is_empty()
+      }
+    none => line.ordered is none and (line.days.first != line.days.last or problems.is_empty())
+  }
+
+  noted_days = problems.group_by(problem => problem.day).values()
+  noted = noted_days.sum(same_day => least_ordered(sizes, same_day))
+  if line.ordered is some(total) { return max(noted, sizes.grains(total, line.ordered_unit)) }
+  if noted_days.size < line.days.count() { none } else { noted }
+}
+
+fn least_ordered(sizes: Sizes, same_day: [Problem]) -> Amount {
+  claim every each in same_day { result >= sizes.grains(each.ordered, each.ordered_unit) }
+
   var ordered = same_day.sum(problem => Int(sizes.grains(problem.quantity, problem.unit)))
   for problem in same_day {
     ordered = max(ordered, sizes.grains(problem.ordered, problem.ordered_unit))
@@ -283,6 +353,9 @@ fn least_ordered(sizes: Sizes, same_day: [Problem]) -> Int {
 }
 
 fn left_off(history: History, billings: [Billing], balances: [Balance?]) -> List<Offer> {
+  proved require are_read_from(history, billings, balances)
+  claim offer_what_was_left_off(result, history, billings, balances)
+
   var offers = List<Offer>()
   for at, problem in history.problems {
     :not_charged(invoice_id) = billings[at] else continue
@@ -291,6 +364,8 @@ fn left_off(history: History, billings: [Billing], balances: [Balance?]) -> List
   }
 
   for at, line in history.lines {
+    invariant offer_what_was_left_off(offers, history, billings, balances[..at])
+
     balance = balances[at] else continue
     portion = Portion { goods: balance.under, takers: balance.problems }
     offers.push(Offer { source: :left_off(line.invoice_id), portion })
@@ -309,6 +384,10 @@ data Invoiced { free: List<Goods>, unlisted: List<Goods>, billed: List<Link>, un
 // A replacement that was noted at the door may also be on an invoice. If it's there as a free line,
 // the two are the same goods. If it's billed on top of the order, it wasn't free.
 fn find_on_invoices(history: History, balances: [Balance?], free_lines: [InvoiceLine]) -> Invoiced {
+  proved require are_extras_of(history, balances)
+  claim keeps_replacements_free(result.free, history)
+  claim keeps_free_lines(result.unnoted, free_lines, history)
+
   (sizes, replacements) = (history.sizes, history.replacements)
   listed = free_lines.map(line => Portion {
     goods: Goods.of(sizes, line.quantity, line.unit),
@@ -323,10 +402,18 @@ fn find_on_invoices(history: History, balances: [Balance?], free_lines: [Invoice
     none => Portion { goods: Goods { grains: 0 }, takers: [] }
   })
 
-  shared =
-    share(listed + extras, replacements.map(each => Goods.of(sizes, each.quantity, each.unit)))
+  brought = replacements.map(each => Goods.of(sizes, each.quantity, each.unit))
+  portions = listed + extras
+  shared = share(portions, brought)
   var free = shared.lacking, billed = List<Link>()
-  for link in shared.links {
+  for at, link in shared.links {
+    invariant free.size == replacements.size and every need, each in free {
+      each.grains
+        == shared.lacking[need].grains
+          + given_to(need, shared.links[..at])
+          - given_from(listed.size, need, shared.links[..at])
+    }
+
     if link.offer < listed.size {
       free[link.need].grains += link.amount
     } else {
@@ -334,10 +421,25 @@ fn find_on_invoices(history: History, balances: [Balance?], free_lines: [Invoice
     }
   }
 
+  prove every at, each in replacements {
+    given_from(listed.size, at, shared.links) <= billed_on(each.day, history)
+  } by {
+    billed_at_most(history, portions, listed.size, brought, shared, at)
+  }
+
+  prove every at, line in free_lines {
+    given_by(at, shared.links) <= brought_during(line.days, history)
+  } by {
+    listed_at_most(history, line.days, portions, brought, shared, at)
+  }
+
   Invoiced { free, unlisted: shared.lacking, billed, unnoted: shared.left[..listed.size] }
 }
 
 fn free_replacements(history: History, free: [Goods]) -> List<Offer> {
+  proved require keeps_replacements_free(free, history)
+  claim offer_the_replacements(result, history)
+
   List.filled_by(free.size, at => replacement_offer(history, at, free[at]))
 }
 
@@ -348,11 +450,26 @@ fn replacement_offer(history: History, at: Size, goods: Goods) -> Offer {
 }
 
 fn unnoted_goods(history: History, free_lines: [InvoiceLine], unnoted: [Goods]) -> List<Offer> {
-  List.filled_by(free_lines.size, at => {
-    line = free_lines[at]
-    takers = positions(history.problems, problem => may_make_up_for(line.days, problem)).reversed()
-    Offer { source: :free_line(line.invoice_id), portion: Portion { goods: unnoted[at], takers } }
-  })
+  proved require is_of_one_product(history)
+  proved require free_lines == history.lines.filter(line => line.unit_price == 0)
+  proved require keeps_free_lines(unnoted, free_lines, history)
+  claim offer_the_free_lines(result, history)
+
+  offers =
+    List.filled_by(free_lines.size, at => unnoted_offer(history, free_lines[at], unnoted[at]))
+  prove every at, line in free_lines { is_free_offer(offers[at], line, history) }
+  offers
+}
+
+fn unnoted_offer(history: History, line: InvoiceLine, goods: Goods) -> Offer {
+  claim result.source == :free_line(line.invoice_id) and result.portion.goods.grains == goods.grains
+  claim every at: Size {
+    result.portion.takers.has(at)
+      == (at < history.problems.size and rules.is_in_reach(history.problems[at], line.days))
+  }
+
+  takers = positions(history.problems, problem => may_make_up_for(line.days, problem)).reversed()
+  Offer { source: :free_line(line.invoice_id), portion: Portion { goods, takers } }
 }
 
 fn brought_on(days: Days, replacements: [Replacement]) -> List<Size> {

@@ -2,7 +2,7 @@
 // due for the rest.
 import ./allocation { Allocation, Amount, Link, Marks }
 import ./billing
-import ./books { Books, CreditLine, Invoice, InvoiceLine, Problem, Product }
+import ./books { Books, CreditLine, Invoice, InvoiceLine, Problem, Product, Replacement }
 import ./goods { History, Prospect, Settlement }
 import ./money { Euros }
 import ./rules
@@ -33,6 +33,14 @@ pub fn match_up(books: Books) -> Matches {
     books.problems,
   )
   claim every finding in result.findings { rules.is_priced(finding.settlement, books) }
+  claim every finding in result.findings {
+    rules.claims_nothing_made_good(
+      finding.settlement,
+      result.findings.map(each => each.settlement),
+      books,
+    )
+  }
+
   claim rules.counts_credits_once(result, books.credit_lines)
   claim every finding in result.findings { rules.is_credited_fairly(finding, result) }
 
@@ -144,6 +152,7 @@ fn settle_goods(
 ) -> List<Settlement> {
   claim rules.has_each_problem(result, books.products, books.problems)
   claim every each in result { rules.is_priced(each, books) }
+  claim keep_goods_out(result, books)
 
   in_order = books.problems.sorted_by(each => (each.day, each.id))
   problems = in_order.group_by(each => each.product_id)
@@ -152,18 +161,22 @@ fn settle_goods(
   for at, product in books.products {
     invariant rules.has_each_problem(settlements, books.products[..at], books.problems)
     invariant every each in settlements { rules.is_priced(each, books) }
+    invariant keep_goods_out(settlements, books)
 
     own_problems = problems.get(product.id) else []
     prove own_problems == in_order.filter(each => each.product_id == product.id)
+    proof permutation_filter(in_order, books.problems, each => each.product_id == product.id)
     prove are_problems_of(product, own_problems, books)
     if own_problems.is_empty() { continue }
     own_lines = lines.get(product.id) else []
-    settlements.append(
-      settle_product(books, product, own_problems, own_lines, credit_lines, planned)
-    )
+    own = settle_product(books, product, own_problems, own_lines, credit_lines, planned)
+    proof joining_keeps_goods_out(settlements, own, books)
+    settlements.append(own)
   }
 
+  spec unsorted = settlements
   settlements.sort_by(each => (each.problem.day, each.problem.id))
+  proof sorting_keeps_goods_out(settlements, unsorted, books)
   settlements
 }
 
@@ -176,16 +189,22 @@ fn settle_product(
   planned: Map<Int, Prospect>,
 ) -> List<Settlement> {
   proved require books.products.has(product)
-  proved require every problem in problems { problem.product_id == product.id }
+  proved require is_permutation(
+    problems,
+    books.problems.filter(each => each.product_id == product.id),
+  )
   proved require lines == books.invoice_lines.filter(line => line.product_id == product.id)
   claim every problem: Problem {
     result.count(each => each.problem == problem) == problems.count(each => each == problem)
   }
 
   claim every each in result { rules.is_priced(each, books) }
+  claim keep_goods_out(result, books)
 
   ids = Set.of(problems.map(problem => problem.id))
   replacements = books.replacements.filter(each => ids.has(each.problem_id))
+  prove replacements
+    == books.replacements.filter(each => problems.any(problem => problem.id == each.problem_id))
   history = History {
     sizes: product.sizes,
     problems,
@@ -200,6 +219,10 @@ fn settle_product(
     rules.has_its_line(each, books.invoice_lines, books.invoices)
   } by {
     other_products_lines_are_ignored(each, books.invoice_lines, books.invoices)
+  }
+
+  prove every each in settlements { rules.claims_nothing_made_good(each, settlements, books) } by {
+    order_of_problems_is_ignored(each, settlements, problems, replacements, books)
   }
 
   settlements

@@ -1,9 +1,10 @@
 // The rules in NOTES.md, in terms of the papers. Only claims use these, and they call none of the
 // code that they judge, apart from converting units.
 import time { Date }
-import ./books { Books, CreditLine, Invoice, InvoiceLine, Problem, Product }
+import ./books { Books, CreditLine, Invoice, InvoiceLine, Problem, Product, Replacement }
 import ./calendar { Days }
-import ./goods { Settlement }
+import ./goods { Settlement, Source }
+import ./units { Sizes }
 import ./matching { Finding, Matches, Unmatched }
 
 pub spec fn is_during(day: Date, days: Days) -> Bool { not (day < days.first or days.last < day) }
@@ -72,6 +73,130 @@ pub spec fn due(settlement: Settlement) -> Int {
   line = settlement.line else return 0
   if settlement.hold is not none { return 0 }
   open(settlement) * line.unit_price.units / (100_000 * settlement.sizes.scale(line.unit))
+}
+
+// ## Goods that aren't claimed
+
+// What may show that goods were left off or replaced.
+pub type Paper = charged(InvoiceLine) | noted(Replacement) | free(InvoiceLine)
+
+pub spec fn source_of(paper: Paper) -> Source {
+  match paper {
+    :charged(line) => :left_off(line.invoice_id)
+    :noted(replacement) => :replacement(replacement.id)
+    :free(line) => :free_line(line.invoice_id)
+  }
+}
+
+pub spec fn is_for(paper: Paper, problem: Problem) -> Bool {
+  match paper {
+    :charged(line) => is_its_line(line, problem)
+    :noted(replacement) => replacement.problem_id == problem.id
+    :free(line) => line.product_id == problem.product_id
+      and line.unit_price == 0
+      and is_in_reach(problem, line.days)
+  }
+}
+
+pub spec fn is_in_reach(problem: Problem, free_days: Days) -> Bool {
+  not (free_days.last < problem.day) and time.days_between(problem.day, free_days.first) <= 14
+}
+
+pub spec fn got(settlement: Settlement, source: Source) -> Int {
+  settlement.made_good.sum(each => if each.source == source { each.goods } else { 0 })
+}
+
+// The goods that were taken off the problems that this paper is for, in its name.
+pub spec fn taken_off(paper: Paper, all: [Settlement]) -> Int {
+  all.sum(each => if is_for(paper, each.problem) { got(each, source_of(paper)) } else { 0 })
+}
+
+// The line billed this much less than its ordered total, or than the order noted with the problem.
+pub spec fn left_off(line: InvoiceLine, problem: Problem, sizes: Sizes) -> Int {
+  noted = sizes.grains(problem.ordered, problem.ordered_unit)
+  total = if line.ordered is some(ordered) { sizes.grains(ordered, line.ordered_unit) } else { 0 }
+  max(noted, total) - sizes.grains(line.quantity, line.unit)
+}
+
+// The most that a line can have billed on top of its order.
+pub spec fn extra(line: InvoiceLine, problems: [Problem], sizes: Sizes) -> Int {
+  claim result >= 0
+
+  billed = sizes.grains(line.quantity, line.unit)
+  if line.ordered is some(total) {
+    return max(billed - sizes.grains(total, line.ordered_unit), 0)
+  }
+
+  problems.sum(each => if is_its_line(line, each) {
+    max(billed - sizes.grains(each.ordered, each.ordered_unit), 0)
+  } else {
+    0
+  })
+}
+
+// The most of a replacement that the lines for its day can have billed.
+pub spec fn billed_on(day: Date, lines: [InvoiceLine], problems: [Problem], sizes: Sizes) -> Int {
+  lines.sum(line => if line.unit_price != 0 and is_during(day, line.days) {
+    extra(line, problems, sizes)
+  } else {
+    0
+  })
+}
+
+// The most of a free line that can be replacements which were noted at the door.
+pub spec fn brought_during(days: Days, replacements: [Replacement], sizes: Sizes) -> Int {
+  replacements.sum(each => if is_during(each.day, days) {
+    sizes.grains(each.quantity, each.unit)
+  } else {
+    0
+  })
+}
+
+// While any of a problem is open, all that was left off its line, that replaced it for free or that
+// came free in the next 14 days has been taken off it, or off other problems that it may be for.
+// The last three lists are the product's.
+pub spec fn keeps_goods_out(
+  settlement: Settlement,
+  all: [Settlement],
+  problems: [Problem],
+  replacements: [Replacement],
+  lines: [InvoiceLine],
+) -> Bool {
+  Settlement { problem, sizes, .. } = settlement
+  if open(settlement) == 0 { return true }
+  (if settlement.line is some(line) and settlement.hold is none {
+    taken_off(:charged(line), all) >= left_off(line, problem, sizes)
+  })
+    and (every each in replacements {
+      if is_for(:noted(each), problem) {
+        taken_off(:noted(each), all)
+          >= sizes.grains(each.quantity, each.unit) - billed_on(each.day, lines, problems, sizes)
+      }
+    })
+    and every line in lines {
+      if is_for(:free(line), problem) {
+        taken_off(:free(line), all)
+          >= sizes.grains(line.quantity, line.unit) - brought_during(line.days, replacements, sizes)
+      }
+    }
+}
+
+pub spec fn claims_nothing_made_good(
+  settlement: Settlement,
+  all: [Settlement],
+  books: Books,
+) -> Bool {
+  id = settlement.problem.product_id
+  problems = books.problems.filter(each => each.product_id == id)
+  replacements =
+    books.replacements.filter(each => problems.any(problem => problem.id == each.problem_id))
+  keeps_goods_out(
+    settlement,
+    all,
+    problems,
+    replacements,
+    books.invoice_lines.filter(line => line.product_id == id),
+  )
 }
 
 // ## Credits

@@ -1,6 +1,13 @@
 // What each step of goods.stet is proved to hand on to the next.
 part of goods
 
+pub spec fn is_of_one_product(history: History) -> Bool {
+  every problem in history.problems {
+    (every other in history.problems { other.product_id == problem.product_id })
+      and every line in history.lines { line.product_id == problem.product_id }
+  }
+}
+
 spec fn have_same_prices(a: [Settlement], b: [Settlement]) -> Bool {
   a.size == b.size and every at, each in a {
     each.problem == b[at].problem
@@ -14,6 +21,17 @@ spec fn have_same_goods(a: [Settlement], b: [Settlement]) -> Bool {
   have_same_prices(a, b) and every at, each in a { each.made_good == b[at].made_good }
 }
 
+proof fn same_goods_are_taken_off(paper: Paper, a: [Settlement], b: [Settlement]) {
+  require have_same_goods(a, b)
+  claim rules.taken_off(paper, a) == rules.taken_off(paper, b)
+
+  prove every end in 0..a.size + 1 {
+    rules.taken_off(paper, a[..end]) == rules.taken_off(paper, b[..end])
+  }
+}
+
+// ## Reading the invoices
+
 spec fn is_billing_of(found: Billing, problem: Problem, history: History) -> Bool {
   count = history.lines.count(line => rules.is_its_line(line, problem))
   match found {
@@ -26,19 +44,417 @@ spec fn is_billing_of(found: Billing, problem: Problem, history: History) -> Boo
   }
 }
 
+spec fn are_billings_of(history: History, billings: [Billing]) -> Bool {
+  billings.size == history.problems.size
+    and every at, each in billings { is_billing_of(each, history.problems[at], history) }
+}
+
+spec fn is_on(found: Billing, line: Int) -> Bool { found is :charged(own) and own == line }
+
 spec fn is_balance_of(found: Balance?, history: History, billings: [Billing], at: Int) -> Bool {
-  if not (0 <= at < history.lines.size) { return false }
+  if not (0 <= at < history.lines.size and billings.size == history.problems.size) { return false }
   line = history.lines[at]
-  found is not none
-    or line.unit_price == 0
-    or (line.ordered is none
-      and (line.days.first != line.days.last
-        or every each in billings { not (each is :charged(own) and own == at) }))
+  balance = found
+    else return line.unit_price == 0
+      or (line.ordered is none
+        and (line.days.first != line.days.last or every each in billings { not is_on(each, at) }))
+
+  is_extra_of(balance, line, history)
+    and (every need in balance.problems { need < billings.size and is_on(billings[need], at) })
+    and every need, each in billings {
+      if is_on(each, at) {
+        balance.problems.has(Size(need))
+          and balance.under.grains >= rules.left_off(line, history.problems[need], history.sizes)
+      }
+    }
+}
+
+spec fn is_extra_of(balance: Balance, line: InvoiceLine, history: History) -> Bool {
+  line.unit_price != 0 and balance.over.grains <= rules.extra(line, history.problems, history.sizes)
+}
+
+proof fn extra_is_at_least(line: InvoiceLine, problems: [Problem], sizes: Sizes, at: Size) {
+  require line.ordered is none, at < problems.size, rules.is_its_line(line, problems[at])
+  claim rules.extra(line, problems, sizes)
+    >= sizes.grains(line.quantity, line.unit)
+      - sizes.grains(problems[at].ordered, problems[at].ordered_unit)
+}
+
+spec fn are_extras_of(history: History, balances: [Balance?]) -> Bool {
+  balances.size == history.lines.size and every at, each in balances {
+    if each is some(balance) { is_extra_of(balance, history.lines[at], history) }
+  }
 }
 
 spec fn are_read_from(history: History, billings: [Billing], balances: [Balance?]) -> Bool {
-  billings.size == history.problems.size
+  is_of_one_product(history)
+    and are_billings_of(history, billings)
     and balances.size == history.lines.size
-    and (every at, each in billings { is_billing_of(each, history.problems[at], history) })
     and every at, each in balances { is_balance_of(each, history, billings, at) }
+}
+
+spec fn is_read_from(
+  settlement: Settlement,
+  found: Billing,
+  history: History,
+  balances: [Balance?],
+) -> Bool {
+  if settlement.line is some(line) and settlement.hold is none {
+    found is :charged(at)
+      and at < history.lines.size
+      and at < balances.size
+      and history.lines[at] == line
+      and balances[at] is not none
+  }
+}
+
+// ## Sharing
+
+spec fn given_by(offer: Int, links: [Link]) -> Int {
+  links.sum(link => if link.offer == offer { link.amount } else { 0 })
+}
+
+spec fn given_to(need: Int, links: [Link]) -> Int {
+  links.sum(link => if link.need == need { link.amount } else { 0 })
+}
+
+// What the need got from the offers from `first` on.
+spec fn given_from(first: Int, need: Int, links: [Link]) -> Int {
+  links.sum(link => if link.offer >= first and link.need == need { link.amount } else { 0 })
+}
+
+spec fn are_links_of(links: [Link], portions: [Portion]) -> Bool {
+  (every link in links {
+    link.offer < portions.size and portions[link.offer].takers.has(link.need)
+  })
+    and every offer, portion in portions {
+      every need in portion.takers {
+        any link in links { link.offer == offer and link.need == need }
+      }
+    }
+}
+
+spec fn is_shared_along(shared: Shared, links: [Link], offers: [Goods], needs: [Goods]) -> Bool {
+  shared.left.size == offers.size
+    and shared.lacking.size == needs.size
+    and shared.links.size == links.size
+    and (every at, link in links {
+      shared.links[at].offer == link.offer
+        and shared.links[at].need == link.need
+        and link.offer < offers.size
+        and link.need < needs.size
+        and (shared.left[link.offer].grains == 0 or shared.lacking[link.need].grains == 0)
+    })
+    and (every at, offer in offers {
+      shared.left[at].grains + given_by(at, shared.links) == offer.grains
+    })
+    and every at, need in needs {
+      shared.lacking[at].grains + given_to(at, shared.links) == need.grains
+    }
+}
+
+spec fn is_shared(shared: Shared, portions: [Portion], needs: [Goods]) -> Bool {
+  shared.left.size == portions.size
+    and shared.lacking.size == needs.size
+    and (every link in shared.links {
+      link.offer < portions.size
+        and link.need < needs.size
+        and portions[link.offer].takers.has(link.need)
+    })
+    and (every at, portion in portions {
+      shared.left[at].grains + given_by(at, shared.links) == portion.goods.grains
+        and every need in portion.takers {
+          need < needs.size and (shared.left[at].grains == 0 or shared.lacking[need].grains == 0)
+        }
+    })
+    and every at, need in needs {
+      shared.lacking[at].grains + given_to(at, shared.links) == need.grains
+    }
+}
+
+// ## Replacements on invoices
+
+spec fn billed_on(day: Date, history: History) -> Int {
+  rules.billed_on(day, history.lines, history.problems, history.sizes)
+}
+
+spec fn brought_during(days: Days, history: History) -> Int {
+  rules.brought_during(days, history.replacements, history.sizes)
+}
+
+spec fn keeps_replacements_free(free: [Goods], history: History) -> Bool {
+  free.size == history.replacements.size and every at, each in history.replacements {
+    free[at].grains >= history.sizes.grains(each.quantity, each.unit) - billed_on(each.day, history)
+  }
+}
+
+spec fn keeps_free_lines(unnoted: [Goods], free_lines: [InvoiceLine], history: History) -> Bool {
+  unnoted.size == free_lines.size and every at, line in free_lines {
+    unnoted[at].grains
+      >= history.sizes.grains(line.quantity, line.unit) - brought_during(line.days, history)
+  }
+}
+
+proof fn billed_at_most(
+  history: History,
+  portions: [Portion],
+  first: Size,
+  brought: [Goods],
+  shared: Shared,
+  need: Size,
+) {
+  require need < history.replacements.size, portions.size == first + history.lines.size
+  require is_shared(shared, portions, brought)
+
+  spec day = history.replacements[need].day
+
+  require every at, line in history.lines {
+    if portions[first + at].takers.has(need) {
+      line.unit_price != 0
+        and rules.is_during(day, line.days)
+        and portions[first + at].goods.grains <= rules.extra(line, history.problems, history.sizes)
+    }
+  }
+
+  claim given_from(first, need, shared.links) <= billed_on(day, history)
+
+  prove every end in 0..history.lines.size + 1 {
+    shared.links.sum(link => if first <= link.offer < first + end and link.need == need {
+      link.amount
+    } else {
+      0
+    }) <= rules.billed_on(day, history.lines[..end], history.problems, history.sizes)
+  }
+}
+
+proof fn listed_at_most(
+  history: History,
+  days: Days,
+  portions: [Portion],
+  brought: [Goods],
+  shared: Shared,
+  offer: Size,
+) {
+  require offer < portions.size, brought.size == history.replacements.size
+  require is_shared(shared, portions, brought)
+  require every at, each in history.replacements {
+    brought[at].grains == history.sizes.grains(each.quantity, each.unit)
+  }
+
+  require every at in portions[offer].takers {
+    at < brought.size and rules.is_during(history.replacements[at].day, days)
+  }
+
+  claim given_by(offer, shared.links) <= brought_during(days, history)
+
+  prove every end in 0..brought.size + 1 {
+    shared.links.sum(link => if link.offer == offer and link.need < end { link.amount } else { 0 })
+      <= rules.brought_during(days, history.replacements[..end], history.sizes)
+  }
+}
+
+// ## From papers to offers, and on to problems
+
+// The offer is in the paper's name, is at least this large, and may go to this problem but to none
+// that the paper isn't for.
+spec fn is_offer_for(
+  offer: Offer,
+  paper: Paper,
+  least: Int,
+  need: Size,
+  problems: [Problem],
+) -> Bool {
+  offer.source == rules.source_of(paper)
+    and offer.portion.goods.grains >= least
+    and offer.portion.takers.has(need)
+    and every at in offer.portion.takers {
+      at < problems.size and rules.is_for(paper, problems[at])
+    }
+}
+
+spec fn offer_what_was_left_off(
+  offers: [Offer],
+  history: History,
+  billings: [Billing],
+  balances: [Balance?],
+) -> Bool {
+  every need, problem in history.problems {
+    if need < billings.size
+        and billings[need] is :charged(at)
+        and at < balances.size
+        and at < history.lines.size
+        and balances[at] is not none {
+      line = history.lines[at]
+      any offer in offers {
+        is_offer_for(
+          offer,
+          :charged(line),
+          rules.left_off(line, problem, history.sizes),
+          Size(need),
+          history.problems,
+        )
+      }
+    }
+  }
+}
+
+spec fn offer_the_replacements(offers: [Offer], history: History) -> Bool {
+  every need, problem in history.problems {
+    every each in history.replacements {
+      if rules.is_for(:noted(each), problem) {
+        least = history.sizes.grains(each.quantity, each.unit) - billed_on(each.day, history)
+        any offer in offers {
+          is_offer_for(offer, :noted(each), least, Size(need), history.problems)
+        }
+      }
+    }
+  }
+}
+
+spec fn is_free_offer(offer: Offer, line: InvoiceLine, history: History) -> Bool {
+  least = history.sizes.grains(line.quantity, line.unit) - brought_during(line.days, history)
+  every need, problem in history.problems {
+    if rules.is_for(:free(line), problem) {
+      is_offer_for(offer, :free(line), least, Size(need), history.problems)
+    }
+  }
+}
+
+spec fn offer_the_free_lines(offers: [Offer], history: History) -> Bool {
+  every need, problem in history.problems {
+    every line in history.lines {
+      if rules.is_for(:free(line), problem) {
+        least = history.sizes.grains(line.quantity, line.unit) - brought_during(line.days, history)
+        any offer in offers {
+          is_offer_for(offer, :free(line), least, Size(need), history.problems)
+        }
+      }
+    }
+  }
+}
+
+// What the links gave in the paper's name, to problems that it's for.
+spec fn given_for(paper: Paper, offers: [Offer], problems: [Problem], links: [Link]) -> Int {
+  links.sum(
+    link => if link.offer < offers.size
+        and link.need < problems.size
+        and offers[link.offer].source == rules.source_of(paper)
+        and rules.is_for(paper, problems[link.need]) {
+      link.amount
+    } else {
+      0
+    }
+  )
+}
+
+spec fn have_received(settlements: [Settlement], offers: [Offer], links: [Link]) -> Bool {
+  (every need, each in settlements {
+    each.made_good.sum(part => part.goods) == given_to(need, links)
+  })
+    and every paper: Paper {
+      rules.taken_off(paper, settlements)
+        == given_for(paper, offers, settlements.map(each => each.problem), links)
+    }
+}
+
+// An offer that may go to a problem which is still open has been given in full.
+proof fn is_taken_off(
+  paper: Paper,
+  least: Int,
+  need: Size,
+  offers: [Offer],
+  shared: Shared,
+  settlements: [Settlement],
+  problems: [Problem],
+  needs: [Goods],
+) {
+  require is_shared(shared, offers.map(offer => offer.portion), needs)
+  require have_received(settlements, offers, shared.links)
+  require problems == settlements.map(each => each.problem)
+  require need < shared.lacking.size, shared.lacking[need].grains > 0
+  require any offer in offers { is_offer_for(offer, paper, least, need, problems) }
+  claim rules.taken_off(paper, settlements) >= least
+
+  if offers.find_where(offer => is_offer_for(offer, paper, least, need, problems)) is some(at) {
+    prove given_by(at, shared.links) >= least
+    prove given_for(paper, offers, problems, shared.links) >= given_by(at, shared.links)
+  }
+}
+
+proof fn offers_are_taken_off(
+  history: History,
+  billings: [Billing],
+  balances: [Balance?],
+  offers: [Offer],
+  needs: [Goods],
+  shared: Shared,
+  settlements: [Settlement],
+  need: Size,
+) {
+  require need < settlements.size, need < billings.size, needs.size == settlements.size
+
+  spec own = settlements[need]
+
+  require history.problems == settlements.map(each => each.problem)
+  require own.sizes == history.sizes, is_read_from(own, billings[need], history, balances)
+  require needs[need].grains == history.sizes.grains(own.problem.quantity, own.problem.unit)
+  require offer_what_was_left_off(offers, history, billings, balances)
+  require offer_the_replacements(offers, history), offer_the_free_lines(offers, history)
+  require is_shared(shared, offers.map(offer => offer.portion), needs)
+  require have_received(settlements, offers, shared.links)
+
+  claim rules.keeps_goods_out(
+    own, settlements, history.problems, history.replacements, history.lines,
+  )
+
+  prove rules.open(own) == shared.lacking[need].grains
+  if rules.open(own) == 0 { return }
+  if own.line is some(line) and own.hold is none {
+    is_taken_off(
+      :charged(line),
+      rules.left_off(line, own.problem, own.sizes),
+      need,
+      offers,
+      shared,
+      settlements,
+      history.problems,
+      needs,
+    )
+  }
+
+  prove every each in history.replacements {
+    if rules.is_for(:noted(each), own.problem) {
+      rules.taken_off(:noted(each), settlements)
+        >= history.sizes.grains(each.quantity, each.unit) - billed_on(each.day, history)
+    }
+  } by {
+    is_taken_off(
+      :noted(each),
+      history.sizes.grains(each.quantity, each.unit) - billed_on(each.day, history),
+      need,
+      offers,
+      shared,
+      settlements,
+      history.problems,
+      needs,
+    )
+  }
+
+  prove every line in history.lines {
+    if rules.is_for(:free(line), own.problem) {
+      rules.taken_off(:free(line), settlements)
+        >= history.sizes.grains(line.quantity, line.unit) - brought_during(line.days, history)
+    }
+  } by {
+    is_taken_off(
+      :free(line),
+      history.sizes.grains(line.quantity, line.unit) - brought_during(line.days, history),
+      need,
+      offers,
+      shared,
+      settlements,
+      history.problems,
+      needs,
+    )
+  }
 }

@@ -29,6 +29,76 @@ proof fn other_products_lines_are_ignored(
     == lines.count(line => rules.is_its_line(line, settlement.problem))
 }
 
+spec fn keep_goods_out(all: [Settlement], books: Books) -> Bool {
+  every each in all { rules.claims_nothing_made_good(each, all, books) }
+}
+
+proof fn order_of_problems_is_ignored(
+  settlement: Settlement,
+  all: [Settlement],
+  problems: [Problem],
+  replacements: [Replacement],
+  books: Books,
+) {
+  spec id = settlement.problem.product_id
+  spec own = books.problems.filter(each => each.product_id == id)
+  spec lines = books.invoice_lines.filter(line => line.product_id == id)
+
+  require is_permutation(problems, own)
+  require replacements
+    == books.replacements.filter(each => problems.any(problem => problem.id == each.problem_id))
+  require rules.keeps_goods_out(settlement, all, problems, replacements, lines)
+
+  claim rules.claims_nothing_made_good(settlement, all, books)
+
+  prove replacements
+    == books.replacements.filter(each => own.any(problem => problem.id == each.problem_id))
+  prove every line in lines {
+    rules.extra(line, problems, settlement.sizes) == rules.extra(line, own, settlement.sizes)
+  }
+
+  prove every each in replacements {
+    rules.billed_on(each.day, lines, problems, settlement.sizes)
+      == rules.billed_on(each.day, lines, own, settlement.sizes)
+  }
+}
+
+proof fn more_takes_off_more(
+  settlement: Settlement,
+  some_of: [Settlement],
+  all: [Settlement],
+  books: Books,
+) {
+  require rules.claims_nothing_made_good(settlement, some_of, books)
+  require every paper: rules.Paper {
+    rules.taken_off(paper, some_of) <= rules.taken_off(paper, all)
+  }
+
+  claim rules.claims_nothing_made_good(settlement, all, books)
+}
+
+proof fn joining_keeps_goods_out(a: [Settlement], b: [Settlement], books: Books) {
+  require keep_goods_out(a, books), keep_goods_out(b, books)
+  claim keep_goods_out(a + b, books)
+
+  prove every each in a { rules.claims_nothing_made_good(each, a + b, books) } by {
+    more_takes_off_more(each, a, a + b, books)
+  }
+
+  prove every each in b { rules.claims_nothing_made_good(each, a + b, books) } by {
+    more_takes_off_more(each, b, a + b, books)
+  }
+}
+
+proof fn sorting_keeps_goods_out(sorted: [Settlement], all: [Settlement], books: Books) {
+  require is_permutation(sorted, all), keep_goods_out(all, books)
+  claim keep_goods_out(sorted, books)
+
+  prove every each in all { rules.claims_nothing_made_good(each, sorted, books) } by {
+    more_takes_off_more(each, all, sorted, books)
+  }
+}
+
 // ## Following a credit along its links
 
 spec fn given_by(line: CreditLine, lines: [CreditLine], links: [Link]) -> Int {
