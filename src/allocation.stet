@@ -192,15 +192,43 @@ pub data Marks<T: Key> { offers: List<Set<T>>, needs: List<Set<T>> }
 // Gives each offer and need the marks of all that it's linked to, however indirectly. Those are the
 // only ones whose amounts can affect it.
 pub fn spread<T: Key + Copy + Owned>(marks: Marks<T>, links: [Link]) -> Marks<T> {
+  proved require every link in links {
+    link.offer < marks.offers.size and link.need < marks.needs.size
+  }
+
+  claim include(result.offers, marks.offers) and include(result.needs, marks.needs)
+  claim every link in links {
+    identical(result.offers[link.offer], result.needs[link.need])
+  }
+
   first_need = marks.offers.size
   var groups = graph.UnionFind.new()
-  for link in links { _ = groups.union(link.offer, first_need + link.need) }
+  for at, link in links {
+    invariant every done in links[..at] {
+      groups.smallest_in_set(done.offer) == groups.smallest_in_set(first_need + done.need)
+    }
 
-  var by_group = marks.offers + marks.needs
-  for at, own in marks.offers + marks.needs { by_group[groups.find(at)].add_all(own) }
+    _ = groups.union(link.offer, first_need + link.need)
+  }
 
-  var all = List<Set<T>>()
-  for at in 0..by_group.size { all.push(by_group[groups.find(at)]) }
-  needs = all.split_off(first_need)
-  Marks { offers: all, needs }
+  own = marks.offers + marks.needs
+  group_of = groups.labels(own.size)
+  var by_group = List.filled(own.size, Set<T>())
+  for at, group in group_of {
+    invariant by_group.size == own.size and every done in 0..at {
+      group_of[done] < own.size and every mark in own[done] { by_group[group_of[done]].has(mark) }
+    }
+
+    by_group[group].add_all(own[at])
+  }
+
+  all = group_of.map(group => by_group[group])
+  Marks { offers: all[..first_need], needs: all[first_need..] }
+}
+
+// Each set has the marks of the other at its position.
+pub spec fn include<T: Key>(sets: [Set<T>], others: [Set<T>]) -> Bool {
+  sets.size == others.size and every at, other in others {
+    every mark in other { sets[at].has(mark) }
+  }
 }

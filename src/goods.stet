@@ -94,6 +94,8 @@ pub fn settle(history: History, planned: Map<Int, Prospect>) -> List<Settlement>
     rules.keeps_goods_out(each, result, history.problems, history.replacements, history.lines)
   }
 
+  claim every each in result { is_marked(each, history) }
+
   billings = history.problems.map(each => billing.billing_of(each, history.invoices, history.lines))
   balances = List.filled_by(history.lines.size, at => balance_of(history, billings, at))
   var settlements = priced(history, billings, balances)
@@ -111,15 +113,12 @@ pub fn settle(history: History, planned: Map<Int, Prospect>) -> List<Settlement>
     offers_are_taken_off(history, billings, balances, offers, needs, shared, handed_out, Size(at))
   }
 
-  var open = shared.lacking
-  for at, edit settlement in settlements {
-    invariant have_same_goods(settlements, handed_out)
-
-    // The open goods are shown in this unit too, even if they're held.
-    if settlement.line is some(line) { _ = open[at].units.add(line.unit) }
-    settlement.is_estimate = history.sizes.needs_average(open[at].units)
+  prove every at, each in handed_out { has_its_units(shared.lacking[at].units, each, history) } by {
+    offers_bring_their_units(history, billings, balances, offers, needs, shared, each, Size(at))
   }
 
+  open = open_goods(settlements, shared.lacking)
+  mark_estimates(edit settlements, open)
   earmark_credits(history, edit settlements, open)
   prove every paper: Paper {
     rules.taken_off(paper, settlements) == rules.taken_off(paper, handed_out)
@@ -178,11 +177,42 @@ fn hand_out(edit settlements: List<Settlement>, offers: [Offer], links: [Link]) 
   }
 }
 
+// The open goods are shown in their line's unit too, even if they're held.
+fn open_goods(settlements: [Settlement], lacking: [Goods]) -> List<Goods> {
+  proved require lacking.size == settlements.size
+  claim result.size == lacking.size
+  claim every at, each in result {
+    (every unit in lacking[at].units { each.units.has(unit) })
+      and if settlements[at].line is some(line) { each.units.has(line.unit) }
+  }
+
+  var open = copy lacking
+  for at, settlement in settlements {
+    if settlement.line is some(line) { _ = open[at].units.add(line.unit) }
+  }
+
+  open
+}
+
+fn mark_estimates(edit settlements: List<Settlement>, open: [Goods]) {
+  claim have_same_goods(settlements, old settlements)
+  claim every at, each in settlements {
+    at < open.size and each.is_estimate == each.sizes.needs_average(open[at].units)
+  }
+
+  for at, edit settlement in settlements {
+    settlement.is_estimate = settlement.sizes.needs_average(open[at].units)
+  }
+}
+
 fn offers_of(history: History, billings: [Billing], balances: [Balance?]) -> List<Offer> {
   proved require are_read_from(history, billings, balances)
   claim offer_what_was_left_off(result, history, billings, balances)
   claim offer_the_replacements(result, history)
   claim offer_the_free_lines(result, history)
+  claim carry_the_orders_units(result, history, billings, balances)
+  claim carry_the_replacements_units(result, history)
+  claim carry_the_free_lines_units(result, history)
 
   free_lines = history.lines.filter(line => line.unit_price == 0)
   invoiced = find_on_invoices(history, balances, free_lines)
@@ -224,6 +254,7 @@ data Shared { links: List<Link>, left: List<Goods>, lacking: List<Goods> }
 // If there's a choice, the portions go where they leave room for `later` ones, which aren't given.
 fn share(portions: [Portion], needs: [Goods], later: [Portion] = []) -> Shared {
   claim is_shared(result, portions, needs)
+  claim passes_units_on(result, portions, needs)
 
   var links = links_of(portions, needs)
   if not later.is_empty() {
@@ -257,6 +288,17 @@ fn links_of(portions: [Portion], needs: [Goods]) -> List<Link> {
 
 fn share_along(links: [Link], offers: [Goods], needs: [Goods]) -> Shared {
   claim is_shared_along(result, links, offers, needs)
+  claim every at, offer in offers {
+    every unit in offer.units { result.left[at].units.has(unit) }
+  }
+
+  claim every at, need in needs {
+    every unit in need.units { result.lacking[at].units.has(unit) }
+  }
+
+  claim every link in links {
+    identical(result.left[link.offer].units, result.lacking[link.need].units)
+  }
 
   given =
     allocation.allocate(offers.map(each => each.grains), needs.map(each => each.grains), links)
@@ -299,6 +341,7 @@ data Balance { under: Goods, over: Goods, problems: List<Size> }
 fn balance_of(history: History, billings: [Billing], at: Size) -> Balance? {
   proved require are_billings_of(history, billings)
   claim is_balance_of(result, history, billings, at)
+  claim if result is some(balance) { has_the_orders_units(balance, history.lines[at], history) }
 
   (sizes, line) = (history.sizes, history.lines[at])
   if line.unit_price == 0 { return none }
@@ -309,9 +352,12 @@ fn balance_of(history: History, billings: [Billing], at: Size) -> Balance? {
     proof extra_is_at_least(line, history.problems, sizes, charged[0])
   }
 
-  var used = Set.of([line.unit] + problems.map(problem => problem.ordered_unit))
-  used.extend(problems.map(problem => problem.unit))
-  if line.ordered is not none { _ = used.add(line.ordered_unit) }
+  used = units_of(line, problems)
+  prove every need, each in history.problems {
+    if rules.is_only_on(line, each, history.lines) { problems.has(each) }
+  } by {
+    is_charged_on(history, billings, Size(need), at)
+  }
 
   billed = sizes.grains(line.quantity, line.unit)
   Balance {
@@ -319,6 +365,16 @@ fn balance_of(history: History, billings: [Billing], at: Size) -> Balance? {
     over: Goods { grains: max(billed - ordered, 0), units: used },
     problems: charged,
   }
+}
+
+fn units_of(line: InvoiceLine, problems: [Problem]) -> Set<Unit> {
+  claim line.ordered is none or result.has(line.ordered_unit)
+  claim every each in problems { result.has(each.unit) and result.has(each.ordered_unit) }
+
+  var used = Set.of([line.unit] + problems.map(problem => problem.ordered_unit))
+  used.extend(problems.map(problem => problem.unit))
+  if line.ordered is not none { _ = used.add(line.ordered_unit) }
+  used
 }
 
 // Counting at least what was short means that no more is ever claimed than was billed.
@@ -355,6 +411,7 @@ fn least_ordered(sizes: Sizes, same_day: [Problem]) -> Amount {
 fn left_off(history: History, billings: [Billing], balances: [Balance?]) -> List<Offer> {
   proved require are_read_from(history, billings, balances)
   claim offer_what_was_left_off(result, history, billings, balances)
+  claim carry_the_orders_units(result, history, billings, balances)
 
   var offers = List<Offer>()
   for at, problem in history.problems {
@@ -365,6 +422,7 @@ fn left_off(history: History, billings: [Billing], balances: [Balance?]) -> List
 
   for at, line in history.lines {
     invariant offer_what_was_left_off(offers, history, billings, balances[..at])
+    invariant carry_the_orders_units(offers, history, billings, balances[..at])
 
     balance = balances[at] else continue
     portion = Portion { goods: balance.under, takers: balance.problems }
@@ -387,6 +445,8 @@ fn find_on_invoices(history: History, balances: [Balance?], free_lines: [Invoice
   proved require are_extras_of(history, balances)
   claim keeps_replacements_free(result.free, history)
   claim keeps_free_lines(result.unnoted, free_lines, history)
+  claim every at, each in history.replacements { result.free[at].units.has(each.unit) }
+  claim every at, line in free_lines { result.unnoted[at].units.has(line.unit) }
 
   (sizes, replacements) = (history.sizes, history.replacements)
   listed = free_lines.map(line => Portion {
@@ -414,6 +474,8 @@ fn find_on_invoices(history: History, balances: [Balance?], free_lines: [Invoice
           - given_from(listed.size, need, shared.links[..at])
     }
 
+    invariant every need, each in free { identical(each.units, shared.lacking[need].units) }
+
     if link.offer < listed.size {
       free[link.need].grains += link.amount
     } else {
@@ -438,7 +500,9 @@ fn find_on_invoices(history: History, balances: [Balance?], free_lines: [Invoice
 
 fn free_replacements(history: History, free: [Goods]) -> List<Offer> {
   proved require keeps_replacements_free(free, history)
+  proved require every at, each in history.replacements { free[at].units.has(each.unit) }
   claim offer_the_replacements(result, history)
+  claim carry_the_replacements_units(result, history)
 
   List.filled_by(free.size, at => replacement_offer(history, at, free[at]))
 }
@@ -453,16 +517,21 @@ fn unnoted_goods(history: History, free_lines: [InvoiceLine], unnoted: [Goods]) 
   proved require is_of_one_product(history)
   proved require free_lines == history.lines.filter(line => line.unit_price == 0)
   proved require keeps_free_lines(unnoted, free_lines, history)
+  proved require every at, line in free_lines { unnoted[at].units.has(line.unit) }
   claim offer_the_free_lines(result, history)
+  claim carry_the_free_lines_units(result, history)
 
   offers =
     List.filled_by(free_lines.size, at => unnoted_offer(history, free_lines[at], unnoted[at]))
-  prove every at, line in free_lines { is_free_offer(offers[at], line, history) }
+  prove every at, line in free_lines {
+    is_free_offer(offers[at], line, history) and offers[at].portion.goods.units.has(line.unit)
+  }
+
   offers
 }
 
 fn unnoted_offer(history: History, line: InvoiceLine, goods: Goods) -> Offer {
-  claim result.source == :free_line(line.invoice_id) and result.portion.goods.grains == goods.grains
+  claim result.source == :free_line(line.invoice_id) and identical(result.portion.goods, goods)
   claim every at: Size {
     result.portion.takers.has(at)
       == (at < history.problems.size and rules.is_in_reach(history.problems[at], line.days))
@@ -571,12 +640,24 @@ fn room_for_credits(settlements: [Settlement], planned: Map<Int, Prospect>) -> L
 
 // Splits each credit line that has a quantity among the open goods that it covers.
 fn earmark_credits(history: History, edit settlements: List<Settlement>, open: [Goods]) {
+  proved require open.size == settlements.size
+  proved require every at, each in settlements {
+    each.sizes == history.sizes and knows_its_units(open[at].units, each, history)
+  }
+
   claim have_same_goods(settlements, old settlements)
+  claim every each in settlements { is_marked(each, history) }
+
+  is_creditable = settlements.map(each => each.may_be_credited())
+  prove every at, each in settlements { rules.due(each) <= 0 or is_creditable[at] }
 
   var lines = List<Size>(), portions = List<Portion>()
   for at, line in history.credit_lines {
+    invariant carry_the_credits_units(portions, settlements, history.credit_lines[..at])
+
     (some(quantity), some(unit)) = (line.quantity, line.unit) else continue
-    takers = positions(settlements, each => line.covers(each.problem) and each.may_be_credited())
+    takers =
+      positions(settlements, each => line.covers(each.problem)).filter(need => is_creditable[need])
     if takers.is_empty() { continue }
     lines.push(at)
     portions.push(Portion { goods: Goods.of(history.sizes, quantity, unit), takers })
@@ -596,9 +677,11 @@ fn earmark_credits(history: History, edit settlements: List<Settlement>, open: [
     settlements[link.need].earmarks.push(Earmark { line, amount })
   }
 
-  for at, lacking in shared.lacking {
-    invariant have_same_goods(settlements, old settlements)
-
-    settlements[at].is_estimate = history.sizes.needs_average(lacking.units)
+  prove every at, each in settlements {
+    every unit: Unit {
+      if bears_on(each, unit, history) { shared.lacking[at].units.has(unit) }
+    }
   }
+
+  mark_estimates(edit settlements, shared.lacking)
 }

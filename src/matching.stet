@@ -7,7 +7,7 @@ import ./goods { History, Prospect, Settlement }
 import ./money { Euros }
 import ./rules
 import ./sums
-import ./units { Grains }
+import ./units { Grains, Unit }
 
 part proofs/matching
 
@@ -41,6 +41,11 @@ pub fn match_up(books: Books) -> Matches {
     )
   }
 
+  claim every finding in result.findings {
+    finding.is_estimate or not rules.relies_on_an_average(finding.settlement, books)
+  }
+
+  claim rules.share_their_marks(result, books.credit_lines)
   claim rules.counts_credits_once(result, books.credit_lines)
   claim every finding in result.findings { rules.is_credited_fairly(finding, result) }
 
@@ -58,14 +63,20 @@ pub fn match_up(books: Books) -> Matches {
   apply_credits(lines, settlements, plan.marks)
 }
 
-fn apply_credits(lines: [CreditLine], settlements: [Settlement], marks: Marks<Mark>) -> Matches {
+fn apply_credits(lines: [CreditLine], settlements: [Settlement], planned: Marks<Mark>) -> Matches {
   claim result.findings.map(each => each.settlement) == settlements
+  claim every finding in result.findings {
+    finding.is_estimate or not finding.settlement.is_estimate
+  }
+
+  claim rules.share_their_marks(result, lines)
   claim rules.counts_credits_once(result, lines)
   claim every finding in result.findings { rules.is_credited_fairly(finding, result) }
 
   needs = cents_due(settlements)
   links = credit_links(lines, settlements, needs)
   shared = allocation.allocate(cents_of(lines), needs, links)
+  marks = spread_marks(planned, lines, settlements, links)
   findings = findings_of(lines, settlements, shared.links, marks.needs)
   unmatched = unmatched_of(lines, shared.left, marks.offers)
 
@@ -77,6 +88,35 @@ fn apply_credits(lines: [CreditLine], settlements: [Settlement], marks: Marks<Ma
   }
 
   Matches { findings, unmatched }
+}
+
+// The plan should have found every mark. Spreading them again along the final links makes sure.
+fn spread_marks(
+  planned: Marks<Mark>,
+  lines: [CreditLine],
+  settlements: [Settlement],
+  links: [Link],
+) -> Marks<Mark> {
+  proved require every link in links { link.offer < lines.size and link.need < settlements.size }
+  claim result.offers.size == lines.size and result.needs.size == settlements.size
+  claim every at, each in settlements {
+    if each.is_estimate { result.needs[at].has(:estimate) }
+  }
+
+  claim every link in links {
+    result.offers[link.offer].has(:estimate) == result.needs[link.need].has(:estimate)
+  }
+
+  offers = List.filled_by(lines.size, at => planned.offers[at])
+  needs = List.filled_by(
+    settlements.size,
+    at => mark_if(settlements[at].is_estimate or planned.needs[at].has(:estimate)),
+  )
+  allocation.spread(Marks { offers, needs }, links)
+}
+
+fn mark_if(is_estimate: Bool) -> Set<Mark> {
+  Set.of([if is_estimate { Mark.estimate } else { :exact }])
 }
 
 fn cents_due(settlements: [Settlement]) -> List<Amount> {
@@ -99,6 +139,9 @@ fn findings_of(
   }
 
   claim has_given(result, lines, settlements, links)
+  claim every at, each in result {
+    at < marks.size and each.is_estimate == marks[at].has(:estimate)
+  }
 
   var findings = List.filled_by(settlements.size, at => Finding {
     settlement: settlements[at],
@@ -108,6 +151,9 @@ fn findings_of(
 
   for at, link in links {
     invariant has_given(findings, lines, settlements, links[..at])
+    invariant every need, each in findings {
+      need < marks.size and each.is_estimate == marks[need].has(:estimate)
+    }
 
     if link.amount == 0 { continue }
     findings[link.need].credits.push(Credited {
@@ -120,9 +166,11 @@ fn findings_of(
 }
 
 fn unmatched_of(lines: [CreditLine], left: [Amount], marks: [Set<Mark>]) -> List<Unmatched> {
-  proved require left.size == lines.size
+  proved require left.size == lines.size and marks.size == lines.size
   claim every rest in result {
-    any at in 0..lines.size { rest.line == lines[at] and left[at] > 0 }
+    any at in 0..lines.size {
+      rest.line == lines[at] and left[at] > 0 and rest.is_estimate == marks[at].has(:estimate)
+    }
   }
 
   claim every line: CreditLine { rules.unmatched(line, result) == left_of(line, lines, left) }
@@ -130,7 +178,9 @@ fn unmatched_of(lines: [CreditLine], left: [Amount], marks: [Set<Mark>]) -> List
   var unmatched = List<Unmatched>()
   for at, cents in left {
     invariant every rest in unmatched {
-      any i in 0..lines.size { rest.line == lines[i] and left[i] > 0 }
+      any i in 0..lines.size {
+        rest.line == lines[i] and left[i] > 0 and rest.is_estimate == marks[i].has(:estimate)
+      }
     }
 
     invariant every line: CreditLine {
@@ -150,8 +200,9 @@ fn settle_goods(
   credit_lines: [CreditLine],
   planned: Map<Int, Prospect>,
 ) -> List<Settlement> {
+  proved require is_permutation(credit_lines, books.credit_lines)
   claim rules.has_each_problem(result, books.products, books.problems)
-  claim every each in result { rules.is_priced(each, books) }
+  claim every each in result { rules.is_priced(each, books) and is_marked(each, books) }
   claim keep_goods_out(result, books)
 
   in_order = books.problems.sorted_by(each => (each.day, each.id))
@@ -160,7 +211,7 @@ fn settle_goods(
   var settlements = List<Settlement>()
   for at, product in books.products {
     invariant rules.has_each_problem(settlements, books.products[..at], books.problems)
-    invariant every each in settlements { rules.is_priced(each, books) }
+    invariant every each in settlements { rules.is_priced(each, books) and is_marked(each, books) }
     invariant keep_goods_out(settlements, books)
 
     own_problems = problems.get(product.id) else []
@@ -189,6 +240,7 @@ fn settle_product(
   planned: Map<Int, Prospect>,
 ) -> List<Settlement> {
   proved require books.products.has(product)
+  proved require is_permutation(credit_lines, books.credit_lines)
   proved require is_permutation(
     problems,
     books.problems.filter(each => each.product_id == product.id),
@@ -198,7 +250,7 @@ fn settle_product(
     result.count(each => each.problem == problem) == problems.count(each => each == problem)
   }
 
-  claim every each in result { rules.is_priced(each, books) }
+  claim every each in result { rules.is_priced(each, books) and is_marked(each, books) }
   claim keep_goods_out(result, books)
 
   ids = Set.of(problems.map(problem => problem.id))
@@ -223,6 +275,10 @@ fn settle_product(
 
   prove every each in settlements { rules.claims_nothing_made_good(each, settlements, books) } by {
     order_of_problems_is_ignored(each, settlements, problems, replacements, books)
+  }
+
+  prove every each in settlements { is_marked(each, books) } by {
+    the_history_has_every_unit(each, history, books)
   }
 
   settlements
@@ -317,7 +373,7 @@ fn cents_of(lines: [CreditLine]) -> List<Amount> { lines.map(line => Amount(line
 // keeps its value there even if it moves to another price, so a credit that's left over may yet
 // fit.
 
-type Mark = estimate
+type Mark = exact | estimate
 
 // `credits` is by problem id. `marks` has each credit line and problem that an estimate can affect.
 data Plan { credits: Map<Int, Prospect>, marks: Marks<Mark> }
@@ -354,7 +410,7 @@ fn plan_credits(lines: [CreditLine], drafts: [Settlement]) -> Plan {
     prospect.spare = Euros.units(min(prospect.spare.units + left, needs[link.need]))
   }
 
-  own = drafts.map(each => if each.is_estimate { Set.of([Mark.estimate]) } else { Set() })
+  own = drafts.map(each => mark_if(each.is_estimate))
   marks = allocation.spread(Marks { offers: offers.map(_ => Set<Mark>()), needs: own }, links)
   Plan { credits, marks: Marks { offers: marks.offers[first_credit..], needs: marks.needs } }
 }

@@ -4,7 +4,7 @@ import time { Date }
 import ./books { Books, CreditLine, Invoice, InvoiceLine, Problem, Product, Replacement }
 import ./calendar { Days }
 import ./goods { Settlement, Source }
-import ./units { Sizes }
+import ./units { Sizes, Unit }
 import ./matching { Finding, Matches, Unmatched }
 
 pub spec fn is_during(day: Date, days: Days) -> Bool { not (day < days.first or days.last < day) }
@@ -181,22 +181,26 @@ pub spec fn keeps_goods_out(
     }
 }
 
+pub spec fn problems_of(id: Int, books: Books) -> [Problem] {
+  books.problems.filter(each => each.product_id == id)
+}
+
+pub spec fn replacements_of(problems: [Problem], books: Books) -> [Replacement] {
+  books.replacements.filter(each => problems.any(problem => problem.id == each.problem_id))
+}
+
+pub spec fn lines_of(id: Int, books: Books) -> [InvoiceLine] {
+  books.invoice_lines.filter(line => line.product_id == id)
+}
+
 pub spec fn claims_nothing_made_good(
   settlement: Settlement,
   all: [Settlement],
   books: Books,
 ) -> Bool {
   id = settlement.problem.product_id
-  problems = books.problems.filter(each => each.product_id == id)
-  replacements =
-    books.replacements.filter(each => problems.any(problem => problem.id == each.problem_id))
-  keeps_goods_out(
-    settlement,
-    all,
-    problems,
-    replacements,
-    books.invoice_lines.filter(line => line.product_id == id),
-  )
+  problems = problems_of(id, books)
+  keeps_goods_out(settlement, all, problems, replacements_of(problems, books), lines_of(id, books))
 }
 
 // ## Credits
@@ -238,4 +242,90 @@ pub spec fn is_credited_fairly(finding: Finding, matches: Matches) -> Bool {
     and every rest in matches.unmatched {
       if names(rest.line, settlement.problem) { credited(finding) == due(settlement) }
     }
+}
+
+// ## Estimates
+
+// Whether the unit goes into working out what the line left off.
+pub spec fn is_in_order_of(
+  line: InvoiceLine,
+  unit: Unit,
+  problems: [Problem],
+  lines: [InvoiceLine],
+) -> Bool {
+  (line.ordered is not none and unit == line.ordered_unit) or any each in problems {
+    is_only_on(line, each, lines) and (unit == each.unit or unit == each.ordered_unit)
+  }
+}
+
+pub spec fn is_only_on(line: InvoiceLine, problem: Problem, lines: [InvoiceLine]) -> Bool {
+  is_its_line(line, problem) and lines.count(other => is_its_line(other, problem)) == 1
+}
+
+// Whether the problem's goods are compared with a quantity in this unit. The lists are the
+// product's.
+pub spec fn is_compared_with(
+  settlement: Settlement,
+  unit: Unit,
+  problems: [Problem],
+  replacements: [Replacement],
+  lines: [InvoiceLine],
+) -> Bool {
+  problem = settlement.problem
+  unit == problem.unit
+    or (settlement.line is some(line)
+      and (unit == line.unit
+        or (settlement.hold is none and is_in_order_of(line, unit, problems, lines))))
+    or (any each in replacements { is_for(:noted(each), problem) and unit == each.unit })
+    or any line in lines { is_for(:free(line), problem) and unit == line.unit }
+}
+
+pub spec fn is_credited_in(settlement: Settlement, unit: Unit, lines: [CreditLine]) -> Bool {
+  due(settlement) > 0 and any line in lines {
+    names(line, settlement.problem) and line.quantity is not none and line.unit == unit
+  }
+}
+
+pub spec fn bears_on(settlement: Settlement, unit: Unit, books: Books) -> Bool {
+  id = settlement.problem.product_id
+  problems = problems_of(id, books)
+  is_compared_with(
+    settlement,
+    unit,
+    problems,
+    replacements_of(problems, books),
+    lines_of(id, books),
+  ) or is_credited_in(settlement, unit, books.credit_lines)
+}
+
+// Two of the units that bear on the problem only convert by an average.
+pub spec fn relies_on_an_average(settlement: Settlement, books: Books) -> Bool {
+  any a: Unit {
+    any b: Unit {
+      bears_on(settlement, a, books)
+        and bears_on(settlement, b, books)
+        and not settlement.sizes.is_exact(a, b)
+    }
+  }
+}
+
+// If a credit line may be for an estimate, then its rest and the other claims that it names are
+// too.
+pub spec fn share_their_marks(matches: Matches, lines: [CreditLine]) -> Bool {
+  every finding in matches.findings {
+    if finding.is_estimate and due(finding.settlement) > 0 {
+      (every rest in matches.unmatched {
+        if names(rest.line, finding.settlement.problem) { rest.is_estimate }
+      })
+        and every line in lines {
+          every other in matches.findings {
+            if names(line, finding.settlement.problem)
+                and names(line, other.settlement.problem)
+                and due(other.settlement) > 0 {
+              other.is_estimate
+            }
+          }
+        }
+    }
+  }
 }

@@ -80,9 +80,22 @@ pub fn Sizes.quantity(self, grains: Grains, unit: Unit) -> Thousandths {
   Thousandths.units(grains.mul_div(1, @scale(unit), :half_up) else never)
 }
 
+// Only a crate's own count and weight are exact.
+pub spec fn Sizes.is_exact(self, a: Unit, b: Unit) -> Bool {
+  match (a, b) {
+    (:crate, :piece) | (:piece, :crate) => @pieces_per_crate is not none
+    (:crate, :kilo) | (:kilo, :crate) => @kilos_per_crate is not none
+    else => a == b
+  }
+}
+
 // Whether comparing quantities in these units relies on an average piece weight. Dividing a crate's
 // weight by its count gives an average too.
 pub fn Sizes.needs_average(self, units: Set<Unit>) -> Bool {
+  claim result == any a in units {
+    any b in units { not @is_exact(a, b) }
+  }
+
   (crate, piece, kilo) = (units.has(:crate), units.has(:piece), units.has(:kilo))
   (piece and kilo)
     or (crate and piece and @pieces_per_crate is none)

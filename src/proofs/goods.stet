@@ -90,7 +90,10 @@ spec fn are_read_from(history: History, billings: [Billing], balances: [Balance?
   is_of_one_product(history)
     and are_billings_of(history, billings)
     and balances.size == history.lines.size
-    and every at, each in balances { is_balance_of(each, history, billings, at) }
+    and every at, each in balances {
+      is_balance_of(each, history, billings, at)
+        and if each is some(balance) { has_the_orders_units(balance, history.lines[at], history) }
+    }
 }
 
 spec fn is_read_from(
@@ -456,5 +459,153 @@ proof fn offers_are_taken_off(
       history.problems,
       needs,
     )
+  }
+}
+
+// ## From papers to the estimate mark
+
+spec fn passes_units_on(shared: Shared, portions: [Portion], needs: [Goods]) -> Bool {
+  shared.left.size == portions.size
+    and shared.lacking.size == needs.size
+    and (every at, need in needs {
+      every unit in need.units { shared.lacking[at].units.has(unit) }
+    })
+    and every at, portion in portions {
+      every unit in portion.goods.units {
+        shared.left[at].units.has(unit) and every need in portion.takers {
+          need < needs.size and shared.lacking[need].units.has(unit)
+        }
+      }
+    }
+}
+
+proof fn is_charged_on(history: History, billings: [Billing], need: Size, at: Size) {
+  require are_billings_of(history, billings), need < billings.size, at < history.lines.size
+  require rules.is_only_on(history.lines[at], history.problems[need], history.lines)
+  claim billings[need] == :charged(at)
+}
+
+spec fn has_the_orders_units(balance: Balance, line: InvoiceLine, history: History) -> Bool {
+  every unit: Unit {
+    if rules.is_in_order_of(line, unit, history.problems, history.lines) {
+      balance.under.units.has(unit)
+    }
+  }
+}
+
+spec fn carries(portion: Portion, unit: Unit, need: Int) -> Bool {
+  portion.goods.units.has(unit) and any at in portion.takers { at == need }
+}
+
+spec fn carry_the_orders_units(
+  offers: [Offer],
+  history: History,
+  billings: [Billing],
+  balances: [Balance?],
+) -> Bool {
+  every need, found in billings {
+    if found is :charged(at)
+        and at < balances.size
+        and at < history.lines.size
+        and balances[at] is not none {
+      every unit: Unit {
+        if rules.is_in_order_of(history.lines[at], unit, history.problems, history.lines) {
+          any offer in offers { carries(offer.portion, unit, need) }
+        }
+      }
+    }
+  }
+}
+
+spec fn carry_the_replacements_units(offers: [Offer], history: History) -> Bool {
+  every need, problem in history.problems {
+    every each in history.replacements {
+      if rules.is_for(:noted(each), problem) {
+        any offer in offers { carries(offer.portion, each.unit, need) }
+      }
+    }
+  }
+}
+
+spec fn carry_the_free_lines_units(offers: [Offer], history: History) -> Bool {
+  every need, problem in history.problems {
+    every line in history.lines {
+      if rules.is_for(:free(line), problem) {
+        any offer in offers { carries(offer.portion, line.unit, need) }
+      }
+    }
+  }
+}
+
+spec fn carry_the_credits_units(
+  portions: [Portion],
+  settlements: [Settlement],
+  lines: [CreditLine],
+) -> Bool {
+  every need, each in settlements {
+    every unit: Unit {
+      if rules.is_credited_in(each, unit, lines) {
+        any portion in portions { carries(portion, unit, need) }
+      }
+    }
+  }
+}
+
+spec fn is_compared_with(settlement: Settlement, unit: Unit, history: History) -> Bool {
+  rules.is_compared_with(settlement, unit, history.problems, history.replacements, history.lines)
+}
+
+// The line's own unit is added later.
+spec fn has_its_units(units: Set<Unit>, settlement: Settlement, history: History) -> Bool {
+  every unit: Unit {
+    if is_compared_with(settlement, unit, history) {
+      units.has(unit) or (settlement.line is some(line) and unit == line.unit)
+    }
+  }
+}
+
+spec fn knows_its_units(units: Set<Unit>, settlement: Settlement, history: History) -> Bool {
+  every unit: Unit {
+    if is_compared_with(settlement, unit, history) { units.has(unit) }
+  }
+}
+
+pub spec fn bears_on(settlement: Settlement, unit: Unit, history: History) -> Bool {
+  is_compared_with(settlement, unit, history)
+    or rules.is_credited_in(settlement, unit, history.credit_lines)
+}
+
+pub spec fn is_marked(settlement: Settlement, history: History) -> Bool {
+  settlement.is_estimate or every a: Unit {
+    every b: Unit {
+      if bears_on(settlement, a, history) and bears_on(settlement, b, history) {
+        settlement.sizes.is_exact(a, b)
+      }
+    }
+  }
+}
+
+proof fn offers_bring_their_units(
+  history: History,
+  billings: [Billing],
+  balances: [Balance?],
+  offers: [Offer],
+  needs: [Goods],
+  shared: Shared,
+  own: Settlement,
+  need: Size,
+) {
+  require need < needs.size, need < billings.size, need < history.problems.size
+  require own.problem == history.problems[need], needs[need].units.has(own.problem.unit)
+  require is_read_from(own, billings[need], history, balances)
+  require carry_the_orders_units(offers, history, billings, balances)
+  require carry_the_replacements_units(offers, history), carry_the_free_lines_units(offers, history)
+  require passes_units_on(shared, offers.map(offer => offer.portion), needs)
+  claim has_its_units(shared.lacking[need].units, own, history)
+
+  prove every unit: Unit {
+    every offer in offers {
+      if carries(offer.portion, unit, need) { shared.lacking[need].units.has(unit) }
+    }
   }
 }

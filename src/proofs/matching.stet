@@ -99,6 +99,27 @@ proof fn sorting_keeps_goods_out(sorted: [Settlement], all: [Settlement], books:
   }
 }
 
+spec fn is_marked(settlement: Settlement, books: Books) -> Bool {
+  settlement.is_estimate or not rules.relies_on_an_average(settlement, books)
+}
+
+proof fn the_history_has_every_unit(settlement: Settlement, history: History, books: Books) {
+  spec id = settlement.problem.product_id
+
+  require is_permutation(history.problems, rules.problems_of(id, books))
+  require history.replacements == rules.replacements_of(history.problems, books)
+  require history.lines == rules.lines_of(id, books)
+  require is_permutation(history.credit_lines, books.credit_lines)
+  require goods.is_marked(settlement, history)
+
+  claim is_marked(settlement, books)
+
+  prove history.replacements == rules.replacements_of(rules.problems_of(id, books), books)
+  prove every unit: Unit {
+    if rules.bears_on(settlement, unit, books) { goods.bears_on(settlement, unit, history) }
+  }
+}
+
 // ## Following a credit along its links
 
 spec fn given_by(line: CreditLine, lines: [CreditLine], links: [Link]) -> Int {
