@@ -3,9 +3,12 @@ import json { Json }
 import time { Date }
 import ./books { ProblemKind }
 import ./money { Euros, UnitPrice }
+import ./rules
 import ./statement { Entry, Statement, UnmatchedCredit }
 import ./suppliers { Supplier }
 import ./units { Thousandths, Unit }
+
+part proofs/reminder
 
 // `unmatched_credits` isn't in the text. It's for the bookkeeper to look at before sending, since a
 // credit with the wrong product or days may have been meant for one of these problems.
@@ -21,6 +24,25 @@ pub data Reminder is Json {
 
 // Returns none if nothing is owed.
 pub fn prepare(supplier: Supplier, account: Statement) -> Reminder? {
+  proved require rules.adds_up(account)
+  spec asked = account.problems.filter(entry => entry.owed > 0)
+  claim (result is none) == asked.is_empty()
+  claim if result is some(reminder) {
+    reminder.problem_ids == asked.map(entry => entry.problem.value.id)
+      and reminder.total.units == asked.sum(entry => entry.owed.units)
+      and reminder.is_estimate == asked.any(entry => entry.is_estimate)
+  }
+
+  claim if result is some(reminder) {
+    reminder.subject.ends_with("(estimation)") == reminder.is_estimate
+  }
+
+  claim if result is some(reminder) {
+    every entry in asked {
+      if item(entry) returns words { reminder.text.contains(words) }
+    }
+  }
+
   owed = account.problems.filter(entry => entry.status == :owed)
   if owed.is_empty() { return none }
 
@@ -37,6 +59,10 @@ pub fn prepare(supplier: Supplier, account: Statement) -> Reminder? {
   }
 
   paragraphs.push("Cordialement,")
+  prove every at, each in paragraphs { paragraphs.join("\n\n").contains(each) } by {
+    joining_keeps(paragraphs, "\n\n", at)
+  }
+
   Reminder {
     supplier,
     total: account.owed,
@@ -50,6 +76,10 @@ pub fn prepare(supplier: Supplier, account: Statement) -> Reminder? {
 
 // The kitchen's own note is left out, since it wasn't written for the supplier.
 fn item(entry: Entry) -> Text {
+  claim result.ends_with(
+    "Reste dû : " + euros(entry.owed) + if entry.is_estimate { " (estimation)" } else { "" }
+  )
+
   problem = entry.problem.value
   (some(charge), some(quantity), some(expected)) =
     (entry.charged, entry.claimed_quantity, entry.expected) else panic("what's owed has a price")
@@ -69,8 +99,7 @@ fn item(entry: Entry) -> Text {
     }
   }
 
-  lines.push("Reste dû : {marked(euros(entry.owed), entry.is_estimate)}")
-  "- " + lines.join("\n  ")
+  "- " + lines.join("\n  ") + "\n  Reste dû : " + marked(euros(entry.owed), entry.is_estimate)
 }
 
 fn marked(amount: Str, is_estimate: Bool) -> Text {

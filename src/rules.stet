@@ -4,6 +4,7 @@ import time { Date }
 import ./books { Books, CreditLine, Invoice, InvoiceLine, Problem, Product, Replacement }
 import ./calendar { Days }
 import ./goods { Settlement, Source }
+import ./statement { Entry, Statement }
 import ./units { Sizes, Unit }
 import ./matching { Finding, Matches, Unmatched }
 
@@ -326,6 +327,65 @@ pub spec fn share_their_marks(matches: Matches, lines: [CreditLine]) -> Bool {
             }
           }
         }
+    }
+  }
+}
+
+// ## The statement
+
+pub spec fn owed(finding: Finding) -> Int {
+  if finding.settlement.problem.is_written_off {
+    0
+  } else {
+    due(finding.settlement) - credited(finding)
+  }
+}
+
+pub spec fn shows(entry: Entry, finding: Finding) -> Bool {
+  Settlement { problem, line, hold, .. } = finding.settlement
+  is_waiting = hold is not none and open(finding.settlement) > 0
+  entry.problem.value == problem
+    and entry.charged?.unit_price == line?.unit_price
+    and entry.charged?.unit == line?.unit
+    and (entry.expected is none) == is_waiting
+    and (entry.expected?.units else 0) == due(finding.settlement)
+    and entry.credited.units == credited(finding)
+    and entry.owed.units == owed(finding)
+    and (entry.status == :owed) == (owed(finding) > 0)
+    and (entry.status == :settled)
+      == (not is_waiting and credited(finding) == due(finding.settlement))
+    and entry.is_estimate == finding.is_estimate
+    and every each in entry.matches { each.is_estimate == finding.is_estimate }
+}
+
+pub spec fn presents(statement: Statement, matches: Matches) -> Bool {
+  statement.problems.size == matches.findings.size
+    and (every at, entry in statement.problems { shows(entry, matches.findings[at]) })
+    and statement.unmatched_credits.size == matches.unmatched.size
+    and every at, each in statement.unmatched_credits {
+      each.amount == matches.unmatched[at].amount
+        and each.is_estimate == matches.unmatched[at].is_estimate
+    }
+}
+
+pub spec fn adds_up(statement: Statement) -> Bool {
+  statement.owed.units == statement.problems.sum(entry => entry.owed.units)
+    and statement.is_estimate
+      == statement.problems.any(entry => entry.is_estimate and entry.owed > 0)
+    and every entry in statement.problems {
+      entry.owed >= 0 and (entry.status == :owed) == (entry.owed > 0)
+    }
+}
+
+// With what it has credited, the supplier is asked for no more than it charged for the problem's
+// goods.
+pub spec fn asks_no_more_than_was_charged(entry: Entry, books: Books) -> Bool {
+  problem = entry.problem.value
+  entry.owed == 0 or any product in books.products {
+    product.id == problem.product_id and any line in books.invoice_lines {
+      is_only_on(line, problem, books.invoice_lines)
+        and (entry.owed.units + entry.credited.units) * 100_000 * product.sizes.scale(line.unit)
+          <= product.sizes.grains(problem.quantity, problem.unit) * line.unit_price.units
     }
   }
 }

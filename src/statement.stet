@@ -6,7 +6,10 @@ import ./calendar { Days }
 import ./goods { Hold, MadeGood, Settlement }
 import ./matching { Finding }
 import ./money { Euros, UnitPrice }
+import ./rules
 import ./units { Thousandths, Unit }
+
+part proofs/statement
 
 pub type Status =
   | settled
@@ -66,12 +69,21 @@ pub data Statement is Json {
 }
 
 pub fn of(books: Books) -> Statement {
+  // So what's claimed of `match_up` holds of the statement too.
+  claim rules.presents(result, matching.match_up(books))
+  claim rules.adds_up(result)
+  claim every entry in result.problems { rules.asks_no_more_than_was_charged(entry, books) }
+
   matches = matching.match_up(books)
   names = Names.of(books)
   replacements = books.replacements.group_by(each => each.problem_id)
   problems = matches.findings.map(finding => {
     entry(finding, replacements.get(finding.settlement.problem.id) else [], names)
   })
+
+  prove every at, each in problems { rules.asks_no_more_than_was_charged(each, books) } by {
+    a_priced_claim_is_within_its_charge(each, matches.findings[at], books)
+  }
 
   Statement {
     owed: problems.sum(each => each.owed),
@@ -88,6 +100,11 @@ pub fn of(books: Books) -> Statement {
 }
 
 fn entry(finding: Finding, replacements: [Replacement], names: Names) -> Entry {
+  claim if rules.credited(finding) <= rules.due(finding.settlement)
+      and rules.credited(finding) >= 0 {
+    rules.shows(result, finding)
+  }
+
   Finding { settlement, is_estimate, .. } = finding
   (status, owed) = standing(finding.unpaid(), settlement.hold, settlement.problem.is_written_off)
   credits = finding.credits.map(credit => Match {
