@@ -94,6 +94,10 @@ pub fn settle(history: History, planned: Map<Int, Prospect>) -> List<Settlement>
     rules.keeps_goods_out(each, result, history.problems, history.replacements, history.lines)
   }
 
+  claim every each in result {
+    rules.keeps_goods_in(each, history.problems, history.replacements, history.lines)
+  }
+
   claim every each in result { is_marked(each, history) }
 
   billings = history.problems.map(each => billing.billing_of(each, history.invoices, history.lines))
@@ -111,6 +115,16 @@ pub fn settle(history: History, planned: Map<Int, Prospect>) -> List<Settlement>
     rules.keeps_goods_out(each, handed_out, history.problems, history.replacements, history.lines)
   } by {
     offers_are_taken_off(history, billings, balances, offers, needs, shared, handed_out, Size(at))
+  }
+
+  prove every at in 0..handed_out.size {
+    if is_untouched(at, history, billings) { given_to(at, shared.links) == 0 }
+  } by {
+    nothing_is_taken_off(history, billings, offers, needs, shared, Size(at))
+  }
+
+  prove every each in handed_out {
+    rules.keeps_goods_in(each, history.problems, history.replacements, history.lines)
   }
 
   prove every at, each in handed_out { has_its_units(shared.lacking[at].units, each, history) } by {
@@ -210,6 +224,7 @@ fn offers_of(history: History, billings: [Billing], balances: [Balance?]) -> Lis
   claim offer_what_was_left_off(result, history, billings, balances)
   claim offer_the_replacements(result, history)
   claim offer_the_free_lines(result, history)
+  claim spare_the_untouched(result, history, billings)
   claim carry_the_orders_units(result, history, billings, balances)
   claim carry_the_replacements_units(result, history)
   claim carry_the_free_lines_units(result, history)
@@ -218,7 +233,8 @@ fn offers_of(history: History, billings: [Billing], balances: [Balance?]) -> Lis
   invoiced = find_on_invoices(history, balances, free_lines)
   smaller = left_off(history, billings, balances)
   replaced = free_replacements(history, invoiced.free)
-  hidden = find_hidden(history, suspects_of(history, balances, invoiced), smaller, replaced)
+  hidden =
+    find_hidden(history, suspects_of(history, billings, balances, invoiced), smaller, replaced)
   smaller + hidden + replaced + unnoted_goods(history, free_lines, invoiced.unnoted)
 }
 
@@ -321,10 +337,12 @@ fn share_along(links: [Link], offers: [Goods], needs: [Goods]) -> Shared {
 
 fn positions<T>(items: [T], is_wanted: fn(T) -> Bool) -> List<Size> {
   claim every at: Size { result.has(at) == (at < items.size and is_wanted(items[at])) }
+  claim every at in 1..result.size { result[at - 1] < result[at] }
 
   var found = List<Size>()
   for at, item in items {
     invariant every each: Size { found.has(each) == (each < at and is_wanted(items[each])) }
+    invariant every each in 1..found.size { found[each - 1] < found[each] }
 
     if is_wanted(item) { found.push(at) }
   }
@@ -347,6 +365,9 @@ fn balance_of(history: History, billings: [Billing], at: Size) -> Balance? {
   if line.unit_price == 0 { return none }
   charged = positions(billings, each => each == :charged(at))
   problems = charged.map(problem => history.problems[problem])
+  proof charged_problems_are_noted(history, billings, at, charged)
+  prove problems.sum(each => rules.noted(each, sizes))
+    == charged.sum(need => noted_at(need, history))
   ordered = try order_of(line, sizes, problems)
   if line.ordered is none {
     proof extra_is_at_least(line, history.problems, sizes, charged[0])
@@ -391,7 +412,14 @@ fn order_of(line: InvoiceLine, sizes: Sizes, problems: [Problem]) -> Int? {
     none => line.ordered is none and (line.days.first != line.days.last or problems.is_empty())
   }
 
-  noted_days = problems.group_by(problem => problem.day).values()
+  claim if result is some(ordered) {
+    ordered <= problems.sum(each => rules.noted(each, sizes))
+      or (line.ordered is some(total) and ordered == sizes.grains(total, line.ordered_unit))
+  }
+
+  by_day = problems.group_by(problem => problem.day)
+  proof sum_by_groups(problems, problem => problem.day, by_day, each => rules.noted(each, sizes))
+  noted_days = by_day.values()
   noted = noted_days.sum(same_day => least_ordered(sizes, same_day))
   if line.ordered is some(total) { return max(noted, sizes.grains(total, line.ordered_unit)) }
   if noted_days.size < line.days.count() { none } else { noted }
@@ -399,6 +427,7 @@ fn order_of(line: InvoiceLine, sizes: Sizes, problems: [Problem]) -> Int? {
 
 fn least_ordered(sizes: Sizes, same_day: [Problem]) -> Amount {
   claim every each in same_day { result >= sizes.grains(each.ordered, each.ordered_unit) }
+  claim result <= same_day.sum(each => rules.noted(each, sizes))
 
   var ordered = same_day.sum(problem => Int(sizes.grains(problem.quantity, problem.unit)))
   for problem in same_day {
@@ -411,10 +440,13 @@ fn least_ordered(sizes: Sizes, same_day: [Problem]) -> Amount {
 fn left_off(history: History, billings: [Billing], balances: [Balance?]) -> List<Offer> {
   proved require are_read_from(history, billings, balances)
   claim offer_what_was_left_off(result, history, billings, balances)
+  claim spare_the_untouched(result, history, billings)
   claim carry_the_orders_units(result, history, billings, balances)
 
   var offers = List<Offer>()
   for at, problem in history.problems {
+    invariant spare_the_untouched(offers, history, billings)
+
     :not_charged(invoice_id) = billings[at] else continue
     goods = Goods.of(history.sizes, problem.quantity, problem.unit)
     offers.push(Offer { source: :left_off(invoice_id), portion: Portion { goods, takers: [at] } })
@@ -422,6 +454,7 @@ fn left_off(history: History, billings: [Billing], balances: [Balance?]) -> List
 
   for at, line in history.lines {
     invariant offer_what_was_left_off(offers, history, billings, balances[..at])
+    invariant spare_the_untouched(offers, history, billings)
     invariant carry_the_orders_units(offers, history, billings, balances[..at])
 
     balance = balances[at] else continue
@@ -447,6 +480,7 @@ fn find_on_invoices(history: History, balances: [Balance?], free_lines: [Invoice
   claim keeps_free_lines(result.unnoted, free_lines, history)
   claim every at, each in history.replacements { result.free[at].units.has(each.unit) }
   claim every at, line in free_lines { result.unnoted[at].units.has(line.unit) }
+  claim every link in result.billed { came_on_its_days(link, history) }
 
   (sizes, replacements) = (history.sizes, history.replacements)
   listed = free_lines.map(line => Portion {
@@ -476,6 +510,8 @@ fn find_on_invoices(history: History, balances: [Balance?], free_lines: [Invoice
 
     invariant every need, each in free { identical(each.units, shared.lacking[need].units) }
 
+    invariant every each in billed { came_on_its_days(each, history) }
+
     if link.offer < listed.size {
       free[link.need].grains += link.amount
     } else {
@@ -503,11 +539,16 @@ fn free_replacements(history: History, free: [Goods]) -> List<Offer> {
   proved require every at, each in history.replacements { free[at].units.has(each.unit) }
   claim offer_the_replacements(result, history)
   claim carry_the_replacements_units(result, history)
+  claim every offer in result {
+    every need in offer.portion.takers { was_replaced(need, history) }
+  }
 
   List.filled_by(free.size, at => replacement_offer(history, at, free[at]))
 }
 
 fn replacement_offer(history: History, at: Size, goods: Goods) -> Offer {
+  claim every need in result.portion.takers { was_replaced(need, history) }
+
   Replacement { id, problem_id, .. } = history.replacements[at]
   takers = positions(history.problems, problem => problem.id == problem_id)
   Offer { source: :replacement(id), portion: Portion { goods, takers } }
@@ -520,6 +561,12 @@ fn unnoted_goods(history: History, free_lines: [InvoiceLine], unnoted: [Goods]) 
   proved require every at, line in free_lines { unnoted[at].units.has(line.unit) }
   claim offer_the_free_lines(result, history)
   claim carry_the_free_lines_units(result, history)
+  claim every offer in result {
+    every need in offer.portion.takers {
+      need < history.problems.size
+        and any line in history.lines { rules.is_for(:free(line), history.problems[need]) }
+    }
+  }
 
   offers =
     List.filled_by(free_lines.size, at => unnoted_offer(history, free_lines[at], unnoted[at]))
@@ -559,9 +606,25 @@ fn may_make_up_for(free_days: Days, problem: Problem) -> Bool {
 // The goods that a line seems to have billed, and may not have if it billed one of `replacements`.
 data Suspects { replacements: List<Size>, offers: List<Offer> }
 
-fn suspects_of(history: History, balances: [Balance?], invoiced: Invoiced) -> List<Suspects> {
+fn suspects_of(
+  history: History,
+  billings: [Billing],
+  balances: [Balance?],
+  invoiced: Invoiced,
+) -> List<Suspects> {
+  proved require are_read_from(history, billings, balances)
+  proved require every link in invoiced.billed { came_on_its_days(link, history) }
+  claim every each in result {
+    every offer in each.offers { follows_a_replacement(offer, history, billings) }
+  }
+
   var all = List<Suspects>()
   for at, links in invoiced.billed.group_by(link => link.offer) {
+    invariant every each in all {
+      every offer in each.offers { follows_a_replacement(offer, history, billings) }
+    }
+
+    prove links[0].offer == at and came_on_its_days(links[0], history)
     balance = balances[at] else panic("only a line whose order is known bills a replacement")
     unlisted = links.sum(link => invoiced.unlisted[link.need].grains)
     short = Portion { goods: Goods { grains: unlisted }, takers: balance.problems }
@@ -584,6 +647,12 @@ fn find_hidden(
   left_off: [Offer],
   replaced: [Offer],
 ) -> List<Offer> {
+  claim every offer in result {
+    any each in suspects {
+      any other in each.offers { offer.portion.takers == other.portion.takers }
+    }
+  }
+
   var hidden = suspects.flat_map(each => each.offers)
   if hidden.is_empty() { return hidden }
 

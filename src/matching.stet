@@ -46,6 +46,7 @@ pub fn match_up(books: Books) -> Matches {
   }
 
   claim rules.share_their_marks(result, books.credit_lines)
+  claim every finding in result.findings { rules.claims_what_was_billed(finding.settlement, books) }
   claim rules.counts_credits_once(result, books.credit_lines)
   claim every finding in result.findings { rules.is_credited_fairly(finding, result) }
 
@@ -202,7 +203,12 @@ fn settle_goods(
 ) -> List<Settlement> {
   proved require is_permutation(credit_lines, books.credit_lines)
   claim rules.has_each_problem(result, books.products, books.problems)
-  claim every each in result { rules.is_priced(each, books) and is_marked(each, books) }
+  claim every each in result {
+    rules.is_priced(each, books)
+      and rules.claims_what_was_billed(each, books)
+      and is_marked(each, books)
+  }
+
   claim keep_goods_out(result, books)
 
   in_order = books.problems.sorted_by(each => (each.day, each.id))
@@ -211,7 +217,12 @@ fn settle_goods(
   var settlements = List<Settlement>()
   for at, product in books.products {
     invariant rules.has_each_problem(settlements, books.products[..at], books.problems)
-    invariant every each in settlements { rules.is_priced(each, books) and is_marked(each, books) }
+    invariant every each in settlements {
+      rules.is_priced(each, books)
+        and rules.claims_what_was_billed(each, books)
+        and is_marked(each, books)
+    }
+
     invariant keep_goods_out(settlements, books)
 
     own_problems = problems.get(product.id) else []
@@ -250,7 +261,12 @@ fn settle_product(
     result.count(each => each.problem == problem) == problems.count(each => each == problem)
   }
 
-  claim every each in result { rules.is_priced(each, books) and is_marked(each, books) }
+  claim every each in result {
+    rules.is_priced(each, books)
+      and rules.claims_what_was_billed(each, books)
+      and is_marked(each, books)
+  }
+
   claim keep_goods_out(result, books)
 
   ids = Set.of(problems.map(problem => problem.id))
@@ -275,6 +291,10 @@ fn settle_product(
 
   prove every each in settlements { rules.claims_nothing_made_good(each, settlements, books) } by {
     order_of_problems_is_ignored(each, settlements, problems, replacements, books)
+  }
+
+  prove every each in settlements { rules.claims_what_was_billed(each, books) } by {
+    the_history_has_every_paper(each, history, books)
   }
 
   prove every each in settlements { is_marked(each, books) } by {

@@ -182,6 +182,57 @@ pub spec fn keeps_goods_out(
     }
 }
 
+// The most that the kitchen's notes can add to a line's order.
+pub spec fn most_noted(line: InvoiceLine, problems: [Problem], sizes: Sizes) -> Int {
+  problems.sum(each => if is_its_line(line, each) { noted(each, sizes) } else { 0 })
+}
+
+pub spec fn noted(problem: Problem, sizes: Sizes) -> Int {
+  max(
+    sizes.grains(problem.ordered, problem.ordered_unit),
+    sizes.grains(problem.quantity, problem.unit),
+  )
+}
+
+pub spec fn bills_in_full(line: InvoiceLine, problems: [Problem], sizes: Sizes) -> Bool {
+  billed = sizes.grains(line.quantity, line.unit)
+  billed >= most_noted(line, problems, sizes)
+    and if line.ordered is some(total) { billed >= sizes.grains(total, line.ordered_unit) }
+}
+
+// No replacement was for the problem or came on its line's days, and no free line reaches it.
+pub spec fn nothing_came(
+  problem: Problem,
+  line: InvoiceLine,
+  replacements: [Replacement],
+  lines: [InvoiceLine],
+) -> Bool {
+  (every each in replacements {
+    not is_for(:noted(each), problem) and not is_during(each.day, line.days)
+  }) and every other in lines { not is_for(:free(other), problem) }
+}
+
+// If no paper shows that any goods were made good, none are taken off. The lists are the product's.
+pub spec fn keeps_goods_in(
+  settlement: Settlement,
+  problems: [Problem],
+  replacements: [Replacement],
+  lines: [InvoiceLine],
+) -> Bool {
+  Settlement { problem, sizes, .. } = settlement
+  if settlement.line is some(line)
+      and bills_in_full(line, problems, sizes)
+      and nothing_came(problem, line, replacements, lines) {
+    open(settlement) == sizes.grains(problem.quantity, problem.unit)
+  }
+}
+
+pub spec fn claims_what_was_billed(settlement: Settlement, books: Books) -> Bool {
+  id = settlement.problem.product_id
+  problems = problems_of(id, books)
+  keeps_goods_in(settlement, problems, replacements_of(problems, books), lines_of(id, books))
+}
+
 pub spec fn problems_of(id: Int, books: Books) -> [Problem] {
   books.problems.filter(each => each.product_id == id)
 }

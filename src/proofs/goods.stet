@@ -60,6 +60,8 @@ spec fn is_balance_of(found: Balance?, history: History, billings: [Billing], at
         and (line.days.first != line.days.last or every each in billings { not is_on(each, at) }))
 
   is_extra_of(balance, line, history)
+    and (balance.under.grains == 0
+      or not rules.bills_in_full(line, history.problems, history.sizes))
     and (every need in balance.problems { need < billings.size and is_on(billings[need], at) })
     and every need, each in billings {
       if is_on(each, at) {
@@ -102,12 +104,12 @@ spec fn is_read_from(
   history: History,
   balances: [Balance?],
 ) -> Bool {
-  if settlement.line is some(line) and settlement.hold is none {
+  if settlement.line is some(line) {
     found is :charged(at)
       and at < history.lines.size
       and at < balances.size
       and history.lines[at] == line
-      and balances[at] is not none
+      and (settlement.hold is not none or balances[at] is not none)
   }
 }
 
@@ -460,6 +462,88 @@ proof fn offers_are_taken_off(
       needs,
     )
   }
+}
+
+// ## Problems that no paper made good
+
+spec fn is_untouched(need: Int, history: History, billings: [Billing]) -> Bool {
+  0 <= need < billings.size
+    and need < history.problems.size
+    and billings[need] is :charged(at)
+    and at < history.lines.size
+    and rules.bills_in_full(history.lines[at], history.problems, history.sizes)
+    and rules.nothing_came(
+      history.problems[need],
+      history.lines[at],
+      history.replacements,
+      history.lines,
+    )
+}
+
+spec fn spare_the_untouched(offers: [Offer], history: History, billings: [Billing]) -> Bool {
+  every offer in offers {
+    every need in offer.portion.takers {
+      offer.portion.goods.grains == 0 or not is_untouched(need, history, billings)
+    }
+  }
+}
+
+// Each of the offer's problems has a replacement, or one came on its line's days.
+spec fn follows_a_replacement(offer: Offer, history: History, billings: [Billing]) -> Bool {
+  every need in offer.portion.takers { not is_untouched(need, history, billings) }
+}
+
+spec fn was_replaced(need: Int, history: History) -> Bool {
+  0 <= need < history.problems.size
+    and any each in history.replacements { rules.is_for(:noted(each), history.problems[need]) }
+}
+
+spec fn came_on_its_days(link: Link, history: History) -> Bool {
+  link.offer < history.lines.size
+    and link.need < history.replacements.size
+    and rules.is_during(history.replacements[link.need].day, history.lines[link.offer].days)
+}
+
+proof fn charged_problems_are_noted(
+  history: History,
+  billings: [Billing],
+  at: Size,
+  charged: [Size],
+) {
+  require are_billings_of(history, billings), at < history.lines.size
+  require every i in 1..charged.size { charged[i - 1] < charged[i] }
+  require every need in charged { need < billings.size and is_on(billings[need], at) }
+  claim charged.sum(need => noted_at(need, history))
+    <= rules.most_noted(history.lines[at], history.problems, history.sizes)
+
+  prove every i in 0..charged.size {
+    charged[..i + 1].sum(need => noted_at(need, history))
+      <= rules.most_noted(history.lines[at], history.problems[..charged[i] + 1], history.sizes)
+  }
+}
+
+spec fn noted_at(need: Int, history: History) -> Int {
+  if 0 <= need < history.problems.size {
+    rules.noted(history.problems[need], history.sizes)
+  } else {
+    0
+  }
+}
+
+proof fn nothing_is_taken_off(
+  history: History,
+  billings: [Billing],
+  offers: [Offer],
+  needs: [Goods],
+  shared: Shared,
+  need: Size,
+) {
+  require is_untouched(need, history, billings), spare_the_untouched(offers, history, billings)
+  require is_shared(shared, offers.map(offer => offer.portion), needs)
+  claim given_to(need, shared.links) == 0
+
+  prove every link in shared.links { link.amount <= given_by(link.offer, shared.links) }
+  prove every link in shared.links { link.need != need or link.amount == 0 }
 }
 
 // ## From papers to the estimate mark

@@ -99,6 +99,19 @@ proof fn sorting_keeps_goods_out(sorted: [Settlement], all: [Settlement], books:
   }
 }
 
+proof fn the_history_has_every_paper(settlement: Settlement, history: History, books: Books) {
+  spec id = settlement.problem.product_id
+
+  require is_permutation(history.problems, rules.problems_of(id, books))
+  require history.replacements == rules.replacements_of(history.problems, books)
+  require history.lines == rules.lines_of(id, books)
+  require rules.keeps_goods_in(settlement, history.problems, history.replacements, history.lines)
+
+  claim rules.claims_what_was_billed(settlement, books)
+
+  prove history.replacements == rules.replacements_of(rules.problems_of(id, books), books)
+}
+
 spec fn is_marked(settlement: Settlement, books: Books) -> Bool {
   settlement.is_estimate or not rules.relies_on_an_average(settlement, books)
 }
