@@ -136,8 +136,6 @@ pub fn settle(history: History, planned: Map<Int, Prospect>) -> List<Settlement>
   earmark_credits(history, edit settlements, open)
   prove every paper: Paper {
     rules.taken_off(paper, settlements) == rules.taken_off(paper, handed_out)
-  } by {
-    same_goods_are_taken_off(paper, settlements, handed_out)
   }
 
   settlements
@@ -283,7 +281,6 @@ fn share(portions: [Portion], needs: [Goods], later: [Portion] = []) -> Shared {
     links = List.filled_by(links.size, at => Link { ..links[at], amount: trial.links[at].amount })
   }
 
-  prove are_links_of(links, portions)
   share_along(links, portions.map(portion => portion.goods), needs)
 }
 
@@ -292,8 +289,6 @@ fn links_of(portions: [Portion], needs: [Goods]) -> List<Link> {
 
   var links = List<Link>()
   for offer, portion in portions {
-    invariant are_links_of(links, portions[..offer])
-
     // The very same quantity is likelier still.
     takers = portion.takers.sorted_by(at => needs[at].grains != portion.goods.grains)
     links.append(takers.map(need => Link { offer, need }))
@@ -341,9 +336,6 @@ fn positions<T>(items: [T], is_wanted: fn(T) -> Bool) -> List<Size> {
 
   var found = List<Size>()
   for at, item in items {
-    invariant every each: Size { found.has(each) == (each < at and is_wanted(items[each])) }
-    invariant every each in 1..found.size { found[each - 1] < found[each] }
-
     if is_wanted(item) { found.push(at) }
   }
 
@@ -445,8 +437,6 @@ fn left_off(history: History, billings: [Billing], balances: [Balance?]) -> List
 
   var offers = List<Offer>()
   for at, problem in history.problems {
-    invariant spare_the_untouched(offers, history, billings)
-
     :not_charged(invoice_id) = billings[at] else continue
     goods = Goods.of(history.sizes, problem.quantity, problem.unit)
     offers.push(Offer { source: :left_off(invoice_id), portion: Portion { goods, takers: [at] } })
@@ -454,8 +444,6 @@ fn left_off(history: History, billings: [Billing], balances: [Balance?]) -> List
 
   for at, line in history.lines {
     invariant offer_what_was_left_off(offers, history, billings, balances[..at])
-    invariant spare_the_untouched(offers, history, billings)
-    invariant carry_the_orders_units(offers, history, billings, balances[..at])
 
     balance = balances[at] else continue
     portion = Portion { goods: balance.under, takers: balance.problems }

@@ -152,9 +152,6 @@ fn findings_of(
 
   for at, link in links {
     invariant has_given(findings, lines, settlements, links[..at])
-    invariant every need, each in findings {
-      need < marks.size and each.is_estimate == marks[need].has(:estimate)
-    }
 
     if link.amount == 0 { continue }
     findings[link.need].credits.push(Credited {
@@ -178,12 +175,6 @@ fn unmatched_of(lines: [CreditLine], left: [Amount], marks: [Set<Mark>]) -> List
 
   var unmatched = List<Unmatched>()
   for at, cents in left {
-    invariant every rest in unmatched {
-      any i in 0..lines.size {
-        rest.line == lines[i] and left[i] > 0 and rest.is_estimate == marks[i].has(:estimate)
-      }
-    }
-
     invariant every line: CreditLine {
       rules.unmatched(line, unmatched) == left_of(line, lines, left[..at])
     }
@@ -223,11 +214,8 @@ fn settle_goods(
         and is_marked(each, books)
     }
 
-    invariant keep_goods_out(settlements, books)
-
     own_problems = problems.get(product.id) else []
     prove own_problems == in_order.filter(each => each.product_id == product.id)
-    proof permutation_filter(in_order, books.problems, each => each.product_id == product.id)
     prove are_problems_of(product, own_problems, books)
     if own_problems.is_empty() { continue }
     own_lines = lines.get(product.id) else []
@@ -322,23 +310,7 @@ fn credit_links(lines: [CreditLine], settlements: [Settlement], needs: [Amount])
   }
 
   var links = List<Link>()
-  for offer, line in lines {
-    invariant every link in links {
-      link.offer < lines.size
-        and link.need < settlements.size
-        and rules.names(lines[link.offer], settlements[link.need].problem)
-    }
-
-    invariant every done in 0..offer {
-      every need, settlement in settlements {
-        if rules.names(lines[done], settlement.problem) and rules.due(settlement) > 0 {
-          any link in links { link.offer == done and link.need == need }
-        }
-      }
-    }
-
-    links.append(links_from(offer, line, settlements, needs))
-  }
+  for offer, line in lines { links.append(links_from(offer, line, settlements, needs)) }
 
   links
 }
@@ -363,12 +335,6 @@ fn links_from(
 
   var links = List<Link>()
   for need, settlement in settlements {
-    invariant every link in links {
-      link.offer == offer
-        and link.need < settlements.size
-        and rules.names(line, settlements[link.need].problem)
-    }
-
     invariant every done in 0..need {
       if rules.names(line, settlements[done].problem) and rules.due(settlements[done]) > 0 {
         any link in links { link.need == done }

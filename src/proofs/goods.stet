@@ -21,15 +21,6 @@ spec fn have_same_goods(a: [Settlement], b: [Settlement]) -> Bool {
   have_same_prices(a, b) and every at, each in a { each.made_good == b[at].made_good }
 }
 
-proof fn same_goods_are_taken_off(paper: Paper, a: [Settlement], b: [Settlement]) {
-  require have_same_goods(a, b)
-  claim rules.taken_off(paper, a) == rules.taken_off(paper, b)
-
-  prove every end in 0..a.size + 1 {
-    rules.taken_off(paper, a[..end]) == rules.taken_off(paper, b[..end])
-  }
-}
-
 // ## Reading the invoices
 
 spec fn is_billing_of(found: Billing, problem: Problem, history: History) -> Bool {
@@ -381,7 +372,6 @@ proof fn is_taken_off(
   claim rules.taken_off(paper, settlements) >= least
 
   if offers.find_where(offer => is_offer_for(offer, paper, least, need, problems)) is some(at) {
-    prove given_by(at, shared.links) >= least
     prove given_for(paper, offers, problems, shared.links) >= given_by(at, shared.links)
   }
 }
@@ -412,7 +402,6 @@ proof fn offers_are_taken_off(
     own, settlements, history.problems, history.replacements, history.lines,
   )
 
-  prove rules.open(own) == shared.lacking[need].grains
   if rules.open(own) == 0 { return }
   if own.line is some(line) and own.hold is none {
     is_taken_off(
@@ -541,9 +530,6 @@ proof fn nothing_is_taken_off(
   require is_untouched(need, history, billings), spare_the_untouched(offers, history, billings)
   require is_shared(shared, offers.map(offer => offer.portion), needs)
   claim given_to(need, shared.links) == 0
-
-  prove every link in shared.links { link.amount <= given_by(link.offer, shared.links) }
-  prove every link in shared.links { link.need != need or link.amount == 0 }
 }
 
 // ## From papers to the estimate mark

@@ -24,9 +24,6 @@ proof fn other_products_lines_are_ignored(
   require rules.has_its_line(settlement, own, invoices)
 
   claim rules.has_its_line(settlement, lines, invoices)
-
-  prove own.count(line => rules.is_its_line(line, settlement.problem))
-    == lines.count(line => rules.is_its_line(line, settlement.problem))
 }
 
 spec fn keep_goods_out(all: [Settlement], books: Books) -> Bool {
@@ -53,9 +50,6 @@ proof fn order_of_problems_is_ignored(
 
   prove replacements
     == books.replacements.filter(each => own.any(problem => problem.id == each.problem_id))
-  prove every line in lines {
-    rules.extra(line, problems, settlement.sizes) == rules.extra(line, own, settlement.sizes)
-  }
 
   prove every each in replacements {
     rules.billed_on(each.day, lines, problems, settlement.sizes)
@@ -108,8 +102,6 @@ proof fn the_history_has_every_paper(settlement: Settlement, history: History, b
   require rules.keeps_goods_in(settlement, history.problems, history.replacements, history.lines)
 
   claim rules.claims_what_was_billed(settlement, books)
-
-  prove history.replacements == rules.replacements_of(rules.problems_of(id, books), books)
 }
 
 spec fn is_marked(settlement: Settlement, books: Books) -> Bool {
@@ -126,11 +118,6 @@ proof fn the_history_has_every_unit(settlement: Settlement, history: History, bo
   require goods.is_marked(settlement, history)
 
   claim is_marked(settlement, books)
-
-  prove history.replacements == rules.replacements_of(rules.problems_of(id, books), books)
-  prove every unit: Unit {
-    if rules.bears_on(settlement, unit, books) { goods.bears_on(settlement, unit, history) }
-  }
 }
 
 // ## Following a credit along its links
