@@ -86,19 +86,7 @@ pub fn Settlement.may_be_credited(self) -> Bool {
 pub fn settle(history: History, planned: Map<Int, Prospect>) -> List<Settlement> {
   proved require is_of_one_product(history)
   claim result.map(each => each.problem) == history.problems
-  claim every each in result {
-    each.sizes == history.sizes and rules.has_its_line(each, history.lines, history.invoices)
-  }
-
-  claim every each in result {
-    rules.keeps_goods_out(each, result, history.problems, history.replacements, history.lines)
-  }
-
-  claim every each in result {
-    rules.keeps_goods_in(each, history.problems, history.replacements, history.lines)
-  }
-
-  claim every each in result { is_marked(each, history) }
+  claim every each in result { follows_the_history(each, result, history) }
 
   billings = history.problems.map(each => billing.billing_of(each, history.invoices, history.lines))
   balances = List.filled_by(history.lines.size, at => balance_of(history, billings, at))
@@ -113,24 +101,15 @@ pub fn settle(history: History, planned: Map<Int, Prospect>) -> List<Settlement>
   spec handed_out = settlements
   prove every at, each in handed_out {
     rules.keeps_goods_out(each, handed_out, history.problems, history.replacements, history.lines)
+      and rules.keeps_goods_in(each, history.problems, history.replacements, history.lines)
+      and has_its_units(shared.lacking[at].units, each, history)
   } by {
     offers_are_taken_off(history, billings, balances, offers, needs, shared, handed_out, Size(at))
-  }
-
-  prove every at in 0..handed_out.size {
-    if is_untouched(at, history, billings) { given_to(at, shared.links) == 0 }
-  } by {
     nothing_is_taken_off(history, billings, offers, needs, shared, Size(at))
-  }
-
-  prove every each in handed_out {
-    rules.keeps_goods_in(each, history.problems, history.replacements, history.lines)
-  }
-
-  prove every at, each in handed_out { has_its_units(shared.lacking[at].units, each, history) } by {
     offers_bring_their_units(history, billings, balances, offers, needs, shared, each, Size(at))
   }
 
+  // An estimate may be credited even if nothing is open, so the marks come first.
   open = open_goods(settlements, shared.lacking)
   mark_estimates(edit settlements, open)
   earmark_credits(history, edit settlements, open)
@@ -497,7 +476,6 @@ fn find_on_invoices(history: History, balances: [Balance?], free_lines: [Invoice
     }
 
     invariant every need, each in free { identical(each.units, shared.lacking[need].units) }
-
     invariant every each in billed { came_on_its_days(each, history) }
 
     if link.offer < listed.size {
@@ -732,6 +710,15 @@ fn earmark_credits(history: History, edit settlements: List<Settlement>, open: [
       :floor,
     ) else panic("it's only a part of the line")
     settlements[link.need].earmarks.push(Earmark { line, amount })
+  }
+
+  // The credits' own units have now reached the problems that they cover.
+  prove every at, each in settlements {
+    every unit: Unit {
+      if rules.is_credited_in(each, unit, history.credit_lines) {
+        shared.lacking[at].units.has(unit)
+      }
+    }
   }
 
   prove every at, each in settlements {

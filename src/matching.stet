@@ -7,7 +7,7 @@ import ./goods { History, Prospect, Settlement }
 import ./money { Euros }
 import ./rules
 import ./sums
-import ./units { Grains, Unit }
+import ./units { Grains }
 
 part proofs/matching
 
@@ -27,26 +27,24 @@ pub data Unmatched { line: CreditLine, amount: Euros, is_estimate: Bool }
 pub data Matches { findings: List<Finding>, unmatched: List<Unmatched> }
 
 pub fn match_up(books: Books) -> Matches {
-  claim rules.has_each_problem(
-    result.findings.map(each => each.settlement),
-    books.products,
-    books.problems,
-  )
-  claim every finding in result.findings { rules.is_priced(finding.settlement, books) }
-  claim every finding in result.findings {
-    rules.claims_nothing_made_good(
-      finding.settlement,
-      result.findings.map(each => each.settlement),
-      books,
-    )
-  }
+  spec all = result.findings.map(each => each.settlement)
 
+  // Each problem appears once, with the only line that charged for it.
+  claim rules.has_each_problem(all, books.products, books.problems)
+  claim every each in all { rules.is_priced(each, books) }
+
+  // Goods that were left off or replaced aren't claimed, and those that no paper made good are.
+  claim every each in all { rules.claims_nothing_made_good(each, all, books) }
+  claim every each in all { rules.claims_what_was_billed(each, books) }
+
+  // Estimates are marked. That the mark passes along a chain of shared lines is only tested.
   claim every finding in result.findings {
     finding.is_estimate or not rules.relies_on_an_average(finding.settlement, books)
   }
 
   claim rules.share_their_marks(result, books.credit_lines)
-  claim every finding in result.findings { rules.claims_what_was_billed(finding.settlement, books) }
+
+  // A credit counts once, toward problems that it names, and is used before they're asked for.
   claim rules.counts_credits_once(result, books.credit_lines)
   claim every finding in result.findings { rules.is_credited_fairly(finding, result) }
 
@@ -194,12 +192,7 @@ fn settle_goods(
 ) -> List<Settlement> {
   proved require is_permutation(credit_lines, books.credit_lines)
   claim rules.has_each_problem(result, books.products, books.problems)
-  claim every each in result {
-    rules.is_priced(each, books)
-      and rules.claims_what_was_billed(each, books)
-      and is_marked(each, books)
-  }
-
+  claim every each in result { follows_the_books(each, books) }
   claim keep_goods_out(result, books)
 
   in_order = books.problems.sorted_by(each => (each.day, each.id))
@@ -208,11 +201,8 @@ fn settle_goods(
   var settlements = List<Settlement>()
   for at, product in books.products {
     invariant rules.has_each_problem(settlements, books.products[..at], books.problems)
-    invariant every each in settlements {
-      rules.is_priced(each, books)
-        and rules.claims_what_was_billed(each, books)
-        and is_marked(each, books)
-    }
+    invariant every each in settlements { follows_the_books(each, books) }
+    invariant keep_goods_out(settlements, books)
 
     own_problems = problems.get(product.id) else []
     prove own_problems == in_order.filter(each => each.product_id == product.id)
@@ -240,27 +230,18 @@ fn settle_product(
 ) -> List<Settlement> {
   proved require books.products.has(product)
   proved require is_permutation(credit_lines, books.credit_lines)
-  proved require is_permutation(
-    problems,
-    books.problems.filter(each => each.product_id == product.id),
-  )
-  proved require lines == books.invoice_lines.filter(line => line.product_id == product.id)
+  proved require is_permutation(problems, rules.problems_of(product.id, books))
+  proved require lines == rules.lines_of(product.id, books)
   claim every problem: Problem {
     result.count(each => each.problem == problem) == problems.count(each => each == problem)
   }
 
-  claim every each in result {
-    rules.is_priced(each, books)
-      and rules.claims_what_was_billed(each, books)
-      and is_marked(each, books)
-  }
-
+  claim every each in result { follows_the_books(each, books) }
   claim keep_goods_out(result, books)
 
   ids = Set.of(problems.map(problem => problem.id))
   replacements = books.replacements.filter(each => ids.has(each.problem_id))
-  prove replacements
-    == books.replacements.filter(each => problems.any(problem => problem.id == each.problem_id))
+  prove replacements == rules.replacements_of(problems, books)
   history = History {
     sizes: product.sizes,
     problems,
@@ -272,21 +253,9 @@ fn settle_product(
 
   settlements = goods.settle(history, planned)
   prove every each in settlements {
-    rules.has_its_line(each, books.invoice_lines, books.invoices)
+    follows_the_books(each, books) and rules.claims_nothing_made_good(each, settlements, books)
   } by {
-    other_products_lines_are_ignored(each, books.invoice_lines, books.invoices)
-  }
-
-  prove every each in settlements { rules.claims_nothing_made_good(each, settlements, books) } by {
-    order_of_problems_is_ignored(each, settlements, problems, replacements, books)
-  }
-
-  prove every each in settlements { rules.claims_what_was_billed(each, books) } by {
-    the_history_has_every_paper(each, history, books)
-  }
-
-  prove every each in settlements { is_marked(each, books) } by {
-    the_history_has_every_unit(each, history, books)
+    the_history_has_every_paper(each, settlements, history, product, books)
   }
 
   settlements
@@ -311,7 +280,6 @@ fn credit_links(lines: [CreditLine], settlements: [Settlement], needs: [Amount])
 
   var links = List<Link>()
   for offer, line in lines { links.append(links_from(offer, line, settlements, needs)) }
-
   links
 }
 
@@ -356,8 +324,7 @@ fn cents_of(lines: [CreditLine]) -> List<Amount> { lines.map(line => Amount(line
 // If a line for the week is two kilos smaller, that could be Monday's shortage or Wednesday's. If
 // Monday's was credited, it must be Wednesday's. So credits are first shared in a trial where such
 // goods may move. It's in money, since a credit may span several prices and products. A free line
-// keeps its value there even if it moves to another price, so a credit that's left over may yet
-// fit.
+// keeps its value there even if it moves to another price, so a leftover credit may yet fit.
 
 type Mark = exact | estimate
 

@@ -8,6 +8,19 @@ pub spec fn is_of_one_product(history: History) -> Bool {
   }
 }
 
+pub spec fn follows_the_history(
+  settlement: Settlement,
+  all: [Settlement],
+  history: History,
+) -> Bool {
+  History { sizes, problems, replacements, invoices, lines, .. } = history
+  settlement.sizes == sizes
+    and rules.has_its_line(settlement, lines, invoices)
+    and rules.keeps_goods_out(settlement, all, problems, replacements, lines)
+    and rules.keeps_goods_in(settlement, problems, replacements, lines)
+    and is_marked(settlement, history)
+}
+
 spec fn have_same_prices(a: [Settlement], b: [Settlement]) -> Bool {
   a.size == b.size and every at, each in a {
     each.problem == b[at].problem
@@ -527,9 +540,9 @@ proof fn nothing_is_taken_off(
   shared: Shared,
   need: Size,
 ) {
-  require is_untouched(need, history, billings), spare_the_untouched(offers, history, billings)
+  require spare_the_untouched(offers, history, billings)
   require is_shared(shared, offers.map(offer => offer.portion), needs)
-  claim given_to(need, shared.links) == 0
+  claim if is_untouched(need, history, billings) { given_to(need, shared.links) == 0 }
 }
 
 // ## From papers to the estimate mark
@@ -640,7 +653,7 @@ spec fn knows_its_units(units: Set<Unit>, settlement: Settlement, history: Histo
   }
 }
 
-pub spec fn bears_on(settlement: Settlement, unit: Unit, history: History) -> Bool {
+spec fn bears_on(settlement: Settlement, unit: Unit, history: History) -> Bool {
   is_compared_with(settlement, unit, history)
     or rules.is_credited_in(settlement, unit, history.credit_lines)
 }

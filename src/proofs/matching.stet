@@ -93,31 +93,55 @@ proof fn sorting_keeps_goods_out(sorted: [Settlement], all: [Settlement], books:
   }
 }
 
-proof fn the_history_has_every_paper(settlement: Settlement, history: History, books: Books) {
-  spec id = settlement.problem.product_id
-
-  require is_permutation(history.problems, rules.problems_of(id, books))
-  require history.replacements == rules.replacements_of(history.problems, books)
-  require history.lines == rules.lines_of(id, books)
-  require rules.keeps_goods_in(settlement, history.problems, history.replacements, history.lines)
-
-  claim rules.claims_what_was_billed(settlement, books)
+spec fn follows_the_books(settlement: Settlement, books: Books) -> Bool {
+  rules.is_priced(settlement, books)
+    and rules.claims_what_was_billed(settlement, books)
+    and (settlement.is_estimate or not rules.relies_on_an_average(settlement, books))
 }
 
-spec fn is_marked(settlement: Settlement, books: Books) -> Bool {
-  settlement.is_estimate or not rules.relies_on_an_average(settlement, books)
+spec fn is_drawn_from(history: History, id: Int, books: Books) -> Bool {
+  is_permutation(history.problems, rules.problems_of(id, books))
+    and history.replacements == rules.replacements_of(history.problems, books)
+    and history.invoices == books.invoices
+    and history.lines == rules.lines_of(id, books)
+    and is_permutation(history.credit_lines, books.credit_lines)
+}
+
+proof fn the_history_has_every_paper(
+  settlement: Settlement,
+  all: [Settlement],
+  history: History,
+  product: Product,
+  books: Books,
+) {
+  require books.products.has(product), is_drawn_from(history, product.id, books)
+  require settlement.problem.product_id == product.id, history.sizes == product.sizes
+  require goods.follows_the_history(settlement, all, history)
+  claim follows_the_books(settlement, books)
+  claim rules.claims_nothing_made_good(settlement, all, books)
+
+  other_products_lines_are_ignored(settlement, books.invoice_lines, books.invoices)
+  order_of_problems_is_ignored(settlement, all, history.problems, history.replacements, books)
+  the_history_has_every_unit(settlement, history, books)
+  have_the_same_replacements(history.problems, rules.problems_of(product.id, books), books)
+}
+
+proof fn have_the_same_replacements(a: [Problem], b: [Problem], books: Books) {
+  require is_permutation(a, b)
+  claim rules.replacements_of(a, books) == rules.replacements_of(b, books)
 }
 
 proof fn the_history_has_every_unit(settlement: Settlement, history: History, books: Books) {
-  spec id = settlement.problem.product_id
-
-  require is_permutation(history.problems, rules.problems_of(id, books))
-  require history.replacements == rules.replacements_of(history.problems, books)
-  require history.lines == rules.lines_of(id, books)
-  require is_permutation(history.credit_lines, books.credit_lines)
+  require is_drawn_from(history, settlement.problem.product_id, books)
   require goods.is_marked(settlement, history)
+  claim settlement.is_estimate or not rules.relies_on_an_average(settlement, books)
 
-  claim is_marked(settlement, books)
+  // This step saves a long search.
+  have_the_same_replacements(
+    history.problems,
+    rules.problems_of(settlement.problem.product_id, books),
+    books,
+  )
 }
 
 // ## Following a credit along its links
