@@ -584,6 +584,7 @@ fn suspects_of(
     every offer in each.offers { follows_a_replacement(offer, history, billings) }
   }
 
+  needs = shortfalls(history)
   var all = List<Suspects>()
   for at, links in invoiced.billed.group_by(link => link.offer) {
     invariant every each in all {
@@ -592,8 +593,15 @@ fn suspects_of(
 
     prove links[0].offer == at and came_on_its_days(links[0], history)
     balance = balances[at] else panic("only a line whose order is known bills a replacement")
-    unlisted = links.sum(link => invoiced.unlisted[link.need].grains)
-    short = Portion { goods: Goods { grains: unlisted }, takers: balance.problems }
+
+    // A line can't have left off more than was short on its days.
+    unlisted = links.sum(link => i128(invoiced.unlisted[link.need].grains))
+    most = balance.problems.sum(need => needs[need].grains)
+    short = Portion {
+      goods: Goods { grains: Amount(min(unlisted, most)) },
+      takers: balance.problems,
+    }
+
     others = links.map(link => replacement_offer(history, link.need, Goods { grains: link.amount }))
 
     all.push(Suspects {

@@ -127,6 +127,31 @@ test "a replacement on a free line wasn't billed, even if its problem was left o
   expect claims(problems, lines, [replaced(4, on: 5, (2, :crate))]) == [0, 40]
 }
 
+test "the largest replacements don't overflow, however many came on one line" {
+  sizes = Sizes { pieces_per_crate: 1000, average_piece_kilos: 100 }
+  problems = List.filled_by(30, at => short(at, (1, :kilo), of: (1, :kilo)))
+  replacements =
+    List.filled_by(30 * 330, at => replaced(at % 30, on: 30 + at / 30, (10_000, :crate)))
+  lines = [billed(0, 365, (30, :kilo), 1, ordered: (30, :kilo))]
+  history = History {
+    sizes,
+    problems,
+    replacements,
+    invoices: [invoice(0, 365)],
+    lines,
+    credit_lines: [],
+  }
+
+  expect settle(history, Map()).all(each => each.expected() == 0)
+}
+
+test "a line with a problem on each of its days needs no ordered total" {
+  problems = [monday(), short(5, (1, :crate), of: (2, :crate))]
+  expect claims(problems, [billed(4, 5, (7, :crate), 20)]) == [40, 20]
+  expect claims(problems, [billed(4, 5, (6, :crate), 20)]) == [40, 0]
+  expect claims(problems, [billed(4, 5, (4, :crate), 20, ordered: (each(0, 7), :crate))]) == [0, 0]
+}
+
 test "a free line makes up for a problem of the last two weeks" {
   for (on, claimed) in [(3, Euros(12)), (4, 6), (18, 6), (19, 12)] {
     lines = [billed(4, 4, (30, :kilo), 1), billed(on, on, (1, :crate), 0)]
