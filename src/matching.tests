@@ -139,3 +139,30 @@ test "a free line moves to a cheaper problem, to make room for a credit" {
 
   expect after([credit(6, 6, 6), credit(10, 10, 12)], books) == ([0, 0, 0], 0)
 }
+
+test "a credit for a product chooses before a lump sum" {
+  lines = [credit(4, 6, 30, product_id: none), credit(4, 8, 40)]
+  findings = match_up(Books { ..week(), credit_lines: lines }).findings
+  expect findings[0].credits.map(each => (each.line.product_id, each.amount)) == [(1, 36)]
+}
+
+test "an estimate reaches another product by a lump sum, and goes on by a lumped line" {
+  books = Books {
+    products: [product(1), product(2)],
+    problems: [
+      Problem { ..short(3, (1, :piece), of: (5, :piece)), product_id: 2 },
+      short(4, (2, :kilo), of: (5, :kilo)),
+      short(6, (2, :kilo), of: (5, :kilo)),
+      short(9, (2, :kilo), of: (5, :kilo)),
+    ],
+    invoices: [invoice(1, 9)],
+    invoice_lines: [
+      InvoiceLine { ..billed(3, 3, (6, :kilo), 3), product_id: 2 },
+      billed(4, 8, (8, :kilo), 3, ordered: (10, :kilo)),
+      billed(9, 9, (5, :kilo), 3),
+    ],
+    credit_lines: [credit(3, 4, 6, product_id: none)],
+  }
+
+  expect match_up(books).findings.map(each => each.is_estimate) == [true, true, true, false]
+}

@@ -30,14 +30,20 @@ test "a reminder's text asks for just what's still owed, and marks each estimate
   items = paragraphs.filter(each => each.starts_with("- "))
   expect items.size == owed.size
   for at, finding in owed {
-    goods.Settlement { problem, line, .. } = finding.settlement
+    goods.Settlement { problem, sizes, line: its_line, .. } = finding.settlement
+    line = its_line else panic("what's owed has a line")
     product = books.products.first_where(each => each.id == problem.product_id) else never
     fault = if problem.kind == :missing { "manque" } else { "refus" }
     lines = items[at].lines()
     expect lines[0].starts_with(
       "- Livraison du {Int(problem.day.day).zero_pad(2)}/01/2027, {product.name} : {fault} de "
     )
-    expect lines[1].starts_with("  Facture F-{line?.invoice_id else 0} : ")
+    open = measure(sizes.quantity(finding.settlement.open(), problem.unit), problem.unit)
+    expect lines[1].starts_with("  Facture F-{line.invoice_id} : {open}")
+    expect lines[1].contains(
+      measure(sizes.quantity(finding.settlement.open(), line.unit), line.unit)
+    )
+    expect lines[1].contains(" à {unit_price(line.unit_price)} {per(line.unit)}, ")
 
     // The supplier can check the sum from the item alone.
     received =

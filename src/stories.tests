@@ -1,5 +1,6 @@
 // A supplier whose story is known. Each test decides what became of every crate, writes the papers
 // that the supplier would, and expects the statement to tell the same story.
+import json
 import ./books { Books, CreditLine, InvoiceLine, Problem, Product, Replacement }
 import ./money { Credit, Euros, UnitPrice }
 import ./samples { Measure, billed, credit, credit_note, invoice, replaced, short }
@@ -341,4 +342,23 @@ test "lumped papers tell how many crates are due, even if replacements were bill
 
   found = outcome(stories, lumping.layout())
   expect prices_change or found.comes_to(stories.sum(story => story.owed_in_all(lumping.layout())))
+}
+
+// Only melons have an average, so a mark on the others has to come by a lump sum.
+test "in lumped papers, what isn't marked as an estimate is the same whatever melons weigh" (
+  stories: [Story; 3],
+  lumping: Lumping,
+  is_lighter: Bool,
+) {
+  books = papers(stories, lumping.layout())
+  var reweighed = copy books
+  reweighed.products[Int(Article.melons)].sizes = Sizes {
+    kilos_per_crate: 6,
+    average_piece_kilos: if is_lighter { 0.5 } else { 2 },
+  }
+
+  (one, other) = (statement.of(books), statement.of(reweighed))
+  for at, entry in one.problems {
+    expect entry.is_estimate or json.encode(entry) == json.encode(other.problems[at])
+  }
 }
