@@ -73,6 +73,24 @@ def busy_supplier(weeks):
     return supplier, owed
 
 
+def late_supplier(weeks):
+    """Is a crate short every day, brings it the next, and bills just what it delivers."""
+    supplier = add("/suppliers", name="Late")
+    product = add("/products", supplier_id=supplier, name="P", unit="crate")
+    for week in range(weeks):
+        lines = []
+        for n in range(7 * week, 7 * week + 7):
+            problem = add("/problems", product_id=product, day=day(n), kind="missing",
+                          quantity=1, unit="crate", ordered=5)
+            if n < 7 * weeks - 1:
+                add(f"/problems/{problem}/replacements", day=day(n + 1), quantity=1, unit="crate")
+            lines.append(dict(product_id=product, days=days(n, n), quantity=5 if n else 4,
+                              unit="crate", unit_price=20))
+        add("/invoices", supplier_id=supplier, number=f"{week}",
+            days=days(7 * week, 7 * week + 6), lines=lines)
+    return supplier, 0
+
+
 def largest_supplier():
     """Has every number at its limit, and 500 credit lines that each cover a year of problems."""
     supplier = add("/suppliers", name="Largest")
@@ -103,14 +121,15 @@ server = subprocess.Popen([os.environ["PROGRAM"]], env=dict(os.environ, ADMIN_TO
 try:
     wait_for_server()
     years = int(sys.argv[1]) if len(sys.argv) > 1 else 3
-    expected = [busy_supplier(52 * years), largest_supplier()]
+    expected = [busy_supplier(52 * years), late_supplier(52 * years), largest_supplier()]
     for supplier, owed in expected:
         statement = timed(f"/suppliers/{supplier}/statement")
         assert statement["owed"] == owed, (statement["owed"], owed)
         assert statement["unmatched_credits"] == [] and not statement["is_estimate"]
     assert timed("/problems/1")["status"] == "settled"
     reminders = timed("/reminders")["items"]
-    assert [(each["supplier"]["id"], each["total"]) for each in reminders] == expected
+    owing = [(supplier, owed) for supplier, owed in expected if owed]
+    assert [(each["supplier"]["id"], each["total"]) for each in reminders] == owing
 finally:
     server.terminate()
     server.wait()
