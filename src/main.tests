@@ -193,6 +193,21 @@ test "a replacement comes after its problem, counts once, and doesn't exceed it"
   })
 }
 
+test "notes that only fit one at a time aren't both saved when they come at once" {
+  with_products(() => {
+    three_crates = spoiled_tomatoes.replace(":2", ":3")
+    problems = [copy three_crates, three_crates.replace("refused", "missing")]
+    replies = tasks.map_index(2, i => admin().post("/problems", problems[i]))
+    expect replies.map(reply => reply.status()).sorted() == [201, 400]
+
+    path = "/problems/{admin().get("/problems").int_at("items.0.id")}/replacements"
+    two_crates = one_crate_on_tuesday.replace(":6", ":12")
+    replacements = [copy two_crates, two_crates.replace("-05", "-06")]
+    expect tasks.map_index(2, i => admin().post(path, replacements[i]).status()).sorted()
+      == [201, 400]
+  })
+}
+
 // This bills all 30 kilos of Monday's tomatoes.
 const full_invoice: Str = `
   {"supplier_id":1, "number":"F-101", "days":{"first":"2027-01-04","last":"2027-01-08"},
