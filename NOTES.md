@@ -8,8 +8,9 @@
   that lumps several days. Until that's known, nothing is claimed.
 - **Which replacement was billed?** A line only gives a total, so billing a replacement and leaving
   other goods off can cancel out. The replacement is then taken to be free, unless its own problem
-  was left off. Credits aren't used as evidence, so if the guess is wrong, the reminder claims the
-  wrong problem and comes with an unmatched credit for the right one.
+  was left off. It's also taken to be free if a free line has its day. Credits aren't used as evidence.
+  So if the guess is wrong, the reminder claims the wrong problem, and any credit for the right one
+  comes with it as unmatched.
 - **Which problem was a free line for?** If prices changed, the answer changes what's owed. A credit
   for one product and one day settles it. One that lumps days or products may not, and the reminder
   may then come with part of that credit unmatched. So look at those before sending one.

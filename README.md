@@ -76,24 +76,57 @@ all that those before it may. `ADMIN_TOKEN` is a manager's. A `?` marks an optio
 NOTES.md has the finer rules.
 
 ## What's proved
-- **The price.** Of the invoice lines that are searched, the one that's picked is the only one that
-  charged for that product on that day. Goods are valued at a line's price exactly, rounded down to a
-  cent (src/billing.stet).
-- **Nothing counts twice.** The step that shares out left-off goods, free goods and credits loses and
-  invents nothing, and gives a problem no more than it lacks. It only gives along the links that it's
-  handed, and never leaves a problem lacking while something linked to it is unused
-  (src/allocation.stet).
+These hold for any books, whenever `match_up`, `statement.of` and `reminder.prepare` return. They start
+from the rows once they're loaded, and end before the reply becomes JSON. src/rules.stet has the exact
+terms.
+
+- **The price.** Each problem is in the statement once, given that its product is loaded once. Its
+  expected credit is its open goods at the price of the only line that charged for that product on that
+  day, rounded down to a cent. With no such line, or several, nothing is owed.
+- **Goods that were left off or replaced.** While any of a problem is claimed, each of these has been
+  taken off it, or off other problems that it may be for:
+  - what its line billed below its `ordered` total, or below the order that was noted with the problem
+  - each of its replacements, less what the lines for that day can have billed on top of their orders
+  - each free line that reaches it, less the replacements that were noted on that line's days. Two
+    free lines of one invoice are each covered, but their sum isn't.
+- **Goods that weren't.** A problem is claimed in full if its line billed the whole order, no
+  replacement was for it or came on that line's days, and no free line reaches it. It only waits if no
+  invoice covers it, if it was billed twice, or if its line lumps days and has no total.
+- **Estimates.** A problem and its matches are marked if two of these units only convert by an
+  average: its own, its line's, its replacements' and those of free lines that reach it. Once its
+  line's order is known, the units of that order and of the other problems that only it charged for
+  count too. If a credit is due, so do those of credits that name it. A credit that names a marked
+  claim marks the other claims that it names, and its own unmatched rest.
+- **Credits.** Every cent of a credit line goes to one problem of its days, and of its product if it
+  has one, or is listed as unmatched. No problem gets more than it's due, and none is owed while a
+  credit that names it has an unmatched rest.
+- **Reminders.** What's owed is the expected credit less what was credited, or nothing if it's written
+  off. There's a reminder just when something is owed, and its total is the sum. Its text has an item
+  for each such problem, which ends in what's owed and says if that's an estimate. The subject says so
+  if any is.
 - **Units.** Conversions agree with a product's sizes, and one that isn't called an estimate comes out
-  the same whatever the average piece weighs (src/units.stet).
+  the same whatever the average piece weighs (src/units.stet). The claims above use these conversions.
 
 ## What's only tested
-- Loading the papers, working out what was left off or free, linking it and the credits to problems,
-  and passing the right goods and line to be valued. Besides examples, a test generates the papers of a
-  supplier whose story is known, and expects just what it forgot to be owed (src/worlds.tests).
-- That the estimate mark reaches every match that the average affects. Generated books are matched
-  under two averages, and everything unmarked has to agree.
-- That the sharing meets as much as any other could, against a brute-force search.
-- Statements, reminders and roles, through the real server (src/main.tests). Unique keys in the
-  database refuse a second entry, and that's tested with callers who race.
-- Size. test/large.py runs three years of one busy supplier, and the largest documents. With ten years
-  (7,280 problems and 145,600 invoice lines), a statement took about a second.
+- **Which problem gets lumped goods and credits,** and that no more goods are taken off than the papers
+  show. So are the goods that a billed replacement hides, and the order of a line that has a problem on
+  each of its days and no total. src/stories.tests writes the papers of a supplier whose story is known,
+  with three products and ten fates for a crate.
+  - Papers that go day by day have to tell that very story, except for which problem of its day a lump
+    sum pays.
+  - Lumped papers have to give the right number of crates. They give the right sum too, to a few cents,
+    except in the cases that NOTES.md lists as open questions.
+  - A brute-force search checks that the sharing meets as much as any other could.
+- **That the estimate mark passes along a chain of shared lines,** to every figure that the average
+  affects. Generated books of several products are matched under two averages, and every unmarked entry
+  has to agree.
+- **The rest of a reminder's text,** and how it writes numbers. Generated reminders are read back, and
+  their sums and marks are compared with the matches (src/reminder.tests).
+- **The database.** Generated books of two suppliers are entered through the real server. Its reports
+  have to equal those worked out from all of that supplier's rows, so the invoice lines that its query
+  skips change nothing, and no credit crosses suppliers (src/main.tests).
+- **Entering papers.** Unique keys in the database refuse a second entry, and each write checks its
+  quantities at run time. Both are tested with callers who race. Roles are tested on every route.
+- **That matching doesn't panic,** and its size. test/large.py runs three years of two busy suppliers,
+  and the largest documents. With ten years (7,280 problems and 145,600 invoice lines), a statement took
+  under two seconds.

@@ -4,9 +4,9 @@ import time { Date }
 import ./books { Books, CreditLine, Invoice, InvoiceLine, Problem, Product, Replacement }
 import ./calendar { Days }
 import ./goods { Settlement, Source }
+import ./matching { Finding, Matches, Unmatched }
 import ./statement { Entry, Statement }
 import ./units { Sizes, Unit }
-import ./matching { Finding, Matches, Unmatched }
 
 pub spec fn is_during(day: Date, days: Days) -> Bool { not (day < days.first or days.last < day) }
 
