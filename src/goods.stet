@@ -720,19 +720,12 @@ fn earmark_credits(history: History, edit settlements: List<Settlement>, open: [
     settlements[link.need].earmarks.push(Earmark { line, amount })
   }
 
-  // The credits' own units have now reached the problems that they cover.
-  prove every at, each in settlements {
-    every unit: Unit {
-      if rules.is_credited_in(each, unit, history.credit_lines) {
-        shared.lacking[at].units.has(unit)
-      }
-    }
-  }
-
   prove every at, each in settlements {
     every unit: Unit {
       if bears_on(each, unit, history) { shared.lacking[at].units.has(unit) }
     }
+  } by {
+    credits_bring_their_units(history, portions, open, shared, old settlements, each, Size(at))
   }
 
   mark_estimates(edit settlements, shared.lacking)
