@@ -166,3 +166,19 @@ test "an estimate reaches another product by a lump sum, and goes on by a lumped
 
   expect match_up(books).findings.map(each => each.is_estimate) == [true, true, true, false]
 }
+
+test "a lump sum for all that's due leaves not a cent to ask for" {
+  books = Books {
+    products: [product(1)],
+    problems: [
+      short(4, (3, :kilo), of: (5, :kilo)),
+      short(6, (1.5, :kilo), of: (5, :kilo)),
+      short(7, (2.35, :kilo), of: (5, :kilo)),
+    ],
+    invoices: [invoice(4, 8)],
+    invoice_lines: [billed(4, 8, (12.5, :kilo), 2.35, ordered: (15, :kilo))],
+  }
+
+  expect after([], books) == ([1.17, 3.52, 5.52], 0)
+  expect after([credit(4, 8, 10.21)], books) == ([0, 0, 0], 0)
+}
