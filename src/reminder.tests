@@ -1,5 +1,5 @@
 // These read the reminder's text, as the supplier would.
-import ./books { Books, CreditLine, CreditNote }
+import ./books { Books, CreditLine, CreditNote, Problem }
 import ./calendar { Days }
 import ./drawn { Draw }
 import ./matching
@@ -63,30 +63,40 @@ test "a reminder's text asks for just what's still owed, and marks each estimate
   expect text.contains("poids moyen") == has_estimate
 }
 
+// ## Paying a reminder
+
+// How a supplier writes its credit note. Only the first says which day each sum is for.
+type Answer = day_by_day | by_item | by_product | lump_sum
+
+fn pay(edit books: Books, owed: [Entry], answer: Answer) {
+  note = CreditNote { ..samples.credit_note(), id: 100 }
+  books.credit_notes.push(note)
+  groups = owed.group_by(entry => match answer {
+    :day_by_day | :by_item => entry.problem.value.id
+    :by_product => entry.problem.value.product_id
+    :lump_sum => 0
+  })
+
+  for _, entries in groups {
+    Problem { product_id, day, .. } = entries[0].problem.value
+    books.credit_lines.push(CreditLine {
+      credit_note_id: note.id,
+      product_id: if answer == :lump_sum { none } else { product_id },
+      days: if answer == :day_by_day { Days { first: day, last: day } } else { note.days },
+      quantity: none,
+      unit: none,
+      amount: Credit(entries.sum(entry => entry.owed)),
+    })
+  }
+}
+
 // A credit may be taken for a written-off problem, or move a free line to another price. Those are
 // open questions in NOTES.md, so these books have neither.
-test "a supplier that credits each item as it was asked isn't asked again" (draw: Draw) {
+test "a supplier that credits what it was asked isn't asked again" (draw: Draw, answer: Answer) {
   var books = drawn.of_supplier(draw.books(), 1)
   books.invoice_lines.retain(line => line.unit_price > 0)
   for edit problem in books.problems { problem.is_written_off = false }
 
-  account = statement.of(books)
-  note = CreditNote { ..samples.credit_note(), id: 100 }
-  books.credit_notes.push(note)
-  for entry in account.problems.filter(each => each.owed > 0) {
-    problem = entry.problem.value
-    books.credit_lines.push(CreditLine {
-      credit_note_id: note.id,
-      product_id: problem.product_id,
-      days: Days { first: problem.day, last: problem.day },
-      quantity: none,
-      unit: none,
-      amount: Credit(entry.owed),
-    })
-  }
-
-  // What a line left off may be split anew among its problems, which is worth a cent or two each.
-  after = matching.match_up(books).findings
-  splits = after.count(each => each.settlement.movable.any(part => part.goods > 0))
-  expect (prepare(supplier, statement.of(books))?.total.units else 0) <= 2 * splits
+  pay(edit books, statement.of(books).problems.filter(each => each.owed > 0), answer)
+  expect statement.of(books).owed == 0
 }
