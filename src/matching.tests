@@ -182,3 +182,17 @@ test "a lump sum for all that's due leaves not a cent to ask for" {
   expect after([], books) == ([1.17, 3.52, 5.52], 0)
   expect after([credit(4, 8, 10.21)], books) == ([0, 0, 0], 0)
 }
+
+test "paying for the rest of a problem doesn't take its free goods away" {
+  // The first problem has no invoice yet.
+  books = Books {
+    products: [product(1)],
+    problems: [short(4, (3, :kilo), of: (5, :kilo)), short(6, (4, :kilo), of: (5, :kilo))],
+    invoices: [invoice(6, 7)],
+    invoice_lines: [billed(6, 6, (5, :kilo), 3), billed(7, 7, (2, :kilo), 0)],
+  }
+
+  expect match_up(books).findings[1].unpaid() == 6
+  paid = Books { ..books, credit_lines: [credit(6, 6, 6, goods: (2, :kilo))] }
+  expect match_up(paid).findings[1].unpaid() == 0
+}
