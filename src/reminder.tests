@@ -90,13 +90,35 @@ fn pay(edit books: Books, owed: [Entry], answer: Answer) {
   }
 }
 
-// A credit may be taken for a written-off problem, or move a free line to another price. Those are
-// open questions in NOTES.md, so these books have neither.
-test "a supplier that credits what it was asked isn't asked again" (draw: Draw, answer: Answer) {
-  var books = drawn.of_supplier(draw.books(), 1)
-  books.invoice_lines.retain(line => line.unit_price > 0)
+// A credit may be taken for a written-off problem. That's an open question in NOTES.md, so these
+// books have none.
+fn Draw.with_no_write_off(self) -> Books {
+  var books = drawn.of_supplier(@books(), 1)
   for edit problem in books.problems { problem.is_written_off = false }
+  books
+}
 
+test "paying a first reminder settles it to the cent, and moves no goods" (
+  draw: Draw,
+  answer: Answer,
+) {
+  var books = Books { ..draw.with_no_write_off(), credit_lines: [] }
+  before = statement.of(books)
+  pay(edit books, before.problems.filter(each => each.owed > 0), answer)
+  after = statement.of(books)
+  expect after.owed == 0 and after.unmatched_credits.is_empty()
+  expect after.problems.map(each => each.expected) == before.problems.map(each => each.expected)
+}
+
+// An earlier credit may have moved a free line to another price. That's an open question in
+// NOTES.md, so these books have no free lines.
+test "a supplier that pays a later reminder isn't asked again" (draw: Draw, answer: Answer) {
+  var books = draw.with_no_write_off()
+  books.invoice_lines.retain(line => line.unit_price > 0)
   pay(edit books, statement.of(books).problems.filter(each => each.owed > 0), answer)
-  expect statement.of(books).owed == 0
+
+  // If an earlier credit split what a line left off, it may be split anew and be rounded otherwise.
+  after = matching.match_up(books).findings
+  splits = after.count(each => each.settlement.movable.any(part => part.goods > 0))
+  expect statement.of(books).owed.units <= splits
 }
