@@ -40,8 +40,8 @@ pub data Earmark { line: Size, amount: Euros }
 pub data Movable { offer: Size, goods: Grains }
 
 // The credit that a problem is likely to get, and any more that covers it and has no other use.
-// Neither is more than the problem is worth.
-pub data Prospect { likely: Euros = 0, spare: Euros = 0 }
+// Neither is more than the problem is worth. `open` has its open goods if none are moved.
+pub data Prospect { open: Grains, likely: Euros = 0, spare: Euros = 0 }
 
 pub data Settlement {
   problem: Problem,
@@ -663,19 +663,26 @@ fn find_hidden(
 
 // These come after the real offers, so they only make those move to other problems. They ask first
 // for the goods that each credit pays for, then for those that a spare credit could pay for in
-// full, and then for the rest of each credited problem.
+// full, and then for the rest of each problem whose credit needed room. A credit that fits moves
+// nothing, or paying for what's open would open more.
 fn room_for_credits(settlements: [Settlement], planned: Map<Int, Prospect>) -> List<Portion> {
   var paid_for = List<Portion>(), hoped_for = List<Portion>(), rest = List<Portion>()
   for at, settlement in settlements {
     Settlement { problem, sizes, line, .. } = settlement
-    Prospect { likely, spare } = planned.get(problem.id) else continue
+    Prospect { open, likely, spare } = planned.get(problem.id) else continue
     price = line else panic("only what was charged is credited")
     more = billing.quantity_worth(spare, problem.unit, sizes, price, :floor)
     hoped_for.push(Portion { goods: Goods.of(sizes, more, problem.unit), takers: [at] })
     if likely == 0 { continue }
     quantity = billing.quantity_worth(likely, problem.unit, sizes, price, :ceiling)
-    paid_for.push(Portion { goods: Goods.of(sizes, quantity, problem.unit), takers: [at] })
-    rest.push(Portion { goods: Goods.of(sizes, problem.quantity, problem.unit), takers: [at] })
+    var goods = Goods.of(sizes, quantity, problem.unit)
+    if likely <= billing.value_of(open, sizes, price) {
+      goods.grains = min(goods.grains, open)
+    } else {
+      rest.push(Portion { goods: Goods.of(sizes, problem.quantity, problem.unit), takers: [at] })
+    }
+
+    paid_for.push(Portion { goods, takers: [at] })
   }
 
   paid_for + hoped_for + rest

@@ -335,7 +335,9 @@ fn plan_credits(lines: [CreditLine], drafts: [Settlement]) -> Plan {
   var offers = List<Amount>(), needs = List<Amount>(), links = List<Link>()
   var offer_positions = Map<(Int, Size), Size>()
   for need, draft in drafts {
-    needs.push(cents_for(draft.open() + draft.movable.sum(each => each.goods), draft))
+    // Each part is rounded by itself, so that what's lacking at first is just what's due.
+    movable_cents = draft.movable.sum(each => cents_for(each.goods, draft))
+    needs.push(cents_for(draft.open(), draft) + movable_cents)
     for movable in draft.movable {
       offer = offer_positions.get_or_insert((draft.problem.product_id, movable.offer), offers.size)
       offers.grow_to(offer + 1, 0)
@@ -358,7 +360,8 @@ fn plan_credits(lines: [CreditLine], drafts: [Settlement]) -> Plan {
     if link.offer < first_credit { continue }
     (given, left) = (link.amount, trial.left[link.offer])
     if given == 0 and left == 0 { continue }
-    edit prospect = credits.get_or_insert(drafts[link.need].problem.id, Prospect {})
+    draft = drafts[link.need]
+    edit prospect = credits.get_or_insert(draft.problem.id, Prospect { open: draft.open() })
     prospect.likely += Euros.units(given)
     prospect.spare = Euros.units(min(prospect.spare.units + left, needs[link.need]))
   }
