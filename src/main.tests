@@ -432,6 +432,26 @@ test "a bookkeeper writes off the rest of a claim, which keeps its credit" {
   })
 }
 
+test "the credit that answers a reminder isn't taken by a problem that was written off" {
+  with_products(() => {
+    (tomatoes, melons) = (add("/problems", spoiled_tomatoes), add_melons())
+    _ = add("/invoices", full_invoice)
+    lump_sum = cheap_credit.replace(`"product_id":1, "quantity":12, "unit":"kilo",`, "")
+    _ = add("/credit-notes", lump_sum)
+    expect admin().put("/problems/{tomatoes}/write-off", "").status() == 204
+    expect admin().get("/suppliers/1/reminder").json_at("total") == "14.40"
+
+    _ = add("/credit-notes", lump_sum.replace("AV-7", "AV-8").replace("36", "12"))
+    expect standing(melons) == "owed 2.40"
+    expect problem(tomatoes).json_at("credited") == "36.00"
+
+    // It still gets what nothing else can use.
+    _ = add("/credit-notes", lump_sum.replace("AV-7", "AV-9").replace("36", "3"))
+    expect standing(melons) == "settled 0.00"
+    expect problem(tomatoes).json_at("credited") == "36.60"
+  })
+}
+
 test "a reminder asks for what's still owed, and marks its estimates" {
   with_products(() => {
     id = add("/problems", spoiled_tomatoes.replace("}", `,"note":"Livreur désagréable"}`))
