@@ -90,19 +90,28 @@ fn pay(edit books: Books, owed: [Entry], answer: Answer) {
   }
 }
 
-// A credit may be taken for a written-off problem. That's an open question in NOTES.md, so these
-// books have none.
-fn Draw.with_no_write_off(self) -> Books {
-  var books = drawn.of_supplier(@books(), 1)
-  for edit problem in books.problems { problem.is_written_off = false }
-  books
+// Writes off these problems in turn, if they're owed. That mustn't change what any other owes.
+fn write_off(edit books: Books, chosen: [u8?]) {
+  for at in chosen {
+    before = statement.of(books).problems
+    owed = before.filter(each => each.owed > 0)
+    if owed.is_empty() { return }
+    entry = owed[Int(at else continue) % owed.size]
+    id = entry.problem.value.id
+    edit problem = books.problems.first_where(each => each.id == id) else never
+    problem.is_written_off = true
+    expect statement.of(books).problems.map(each => each.owed)
+      == before.map(each => if each.problem.value.id == id { 0 } else { each.owed })
+  }
 }
 
 test "paying a first reminder settles it to the cent, and moves no goods" (
   draw: Draw,
+  given_up: [u8?; 3],
   answer: Answer,
 ) {
-  var books = Books { ..draw.with_no_write_off(), credit_lines: [] }
+  var books = Books { ..drawn.of_supplier(draw.books(), 1), credit_lines: [] }
+  write_off(edit books, given_up)
   before = statement.of(books)
   pay(edit books, before.problems.filter(each => each.owed > 0), answer)
   after = statement.of(books)
@@ -112,9 +121,14 @@ test "paying a first reminder settles it to the cent, and moves no goods" (
 
 // An earlier credit may have moved a free line to another price. That's an open question in
 // NOTES.md, so these books have no free lines.
-test "a supplier that pays a later reminder isn't asked again" (draw: Draw, answer: Answer) {
-  var books = draw.with_no_write_off()
+test "a supplier that pays a later reminder isn't asked again" (
+  draw: Draw,
+  given_up: [u8?; 3],
+  answer: Answer,
+) {
+  var books = drawn.of_supplier(draw.books(), 1)
   books.invoice_lines.retain(line => line.unit_price > 0)
+  write_off(edit books, given_up)
   pay(edit books, statement.of(books).problems.filter(each => each.owed > 0), answer)
 
   // If an earlier credit split what a line left off, it may be split anew and be rounded otherwise.
