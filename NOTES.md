@@ -14,9 +14,6 @@
 - **Which problem was a free line for?** If prices changed, the answer changes what's owed. A credit
   for one product and one day settles it. One that lumps days or products may not, and the reminder
   may then come with part of that credit unmatched. So look at those before sending one.
-- **May a written-off problem take a later credit?** It does, since nothing records which came first.
-  So a credit that covers both it and a problem that's owed may leave the second in the reminder. To
-  avoid that, enter the credit for just the second's day. That doesn't help if they share a day.
 - **How close must a credit come to an estimate?** No tolerance is assumed. The difference stays
   owed, marked as an estimate, until the bookkeeper writes it off.
 
@@ -60,7 +57,9 @@
 - A problem that shares an invoice line, a free line or a credit line with an estimate is marked too,
   even if only a replacement puts it on that line. So are problems that share one if comparing their
   units takes an average. A crate's weight divided by its count is an average.
-- A written-off problem is still matched, so its credit doesn't pass to another.
+- A written-off problem keeps the credit that it had then. It only gets more credit or lumped goods if
+  no other problem can use them. One that shows no `credited_at_write_off` takes them like any other,
+  until its write-off is sent again.
 
 **Sizes**
 - A quantity is at most 10,000, to three places. A price is at most 10,000 €, to four. A crate holds at

@@ -3,7 +3,7 @@ import json { Json }
 import sql { Row }
 import time { Date }
 import ./calendar { Days }
-import ./money { Credit, UnitPrice }
+import ./money { Credit, Euros, UnitPrice }
 import ./units { PositiveQuantity, Quantity, Sizes, Unit }
 
 // One supplier's article. Every quantity of it is in a unit that converts to `unit`.
@@ -16,6 +16,7 @@ pub ProblemKind is Json
 pub ProblemKind is Row
 
 // What the sous chef noted at the back door. `ordered` is all that should have come that day.
+// A write-off records where the claim stood, unless it's older than those two columns.
 pub data Problem is Json, Row {
   id: Int,
   product_id: Int,
@@ -27,6 +28,8 @@ pub data Problem is Json, Row {
   ordered_unit: Unit,
   note: Text,
   is_written_off: Bool = false,
+  expected_at_write_off: Euros? = none,
+  credited_at_write_off: Euros? = none,
 }
 
 // Goods that a driver brought to make up for a problem.

@@ -131,6 +131,14 @@ pub Migrations is db.Schema {
         alter table problem add column is_written_off boolean not null default false
         """,
     ),
+    db.step(
+      "add_write_off_figures",
+      """
+        alter table problem
+          add column expected_at_write_off numeric(18, 2) check (expected_at_write_off >= 0),
+          add column credited_at_write_off numeric(18, 2) check (credited_at_write_off >= 0)
+        """,
+    ),
   ]
 
   // These belong to the whole bistro, so any statement may name them.

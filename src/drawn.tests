@@ -97,6 +97,7 @@ fn Clerk.note_delivery(edit self, product: Product, on: Int) {
       product_id: product.id,
       kind,
       is_written_off,
+      credited_at_write_off: if is_written_off { 0 } else { none },
     }
 
     @books.problems.push(problem)

@@ -40,8 +40,9 @@ pub data Earmark { line: Size, amount: Euros }
 pub data Movable { offer: Size, goods: Grains }
 
 // The credit that a problem is likely to get, and any more that covers it and has no other use.
-// Neither is more than the problem is worth. `open` has its open goods if none are moved.
-pub data Prospect { open: Grains, likely: Euros = 0, spare: Euros = 0 }
+// `written_off` is what was expected when it was written off. None of those is more than the
+// problem is worth. `open` has its open goods if none are moved.
+pub data Prospect { open: Grains, written_off: Euros? = none, likely: Euros = 0, spare: Euros = 0 }
 
 pub data Settlement {
   problem: Problem,
@@ -662,30 +663,39 @@ fn find_hidden(
 // ## Credited goods
 
 // These come after the real offers, so they only make those move to other problems. They ask first
-// for the goods that each credit pays for, then for those that a spare credit could pay for in
-// full, and then for the rest of each problem whose credit needed room. A credit that fits moves
-// nothing, or paying for what's open would open more.
+// for the goods that were open when a problem was written off, then for those that each credit pays
+// for, then for those that a spare credit could pay for in full, and then for the rest of each
+// problem that needed room. A credit that fits moves nothing, or paying for what's open would open
+// more.
 fn room_for_credits(settlements: [Settlement], planned: Map<Int, Prospect>) -> List<Portion> {
-  var paid_for = List<Portion>(), hoped_for = List<Portion>(), rest = List<Portion>()
+  var closed = List<Portion>(), paid_for = List<Portion>()
+  var hoped_for = List<Portion>(), rest = List<Portion>()
   for at, settlement in settlements {
     Settlement { problem, sizes, line, .. } = settlement
-    Prospect { open, likely, spare } = planned.get(problem.id) else continue
+    Prospect { open, written_off, likely, spare } = planned.get(problem.id) else continue
     price = line else panic("only what was charged is credited")
+    kept = goods_worth(written_off else 0, open, settlement, price)
+    closed.push(room(kept, at))
+    paid_for.push(room(max(goods_worth(likely, open, settlement, price) - kept, 0), at))
     more = billing.quantity_worth(spare, problem.unit, sizes, price, :floor)
-    hoped_for.push(Portion { goods: Goods.of(sizes, more, problem.unit), takers: [at] })
-    if likely == 0 { continue }
-    quantity = billing.quantity_worth(likely, problem.unit, sizes, price, :ceiling)
-    var goods = Goods.of(sizes, quantity, problem.unit)
-    if likely <= billing.value_of(open, sizes, price) {
-      goods.grains = min(goods.grains, open)
-    } else {
-      rest.push(Portion { goods: Goods.of(sizes, problem.quantity, problem.unit), takers: [at] })
+    hoped_for.push(room(sizes.grains(more, problem.unit), at))
+    if (written_off else likely) > billing.value_of(open, sizes, price) {
+      rest.push(room(sizes.grains(problem.quantity, problem.unit), at))
     }
-
-    paid_for.push(Portion { goods, takers: [at] })
   }
 
-  paid_for + hoped_for + rest
+  closed + paid_for + hoped_for + rest
+}
+
+fn room(grains: Amount, need: Size) -> Portion {
+  Portion { goods: Goods { grains }, takers: [need] }
+}
+
+// This is rounded up, but not past the `open` goods if those are worth enough.
+fn goods_worth(amount: Euros, open: Grains, settlement: Settlement, price: InvoiceLine) -> Grains {
+  (sizes, unit) = (settlement.sizes, settlement.problem.unit)
+  goods = sizes.grains(billing.quantity_worth(amount, unit, sizes, price, :ceiling), unit)
+  if amount <= billing.value_of(open, sizes, price) { min(goods, open) } else { goods }
 }
 
 // Splits each credit line that has a quantity among the open goods that it covers.

@@ -18,6 +18,7 @@ import ./products
 import ./replacements
 import ./reports
 import ./suppliers
+import ./write_offs
 
 fn add_routes(edit router: http.Router<Text>) {
   accounts.add_routes(edit router)
@@ -27,6 +28,7 @@ fn add_routes(edit router: http.Router<Text>) {
   replacements.add_routes(edit router)
   invoices.add_routes(edit router)
   credit_notes.add_routes(edit router)
+  write_offs.add_routes(edit router)
   reports.add_routes(edit router)
   router.health("/healthz", () => true)
 }

@@ -432,6 +432,26 @@ test "a bookkeeper writes off the rest of a claim, which keeps its credit" {
   })
 }
 
+test "a write-off keeps its credit through a repeat, a race and a corrected credit note" {
+  with_products(() => {
+    (tomatoes, melons) = (add("/problems", spoiled_tomatoes), add_melons())
+    _ = add("/invoices", full_invoice)
+    lump_sum = cheap_credit.replace(`"product_id":1, "quantity":12, "unit":"kilo",`, "")
+    note = add("/credit-notes", lump_sum)
+    path = "/problems/{tomatoes}/write-off"
+    expect tasks.map_index(2, _ => admin().put(path, "").status()) == [204, 204]
+
+    delete("/credit-notes/{note}")
+    expect admin().put(path, "").status() == 204
+    _ = add("/credit-notes", lump_sum.replace("36", "37"))
+    expect standing(melons) == "owed 13.40"
+
+    delete(path)
+    expect standing(tomatoes) == "owed 5.00" and standing(melons) == "owed 14.40"
+    expect admin().put("/problems/99/write-off", "").status() == 404
+  })
+}
+
 test "the credit that answers a reminder isn't taken by a problem that was written off" {
   with_products(() => {
     (tomatoes, melons) = (add("/problems", spoiled_tomatoes), add_melons())
@@ -531,7 +551,8 @@ fn enter(books: Books) {
   }
 
   for problem in books.problems {
-    expect add("/problems", json.encode(body(problem, ["id", "is_written_off"]))) == problem.id
+    new = body(problem, ["id", "is_written_off", "expected_at_write_off", "credited_at_write_off"])
+    expect add("/problems", json.encode(new)) == problem.id
     if problem.is_written_off {
       expect admin().put("/problems/{problem.id}/write-off", "").status() == 204
     }

@@ -74,7 +74,8 @@ fn apply_credits(lines: [CreditLine], settlements: [Settlement], planned: Marks<
 
   needs = cents_due(settlements)
   links = credit_links(lines, settlements, needs)
-  shared = allocation.allocate(cents_of(lines), needs, links)
+  offers = cents_of(lines)
+  shared = allocation.allocate(offers, needs, serve_the_owed(offers, needs, links, settlements))
   marks = spread_marks(planned, lines, settlements, links)
   findings = findings_of(lines, settlements, shared.links, marks.needs)
   unmatched = unmatched_of(lines, shared.left, marks.offers)
@@ -123,6 +124,29 @@ fn cents_due(settlements: [Settlement]) -> List<Amount> {
   claim every at in 0..result.size { result[at] == rules.due(settlements[at]) }
 
   settlements.map(each => Amount(each.expected()?.units else 0))
+}
+
+// Shares among the needs without what was written off of each. Sharing again from the result only
+// gives that part what no other claim can use.
+fn serve_the_owed(
+  offers: [Amount],
+  needs: [Amount],
+  links: [Link],
+  settlements: [Settlement],
+) -> List<Link> {
+  require links.all(link => link.offer < offers.size and link.need < needs.size)
+  claim result.size == links.size
+  claim every at, link in links {
+    result[at].offer == link.offer and result[at].need == link.need
+  }
+
+  wanted = List.filled_by(needs.size, at => Amount(needs[at] - given_up(settlements[at]).units))
+  allocation.allocate(offers, wanted, links).links
+}
+
+fn given_up(settlement: Settlement) -> Euros {
+  kept = settlement.problem.credited_at_write_off else return 0
+  max((settlement.expected() else 0) - kept, 0)
 }
 
 fn findings_of(
@@ -354,8 +378,18 @@ fn plan_credits(lines: [CreditLine], drafts: [Settlement]) -> Plan {
     links.push(Link { offer: first_credit + link.offer, need: link.need })
   }
 
-  trial = allocation.allocate(offers, needs, links)
+  trial = allocation.allocate(offers, needs, serve_the_owed(offers, needs, links, drafts))
   var credits = Map<Int, Prospect>()
+  for need, draft in drafts {
+    if draft.problem.credited_at_write_off is none or not draft.may_be_credited() { continue }
+
+    // If it was still waiting then, it gave up all that it turned out to be due.
+    expected =
+      draft.problem.expected_at_write_off else (draft.expected() else panic("it isn't held"))
+    written_off = min(expected, Euros.units(needs[need]))
+    credits[draft.problem.id] = Prospect { open: draft.open(), written_off }
+  }
+
   for link in trial.links {
     if link.offer < first_credit { continue }
     (given, left) = (link.amount, trial.left[link.offer])

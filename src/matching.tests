@@ -196,3 +196,41 @@ test "paying for the rest of a problem doesn't take its free goods away" {
   paid = Books { ..books, credit_lines: [credit(6, 6, 6, goods: (2, :kilo))] }
   expect match_up(paid).findings[1].unpaid() == 0
 }
+
+test "what answers a reminder doesn't go to the rest that was written off" {
+  // Day 4 was credited 5 of its 6 euros, and day 6 was left off.
+  written_off = Problem {
+    ..short(4, (2, :kilo), of: (5, :kilo)),
+    is_written_off: true,
+    expected_at_write_off: 6,
+    credited_at_write_off: 5,
+  }
+
+  books = Books {
+    products: [product(1)],
+    problems: [written_off] + [6, 9].map(on => short(on, (2, :kilo), of: (5, :kilo))),
+    invoices: [invoice(4, 10)],
+    invoice_lines: [billed(4, 8, (8, :kilo), 3, ordered: (10, :kilo)), billed(9, 9, (5, :kilo), 3)],
+  }
+
+  expect after([credit(4, 4, 5)], books) == ([1, 0, 6], 0)
+  expect after([credit(4, 4, 5), credit(4, 9, 6)], books) == ([1, 0, 0], 0)
+}
+
+test "free goods go to a problem that's owed before one that was written off" {
+  written_off = Problem {
+    ..short(6, (2, :kilo), of: (5, :kilo)),
+    is_written_off: true,
+    expected_at_write_off: 6,
+    credited_at_write_off: 0,
+  }
+
+  books = Books {
+    products: [product(1)],
+    problems: [short(4, (2, :kilo), of: (5, :kilo)), written_off],
+    invoices: [invoice(4, 9)],
+    invoice_lines: [4, 6].map(on => billed(on, on, (5, :kilo), 3)) + [billed(9, 9, (2, :kilo), 0)],
+  }
+
+  expect after([], books) == ([0, 6], 0)
+}

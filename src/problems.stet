@@ -6,7 +6,7 @@ import time { Date }
 import server/db { Page, Tx }
 import server/http { Created }
 import server/verbs { Verbs }
-import ./access { Bookkeeper, Employee }
+import ./access { Employee }
 import ./api { Added, BySupplier, Paging }
 import ./books { Problem, ProblemKind, Product }
 import ./calendar
@@ -17,8 +17,6 @@ pub fn add_routes(edit router: http.Router<Text>) {
   router.read("GET /problems", list_problems)
   router.change("POST /problems", add_problem)
   router.change("DELETE /problems/:id", delete_problem)
-  router.change("PUT /problems/:id/write-off", write_off)
-  router.change("DELETE /problems/:id/write-off", undo_write_off)
 }
 
 pub fn find(edit tx: Tx, id: Int) -> Problem {
@@ -95,13 +93,4 @@ fn check_delivery(product: Product, problems: [Problem]) {
 
 fn delete_problem(_: Employee, edit tx: Tx, id: Int) {
   tx.must_change("delete from problem where id = {id}")
-}
-
-// The problem is still matched, so that a credit which was for it doesn't pass to another.
-fn write_off(_: Bookkeeper, edit tx: Tx, id: Int) {
-  tx.must_change("update problem set is_written_off = true where id = {id}")
-}
-
-fn undo_write_off(_: Bookkeeper, edit tx: Tx, id: Int) {
-  tx.must_change("update problem set is_written_off = false where id = {id}")
 }

@@ -100,6 +100,8 @@ fn write_off(edit books: Books, chosen: [u8?]) {
     id = entry.problem.value.id
     edit problem = books.problems.first_where(each => each.id == id) else never
     problem.is_written_off = true
+    problem.expected_at_write_off = entry.expected
+    problem.credited_at_write_off = entry.credited
     expect statement.of(books).problems.map(each => each.owed)
       == before.map(each => if each.problem.value.id == id { 0 } else { each.owed })
   }
@@ -121,11 +123,7 @@ test "paying a first reminder settles it to the cent, and moves no goods" (
 
 // An earlier credit may have moved a free line to another price. That's an open question in
 // NOTES.md, so these books have no free lines.
-test "a supplier that pays a later reminder isn't asked again" (
-  draw: Draw,
-  given_up: [u8?; 3],
-  answer: Answer,
-) {
+fn pay_a_later_reminder(draw: Draw, given_up: [u8?], answer: Answer) {
   var books = drawn.of_supplier(draw.books(), 1)
   books.invoice_lines.retain(line => line.unit_price > 0)
   write_off(edit books, given_up)
@@ -135,4 +133,18 @@ test "a supplier that pays a later reminder isn't asked again" (
   after = matching.match_up(books).findings
   splits = after.count(each => each.settlement.movable.any(part => part.goods > 0))
   expect statement.of(books).owed.units <= splits
+}
+
+test "a supplier that pays a later reminder isn't asked again" (
+  draw: Draw,
+  given_up: [u8?; 3],
+  answer: Answer,
+) {
+  pay_a_later_reminder(draw, given_up, answer)
+}
+
+test "paying doesn't trade goods with a problem that was written off" {
+  pay_a_later_reminder(Draw { seed: 28, day_count: 28 }, [], :lump_sum)
+  pay_a_later_reminder(Draw { seed: 360610102773891763, day_count: 28 }, [], :by_item)
+  pay_a_later_reminder(Draw { seed: 201, day_count: 27 }, [], :by_item)
 }

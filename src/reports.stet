@@ -31,7 +31,9 @@ fn show_statement(_: Employee, request: http.Request, id: Int, filter: Filter) -
   found
 }
 
-fn show_problem(_: Employee, request: http.Request, id: Int) -> Entry {
+fn show_problem(_: Employee, request: http.Request, id: Int) -> Entry { entry_of(request, id) }
+
+pub fn entry_of(request: http.Request, id: Int) -> Entry {
   loaded = db.snapshot(tx => {
     product = products.find(edit tx, problems.find(edit tx, id).product_id)
     load(edit tx, product.supplier_id)
