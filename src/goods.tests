@@ -180,3 +180,10 @@ test "comparing pieces with kilos is an estimate, and so is what shares a line w
   expect settled([monday(), melons], lumped).all(each => each.is_estimate)
   expect not settled([melons], [billed(6, 6, (10, :piece), 4)])[0].is_estimate
 }
+
+test "an estimate claims no more than its delivery was billed, even on a line for the week" {
+  // All 10 kilos were refused. They were 10 light pieces, which would average 12 kilos.
+  problem = short(4, (10, :piece), of: (10, :kilo))
+  expect claims([problem], [billed(4, 8, (40, :kilo), 3, ordered: (50, :kilo))]) == [0]
+  expect claims([problem], [billed(4, 8, (50, :kilo), 3, ordered: (50, :kilo))]) == [30]
+}
