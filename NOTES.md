@@ -41,7 +41,8 @@
 **Matching**
 - If an invoice covers a day and no line charges for the product, it was left off. A later invoice that
   charges for it reopens the problem.
-- A line's order counts as at least what the kitchen noted for its days.
+- A line's order counts as at least what the kitchen noted for its days. If an estimate exceeds its
+  day's order, the excess shows as left off, unless the line billed that much more.
 - Billing more than was ordered isn't claimed in itself. But if a replacement came on that line's days,
   that much of it wasn't free. If the line's order isn't known, the replacement is taken to be free.
 - A replacement for goods that were left off is taken to be billed, unless it's on a free line. So

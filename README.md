@@ -89,8 +89,8 @@ terms.
   - each of its replacements, less what the lines for that day can have billed on top of their orders
   - each free line that reaches it, less the replacements that were noted on that line's days. Two
     free lines of one invoice are each covered, but their sum isn't.
-- **Goods that weren't.** A problem is claimed in full if its line billed the whole order, no
-  replacement was for it or came on that line's days, and no free line reaches it. It only waits if no
+- **Goods that weren't.** A problem is claimed in full if its line billed the whole order, the notes
+  fit in that order, no replacement was for it or came on that line's days, and no free line reaches it. It only waits if no
   invoice covers it, if it was billed twice, or if its line lumps days and has no total.
 - **Estimates.** A problem and its matches are marked if two of these units only convert by an
   average: its own, its line's, its replacements' and those of free lines that reach it. Once its

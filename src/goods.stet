@@ -340,7 +340,7 @@ fn balance_of(history: History, billings: [Billing], at: Size) -> Balance? {
   proof charged_problems_are_noted(history, billings, at, charged)
   prove problems.sum(each => rules.noted(each, sizes))
     == charged.sum(need => noted_at(need, history))
-  ordered = try order_of(line, sizes, problems)
+  ordered = try order_of(line, sizes, problems, excess_of(line, problems, history))
   if line.ordered is none {
     proof extra_is_at_least(line, history.problems, sizes, charged[0])
   }
@@ -371,7 +371,7 @@ fn units_of(line: InvoiceLine, problems: [Problem]) -> Set<Unit> {
 }
 
 // Counting at least what was short means that no more is ever claimed than was billed.
-fn order_of(line: InvoiceLine, sizes: Sizes, problems: [Problem]) -> Int? {
+fn order_of(line: InvoiceLine, sizes: Sizes, problems: [Problem], excess: Amount) -> Int? {
   claim match result {
     some(ordered) => (every each in problems {
       ordered >= sizes.grains(each.ordered, each.ordered_unit)
@@ -386,15 +386,46 @@ fn order_of(line: InvoiceLine, sizes: Sizes, problems: [Problem]) -> Int? {
 
   claim if result is some(ordered) {
     ordered <= problems.sum(each => rules.noted(each, sizes))
-      or (line.ordered is some(total) and ordered == sizes.grains(total, line.ordered_unit))
+      or (line.ordered is some(total)
+        and ordered <= sizes.grains(total, line.ordered_unit) + excess)
   }
 
   by_day = problems.group_by(problem => problem.day)
   proof sum_by_groups(problems, problem => problem.day, by_day, each => rules.noted(each, sizes))
   noted_days = by_day.values()
   noted = noted_days.sum(same_day => least_ordered(sizes, same_day))
-  if line.ordered is some(total) { return max(noted, sizes.grains(total, line.ordered_unit)) }
-  if noted_days.size < line.days.count() { none } else { noted }
+  has_other_days = noted_days.size < line.days.count()
+  total = line.ordered else return if has_other_days { none } else { noted }
+  max(noted, sizes.grains(total, line.ordered_unit) + if has_other_days { excess } else { 0 })
+}
+
+// How much more was short on these problems' days than the line's total has for those days. That
+// much would be claimed out of its other days' goods. An order that only converts by an average
+// doesn't say what the total has for its day.
+fn excess_of(line: InvoiceLine, problems: [Problem], history: History) -> Amount {
+  claim result == 0 or any each in problems {
+    not rules.fits_its_order(each, history.problems, history.sizes)
+  }
+
+  sizes = history.sizes
+  var excess: Amount = 0, days = Set<Date>()
+  for problem in problems {
+    invariant excess == 0 or any each in problems {
+      not rules.fits_its_order(each, history.problems, history.sizes)
+    }
+
+    if not days.add(problem.day) { continue }
+    if sizes.needs_average(Set.of([problem.ordered_unit, line.ordered_unit])) { continue }
+    short = history.problems.sum(each => if each.day == problem.day {
+      Int(sizes.grains(each.quantity, each.unit))
+    } else {
+      0
+    })
+
+    excess += max(short - sizes.grains(problem.ordered, problem.ordered_unit), 0)
+  }
+
+  excess
 }
 
 fn least_ordered(sizes: Sizes, same_day: [Problem]) -> Amount {

@@ -194,10 +194,23 @@ pub spec fn noted(problem: Problem, sizes: Sizes) -> Int {
   )
 }
 
+// An estimate may make a day's problems come to more than was ordered.
+pub spec fn fits_its_order(problem: Problem, problems: [Problem], sizes: Sizes) -> Bool {
+  problems.sum(each => if each.day == problem.day {
+    Int(sizes.grains(each.quantity, each.unit))
+  } else {
+    0
+  }) <= sizes.grains(problem.ordered, problem.ordered_unit)
+}
+
 pub spec fn bills_in_full(line: InvoiceLine, problems: [Problem], sizes: Sizes) -> Bool {
   billed = sizes.grains(line.quantity, line.unit)
   billed >= most_noted(line, problems, sizes)
-    and if line.ordered is some(total) { billed >= sizes.grains(total, line.ordered_unit) }
+    and if line.ordered is some(total) {
+      billed >= sizes.grains(total, line.ordered_unit) and every each in problems {
+        if is_its_line(line, each) { fits_its_order(each, problems, sizes) }
+      }
+    }
 }
 
 // No replacement was for the problem or came on its line's days, and no free line reaches it.
