@@ -193,6 +193,21 @@ test "a replacement comes after its problem, counts once, and doesn't exceed it"
   })
 }
 
+test "a note in pieces doesn't let in kilos that can't be right" {
+  with_products(() => {
+    melons = `{"product_id":2,"day":"2027-01-04","kind":"missing","quantity":2,"unit":"piece",`
+      + `"ordered":10,"ordered_unit":"kilo"}`
+    path = "/problems/{add("/problems", melons)}/replacements"
+    mistyped = melons.replace("missing", "refused").replace(`2,"unit":"piece"`, `50,"unit":"kilo"`)
+    expect admin().post("/problems", mistyped).contains("more_than_ordered")
+
+    _ = add(path, `{"day":"2027-01-05","quantity":1,"unit":"kilo"}`)
+    expect admin()
+      .post(path, `{"day":"2027-01-06","quantity":10,"unit":"piece"}`)
+      .contains("more_than_short")
+  })
+}
+
 test "notes that only fit one at a time aren't both saved when they come at once" {
   with_products(() => {
     three_crates = spoiled_tomatoes.replace(":2", ":3")
