@@ -1,4 +1,4 @@
-import ./samples { Measure, billed, invoice, replaced, short }
+import ./samples { Count, Some, billed, invoice, replaced, short }
 
 const crates_of_six_kilos = Sizes { kilos_per_crate: 6, average_piece_kilos: 1.2 }
 
@@ -188,31 +188,30 @@ test "an estimate claims no more than its delivery was billed, even on a line fo
   expect claims([problem], [billed(4, 8, (50, :kilo), 3, ordered: (50, :kilo))]) == [30]
 }
 
-type Count = Int where 1 <= it <= 12
-
-fn count(n: Int, unit: Unit) -> Measure { (Quantity(Thousandths(n)), unit) }
-
 test "lumping a delivery with days that went well doesn't change what's claimed for it" (
-  missing: (Count, Unit),
-  refused: (Count, Unit)?,
-  replacement: (Count, Unit)?,
-  ordered: Count,
+  order: Some,
+  missing: Some,
+  refused: Some?,
+  replacement: Some?,
   charged: Count,
   others: Count,
-  unit: Unit,
 ) {
-  order = count(ordered, unit)
-  var problems: List<Problem> = [short(4, count(missing.0, missing.1), of: order)]
-  if refused is some((n, its_unit)) {
-    problems.push(Problem { ..short(4, count(n, its_unit), of: order), id: 40, kind: :refused })
+  var problems: List<Problem> = [short(4, missing.measure(), of: order.measure())]
+  if refused is some(goods) {
+    problems.push(Problem {
+      ..short(4, goods.measure(), of: order.measure()),
+      id: 40,
+      kind: :refused,
+    })
   }
 
   var replacements = List<Replacement>()
-  if replacement is some((n, its_unit)) {
-    replacements.push(replaced(4, on: 4, count(n, its_unit)))
-  }
+  if replacement is some(goods) { replacements.push(replaced(4, on: 4, goods.measure())) }
 
-  alone = billed(4, 4, count(charged, unit), 3)
-  lumped = billed(4, 8, count(charged + others, unit), 3, count(ordered + others, unit))
-  expect claims(problems, [lumped], replacements) == claims(problems, [alone], replacements)
+  [own, all, total] = [Int(charged), charged + others, order.count + others].map(n => {
+    (Quantity(Thousandths(n)), order.unit)
+  }) else panic("there are three")
+
+  expect claims(problems, [billed(4, 8, all, 3, ordered: total)], replacements)
+    == claims(problems, [billed(4, 4, own, 3)], replacements)
 }

@@ -1,11 +1,27 @@
 // Short ways to write records in tests. A day is a number, which counts from 1 January 2027.
 import time { Date }
-import ./books { CreditLine, CreditNote, Invoice, InvoiceLine, Problem, Replacement }
+import ./books { CreditLine, CreditNote, Invoice, InvoiceLine, Problem, Product, Replacement }
 import ./calendar { Days }
 import ./money { Credit, UnitPrice }
-import ./units { PositiveQuantity, Quantity, Unit }
+import ./units { PositiveQuantity, Quantity, Sizes, Thousandths, Unit }
 
 pub type Measure = (Quantity, Unit)
+
+// A measure for a test to draw.
+pub data Some { count: Count, unit: Unit }
+pub type Count = Int where 1 <= it <= 12
+
+pub fn Some.measure(self) -> Measure { (Quantity(Thousandths(@count)), @unit) }
+
+// The test is run with each way of relating all three units.
+pub fn any_product() -> Product {
+  sizes = each(
+    Sizes { kilos_per_crate: 2, average_piece_kilos: 0.7 },
+    Sizes { pieces_per_crate: 3, average_piece_kilos: 0.4 },
+    Sizes { pieces_per_crate: 3, kilos_per_crate: 2 },
+  )
+  Product { id: 1, supplier_id: 1, name: "", unit: :crate, sizes }
+}
 
 pub fn day(n: Int) -> Date {
   Date.of(2026, 12, 31)?.plus_days(n) else panic("that's a date")
