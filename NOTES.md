@@ -33,8 +33,8 @@
 
 **At the back door**
 - A product has at most one shortage and one refusal a day. They give the same order, and together
-  can't exceed it. A problem has at most one replacement a day, and those can't exceed the problem. An
-  estimate may exceed either, but no more is claimed than was billed.
+  can't exceed it. A problem has at most one replacement a day, and those can't exceed the problem. Only
+  the part that's an estimate may exceed either, and no more is claimed than was billed.
 - A day is from the year 2000 up to today in Paris.
 - Deleting a problem deletes its replacements.
 

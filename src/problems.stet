@@ -76,16 +76,13 @@ fn add_problem(_: Employee, edit tx: Tx, new: NewProblem) -> Created<Added> {
 fn check_delivery(product: Product, problems: [Problem]) {
   sizes = product.sizes
   orders = Set.of(problems.map(problem => sizes.grains(problem.ordered, problem.ordered_unit)))
-  [ordered] = orders.keys() else fail error.conflict(
-    "Another note for that day has a different order.",
-    code: "orders_differ",
-  )
+  if orders.size > 1 {
+    fail error.conflict("Another note for that day has a different order.", code: "orders_differ")
+  }
 
-  short = problems.sum(problem => sizes.grains(problem.quantity, problem.unit))
-  used =
-    Set.of(problems.map(problem => problem.unit) + problems.map(problem => problem.ordered_unit))
+  short = problems.map(problem => (problem.quantity, problem.unit))
   error.check(
-    short <= ordered or sizes.needs_average(used),
+    not problems.any(each => sizes.surely_exceed(short, each.ordered, each.ordered_unit)),
     "More would be missing or refused than was ordered.",
     code: "more_than_ordered",
   )

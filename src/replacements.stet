@@ -44,11 +44,9 @@ fn add_replacement(_: Employee, edit tx: Tx, id: Int, new: NewReplacement) -> Cr
 
 // A surplus most likely makes up for another problem, which would be claimed if it were noted here.
 fn check_total(product: Product, problem: Problem, replacements: [Replacement]) {
-  sizes = product.sizes
-  replaced = replacements.sum(each => i128(sizes.grains(each.quantity, each.unit)))
-  used = Set.of(replacements.map(each => each.unit) + [problem.unit])
+  brought = replacements.map(each => (each.quantity, each.unit))
   error.check(
-    replaced <= sizes.grains(problem.quantity, problem.unit) or sizes.needs_average(used),
+    not product.sizes.surely_exceed(brought, problem.quantity, problem.unit),
     "That's more than was missing or refused. Note the rest on the problem that it's for.",
     code: "more_than_short",
   )

@@ -102,6 +102,16 @@ pub fn Sizes.needs_average(self, units: Set<Unit>) -> Bool {
     or (crate and kilo and @kilos_per_crate is none)
 }
 
+// Whether the parts come to more than the limit, whatever pieces weigh.
+pub fn Sizes.surely_exceed(self, parts: [(Quantity, Unit)], limit: Quantity, unit: Unit) -> Bool {
+  // All three units together always take an average.
+  Unit.all.any(other => {
+    exact = parts.filter(part => part.1 == unit or part.1 == other)
+    not @needs_average(Set.of([unit, other]))
+      and exact.sum(part => i128(@grains(part.0, part.1))) > @grains(limit, unit)
+  })
+}
+
 // A conversion that isn't marked as an estimate comes out the same, whatever pieces weigh.
 pub proof fn exact_conversions_ignore_the_average(
   one: Sizes,
