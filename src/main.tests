@@ -398,6 +398,18 @@ test "a line that lumps days waits for its ordered total" {
   })
 }
 
+test "a replacement that's billed on a second line doesn't settle its problem" {
+  with_products(() => {
+    id = add("/problems", spoiled_tomatoes)
+    _ = add("/problems/{id}/replacements", `{"day":"2027-01-04","quantity":2,"unit":"crate"}`)
+    _ = add("/invoices", full_invoice)
+    expect standing(id) == "settled 0.00"
+
+    _ = add("/invoices", full_invoice.replace("F-101", "F-102").replace(":30", ":12"))
+    expect standing(id) == "billed_twice 0.00"
+  })
+}
+
 // Three of ten melons, which are billed by weight at 4 euros a kilo. Returns the problem's id.
 fn add_melons() -> Int {
   _ = add(
