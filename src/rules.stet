@@ -453,3 +453,9 @@ pub spec fn asks_no_more_than_was_charged(entry: Entry, books: Books) -> Bool {
     }
   }
 }
+
+// Nobody is told that a promise was met while its goods may have been charged for twice.
+pub spec fn flags_a_second_charge(entry: Entry, books: Books) -> Bool {
+  books.invoice_lines.count(line => is_its_line(line, entry.problem.value)) <= 1
+    or entry.status == if entry.problem.value.is_written_off { :written_off } else { :billed_twice }
+}
