@@ -71,7 +71,7 @@ all that those before it may. `ADMIN_TOKEN` is a manager's. A `?` marks an optio
 | `written_off` | The bookkeeper gave up the rest |
 | `awaiting_invoice` | No invoice covers its day yet |
 | `needs_ordered_total` | Its invoice line lumps several days, and has no `ordered` |
-| `billed_twice` | Several lines charge for that product on that day, so its price is unclear. Merge them, or narrow their days |
+| `billed_twice` | Several lines charge for that product on that day, so its price is unclear, and a replacement may not have been free. Merge them, or narrow their days |
 
 NOTES.md has the finer rules.
 
@@ -82,7 +82,8 @@ terms.
 
 - **The price.** Each problem is in the statement once, given that its product is loaded once. Its
   expected credit is its open goods at the price of the only line that charged for that product on that
-  day, rounded down to a cent. With no such line, or several, nothing is owed.
+  day, rounded down to a cent. With no such line, nothing is owed. With several, nothing is owed and
+  it's never shown as settled.
 - **Goods that were left off or replaced.** While any of a problem is claimed, each of these has been
   taken off it, or off other problems that it may be for:
   - what its line billed below its `ordered` total, or below the order that was noted with the problem

@@ -70,8 +70,10 @@ pub fn Settlement.quantity(self, goods: Grains) -> Thousandths {
 // The credit that's due for the open goods, or none if that isn't known yet.
 pub fn Settlement.expected(self) -> Euros? {
   claim (result?.units else 0) == rules.due(self)
-  claim (result is none) == (@hold is not none and rules.open(self) > 0)
+  claim (result is none) == rules.is_waiting(self)
 
+  // One of the lines may be for the replacement.
+  if @hold == :billed_twice { return none }
   if @open() == 0 { return 0 }
   if @hold is not none { return none }
   billing.value_of(@open(), @sizes, @line else panic("goods that weren't charged are all left off"))

@@ -69,7 +69,11 @@ pub spec fn open(settlement: Settlement) -> Int {
   sizes.grains(problem.quantity, problem.unit) - made_good.sum(each => each.goods)
 }
 
-// The whole cents that those cost at the settlement's line, unless it's held.
+pub spec fn is_waiting(settlement: Settlement) -> Bool {
+  settlement.hold == :billed_twice or (settlement.hold is not none and open(settlement) > 0)
+}
+
+// The whole cents that the open goods cost at the settlement's line, unless it's held.
 pub spec fn due(settlement: Settlement) -> Int {
   line = settlement.line else return 0
   if settlement.hold is not none { return 0 }
@@ -407,17 +411,19 @@ pub spec fn owed(finding: Finding) -> Int {
 
 pub spec fn shows(entry: Entry, finding: Finding) -> Bool {
   Settlement { problem, line, hold, .. } = finding.settlement
-  is_waiting = hold is not none and open(finding.settlement) > 0
+  waits = is_waiting(finding.settlement)
   entry.problem.value == problem
     and entry.charged?.unit_price == line?.unit_price
     and entry.charged?.unit == line?.unit
-    and (entry.expected is none) == is_waiting
+    and (entry.expected is none) == waits
     and (entry.expected?.units else 0) == due(finding.settlement)
     and entry.credited.units == credited(finding)
     and entry.owed.units == owed(finding)
     and (entry.status == :owed) == (owed(finding) > 0)
-    and (entry.status == :settled)
-      == (not is_waiting and credited(finding) == due(finding.settlement))
+    and (entry.status == :settled) == (not waits and credited(finding) == due(finding.settlement))
+    and (if hold == :billed_twice {
+      entry.status == if problem.is_written_off { :written_off } else { :billed_twice }
+    })
     and entry.is_estimate == finding.is_estimate
     and every each in entry.matches { each.is_estimate == finding.is_estimate }
 }
