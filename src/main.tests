@@ -314,6 +314,15 @@ test "a credit note that's entered twice at once counts once" {
   })
 }
 
+test "a credit note doesn't count again because its number was pasted" {
+  with_products(() => {
+    _ = add("/credit-notes", cheap_credit.replace("AV-7", "AV 2027-7"))
+    for pasted in ["AV\u{a0}2027-7", "AV  2027-7", "AV 2027\u{2011}7", "AV 2027-7\u{200b}"] {
+      expect admin().post("/credit-notes", cheap_credit.replace("AV-7", pasted)).status() == 400
+    }
+  })
+}
+
 fn problem(id: Int) -> Reply { admin().get("/problems/{id}") }
 
 fn standing(id: Int) -> Text {
