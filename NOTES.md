@@ -66,4 +66,5 @@
 - A quantity is at most 10,000, to three places. A price is at most 10,000 €, to four. A crate holds at
   most 1,000 pieces, and a crate or a piece weighs at most 100 kg.
 - A document has at most 500 lines and spans at most 366 days. Its number is unique for its supplier,
-  whatever its case, as is a product's name.
+  whatever its case, as is a product's name. A name or a number is refused if it has an invisible
+  character, a double space, or a look-alike for a space or a hyphen.

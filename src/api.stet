@@ -6,15 +6,24 @@ import server/http
 import server/owned
 
 // A name or a document's number. It has to be unique and is printed in reminders, so it has no
-// stray spaces or line breaks.
+// stray spaces or line breaks, and nothing that would let two of them look the same.
 pub type Name = Text
-  where is_name(it), "must be one line of 1 to 100 characters, with no space around it"
+  where is_name(it), "must be one line of 1 to 100 characters, with no space around it",
+    is_plain(it), "must have only plain hyphens, single plain spaces and visible characters"
 
 fn is_name(text: Str) -> Bool {
   1 <= text.char_count() <= 100
     and unicode.trim(text) == text
     and not text.char_list().any(c => c.is_unsafe_to_print())
 }
+
+fn is_plain(text: Str) -> Bool {
+  not text.contains("  ") and not text.char_list().any(c => {
+    (c.is_space() and c != ' ') or unicode.is_default_ignorable(c) or other_hyphens.has(c)
+  })
+}
+
+const other_hyphens = ['\u{2010}', '\u{2011}', '\u{2012}', '\u{2212}', '\u{fe63}', '\u{ff0d}']
 
 // The reply to a request that adds a row.
 pub data Added is Json, Row { id: Int }
