@@ -23,7 +23,7 @@ def call(method, path, body=None, status=200):
     reply = connection.getresponse()
     text = reply.read()
     assert reply.status == status, (method, path, reply.status, text[:300])
-    return json.loads(text, parse_float=decimal.Decimal)
+    return json.loads(text, parse_float=decimal.Decimal) if text else None
 
 
 def add(path, **fields):
@@ -130,6 +130,11 @@ try:
     reminders = timed("/reminders")["items"]
     owing = [(supplier, owed) for supplier, owed in expected if owed]
     assert [(each["supplier"]["id"], each["total"]) for each in reminders] == owing
+
+    # A write-off has to match the largest books too, and changes no other claim.
+    entry = next(each for each in statement["problems"] if each["owed"])
+    call("PUT", f"/problems/{entry['id']}/write-off", status=204)
+    assert timed(f"/suppliers/{supplier}/statement")["owed"] == owed - entry["owed"]
 finally:
     server.terminate()
     server.wait()
