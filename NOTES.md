@@ -11,9 +11,24 @@
   was left off. It's also taken to be free if a free line has its day. Credits aren't used as evidence.
   So if the guess is wrong, the reminder claims the wrong problem, and any credit for the right one
   comes with it as unmatched.
+- **Should a replacement wait for its line's order?** If the line for its day has no `ordered`, it's
+  taken to be free and its problem is settled, with no warning, even if it was billed. Waiting would
+  catch that, but the bookkeeper would have to give `ordered` on every such line.
+- **Is a little overweight a billed replacement?** It's taken to be. If 2 kilos were replaced on a day
+  that billed 5.3 kilos for an order of 5, then 0.3 is claimed. A tolerance would stop that, and miss
+  small replacements that were billed.
+- **May a credit for a billed replacement's day pay its problem?** It doesn't, by rule 4. It's listed as
+  unmatched and the problem is still asked for, until the credit is entered for the problem's day.
+- **Is a free line the replacement that was noted on its days?** It's taken to be. If it was really for
+  another problem, that one is still claimed. If it's dated otherwise than the note, the goods count
+  twice. So give a free line the day that its goods came.
 - **Which problem was a free line for?** If prices changed, the answer changes what's owed. A credit
-  for one product and one day settles it. One that lumps days or products may not, and the reminder
-  may then come with part of that credit unmatched. So look at those before sending one.
+  for one product and one day nearly always settles it. One that lumps days or products may not, and
+  the reminder then asks for the difference in price, sometimes with no unmatched credit to show it.
+  That can also follow a reminder that was paid in full, if an earlier credit had moved the free line.
+  Noting each replacement at the door avoids this.
+- **Is there a least sum that's worth a reminder?** None is assumed. If an earlier credit split what a
+  line left off, a supplier that pays in full may still be asked for a cent or so, by rounding.
 - **How close must a credit come to an estimate?** No tolerance is assumed. The difference stays
   owed, marked as an estimate, until the bookkeeper writes it off.
 

@@ -60,7 +60,9 @@ all that those before it may. `ADMIN_TOKEN` is a manager's. A `?` marks an optio
 - `days` are those of the deliveries that a document or a line is for. A line's default to its
   document's.
 - `ordered` is what should have come, by the delivery slips and without replacements. An invoice line
-  needs it if it lumps a problem's day with other days. A line with a price of 0 is for free goods.
+  needs it if it lumps a problem's day with other days. Give it too if a replacement came on the line's
+  days, or a billed one is taken to be free.
+- A line with a price of 0 is for free goods that came. Leave out one that only lists what's missing.
 - Papers may be entered in any order. A write that's repeated with the same `idempotency-key` header
   gets the first reply.
 
@@ -90,9 +92,11 @@ terms.
   - each of its replacements, less what the lines for that day can have billed on top of their orders
   - each free line that reaches it, less the replacements that were noted on that line's days. Two
     free lines of one invoice are each covered, but their sum isn't.
-- **Goods that weren't.** A problem is claimed in full if its line billed the whole order, the notes
-  fit in that order, no replacement was for it or came on that line's days, and no free line reaches it. It only waits if no
-  invoice covers it, if it was billed twice, or if its line lumps days and has no total.
+- **Goods that weren't.** A problem is claimed in full if its line billed the whole order, no
+  replacement was for it or came on that line's days, and no free line reaches it. That's only tested
+  if one of the line's days has both a shortage and a refusal, and doesn't hold if an estimate exceeds
+  its day's order. A problem only waits if no invoice covers it, if it was billed twice, or if its line
+  lumps days and has no total.
 - **Estimates.** A problem and its matches are marked if two of these units only convert by an
   average: its own, its line's, its replacements' and those of free lines that reach it. Once its
   line's order is known, the units of that order and of the other problems that only it charged for
@@ -118,9 +122,13 @@ terms.
   - Lumped papers have to give the right number of crates. They give the right sum too, to a few cents,
     except in the cases that NOTES.md lists as open questions.
   - A brute-force search checks that the sharing meets as much as any other could.
+- **That paying a reminder ends it,** and that a write-off takes nothing from other claims. Generated
+  reminders are paid by day, by item, by product or in one sum (src/reminder.tests). A first reminder
+  has to be settled to the cent. NOTES.md says when a later one may not be.
+- **That lumping a delivery with good days doesn't change its claim** (src/goods.tests).
 - **That the estimate mark passes along a chain of shared lines,** to every figure that the average
   affects. Generated books of several products are matched under two averages, and every unmarked entry
-  has to agree.
+  has to agree. That exact figures aren't marked is only tested too.
 - **The rest of a reminder's text,** and how it writes numbers. Generated reminders are read back, and
   their sums and marks are compared with the matches (src/reminder.tests).
 - **The database.** Generated books of two suppliers are entered through the real server. Its reports
