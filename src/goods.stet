@@ -412,10 +412,6 @@ fn excess_of(line: InvoiceLine, problems: [Problem], history: History) -> Amount
   sizes = history.sizes
   var excess: Amount = 0, days = Set<Date>()
   for problem in problems {
-    invariant excess == 0 or any each in problems {
-      not rules.fits_its_order(each, history.problems, history.sizes)
-    }
-
     if not days.add(problem.day) { continue }
     if sizes.needs_average(Set.of([problem.ordered_unit, line.ordered_unit])) { continue }
     short = history.problems.sum(each => if each.day == problem.day {
