@@ -563,6 +563,117 @@ test "each supplier that owes something gets its own reminder" {
   })
 }
 
+// ## Whether a replacement was really free
+
+// The fields of an invoice line, apart from its product.
+fn line(quantity: Str, unit: Str, price: Int, ordered: Int? = none) -> Text {
+  order = if ordered is some(total) { ",\"ordered\":{total}" } else { "" }
+  "\"quantity\":{quantity},\"unit\":\"{unit}\",\"unit_price\":{price}{order}"
+}
+
+// Enters supplier 1's invoice for one day of November, and returns its id.
+fn bill(number: Str, on: Int, lines: [Text], product: Int = 1) -> Int {
+  day = "\"2026-11-{on.zero_pad(2)}\""
+  items = lines.map(fields => "\{\"product_id\":{product},{fields}}").join(",")
+  add(
+    "/invoices",
+    "\{\"supplier_id\":1,\"number\":\"{number}\",\"days\":\{\"first\":{day},\"last\":{day}},"
+      + "\"lines\":[{items}]}",
+  )
+}
+
+// Some of five crates are missing on the 2nd, and F-1 bills that day at 18 euros. The replacement
+// comes on the 3rd. Returns the problem's id.
+fn replace_tomatoes(missing: Int = 2, replaced: Int = 2, billed: Str = "5") -> Int {
+  noted = `{"product_id":1,"day":"2026-11-02","kind":"missing","quantity":N,"unit":"crate",`
+    + `"ordered":5}`
+  id = add("/problems", noted.replace("N", "{missing}"))
+  _ = bill("F-1", on: 2, [line(billed, "crate", 18)])
+  brought = `{"day":"2026-11-03","quantity":N,"unit":"crate"}`
+  _ = add("/problems/{id}/replacements", brought.replace("N", "{replaced}"))
+  id
+}
+
+fn to_check(id: Int) -> Text { problem(id).json_at("invoices_to_check") }
+
+fn listed_as(status: Str) -> Reply { admin().get("/suppliers/1/statement?status={status}") }
+
+test "a replacement is unchecked until its day's line has an order" {
+  with_products(() => {
+    id = replace_tomatoes()
+    expect standing(id) == "settled 0.00"
+
+    unordered = bill("F-2", on: 3, [line("7", "crate", 20)])
+    expect standing(id) == "replacement_unchecked 0.00" and to_check(id) == `["F-2"]`
+    expect listed_as("replacement_unchecked").json_at("problems") == "[{problem(id).body}]"
+    expect listed_as("settled").json_at("problems") == "[]"
+    expect admin().get("/suppliers/1/reminder").status() == 404
+
+    delete("/invoices/{unordered}")
+    ordered = bill("F-2", on: 3, [line("7", "crate", 20, ordered: 5)])
+    expect standing(id) == "owed 36.00" and to_check(id) == "[]"
+
+    delete("/invoices/{ordered}")
+    _ = bill("F-2", on: 3, [line("7", "crate", 20, ordered: 7)])
+    expect standing(id) == "settled 0.00" and to_check(id) == "[]"
+  })
+}
+
+test "one line with no order leaves a replacement unchecked, even beside one that has it" {
+  with_products(() => {
+    id = replace_tomatoes()
+    _ = bill("F-2", on: 3, [line("5", "crate", 20, ordered: 5), line("2", "crate", 20)])
+    expect standing(id) == "replacement_unchecked 0.00" and to_check(id) == `["F-2"]`
+  })
+}
+
+test "a replacement on a free line needs no checking" {
+  with_products(() => {
+    id = replace_tomatoes()
+    _ = bill("F-2", on: 3, [line("5", "crate", 20), line("2", "crate", 0)])
+    expect standing(id) == "settled 0.00" and to_check(id) == "[]"
+  })
+}
+
+test "beside an unchecked replacement, the rest is still asked for and credited" {
+  with_products(() => {
+    id = replace_tomatoes(missing: 3)
+    _ = bill("F-2", on: 3, [line("7", "crate", 20)])
+    expect standing(id) == "owed 18.00" and to_check(id) == `["F-2"]`
+    expect admin().get("/suppliers/1/reminder").json_at("total") == "18.00"
+
+    _ = add(
+      "/credit-notes",
+      `
+        {"supplier_id":1, "number":"AV-1", "days":{"first":"2026-11-02","last":"2026-11-02"},
+        "lines":[{"product_id":1, "amount":18}]}
+        `,
+    )
+    expect standing(id) == "replacement_unchecked 0.00"
+    expect problem(id).json_at("expected") == "18.00" and problem(id).json_at("credited") == "18.00"
+  })
+}
+
+test "a replacement for goods that were left off needs no checking" {
+  with_products(() => {
+    id = replace_tomatoes(billed: "3")
+    _ = bill("F-2", on: 3, [line("7", "crate", 20)])
+    expect standing(id) == "settled 0.00" and to_check(id) == "[]"
+  })
+}
+
+test "each invoice to check is listed once, in the order that they were entered" {
+  with_products(() => {
+    id = replace_tomatoes(replaced: 1)
+    _ = add("/problems/{id}/replacements", `{"day":"2026-11-04","quantity":1,"unit":"crate"}`)
+    _ = bill("F-9", on: 4, [line("5", "crate", 20), line("1", "crate", 20)])
+    _ = bill("F-2", on: 3, [line("6", "crate", 20)])
+    _ = bill("F-3", on: 3, [line("6", "kilo", 4)], product: 2)
+    _ = bill("F-4", on: 5, [line("5", "crate", 20)])
+    expect standing(id) == "replacement_unchecked 0.00" and to_check(id) == `["F-9","F-2"]`
+  })
+}
+
 // ## Drawn books, through the database
 // The server has to answer as if it had read every one of the supplier's rows, and no others.
 
