@@ -272,6 +272,40 @@ pub spec fn claims_nothing_made_good(
   keeps_goods_out(settlement, all, problems, replacements_of(problems, books), lines_of(id, books))
 }
 
+// ## Replacements that can't be checked
+
+// The line has no `ordered`, and the kitchen's notes don't give the order for one of its days.
+pub spec fn has_no_order(line: InvoiceLine, problems: [Problem], lines: [InvoiceLine]) -> Bool {
+  line.ordered is none and any day: Date {
+    is_during(day, line.days)
+      and every each in problems { each.day != day or not is_only_on(line, each, lines) }
+  }
+}
+
+// The most of a replacement that can be on the free lines for its day.
+pub spec fn free_on(day: Date, lines: [InvoiceLine], sizes: Sizes) -> Int {
+  lines.sum(line => if line.unit_price == 0 and is_during(day, line.days) {
+    sizes.grains(line.quantity, line.unit)
+  } else {
+    0
+  })
+}
+
+// Nothing shows that the line didn't bill the replacement. The lists are the product's.
+pub spec fn may_hide(
+  line: InvoiceLine,
+  replacement: Replacement,
+  problems: [Problem],
+  lines: [InvoiceLine],
+  sizes: Sizes,
+) -> Bool {
+  line.unit_price != 0
+    and is_during(replacement.day, line.days)
+    and has_no_order(line, problems, lines)
+    and free_on(replacement.day, lines, sizes)
+      < sizes.grains(replacement.quantity, replacement.unit)
+}
+
 // ## Credits
 
 pub spec fn names(line: CreditLine, problem: Problem) -> Bool {
@@ -464,4 +498,18 @@ pub spec fn asks_no_more_than_was_charged(entry: Entry, books: Books) -> Bool {
 pub spec fn flags_a_second_charge(entry: Entry, books: Books) -> Bool {
   books.invoice_lines.count(line => is_its_line(line, entry.problem.value)) <= 1
     or entry.status == if entry.problem.value.is_written_off { :written_off } else { :billed_twice }
+}
+
+// Nobody is told that a problem is settled by a replacement that may have been billed.
+pub spec fn is_settled_by_nothing_unchecked(entry: Entry, books: Books) -> Bool {
+  problem = entry.problem.value
+  problems = problems_of(problem.product_id, books)
+  lines = lines_of(problem.product_id, books)
+  entry.status != :settled or any product in books.products {
+    product.id == problem.product_id and every each in books.replacements {
+      if is_for(:noted(each), problem) and entry.matches.any(way => way.replacement_id == each.id) {
+        every line in lines { not may_hide(line, each, problems, lines, product.sizes) }
+      }
+    }
+  }
 }

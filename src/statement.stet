@@ -74,6 +74,7 @@ pub fn of(books: Books) -> Statement {
   claim rules.adds_up(result)
   claim every entry in result.problems { rules.asks_no_more_than_was_charged(entry, books) }
   claim every entry in result.problems { rules.flags_a_second_charge(entry, books) }
+  claim every entry in result.problems { rules.is_settled_by_nothing_unchecked(entry, books) }
 
   matches = matching.match_up(books)
   names = Names.of(books)
