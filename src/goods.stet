@@ -44,6 +44,7 @@ pub data Movable { offer: Size, goods: Grains }
 // problem is worth. `open` has its open goods if none are moved.
 pub data Prospect { open: Grains, written_off: Euros? = none, likely: Euros = 0, spare: Euros = 0 }
 
+// `invoices_to_check` has the ids of those that may have billed its replacements unseen.
 pub data Settlement {
   problem: Problem,
   sizes: Sizes,
@@ -52,6 +53,7 @@ pub data Settlement {
   made_good: List<MadeGood> = [],
   movable: List<Movable> = [],
   earmarks: List<Earmark> = [],
+  invoices_to_check: List<Int> = [],
   is_estimate: Bool = false,
 }
 
@@ -95,7 +97,9 @@ pub fn settle(history: History, planned: Map<Int, Prospect>) -> List<Settlement>
   balances = List.filled_by(history.lines.size, at => balance_of(history, billings, at))
   var settlements = priced(history, billings, balances)
 
-  offers = offers_of(history, billings, balances)
+  free_lines = history.lines.filter(line => line.unit_price == 0)
+  invoiced = find_on_invoices(history, balances, free_lines)
+  offers = offers_of(history, billings, balances, free_lines, invoiced)
   portions = offers.map(offer => offer.portion)
   needs = shortfalls(history)
   shared = share(portions, needs, room_for_credits(settlements, planned))
@@ -116,6 +120,7 @@ pub fn settle(history: History, planned: Map<Int, Prospect>) -> List<Settlement>
   open = open_goods(settlements, shared.lacking)
   mark_estimates(edit settlements, open)
   earmark_credits(history, edit settlements, open)
+  mark_unchecked(history, edit settlements, balances, invoiced)
   prove every paper: Paper {
     rules.taken_off(paper, settlements) == rules.taken_off(paper, handed_out)
   }
@@ -199,8 +204,16 @@ fn mark_estimates(edit settlements: List<Settlement>, open: [Goods]) {
   }
 }
 
-fn offers_of(history: History, billings: [Billing], balances: [Balance?]) -> List<Offer> {
+fn offers_of(
+  history: History,
+  billings: [Billing],
+  balances: [Balance?],
+  free_lines: [InvoiceLine],
+  invoiced: Invoiced,
+) -> List<Offer> {
   proved require are_read_from(history, billings, balances)
+  proved require free_lines == history.lines.filter(line => line.unit_price == 0)
+  proved require is_found_in(invoiced, free_lines, history)
   claim offer_what_was_left_off(result, history, billings, balances)
   claim offer_the_replacements(result, history)
   claim offer_the_free_lines(result, history)
@@ -209,8 +222,6 @@ fn offers_of(history: History, billings: [Billing], balances: [Balance?]) -> Lis
   claim carry_the_replacements_units(result, history)
   claim carry_the_free_lines_units(result, history)
 
-  free_lines = history.lines.filter(line => line.unit_price == 0)
-  invoiced = find_on_invoices(history, balances, free_lines)
   smaller = left_off(history, billings, balances)
   replaced = free_replacements(history, invoiced.free)
   hidden =
@@ -469,15 +480,14 @@ fn left_off(history: History, billings: [Billing], balances: [Balance?]) -> List
 // of each free line.
 data Invoiced { free: List<Goods>, unlisted: List<Goods>, billed: List<Link>, unnoted: List<Goods> }
 
+// The part of a replacement that's on free lines.
+fn Invoiced.listed(self, at: Size) -> Int { @free[at].grains - @unlisted[at].grains }
+
 // A replacement that was noted at the door may also be on an invoice. If it's there as a free line,
 // the two are the same goods. If it's billed on top of the order, it wasn't free.
 fn find_on_invoices(history: History, balances: [Balance?], free_lines: [InvoiceLine]) -> Invoiced {
   proved require are_extras_of(history, balances)
-  claim keeps_replacements_free(result.free, history)
-  claim keeps_free_lines(result.unnoted, free_lines, history)
-  claim every at, each in history.replacements { result.free[at].units.has(each.unit) }
-  claim every at, line in free_lines { result.unnoted[at].units.has(line.unit) }
-  claim every link in result.billed { came_on_its_days(link, history) }
+  claim is_found_in(result, free_lines, history)
 
   (sizes, replacements) = (history.sizes, history.replacements)
   listed = free_lines.map(line => Portion {
@@ -591,6 +601,49 @@ fn brought_on(days: Days, replacements: [Replacement]) -> List<Size> {
 fn may_make_up_for(free_days: Days, problem: Problem) -> Bool {
   problem.day <= free_days.last
     and time.days_between(problem.day, free_days.first) <= free_goods_reach
+}
+
+// ## Replacements that can't be checked
+// A line with no known order doesn't show whether it billed a replacement of its days. The
+// replacement counts as free, and its problem names the invoice.
+
+fn mark_unchecked(
+  history: History,
+  edit settlements: List<Settlement>,
+  balances: [Balance?],
+  invoiced: Invoiced,
+) {
+  var doubtful = List<Replacement>()
+  for at, each in history.replacements {
+    if invoiced.listed(at) < history.sizes.grains(each.quantity, each.unit) { doubtful.push(each) }
+  }
+
+  var unordered = List<InvoiceLine>()
+  for at, line in history.lines {
+    if line.unit_price > 0 and balances[at] is none { unordered.push(line) }
+  }
+
+  for edit settlement in settlements {
+    settlement.invoices_to_check = invoices_to_check(settlement, doubtful, unordered)
+  }
+}
+
+// Ids rise in the order that invoices were entered.
+fn invoices_to_check(
+  settlement: Settlement,
+  doubtful: [Replacement],
+  unordered: [InvoiceLine],
+) -> List<Int> {
+  used = doubtful.filter(each => {
+    each.problem_id == settlement.problem.id
+      and settlement.made_good.any(part => part.source == :replacement(each.id))
+  })
+
+  var ids =
+    unordered.filter(line => used.any(each => line.days.has(each.day))).map(line => line.invoice_id)
+  ids.sort()
+  ids.dedup()
+  ids
 }
 
 // ## What a billed replacement hides

@@ -92,10 +92,10 @@ fn load(edit tx: Tx, supplier_id: Int) -> Books {
           select 1 from problem
           where problem.product_id = line.product_id
             and problem.day between line.first_day and line.last_day)
-        or (line.ordered is not null and exists (
+        or exists (
           select 1 from replacement join problem on problem.id = problem_id
           where problem.product_id = line.product_id
-            and replacement.day between line.first_day and line.last_day)))
+            and replacement.day between line.first_day and line.last_day))
       order by line.last_day, line.id
       """),
     credit_notes: tx.all<CreditNote>("select * from credit_note where supplier_id = {supplier_id}"),

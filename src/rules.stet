@@ -444,8 +444,9 @@ pub spec fn owed(finding: Finding) -> Int {
 }
 
 pub spec fn shows(entry: Entry, finding: Finding) -> Bool {
-  Settlement { problem, line, hold, .. } = finding.settlement
+  Settlement { problem, line, hold, invoices_to_check, .. } = finding.settlement
   waits = is_waiting(finding.settlement)
+  is_met = not waits and credited(finding) == due(finding.settlement)
   entry.problem.value == problem
     and entry.charged?.unit_price == line?.unit_price
     and entry.charged?.unit == line?.unit
@@ -454,7 +455,9 @@ pub spec fn shows(entry: Entry, finding: Finding) -> Bool {
     and entry.credited.units == credited(finding)
     and entry.owed.units == owed(finding)
     and (entry.status == :owed) == (owed(finding) > 0)
-    and (entry.status == :settled) == (not waits and credited(finding) == due(finding.settlement))
+    and (entry.status == :settled) == (is_met and invoices_to_check.is_empty())
+    and (entry.status == :replacement_unchecked) == (is_met and not invoices_to_check.is_empty())
+    and entry.invoices_to_check.size == invoices_to_check.size
     and (if hold == :billed_twice {
       entry.status == if problem.is_written_off { :written_off } else { :billed_twice }
     })

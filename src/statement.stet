@@ -3,7 +3,7 @@ import format
 import json { Json }
 import ./books { Books, CreditLine, Problem, Replacement }
 import ./calendar { Days }
-import ./goods { Hold, MadeGood, Settlement }
+import ./goods { MadeGood, Settlement }
 import ./matching { Finding }
 import ./money { Euros, UnitPrice }
 import ./rules
@@ -13,6 +13,7 @@ part proofs/statement
 
 pub type Status =
   | settled
+  | replacement_unchecked
   | owed
   | written_off
   | awaiting_invoice
@@ -43,6 +44,7 @@ pub data Entry is Json {
   product: Text,
   replacements: List<Replacement>,
   status: Status,
+  invoices_to_check: List<Text>,
   is_estimate: Bool,
   charged: Charge?,
   matches: List<Match>,
@@ -108,7 +110,7 @@ fn entry(finding: Finding, replacements: [Replacement], names: Names) -> Entry {
   }
 
   Finding { settlement, is_estimate, .. } = finding
-  (status, owed) = standing(finding.unpaid(), settlement.hold, settlement.problem.is_written_off)
+  (status, owed) = standing(finding.unpaid(), settlement)
   credits = finding.credits.map(credit => Match {
     by: :credit,
     document: name_of(names.credit_notes, credit.line.credit_note_id),
@@ -121,6 +123,7 @@ fn entry(finding: Finding, replacements: [Replacement], names: Names) -> Entry {
     product: name_of(names.products, settlement.problem.product_id),
     replacements,
     status,
+    invoices_to_check: settlement.invoices_to_check.map(id => name_of(names.invoices, id)),
     is_estimate,
     charged: settlement.line.map(line => Charge {
       invoice: name_of(names.invoices, line.invoice_id),
@@ -137,9 +140,13 @@ fn entry(finding: Finding, replacements: [Replacement], names: Names) -> Entry {
 }
 
 // Returns a problem's status, and what the supplier is asked for.
-fn standing(unpaid: Euros?, hold: Hold?, is_written_off: Bool) -> (Status, Euros) {
-  if unpaid == 0 { return (:settled, 0) }
-  if is_written_off { return (:written_off, 0) }
+fn standing(unpaid: Euros?, settlement: Settlement) -> (Status, Euros) {
+  Settlement { problem, hold, invoices_to_check, .. } = settlement
+  if unpaid == 0 {
+    return (if invoices_to_check.is_empty() { :settled } else { :replacement_unchecked }, 0)
+  }
+
+  if problem.is_written_off { return (:written_off, 0) }
   if unpaid is some(amount) { return (:owed, amount) }
   match hold else panic("only a hold leaves the amount unknown") {
     :awaiting_invoice => (:awaiting_invoice, 0)

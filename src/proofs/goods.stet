@@ -204,6 +204,14 @@ spec fn keeps_free_lines(unnoted: [Goods], free_lines: [InvoiceLine], history: H
   }
 }
 
+spec fn is_found_in(invoiced: Invoiced, free_lines: [InvoiceLine], history: History) -> Bool {
+  keeps_replacements_free(invoiced.free, history)
+    and keeps_free_lines(invoiced.unnoted, free_lines, history)
+    and (every at, each in history.replacements { invoiced.free[at].units.has(each.unit) })
+    and (every at, line in free_lines { invoiced.unnoted[at].units.has(line.unit) })
+    and every link in invoiced.billed { came_on_its_days(link, history) }
+}
+
 proof fn billed_at_most(
   history: History,
   portions: [Portion],
