@@ -11,9 +11,6 @@
   was left off. It's also taken to be free if a free line has its day. Credits aren't used as evidence.
   So if the guess is wrong, the reminder claims the wrong problem, and any credit for the right one
   comes with it as unmatched.
-- **Should a replacement wait for its line's order?** If the line for its day has no `ordered`, it's
-  taken to be free and its problem is settled, with no warning, even if it was billed. Waiting would
-  catch that, but the bookkeeper would have to give `ordered` on every such line.
 - **Is a little overweight a billed replacement?** It's taken to be. If 2 kilos were replaced on a day
   that billed 5.3 kilos for an order of 5, then 0.3 is claimed. A tolerance would stop that, and miss
   small replacements that were billed.
@@ -39,6 +36,8 @@
 4. A credit counts once, and only toward the supplier, the product and the days that it names.
 5. A reminder asks for all that's still owed, and never for money that has been credited.
 6. A problem, an invoice or a credit note that's entered twice doesn't count twice.
+7. We're never told that a problem is settled by a replacement whose invoice line couldn't be checked.
+8. An unchecked replacement never keeps money that's surely owed out of a reminder.
 
 ## Other rules
 **Products**
@@ -59,7 +58,9 @@
 - A line's order counts as at least what the kitchen noted for its days. If an estimate exceeds its
   day's order, the excess shows as left off, unless the line billed that much more.
 - Billing more than was ordered isn't claimed in itself. But if a replacement came on that line's days,
-  that much of it wasn't free. If the line's order isn't known, the replacement is taken to be free.
+  that much of it wasn't free.
+- A line's order is known from `ordered`, or if each of its days has a problem that only it charged for.
+  A replacement whose day no line charges for is free.
 - A replacement for goods that were left off is taken to be billed, unless it's on a free line. So
   the line for its day left that much more off, or another replacement on it was free.
 - A free line that wasn't noted at the door makes up for problems of its own days and the 14 before.

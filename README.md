@@ -61,7 +61,11 @@ all that those before it may. `ADMIN_TOKEN` is a manager's. A `?` marks an optio
   document's.
 - `ordered` is what should have come, by the delivery slips and without replacements. An invoice line
   needs it if it lumps a problem's day with other days. Give it too if a replacement came on the line's
-  days, or a billed one is taken to be free.
+  days, or that can't be checked.
+- A replacement is *unchecked* if it takes goods off its problem, isn't wholly on a free line, and a line
+  that charges for the product on its day has no known order. It counts as free until that invoice is
+  entered again with `ordered`. Whatever its status, a problem lists those invoices' numbers in
+  `invoices_to_check`, each once, in the order that they were entered.
 - A line with a price of 0 is for free goods that came. Leave out one that only lists what's missing.
 - Papers may be entered in any order. A write that's repeated with the same `idempotency-key` header
   gets the first reply.
@@ -69,6 +73,7 @@ all that those before it may. `ADMIN_TOKEN` is a manager's. A `?` marks an optio
 | A problem's `status` | Meaning |
 |-|-|
 | `settled` | Left off, replaced or credited in full. `matches` says how |
+| `replacement_unchecked` | It would be settled, but a replacement may have been billed. See `invoices_to_check` |
 | `owed` | Billed and not fully credited. Only these are in reminders |
 | `written_off` | The bookkeeper gave up the rest |
 | `awaiting_invoice` | No invoice covers its day yet |

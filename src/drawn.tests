@@ -188,3 +188,8 @@ pub fn of_supplier(all: Books, id: Int) -> Books {
     ),
   }
 }
+
+pub fn product_of(replacement: Replacement, books: Books) -> Int {
+  books.problems.first_where(each => each.id == replacement.problem_id)?.product_id
+    else panic("a replacement has its problem")
+}

@@ -1,7 +1,7 @@
 import json
-import ./books { Product }
+import ./books { InvoiceLine, Product }
 import ./drawn { Draw }
-import ./samples { billed, invoice, short }
+import ./samples { billed, invoice, replaced, short }
 import ./units { Sizes, Weight }
 
 type Tenths = Int where 1 <= it <= 40
@@ -59,4 +59,99 @@ test "goods that are shown in the invoice's unit are an estimate, even while the
 
   expect entry.status == :needs_ordered_total and entry.charged?.open_quantity == 3.6
   expect entry.is_estimate
+}
+
+// ## Replacements that can't be checked
+
+fn is_unordered(line: InvoiceLine, books: Books) -> Bool {
+  charged =
+    books.invoice_lines.filter(each => each.product_id == line.product_id and each.unit_price > 0)
+  line.unit_price > 0
+    and line.ordered is none
+    and line.days.first.through(line.days.last).any(day => {
+      charged.count(each => each.days.has(day)) > 1
+        or not books.problems.any(each => each.product_id == line.product_id and each.day == day)
+    })
+}
+
+// This is none if a free line is too small for the replacements of its days, and may have this one.
+fn is_on_a_free_line(replacement: Replacement, product: Product, books: Books) -> Bool? {
+  line = books.invoice_lines.first_where(each => {
+    each.product_id == product.id and each.unit_price == 0 and each.days.has(replacement.day)
+  }) else return false
+
+  free = product.sizes.grains(line.quantity, line.unit)
+  if free < product.sizes.grains(replacement.quantity, replacement.unit) { return false }
+  brought = books.replacements.filter(each => {
+    line.days.has(each.day) and drawn.product_of(each, books) == product.id
+  })
+
+  if free < brought.sum(each => product.sizes.grains(each.quantity, each.unit)) { return none }
+  true
+}
+
+test "a problem lists just the invoices that leave its replacements unchecked" (draw: Draw) {
+  books = drawn.of_supplier(draw.books(), 1)
+  for entry in of(books).problems {
+    product =
+      books.products.first_where(each => each.id == entry.problem.value.product_id) else never
+    unordered = books.invoice_lines.filter(
+      line => line.product_id == product.id and is_unordered(line, books)
+    )
+    used =
+      entry.replacements.filter(each => entry.matches.any(way => way.replacement_id == each.id))
+
+    var numbers = List<Text>()
+    for invoice in books.invoices {
+      on_free_lines = used
+        .filter(
+          each => unordered.any(line => line.invoice_id == invoice.id and line.days.has(each.day))
+        )
+        .map(each => is_on_a_free_line(each, product, books))
+      if on_free_lines.has(false)
+          or (on_free_lines.has(none) and entry.invoices_to_check.has(invoice.number)) {
+        numbers.push(invoice.number)
+      }
+    }
+
+    expect entry.invoices_to_check == numbers
+  }
+}
+
+// Two of five crates were missing on day 4, and came on day 5.
+fn replaced_crates(lines: [InvoiceLine]) -> Books {
+  Books {
+    products: [Product { id: 1, supplier_id: 1, name: "", unit: :crate, sizes: Sizes {} }],
+    problems: [short(4, (2, :crate), of: (5, :crate))],
+    replacements: [replaced(4, on: 5, (2, :crate))],
+    invoices: [invoice(4, 8)],
+    invoice_lines: lines,
+  }
+}
+
+test "the kitchen's notes can give the order that checks a replacement" {
+  var books = replaced_crates([billed(4, 5, (10, :crate), 20)])
+  expect of(books).problems[0].status == :replacement_unchecked
+
+  books.problems.push(short(5, (1, :crate), of: (5, :crate)))
+  expect of(books).problems.map(each => each.status) == [:settled, :owed]
+}
+
+test "a replacement that's only partly on a free line is unchecked" {
+  lines = [
+    billed(4, 4, (5, :crate), 20),
+    billed(5, 5, (6, :crate), 20),
+    billed(5, 5, (1, :crate), 0),
+  ]
+  expect of(replaced_crates(lines)).problems[0].status == :replacement_unchecked
+}
+
+test "a problem that waits or was written off keeps its status, and lists what to check" {
+  var books = replaced_crates([billed(4, 5, (10, :crate), 20)])
+  books.problems[0].quantity = 3
+  is_written_off = each(false, true)
+  books.problems[0].is_written_off = is_written_off
+  entry = of(books).problems[0]
+  expect entry.status == if is_written_off { :written_off } else { :needs_ordered_total }
+  expect entry.invoices_to_check == ["F-1"]
 }
