@@ -674,6 +674,38 @@ test "each invoice to check is listed once, in the order that they were entered"
   })
 }
 
+test "a line that isn't by the kilo is never overweight" {
+  with_products(() => {
+    id = replace_tomatoes(missing: 3, replaced: 3)
+    _ = bill("F-2", on: 3, [line("21", "crate", 20, ordered: 20)])
+    expect standing(id) == "owed 18.00"
+  })
+}
+
+test "a little overweight isn't claimed as a billed replacement" {
+  (refused, weighed, expected) = each(
+    ("2", "5.3", "settled 0.00"),
+    ("2", "5.5", "settled 0.00"),
+    ("2", "5.6", "owed 12.00"),
+    ("2", "7.2", "owed 40.00"),
+    ("0.4", "5.1", "settled 0.00"),
+    ("0.4", "5.2", "owed 4.00"),
+    ("0.4", "5.4", "owed 8.00"),
+  )
+
+  with_products(() => {
+    product = add("/products", `{"supplier_id":1,"name":"Bavette","unit":"kilo"}`)
+    noted = `{"product_id":1,"day":"2026-11-02","kind":"refused","quantity":N,"unit":"kilo",`
+      + `"ordered":5}`
+    id = add("/problems", for_ids(noted, 1, product).replace("N", refused))
+    _ = bill("F-1", on: 2, [line("5", "kilo", 20)], product)
+    brought = `{"day":"2026-11-03","quantity":N,"unit":"kilo"}`
+    _ = add("/problems/{id}/replacements", brought.replace("N", refused))
+    _ = bill("F-2", on: 3, [line(weighed, "kilo", 22, ordered: 5)], product)
+    expect standing(id) == expected
+  })
+}
+
 // ## Drawn books, through the database
 // The server has to answer as if it had read every one of the supplier's rows, and no others.
 
