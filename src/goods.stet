@@ -355,7 +355,7 @@ fn balance_of(history: History, billings: [Billing], at: Size) -> Balance? {
     == charged.sum(need => noted_at(need, history))
   ordered = try order_of(line, sizes, problems, excess_of(line, problems, history))
   if line.ordered is none {
-    proof extra_is_at_least(line, history.problems, sizes, charged[0])
+    proof extra_is_at_least(line, history, charged[0])
   }
 
   used = units_of(line, problems)

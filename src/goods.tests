@@ -1,4 +1,4 @@
-import ./samples { Count, Some, billed, invoice, replaced, short }
+import ./samples { Count, Measure, Some, billed, invoice, replaced, short }
 
 const crates_of_six_kilos = Sizes { kilos_per_crate: 6, average_piece_kilos: 1.2 }
 
@@ -214,4 +214,53 @@ test "lumping a delivery with days that went well doesn't change what's claimed 
 
   expect claims(problems, [billed(4, 8, all, 3, ordered: total)], replacements)
     == claims(problems, [billed(4, 4, own, 3)], replacements)
+}
+
+// ## Overweight
+
+// These are in tenths of a crate.
+type Order = Int where 20 <= it <= 40
+type Surplus = Int where 0 <= it <= 5
+
+type Soon = Int where 4 <= it <= 7
+
+// An earlier problem, which was replaced in full.
+data Comeback { tenths: Count, on: Soon, was_left_off: Bool }
+
+fn tenths(count: Int, unit: Unit) -> Measure {
+  (Quantity.units(count * if unit == :kilo { 600 } else { 100 }), unit)
+}
+
+test "an overweight line is judged as its order, and any other line with all of its surplus" (
+  comebacks: [Comeback?; 3],
+  own_shortage: Count?,
+  order: Order,
+  surplus: Surplus,
+  is_order_on_line: Bool,
+) {
+  var problems = List<Problem>(), replacements = List<Replacement>(), lines = List<InvoiceLine>()
+  for id, drawn in comebacks {
+    comeback = drawn else continue
+    goods = tenths(comeback.tenths, :crate)
+    problems.push(short(id, goods, of: (5, :crate)))
+    replacements.push(Replacement { ..replaced(id, comeback.on, goods), id })
+    if not comeback.was_left_off { lines.push(billed(id, id, (5, :crate), 20)) }
+  }
+
+  if own_shortage is some(count) {
+    problems.push(short(5, tenths(count, :crate), of: tenths(order, :crate)))
+  }
+
+  has_total = is_order_on_line or own_shortage is none
+  total: Measure? = if has_total { tenths(order, :crate) } else { none }
+  last = if has_total { 6 } else { 5 }
+  is_overweight = 10 * surplus <= order and comebacks.all(drawn => {
+    drawn is not some(each) or not (5 <= each.on <= last) or 2 * surplus < each.tenths
+  })
+
+  by_the_kilo = billed(5, last, tenths(order + surplus, :kilo), 10, total)
+  by_the_crate =
+    billed(5, last, tenths(order + if is_overweight { 0 } else { surplus }, :crate), 60, total)
+  expect claims(problems, lines + [by_the_kilo], replacements)
+    == claims(problems, lines + [by_the_crate], replacements)
 }

@@ -123,26 +123,53 @@ pub spec fn left_off(line: InvoiceLine, problem: Problem, sizes: Sizes) -> Int {
   max(noted, total) - sizes.grains(line.quantity, line.unit)
 }
 
-// The most that a line can have billed on top of its order.
-pub spec fn extra(line: InvoiceLine, problems: [Problem], sizes: Sizes) -> Int {
+// What the line billed above this order, unless that's only overweight.
+pub spec fn surplus(
+  line: InvoiceLine,
+  order: Int,
+  replacements: [Replacement],
+  sizes: Sizes,
+) -> Int {
   claim result >= 0
 
-  billed = sizes.grains(line.quantity, line.unit)
+  above = sizes.grains(line.quantity, line.unit) - order
+  is_overweight = line.unit == :kilo and 10 * above <= order and every each in replacements {
+    if is_during(each.day, line.days) { 2 * above < sizes.grains(each.quantity, each.unit) }
+  }
+
+  if is_overweight { 0 } else { max(above, 0) }
+}
+
+// The most that a line can have billed for replacements, on top of its order.
+pub spec fn extra(
+  line: InvoiceLine,
+  problems: [Problem],
+  replacements: [Replacement],
+  sizes: Sizes,
+) -> Int {
+  claim result >= 0
+
   if line.ordered is some(total) {
-    return max(billed - sizes.grains(total, line.ordered_unit), 0)
+    return surplus(line, sizes.grains(total, line.ordered_unit), replacements, sizes)
   }
 
   problems.sum(each => if is_its_line(line, each) {
-    max(billed - sizes.grains(each.ordered, each.ordered_unit), 0)
+    surplus(line, sizes.grains(each.ordered, each.ordered_unit), replacements, sizes)
   } else {
     0
   })
 }
 
 // The most of a replacement that the lines for its day can have billed.
-pub spec fn billed_on(day: Date, lines: [InvoiceLine], problems: [Problem], sizes: Sizes) -> Int {
+pub spec fn billed_on(
+  day: Date,
+  lines: [InvoiceLine],
+  problems: [Problem],
+  replacements: [Replacement],
+  sizes: Sizes,
+) -> Int {
   lines.sum(line => if line.unit_price != 0 and is_during(day, line.days) {
-    extra(line, problems, sizes)
+    extra(line, problems, replacements, sizes)
   } else {
     0
   })
@@ -175,7 +202,8 @@ pub spec fn keeps_goods_out(
     and (every each in replacements {
       if is_for(:noted(each), problem) {
         taken_off(:noted(each), all)
-          >= sizes.grains(each.quantity, each.unit) - billed_on(each.day, lines, problems, sizes)
+          >= sizes.grains(each.quantity, each.unit)
+            - billed_on(each.day, lines, problems, replacements, sizes)
       }
     })
     and every line in lines {

@@ -75,15 +75,21 @@ spec fn is_balance_of(found: Balance?, history: History, billings: [Billing], at
     }
 }
 
-spec fn is_extra_of(balance: Balance, line: InvoiceLine, history: History) -> Bool {
-  line.unit_price != 0 and balance.over.grains <= rules.extra(line, history.problems, history.sizes)
+spec fn extra(line: InvoiceLine, history: History) -> Int {
+  rules.extra(line, history.problems, history.replacements, history.sizes)
 }
 
-proof fn extra_is_at_least(line: InvoiceLine, problems: [Problem], sizes: Sizes, at: Size) {
-  require line.ordered is none, at < problems.size, rules.is_its_line(line, problems[at])
-  claim rules.extra(line, problems, sizes)
-    >= sizes.grains(line.quantity, line.unit)
-      - sizes.grains(problems[at].ordered, problems[at].ordered_unit)
+spec fn is_extra_of(balance: Balance, line: InvoiceLine, history: History) -> Bool {
+  line.unit_price != 0 and balance.over.grains <= extra(line, history)
+}
+
+proof fn extra_is_at_least(line: InvoiceLine, history: History, at: Size) {
+  require line.ordered is none, at < history.problems.size
+  require rules.is_its_line(line, history.problems[at])
+
+  spec order = history.sizes.grains(history.problems[at].ordered, history.problems[at].ordered_unit)
+
+  claim extra(line, history) >= rules.surplus(line, order, history.replacements, history.sizes)
 }
 
 spec fn are_extras_of(history: History, balances: [Balance?]) -> Bool {
@@ -184,7 +190,7 @@ spec fn is_shared(shared: Shared, portions: [Portion], needs: [Goods]) -> Bool {
 // ## Replacements on invoices
 
 spec fn billed_on(day: Date, history: History) -> Int {
-  rules.billed_on(day, history.lines, history.problems, history.sizes)
+  rules.billed_on(day, history.lines, history.problems, history.replacements, history.sizes)
 }
 
 spec fn brought_during(days: Days, history: History) -> Int {
@@ -229,7 +235,7 @@ proof fn billed_at_most(
     if portions[first + at].takers.has(need) {
       line.unit_price != 0
         and rules.is_during(day, line.days)
-        and portions[first + at].goods.grains <= rules.extra(line, history.problems, history.sizes)
+        and portions[first + at].goods.grains <= extra(line, history)
     }
   }
 
@@ -240,7 +246,14 @@ proof fn billed_at_most(
       link.amount
     } else {
       0
-    }) <= rules.billed_on(day, history.lines[..end], history.problems, history.sizes)
+    })
+      <= rules.billed_on(
+        day,
+        history.lines[..end],
+        history.problems,
+        history.replacements,
+        history.sizes,
+      )
   }
 }
 

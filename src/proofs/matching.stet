@@ -52,8 +52,8 @@ proof fn order_of_problems_is_ignored(
     == books.replacements.filter(each => own.any(problem => problem.id == each.problem_id))
 
   prove every each in replacements {
-    rules.billed_on(each.day, lines, problems, settlement.sizes)
-      == rules.billed_on(each.day, lines, own, settlement.sizes)
+    rules.billed_on(each.day, lines, problems, replacements, settlement.sizes)
+      == rules.billed_on(each.day, lines, own, replacements, settlement.sizes)
   }
 }
 
