@@ -11,9 +11,6 @@
   was left off. It's also taken to be free if a free line has its day. Credits aren't used as evidence.
   So if the guess is wrong, the reminder claims the wrong problem, and any credit for the right one
   comes with it as unmatched.
-- **Is a little overweight a billed replacement?** It's taken to be. If 2 kilos were replaced on a day
-  that billed 5.3 kilos for an order of 5, then 0.3 is claimed. A tolerance would stop that, and miss
-  small replacements that were billed.
 - **May a credit for a billed replacement's day pay its problem?** It doesn't, by rule 4. It's listed as
   unmatched and the problem is still asked for, until the credit is entered for the problem's day.
 - **Is a free line the replacement that was noted on its days?** It's taken to be. If it was really for
@@ -38,6 +35,7 @@
 6. A problem, an invoice or a credit note that's entered twice doesn't count twice.
 7. We're never told that a problem is settled by a replacement whose invoice line couldn't be checked.
 8. An unchecked replacement never keeps money that's surely owed out of a reminder.
+9. An overweight line never makes us claim goods that were replaced for free.
 
 ## Other rules
 **Products**
@@ -58,7 +56,8 @@
 - A line's order counts as at least what the kitchen noted for its days. If an estimate exceeds its
   day's order, the excess shows as left off, unless the line billed that much more.
 - Billing more than was ordered isn't claimed in itself. But if a replacement came on that line's days,
-  that much of it wasn't free.
+  that much of it wasn't free, unless the line is overweight. That's measured against the order of all
+  the line's days, and against the whole of each replacement, even one that's on a free line.
 - A line's order is known from `ordered`, or if each of its days has a problem that only it charged for.
   A replacement whose day no line charges for is free.
 - A replacement for goods that were left off is taken to be billed, unless it's on a free line. So

@@ -66,6 +66,9 @@ all that those before it may. `ADMIN_TOKEN` is a manager's. A `?` marks an optio
   that charges for the product on its day has no known order. It counts as free until that invoice is
   entered again with `ordered`. Whatever its status, a problem lists those invoices' numbers in
   `invoices_to_check`, each once, in the order that they were entered.
+- A line that's billed by the kilo is *overweight* if what it billed above its order is at most a tenth of
+  that order, and less than half of each replacement that came on its days. It's judged as if it had
+  billed just its order. So a replacement that's billed only in small part can go unseen.
 - A line with a price of 0 is for free goods that came. Leave out one that only lists what's missing.
 - Papers may be entered in any order. A write that's repeated with the same `idempotency-key` header
   gets the first reply.
@@ -94,7 +97,8 @@ terms.
 - **Goods that were left off or replaced.** While any of a problem is claimed, each of these has been
   taken off it, or off other problems that it may be for:
   - what its line billed below its `ordered` total, or below the order that was noted with the problem
-  - each of its replacements, less what the lines for that day can have billed on top of their orders
+  - each of its replacements, less what the lines for that day can have billed on top of their orders.
+    Overweight isn't counted as that.
   - each free line that reaches it, less the replacements that were noted on that line's days. Two
     free lines of one invoice are each covered, but their sum isn't.
 - **Goods that weren't.** A problem is claimed in full if its line billed the whole order, no
@@ -124,13 +128,17 @@ terms.
   with three products and ten fates for a crate.
   - Papers that go day by day have to tell that very story, except for which problem of its day a lump
     sum pays.
-  - Lumped papers have to give the right number of crates. They give the right sum too, to a few cents,
+  - Lumped papers have to give the right number of crates. A line that would pass for overweight is
+    written by the crate. They give the right sum too, to a few cents,
     except in the cases that NOTES.md lists as open questions.
   - A brute-force search checks that the sharing meets as much as any other could.
 - **That paying a reminder ends it,** and that a write-off takes nothing from other claims. Generated
   reminders are paid by day, by item, by product or in one sum (src/reminder.tests). A first reminder
   has to be settled to the cent. NOTES.md says when a later one may not be.
-- **That lumping a delivery with good days doesn't change its claim** (src/goods.tests).
+- **That lumping a delivery with good days doesn't change its claim,** unless the larger order makes its
+  line overweight (src/goods.tests).
+- **That a line which isn't overweight keeps all of its surplus,** and that one which is gives just the
+  claims that its order would. Generated lines by the kilo are compared with lines by the crate.
 - **That the estimate mark passes along a chain of shared lines,** to every figure that the average
   affects. Generated books of several products are matched under two averages, and every unmarked entry
   has to agree. That exact figures aren't marked is only tested too.

@@ -338,6 +338,7 @@ fn positions<T>(items: [T], is_wanted: fn(T) -> Bool) -> List<Size> {
 // ## Smaller invoices
 
 // How much less or more a line billed than was ordered, and the problems that it charged for.
+// Overweight doesn't count as more.
 data Balance { under: Goods, over: Goods, problems: List<Size> }
 
 // Returns none for a free line, or if it isn't known what was ordered.
@@ -366,11 +367,22 @@ fn balance_of(history: History, billings: [Billing], at: Size) -> Balance? {
   }
 
   billed = sizes.grains(line.quantity, line.unit)
+  over = max(billed - ordered, 0)
   Balance {
     under: Goods { grains: max(ordered - billed, 0), units: used },
-    over: Goods { grains: max(billed - ordered, 0), units: used },
+    over: Goods {
+      grains: if is_overweight(line, over, ordered, history) { 0 } else { over },
+      units: used,
+    },
     problems: charged,
   }
+}
+
+// Cut goods never weigh just what was ordered, so a little more isn't a billed replacement.
+fn is_overweight(line: InvoiceLine, over: Grains, ordered: Int, history: History) -> Bool {
+  line.unit == :kilo and 10 * over <= ordered and history.replacements.all(each => {
+    not line.days.has(each.day) or 2 * over < history.sizes.grains(each.quantity, each.unit)
+  })
 }
 
 fn units_of(line: InvoiceLine, problems: [Problem]) -> Set<Unit> {

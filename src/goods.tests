@@ -188,6 +188,10 @@ test "an estimate claims no more than its delivery was billed, even on a line fo
   expect claims([problem], [billed(4, 8, (50, :kilo), 3, ordered: (50, :kilo))]) == [30]
 }
 
+fn kilos(goods: Measure) -> Thousandths {
+  crates_of_six_kilos.quantity(crates_of_six_kilos.grains(goods.0, goods.1), :kilo)
+}
+
 test "lumping a delivery with days that went well doesn't change what's claimed for it" (
   order: Some,
   missing: Some,
@@ -212,8 +216,20 @@ test "lumping a delivery with days that went well doesn't change what's claimed 
     (Quantity(Thousandths(n)), order.unit)
   }) else panic("there are three")
 
+  // The good days do add to the order, so they can make a surplus pass for overweight.
+  var judged = own
+  if order.unit == :kilo and replacement is some(goods) {
+    ordered = max(Thousandths(order.count), problems.sum(each => kilos((each.quantity, each.unit))))
+    above = own.0 - ordered
+    if above > 0
+        and above * 10 <= ordered + Thousandths(others)
+        and above * 2 < kilos(goods.measure()) {
+      judged = (Quantity(ordered), :kilo)
+    }
+  }
+
   expect claims(problems, [billed(4, 8, all, 3, ordered: total)], replacements)
-    == claims(problems, [billed(4, 4, own, 3)], replacements)
+    == claims(problems, [billed(4, 4, judged, 3)], replacements)
 }
 
 // ## Overweight
@@ -239,8 +255,9 @@ test "an overweight line is judged as its order, and any other line with all of 
   is_order_on_line: Bool,
 ) {
   var problems = List<Problem>(), replacements = List<Replacement>(), lines = List<InvoiceLine>()
-  for id, drawn in comebacks {
+  for at, drawn in comebacks {
     comeback = drawn else continue
+    id = at + 1
     goods = tenths(comeback.tenths, :crate)
     problems.push(short(id, goods, of: (5, :crate)))
     replacements.push(Replacement { ..replaced(id, comeback.on, goods), id })

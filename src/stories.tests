@@ -87,6 +87,15 @@ fn Story.refunded(self, refund: Refund, day: Int, layout: Layout) -> Euros {
   if refund == :half { whole.div(2, :floor) } else { whole }
 }
 
+// The crates that the kitchen notes as that day's replacement.
+fn Story.noted_on(self, day: Int, layout: Layout) -> Int {
+  @on(day - 1, layout).count(fate => match fate.comeback {
+    :nothing => false
+    :unnoted => not @lists_free_goods
+    :free | :charged => true
+  })
+}
+
 fn problem_id(article: Article, day: Int) -> Int { 1000 * article.id() + day }
 
 fn note_at_the_door(edit books: Books, article: Article, story: Story, layout: Layout) {
@@ -99,12 +108,7 @@ fn note_at_the_door(edit books: Books, article: Article, story: Story, layout: L
     problem = short(day, crates(missing, size), of: crates(daily_crates))
     books.problems.push(Problem { ..problem, id, product_id: article.id() })
 
-    brought = delivery.count(fate => match fate.comeback {
-      :nothing => false
-      :unnoted => not story.lists_free_goods
-      :free | :charged => true
-    })
-
+    brought = story.noted_on(day + 1, layout)
     if brought > 0 {
       books.replacements.push(Replacement { ..replaced(id, on: day + 1, crates(brought)), id })
     }
@@ -123,8 +127,14 @@ fn write_invoice(edit books: Books, article: Article, story: Story, layout: Layo
       free += day_before.count(fate => fate.is_free())
     }
 
-    price = UnitPrice.units(story.crate_price(first, layout).units * 100 / article.billed.0)
-    line = billed(first, last, crates(charged, article.billed), price, crates(ordered))
+    // By the kilo, a replacement that's billed in small part would pass for overweight.
+    above = charged - ordered
+    noted = List.filled_by(layout.days_per_line, at => story.noted_on(first + at, layout))
+    is_slight = 0 < 10 * above <= ordered and noted.all(count => count == 0 or 2 * above < count)
+    size = if is_slight and article.billed.1 == :kilo { (1, Unit.crate) } else { article.billed }
+
+    price = UnitPrice.units(story.crate_price(first, layout).units * 100 / size.0)
+    line = billed(first, last, crates(charged, size), price, crates(ordered))
     books.invoice_lines.push(InvoiceLine { ..line, product_id: article.id() })
     if story.lists_free_goods and free > 0 {
       gift = billed(first, last, crates(free, article.billed), 0)
