@@ -98,7 +98,8 @@ terms.
   taken off it, or off other problems that it may be for:
   - what its line billed below its `ordered` total, or below the order that was noted with the problem
   - each of its replacements, less what the lines for that day can have billed on top of their orders.
-    Overweight isn't counted as that.
+    Overweight isn't counted as that. That's only tested where the order isn't the line's `ordered` or
+    one day's note.
   - each free line that reaches it, less the replacements that were noted on that line's days. Two
     free lines of one invoice are each covered, but their sum isn't.
 - **Goods that weren't.** A problem is claimed in full if its line billed the whole order, no
@@ -106,6 +107,10 @@ terms.
   if one of the line's days has both a shortage and a refusal, and doesn't hold if an estimate exceeds
   its day's order. A problem only waits if no invoice covers it, if it was billed twice, or if its line
   lumps days and has no total.
+- **Unchecked replacements.** Take a replacement that took goods off its problem, and is larger than the
+  free lines for its day. If a line that charged for that day has no known order, the problem has that
+  invoice to check, and isn't shown as settled. It has no invoice to check but those that charged without
+  `ordered` on the day of a replacement that took goods off it. What's owed doesn't depend on this.
 - **Estimates.** A problem and its matches are marked if two of these units only convert by an
   average: its own, its line's, its replacements' and those of free lines that reach it. Once its
   line's order is known, the units of that order and of the other problems that only it charged for
@@ -139,6 +144,9 @@ terms.
   line overweight (src/goods.tests).
 - **That a line which isn't overweight keeps all of its surplus,** and that one which is gives just the
   claims that its order would. Generated lines by the kilo are compared with lines by the crate.
+- **The rest of `invoices_to_check`:** its numbers and their order, that a free line or an order from the
+  kitchen's notes keeps an invoice off it, and that a free line doesn't vouch for more replacements than
+  it holds (src/statement.tests).
 - **That the estimate mark passes along a chain of shared lines,** to every figure that the average
   affects. Generated books of several products are matched under two averages, and every unmarked entry
   has to agree. That exact figures aren't marked is only tested too.

@@ -346,6 +346,7 @@ fn balance_of(history: History, billings: [Billing], at: Size) -> Balance? {
   proved require are_billings_of(history, billings)
   claim is_balance_of(result, history, billings, at)
   claim if result is some(balance) { has_the_orders_units(balance, history.lines[at], history) }
+  claim knows_the_order(result, history.lines[at], history)
 
   (sizes, line) = (history.sizes, history.lines[at])
   if line.unit_price == 0 { return none }
@@ -359,6 +360,11 @@ fn balance_of(history: History, billings: [Billing], at: Size) -> Balance? {
     proof extra_is_at_least(line, history, charged[0])
   }
 
+  prove every each in problems {
+    history.problems.has(each) and rules.is_only_on(line, each, history.lines)
+  }
+
+  prove problems.all(each => rules.is_during(each.day, line.days))
   used = units_of(line, problems)
   prove every need, each in history.problems {
     if rules.is_only_on(line, each, history.lines) { problems.has(each) }
@@ -415,11 +421,21 @@ fn order_of(line: InvoiceLine, sizes: Sizes, problems: [Problem], excess: Amount
         and ordered <= sizes.grains(total, line.ordered_unit) + excess)
   }
 
+  claim if result is not none
+      and line.ordered is none
+      and problems.all(each => rules.is_during(each.day, line.days)) {
+    every day: Date {
+      if rules.is_during(day, line.days) { problems.any(each => each.day == day) }
+    }
+  }
+
   by_day = problems.group_by(problem => problem.day)
   proof sum_by_groups(problems, problem => problem.day, by_day, each => rules.noted(each, sizes))
   noted_days = by_day.values()
   noted = noted_days.sum(same_day => least_ordered(sizes, same_day))
   has_other_days = noted_days.size < line.days.count()
+  proof fill_the_days(line.days, by_day)
+
   total = line.ordered else return if has_other_days { none } else { noted }
   max(noted, sizes.grains(total, line.ordered_unit) + if has_other_days { excess } else { 0 })
 }
@@ -499,7 +515,9 @@ fn Invoiced.listed(self, at: Size) -> Int { @free[at].grains - @unlisted[at].gra
 // the two are the same goods. If it's billed on top of the order, it wasn't free.
 fn find_on_invoices(history: History, balances: [Balance?], free_lines: [InvoiceLine]) -> Invoiced {
   proved require are_extras_of(history, balances)
+  proved require free_lines == history.lines.filter(line => line.unit_price == 0)
   claim is_found_in(result, free_lines, history)
+  claim fit_the_free_lines(result, history)
 
   (sizes, replacements) = (history.sizes, history.replacements)
   listed = free_lines.map(line => Portion {
@@ -547,6 +565,13 @@ fn find_on_invoices(history: History, balances: [Balance?], free_lines: [Invoice
     given_by(at, shared.links) <= brought_during(line.days, history)
   } by {
     listed_at_most(history, line.days, portions, brought, shared, at)
+  }
+
+  prove every at, each in replacements {
+    given_to(at, shared.links) - given_from(listed.size, at, shared.links)
+      <= rules.free_on(each.day, history.lines, sizes)
+  } by {
+    free_at_most(history, free_lines, portions, brought, shared, at)
   }
 
   Invoiced { free, unlisted: shared.lacking, billed, unnoted: shared.left[..listed.size] }
@@ -625,18 +650,33 @@ fn mark_unchecked(
   balances: [Balance?],
   invoiced: Invoiced,
 ) {
+  proved require fit_the_free_lines(invoiced, history) and balances.size == history.lines.size
+  proved require every at, line in history.lines { knows_the_order(balances[at], line, history) }
+  proved require every each in settlements { each.sizes == history.sizes }
+  claim have_same_goods(settlements, old settlements)
+  claim every at, each in settlements { each.is_estimate == (old settlements)[at].is_estimate }
+  claim every each in settlements { lists_its_invoices(each, history) }
+
   var doubtful = List<Replacement>()
   for at, each in history.replacements {
+    invariant are_the_doubtful(doubtful, history.replacements[..at], history)
+
     if invoiced.listed(at) < history.sizes.grains(each.quantity, each.unit) { doubtful.push(each) }
   }
 
   var unordered = List<InvoiceLine>()
   for at, line in history.lines {
+    invariant are_the_unordered(unordered, history.lines[..at], history)
+
     if line.unit_price > 0 and balances[at] is none { unordered.push(line) }
   }
 
-  for edit settlement in settlements {
+  for at, edit settlement in settlements {
+    invariant have_same_goods(settlements, old settlements)
+    invariant every each in settlements[..at] { lists_its_invoices(each, history) }
+
     settlement.invoices_to_check = invoices_to_check(settlement, doubtful, unordered)
+    proof doubts_are_listed(settlement, doubtful, unordered, history)
   }
 }
 
@@ -646,15 +686,24 @@ fn invoices_to_check(
   doubtful: [Replacement],
   unordered: [InvoiceLine],
 ) -> List<Int> {
+  claim are_the_invoices_of(result, settlement, doubtful, unordered)
+
   used = doubtful.filter(each => {
     each.problem_id == settlement.problem.id
       and settlement.made_good.any(part => part.source == :replacement(each.id))
   })
 
-  var ids =
-    unordered.filter(line => used.any(each => line.days.has(each.day))).map(line => line.invoice_id)
-  ids.sort()
+  lines = unordered.filter(line => used.any(each => line.days.has(each.day)))
+  prove every line in lines {
+    unordered.has(line) and is_on_a_replacements_day(line, settlement, doubtful)
+  }
+
+  var ids = lines.map(line => line.invoice_id).sorted()
   ids.dedup()
+  prove every id in ids {
+    any line in lines { line.invoice_id == id }
+  }
+
   ids
 }
 

@@ -281,3 +281,24 @@ test "an overweight line is judged as its order, and any other line with all of 
   expect claims(problems, lines + [by_the_kilo], replacements)
     == claims(problems, lines + [by_the_crate], replacements)
 }
+
+test "overweight is measured against an order that the kitchen's notes give" {
+  problems = [4, 5, 6].map(on => short(on, (3, :kilo), of: (5, :kilo)))
+  total: Measure? = each(none, some((Quantity(8), Unit.kilo)))
+  for (weighed, claimed) in [(Quantity(11), Euros(0)), (11.1, 1.1)] {
+    lines = [billed(4, 4, (5, :kilo), 1), billed(5, 6, (weighed, :kilo), 1, total)]
+    expect claims(problems, lines, [replaced(4, on: 5, (3, :kilo))]) == [claimed, 3, 3]
+  }
+}
+
+test "if an average decides that a line is overweight, each of its replacements is an estimate" {
+  problems = [short(3, (1, :piece), of: (5, :piece)), short(4, (2, :kilo), of: (5, :kilo))]
+  replacements = [replaced(4, on: 5, (2, :kilo)), replaced(3, on: 6, (1, :piece))]
+  lines = [
+    billed(3, 3, (5, :piece), 1),
+    billed(4, 4, (5, :kilo), 1),
+    billed(5, 6, (10.5, :kilo), 1, ordered: (10, :kilo)),
+  ]
+  expect settled(problems, lines, replacements)
+    .all(each => each.expected() == 0 and each.is_estimate)
+}

@@ -37,6 +37,9 @@ pub fn match_up(books: Books) -> Matches {
   claim every each in all { rules.claims_nothing_made_good(each, all, books) }
   claim every each in all { rules.claims_what_was_billed(each, books) }
 
+  // A replacement that may have been billed comes with the invoices to check.
+  claim every each in all { rules.lists_its_invoices_to_check(each, books) }
+
   // Estimates are marked. That the mark passes along a chain of shared lines is only tested.
   claim every finding in result.findings {
     finding.is_estimate or not rules.relies_on_an_average(finding.settlement, books)

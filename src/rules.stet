@@ -334,6 +334,55 @@ pub spec fn may_hide(
       < sizes.grains(replacement.quantity, replacement.unit)
 }
 
+pub spec fn is_replaced_by(settlement: Settlement, replacement: Replacement) -> Bool {
+  is_for(:noted(replacement), settlement.problem)
+    and settlement.made_good.any(part => part.source == :replacement(replacement.id))
+}
+
+// It lists each invoice that may hide a replacement which was taken off it. The lists are the
+// product's.
+pub spec fn lists_what_may_hide(
+  settlement: Settlement,
+  problems: [Problem],
+  replacements: [Replacement],
+  lines: [InvoiceLine],
+) -> Bool {
+  every each in replacements {
+    every line in lines {
+      if is_replaced_by(settlement, each)
+          and may_hide(line, each, problems, lines, settlement.sizes) {
+        settlement.invoices_to_check.has(line.invoice_id)
+      }
+    }
+  }
+}
+
+// It only lists an invoice that charged, with no `ordered`, on the day of such a replacement.
+pub spec fn lists_no_other(
+  settlement: Settlement,
+  replacements: [Replacement],
+  lines: [InvoiceLine],
+) -> Bool {
+  every id in settlement.invoices_to_check {
+    any line in lines {
+      line.invoice_id == id
+        and line.unit_price != 0
+        and line.ordered is none
+        and any each in replacements {
+          is_replaced_by(settlement, each) and is_during(each.day, line.days)
+        }
+    }
+  }
+}
+
+pub spec fn lists_its_invoices_to_check(settlement: Settlement, books: Books) -> Bool {
+  id = settlement.problem.product_id
+  problems = problems_of(id, books)
+  replacements = replacements_of(problems, books)
+  lists_what_may_hide(settlement, problems, replacements, lines_of(id, books))
+    and lists_no_other(settlement, replacements, lines_of(id, books))
+}
+
 // ## Credits
 
 pub spec fn names(line: CreditLine, problem: Problem) -> Bool {
@@ -489,6 +538,11 @@ pub spec fn shows(entry: Entry, finding: Finding) -> Bool {
     and (if hold == :billed_twice {
       entry.status == if problem.is_written_off { :written_off } else { :billed_twice }
     })
+    and (every each in entry.matches {
+      if each.replacement_id is some(id) {
+        finding.settlement.made_good.any(part => part.source == :replacement(id))
+      }
+    })
     and entry.is_estimate == finding.is_estimate
     and every each in entry.matches { each.is_estimate == finding.is_estimate }
 }
@@ -537,7 +591,7 @@ pub spec fn is_settled_by_nothing_unchecked(entry: Entry, books: Books) -> Bool 
   problems = problems_of(problem.product_id, books)
   lines = lines_of(problem.product_id, books)
   entry.status != :settled or any product in books.products {
-    product.id == problem.product_id and every each in books.replacements {
+    product.id == problem.product_id and every each in replacements_of(problems, books) {
       if is_for(:noted(each), problem) and entry.matches.any(way => way.replacement_id == each.id) {
         every line in lines { not may_hide(line, each, problems, lines, product.sizes) }
       }

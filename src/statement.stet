@@ -89,6 +89,10 @@ pub fn of(books: Books) -> Statement {
     a_priced_claim_is_within_its_charge(each, matches.findings[at], books)
   }
 
+  prove every at, each in problems { rules.is_settled_by_nothing_unchecked(each, books) } by {
+    a_settled_problem_has_nothing_to_check(each, matches.findings[at], books)
+  }
+
   Statement {
     owed: problems.sum(each => each.owed),
     is_estimate: problems.any(each => each.is_estimate and each.owed > 0),

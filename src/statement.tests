@@ -146,6 +146,18 @@ test "a replacement that's only partly on a free line is unchecked" {
   expect of(replaced_crates(lines)).problems[0].status == :replacement_unchecked
 }
 
+test "a free line only vouches for as many replacements as it holds" {
+  var books = replaced_crates([
+    billed(3, 3, (5, :crate), 20),
+    billed(4, 4, (5, :crate), 20),
+    billed(5, 5, (7, :crate), 20),
+    billed(5, 5, (2, :crate), 0),
+  ])
+  books.problems.push(short(3, (2, :crate), of: (5, :crate)))
+  books.replacements.push(Replacement { ..replaced(3, on: 5, (2, :crate)), id: 6 })
+  expect of(books).problems.map(each => each.status) == [:replacement_unchecked, :settled]
+}
+
 test "a problem that waits or was written off keeps its status, and lists what to check" {
   var books = replaced_crates([billed(4, 5, (10, :crate), 20)])
   books.problems[0].quantity = 3

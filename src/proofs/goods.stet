@@ -19,6 +19,7 @@ pub spec fn follows_the_history(
     and rules.keeps_goods_out(settlement, all, problems, replacements, lines)
     and rules.keeps_goods_in(settlement, problems, replacements, lines)
     and is_marked(settlement, history)
+    and lists_its_invoices(settlement, history)
 }
 
 spec fn have_same_prices(a: [Settlement], b: [Settlement]) -> Bool {
@@ -280,6 +281,149 @@ proof fn listed_at_most(
   prove every end in 0..brought.size + 1 {
     shared.links.sum(link => if link.offer == offer and link.need < end { link.amount } else { 0 })
       <= rules.brought_during(days, history.replacements[..end], history.sizes)
+  }
+}
+
+// ## Replacements that can't be checked
+
+pub spec fn lists_its_invoices(settlement: Settlement, history: History) -> Bool {
+  rules.lists_what_may_hide(settlement, history.problems, history.replacements, history.lines)
+    and rules.lists_no_other(settlement, history.replacements, history.lines)
+}
+
+spec fn knows_the_order(found: Balance?, line: InvoiceLine, history: History) -> Bool {
+  if found is none {
+    line.unit_price == 0 or line.ordered is none
+  } else {
+    not rules.has_no_order(line, history.problems, history.lines)
+  }
+}
+
+// Problems on as many days as the line has are on each of them.
+proof fn fill_the_days(days: Days, by_day: Map<Date, List<Problem>>) {
+  spec are_enough = by_day.size >= days.count()
+    and every day in by_day.keys() { rules.is_during(day, days) }
+
+  claim every day: Date {
+    if are_enough and rules.is_during(day, days) { by_day.has(day) }
+  }
+
+  if are_enough {
+    pigeonhole(by_day.keys(), day => day, days.first.through(days.last))
+  }
+}
+
+spec fn are_the_unordered(
+  unordered: [InvoiceLine],
+  lines: [InvoiceLine],
+  history: History,
+) -> Bool {
+  (every line in unordered {
+    history.lines.has(line) and line.unit_price != 0 and line.ordered is none
+  })
+    and every line in lines {
+      if line.unit_price != 0 and rules.has_no_order(line, history.problems, history.lines) {
+        unordered.has(line)
+      }
+    }
+}
+
+spec fn are_the_doubtful(
+  doubtful: [Replacement],
+  replacements: [Replacement],
+  history: History,
+) -> Bool {
+  History { sizes, lines, .. } = history
+  (every each in doubtful { history.replacements.has(each) }) and every each in replacements {
+    if rules.free_on(each.day, lines, sizes) < sizes.grains(each.quantity, each.unit) {
+      doubtful.has(each)
+    }
+  }
+}
+
+spec fn is_on_a_replacements_day(
+  line: InvoiceLine,
+  settlement: Settlement,
+  doubtful: [Replacement],
+) -> Bool {
+  any each in doubtful {
+    rules.is_replaced_by(settlement, each) and rules.is_during(each.day, line.days)
+  }
+}
+
+spec fn are_the_invoices_of(
+  ids: [Int],
+  settlement: Settlement,
+  doubtful: [Replacement],
+  unordered: [InvoiceLine],
+) -> Bool {
+  (every line in unordered {
+    if is_on_a_replacements_day(line, settlement, doubtful) { ids.has(line.invoice_id) }
+  })
+    and every id in ids {
+      any line in unordered {
+        line.invoice_id == id and is_on_a_replacements_day(line, settlement, doubtful)
+      }
+    }
+}
+
+proof fn doubts_are_listed(
+  settlement: Settlement,
+  doubtful: [Replacement],
+  unordered: [InvoiceLine],
+  history: History,
+) {
+  require settlement.sizes == history.sizes, are_the_unordered(unordered, history.lines, history)
+  require are_the_doubtful(doubtful, history.replacements, history)
+  require are_the_invoices_of(settlement.invoices_to_check, settlement, doubtful, unordered)
+  claim lists_its_invoices(settlement, history)
+}
+
+spec fn fit_the_free_lines(invoiced: Invoiced, history: History) -> Bool {
+  invoiced.free.size == history.replacements.size
+    and invoiced.unlisted.size == history.replacements.size
+    and every at, each in history.replacements {
+      invoiced.free[at].grains - invoiced.unlisted[at].grains
+        <= rules.free_on(each.day, history.lines, history.sizes)
+    }
+}
+
+proof fn free_at_most(
+  history: History,
+  free_lines: [InvoiceLine],
+  portions: [Portion],
+  brought: [Goods],
+  shared: Shared,
+  need: Size,
+) {
+  require need < history.replacements.size, portions.size >= free_lines.size
+  require free_lines == history.lines.filter(line => line.unit_price == 0)
+  require is_shared(shared, portions, brought)
+
+  spec day = history.replacements[need].day
+
+  require every at, line in free_lines {
+    portions[at].goods.grains == history.sizes.grains(line.quantity, line.unit)
+      and if portions[at].takers.has(need) { rules.is_during(day, line.days) }
+  }
+
+  claim given_to(need, shared.links) - given_from(free_lines.size, need, shared.links)
+    <= rules.free_on(day, history.lines, history.sizes)
+
+  prove every at, line in free_lines {
+    shared.links.sum(link => if link.offer == at and link.need == need { link.amount } else { 0 })
+      <= if line.unit_price == 0 and rules.is_during(day, line.days) {
+        history.sizes.grains(line.quantity, line.unit)
+      } else {
+        0
+      }
+  }
+
+  prove rules.free_on(day, free_lines, history.sizes)
+    == rules.free_on(day, history.lines, history.sizes)
+  prove every end in 0..free_lines.size + 1 {
+    shared.links.sum(link => if link.offer < end and link.need == need { link.amount } else { 0 })
+      <= rules.free_on(day, free_lines[..end], history.sizes)
   }
 }
 

@@ -96,6 +96,7 @@ proof fn sorting_keeps_goods_out(sorted: [Settlement], all: [Settlement], books:
 spec fn follows_the_books(settlement: Settlement, books: Books) -> Bool {
   rules.is_priced(settlement, books)
     and rules.claims_what_was_billed(settlement, books)
+    and rules.lists_its_invoices_to_check(settlement, books)
     and (settlement.is_estimate or not rules.relies_on_an_average(settlement, books))
 }
 
@@ -123,12 +124,25 @@ proof fn the_history_has_every_paper(
   other_products_lines_are_ignored(settlement, books.invoice_lines, books.invoices)
   order_of_problems_is_ignored(settlement, all, history.problems, history.replacements, books)
   the_history_has_every_unit(settlement, history, books)
+  the_history_has_every_order(settlement, history, books)
   have_the_same_replacements(history.problems, rules.problems_of(product.id, books), books)
 }
 
 proof fn have_the_same_replacements(a: [Problem], b: [Problem], books: Books) {
   require is_permutation(a, b)
   claim rules.replacements_of(a, books) == rules.replacements_of(b, books)
+}
+
+proof fn the_history_has_every_order(settlement: Settlement, history: History, books: Books) {
+  require is_drawn_from(history, settlement.problem.product_id, books)
+  require goods.lists_its_invoices(settlement, history)
+  claim rules.lists_its_invoices_to_check(settlement, books)
+
+  have_the_same_replacements(
+    history.problems,
+    rules.problems_of(settlement.problem.product_id, books),
+    books,
+  )
 }
 
 proof fn the_history_has_every_unit(settlement: Settlement, history: History, books: Books) {
