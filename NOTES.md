@@ -1,30 +1,7 @@
 # Notes
 
 ## Open questions
-- **VAT.** The spec doesn't mention it. Every price and amount is taken to be in euros before VAT
-  (HT).
-- **How is a smaller invoice recognized?** Only against what was ordered. So the sous chef notes the
-  ordered quantity with each problem, and the bookkeeper gives the ordered total of an invoice line
-  that lumps several days. Until that's known, nothing is claimed.
-- **Which replacement was billed?** A line only gives a total, so billing a replacement and leaving
-  other goods off can cancel out. The replacement is then taken to be free, unless its own problem
-  was left off. It's also taken to be free if a free line has its day. Credits aren't used as evidence.
-  So if the guess is wrong, the reminder claims the wrong problem, and any credit for the right one
-  comes with it as unmatched.
-- **May a credit for a billed replacement's day pay its problem?** It doesn't, by rule 4. It's listed as
-  unmatched and the problem is still asked for, until the credit is entered for the problem's day.
-- **Is a free line the replacement that was noted on its days?** It's taken to be. If it was really for
-  another problem, that one is still claimed. If it's dated otherwise than the note, the goods count
-  twice. So give a free line the day that its goods came.
-- **Which problem was a free line for?** If prices changed, the answer changes what's owed. A credit
-  for one product and one day nearly always settles it. One that lumps days or products may not, and
-  the reminder then asks for the difference in price, sometimes with no unmatched credit to show it.
-  That can also follow a reminder that was paid in full, if an earlier credit had moved the free line.
-  Noting each replacement at the door avoids this.
-- **Is there a least sum that's worth a reminder?** None is assumed. If an earlier credit split what a
-  line left off, a supplier that pays in full may still be asked for a cent or so, by rounding.
-- **How close must a credit come to an estimate?** No tolerance is assumed. The difference stays
-  owed, marked as an estimate, until the bookkeeper writes it off.
+None.
 
 ## Rules that must always hold
 1. We claim at the price that was charged for that delivery, whatever the price is now.
@@ -51,6 +28,7 @@
 - Deleting a problem deletes its replacements.
 
 **Matching**
+- A smaller invoice is only recognized against what was ordered. Until that's known, nothing is claimed.
 - If an invoice covers a day and no line charges for the product, it was left off. A later invoice that
   charges for it reopens the problem.
 - A line's order counts as at least what the kitchen noted for its days. If an estimate exceeds its
@@ -62,8 +40,13 @@
   A replacement whose day no line charges for is free.
 - A replacement for goods that were left off is taken to be billed, unless it's on a free line. So
   the line for its day left that much more off, or another replacement on it was free.
+- A free line is the replacement that was noted on its days. If it's too small for all of them, the
+  others may be unchecked.
 - A free line that wasn't noted at the door makes up for problems of its own days and the 14 before.
-- Each claim is rounded down to a cent.
+- Each claim is rounded down to a cent, and a reminder has no least sum.
+- A credit gets no tolerance against an estimate. The difference stays owed until it's written off.
+- A credit for a replacement's day doesn't pay a problem of another day. It's listed as unmatched, and the
+  problem is still asked for until the credit is entered for the problem's day.
 - A credit is judged by its amount, so one at a lower price leaves the difference owed. Its quantity
   only decides which problems it goes to. A surplus is listed as unmatched, and isn't taken off other
   days or products.
@@ -76,6 +59,21 @@
 - A written-off problem keeps the credit that it had then. It only gets more credit or lumped goods if
   no other problem can use them. One that shows no `credited_at_write_off` takes them like any other,
   until its write-off is sent again.
+
+**Limits of matching**
+- A line only gives a total, so billing a replacement and leaving other goods off can cancel out. The
+  replacement is then taken to be free, unless its own problem was left off. Credits don't show which
+  replacement was billed. So if the guess is wrong, the reminder claims the wrong problem, and any credit
+  for the right one comes with it as unmatched.
+- If a free line on a replacement's days was really for another problem, that one is still claimed. If
+  it's dated otherwise than the note, the goods count twice. So give it the day that its goods came.
+- If prices changed, what's owed depends on which problem a free line was for. A credit for one product
+  and one day nearly always settles that. One that lumps days or products may not, and the reminder then
+  asks for the difference in price, sometimes with no unmatched credit to show it. That can also follow a
+  reminder that was paid in full, if an earlier credit had moved the free line. Noting each replacement
+  at the door avoids this.
+- If an earlier credit split what a line left off, a supplier that pays in full may still be asked for a
+  cent or so, by rounding.
 
 **Sizes**
 - A quantity is at most 10,000, to three places. A price is at most 10,000 €, to four. A crate holds at

@@ -135,7 +135,7 @@ terms.
     sum pays.
   - Lumped papers have to give the right number of crates. A line that would pass for overweight is
     written by the crate. They give the right sum too, to a few cents,
-    except in the cases that NOTES.md lists as open questions.
+    except in the cases that NOTES.md lists as limits of matching.
   - A brute-force search checks that the sharing meets as much as any other could.
 - **That paying a reminder ends it,** and that a write-off takes nothing from other claims. Generated
   reminders are paid by day, by item, by product or in one sum (src/reminder.tests). A first reminder

@@ -121,8 +121,8 @@ test "paying a first reminder settles it to the cent, and moves no goods" (
   expect after.problems.map(each => each.expected) == before.problems.map(each => each.expected)
 }
 
-// An earlier credit may have moved a free line to another price. That's an open question in
-// NOTES.md, so these books have no free lines.
+// An earlier credit may have moved a free line to another price. NOTES.md has that limit,
+// so these books have no free lines.
 fn pay_a_later_reminder(draw: Draw, given_up: [u8?], answer: Answer) {
   var books = drawn.of_supplier(draw.books(), 1)
   books.invoice_lines.retain(line => line.unit_price > 0)
