@@ -157,6 +157,6 @@ terms.
   skips change nothing, and no credit crosses suppliers (src/main.tests).
 - **Entering papers.** Unique keys in the database refuse a second entry, and each write checks its
   quantities at run time. Both are tested with callers who race. Roles are tested on every route.
-- **That matching doesn't panic,** and its size. test/large.py runs three years of two busy suppliers,
+- **That matching doesn't panic,** and its size. test/large.py runs three years of three busy suppliers,
   and the largest documents. With ten years (7,280 problems and 145,600 invoice lines), a statement took
   under two seconds.

@@ -83,19 +83,23 @@ fn load(edit tx: Tx, supplier_id: Int) -> Books {
     invoices: tx.all<Invoice>(
       "select * from invoice where supplier_id = {supplier_id} order by id"
     ),
-    // Most lines are about deliveries that went well, so those are left out.
+    // Most lines are about deliveries that went well, so those are left out. Searching the
+    // replacements again for each line would be slow, so their days are gathered first.
     invoice_lines: tx.all<InvoiceLine>("""
+      with replaced as materialized (
+        select product_id, range_agg(daterange(replacement.day, replacement.day, '[]')) as days
+        from replacement
+        join problem on problem.id = problem_id join product on product.id = product_id
+        where supplier_id = {supplier_id} group by product_id)
       select line.* from invoice_line line join product on product.id = line.product_id
+      left join replaced on replaced.product_id = product.id
       where supplier_id = {supplier_id} and (
         line.unit_price = 0
         or exists (
           select 1 from problem
           where problem.product_id = line.product_id
             and problem.day between line.first_day and line.last_day)
-        or exists (
-          select 1 from replacement join problem on problem.id = problem_id
-          where problem.product_id = line.product_id
-            and replacement.day between line.first_day and line.last_day))
+        or replaced.days && daterange(line.first_day, line.last_day, '[]'))
       order by line.last_day, line.id
       """),
     credit_notes: tx.all<CreditNote>("select * from credit_note where supplier_id = {supplier_id}"),

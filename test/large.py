@@ -91,6 +91,23 @@ def late_supplier(weeks):
     return supplier, 0
 
 
+def butcher(weeks):
+    """Replaces two kilos every other day, and weighs over. Half of those lines have no order."""
+    supplier = add("/suppliers", name="Butcher")
+    product = add("/products", supplier_id=supplier, name="P", unit="kilo")
+    for first in range(0, 7 * weeks, 4):
+        lines = [dict(product_id=product, days=days(n, n), quantity=5.3, unit="kilo", unit_price=20)
+                 for n in range(first, first + 4)]
+        lines[1]["ordered"] = 5
+        for n in first, first + 2:
+            problem = add("/problems", product_id=product, day=day(n), kind="refused",
+                          quantity=2, unit="kilo", ordered=5)
+            add(f"/problems/{problem}/replacements", day=day(n + 1), quantity=2, unit="kilo")
+        add("/invoices", supplier_id=supplier, number=f"{first}",
+            days=days(first, first + 3), lines=lines)
+    return supplier, 0
+
+
 def largest_supplier():
     """Has every number at its limit, and 500 credit lines that each cover a year of problems."""
     supplier = add("/suppliers", name="Largest")
@@ -121,12 +138,16 @@ server = subprocess.Popen([os.environ["PROGRAM"]], env=dict(os.environ, ADMIN_TO
 try:
     wait_for_server()
     years = int(sys.argv[1]) if len(sys.argv) > 1 else 3
-    expected = [busy_supplier(52 * years), late_supplier(52 * years), largest_supplier()]
+    weeks = 52 * years
+    expected = [busy_supplier(weeks), late_supplier(weeks), butcher(weeks), largest_supplier()]
     for supplier, owed in expected:
         statement = timed(f"/suppliers/{supplier}/statement")
         assert statement["owed"] == owed, (statement["owed"], owed)
         assert statement["unmatched_credits"] == [] and not statement["is_estimate"]
     assert timed("/problems/1")["status"] == "settled"
+    unchecked = timed(f"/suppliers/{expected[2][0]}/statement?status=replacement_unchecked")
+    assert [each["invoices_to_check"] for each in unchecked["problems"]] == [
+        [f"{first}"] for first in range(0, 7 * weeks, 4)]
     reminders = timed("/reminders")["items"]
     owing = [(supplier, owed) for supplier, owed in expected if owed]
     assert [(each["supplier"]["id"], each["total"]) for each in reminders] == owing
