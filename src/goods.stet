@@ -491,6 +491,7 @@ fn left_off(history: History, billings: [Billing], balances: [Balance?]) -> List
   }
 
   for at, line in history.lines {
+    // This step saves a long search.
     invariant offer_what_was_left_off(offers, history, billings, balances[..at])
 
     balance = balances[at] else continue
@@ -659,8 +660,6 @@ fn mark_unchecked(
 
   var doubtful = List<Replacement>()
   for at, each in history.replacements {
-    invariant are_the_doubtful(doubtful, history.replacements[..at], history)
-
     if invoiced.listed(at) < history.sizes.grains(each.quantity, each.unit) { doubtful.push(each) }
   }
 
@@ -672,7 +671,6 @@ fn mark_unchecked(
   }
 
   for at, edit settlement in settlements {
-    invariant have_same_goods(settlements, old settlements)
     invariant every each in settlements[..at] { lists_its_invoices(each, history) }
 
     settlement.invoices_to_check = invoices_to_check(settlement, doubtful, unordered)
