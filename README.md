@@ -61,7 +61,7 @@ all that those before it may. `ADMIN_TOKEN` is a manager's. A `?` marks an optio
   document's.
 - `ordered` is what should have come, by the delivery slips and without replacements. An invoice line
   needs it if it lumps a problem's day with other days. Give it too if a replacement came on the line's
-  days, or that can't be checked.
+  days, or the replacement can't be checked.
 - A replacement is *unchecked* if it takes goods off its problem, isn't wholly on a free line, and a line
   that charges for the product on its day has no known order. It counts as free until that invoice is
   entered again with `ordered`. Whatever its status, a problem lists those invoices' numbers in
@@ -98,8 +98,8 @@ terms.
   taken off it, or off other problems that it may be for:
   - what its line billed below its `ordered` total, or below the order that was noted with the problem
   - each of its replacements, less what the lines for that day can have billed on top of their orders.
-    Overweight isn't counted as that. That's only tested where the order isn't the line's `ordered` or
-    one day's note.
+    A line that's overweight against its `ordered` counts for nothing there, and so does a line for one
+    day that has none and is overweight against the noted order. Other overweight is only tested.
   - each free line that reaches it, less the replacements that were noted on that line's days. Two
     free lines of one invoice are each covered, but their sum isn't.
 - **Goods that weren't.** A problem is claimed in full if its line billed the whole order, no
@@ -110,7 +110,8 @@ terms.
 - **Unchecked replacements.** Take a replacement that took goods off its problem, and is larger than the
   free lines for its day. If a line that charged for that day has no known order, the problem has that
   invoice to check, and isn't shown as settled. It has no invoice to check but those that charged without
-  `ordered` on the day of a replacement that took goods off it. What's owed doesn't depend on this.
+  `ordered` on the day of a replacement that took goods off it. The rest is owed and asked for
+  all the same, as Reminders says below.
 - **Estimates.** A problem and its matches are marked if two of these units only convert by an
   average: its own, its line's, its replacements' and those of free lines that reach it. Once its
   line's order is known, the units of that order and of the other problems that only it charged for
@@ -133,9 +134,9 @@ terms.
   with three products and ten fates for a crate.
   - Papers that go day by day have to tell that very story, except for which problem of its day a lump
     sum pays.
-  - Lumped papers have to give the right number of crates. A line that would pass for overweight is
-    written by the crate. They give the right sum too, to a few cents,
-    except in the cases that NOTES.md lists as limits of matching.
+  - Lumped papers have to give the right number of crates. They give the right sum too, to a few cents,
+    except in the cases that NOTES.md lists as limits of matching. A line that would pass for overweight
+    is written by the crate.
   - A brute-force search checks that the sharing meets as much as any other could.
 - **That paying a reminder ends it,** and that a write-off takes nothing from other claims. Generated
   reminders are paid by day, by item, by product or in one sum (src/reminder.tests). A first reminder
