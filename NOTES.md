@@ -13,6 +13,11 @@ None.
 7. We're never told that a problem is settled by a replacement whose invoice line couldn't be checked.
 8. An unchecked replacement never keeps money that's surely owed out of a reminder.
 9. An overweight line never makes us claim goods that were replaced for free.
+10. A piece that a counted line left off is never claimed, whatever the others weighed.
+11. If the kitchen notes pieces, every invoice line is counted, and every credit line weighs a problem,
+    the product's average weight changes no figure.
+12. A claim that rests on an average is marked as an estimate, even if the average is an invoice's or a
+    credit note's own.
 
 ## Other rules
 **Products**
@@ -59,6 +64,13 @@ None.
 - A written-off problem keeps the credit that it had then. It only gets more credit or lumped goods if
   no other problem can use them. One that shows no `credited_at_write_off` takes them like any other,
   until its write-off is sent again.
+
+**Counted lines**
+- Only the problems of a line's own days decide whether it's counted, even for a free line. If it's then
+  compared with kilos, of a replacement or an earlier problem, that takes the product's average.
+- A shortage and a refusal on one day are two problems, so a credit line for that day weighs neither. A
+  problem that's settled or written off counts there too.
+- A problem that waits for its line's `ordered` shows its weight by the same rules as a claim.
 
 **Limits of matching**
 - A line only gives a total, so billing a replacement and leaving other goods off can cancel out. The
