@@ -4,7 +4,7 @@ import sql { Row }
 import time { Date }
 import ./calendar { Days }
 import ./money { Credit, Euros, UnitPrice }
-import ./units { PositiveQuantity, Quantity, Sizes, Unit }
+import ./units { Pieces, PositiveQuantity, Quantity, Sizes, Unit }
 
 // One supplier's article. Every quantity of it is in a unit that converts to `unit`.
 pub data Product is Json, Row { id: Int, supplier_id: Int, name: Text, unit: Unit, sizes: Sizes }
@@ -45,13 +45,14 @@ pub data Replacement is Json, Row {
 pub data Invoice is Json, Row { id: Int, supplier_id: Int, number: Text, days: Days }
 
 // `ordered` is the total on the delivery slips of the line's days. A line with a price of 0 is for
-// free goods.
+// free goods. Here and on a credit line, `pieces` is how many pieces a quantity in kilos is.
 pub data InvoiceLine is Json, Row {
   invoice_id: Int,
   product_id: Int,
   days: Days,
   quantity: Quantity,
   unit: Unit,
+  pieces: Pieces? = none,
   unit_price: UnitPrice,
   ordered: Quantity?,
   ordered_unit: Unit,
@@ -67,6 +68,7 @@ pub data CreditLine is Json, Row {
   days: Days,
   quantity: PositiveQuantity?,
   unit: Unit?,
+  pieces: Pieces? = none,
   amount: Credit,
 }
 

@@ -14,7 +14,7 @@ import ./calendar { Days }
 import ./money { Credit }
 import ./products
 import ./suppliers
-import ./units { PositiveQuantity, Unit }
+import ./units { Pieces, PositiveQuantity, Unit }
 
 pub fn add_routes(edit router: http.Router<Text>) {
   router.read("GET /credit-notes", list_credit_notes)
@@ -42,10 +42,12 @@ data NewLine is Json {
   days: Days? = none,
   quantity: PositiveQuantity? = none,
   unit: Unit? = none,
+  pieces: Pieces? = none,
   amount: Credit,
 }
   where (quantity is none) == (unit is none) and (quantity is none or product_id is not none),
-    "needs a product_id, a quantity and a unit if it has a quantity or a unit"
+    "needs a product_id, a quantity and a unit if it has a quantity or a unit",
+    pieces is none or unit == :kilo, "needs a quantity in kilos if it has pieces"
 
 type NewLines = List<NewLine> where 1 <= it.size <= 500, "must have 1 to 500 lines"
 
@@ -69,6 +71,7 @@ fn add_credit_note(_: Bookkeeper, edit tx: Tx, new: NewCreditNote) -> Created<Ad
     calendar.check_line_is_within(line.days, new.days)
     product = catalog.find(line.product_id else continue)
     if line.unit is some(unit) { products.check_unit(product, unit) }
+    if line.pieces is not none { products.check_pieces(product) }
   }
 
   _ = tx.insert_all_into("credit_line", lines)
@@ -82,6 +85,7 @@ fn stored_line(line: NewLine, credit_note_id: Int, note_days: Days) -> CreditLin
     days: line.days else note_days,
     quantity: line.quantity,
     unit: line.unit,
+    pieces: line.pieces,
     amount: line.amount,
   }
 }

@@ -139,6 +139,15 @@ pub Migrations is db.Schema {
           add column credited_at_write_off numeric(18, 2) check (credited_at_write_off >= 0)
         """,
     ),
+    db.step(
+      "add_pieces",
+      """
+        alter table invoice_line add column pieces integer
+          check (pieces is null or (pieces > 0 and unit = 'kilo' and quantity > 0));
+        alter table credit_line add column pieces integer
+          check (pieces is null or (pieces > 0 and unit = 'kilo' and quantity is not null))
+        """,
+    ),
   ]
 
   // These belong to the whole bistro, so any statement may name them.

@@ -14,7 +14,7 @@ import ./calendar { Days }
 import ./money { UnitPrice }
 import ./products
 import ./suppliers
-import ./units { Quantity, Unit }
+import ./units { Pieces, Quantity, Unit }
 
 pub fn add_routes(edit router: http.Router<Text>) {
   router.read("GET /invoices", list_invoices)
@@ -42,10 +42,13 @@ data NewLine is Json {
   days: Days? = none,
   quantity: Quantity,
   unit: Unit,
+  pieces: Pieces? = none,
   unit_price: UnitPrice,
   ordered: Quantity? = none,
   ordered_unit: Unit? = none,
 }
+  where pieces is none or (unit == :kilo and quantity > 0),
+    "needs a quantity above 0 in kilos if it has pieces"
 
 type NewLines = List<NewLine> where it.size <= 500, "can have at most 500 lines"
 
@@ -67,6 +70,7 @@ fn add_invoice(_: Bookkeeper, edit tx: Tx, new: NewInvoice) -> Created<Added> {
   for line in lines {
     product = catalog.find(line.product_id)
     for unit in [line.unit, line.ordered_unit] { products.check_unit(product, unit) }
+    if line.pieces is not none { products.check_pieces(product) }
     calendar.check_line_is_within(line.days, new.days)
   }
 
@@ -81,9 +85,10 @@ fn stored_line(line: NewLine, invoice_id: Int, invoice_days: Days) -> InvoiceLin
     days: line.days else invoice_days,
     quantity: line.quantity,
     unit: line.unit,
+    pieces: line.pieces,
     unit_price: line.unit_price,
     ordered: line.ordered,
-    ordered_unit: line.ordered_unit else line.unit,
+    ordered_unit: line.ordered_unit else if line.pieces is none { line.unit } else { :piece },
   }
 }
 

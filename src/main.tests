@@ -706,6 +706,85 @@ test "a little overweight isn't claimed as a billed replacement" {
   })
 }
 
+// ## Pieces that are billed by weight
+
+const bass = 4
+
+fn with_bass(scene: fn()) {
+  with_products(() => {
+    product = `{"supplier_id":1,"name":"Bar","unit":"piece","sizes":{"average_piece_kilos":1.2}}`
+    expect add("/products", product) == bass
+    scene()
+  })
+}
+
+// An invoice or a credit note for days of November, whose one line has these fields.
+fn paper(number: Str, fields: Str, first: Int = 2, last: Int = 2, product: Int = bass) -> Text {
+  days = json.object()
+    .put("first", "2026-11-{first.zero_pad(2)}")
+    .put("last", "2026-11-{last.zero_pad(2)}")
+    .finish()
+  "\{\"supplier_id\":1,\"number\":\"{number}\",\"days\":{days},"
+    + "\"lines\":[\{\"product_id\":{product},{fields}}]}"
+}
+
+fn counted(kilos: Str, pieces: Int, price: Int = 28, ordered: Int? = none) -> Text {
+  "{line(kilos, "kilo", price, ordered)},\"pieces\":{pieces}"
+}
+
+fn refund(kilos: Str, amount: Str, pieces: Int = 1) -> Text {
+  "\"quantity\":{kilos},\"unit\":\"kilo\",\"amount\":{amount},\"pieces\":{pieces}"
+}
+
+test "a line shows its pieces, and its order is then in pieces unless it says otherwise" {
+  with_bass(() => {
+    with_pieces = admin().get("/invoices/{add("/invoices", paper("F-1", counted("6.6", 5)))}")
+    expect with_pieces.int_at("lines.0.pieces") == 5
+    expect with_pieces.text_at("lines.0.ordered_unit") == "piece"
+
+    id = add("/invoices", paper("F-2", counted("6.6", 10_000) + `,"ordered_unit":"kilo"`))
+    expect admin().get("/invoices/{id}").text_at("lines.0.ordered_unit") == "kilo"
+
+    without = admin().get("/invoices/{add("/invoices", paper("F-3", line("6.6", "kilo", 28)))}")
+    expect not without.contains("piece")
+
+    note = add("/credit-notes", paper("AV-1", refund("0.95", "26.60")))
+    expect admin().get("/credit-notes/{note}").int_at("lines.0.pieces") == 1
+  })
+}
+
+test "pieces are refused unless they're a whole number for a weight that converts" {
+  with_bass(() => {
+    for fields in [
+      counted("6", 0),
+      counted("6", 2) + ".5",
+      counted("6", 10_001),
+      counted("6", 6).replace("kilo", "piece"),
+      counted("0", 6),
+    ] {
+      expect admin().post("/invoices", paper("F-1", fields)).status() == 400
+      credited = fields.replace("unit_price", "amount")
+      expect admin().post("/credit-notes", paper("AV-1", credited)).status() == 400
+    }
+
+    expect admin().post("/credit-notes", paper("AV-1", `"amount":28,"pieces":1`)).status() == 400
+
+    product = add("/products", `{"supplier_id":1,"name":"Bavette","unit":"kilo"}`)
+    for (path, fields) in [
+      ("/invoices", counted("6", 4)),
+      ("/invoices", counted("6", 4) + `,"ordered_unit":"kilo"`),
+      ("/credit-notes", refund("1", "28")),
+    ] {
+      reply = admin().post(path, paper("1", fields, product: product))
+      expect reply.status() == 400 and reply.contains("unknown_size")
+    }
+
+    for path in ["/invoices", "/credit-notes"] {
+      expect admin().get(path).int_at("items.size") == 0
+    }
+  })
+}
+
 // ## Drawn books, through the database
 // The server has to answer as if it had read every one of the supplier's rows, and no others.
 

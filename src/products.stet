@@ -44,6 +44,14 @@ pub fn check_unit(product: Product, unit: Unit) {
   )
 }
 
+pub fn check_pieces(product: Product) {
+  error.check(
+    product.sizes.converts(:piece, :kilo),
+    "Product {product.id} has no size that converts a piece to a kilo. Add one first.",
+    code: "unknown_size",
+  )
+}
+
 fn list_products(_: Employee, filter: BySupplier, paging: Paging) -> Page<Product> {
   var rows: sql.Rows<Product> = "select * from product"
   if filter.supplier_id is some(id) { rows = rows.where("supplier_id = {id}") }

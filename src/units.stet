@@ -14,6 +14,7 @@ pub type Quantity = Thousandths where 0 <= it <= 10_000
 pub type PositiveQuantity = Quantity where it > 0
 pub type Weight = Thousandths where 0 < it <= 100
 pub type PieceCount = Int where 1 <= it <= 1000
+pub type Pieces = Int where 1 <= it <= 10_000  // On a line that's by the kilo.
 
 pub type Grains = Int where 0 <= it <= 1_000_000_000_000_000
 
