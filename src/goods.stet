@@ -5,9 +5,10 @@ import ./allocation { Amount, Link, Marks }
 import ./billing { Billing }
 import ./books { CreditLine, Invoice, InvoiceLine, Problem, Replacement }
 import ./calendar { Days }
+import ./counts
 import ./money { Euros }
 import ./rules { Paper }
-import ./units { Grains, Quantity, Sizes, Thousandths, Unit }
+import ./units { Grains, Pieces, Quantity, Sizes, Thousandths, Unit }
 
 part proofs/goods
 
@@ -247,6 +248,18 @@ fn Goods.of(sizes: Sizes, quantity: Quantity, unit: Unit) -> Goods {
   Goods { grains: sizes.grains(quantity, unit), units: Set.of([unit]) }
 }
 
+fn Goods.counted(sizes: Sizes, pieces: Pieces) -> Goods {
+  Goods { grains: sizes.grains_in(pieces), units: Set.of([Unit.piece]) }
+}
+
+// A counted line is judged as if it had billed its pieces.
+fn Goods.on(line: InvoiceLine, history: History) -> Goods {
+  sizes = history.sizes
+  pieces = counts.pieces_of(line, history.problems, sizes)
+    else return Goods.of(sizes, line.quantity, line.unit)
+  Goods.counted(sizes, pieces)
+}
+
 fn shortfalls(history: History) -> List<Goods> {
   history.problems.map(each => Goods.of(history.sizes, each.quantity, each.unit))
 }
@@ -365,19 +378,20 @@ fn balance_of(history: History, billings: [Billing], at: Size) -> Balance? {
   }
 
   prove problems.all(each => rules.is_during(each.day, line.days))
-  used = units_of(line, problems)
+  billed = Goods.on(line, history)
+  used = units_of(line, billed, problems)
   prove every need, each in history.problems {
     if rules.is_only_on(line, each, history.lines) { problems.has(each) }
   } by {
     is_charged_on(history, billings, Size(need), at)
   }
 
-  billed = sizes.grains(line.quantity, line.unit)
-  over = max(billed - ordered, 0)
+  over = max(billed.grains - ordered, 0)
+  is_by_weight = billed.units.has(:kilo)
   Balance {
-    under: Goods { grains: max(ordered - billed, 0), units: used },
+    under: Goods { grains: max(ordered - billed.grains, 0), units: used },
     over: Goods {
-      grains: if is_overweight(line, over, ordered, history) { 0 } else { over },
+      grains: if is_by_weight and is_overweight(line, over, ordered, history) { 0 } else { over },
       units: used,
     },
     problems: charged,
@@ -386,16 +400,16 @@ fn balance_of(history: History, billings: [Billing], at: Size) -> Balance? {
 
 // Cut goods never weigh just what was ordered, so a little more isn't a billed replacement.
 fn is_overweight(line: InvoiceLine, over: Grains, ordered: Int, history: History) -> Bool {
-  line.unit == :kilo and 10 * over <= ordered and history.replacements.all(each => {
+  10 * over <= ordered and history.replacements.all(each => {
     not line.days.has(each.day) or 2 * over < history.sizes.grains(each.quantity, each.unit)
   })
 }
 
-fn units_of(line: InvoiceLine, problems: [Problem]) -> Set<Unit> {
+fn units_of(line: InvoiceLine, billed: Goods, problems: [Problem]) -> Set<Unit> {
   claim line.ordered is none or result.has(line.ordered_unit)
   claim every each in problems { result.has(each.unit) and result.has(each.ordered_unit) }
 
-  var used = Set.of([line.unit] + problems.map(problem => problem.ordered_unit))
+  var used = Set.of(billed.units.keys() + problems.map(problem => problem.ordered_unit))
   used.extend(problems.map(problem => problem.unit))
   if line.ordered is not none { _ = used.add(line.ordered_unit) }
   used
@@ -522,7 +536,7 @@ fn find_on_invoices(history: History, balances: [Balance?], free_lines: [Invoice
 
   (sizes, replacements) = (history.sizes, history.replacements)
   listed = free_lines.map(line => Portion {
-    goods: Goods.of(sizes, line.quantity, line.unit),
+    goods: Goods.on(line, history),
     takers: brought_on(line.days, replacements),
   })
 

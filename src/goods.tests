@@ -1,4 +1,4 @@
-import ./samples { Count, Measure, Some, billed, invoice, replaced, short }
+import ./samples { Count, Measure, Some, billed, counted, invoice, replaced, short }
 
 const crates_of_six_kilos = Sizes { kilos_per_crate: 6, average_piece_kilos: 1.2 }
 
@@ -301,4 +301,27 @@ test "if an average decides that a line is overweight, each of its replacements 
   ]
   expect settled(problems, lines, replacements)
     .all(each => each.expected() == 0 and each.is_estimate)
+}
+
+// ## Counted lines
+
+test "a counted line is never overweight" {
+  lines = [billed(4, 4, (20, :piece), 10), counted(5, 5, 21, 24.5, 9, ordered: (20, :piece))]
+  [only] = settled([short(4, (3, :piece), of: (20, :piece))], lines, [
+    replaced(4, on: 5, (3, :piece)),
+  ]) else panic("there's one")
+  expect only.expected() == 10 and not only.is_estimate
+}
+
+test "a counted free line makes up for its pieces, whatever they weighed" {
+  lines = [billed(4, 4, (6, :piece), 10), counted(5, 5, 2, each(1.5, 4), 0)]
+  noted = each(List<Replacement>(), [replaced(4, on: 5, (2, :piece))])
+  [only] = settled([short(4, (3, :piece), of: (6, :piece))], lines, noted) else panic("there's one")
+  expect only.expected() == 10 and not only.is_estimate
+}
+
+test "comparing a counted line with kilos still takes an average" {
+  lines = [billed(4, 4, (6, :kilo), 10), counted(5, 5, 1, 1.5, 0)]
+  [only] = settled([short(4, (2, :kilo), of: (6, :kilo))], lines) else panic("there's one")
+  expect only.expected() == 8 and only.is_estimate
 }

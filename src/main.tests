@@ -785,6 +785,47 @@ test "pieces are refused unless they're a whole number for a weight that convert
   })
 }
 
+// Notes that sea bass was refused on a day of November, and returns the problem's id.
+fn refuse_bass(quantity: Int = 1, of: Int = 6, on: Int = 2, unit: Str = "piece") -> Int {
+  noted = json.object()
+    .put("product_id", bass)
+    .put("day", "2026-11-{on.zero_pad(2)}")
+    .put("kind", "refused")
+    .put("quantity", quantity)
+    .put("unit", unit)
+    .put("ordered", of)
+  add("/problems", noted.finish())
+}
+
+// Enters an invoice for the length of the scene.
+fn with_invoice(body: Str, scene: fn()) {
+  id = add("/invoices", body)
+  scene()
+  delete("/invoices/{id}")
+}
+
+fn verdict(id: Int) -> Text {
+  "{standing(id)} {if problem(id).json_at("is_estimate") == "true" { "estimate" } else { "exact" }}"
+}
+
+test "a piece that a counted line left off isn't claimed" {
+  with_bass(() => {
+    id = refuse_bass()
+    with_invoice(paper("F-1", counted("6.6", 5)), () => { expect standing(id) == "settled 0.00" })
+
+    _ = add("/invoices", paper("F-1", line("6.6", "kilo", 28)))
+    expect verdict(id) == "owed 16.80 estimate"
+  })
+}
+
+test "a line with pieces is judged by its weight if the kitchen noted kilos" {
+  with_bass(() => {
+    id = refuse_bass(2, unit: "kilo")
+    _ = add("/invoices", paper("F-1", counted("6", 4)))
+    expect verdict(id) == "owed 56.00 exact"
+  })
+}
+
 // ## Drawn books, through the database
 // The server has to answer as if it had read every one of the supplier's rows, and no others.
 

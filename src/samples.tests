@@ -3,7 +3,7 @@ import time { Date }
 import ./books { CreditLine, CreditNote, Invoice, InvoiceLine, Problem, Product, Replacement }
 import ./calendar { Days }
 import ./money { Credit, UnitPrice }
-import ./units { PositiveQuantity, Quantity, Sizes, Thousandths, Unit }
+import ./units { Pieces, PositiveQuantity, Quantity, Sizes, Thousandths, Unit }
 
 pub type Measure = (Quantity, Unit)
 
@@ -69,6 +69,22 @@ pub fn billed(
     unit_price,
     ordered: ordered.map(each => each.0),
     ordered_unit: (ordered else goods).1,
+  }
+}
+
+// The same, for pieces that are billed by the kilo.
+pub fn counted(
+  first: Int,
+  last: Int,
+  pieces: Pieces,
+  kilos: Quantity,
+  unit_price: UnitPrice,
+  ordered: Measure? = none,
+) -> InvoiceLine {
+  InvoiceLine {
+    ..billed(first, last, (kilos, :kilo), unit_price, ordered),
+    pieces,
+    ordered_unit: ordered.map(each => each.1) else :piece,
   }
 }
 

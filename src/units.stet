@@ -76,6 +76,8 @@ pub fn Sizes.grains(self, quantity: Quantity, unit: Unit) -> Grains {
   quantity.units * @scale(unit)
 }
 
+pub fn Sizes.grains_in(self, pieces: Pieces) -> Grains { pieces * 1000 * @scale(:piece) }
+
 // Rounds to three places, so it's only for showing.
 pub fn Sizes.quantity(self, grains: Grains, unit: Unit) -> Thousandths {
   Thousandths.units(grains.mul_div(1, @scale(unit), :half_up) else never)
