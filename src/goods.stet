@@ -5,7 +5,7 @@ import ./allocation { Amount, Link, Marks }
 import ./billing { Billing }
 import ./books { CreditLine, Invoice, InvoiceLine, Problem, Replacement }
 import ./calendar { Days }
-import ./counts
+import ./counts { Weighing }
 import ./money { Euros }
 import ./rules { Paper }
 import ./units { Grains, Pieces, Quantity, Sizes, Thousandths, Unit }
@@ -45,11 +45,13 @@ pub data Movable { offer: Size, goods: Grains }
 // problem is worth. `open` has its open goods if none are moved.
 pub data Prospect { open: Grains, written_off: Euros? = none, likely: Euros = 0, spare: Euros = 0 }
 
-// `invoices_to_check` has the ids of those that may have billed its replacements unseen.
+// It has a `weighing` if its line is counted. `invoices_to_check` has the ids of those that may
+// have billed its replacements unseen.
 pub data Settlement {
   problem: Problem,
   sizes: Sizes,
   line: InvoiceLine?,
+  weighing: Weighing?,
   hold: Hold?,
   made_good: List<MadeGood> = [],
   movable: List<Movable> = [],
@@ -79,7 +81,33 @@ pub fn Settlement.expected(self) -> Euros? {
   if @hold == :billed_twice { return none }
   if @open() == 0 { return 0 }
   if @hold is not none { return none }
-  billing.value_of(@open(), @sizes, @line else panic("goods that weren't charged are all left off"))
+  @value_of(@open(), @line else panic("goods that weren't charged are all left off"))
+}
+
+// What its line charged for these goods.
+pub fn Settlement.value_of(self, goods: Grains, line: InvoiceLine) -> Euros {
+  weighing = @weighing else return billing.value_of(goods, @sizes, line)
+  weighing.value_of(goods, @sizes, line.unit_price)
+}
+
+// The goods that its line charged this amount for.
+fn Settlement.goods_costing(self, amount: Euros, line: InvoiceLine, rounding: Round) -> Grains {
+  if @weighing is some(weighing) {
+    return weighing.goods_worth(amount, @sizes, line.unit_price, rounding)
+  }
+
+  unit = @problem.unit
+  @sizes.grains(billing.quantity_worth(amount, unit, @sizes, line, rounding), unit)
+}
+
+// The open goods, in the unit that its line has a price for.
+pub fn Settlement.open_quantity(self, line: InvoiceLine) -> Thousandths {
+  weighing = @weighing else return @sizes.quantity(@open(), line.unit)
+  weighing.kilos_of(@open(), @sizes)
+}
+
+fn Settlement.is_weighed_by_average(self) -> Bool {
+  @weighing is some(weighing) and weighing.needs_average(@open(), @sizes)
 }
 
 // Whether a credit is due, or might be with another average or with the movable goods elsewhere.
@@ -140,12 +168,22 @@ fn priced(history: History, billings: [Billing], balances: [Balance?]) -> List<S
       and rules.has_its_line(each, history.lines, history.invoices)
   }
 
-  List.filled_by(history.problems.size, at => Settlement {
-    problem: history.problems[at],
-    sizes: history.sizes,
-    line: if billings[at] is :charged(line) { history.lines[line] } else { none },
-    hold: hold_of(billings[at], balances),
+  List.filled_by(history.problems.size, at => {
+    line: InvoiceLine? = if billings[at] is :charged(own) { history.lines[own] } else { none }
+    Settlement {
+      problem: history.problems[at],
+      sizes: history.sizes,
+      line,
+      weighing: weighing_of(line, history),
+      hold: hold_of(billings[at], balances),
+    }
   })
+}
+
+fn weighing_of(charged: InvoiceLine?, history: History) -> Weighing? {
+  line = try charged
+  pieces = try counts.pieces_of(line, history.problems, history.sizes)
+  Weighing { pieces, kilos: line.quantity }
 }
 
 fn hand_out(edit settlements: List<Settlement>, offers: [Offer], links: [Link]) {
@@ -177,7 +215,8 @@ fn hand_out(edit settlements: List<Settlement>, offers: [Offer], links: [Link]) 
   }
 }
 
-// The open goods are shown in their line's unit too, even if they're held.
+// The open goods are shown in their line's unit too, even if they're held. A counted line
+// doesn't need the product's sizes for that.
 fn open_goods(settlements: [Settlement], lacking: [Goods]) -> List<Goods> {
   proved require lacking.size == settlements.size
   claim result.size == lacking.size
@@ -188,7 +227,9 @@ fn open_goods(settlements: [Settlement], lacking: [Goods]) -> List<Goods> {
 
   var open = copy lacking
   for at, settlement in settlements {
-    if settlement.line is some(line) { _ = open[at].units.add(line.unit) }
+    if settlement.line is some(line) and settlement.weighing is none {
+      _ = open[at].units.add(line.unit)
+    }
   }
 
   open
@@ -201,7 +242,8 @@ fn mark_estimates(edit settlements: List<Settlement>, open: [Goods]) {
   }
 
   for at, edit settlement in settlements {
-    settlement.is_estimate = settlement.sizes.needs_average(open[at].units)
+    settlement.is_estimate =
+      settlement.sizes.needs_average(open[at].units) or settlement.is_weighed_by_average()
   }
 }
 
@@ -832,9 +874,8 @@ fn room_for_credits(settlements: [Settlement], planned: Map<Int, Prospect>) -> L
     kept = goods_worth(written_off else 0, open, settlement, price)
     closed.push(room(kept, at))
     paid_for.push(room(max(goods_worth(likely, open, settlement, price) - kept, 0), at))
-    more = billing.quantity_worth(spare, problem.unit, sizes, price, :floor)
-    hoped_for.push(room(sizes.grains(more, problem.unit), at))
-    if (written_off else likely) > billing.value_of(open, sizes, price) {
+    hoped_for.push(room(settlement.goods_costing(spare, price, :floor), at))
+    if (written_off else likely) > settlement.value_of(open, price) {
       rest.push(room(sizes.grains(problem.quantity, problem.unit), at))
     }
   }
@@ -848,9 +889,8 @@ fn room(grains: Amount, need: Size) -> Portion {
 
 // This is rounded up, but not past the `open` goods if those are worth enough.
 fn goods_worth(amount: Euros, open: Grains, settlement: Settlement, price: InvoiceLine) -> Grains {
-  (sizes, unit) = (settlement.sizes, settlement.problem.unit)
-  goods = sizes.grains(billing.quantity_worth(amount, unit, sizes, price, :ceiling), unit)
-  if amount <= billing.value_of(open, sizes, price) { min(goods, open) } else { goods }
+  goods = settlement.goods_costing(amount, price, :ceiling)
+  if amount <= settlement.value_of(open, price) { min(goods, open) } else { goods }
 }
 
 // Splits each credit line that has a quantity among the open goods that it covers.

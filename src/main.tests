@@ -811,7 +811,11 @@ fn verdict(id: Int) -> Text {
 test "a piece that a counted line left off isn't claimed" {
   with_bass(() => {
     id = refuse_bass()
-    with_invoice(paper("F-1", counted("6.6", 5)), () => { expect standing(id) == "settled 0.00" })
+    with_invoice(paper("F-1", counted("6.6", 5)), () => {
+      expect verdict(id) == "settled 0.00 exact"
+      expect problem(id).json_at("matches")
+        == `[{"by":"smaller_invoice","document":"F-1","quantity":1.000,"is_estimate":false}]`
+    })
 
     _ = add("/invoices", paper("F-1", line("6.6", "kilo", 28)))
     expect verdict(id) == "owed 16.80 estimate"
@@ -823,6 +827,56 @@ test "a line with pieces is judged by its weight if the kitchen noted kilos" {
     id = refuse_bass(2, unit: "kilo")
     _ = add("/invoices", paper("F-1", counted("6", 4)))
     expect verdict(id) == "owed 56.00 exact"
+  })
+}
+
+fn reminder_text() -> Text { admin().get("/suppliers/1/reminder").text_at("text") }
+
+test "an open piece is claimed at its line's average weight, and only the claim is rounded" {
+  with_bass(() => {
+    id = refuse_bass()
+    with_invoice(paper("F-1", counted("6.6", 6)), () => {
+      for sizes in [`{"average_piece_kilos":1.2}`, `{"average_piece_kilos":2}`] {
+        expect admin().put("/products/{bass}/sizes", sizes).status() == 204
+        expect verdict(id) == "owed 30.80 estimate"
+        expect problem(id).json_at("charged.open_quantity") == "1.100"
+        expect reminder_text().contains("1 pièce (1,1 kg) à 28,00 € le kg, soit 30,80 €")
+      }
+    })
+
+    _ = add("/invoices", paper("F-1", counted("7", 6)))
+    expect verdict(id) == "owed 32.66 estimate"
+    expect problem(id).json_at("charged.open_quantity") == "1.167"
+  })
+}
+
+test "a counted line billed a replacement only if it has more pieces than were ordered" {
+  with_bass(() => {
+    id = refuse_bass()
+    _ = add("/invoices", paper("F-1", counted("6.6", 6)))
+    _ = add("/problems/{id}/replacements", `{"day":"2026-11-03","quantity":1,"unit":"piece"}`)
+    with_invoice(paper("F-2", counted("6", 4, price: 30, ordered: 4), first: 3, last: 3), () => {
+      expect verdict(id) == "settled 0.00 exact"
+    })
+
+    _ = add("/invoices", paper("F-2", counted("4.9", 5, price: 30, ordered: 4), first: 3, last: 3))
+    expect verdict(id) == "owed 30.80 estimate"
+  })
+}
+
+test "a counted line may lump days, and a credit for several problems weighs none of them" {
+  with_bass(() => {
+    ids = [refuse_bass(), refuse_bass(on: 4)]
+    with_invoice(paper("F-1", counted("39", 28, ordered: 30), last: 6), () => {
+      for id in ids { expect verdict(id) == "settled 0.00 exact" }
+    })
+
+    _ = add("/invoices", paper("F-1", counted("39", 30, ordered: 30), last: 6))
+    for id in ids { expect verdict(id) == "owed 36.40 estimate" }
+
+    _ = add("/credit-notes", paper("AV-1", refund("2.4", "67.20", pieces: 2), last: 6))
+    whole = admin().get("/suppliers/1/statement")
+    expect whole.json_at("owed") == "5.60" and whole.json_at("is_estimate") == "true"
   })
 }
 

@@ -1,7 +1,6 @@
 // Finds what became of each of a supplier's problems: first its goods, and then the credit that's
 // due for the rest.
 import ./allocation { Allocation, Amount, Link, Marks }
-import ./billing
 import ./books { Books, CreditLine, Invoice, InvoiceLine, Problem, Product, Replacement }
 import ./goods { History, Prospect, Settlement }
 import ./money { Euros }
@@ -62,7 +61,7 @@ pub fn match_up(books: Books) -> Matches {
   )
   plan = plan_credits(lines, settle_goods(books, lines, Map()))
   settlements = settle_goods(books, lines, plan.credits)
-  apply_credits(lines, settlements, plan.marks)
+  apply_credits(lines, settlements, plan.marks(lines, settlements))
 }
 
 fn apply_credits(lines: [CreditLine], settlements: [Settlement], planned: Marks<Mark>) -> Matches {
@@ -355,8 +354,9 @@ fn cents_of(lines: [CreditLine]) -> List<Amount> { lines.map(line => Amount(line
 
 type Mark = exact | estimate
 
-// `credits` is by problem id. `marks` has each credit line and problem that an estimate can affect.
-data Plan { credits: Map<Int, Prospect>, marks: Marks<Mark> }
+// `credits` is by problem id. `links` are the trial's, whose offers are the goods that may move and
+// then, from `first_credit` on, the credit lines.
+data Plan { credits: Map<Int, Prospect>, links: List<Link>, first_credit: Size }
 
 fn plan_credits(lines: [CreditLine], drafts: [Settlement]) -> Plan {
   var offers = List<Amount>(), needs = List<Amount>(), links = List<Link>()
@@ -403,11 +403,18 @@ fn plan_credits(lines: [CreditLine], drafts: [Settlement]) -> Plan {
     prospect.spare = Euros.units(min(prospect.spare.units + left, needs[link.need]))
   }
 
-  own = drafts.map(each => mark_if(each.is_estimate))
-  marks = allocation.spread(Marks { offers: offers.map(_ => Set<Mark>()), needs: own }, links)
-  Plan { credits, marks: Marks { offers: marks.offers[first_credit..], needs: marks.needs } }
+  Plan { credits, links, first_credit }
+}
+
+// Marks each credit line and problem that an estimate can affect. The drafts won't do for this,
+// since whether a weight is an average depends on the pieces that end up open.
+fn Plan.marks(self, lines: [CreditLine], settlements: [Settlement]) -> Marks<Mark> {
+  offers = List.filled(@first_credit + lines.size, Set<Mark>())
+  needs = settlements.map(each => mark_if(each.is_estimate))
+  marks = allocation.spread(Marks { offers, needs }, @links)
+  Marks { offers: marks.offers[@first_credit..], needs: marks.needs }
 }
 
 fn cents_for(grains: Grains, draft: Settlement) -> Amount {
-  billing.value_of(grains, draft.sizes, draft.line else return 0).units
+  draft.value_of(grains, draft.line else return 0).units
 }

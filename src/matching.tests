@@ -1,4 +1,4 @@
-import ./samples { billed, credit, invoice, short }
+import ./samples { billed, counted, credit, invoice, short }
 import ./units { Sizes }
 
 fn product(id: Int) -> Product {
@@ -233,4 +233,23 @@ test "free goods go to a problem that's owed before one that was written off" {
   }
 
   expect after([], books) == ([0, 6], 0)
+}
+
+// ## Counted lines
+
+test "a weight's mark follows the pieces that end up open" {
+  // The free piece is for day 6, unless that's credited. Day 6's piece is all that its line billed.
+  books = Books {
+    products: [product(1)],
+    problems: [short(4, (1, :piece), of: (6, :piece)), short(6, (1, :piece), of: (1, :piece))],
+    invoices: [invoice(4, 8)],
+    invoice_lines: [counted(4, 4, 6, 6.6, 28), counted(6, 6, 1, 1.5, 28), counted(7, 7, 1, 1, 0)],
+  }
+
+  expect after([], books) == ([30.8, 0], 0)
+  expect match_up(books).findings.all(each => each.is_estimate)
+
+  credit_lines = [credit(6, 6, 42)]
+  expect after(credit_lines, books) == ([0, 0], 0)
+  expect not match_up(Books { ..books, credit_lines }).findings.any(each => each.is_estimate)
 }

@@ -133,7 +133,7 @@ fn entry(finding: Finding, replacements: [Replacement], names: Names) -> Entry {
       invoice: name_of(names.invoices, line.invoice_id),
       unit_price: line.unit_price,
       unit: line.unit,
-      open_quantity: settlement.sizes.quantity(settlement.open(), line.unit),
+      open_quantity: settlement.open_quantity(line),
     }),
     matches: settlement.made_good.map(each => goods_match(each, finding, names)) + credits,
     claimed_quantity: settlement.expected().map(_ => settlement.quantity(settlement.open())),

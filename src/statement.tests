@@ -1,7 +1,7 @@
 import json
 import ./books { InvoiceLine, Product }
 import ./drawn { Draw }
-import ./samples { billed, invoice, replaced, short }
+import ./samples { billed, counted, invoice, replaced, short }
 import ./units { Sizes, Weight }
 
 type Tenths = Int where 1 <= it <= 40
@@ -58,6 +58,19 @@ test "goods that are shown in the invoice's unit are an estimate, even while the
   }).problems else panic("there's one")
 
   expect entry.status == :needs_ordered_total and entry.charged?.open_quantity == 3.6
+  expect entry.is_estimate
+}
+
+test "pieces that wait for a counted line's order are shown at that line's average" {
+  sizes = Sizes { average_piece_kilos: 1.2 }
+  [entry] = of(Books {
+    products: [Product { id: 1, supplier_id: 1, name: "Bar", unit: :piece, sizes }],
+    problems: [short(4, (3, :piece), of: (10, :piece))],
+    invoices: [invoice(4, 8)],
+    invoice_lines: [counted(4, 8, 30, 39, 28)],
+  }).problems else panic("there's one")
+
+  expect entry.status == :needs_ordered_total and entry.charged?.open_quantity == 3.9
   expect entry.is_estimate
 }
 
