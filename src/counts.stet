@@ -1,5 +1,5 @@
 // Lines that are billed by weight, and say how many pieces that is.
-import ./books { InvoiceLine, Problem }
+import ./books { CreditLine, InvoiceLine, Problem }
 import ./money { Euros, UnitPrice }
 import ./units { Grains, Pieces, Quantity, Sizes, Thousandths, Unit }
 
@@ -22,23 +22,65 @@ fn is_a_count(unit: Unit, sizes: Sizes) -> Bool {
 
 // ## What pieces weigh
 
-// What the papers say about a problem's pieces. `pieces` and `kilos` are its counted line's.
-pub data Weighing { pieces: Pieces, kilos: Quantity }
+// What the papers say about a problem's pieces. `pieces` and `kilos` are its counted line's, and
+// `credits` are the lines that weigh it.
+pub data Weighing { pieces: Pieces, kilos: Quantity, credits: List<CreditLine> }
+
+// The credit lines that have pieces, and cover just one of a product's problems.
+pub fn for_one_problem(credit_lines: [CreditLine], problems: [Problem]) -> List<CreditLine> {
+  credit_lines.filter(line => {
+    line.pieces is not none and problems.count(each => line.covers(each)) == 1
+  })
+}
+
+// Returns none unless the problem's line is counted. `credits` come from `for_one_problem`.
+pub fn weigh(
+  problem: Problem,
+  line: InvoiceLine,
+  credits: [CreditLine],
+  problems: [Problem],
+  sizes: Sizes,
+) -> Weighing? {
+  pieces = try pieces_of(line, problems, sizes)
+  own = credits.filter(each => {
+    each.covers(problem) and 2 * grams_on(each) * pieces >= line.quantity.units * pieces_on(each)
+  })
+
+  Weighing { pieces, kilos: line.quantity, credits: own }
+}
+
+fn pieces_on(credit: CreditLine) -> Int { credit.pieces else 0 }
+
+fn grams_on(credit: CreditLine) -> Int { credit.quantity?.units else 0 }
+
+// The pieces that its credit lines count.
+pub fn Weighing.credited(self, sizes: Sizes) -> i128 {
+  i128(@credits.sum(pieces_on)) * sizes.grains_in(1)
+}
 
 // It's a fraction, since only a claim is rounded.
 data Grams { numerator: i128, denominator: i128 }
 
-fn Weighing.of_one_piece(self) -> Grams { Grams { numerator: @kilos.units, denominator: @pieces } }
+fn Weighing.of_one_piece(self) -> Grams {
+  if @credits.is_empty() {
+    return Grams { numerator: @kilos.units, denominator: @pieces }
+  }
+
+  Grams { numerator: @credits.sum(grams_on), denominator: @credits.sum(pieces_on) }
+}
 
 fn Weighing.weight_of(self, goods: Grains, sizes: Sizes) -> Grams {
-  if goods == sizes.grains_in(@pieces) { return Grams { numerator: @kilos.units, denominator: 1 } }
   piece = @of_one_piece()
-  Grams { numerator: piece.numerator * goods, denominator: piece.denominator * sizes.grains_in(1) }
+  (numerator, denominator) = (piece.numerator * goods, piece.denominator * sizes.grains_in(1))
+  is_whole_line = goods == sizes.grains_in(@pieces)
+    or (not @credits.is_empty() and numerator > denominator * @kilos.units)
+  if is_whole_line { return Grams { numerator: @kilos.units, denominator: 1 } }
+  Grams { numerator, denominator }
 }
 
 // Whether no paper gives the weight of just these pieces.
 pub fn Weighing.needs_average(self, goods: Grains, sizes: Sizes) -> Bool {
-  goods != 0 and goods != sizes.grains_in(@pieces)
+  goods != 0 and goods != sizes.grains_in(@pieces) and goods != @credited(sizes)
 }
 
 // Rounds to three places, so it's only for showing.

@@ -106,6 +106,10 @@ pub fn Settlement.open_quantity(self, line: InvoiceLine) -> Thousandths {
   weighing.kilos_of(@open(), @sizes)
 }
 
+fn Settlement.is_weighed_by(self, line: CreditLine) -> Bool {
+  @weighing is some(weighing) and weighing.credits.has(line)
+}
+
 fn Settlement.is_weighed_by_average(self) -> Bool {
   @weighing is some(weighing) and weighing.needs_average(@open(), @sizes)
 }
@@ -168,22 +172,22 @@ fn priced(history: History, billings: [Billing], balances: [Balance?]) -> List<S
       and rules.has_its_line(each, history.lines, history.invoices)
   }
 
+  credits = counts.for_one_problem(history.credit_lines, history.problems)
   List.filled_by(history.problems.size, at => {
+    problem = history.problems[at]
     line: InvoiceLine? = if billings[at] is :charged(own) { history.lines[own] } else { none }
     Settlement {
-      problem: history.problems[at],
+      problem,
       sizes: history.sizes,
       line,
-      weighing: weighing_of(line, history),
+      weighing: if line is some(own) {
+        counts.weigh(problem, own, credits, history.problems, history.sizes)
+      } else {
+        none
+      },
       hold: hold_of(billings[at], balances),
     }
   })
-}
-
-fn weighing_of(charged: InvoiceLine?, history: History) -> Weighing? {
-  line = try charged
-  pieces = try counts.pieces_of(line, history.problems, history.sizes)
-  Weighing { pieces, kilos: line.quantity }
 }
 
 fn hand_out(edit settlements: List<Settlement>, offers: [Offer], links: [Link]) {
@@ -893,7 +897,8 @@ fn goods_worth(amount: Euros, open: Grains, settlement: Settlement, price: Invoi
   if amount <= settlement.value_of(open, price) { min(goods, open) } else { goods }
 }
 
-// Splits each credit line that has a quantity among the open goods that it covers.
+// Splits each credit line that has a quantity among the open goods that it covers. One that weighs
+// a problem covers no other, and goes by its pieces.
 fn earmark_credits(history: History, edit settlements: List<Settlement>, open: [Goods]) {
   proved require open.size == settlements.size
   proved require every at, each in settlements {
@@ -915,7 +920,13 @@ fn earmark_credits(history: History, edit settlements: List<Settlement>, open: [
       positions(settlements, each => line.covers(each.problem)).filter(need => is_creditable[need])
     if takers.is_empty() { continue }
     lines.push(at)
-    portions.push(Portion { goods: Goods.of(history.sizes, quantity, unit), takers })
+    goods = if line.pieces is some(pieces) and settlements[takers[0]].is_weighed_by(line) {
+      Goods.counted(history.sizes, pieces)
+    } else {
+      Goods.of(history.sizes, quantity, unit)
+    }
+
+    portions.push(Portion { goods, takers })
   }
 
   shared = share(portions, open)

@@ -880,6 +880,69 @@ test "a counted line may lump days, and a credit for several problems weighs non
   })
 }
 
+test "a credit line gives its piece's weight, unless that's under half of the line's average" {
+  with_bass(() => {
+    id = refuse_bass()
+    _ = add("/invoices", paper("F-1", counted("6.6", 6)))
+    for (kilos, amount, expected, outcome) in [
+      ("0.95", "26.60", "26.60", "settled 0.00 exact"),
+      ("1.3", "36.40", "36.40", "settled 0.00 exact"),
+      ("0.95", "23.75", "26.60", "owed 2.85 exact"),
+      ("0.55", "15.40", "15.40", "settled 0.00 exact"),
+      ("0.549", "15.37", "30.80", "owed 15.43 estimate"),
+      ("0.5", "14", "30.80", "owed 16.80 estimate"),
+    ] {
+      note = add("/credit-notes", paper("AV-1", refund(kilos, amount)))
+      expect verdict(id) == outcome and problem(id).json_at("expected") == expected
+      expect admin().get("/suppliers/1/statement").json_at("unmatched_credits") == "[]"
+
+      delete("/credit-notes/{note}")
+      expect verdict(id) == "owed 30.80 estimate"
+    }
+  })
+}
+
+test "credit lines' weight is an average until they count all the open pieces" {
+  with_bass(() => {
+    id = refuse_bass(2)
+    _ = add("/invoices", paper("F-1", counted("6.6", 6)))
+    expect verdict(id) == "owed 61.60 estimate"
+
+    _ = add("/credit-notes", paper("AV-1", refund("1", "28")))
+    expect verdict(id) == "owed 28.00 estimate" and problem(id).json_at("expected") == "56.00"
+    expect reminder_text().contains("2 pièces (2 kg) à 28,00 € le kg, soit 56,00 €")
+
+    _ = add("/credit-notes", paper("AV-2", refund("1.25", "35")))
+    expect verdict(id) == "settled 0.00 exact" and problem(id).json_at("expected") == "63.00"
+  })
+}
+
+test "all of a line's pieces weigh what it says, whatever a credit note does" {
+  with_bass(() => {
+    id = refuse_bass(of: 1)
+    _ = add("/invoices", paper("F-1", counted("1.5", 1)))
+    expect verdict(id) == "owed 42.00 exact"
+
+    _ = add("/credit-notes", paper("AV-1", refund("1.2", "33.60")))
+    expect verdict(id) == "owed 8.40 exact"
+  })
+}
+
+test "a credit line weighs a problem that's entered after it, until its days have another" {
+  with_bass(() => {
+    _ = add("/credit-notes", paper("AV-1", refund("0.95", "26.60"), last: 6))
+    _ = add("/invoices", paper("F-1", counted("6.6", 6)))
+    id = refuse_bass()
+    expect verdict(id) == "settled 0.00 exact"
+
+    _ = add("/problems", spoiled_tomatoes.replace("2027-01-04", "2026-11-04"))
+    expect verdict(id) == "settled 0.00 exact"
+
+    _ = refuse_bass(on: 4)
+    expect verdict(id) == "owed 4.20 estimate"
+  })
+}
+
 // ## Drawn books, through the database
 // The server has to answer as if it had read every one of the supplier's rows, and no others.
 

@@ -1,4 +1,4 @@
-import ./samples { billed, counted, credit, invoice, short }
+import ./samples { billed, counted, credit, invoice, short, weighed }
 import ./units { Sizes }
 
 fn product(id: Int) -> Product {
@@ -252,4 +252,17 @@ test "a weight's mark follows the pieces that end up open" {
   credit_lines = [credit(6, 6, 42)]
   expect after(credit_lines, books) == ([0, 0], 0)
   expect not match_up(Books { ..books, credit_lines }).findings.any(each => each.is_estimate)
+}
+
+test "a credit line can't make the open pieces weigh more than their whole line" {
+  books = Books {
+    products: [product(1)],
+    problems: [short(4, (2, :piece), of: (3, :piece))],
+    invoices: [invoice(4, 4)],
+    invoice_lines: [counted(4, 4, 3, 3.3, 10)],
+  }
+
+  expect after([weighed(4, 1, 1.6, 16)], books) == ([16], 0)
+  expect after([weighed(4, 1, 2, 20)], books) == ([13], 0)
+  expect after([weighed(4, 2, 4, 40)], books) == ([0], 7)
 }

@@ -109,3 +109,8 @@ pub fn credit(
     amount,
   }
 }
+
+// The same, for pieces of one day that are credited by the kilo.
+pub fn weighed(on: Int, pieces: Pieces, kilos: Quantity, amount: Credit) -> CreditLine {
+  CreditLine { ..credit(on, on, amount, goods: (kilos, :kilo)), pieces }
+}
