@@ -1,4 +1,9 @@
-import ./samples { Measure, counted, short }
+import json
+import ./books { Books, Product }
+import ./money { Credit }
+import ./samples { Measure, counted, credit_note, invoice, replaced, short, weighed }
+import ./statement
+import ./units { Weight }
 
 const crates_of_four = Sizes { pieces_per_crate: 4, average_piece_kilos: 1.2 }
 
@@ -22,4 +27,94 @@ test "a line is counted if its order and the notes of its days are all counts" {
   // Other days don't matter, and nor does the unit of an order that isn't there.
   expect pieces_of(line, [plain, short(4, other, of: other)], sizes) == 5
   expect pieces_of(InvoiceLine { ..line, ordered_unit: unit }, [plain], sizes) == 5
+}
+
+// ## A fishmonger whose story is known
+// Four fish are ordered each day, and no two weigh the same. A replacement comes the next day, and
+// a credit is for one fish at its real weight, to the nearest cent.
+
+type Fate = fine | left_off | replaced | credited | forgotten
+type FishGrams = Int where 800 <= it <= 1600
+type Few = Int where 1 <= it <= 8
+
+data Fish { grams: FishGrams, fate: Fate }
+
+const per_kilo: UnitPrice = 28.35
+
+fn whole(count: Int) -> Measure { (Quantity(Thousandths(count)), :piece) }
+
+fn papers(deliveries: [[Fish; 4]], days_per_line: Int, average: Weight = 1.2) -> Books {
+  sizes = Sizes { average_piece_kilos: average }
+  var books = Books {
+    products: [Product { id: 1, supplier_id: 1, name: "Bar", unit: :piece, sizes }],
+    invoices: [invoice(0, 30)],
+    credit_notes: [credit_note()],
+  }
+
+  for day, all in deliveries {
+    refused = all.count(fish => fish.fate != :fine)
+    if refused > 0 {
+      books.problems.push(short(day, whole(refused), of: whole(4)))
+    }
+
+    brought = all.count(fish => fish.fate == :replaced)
+    if brought > 0 {
+      books.replacements.push(replaced(day, on: day + 1, whole(brought)))
+    }
+
+    for fish in all.filter(fish => fish.fate == :credited) {
+      cents = (fish.grams * per_kilo.units + 50_000) / 100_000
+      books.credit_lines.push(weighed(day, 1, Quantity.units(fish.grams), Credit.units(cents)))
+    }
+  }
+
+  for first in 0..deliveries.size by days_per_line {
+    end = min(first + days_per_line, deliveries.size)
+    billed = deliveries[first..end].flat_map(all => all.filter(fish => fish.fate != :left_off))
+    pieces = Pieces.of(billed.size) else continue
+    kilos = Quantity.units(billed.sum(fish => Int(fish.grams)))
+    books.invoice_lines.push(
+      counted(first, end - 1, pieces, kilos, per_kilo, whole(4 * (end - first)))
+    )
+  }
+
+  books
+}
+
+test "just the fish that were billed and not replaced are claimed, whatever the average is" (
+  deliveries: [[Fish; 4]; 8],
+  days_per_line: Few,
+  average: Weight,
+) {
+  found = statement.of(papers(deliveries, days_per_line))
+  due = deliveries.sum(all => all.count(fish => fish.fate is :credited | :forgotten))
+  expect found.problems.sum(each => each.claimed_quantity else panic("nothing waits"))
+    == Thousandths(due)
+  expect json.encode(found) == json.encode(statement.of(papers(deliveries, days_per_line, average)))
+}
+
+test "if no fish was forgotten, each claim is for just what its credited fish weighed" (
+  drawn: [[Fish; 4]; 8],
+  days_per_line: Few,
+) {
+  var deliveries = drawn
+  for edit all in deliveries {
+    for edit fish in all {
+      if fish.fate == :forgotten { fish.fate = :credited }
+    }
+  }
+
+  books = papers(deliveries, days_per_line)
+  for entry in statement.of(books).problems {
+    problem = entry.problem.value
+    credited = deliveries[problem.id].filter(fish => fish.fate == :credited)
+    grams = credited.sum(fish => Int(fish.grams))
+    expected = Euros.units(grams * per_kilo.units / 100_000)
+    expect entry.claimed_quantity == Thousandths(credited.size) and not entry.is_estimate
+    expect entry.expected == expected and (entry.charged?.open_quantity.units else 0) == grams
+
+    // Credits that were each rounded down may leave a cent.
+    paid = books.credit_lines.filter(line => line.covers(problem)).sum(line => Euros(line.amount))
+    expect entry.owed == max(expected - paid, 0)
+  }
 }

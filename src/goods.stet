@@ -106,6 +106,12 @@ pub fn Settlement.open_quantity(self, line: InvoiceLine) -> Thousandths {
   weighing.kilos_of(@open(), @sizes)
 }
 
+// How much of it the credit lines that weigh it count. While it's held, they wait.
+fn Settlement.weighed(self) -> Grains {
+  (some(weighing), none) = (@weighing, @hold) else return 0
+  Grains(min(weighing.credited(@sizes), @sizes.grains(@problem.quantity, @problem.unit)))
+}
+
 fn Settlement.is_weighed_by(self, line: CreditLine) -> Bool {
   @weighing is some(weighing) and weighing.credits.has(line)
 }
@@ -120,7 +126,8 @@ pub fn Settlement.may_be_credited(self) -> Bool {
 }
 
 // Returns a settlement for each problem. `planned` has the credit that problems are likely to get,
-// by their ids, and their goods are left open if there's a choice.
+// by their ids, and their goods are left open if there's a choice. So are pieces that a credit line
+// weighs, even with no plan, since a plan is in money and theirs is at a weight of their own.
 pub fn settle(history: History, planned: Map<Int, Prospect>) -> List<Settlement> {
   proved require is_of_one_product(history)
   claim result.map(each => each.problem) == history.problems
@@ -135,7 +142,8 @@ pub fn settle(history: History, planned: Map<Int, Prospect>) -> List<Settlement>
   offers = offers_of(history, billings, balances, free_lines, invoiced)
   portions = offers.map(offer => offer.portion)
   needs = shortfalls(history)
-  shared = share(portions, needs, room_for_credits(settlements, planned))
+  cramped = cramped_of(settlements, portions, needs)
+  shared = share(portions, needs, room_for_credits(settlements, planned, cramped))
   hand_out(edit settlements, offers, shared.links)
 
   spec handed_out = settlements
@@ -864,27 +872,44 @@ fn find_hidden(
 // ## Credited goods
 
 // These come after the real offers, so they only make those move to other problems. They ask first
-// for the goods that were open when a problem was written off, then for those that each credit pays
-// for, then for those that a spare credit could pay for in full, and then for the rest of each
-// problem that needed room. A credit that fits moves nothing, or paying for what's open would open
-// more.
-fn room_for_credits(settlements: [Settlement], planned: Map<Int, Prospect>) -> List<Portion> {
-  var closed = List<Portion>(), paid_for = List<Portion>()
+// for the goods that were open when a problem was written off, then for the pieces that were
+// weighed, then for those that each credit pays for, then for those that a spare credit could pay
+// for in full, and then for the rest of each problem that needed room. A credit that fits moves
+// nothing, or paying for what's open would open more.
+fn room_for_credits(
+  settlements: [Settlement],
+  planned: Map<Int, Prospect>,
+  cramped: Set<Size>,
+) -> List<Portion> {
+  var closed = List<Portion>(), counted = List<Portion>(), paid_for = List<Portion>()
   var hoped_for = List<Portion>(), rest = List<Portion>()
   for at, settlement in settlements {
     Settlement { problem, sizes, line, .. } = settlement
-    Prospect { open, written_off, likely, spare } = planned.get(problem.id) else continue
+    pieces = settlement.weighed()
+    if pieces == 0 and not planned.has(problem.id) { continue }
+    Prospect { open, written_off, likely, spare } =
+      (planned.get(problem.id) else Prospect { open: 0 })
     price = line else panic("only what was charged is credited")
     kept = goods_worth(written_off else 0, open, settlement, price)
     closed.push(room(kept, at))
-    paid_for.push(room(max(goods_worth(likely, open, settlement, price) - kept, 0), at))
+    if pieces > kept { counted.push(room(pieces - kept, at)) }
+    paid = goods_worth(likely, open, settlement, price)
+    paid_for.push(room(max(paid - max(kept, pieces), 0), at))
     hoped_for.push(room(settlement.goods_costing(spare, price, :floor), at))
-    if (written_off else likely) > settlement.value_of(open, price) {
+    if (written_off else likely) > settlement.value_of(open, price) or cramped.has(at) {
       rest.push(room(sizes.grains(problem.quantity, problem.unit), at))
     }
   }
 
-  closed + paid_for + hoped_for + rest
+  closed + counted + paid_for + hoped_for + rest
+}
+
+// The problems that have fewer pieces open than were weighed, unless goods are moved.
+fn cramped_of(settlements: [Settlement], portions: [Portion], needs: [Goods]) -> Set<Size> {
+  weighed = positions(settlements, each => each.weighed() > 0)
+  if weighed.is_empty() { return Set() }
+  unmoved = share(portions, needs).lacking
+  Set.of(weighed.filter(at => unmoved[at].grains < settlements[at].weighed()))
 }
 
 fn room(grains: Amount, need: Size) -> Portion {

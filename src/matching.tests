@@ -266,3 +266,24 @@ test "a credit line can't make the open pieces weigh more than their whole line"
   expect after([weighed(4, 1, 2, 20)], books) == ([13], 0)
   expect after([weighed(4, 2, 4, 40)], books) == ([0], 7)
 }
+
+// Two pieces were refused on each of days 4 and 6, and the week's line left two off.
+fn lumped_fish() -> Books {
+  Books {
+    products: [product(1)],
+    problems: [4, 6].map(on => short(on, (2, :piece), of: (6, :piece))),
+    invoices: [invoice(4, 8)],
+    invoice_lines: [counted(4, 8, 28, 36.4, 28.35, ordered: (30, :piece))],
+  }
+}
+
+test "a credit that's rounded up doesn't take part of a piece that another one weighed" {
+  lines = [weighed(4, 1, 1.001, 28.38), weighed(6, 1, 1.2, 34.02)]
+  expect after(lines, lumped_fish()) == ([0, 0], 0.01)
+}
+
+test "a weighed piece doesn't split what a counted line left off" {
+  expect after([], lumped_fish()) == ([0, 73.71], 0)
+  expect after([weighed(4, 1, 1, 28.35)], lumped_fish()) == ([28.35, 0], 0)
+  expect after([weighed(6, 1, 1, 28.35)], lumped_fish()) == ([0, 28.35], 0)
+}
