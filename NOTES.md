@@ -1,7 +1,11 @@
 # Notes
 
 ## Open questions
-None.
+- Should a line's claims together be held to its weight? Each is, as the ticket says. But if a credit
+  weighs one problem's fish as heavy, another's on that line is still estimated at the line's average, so
+  the two can come to more than was billed.
+- Should a last cent be forgiven? Only the claim is rounded, so several fish that are each credited to
+  the nearest cent can leave one owed. It's asked for until it's written off.
 
 ## Rules that must always hold
 1. We claim at the price that was charged for that delivery, whatever the price is now.
@@ -71,6 +75,10 @@ None.
 - A shortage and a refusal on one day are two problems, so a credit line for that day weighs neither. A
   problem that's settled or written off counts there too.
 - A problem that waits for its line's `ordered` shows its weight by the same rules as a claim.
+- If lumped goods could be for several problems, the pieces that a credit line weighs stay open first,
+  after those of a write-off.
+- An average weight also marks the problems that its goods or its credits could have been for, even if
+  they have nothing open. It doesn't mark one that only has a replacement on that line's days.
 
 **Limits of matching**
 - A line only gives a total, so billing a replacement and leaving other goods off can cancel out. The
@@ -84,6 +92,11 @@ None.
   asks for the difference in price, sometimes with no unmatched credit to show it. That can also follow a
   reminder that was paid in full, if an earlier credit had moved the free line. Noting each replacement
   at the door avoids this.
+- Weighed pieces have a price of their own, so the same goes for what a counted line left off, if a
+  credit weighs one of its problems. A later credit that lumps days can then leave the difference in
+  weight owed. Entering each credit for its own day avoids this.
+- If a credit moved what a line left off, and one of its problems is then written off, a later lump sum
+  may move it again and leave part of a paid reminder owed. Entering that day by day avoids it too.
 - If an earlier credit split what a line left off, a supplier that pays in full may still be asked for a
   cent or so, by rounding.
 

@@ -1,8 +1,10 @@
 import json
 import ./books { Books, Product }
+import ./drawn { Draw }
+import ./matching
 import ./money { Credit }
 import ./samples { Measure, counted, credit_note, invoice, replaced, short, weighed }
-import ./statement
+import ./statement { Match }
 import ./units { Weight }
 
 const crates_of_four = Sizes { pieces_per_crate: 4, average_piece_kilos: 1.2 }
@@ -27,6 +29,56 @@ test "a line is counted if its order and the notes of its days are all counts" {
   // Other days don't matter, and nor does the unit of an order that isn't there.
   expect pieces_of(line, [plain, short(4, other, of: other)], sizes) == 5
   expect pieces_of(InvoiceLine { ..line, ordered_unit: unit }, [plain], sizes) == 5
+}
+
+test "a counted line makes good just what that many pieces would" (draw: Draw) {
+  books = Books { ..drawn.of_supplier(draw.books_with_pieces(), each(1, 2)), credit_lines: [] }
+  var by_the_piece = copy books
+  for edit line in by_the_piece.invoice_lines {
+    product = books.products.first_where(each => each.id == line.product_id) else never
+    problems = books.problems.filter(each => each.product_id == product.id)
+    pieces = pieces_of(line, problems, product.sizes) else continue
+    line = InvoiceLine { ..line, quantity: whole(pieces).0, unit: :piece, pieces: none }
+  }
+
+  plain = statement.of(by_the_piece).problems
+  for at, entry in statement.of(books).problems {
+    expect entry.matches.map(each => Match { ..each, is_estimate: plain[at].is_estimate })
+      == plain[at].matches
+    expect entry.invoices_to_check == plain[at].invoices_to_check
+    expect entry.is_estimate or not plain[at].is_estimate
+  }
+}
+
+test "pieces change nothing on a line that isn't counted, or that weighs no problem" (draw: Draw) {
+  books = drawn.of_supplier(draw.books_with_pieces(), each(1, 2))
+  var plain = copy books
+  for edit line in plain.invoice_lines {
+    product = books.products.first_where(each => each.id == line.product_id) else never
+    problems = books.problems.filter(each => each.product_id == product.id)
+    line.pieces = pieces_of(line, problems, product.sizes)
+  }
+
+  weighings = matching.match_up(books).findings.filter_map(each => each.settlement.weighing)
+  for edit line in plain.credit_lines {
+    if not weighings.any(each => each.credits.has(line)) { line.pieces = none }
+  }
+
+  expect json.encode(statement.of(books)) == json.encode(statement.of(plain))
+}
+
+test "no more pieces are claimed than a line billed, and no claim is for more than it charged" (
+  draw: Draw,
+) {
+  books = drawn.of_supplier(draw.books_with_pieces(), each(1, 2))
+  all = matching.match_up(books).findings.map(each => each.settlement)
+  for own in all {
+    (some(line), some(weighing), none) = (own.line, own.weighing, own.hold) else continue
+    expect all.filter(each => each.line == line).sum(each => Int(each.open()))
+      <= own.sizes.grains_in(weighing.pieces)
+    expect (own.expected() else never).units * 100_000
+      <= line.quantity.units * line.unit_price.units
+  }
 }
 
 // ## A fishmonger whose story is known
@@ -94,10 +146,10 @@ test "just the fish that were billed and not replaced are claimed, whatever the 
 }
 
 test "if no fish was forgotten, each claim is for just what its credited fish weighed" (
-  drawn: [[Fish; 4]; 8],
+  story: [[Fish; 4]; 8],
   days_per_line: Few,
 ) {
-  var deliveries = drawn
+  var deliveries = story
   for edit all in deliveries {
     for edit fish in all {
       if fish.fate == :forgotten { fish.fate = :credited }

@@ -5,8 +5,8 @@ import ./books {
   Books, CreditLine, CreditNote, Invoice, InvoiceLine, Problem, Product, ProblemKind, Replacement,
 }
 import ./money { Credit, UnitPrice }
-import ./samples { Measure, billed, credit, day, days, replaced, short }
-import ./units { Quantity, Sizes, Unit }
+import ./samples { Measure, billed, credit, day, days, replaced, short, weighed }
+import ./units { Pieces, PositiveQuantity, Quantity, Sizes, Unit }
 
 // A failing test shrinks `day_count`, and not the rest.
 pub data Draw { seed: u64, day_count: DayCount }
@@ -38,6 +38,49 @@ pub fn Draw.books(self) -> Books {
   }
 
   clerk.books
+}
+
+// The same books, with most of their lines by the kilo and with `pieces`. Some problems also get a
+// credit line of their own, which may weigh them.
+pub fn Draw.books_with_pieces(self) -> Books {
+  var books = @books(), rng = random.new(@seed)
+  for edit line in books.invoice_lines {
+    if not rng.chance(0.8) { continue }
+    sizes = books.products[line.product_id - 1].sizes
+    pieces = Pieces(sizes.quantity(sizes.grains(line.quantity, line.unit), :piece).to_int(:ceiling))
+    line = InvoiceLine { ..line, quantity: weight_of(pieces, edit rng), unit: :kilo, pieces }
+  }
+
+  for edit line in books.credit_lines {
+    quantity = line.quantity else continue
+    pieces = Pieces(quantity.to_int(:floor))
+    line = CreditLine { ..line, quantity: weight_of(pieces, edit rng), unit: :kilo, pieces }
+  }
+
+  for problem in books.problems {
+    if not rng.chance(0.3) { continue }
+    product = books.products[problem.product_id - 1]
+    note = books.credit_notes.first_where(each => {
+      each.supplier_id == product.supplier_id and each.days.has(problem.day)
+    }) else continue
+
+    pieces = Pieces(rng.between(1, 2))
+    kilos = weight_of(pieces, edit rng)
+    line = weighed(Int(problem.day.day), pieces, kilos, Credit.units(kilos.units / 5))
+    books.credit_lines.push(CreditLine { ..line, credit_note_id: note.id, product_id: product.id })
+  }
+
+  books.credit_lines.sort_by(line => line.credit_note_id)
+  books
+}
+
+fn weight_of(pieces: Pieces, edit rng: Rng) -> PositiveQuantity {
+  PositiveQuantity.units(rng.between(200 * pieces, 700 * pieces))
+}
+
+// The test is run with and without pieces.
+pub fn Draw.any_books(self) -> Books {
+  if each(false, true) { @books_with_pieces() } else { @books() }
 }
 
 fn products() -> List<Product> {

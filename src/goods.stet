@@ -227,8 +227,8 @@ fn hand_out(edit settlements: List<Settlement>, offers: [Offer], links: [Link]) 
   }
 }
 
-// The open goods are shown in their line's unit too, even if they're held. A counted line
-// doesn't need the product's sizes for that.
+// The open goods are shown in their line's unit too, even if they're held. A counted line weighs
+// them as pieces.
 fn open_goods(settlements: [Settlement], lacking: [Goods]) -> List<Goods> {
   proved require lacking.size == settlements.size
   claim result.size == lacking.size
@@ -239,9 +239,8 @@ fn open_goods(settlements: [Settlement], lacking: [Goods]) -> List<Goods> {
 
   var open = copy lacking
   for at, settlement in settlements {
-    if settlement.line is some(line) and settlement.weighing is none {
-      _ = open[at].units.add(line.unit)
-    }
+    line = settlement.line else continue
+    _ = open[at].units.add(if settlement.weighing is none { line.unit } else { :piece })
   }
 
   open

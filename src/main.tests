@@ -1015,7 +1015,7 @@ fn delete(path: Str) { expect admin().delete(path).status() == 204 }
 
 test "the database gives the same reports as the whole books do" (seed: u64) {
   set_time_limit(120s)
-  var books = Draw { seed, day_count: 30 }.books()
+  var books = Draw { seed, day_count: 30 }.any_books()
   with_server(() => {
     enter(books)
     expect_reports_of(books)

@@ -112,7 +112,7 @@ test "paying a first reminder settles it to the cent, and moves no goods" (
   given_up: [u8?; 3],
   answer: Answer,
 ) {
-  var books = Books { ..drawn.of_supplier(draw.books(), 1), credit_lines: [] }
+  var books = Books { ..drawn.of_supplier(draw.any_books(), 1), credit_lines: [] }
   write_off(edit books, given_up)
   before = statement.of(books)
   pay(edit books, before.problems.filter(each => each.owed > 0), answer)
@@ -123,8 +123,8 @@ test "paying a first reminder settles it to the cent, and moves no goods" (
 
 // An earlier credit may have moved a free line to another price. NOTES.md has that limit,
 // so these books have no free lines.
-fn pay_a_later_reminder(draw: Draw, given_up: [u8?], answer: Answer) {
-  var books = drawn.of_supplier(draw.books(), 1)
+fn pay_a_later_reminder(all: Books, given_up: [u8?], answer: Answer) {
+  var books = drawn.of_supplier(all, 1)
   books.invoice_lines.retain(line => line.unit_price > 0)
   write_off(edit books, given_up)
   pay(edit books, statement.of(books).problems.filter(each => each.owed > 0), answer)
@@ -140,11 +140,21 @@ test "a supplier that pays a later reminder isn't asked again" (
   given_up: [u8?; 3],
   answer: Answer,
 ) {
-  pay_a_later_reminder(draw, given_up, answer)
+  pay_a_later_reminder(draw.books(), given_up, answer)
+}
+
+// A credit line that weighs a problem gives its pieces a price of their own, so that limit holds
+// for those too, unless each sum names its day.
+test "nor is one whose lines are counted" (draw: Draw, given_up: [u8?; 3], answer: Answer) {
+  var books = draw.books_with_pieces()
+  pay_a_later_reminder(books, given_up, :day_by_day)
+
+  for edit line in books.credit_lines { line.pieces = none }
+  pay_a_later_reminder(books, [], answer)
 }
 
 test "paying doesn't trade goods with a problem that was written off" {
-  pay_a_later_reminder(Draw { seed: 28, day_count: 28 }, [], :lump_sum)
-  pay_a_later_reminder(Draw { seed: 360610102773891763, day_count: 28 }, [], :by_item)
-  pay_a_later_reminder(Draw { seed: 201, day_count: 27 }, [], :by_item)
+  pay_a_later_reminder(Draw { seed: 28, day_count: 28 }.books(), [], :lump_sum)
+  pay_a_later_reminder(Draw { seed: 360610102773891763, day_count: 28 }.books(), [], :by_item)
+  pay_a_later_reminder(Draw { seed: 201, day_count: 27 }.books(), [], :by_item)
 }

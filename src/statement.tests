@@ -10,7 +10,7 @@ test "across products, what isn't marked as an estimate is the same whatever pie
   draw: Draw,
   averages: [Tenths; 3],
 ) {
-  books = drawn.of_supplier(draw.books(), 1)
+  books = drawn.of_supplier(draw.any_books(), 1)
   var reweighed = copy books
   for at, edit product in reweighed.products {
     if product.sizes.average_piece_kilos is none { continue }
