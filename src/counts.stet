@@ -1,11 +1,16 @@
 // Lines that are billed by weight, and say how many pieces that is.
 import ./books { CreditLine, InvoiceLine, Problem }
 import ./money { Euros, UnitPrice }
+import ./rules
 import ./units { Grains, Pieces, Quantity, Sizes, Thousandths, Unit }
+
+part proofs/counts
 
 // Returns the line's pieces if it's counted, and none if it's judged by its quantity. The problems
 // are its product's.
 pub fn pieces_of(line: InvoiceLine, problems: [Problem], sizes: Sizes) -> Pieces? {
+  claim result == if rules.is_counted(line, problems, sizes) { line.pieces } else { none }
+
   pieces = try line.pieces
   is_counted = (line.ordered is none or is_a_count(line.ordered_unit, sizes))
     and problems.all(each => {
@@ -28,6 +33,8 @@ pub data Weighing { pieces: Pieces, kilos: Quantity, credits: List<CreditLine> }
 
 // The credit lines that have pieces, and cover just one of a product's problems.
 pub fn for_one_problem(credit_lines: [CreditLine], problems: [Problem]) -> List<CreditLine> {
+  claim result == credit_lines.filter(line => rules.counts_for_one(line, problems))
+
   credit_lines.filter(line => {
     line.pieces is not none and problems.count(each => line.covers(each)) == 1
   })
@@ -41,6 +48,14 @@ pub fn weigh(
   problems: [Problem],
   sizes: Sizes,
 ) -> Weighing? {
+  claim (result is not none) == rules.is_counted(line, problems, sizes)
+  claim if result is some(weighing) {
+    line.pieces == weighing.pieces
+      and line.quantity == weighing.kilos
+      and weighing.credits
+        == credits.filter(each => rules.names(each, problem) and rules.is_heavy_enough(each, line))
+  }
+
   pieces = try pieces_of(line, problems, sizes)
   own = credits.filter(each => {
     each.covers(problem) and 2 * grams_on(each) * pieces >= line.quantity.units * pieces_on(each)
@@ -58,11 +73,13 @@ pub fn Weighing.credited(self, sizes: Sizes) -> i128 {
   i128(@credits.sum(pieces_on)) * sizes.grains_in(1)
 }
 
+fn Weighing.is_credited(self) -> Bool { @credits.sum(pieces_on) > 0 }
+
 // It's a fraction, since only a claim is rounded.
 data Grams { numerator: i128, denominator: i128 }
 
 fn Weighing.of_one_piece(self) -> Grams {
-  if @credits.is_empty() {
+  if not @is_credited() {
     return Grams { numerator: @kilos.units, denominator: @pieces }
   }
 
@@ -72,8 +89,8 @@ fn Weighing.of_one_piece(self) -> Grams {
 fn Weighing.weight_of(self, goods: Grains, sizes: Sizes) -> Grams {
   piece = @of_one_piece()
   (numerator, denominator) = (piece.numerator * goods, piece.denominator * sizes.grains_in(1))
-  is_whole_line = goods == sizes.grains_in(@pieces)
-    or (not @credits.is_empty() and numerator > denominator * @kilos.units)
+  is_whole_line =
+    goods == sizes.grains_in(@pieces) or (@is_credited() and numerator > denominator * @kilos.units)
   if is_whole_line { return Grams { numerator: @kilos.units, denominator: 1 } }
   Grams { numerator, denominator }
 }
@@ -91,6 +108,8 @@ pub fn Weighing.kilos_of(self, goods: Grains, sizes: Sizes) -> Thousandths {
 
 // It's rounded down, like any other claim.
 pub fn Weighing.value_of(self, goods: Grains, sizes: Sizes, per_kilo: UnitPrice) -> Euros {
+  claim result.units == rules.due_by_weight(goods, self, per_kilo.units, sizes)
+
   weight = @weight_of(goods, sizes)
   Euros.units(Int(weight.numerator * per_kilo.units / (100_000 * weight.denominator)))
 }

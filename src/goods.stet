@@ -178,6 +178,7 @@ fn priced(history: History, billings: [Billing], balances: [Balance?]) -> List<S
       and each.made_good.is_empty()
       and is_read_from(each, billings[at], history, balances)
       and rules.has_its_line(each, history.lines, history.invoices)
+      and rules.has_its_weighing(each, history.problems, history.credit_lines)
   }
 
   credits = counts.for_one_problem(history.credit_lines, history.problems)
@@ -234,7 +235,9 @@ fn open_goods(settlements: [Settlement], lacking: [Goods]) -> List<Goods> {
   claim result.size == lacking.size
   claim every at, each in result {
     (every unit in lacking[at].units { each.units.has(unit) })
-      and if settlements[at].line is some(line) { each.units.has(line.unit) }
+      and if settlements[at].line is some(line) {
+        each.units.has(if settlements[at].weighing is none { line.unit } else { :piece })
+      }
   }
 
   var open = copy lacking
@@ -249,7 +252,9 @@ fn open_goods(settlements: [Settlement], lacking: [Goods]) -> List<Goods> {
 fn mark_estimates(edit settlements: List<Settlement>, open: [Goods]) {
   claim have_same_goods(settlements, old settlements)
   claim every at, each in settlements {
-    at < open.size and each.is_estimate == each.sizes.needs_average(open[at].units)
+    at < open.size
+      and each.is_estimate
+        == (each.sizes.needs_average(open[at].units) or rules.has_an_average_weight(each))
   }
 
   for at, edit settlement in settlements {
@@ -637,7 +642,7 @@ fn find_on_invoices(history: History, balances: [Balance?], free_lines: [Invoice
 
   prove every at, each in replacements {
     given_to(at, shared.links) - given_from(listed.size, at, shared.links)
-      <= rules.free_on(each.day, history.lines, sizes)
+      <= free_on(each.day, history.lines, history)
   } by {
     free_at_most(history, free_lines, portions, brought, shared, at)
   }
@@ -669,7 +674,7 @@ fn unnoted_goods(history: History, free_lines: [InvoiceLine], unnoted: [Goods]) 
   proved require is_of_one_product(history)
   proved require free_lines == history.lines.filter(line => line.unit_price == 0)
   proved require keeps_free_lines(unnoted, free_lines, history)
-  proved require every at, line in free_lines { unnoted[at].units.has(line.unit) }
+  proved require every at, line in free_lines { unnoted[at].units.has(unit_of(line, history)) }
   claim offer_the_free_lines(result, history)
   claim carry_the_free_lines_units(result, history)
   claim every offer in result {
@@ -682,7 +687,8 @@ fn unnoted_goods(history: History, free_lines: [InvoiceLine], unnoted: [Goods]) 
   offers =
     List.filled_by(free_lines.size, at => unnoted_offer(history, free_lines[at], unnoted[at]))
   prove every at, line in free_lines {
-    is_free_offer(offers[at], line, history) and offers[at].portion.goods.units.has(line.unit)
+    is_free_offer(offers[at], line, history)
+      and offers[at].portion.goods.units.has(unit_of(line, history))
   }
 
   offers
@@ -944,7 +950,8 @@ fn earmark_credits(history: History, edit settlements: List<Settlement>, open: [
       positions(settlements, each => line.covers(each.problem)).filter(need => is_creditable[need])
     if takers.is_empty() { continue }
     lines.push(at)
-    goods = if line.pieces is some(pieces) and settlements[takers[0]].is_weighed_by(line) {
+    goods = if line.pieces is some(pieces)
+        and takers.all(need => settlements[need].is_weighed_by(line)) {
       Goods.counted(history.sizes, pieces)
     } else {
       Goods.of(history.sizes, quantity, unit)

@@ -6,7 +6,7 @@ import ./goods { History, Prospect, Settlement }
 import ./money { Euros }
 import ./rules
 import ./sums
-import ./units { Grains }
+import ./units { Grains, Sizes }
 
 part proofs/matching
 
@@ -31,6 +31,9 @@ pub fn match_up(books: Books) -> Matches {
   // Each problem appears once, with the only line that charged for it.
   claim rules.has_each_problem(all, books.products, books.problems)
   claim every each in all { rules.is_priced(each, books) }
+
+  // Pieces on a counted line go by its weight, and by that of the credit lines that weigh them.
+  claim every each in all { rules.is_weighed(each, books) }
 
   // Goods that were left off or replaced aren't claimed, and those that no paper made good are.
   claim every each in all { rules.claims_nothing_made_good(each, all, books) }
@@ -409,6 +412,10 @@ fn plan_credits(lines: [CreditLine], drafts: [Settlement]) -> Plan {
 // Marks each credit line and problem that an estimate can affect. The drafts won't do for this,
 // since whether a weight is an average depends on the pieces that end up open.
 fn Plan.marks(self, lines: [CreditLine], settlements: [Settlement]) -> Marks<Mark> {
+  require @links.all(
+    link => link.offer < @first_credit + lines.size and link.need < settlements.size
+  )
+
   offers = List.filled(@first_credit + lines.size, Set<Mark>())
   needs = settlements.map(each => mark_if(each.is_estimate))
   marks = allocation.spread(Marks { offers, needs }, @links)

@@ -3,6 +3,7 @@
 import time { Date }
 import ./books { Books, CreditLine, Invoice, InvoiceLine, Problem, Product, Replacement }
 import ./calendar { Days }
+import ./counts { Weighing }
 import ./goods { Settlement, Source }
 import ./matching { Finding, Matches, Unmatched }
 import ./statement { Entry, Statement }
@@ -77,7 +78,128 @@ pub spec fn is_waiting(settlement: Settlement) -> Bool {
 pub spec fn due(settlement: Settlement) -> Int {
   line = settlement.line else return 0
   if settlement.hold is not none { return 0 }
+  if settlement.weighing is some(weighing) {
+    return due_by_weight(open(settlement), weighing, line.unit_price.units, settlement.sizes)
+  }
+
   open(settlement) * line.unit_price.units / (100_000 * settlement.sizes.scale(line.unit))
+}
+
+// ## Counted lines
+// The problems here are those of the line's product.
+
+pub spec fn is_counted(line: InvoiceLine, problems: [Problem], sizes: Sizes) -> Bool {
+  line.pieces is not none
+    and (line.ordered is none or sizes.is_exact(line.ordered_unit, :piece))
+    and every each in problems {
+      if is_during(each.day, line.days) {
+        sizes.is_exact(each.unit, :piece) and sizes.is_exact(each.ordered_unit, :piece)
+      }
+    }
+}
+
+// The goods that the line is judged to have billed.
+pub spec fn billed(line: InvoiceLine, problems: [Problem], sizes: Sizes) -> Int {
+  claim result >= 0
+
+  if line.pieces is some(pieces) and is_counted(line, problems, sizes) {
+    sizes.grains_in(pieces)
+  } else {
+    sizes.grains(line.quantity, line.unit)
+  }
+}
+
+pub spec fn billed_unit(line: InvoiceLine, problems: [Problem], sizes: Sizes) -> Unit {
+  if is_counted(line, problems, sizes) { :piece } else { line.unit }
+}
+
+// This is for a problem whose line is counted.
+pub spec fn weighs(
+  credit: CreditLine,
+  problem: Problem,
+  line: InvoiceLine,
+  problems: [Problem],
+) -> Bool {
+  counts_for_one(credit, problems) and names(credit, problem) and is_heavy_enough(credit, line)
+}
+
+pub spec fn counts_for_one(credit: CreditLine, problems: [Problem]) -> Bool {
+  credit.pieces is not none and problems.count(each => names(credit, each)) == 1
+}
+
+// Its kilos per piece are at least half of the invoice line's.
+pub spec fn is_heavy_enough(credit: CreditLine, line: InvoiceLine) -> Bool {
+  2 * (credit.quantity?.units else 0) * (line.pieces else 0)
+    >= line.quantity.units * (credit.pieces else 0)
+}
+
+pub spec fn is_weighing_of(
+  found: Weighing?,
+  problem: Problem,
+  line: InvoiceLine,
+  problems: [Problem],
+  credits: [CreditLine],
+  sizes: Sizes,
+) -> Bool {
+  weighing = found else return not is_counted(line, problems, sizes)
+  is_counted(line, problems, sizes)
+    and line.pieces == weighing.pieces
+    and line.quantity == weighing.kilos
+    and is_permutation(
+      weighing.credits,
+      credits.filter(each => weighs(each, problem, line, problems)),
+    )
+}
+
+// It goes by weight just if its line is counted, and then has the credit lines that weigh it.
+pub spec fn has_its_weighing(
+  settlement: Settlement,
+  problems: [Problem],
+  credits: [CreditLine],
+) -> Bool {
+  Settlement { problem, weighing, sizes, .. } = settlement
+  line = settlement.line else return weighing is none
+  is_weighing_of(weighing, problem, line, problems, credits, sizes)
+}
+
+pub spec fn is_weighed(settlement: Settlement, books: Books) -> Bool {
+  has_its_weighing(
+    settlement,
+    problems_of(settlement.problem.product_id, books),
+    books.credit_lines,
+  )
+}
+
+pub spec fn credited_pieces(weighing: Weighing) -> Int {
+  weighing.credits.sum(each => each.pieces else 0)
+}
+
+pub spec fn credited_grams(weighing: Weighing) -> Int {
+  weighing.credits.sum(each => each.quantity?.units else 0)
+}
+
+// The whole cents that these pieces cost. The price is in ten-thousandths of a euro for a kilo.
+pub spec fn due_by_weight(goods: Int, weighing: Weighing, price: Int, sizes: Sizes) -> Int {
+  (piece, grams) = (sizes.grains_in(1), weighing.kilos.units)
+  whole_line = grams * price / 100_000
+  if goods == weighing.pieces * piece { return whole_line }
+
+  credited = credited_pieces(weighing) * piece
+  if credited <= 0 {
+    return goods * grams * price / (100_000 * weighing.pieces * piece)
+  }
+
+  if goods * credited_grams(weighing) > credited * grams { return whole_line }
+  goods * credited_grams(weighing) * price / (100_000 * credited)
+}
+
+// Neither its line nor the credit lines that weigh it count just the pieces that are open.
+pub spec fn has_an_average_weight(settlement: Settlement) -> Bool {
+  weighing = settlement.weighing else return false
+  piece = settlement.sizes.grains_in(1)
+  open(settlement) != 0
+    and open(settlement) != weighing.pieces * piece
+    and open(settlement) != credited_pieces(weighing) * piece
 }
 
 // ## Goods that aren't claimed
@@ -117,25 +239,33 @@ pub spec fn taken_off(paper: Paper, all: [Settlement]) -> Int {
 }
 
 // The line billed this much less than its ordered total, or than the order noted with the problem.
-pub spec fn left_off(line: InvoiceLine, problem: Problem, sizes: Sizes) -> Int {
+pub spec fn left_off(
+  line: InvoiceLine,
+  problem: Problem,
+  problems: [Problem],
+  sizes: Sizes,
+) -> Int {
   noted = sizes.grains(problem.ordered, problem.ordered_unit)
   total = if line.ordered is some(ordered) { sizes.grains(ordered, line.ordered_unit) } else { 0 }
-  max(noted, total) - sizes.grains(line.quantity, line.unit)
+  max(noted, total) - billed(line, problems, sizes)
 }
 
 // What the line billed above this order, unless that's only overweight.
 pub spec fn surplus(
   line: InvoiceLine,
   order: Int,
+  problems: [Problem],
   replacements: [Replacement],
   sizes: Sizes,
 ) -> Int {
   claim result >= 0
 
-  above = sizes.grains(line.quantity, line.unit) - order
-  is_overweight = line.unit == :kilo and 10 * above <= order and every each in replacements {
-    if is_during(each.day, line.days) { 2 * above < sizes.grains(each.quantity, each.unit) }
-  }
+  above = billed(line, problems, sizes) - order
+  is_overweight = billed_unit(line, problems, sizes) == :kilo
+    and 10 * above <= order
+    and every each in replacements {
+      if is_during(each.day, line.days) { 2 * above < sizes.grains(each.quantity, each.unit) }
+    }
 
   if is_overweight { 0 } else { max(above, 0) }
 }
@@ -150,11 +280,11 @@ pub spec fn extra(
   claim result >= 0
 
   if line.ordered is some(total) {
-    return surplus(line, sizes.grains(total, line.ordered_unit), replacements, sizes)
+    return surplus(line, sizes.grains(total, line.ordered_unit), problems, replacements, sizes)
   }
 
   problems.sum(each => if is_its_line(line, each) {
-    surplus(line, sizes.grains(each.ordered, each.ordered_unit), replacements, sizes)
+    surplus(line, sizes.grains(each.ordered, each.ordered_unit), problems, replacements, sizes)
   } else {
     0
   })
@@ -197,7 +327,7 @@ pub spec fn keeps_goods_out(
   Settlement { problem, sizes, .. } = settlement
   if open(settlement) == 0 { return true }
   (if settlement.line is some(line) and settlement.hold is none {
-    taken_off(:charged(line), all) >= left_off(line, problem, sizes)
+    taken_off(:charged(line), all) >= left_off(line, problem, problems, sizes)
   })
     and (every each in replacements {
       if is_for(:noted(each), problem) {
@@ -209,7 +339,7 @@ pub spec fn keeps_goods_out(
     and every line in lines {
       if is_for(:free(line), problem) {
         taken_off(:free(line), all)
-          >= sizes.grains(line.quantity, line.unit) - brought_during(line.days, replacements, sizes)
+          >= billed(line, problems, sizes) - brought_during(line.days, replacements, sizes)
       }
     }
 }
@@ -236,10 +366,10 @@ pub spec fn fits_its_order(problem: Problem, problems: [Problem], sizes: Sizes) 
 }
 
 pub spec fn bills_in_full(line: InvoiceLine, problems: [Problem], sizes: Sizes) -> Bool {
-  billed = sizes.grains(line.quantity, line.unit)
-  billed >= most_noted(line, problems, sizes)
+  goods = billed(line, problems, sizes)
+  goods >= most_noted(line, problems, sizes)
     and if line.ordered is some(total) {
-      billed >= sizes.grains(total, line.ordered_unit) and every each in problems {
+      goods >= sizes.grains(total, line.ordered_unit) and every each in problems {
         if is_its_line(line, each) { fits_its_order(each, problems, sizes) }
       }
     }
@@ -311,9 +441,9 @@ pub spec fn has_no_order(line: InvoiceLine, problems: [Problem], lines: [Invoice
 }
 
 // The most of a replacement that can be on the free lines for its day.
-pub spec fn free_on(day: Date, lines: [InvoiceLine], sizes: Sizes) -> Int {
+pub spec fn free_on(day: Date, lines: [InvoiceLine], problems: [Problem], sizes: Sizes) -> Int {
   lines.sum(line => if line.unit_price == 0 and is_during(day, line.days) {
-    sizes.grains(line.quantity, line.unit)
+    billed(line, problems, sizes)
   } else {
     0
   })
@@ -330,7 +460,7 @@ pub spec fn may_hide(
   line.unit_price != 0
     and is_during(replacement.day, line.days)
     and has_no_order(line, problems, lines)
-    and free_on(replacement.day, lines, sizes)
+    and free_on(replacement.day, lines, problems, sizes)
       < sizes.grains(replacement.quantity, replacement.unit)
 }
 
@@ -451,18 +581,24 @@ pub spec fn is_compared_with(
   replacements: [Replacement],
   lines: [InvoiceLine],
 ) -> Bool {
-  problem = settlement.problem
+  Settlement { problem, sizes, .. } = settlement
   unit == problem.unit
     or (settlement.line is some(line)
-      and (unit == line.unit
+      and (unit == billed_unit(line, problems, sizes)
         or (settlement.hold is none and is_in_order_of(line, unit, problems, lines))))
     or (any each in replacements { is_for(:noted(each), problem) and unit == each.unit })
-    or any line in lines { is_for(:free(line), problem) and unit == line.unit }
+    or any line in lines {
+      is_for(:free(line), problem) and unit == billed_unit(line, problems, sizes)
+    }
 }
 
+// The kilos of a line that weighs it aren't compared with anything.
 pub spec fn is_credited_in(settlement: Settlement, unit: Unit, lines: [CreditLine]) -> Bool {
   due(settlement) > 0 and any line in lines {
-    names(line, settlement.problem) and line.quantity is not none and line.unit == unit
+    names(line, settlement.problem)
+      and line.quantity is not none
+      and line.unit == unit
+      and not (settlement.weighing is some(weighing) and weighing.credits.has(line))
   }
 }
 
@@ -478,9 +614,9 @@ pub spec fn bears_on(settlement: Settlement, unit: Unit, books: Books) -> Bool {
   ) or is_credited_in(settlement, unit, books.credit_lines)
 }
 
-// Two of the units that bear on the problem only convert by an average.
+// Two of the units that bear on the problem only convert by an average, or its weight is one.
 pub spec fn relies_on_an_average(settlement: Settlement, books: Books) -> Bool {
-  any a: Unit {
+  has_an_average_weight(settlement) or any a: Unit {
     any b: Unit {
       bears_on(settlement, a, books)
         and bears_on(settlement, b, books)
@@ -573,10 +709,52 @@ pub spec fn asks_no_more_than_was_charged(entry: Entry, books: Books) -> Bool {
   entry.owed == 0 or any product in books.products {
     product.id == problem.product_id and any line in books.invoice_lines {
       is_only_on(line, problem, books.invoice_lines)
-        and (entry.owed.units + entry.credited.units) * 100_000 * product.sizes.scale(line.unit)
-          <= product.sizes.grains(problem.quantity, problem.unit) * line.unit_price.units
+        and is_within_its_charge(
+          entry.owed.units + entry.credited.units,
+          problem,
+          line,
+          problems_of(product.id, books),
+          product.sizes,
+        )
     }
   }
+}
+
+// No invoice says what some of a counted line's pieces weighed, so there the limit is the whole
+// line, whatever a credit note says.
+pub spec fn is_within_its_charge(
+  cents: Int,
+  problem: Problem,
+  line: InvoiceLine,
+  problems: [Problem],
+  sizes: Sizes,
+) -> Bool {
+  goods = sizes.grains(problem.quantity, problem.unit)
+  if not is_counted(line, problems, sizes) {
+    return cents * 100_000 * sizes.scale(line.unit) <= goods * line.unit_price.units
+  }
+
+  all = billed(line, problems, sizes)
+  cents * 100_000 * all <= max(goods, all) * line.quantity.units * line.unit_price.units
+}
+
+// A supplier that billed only the pieces that were kept isn't asked for anything, whatever they
+// weighed. This is for a line with one problem, whose product is loaded once.
+pub spec fn spares_an_honest_count(entry: Entry, books: Books) -> Bool {
+  entry.owed == 0 or every line in books.invoice_lines {
+    not counts_what_was_kept(line, entry.problem.value, books)
+  }
+}
+
+pub spec fn counts_what_was_kept(line: InvoiceLine, problem: Problem, books: Books) -> Bool {
+  is_its_line(line, problem)
+    and books.problems.count(each => is_its_line(line, each)) == 1
+    and books.products.count(each => each.id == problem.product_id) == 1
+    and problem.unit == :piece
+    and problem.ordered_unit == :piece
+    and line.ordered_unit == :piece
+    and line.pieces is some(pieces)
+    and 1000 * pieces <= (line.ordered else problem.ordered).units - problem.quantity.units
 }
 
 // Nobody is told that a promise was met while its goods may have been charged for twice.

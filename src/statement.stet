@@ -1,8 +1,9 @@
 // Presents what became of one supplier's promises.
 import format
 import json { Json }
-import ./books { Books, CreditLine, Problem, Replacement }
+import ./books { Books, CreditLine, InvoiceLine, Problem, Replacement }
 import ./calendar { Days }
+import ./counts
 import ./goods { MadeGood, Settlement }
 import ./matching { Finding }
 import ./money { Euros, UnitPrice }
@@ -75,6 +76,7 @@ pub fn of(books: Books) -> Statement {
   claim rules.presents(result, matching.match_up(books))
   claim rules.adds_up(result)
   claim every entry in result.problems { rules.asks_no_more_than_was_charged(entry, books) }
+  claim every entry in result.problems { rules.spares_an_honest_count(entry, books) }
   claim every entry in result.problems { rules.flags_a_second_charge(entry, books) }
   claim every entry in result.problems { rules.is_settled_by_nothing_unchecked(entry, books) }
 
@@ -87,6 +89,15 @@ pub fn of(books: Books) -> Statement {
 
   prove every at, each in problems { rules.asks_no_more_than_was_charged(each, books) } by {
     a_priced_claim_is_within_its_charge(each, matches.findings[at], books)
+  }
+
+  prove every at, each in problems { rules.spares_an_honest_count(each, books) } by {
+    an_honest_count_is_spared(
+      each,
+      matches.findings[at],
+      matches.findings.map(finding => finding.settlement),
+      books,
+    )
   }
 
   prove every at, each in problems { rules.is_settled_by_nothing_unchecked(each, books) } by {

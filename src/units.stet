@@ -76,7 +76,11 @@ pub fn Sizes.grains(self, quantity: Quantity, unit: Unit) -> Grains {
   quantity.units * @scale(unit)
 }
 
-pub fn Sizes.grains_in(self, pieces: Pieces) -> Grains { pieces * 1000 * @scale(:piece) }
+pub fn Sizes.grains_in(self, pieces: Pieces) -> Grains {
+  claim result == pieces * @grains(1, :piece)
+
+  pieces * 1000 * @scale(:piece)
+}
 
 // Rounds to three places, so it's only for showing.
 pub fn Sizes.quantity(self, grains: Grains, unit: Unit) -> Thousandths {

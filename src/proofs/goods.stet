@@ -16,6 +16,7 @@ pub spec fn follows_the_history(
   History { sizes, problems, replacements, invoices, lines, .. } = history
   settlement.sizes == sizes
     and rules.has_its_line(settlement, lines, invoices)
+    and rules.has_its_weighing(settlement, problems, history.credit_lines)
     and rules.keeps_goods_out(settlement, all, problems, replacements, lines)
     and rules.keeps_goods_in(settlement, problems, replacements, lines)
     and is_marked(settlement, history)
@@ -27,6 +28,7 @@ spec fn have_same_prices(a: [Settlement], b: [Settlement]) -> Bool {
     each.problem == b[at].problem
       and each.sizes == b[at].sizes
       and each.line == b[at].line
+      and each.weighing == b[at].weighing
       and each.hold == b[at].hold
   }
 }
@@ -36,6 +38,14 @@ spec fn have_same_goods(a: [Settlement], b: [Settlement]) -> Bool {
 }
 
 // ## Reading the invoices
+
+spec fn goods_on(line: InvoiceLine, history: History) -> Int {
+  rules.billed(line, history.problems, history.sizes)
+}
+
+spec fn unit_of(line: InvoiceLine, history: History) -> Unit {
+  rules.billed_unit(line, history.problems, history.sizes)
+}
 
 spec fn is_billing_of(found: Billing, problem: Problem, history: History) -> Bool {
   count = history.lines.count(line => rules.is_its_line(line, problem))
@@ -71,7 +81,8 @@ spec fn is_balance_of(found: Balance?, history: History, billings: [Billing], at
     and every need, each in billings {
       if is_on(each, at) {
         balance.problems.has(Size(need))
-          and balance.under.grains >= rules.left_off(line, history.problems[need], history.sizes)
+          and balance.under.grains
+            >= rules.left_off(line, history.problems[need], history.problems, history.sizes)
       }
     }
 }
@@ -90,7 +101,8 @@ proof fn extra_is_at_least(line: InvoiceLine, history: History, at: Size) {
 
   spec order = history.sizes.grains(history.problems[at].ordered, history.problems[at].ordered_unit)
 
-  claim extra(line, history) >= rules.surplus(line, order, history.replacements, history.sizes)
+  claim extra(line, history)
+    >= rules.surplus(line, order, history.problems, history.replacements, history.sizes)
 }
 
 spec fn are_extras_of(history: History, balances: [Balance?]) -> Bool {
@@ -206,8 +218,7 @@ spec fn keeps_replacements_free(free: [Goods], history: History) -> Bool {
 
 spec fn keeps_free_lines(unnoted: [Goods], free_lines: [InvoiceLine], history: History) -> Bool {
   unnoted.size == free_lines.size and every at, line in free_lines {
-    unnoted[at].grains
-      >= history.sizes.grains(line.quantity, line.unit) - brought_during(line.days, history)
+    unnoted[at].grains >= goods_on(line, history) - brought_during(line.days, history)
   }
 }
 
@@ -215,7 +226,7 @@ spec fn is_found_in(invoiced: Invoiced, free_lines: [InvoiceLine], history: Hist
   keeps_replacements_free(invoiced.free, history)
     and keeps_free_lines(invoiced.unnoted, free_lines, history)
     and (every at, each in history.replacements { invoiced.free[at].units.has(each.unit) })
-    and (every at, line in free_lines { invoiced.unnoted[at].units.has(line.unit) })
+    and (every at, line in free_lines { invoiced.unnoted[at].units.has(unit_of(line, history)) })
     and every link in invoiced.billed { came_on_its_days(link, history) }
 }
 
@@ -291,6 +302,10 @@ pub spec fn lists_its_invoices(settlement: Settlement, history: History) -> Bool
     and rules.lists_no_other(settlement, history.replacements, history.lines)
 }
 
+spec fn free_on(day: Date, lines: [InvoiceLine], history: History) -> Int {
+  rules.free_on(day, lines, history.problems, history.sizes)
+}
+
 spec fn knows_the_order(found: Balance?, line: InvoiceLine, history: History) -> Bool {
   if found is none {
     line.unit_price == 0 or line.ordered is none
@@ -335,7 +350,7 @@ spec fn are_the_doubtful(
 ) -> Bool {
   History { sizes, lines, .. } = history
   (every each in doubtful { history.replacements.has(each) }) and every each in replacements {
-    if rules.free_on(each.day, lines, sizes) < sizes.grains(each.quantity, each.unit) {
+    if free_on(each.day, lines, history) < sizes.grains(each.quantity, each.unit) {
       doubtful.has(each)
     }
   }
@@ -384,7 +399,7 @@ spec fn fit_the_free_lines(invoiced: Invoiced, history: History) -> Bool {
     and invoiced.unlisted.size == history.replacements.size
     and every at, each in history.replacements {
       invoiced.free[at].grains - invoiced.unlisted[at].grains
-        <= rules.free_on(each.day, history.lines, history.sizes)
+        <= free_on(each.day, history.lines, history)
     }
 }
 
@@ -403,27 +418,26 @@ proof fn free_at_most(
   spec day = history.replacements[need].day
 
   require every at, line in free_lines {
-    portions[at].goods.grains == history.sizes.grains(line.quantity, line.unit)
+    portions[at].goods.grains == goods_on(line, history)
       and if portions[at].takers.has(need) { rules.is_during(day, line.days) }
   }
 
   claim given_to(need, shared.links) - given_from(free_lines.size, need, shared.links)
-    <= rules.free_on(day, history.lines, history.sizes)
+    <= free_on(day, history.lines, history)
 
   prove every at, line in free_lines {
     shared.links.sum(link => if link.offer == at and link.need == need { link.amount } else { 0 })
       <= if line.unit_price == 0 and rules.is_during(day, line.days) {
-        history.sizes.grains(line.quantity, line.unit)
+        goods_on(line, history)
       } else {
         0
       }
   }
 
-  prove rules.free_on(day, free_lines, history.sizes)
-    == rules.free_on(day, history.lines, history.sizes)
+  prove free_on(day, free_lines, history) == free_on(day, history.lines, history)
   prove every end in 0..free_lines.size + 1 {
     shared.links.sum(link => if link.offer < end and link.need == need { link.amount } else { 0 })
-      <= rules.free_on(day, free_lines[..end], history.sizes)
+      <= free_on(day, free_lines[..end], history)
   }
 }
 
@@ -463,7 +477,7 @@ spec fn offer_what_was_left_off(
         is_offer_for(
           offer,
           :charged(line),
-          rules.left_off(line, problem, history.sizes),
+          rules.left_off(line, problem, history.problems, history.sizes),
           Size(need),
           history.problems,
         )
@@ -486,7 +500,7 @@ spec fn offer_the_replacements(offers: [Offer], history: History) -> Bool {
 }
 
 spec fn is_free_offer(offer: Offer, line: InvoiceLine, history: History) -> Bool {
-  least = history.sizes.grains(line.quantity, line.unit) - brought_during(line.days, history)
+  least = goods_on(line, history) - brought_during(line.days, history)
   every need, problem in history.problems {
     if rules.is_for(:free(line), problem) {
       is_offer_for(offer, :free(line), least, Size(need), history.problems)
@@ -498,7 +512,7 @@ spec fn offer_the_free_lines(offers: [Offer], history: History) -> Bool {
   every need, problem in history.problems {
     every line in history.lines {
       if rules.is_for(:free(line), problem) {
-        least = history.sizes.grains(line.quantity, line.unit) - brought_during(line.days, history)
+        least = goods_on(line, history) - brought_during(line.days, history)
         any offer in offers {
           is_offer_for(offer, :free(line), least, Size(need), history.problems)
         }
@@ -584,7 +598,7 @@ proof fn offers_are_taken_off(
   if own.line is some(line) and own.hold is none {
     is_taken_off(
       :charged(line),
-      rules.left_off(line, own.problem, own.sizes),
+      rules.left_off(line, own.problem, history.problems, own.sizes),
       need,
       offers,
       shared,
@@ -615,12 +629,12 @@ proof fn offers_are_taken_off(
   prove every line in history.lines {
     if rules.is_for(:free(line), own.problem) {
       rules.taken_off(:free(line), settlements)
-        >= history.sizes.grains(line.quantity, line.unit) - brought_during(line.days, history)
+        >= goods_on(line, history) - brought_during(line.days, history)
     }
   } by {
     is_taken_off(
       :free(line),
-      history.sizes.grains(line.quantity, line.unit) - brought_during(line.days, history),
+      goods_on(line, history) - brought_during(line.days, history),
       need,
       offers,
       shared,
@@ -779,7 +793,7 @@ spec fn carry_the_free_lines_units(offers: [Offer], history: History) -> Bool {
   every need, problem in history.problems {
     every line in history.lines {
       if rules.is_for(:free(line), problem) {
-        any offer in offers { carries(offer.portion, line.unit, need) }
+        any offer in offers { carries(offer.portion, unit_of(line, history), need) }
       }
     }
   }
@@ -807,7 +821,7 @@ spec fn is_compared_with(settlement: Settlement, unit: Unit, history: History) -
 spec fn has_its_units(units: Set<Unit>, settlement: Settlement, history: History) -> Bool {
   every unit: Unit {
     if is_compared_with(settlement, unit, history) {
-      units.has(unit) or (settlement.line is some(line) and unit == line.unit)
+      units.has(unit) or (settlement.line is some(line) and unit == unit_of(line, history))
     }
   }
 }
@@ -824,13 +838,14 @@ spec fn bears_on(settlement: Settlement, unit: Unit, history: History) -> Bool {
 }
 
 pub spec fn is_marked(settlement: Settlement, history: History) -> Bool {
-  settlement.is_estimate or every a: Unit {
-    every b: Unit {
-      if bears_on(settlement, a, history) and bears_on(settlement, b, history) {
-        settlement.sizes.is_exact(a, b)
+  settlement.is_estimate
+    or (not rules.has_an_average_weight(settlement) and every a: Unit {
+      every b: Unit {
+        if bears_on(settlement, a, history) and bears_on(settlement, b, history) {
+          settlement.sizes.is_exact(a, b)
+        }
       }
-    }
-  }
+    })
 }
 
 proof fn offers_bring_their_units(
@@ -845,7 +860,7 @@ proof fn offers_bring_their_units(
 ) {
   require need < needs.size, need < billings.size, need < history.problems.size
   require own.problem == history.problems[need], needs[need].units.has(own.problem.unit)
-  require is_read_from(own, billings[need], history, balances)
+  require own.sizes == history.sizes, is_read_from(own, billings[need], history, balances)
   require carry_the_orders_units(offers, history, billings, balances)
   require carry_the_replacements_units(offers, history), carry_the_free_lines_units(offers, history)
   require passes_units_on(shared, offers.map(offer => offer.portion), needs)

@@ -30,6 +30,32 @@ spec fn keep_goods_out(all: [Settlement], books: Books) -> Bool {
   every each in all { rules.claims_nothing_made_good(each, all, books) }
 }
 
+proof fn are_counted_alike(a: [Problem], b: [Problem], sizes: Sizes) {
+  require is_permutation(a, b)
+  claim every line: InvoiceLine {
+    rules.is_counted(line, a, sizes) == rules.is_counted(line, b, sizes)
+      and rules.billed(line, a, sizes) == rules.billed(line, b, sizes)
+      and rules.billed_unit(line, a, sizes) == rules.billed_unit(line, b, sizes)
+  }
+}
+
+proof fn have_the_same_extra(
+  line: InvoiceLine,
+  a: [Problem],
+  b: [Problem],
+  replacements: [Replacement],
+  sizes: Sizes,
+) {
+  require is_permutation(a, b)
+  claim rules.extra(line, a, replacements, sizes) == rules.extra(line, b, replacements, sizes)
+
+  are_counted_alike(a, b, sizes)
+  prove every order: Int {
+    rules.surplus(line, order, a, replacements, sizes)
+      == rules.surplus(line, order, b, replacements, sizes)
+  }
+}
+
 proof fn order_of_problems_is_ignored(
   settlement: Settlement,
   all: [Settlement],
@@ -50,6 +76,14 @@ proof fn order_of_problems_is_ignored(
 
   prove replacements
     == books.replacements.filter(each => own.any(problem => problem.id == each.problem_id))
+
+  are_counted_alike(problems, own, settlement.sizes)
+  prove every line: InvoiceLine {
+    rules.extra(line, problems, replacements, settlement.sizes)
+      == rules.extra(line, own, replacements, settlement.sizes)
+  } by {
+    have_the_same_extra(line, problems, own, replacements, settlement.sizes)
+  }
 
   prove every each in replacements {
     rules.billed_on(each.day, lines, problems, replacements, settlement.sizes)
@@ -95,6 +129,7 @@ proof fn sorting_keeps_goods_out(sorted: [Settlement], all: [Settlement], books:
 
 spec fn follows_the_books(settlement: Settlement, books: Books) -> Bool {
   rules.is_priced(settlement, books)
+    and rules.is_weighed(settlement, books)
     and rules.claims_what_was_billed(settlement, books)
     and rules.lists_its_invoices_to_check(settlement, books)
     and (settlement.is_estimate or not rules.relies_on_an_average(settlement, books))
@@ -124,6 +159,8 @@ proof fn the_history_has_every_paper(
   other_products_lines_are_ignored(settlement, books.invoice_lines, books.invoices)
   order_of_problems_is_ignored(settlement, all, history.problems, history.replacements, books)
   the_history_has_every_unit(settlement, history, books)
+  the_history_has_every_weight(settlement, history, books)
+  are_counted_alike(history.problems, rules.problems_of(product.id, books), history.sizes)
   the_history_has_every_order(settlement, history, books)
   have_the_same_replacements(history.problems, rules.problems_of(product.id, books), books)
 }
@@ -138,6 +175,13 @@ proof fn the_history_has_every_order(settlement: Settlement, history: History, b
   require goods.lists_its_invoices(settlement, history)
   claim rules.lists_its_invoices_to_check(settlement, books)
 
+  spec own = rules.problems_of(settlement.problem.product_id, books)
+  are_counted_alike(history.problems, own, settlement.sizes)
+  prove every each in history.replacements {
+    rules.free_on(each.day, history.lines, history.problems, settlement.sizes)
+      == rules.free_on(each.day, history.lines, own, settlement.sizes)
+  }
+
   have_the_same_replacements(
     history.problems,
     rules.problems_of(settlement.problem.product_id, books),
@@ -145,10 +189,37 @@ proof fn the_history_has_every_order(settlement: Settlement, history: History, b
   )
 }
 
+proof fn the_history_has_every_weight(settlement: Settlement, history: History, books: Books) {
+  require is_drawn_from(history, settlement.problem.product_id, books)
+  require rules.has_its_weighing(settlement, history.problems, history.credit_lines)
+  claim rules.is_weighed(settlement, books)
+
+  spec problem = settlement.problem
+  spec own = rules.problems_of(problem.product_id, books)
+  are_counted_alike(history.problems, own, settlement.sizes)
+  prove every credit: CreditLine {
+    rules.counts_for_one(credit, history.problems) == rules.counts_for_one(credit, own)
+  }
+
+  if settlement.line is some(line) {
+    spec weighing = history.credit_lines.filter(each => rules.weighs(each, problem, line, own))
+    prove is_permutation(
+      weighing,
+      books.credit_lines.filter(each => rules.weighs(each, problem, line, own)),
+    )
+  }
+}
+
 proof fn the_history_has_every_unit(settlement: Settlement, history: History, books: Books) {
   require is_drawn_from(history, settlement.problem.product_id, books)
   require goods.is_marked(settlement, history)
   claim settlement.is_estimate or not rules.relies_on_an_average(settlement, books)
+
+  are_counted_alike(
+    history.problems,
+    rules.problems_of(settlement.problem.product_id, books),
+    settlement.sizes,
+  )
 
   // This step saves a long search.
   have_the_same_replacements(

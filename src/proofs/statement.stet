@@ -5,6 +5,7 @@ proof fn a_priced_claim_is_within_its_charge(shown: Entry, finding: Finding, boo
   spec settlement = finding.settlement
 
   require rules.shows(shown, finding), rules.is_priced(settlement, books)
+  require rules.is_weighed(settlement, books)
   require 0 <= rules.credited(finding) <= rules.due(settlement)
 
   claim rules.asks_no_more_than_was_charged(shown, books)
@@ -13,6 +14,49 @@ proof fn a_priced_claim_is_within_its_charge(shown: Entry, finding: Finding, boo
     spec whole = settlement.sizes.grains(settlement.problem.quantity, settlement.problem.unit)
     prove rules.open(settlement) <= whole
     prove shown.owed.units + shown.credited.units == rules.due(settlement)
+    if settlement.weighing is some(weighing) {
+      a_weight_is_within_its_line(
+        rules.open(settlement),
+        whole,
+        weighing,
+        line.unit_price.units,
+        settlement.sizes,
+      )
+    }
+
+    spec problems = rules.problems_of(settlement.problem.product_id, books)
+    prove rules.is_within_its_charge(
+      rules.due(settlement),
+      settlement.problem,
+      line,
+      problems,
+      settlement.sizes,
+    )
+  }
+}
+
+proof fn a_weight_is_within_its_line(
+  goods: Int,
+  whole: Int,
+  weighing: counts.Weighing,
+  price: Int,
+  sizes: units.Sizes,
+) {
+  require goods <= whole, price >= 0
+
+  spec all = sizes.grains_in(weighing.pieces)
+  spec due = rules.due_by_weight(goods, weighing, price, sizes)
+
+  claim due * 100_000 * all <= max(whole, all) * weighing.kilos.units * price
+
+  spec charged = weighing.kilos.units * price
+  spec credited = rules.credited_pieces(weighing) * sizes.grains_in(1)
+  if due <= 0 { return }
+  if goods == all or credited > 0 {
+    prove due * 100_000 <= charged
+    prove due * 100_000 * all <= all * charged
+  } else {
+    prove due * 100_000 * all <= goods * charged
   }
 }
 
@@ -37,5 +81,85 @@ proof fn a_settled_problem_has_nothing_to_check(shown: Entry, finding: Finding, 
         }
       }
     }
+  }
+}
+
+proof fn an_honest_count_is_spared(
+  shown: Entry,
+  finding: Finding,
+  all: [Settlement],
+  books: Books,
+) {
+  spec own = finding.settlement
+
+  require rules.shows(shown, finding), 0 <= rules.credited(finding) <= rules.due(own)
+  require all.has(own), rules.has_each_problem(all, books.products, books.problems)
+  require rules.is_priced(own, books), rules.claims_nothing_made_good(own, all, books)
+
+  claim rules.spares_an_honest_count(shown, books)
+
+  if shown.owed != 0 and own.line is some(line) {
+    nothing_open_is_worth_nothing(own)
+    prove every other in books.invoice_lines {
+      if rules.is_its_line(other, own.problem) { other == line }
+    }
+
+    if rules.counts_what_was_kept(line, own.problem, books) {
+      is_alone_on(line, own, all, books)
+      spec problems = rules.problems_of(own.problem.product_id, books)
+      prove rules.is_counted(line, problems, own.sizes)
+      leaves_off_the_rest(line, own.problem, own.sizes, books)
+      prove rules.got(own, :left_off(line.invoice_id)) <= own.made_good.sum(each => each.goods)
+    }
+  }
+}
+
+proof fn nothing_open_is_worth_nothing(own: Settlement) {
+  claim rules.open(own) > 0 or rules.due(own) <= 0
+
+  if rules.open(own) <= 0 and own.line is some(line) and own.weighing is some(weighing) {
+    prove rules.credited_grams(weighing) >= 0
+    prove rules.open(own) * rules.credited_grams(weighing) <= 0
+    prove rules.due_by_weight(rules.open(own), weighing, line.unit_price.units, own.sizes) <= 0
+  }
+}
+
+proof fn leaves_off_the_rest(
+  line: InvoiceLine,
+  problem: Problem,
+  sizes: units.Sizes,
+  books: Books,
+) {
+  require rules.counts_what_was_kept(line, problem, books)
+
+  spec problems = rules.problems_of(problem.product_id, books)
+
+  require rules.is_counted(line, problems, sizes)
+
+  claim rules.left_off(line, problem, problems, sizes) >= sizes.grains(problem.quantity, :piece)
+}
+
+proof fn is_alone_on(line: InvoiceLine, own: Settlement, all: [Settlement], books: Books) {
+  require all.has(own), rules.has_each_problem(all, books.products, books.problems)
+  require rules.counts_what_was_kept(line, own.problem, books)
+
+  claim every each in books.problems {
+    if rules.is_its_line(line, each) { each == own.problem }
+  }
+
+  claim rules.taken_off(:charged(line), all) == rules.got(own, :left_off(line.invoice_id))
+
+  prove every each in all { books.problems.has(each.problem) } by {
+    prove all.count(other => other.problem == each.problem) > 0
+  }
+
+  prove every each in books.problems {
+    if rules.is_its_line(line, each) { each == own.problem }
+  }
+
+  prove books.problems.count(each => each == own.problem) == 1
+  prove all.count(each => each.problem == own.problem) == 1
+  prove every each in all {
+    rules.is_its_line(line, each.problem) == (each.problem == own.problem)
   }
 }
