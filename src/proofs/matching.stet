@@ -39,23 +39,6 @@ proof fn are_counted_alike(a: [Problem], b: [Problem], sizes: Sizes) {
   }
 }
 
-proof fn have_the_same_extra(
-  line: InvoiceLine,
-  a: [Problem],
-  b: [Problem],
-  replacements: [Replacement],
-  sizes: Sizes,
-) {
-  require is_permutation(a, b)
-  claim rules.extra(line, a, replacements, sizes) == rules.extra(line, b, replacements, sizes)
-
-  are_counted_alike(a, b, sizes)
-  prove every order: Int {
-    rules.surplus(line, order, a, replacements, sizes)
-      == rules.surplus(line, order, b, replacements, sizes)
-  }
-}
-
 proof fn order_of_problems_is_ignored(
   settlement: Settlement,
   all: [Settlement],
@@ -81,8 +64,6 @@ proof fn order_of_problems_is_ignored(
   prove every line: InvoiceLine {
     rules.extra(line, problems, replacements, settlement.sizes)
       == rules.extra(line, own, replacements, settlement.sizes)
-  } by {
-    have_the_same_extra(line, problems, own, replacements, settlement.sizes)
   }
 
   prove every each in replacements {

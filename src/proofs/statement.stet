@@ -12,8 +12,6 @@ proof fn a_priced_claim_is_within_its_charge(shown: Entry, finding: Finding, boo
 
   if shown.owed != 0 and settlement.line is some(line) {
     spec whole = settlement.sizes.grains(settlement.problem.quantity, settlement.problem.unit)
-    prove rules.open(settlement) <= whole
-    prove shown.owed.units + shown.credited.units == rules.due(settlement)
     if settlement.weighing is some(weighing) {
       a_weight_is_within_its_line(
         rules.open(settlement),
@@ -52,12 +50,7 @@ proof fn a_weight_is_within_its_line(
   spec charged = weighing.kilos.units * price
   spec credited = rules.credited_pieces(weighing) * sizes.grains_in(1)
   if due <= 0 { return }
-  if goods == all or credited > 0 {
-    prove due * 100_000 <= charged
-    prove due * 100_000 * all <= all * charged
-  } else {
-    prove due * 100_000 * all <= goods * charged
-  }
+  if goods == all or credited > 0 { prove due * 100_000 <= charged }
 }
 
 proof fn a_settled_problem_has_nothing_to_check(shown: Entry, finding: Finding, books: Books) {
@@ -106,8 +99,6 @@ proof fn an_honest_count_is_spared(
 
     if rules.counts_what_was_kept(line, own.problem, books) {
       is_alone_on(line, own, all, books)
-      spec problems = rules.problems_of(own.problem.product_id, books)
-      prove rules.is_counted(line, problems, own.sizes)
       leaves_off_the_rest(line, own.problem, own.sizes, books)
       prove rules.got(own, :left_off(line.invoice_id)) <= own.made_good.sum(each => each.goods)
     }
@@ -116,12 +107,6 @@ proof fn an_honest_count_is_spared(
 
 proof fn nothing_open_is_worth_nothing(own: Settlement) {
   claim rules.open(own) > 0 or rules.due(own) <= 0
-
-  if rules.open(own) <= 0 and own.line is some(line) and own.weighing is some(weighing) {
-    prove rules.credited_grams(weighing) >= 0
-    prove rules.open(own) * rules.credited_grams(weighing) <= 0
-    prove rules.due_by_weight(rules.open(own), weighing, line.unit_price.units, own.sizes) <= 0
-  }
 }
 
 proof fn leaves_off_the_rest(
@@ -149,16 +134,9 @@ proof fn is_alone_on(line: InvoiceLine, own: Settlement, all: [Settlement], book
 
   claim rules.taken_off(:charged(line), all) == rules.got(own, :left_off(line.invoice_id))
 
-  prove every each in all { books.problems.has(each.problem) } by {
-    prove all.count(other => other.problem == each.problem) > 0
-  }
-
-  prove every each in books.problems {
-    if rules.is_its_line(line, each) { each == own.problem }
-  }
+  prove every each in all { books.problems.has(each.problem) }
 
   prove books.problems.count(each => each == own.problem) == 1
-  prove all.count(each => each.problem == own.problem) == 1
   prove every each in all {
     rules.is_its_line(line, each.problem) == (each.problem == own.problem)
   }
