@@ -422,6 +422,13 @@ fn Plan.marks(self, lines: [CreditLine], settlements: [Settlement]) -> Marks<Mar
   Marks { offers: marks.offers[@first_credit..], needs: marks.needs }
 }
 
+// No more pieces can come open than a counted line billed, and valuing the rest could overflow.
 fn cents_for(grains: Grains, draft: Settlement) -> Amount {
-  draft.value_of(grains, draft.line else return 0).units
+  goods = if draft.weighing is some(line) {
+    min(grains, draft.sizes.grains_in(line.pieces))
+  } else {
+    grains
+  }
+
+  draft.value_of(goods, draft.line else return 0).units
 }

@@ -287,3 +287,16 @@ test "a weighed piece doesn't split what a counted line left off" {
   expect after([weighed(4, 1, 1, 28.35)], lumped_fish()) == ([28.35, 0], 0)
   expect after([weighed(6, 1, 1, 28.35)], lumped_fish()) == ([0, 28.35], 0)
 }
+
+test "the most pieces that a line can leave off don't overflow, however dear its one piece is" {
+  sizes = Sizes { pieces_per_crate: 1000, average_piece_kilos: 100 }
+  books = Books {
+    products: [Product { ..product(1), sizes }],
+    problems: List.filled_by(366, on => short(on, (10_000, :crate), of: (10_000, :crate))),
+    invoices: [invoice(0, 365)],
+    invoice_lines: [counted(0, 365, 1, 10_000, 10_000)],
+  }
+
+  expect after([], books).0.sum() == 100_000_000
+  expect after([credit(4, 4, 100_000_000)], books).0.sum() == 0
+}

@@ -108,6 +108,40 @@ def butcher(weeks):
     return supplier, 0
 
 
+def fishmonger(weeks):
+    """Has a fish refused every day. A line for the week leaves three off, and four are credited."""
+    supplier = add("/suppliers", name="Fishmonger")
+    product = add("/products", supplier_id=supplier, name="P", unit="piece",
+                  sizes={"average_piece_kilos": 1.2})
+    for first in range(0, 7 * weeks, 7):
+        for n in range(first, first + 7):
+            add("/problems", product_id=product, day=day(n), kind="refused",
+                quantity=1, unit="piece", ordered=6)
+        header = dict(supplier_id=supplier, number=f"{first}", days=days(first, first + 6))
+        line = dict(product_id=product, unit="kilo")
+        add("/invoices", **header, lines=[dict(line, quantity=50, pieces=39, ordered=42, unit_price=20)])
+        add("/credit-notes", **header, lines=[
+            dict(line, days=days(n, n), quantity=(8 + n % 9) / 10, pieces=1, amount=2 * (8 + n % 9))
+            for n in range(first, first + 4)])
+    return supplier, 0
+
+
+def largest_fishmonger():
+    """Has counted lines at their limits. Of its 500 credit lines, one weighs each day's problem."""
+    supplier = add("/suppliers", name="Largest fishmonger")
+    product = add("/products", supplier_id=supplier, name="P", unit="piece",
+                  sizes={"pieces_per_crate": 1000, "average_piece_kilos": 100})
+    for n in range(366):
+        add("/problems", product_id=product, day=day(n), kind="refused",
+            quantity=9, unit="crate", ordered=10)
+    header = dict(supplier_id=supplier, number="1", days=days(0, 365))
+    line = dict(product_id=product, quantity=10000, unit="kilo", pieces=10000)
+    add("/invoices", **header, lines=[dict(line, days=days(n, n), unit_price=10000) for n in range(366)])
+    weighing = [dict(line, days=days(n, n), pieces=1, amount=10_000_000) for n in range(366)]
+    add("/credit-notes", **header, lines=weighing + [dict(line, amount=10_000_000)] * 134)
+    return supplier, 366 * 100_000_000 - 500 * 10_000_000
+
+
 def largest_supplier():
     """Has every number at its limit, and 500 credit lines that each cover a year of problems."""
     supplier = add("/suppliers", name="Largest")
@@ -139,7 +173,8 @@ try:
     wait_for_server()
     years = int(sys.argv[1]) if len(sys.argv) > 1 else 3
     weeks = 52 * years
-    expected = [busy_supplier(weeks), late_supplier(weeks), butcher(weeks), largest_supplier()]
+    expected = [busy_supplier(weeks), late_supplier(weeks), butcher(weeks), fishmonger(weeks),
+                largest_supplier()]
     for supplier, owed in expected:
         statement = timed(f"/suppliers/{supplier}/statement")
         assert statement["owed"] == owed, (statement["owed"], owed)
@@ -156,6 +191,10 @@ try:
     entry = next(each for each in statement["problems"] if each["owed"])
     call("PUT", f"/problems/{entry['id']}/write-off", status=204)
     assert timed(f"/suppliers/{supplier}/statement")["owed"] == owed - entry["owed"]
+
+    supplier, owed = largest_fishmonger()
+    statement = timed(f"/suppliers/{supplier}/statement")
+    assert statement["owed"] == owed and statement["is_estimate"]
 finally:
     server.terminate()
     server.wait()
