@@ -32,7 +32,7 @@
 **At the back door**
 - A product has at most one shortage and one refusal a day. They give the same order, and together
   can't exceed it. A problem has at most one replacement a day, and those can't exceed the problem. Only
-  the part that's an estimate may exceed either, and no more is claimed than was billed.
+  the part that's an estimate may exceed either, and no more goods are claimed than were billed.
 - A day is from the year 2000 up to today in Paris.
 - Deleting a problem deletes its replacements.
 
@@ -64,7 +64,8 @@
   fit several stories, the one that's found may split a problem, and be a few cents off.
 - A problem that shares an invoice line, a free line or a credit line with an estimate is marked too,
   even if only a replacement puts it on that line. So are problems that share one if comparing their
-  units takes an average. A crate's weight divided by its count is an average.
+  units takes an average. A crate's weight divided by its count is an average. Counted lines, below, has
+  the rule for a paper's own average.
 - A written-off problem keeps the credit that it had then. It only gets more credit or lumped goods if
   no other problem can use them. One that shows no `credited_at_write_off` takes them like any other,
   until its write-off is sent again.

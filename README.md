@@ -46,8 +46,8 @@ all that those before it may. `ADMIN_TOKEN` is a manager's. A `?` marks an optio
 | `POST /problems` | kitchen | `product_id`, `day`, `kind` (`missing` or `refused`), `quantity`, `unit`, `ordered`, `ordered_unit?`, `note?` |
 | `POST /problems/:id/replacements` | kitchen | `day`, `quantity`, `unit` |
 | `DELETE /problems/:id`, `/replacements/:id` | kitchen | Removes a mistake |
-| `POST /invoices` | bookkeeper | `supplier_id`, `number`, `days`, and `lines` of `product_id`, `days?`, `quantity`, `unit`, `unit_price`, `ordered?`, `ordered_unit?` |
-| `POST /credit-notes` | bookkeeper | `supplier_id`, `number`, `days`, and `lines` of `amount`, `product_id?`, `days?`, `quantity?`, `unit?` |
+| `POST /invoices` | bookkeeper | `supplier_id`, `number`, `days`, and `lines` of `product_id`, `days?`, `quantity`, `unit`, `pieces?`, `unit_price`, `ordered?`, `ordered_unit?` |
+| `POST /credit-notes` | bookkeeper | `supplier_id`, `number`, `days`, and `lines` of `amount`, `product_id?`, `days?`, `quantity?`, `unit?`, `pieces?` |
 | `DELETE /invoices/:id`, `/credit-notes/:id` | bookkeeper | To correct one, delete it and enter it again |
 | `PUT`, `DELETE /problems/:id/write-off` | bookkeeper | Stops asking for the rest of a claim, or starts again |
 | `GET /suppliers`, `/products`, `/problems`, `/invoices`, `/credit-notes` | kitchen | What was entered, by pages (`?limit=`, and `?after=` the last page's `next`). All but the first take `?supplier_id=` |
@@ -68,7 +68,8 @@ all that those before it may. `ADMIN_TOKEN` is a manager's. A `?` marks an optio
   `invoices_to_check`, each once, in the order that they were entered.
 - A line that's billed by the kilo is *overweight* if what it billed above its order is at most a tenth of
   that order, and less than half of each replacement that came on its days. It's judged as if it had
-  billed just its order. So a replacement that's billed only in small part can go unseen.
+  billed just its order. So a replacement that's billed only in small part can go unseen. A counted line
+  (below) is never overweight.
 - A line with a price of 0 is for free goods that came. Leave out one that only lists what's missing.
 - Papers may be entered in any order. A write that's repeated with the same `idempotency-key` header
   gets the first reply.
@@ -85,6 +86,39 @@ all that those before it may. `ADMIN_TOKEN` is a manager's. A `?` marks an optio
 
 NOTES.md has the finer rules.
 
+## Pieces that are billed by weight
+One of six sea bass is refused, billed all the same, and then credited at its real weight:
+
+```sh
+api /products '{"supplier_id": 1, "name": "Bar", "unit": "piece", "sizes": {"average_piece_kilos": 1.2}}'
+api /problems '{"product_id": 2, "day": "2026-11-02", "kind": "refused", "quantity": 1, "unit": "piece", "ordered": 6}'
+api /invoices '{"supplier_id": 1, "number": "F-1", "days": {"first": "2026-11-02", "last": "2026-11-02"},
+  "lines": [{"product_id": 2, "quantity": 6.6, "unit": "kilo", "pieces": 6, "unit_price": 28}]}'
+api /problems/2             # 1.1 kg, so 30.80 is owed, as an estimate
+api /credit-notes '{"supplier_id": 1, "number": "AV-1", "days": {"first": "2026-11-02", "last": "2026-11-02"},
+  "lines": [{"product_id": 2, "quantity": 0.95, "unit": "kilo", "pieces": 1, "amount": 26.60}]}'
+api /problems/2             # settled, and no estimate
+```
+
+- `pieces` is a whole number from 1 to 10,000. Its line needs a quantity above 0 in kilos, and a product
+  whose sizes convert pieces to kilos. An invoice line's `ordered_unit` then defaults to `piece`.
+- An invoice line with `pieces` is *counted* if its `ordered`, and its days' problems with their orders,
+  are all in pieces, or in crates whose count the product gives. Its goods are then judged as that many
+  pieces, which is no estimate. Otherwise it's judged by its weight.
+- A credit line with `pieces` *weighs* a problem if that's its product's only one on the credit's days,
+  its invoice line is counted, and the credit's kilos per piece are at least half of that line's. On any
+  other credit line, `pieces` changes nothing. Every credit is still judged by its amount.
+- Open pieces on a counted line are claimed at its price per kilo. The first of these that applies gives
+  their weight, which `open_quantity` and the reminder show:
+  1. If they're all of the line's pieces, it's the line's weight. That's exact.
+  2. If credit lines weigh the problem, each piece has their average weight, up to the whole line's in all.
+     That's exact if they count just the open pieces, and otherwise an estimate.
+  3. Each piece has the line's average weight. That's an estimate.
+
+There are two limits. **We take a credit note's word for a weight,** so a supplier that credits a heavy
+fish as a light one isn't caught, down to half of the line's average. And **a credit line that covers
+several problems weighs none of them,** so enter a line for each day where the paper allows it.
+
 ## What's proved
 These hold for any books, whenever `match_up`, `statement.of` and `reminder.prepare` return. They start
 from the rows once they're loaded, and end before the reply becomes JSON. src/rules.stet has the exact
@@ -94,6 +128,10 @@ terms.
   expected credit is its open goods at the price of the only line that charged for that product on that
   day, rounded down to a cent. With no such line, nothing is owed. With several, nothing is owed and
   it's never shown as settled.
+- **Counted lines.** A problem's goods are priced by the three rules above just if its line is counted,
+  and with just the credit lines that weigh it. The same open pieces are worth the same whatever the
+  product's sizes. Nothing is owed on a counted line that has one problem, is all in pieces and billed no
+  more than were kept. In the claims below, a counted line bills its pieces, and its unit is the piece.
 - **Goods that were left off or replaced.** While any of a problem is claimed, each of these has been
   taken off it, or off other problems that it may be for:
   - what its line billed below its `ordered` total, or below the order that was noted with the problem
@@ -115,8 +153,10 @@ terms.
 - **Estimates.** A problem and its matches are marked if two of these units only convert by an
   average: its own, its line's, its replacements' and those of free lines that reach it. Once its
   line's order is known, the units of that order and of the other problems that only it charged for
-  count too. If a credit is due, so do those of credits that name it. A credit that names a marked
-  claim marks the other claims that it names, and its own unmatched rest.
+  count too. If a credit is due, so do those of credits that name it and don't weigh it. It's also marked
+  if it has open pieces on a counted line, and neither that line nor the credits that weigh it count just
+  that many. A credit that names a marked claim marks the other claims that it names, and its own
+  unmatched rest.
 - **Credits.** Every cent of a credit line goes to one problem of its days, and of its product if it
   has one, or is listed as unmatched. No problem gets more than it's due, and none is owed while a
   credit that names it has an unmatched rest.
@@ -145,6 +185,11 @@ terms.
   line overweight (src/goods.tests).
 - **That a line which isn't overweight keeps all of its surplus,** and that one which is gives just the
   claims that its order would. Generated lines by the kilo are compared with lines by the crate.
+- **That the product's average changes no figure** when all is noted in pieces, counted and weighed, and
+  which problem gets the pieces that a lumped line left off. src/counts.tests writes the papers of a
+  fishmonger whose story is known. It also compares generated counted lines with lines by the piece, and
+  checks that `pieces` changes nothing elsewhere, and that no more pieces are claimed than were billed.
+  The weight that `open_quantity` and a reminder show is only tested too.
 - **The rest of `invoices_to_check`:** its numbers and their order, that a free line or an order from the
   kitchen's notes keeps an invoice off it, and that a free line doesn't vouch for more replacements than
   it holds (src/statement.tests).
@@ -158,6 +203,6 @@ terms.
   skips change nothing, and no credit crosses suppliers (src/main.tests).
 - **Entering papers.** Unique keys in the database refuse a second entry, and each write checks its
   quantities at run time. Both are tested with callers who race. Roles are tested on every route.
-- **That matching doesn't panic,** and its size. test/large.py runs three years of three busy suppliers,
+- **That matching doesn't panic,** and its size. test/large.py runs three years of four busy suppliers,
   and the largest documents. With ten years (7,280 problems and 145,600 invoice lines), a statement took
   under two seconds.
