@@ -1,11 +1,9 @@
 # Notes
 
 ## Open questions
-- Should a line's claims together be held to its weight? Each is, as the ticket says. But if a credit
-  weighs one problem's fish as heavy, another's on that line is still estimated at the line's average, so
-  the two can come to more than was billed.
-- Should a last cent be forgiven? Only the claim is rounded, so several fish that are each credited to
-  the nearest cent can leave one owed. It's asked for until it's written off.
+- Is "(estimation)" the mark that you want in a short text? Its ticket shows no estimate, but it's sent
+  by itself, so rules 3 and 12 need one. It's written as in the long text, and each mark takes 13 of the
+  160 characters. A shorter one would leave room for more names.
 
 ## Rules that must always hold
 1. We claim at the price that was charged for that delivery, whatever the price is now.
@@ -22,6 +20,8 @@
     the product's average weight changes no figure.
 12. A claim that rests on an average is marked as an estimate, even if the average is an invoice's or a
     credit note's own.
+13. A short text is never longer than 160 characters.
+14. A short text's items add up to its total, which is the reminder's total.
 
 ## Other rules
 **Products**
@@ -53,6 +53,8 @@
   others may be unchecked.
 - A free line that wasn't noted at the door makes up for problems of its own days and the 14 before.
 - Each claim is rounded down to a cent, and a reminder has no least sum.
+- A last cent isn't forgiven, as when several fish are each credited to the nearest cent. It's asked for
+  until it's written off.
 - A credit gets no tolerance against an estimate. The difference stays owed until it's written off.
 - A credit for a replacement's day doesn't pay a problem of another day. It's listed as unmatched, and the
   problem is still asked for until the credit is entered for the problem's day.
@@ -80,6 +82,17 @@
   after those of a write-off.
 - An average weight also marks the problems that its goods or its credits could have been for, even if
   they have nothing open. It doesn't mark one that only has a replacement on that line's days.
+- **Known fault, for a later ticket:** a line's claims together shouldn't exceed what it billed, but they
+  can. If a credit weighs one problem's fish as heavy, another's on that line is still estimated at the
+  line's average.
+
+**A reminder's short text**
+- Each product that's owed something has one item, with the sum for its problems. The largest comes
+  first, and on a tie the product that was entered first.
+- If all the items don't fit, as many of the first ones are kept as do, and a last item gathers the rest.
+  A name is never cut. Characters are counted as a name's are, so "é" and "€" are one each.
+- An amount is followed by "(estimation)" if any of what it asks for is one. That goes for a product, the
+  gathered item and the total, and the marks count toward the 160.
 
 **Limits of matching**
 - A line only gives a total, so billing a replacement and leaving other goods off can cancel out. The
