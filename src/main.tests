@@ -943,6 +943,103 @@ test "a credit line weighs a problem that's entered after it, until its days hav
   })
 }
 
+// ## A reminder's short text
+
+fn with_supplier(scene: fn()) {
+  with_server(() => {
+    _ = add("/suppliers", `{"name":"Primeurs Émile"}`)
+    scene()
+  })
+}
+
+fn add_product(name: Str) -> Int {
+  add("/products", `{"supplier_id":1,"name":"NAME","unit":"crate"}`.replace("NAME", name))
+}
+
+// One of five crates is missing on a day of November. Returns the problem's id.
+fn miss_a_crate(product: Int, on: Int) -> Int {
+  add(
+    "/problems",
+    "\{\"product_id\":{product},\"day\":\"2026-11-{on.zero_pad(2)}\","
+      + `"kind":"missing","quantity":1,"unit":"crate","ordered":5}`,
+  )
+}
+
+// The same, and all five are billed.
+fn owe(product: Int, price: Int, on: Int = 2) {
+  id = miss_a_crate(product, on)
+  _ = bill("F-{id}", on, [line("5", "crate", price)], product)
+}
+
+fn credit_the_2nd(product: Int, amount: Int) {
+  _ = add(
+    "/credit-notes",
+    `{"supplier_id":1,"days":{"first":"2026-11-02","last":"2026-11-02"},`
+      + "\"number\":\"AV-{product}\",\"lines\":[\{\"product_id\":{product},\"amount\":{amount}}]}",
+  )
+}
+
+// Both routes have to give the same one.
+fn short_text() -> Text {
+  text = admin().get("/suppliers/1/reminder").text_at("short_text")
+  expect admin().get("/reminders").text_at("items.0.short_text") == text
+  text
+}
+
+test "a reminder has a short text beside its long one" {
+  with_supplier(() => {
+    owe(add_product("Tomates"), 18)
+    expect short_text()
+      == "Bonjour, avoirs en attente : Tomates 18,00 €. Total : 18,00 € HT. Merci."
+    expect admin().get("/suppliers/1/reminder").text_at("subject")
+      == "Avoirs en attente : 18,00 € HT"
+    expect reminder_text().ends_with(
+      "Reste dû : 18,00 €\n\nMerci de nous adresser un avoir de 18,00 € HT.\n\nCordialement,"
+    )
+  })
+}
+
+test "a short text adds up what's still owed on each product, and puts the largest first" {
+  with_supplier(() => {
+    (ceps, tomatoes) = (add_product("Cèpes"), add_product("Tomates"))
+    owe(ceps, 30)
+    owe(tomatoes, 18)
+    owe(tomatoes, 20, on: 4)
+    expect short_text()
+      == "Bonjour, avoirs en attente : Tomates 38,00 €, Cèpes 30,00 €. Total : 68,00 € HT. Merci."
+
+    credit_the_2nd(tomatoes, 10)
+    expect short_text()
+      == "Bonjour, avoirs en attente : Cèpes 30,00 €, Tomates 28,00 €. Total : 58,00 € HT. Merci."
+
+    credit_the_2nd(ceps, 30)
+    expect short_text()
+      == "Bonjour, avoirs en attente : Tomates 28,00 €. Total : 28,00 € HT. Merci."
+  })
+}
+
+test "on a tie, the product that was entered first comes first, whenever its problem was" {
+  with_supplier(() => {
+    (tomatoes, ceps) = (add_product("Tomates"), add_product("Cèpes"))
+    owe(ceps, 18)
+    owe(tomatoes, 18, on: each(2, 4))
+    expect short_text()
+      == "Bonjour, avoirs en attente : Tomates 18,00 €, Cèpes 18,00 €. Total : 36,00 € HT. Merci."
+  })
+}
+
+test "a short text leaves out what's written off or has no invoice yet" {
+  with_supplier(() => {
+    tomatoes = add_product("Tomates")
+    owe(tomatoes, 18)
+    owe(add_product("Cèpes"), 30)
+    expect admin().put("/problems/2/write-off", "").status() == 204
+    _ = miss_a_crate(tomatoes, on: 9)
+    expect short_text()
+      == "Bonjour, avoirs en attente : Tomates 18,00 €. Total : 18,00 € HT. Merci."
+  })
+}
+
 // ## Drawn books, through the database
 // The server has to answer as if it had read every one of the supplier's rows, and no others.
 

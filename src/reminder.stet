@@ -20,6 +20,7 @@ pub data Reminder is Json {
   unmatched_credits: List<UnmatchedCredit>,
   subject: Text,
   text: Text,
+  short_text: Text,
 }
 
 // Returns none if nothing is owed.
@@ -71,6 +72,7 @@ pub fn prepare(supplier: Supplier, account: Statement) -> Reminder? {
     unmatched_credits: account.unmatched_credits,
     subject: "Avoirs en attente : {total}",
     text: paragraphs.join("\n\n"),
+    short_text: one_line(by_product(owed), total),
   }
 }
 
@@ -101,6 +103,32 @@ fn item(entry: Entry) -> Text {
 
   "- " + lines.join("\n  ") + "\n  Reste dû : " + marked(euros(entry.owed), entry.is_estimate)
 }
+
+// ## The short text
+
+// What's owed for one product.
+data Debt { name: Text, owed: Euros }
+
+// The largest comes first, and on a tie the product that was entered first.
+fn by_product(owed: [Entry]) -> List<Debt> {
+  owed
+    .group_by(entry => entry.problem.value.product_id)
+    .map(
+      (id, entries) => (
+        id,
+        Debt { name: entries[0].product, owed: entries.sum(entry => entry.owed) },
+      )
+    )
+    .sorted_by(((id, debt)) => (-debt.owed, id))
+    .map(((_, debt)) => debt)
+}
+
+fn one_line(debts: [Debt], total: Str) -> Text {
+  items = debts.map(debt => "{debt.name} {euros(debt.owed)}")
+  "Bonjour, avoirs en attente : {items.join(", ")}. Total : {total}. Merci."
+}
+
+// ## Words and numbers
 
 fn marked(amount: Str, is_estimate: Bool) -> Text {
   if is_estimate { "{amount} (estimation)" } else { amount }
