@@ -1040,6 +1040,23 @@ test "a short text leaves out what's written off or has no invoice yet" {
   })
 }
 
+test "a short text marks a product and its total while part of what they ask for is an estimate" {
+  with_bass(() => {
+    owe(1, 18)
+    _ = refuse_bass(of: 1, on: 4)
+    _ = bill("F-4", on: 4, [counted("1.5", 1)], bass)
+    estimated = refuse_bass()
+    _ = bill("F-2", on: 2, [counted("6.6", 6)], bass)
+    expect short_text()
+      == "Bonjour, avoirs en attente : Bar 72,80 € (estimation), Tomates 18,00 €."
+        + " Total : 90,80 € HT (estimation). Merci."
+
+    expect admin().put("/problems/{estimated}/write-off", "").status() == 204
+    expect short_text()
+      == "Bonjour, avoirs en attente : Bar 42,00 €, Tomates 18,00 €. Total : 60,00 € HT. Merci."
+  })
+}
+
 // ## Drawn books, through the database
 // The server has to answer as if it had read every one of the supplier's rows, and no others.
 

@@ -106,25 +106,27 @@ fn item(entry: Entry) -> Text {
 
 // ## The short text
 
-// What's owed for one product.
-data Debt { name: Text, owed: Euros }
+// What's owed for one product. `is_estimate` says that part of it is one.
+data Debt { name: Text, owed: Euros, is_estimate: Bool }
 
 // The largest comes first, and on a tie the product that was entered first.
 fn by_product(owed: [Entry]) -> List<Debt> {
-  owed
-    .group_by(entry => entry.problem.value.product_id)
-    .map(
-      (id, entries) => (
-        id,
-        Debt { name: entries[0].product, owed: entries.sum(entry => entry.owed) },
-      )
-    )
-    .sorted_by(((id, debt)) => (-debt.owed, id))
-    .map(((_, debt)) => debt)
+  groups = owed.group_by(entry => entry.problem.value.product_id)
+  debts = groups.map((id, entries) => (id, debt_of(entries)))
+  debts.sorted_by(((id, debt)) => (-debt.owed, id)).map(((_, debt)) => debt)
 }
 
+fn debt_of(entries: [Entry]) -> Debt {
+  Debt {
+    name: entries[0].product,
+    owed: entries.sum(entry => entry.owed),
+    is_estimate: entries.any(entry => entry.is_estimate),
+  }
+}
+
+// It's sent without the long text, so it has to mark its own estimates.
 fn one_line(debts: [Debt], total: Str) -> Text {
-  items = debts.map(debt => "{debt.name} {euros(debt.owed)}")
+  items = debts.map(debt => "{debt.name} {marked(euros(debt.owed), debt.is_estimate)}")
   "Bonjour, avoirs en attente : {items.join(", ")}. Total : {total}. Merci."
 }
 
