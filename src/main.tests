@@ -1040,6 +1040,45 @@ test "a short text leaves out what's written off or has no invoice yet" {
   })
 }
 
+fn short_text_of_four(last: Str) -> Text {
+  owe(add_product("Tomates cœur de bœuf"), 40)
+  owe(add_product("Pommes de terre grenaille"), 30)
+  owe(add_product("Échalotes"), 20)
+  owe(add_product(last), 10)
+  short_text()
+}
+
+test "a short text may have just 160 characters" {
+  with_supplier(() => {
+    text = short_text_of_four(last: "Courgettes")
+    expect text.char_count() == 160
+    expect text
+      == "Bonjour, avoirs en attente : Tomates cœur de bœuf 40,00 €, Pommes de terre grenaille"
+        + " 30,00 €, Échalotes 20,00 €, Courgettes 10,00 €. Total : 100,00 € HT. Merci."
+  })
+}
+
+test "with one character more, its last items are gathered" {
+  with_supplier(() => {
+    expect short_text_of_four(last: "Topinambour")
+      == "Bonjour, avoirs en attente : Tomates cœur de bœuf 40,00 €, Pommes de terre grenaille"
+        + " 30,00 €, 2 autres produits 30,00 €. Total : 100,00 € HT. Merci."
+  })
+}
+
+test "a name that doesn't fit isn't cut, and no smaller item is kept in its place" {
+  (garlic, rest) = each<(Int?, Str)>(
+    (none, "1 produit 40,00 €. Total : 40,00 € HT. Merci."),
+    (5, "2 produits 45,00 €. Total : 45,00 € HT. Merci."),
+    (50, "Ail 50,00 €, 1 autre produit 40,00 €. Total : 90,00 € HT. Merci."),
+  )
+  with_supplier(() => {
+    owe(add_product("a".repeat(100)), 40)
+    if garlic is some(price) { owe(add_product("Ail"), price) }
+    expect short_text() == "Bonjour, avoirs en attente : {rest}"
+  })
+}
+
 test "a short text marks a product and its total while part of what they ask for is an estimate" {
   with_bass(() => {
     owe(1, 18)

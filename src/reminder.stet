@@ -72,7 +72,7 @@ pub fn prepare(supplier: Supplier, account: Statement) -> Reminder? {
     unmatched_credits: account.unmatched_credits,
     subject: "Avoirs en attente : {total}",
     text: paragraphs.join("\n\n"),
-    short_text: one_line(by_product(owed), total),
+    short_text: short_text(by_product(owed), total),
   }
 }
 
@@ -106,7 +106,9 @@ fn item(entry: Entry) -> Text {
 
 // ## The short text
 
-// What's owed for one product. `is_estimate` says that part of it is one.
+const max_short_chars = 160
+
+// What's owed for one product, or for several. `is_estimate` says that part of it is one.
 data Debt { name: Text, owed: Euros, is_estimate: Bool }
 
 // The largest comes first, and on a tie the product that was entered first.
@@ -122,6 +124,33 @@ fn debt_of(entries: [Entry]) -> Debt {
     owed: entries.sum(entry => entry.owed),
     is_estimate: entries.any(entry => entry.is_estimate),
   }
+}
+
+// All the items may fit though one fewer wouldn't, since a name can be shorter than the words that
+// replace it. So this counts down. It starts low, as no text has more items than characters.
+fn short_text(debts: [Debt], total: Str) -> Text {
+  for kept in reverse 1..=min(debts.size, max_short_chars) {
+    text = one_line(keeping(kept, debts), total)
+    if text.char_count() <= max_short_chars { return text }
+  }
+
+  one_line(keeping(0, debts), total)
+}
+
+// Keeps that many of the first debts, and gathers any others in a last one.
+fn keeping(kept: Int, debts: [Debt]) -> List<Debt> {
+  rest = debts[kept..]
+  if rest.is_empty() { return debts }
+
+  plural = if rest.size > 1 { "s" } else { "" }
+  other = if kept > 0 { "autre{plural} " } else { "" }
+  gathered = Debt {
+    name: "{rest.size} {other}produit{plural}",
+    owed: rest.sum(debt => debt.owed),
+    is_estimate: rest.any(debt => debt.is_estimate),
+  }
+
+  debts[..kept] + [gathered]
 }
 
 // It's sent without the long text, so it has to mark its own estimates.

@@ -1,11 +1,13 @@
 // These read the reminder's text, as the supplier would.
-import ./books { Books, CreditLine, CreditNote, Problem }
+import random { Rng }
+import ./books { Books, CreditLine, CreditNote, InvoiceLine, Problem, Product }
 import ./calendar { Days }
 import ./drawn { Draw }
 import ./matching
 import ./money { Credit }
 import ./goods
 import ./samples
+import ./units { Sizes }
 
 const supplier = Supplier { id: 1, name: "Primeurs Émile" }
 
@@ -61,6 +63,105 @@ test "a reminder's text asks for just what's still owed, and marks each estimate
   expect subject.ends_with("(estimation)") == has_estimate
   expect request.ends_with("(estimation).") == has_estimate
   expect text.contains("poids moyen") == has_estimate
+}
+
+// ## The short text
+
+// One piece was missing and billed. It's an estimate if it was billed by the kilo.
+data Shortage { cents: Int, is_estimate: Bool = false }
+data Article { name: Text, shortages: List<Shortage> }
+
+// The articles are entered in this order, and their problems happen in the opposite one.
+fn short_text_of(articles: [Article]) -> Text? {
+  var books = Books { products: [], invoices: [samples.invoice(1, 365)] }
+  for at, article in articles {
+    product_id = at + 1
+    sizes = Sizes { average_piece_kilos: 1 }
+    books.products.push(Product {
+      id: product_id,
+      supplier_id: 1,
+      name: article.name,
+      unit: :piece,
+      sizes,
+    })
+
+    for shortage in article.shortages {
+      on = 365 - books.problems.size
+      unit: Unit = if shortage.is_estimate { :kilo } else { :piece }
+      line = samples.billed(on, on, (5, unit), UnitPrice.units(100 * shortage.cents))
+      books.problems.push(Problem { ..samples.short(on, (1, :piece), of: (5, :piece)), product_id })
+      books.invoice_lines.push(InvoiceLine { ..line, product_id })
+    }
+  }
+
+  prepare(supplier, statement.of(books))?.short_text
+}
+
+test "a mark counts toward the 160 characters, and follows its estimate into the gathered item" {
+  name = "é".repeat(each(57, 58))
+  last = if name.char_count() == 57 { name } else { "1 autre produit" }
+  expect short_text_of([
+    Article { name: "Ail", shortages: [Shortage { cents: 5000 }] },
+    Article { name, shortages: [Shortage { cents: 450, is_estimate: true }] },
+  ])
+    == "Bonjour, avoirs en attente : Ail 50,00 €, {last} 4,50 € (estimation)."
+      + " Total : 54,50 € HT (estimation). Merci."
+}
+
+// The ticket's rules, written slowly and apart from the code.
+fn plain_short_text(articles: [Article]) -> Text? {
+  var left = articles.filter(each => not each.shortages.is_empty()), named = List<Text>()
+  if left.is_empty() { return none }
+
+  total = plain_sum(left, "€ HT")
+  var texts = List<Text>()
+  loop {
+    words = match (named.size, left.size) {
+      (0, 1) => "produit"
+      (0, _) => "produits"
+      (_, 1) => "autre produit"
+      else => "autres produits"
+    }
+
+    var items = copy named
+    if not left.is_empty() { items.push("{left.size} {words} {plain_sum(left, "€")}") }
+    texts.push("Bonjour, avoirs en attente : {items.join(", ")}. Total : {total}. Merci.")
+
+    most = left.map(cents_of).max() else break
+    next = left.remove(left.find_where(each => cents_of(each) == most) else never)
+    named.push("{next.name} {plain_sum([next], "€")}")
+  }
+
+  texts.last_where(text => text.char_list().size <= 160) else panic("one of them fits")
+}
+
+fn cents_of(article: Article) -> Int { article.shortages.sum(each => each.cents) }
+
+fn plain_sum(articles: [Article], unit: Str) -> Text {
+  cents = articles.sum(cents_of)
+  is_estimate = articles.any(article => article.shortages.any(each => each.is_estimate))
+  "{cents / 100},{(cents % 100).zero_pad(2)} {unit}{if is_estimate { " (estimation)" } else { "" }}"
+}
+
+// Most names are short and many sums tie.
+fn draw_article(edit rng: Rng, initial: Char) -> Article {
+  letter = rng.choice(["a", "é", "€", "🍅"]) else never
+  longest = rng.choice([3, 10, 20, 99]) else never
+  name = "{initial}{letter.repeat(rng.between(0, longest))}"
+  shortages = List.filled_by(rng.between(0, 3), _ => Shortage {
+    cents: rng.choice([1, 500, 1000, rng.between(1, 1_000_000)]) else never,
+    is_estimate: rng.chance(0.1),
+  })
+
+  Article { name, shortages }
+}
+
+test "a short text is just what the ticket's rules give" (seed: u64) {
+  var rng = random.new(seed), articles = List<Article>()
+  for initial in "ABCDEFGHIJKLMNOP".chars {
+    articles.push(draw_article(edit rng, initial))
+    expect short_text_of(articles) == plain_short_text(articles)
+  }
 }
 
 // ## Paying a reminder
