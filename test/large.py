@@ -159,6 +159,21 @@ def largest_supplier():
     return supplier, (366 - 134) * 100_000_000 - 500 * 10_000_000
 
 
+def wholesaler(count):
+    """Owes the most that a line can charge on each of many products, which have the longest names."""
+    supplier = add("/suppliers", name="Wholesaler")
+    lines = []
+    for n in range(count):
+        product = add("/products", supplier_id=supplier, name=f"{n:é>100}", unit="crate")
+        add("/problems", product_id=product, day=day(0), kind="missing",
+            quantity=10000, unit="crate", ordered=10000)
+        lines.append(dict(product_id=product, quantity=10000, unit="crate", unit_price=10000))
+    for first in range(0, count, 500):
+        add("/invoices", supplier_id=supplier, number=f"{first}", days=days(0, 0),
+            lines=lines[first:first + 500])
+    return supplier, count * 100_000_000
+
+
 def wait_for_server():
     for _ in range(300):
         try:
@@ -195,6 +210,13 @@ try:
     supplier, owed = largest_fishmonger()
     statement = timed(f"/suppliers/{supplier}/statement")
     assert statement["owed"] == owed and statement["is_estimate"]
+
+    count = 1000 * years
+    supplier, owed = wholesaler(count)
+    reminder = timed(f"/suppliers/{supplier}/reminder")
+    assert reminder["short_text"] == (
+        f"Bonjour, avoirs en attente : {count} produits {owed},00 €. Total : {owed},00 € HT. Merci.")
+    assert timed("/reminders")["items"][-1] == reminder
 finally:
     server.terminate()
     server.wait()
