@@ -44,10 +44,15 @@ pub fn prepare(supplier: Supplier, account: Statement) -> Reminder? {
     }
   }
 
+  claim if result is some(reminder) { reminder.short_text.char_count() <= 160 }
+  claim if result is some(reminder) {
+    rules.ends_in_total(reminder.short_text, euros(reminder.total), reminder.is_estimate)
+  }
+
   owed = account.problems.filter(entry => entry.status == :owed)
   if owed.is_empty() { return none }
 
-  total = marked("{euros(account.owed)} HT", account.is_estimate)
+  total = before_tax(account.owed, account.is_estimate)
   var paragraphs: List<Text> = [
     "Bonjour,",
     "Sauf erreur de notre part, ces marchandises nous ont été facturées alors qu'elles manquaient"
@@ -72,7 +77,7 @@ pub fn prepare(supplier: Supplier, account: Statement) -> Reminder? {
     unmatched_credits: account.unmatched_credits,
     subject: "Avoirs en attente : {total}",
     text: paragraphs.join("\n\n"),
-    short_text: short_text(by_product(owed), total),
+    short_text: short_text(by_product(owed), account.owed, account.is_estimate),
   }
 }
 
@@ -113,8 +118,20 @@ data Debt { name: Text, owed: Euros, is_estimate: Bool }
 
 // The largest comes first, and on a tie the product that was entered first.
 fn by_product(owed: [Entry]) -> List<Debt> {
+  claim cents_in(result) == owed.sum(entry => entry.owed.units)
+  claim has_an_estimate(result) == owed.any(entry => entry.is_estimate)
+
   groups = owed.group_by(entry => entry.problem.value.product_id)
   debts = groups.map((id, entries) => (id, debt_of(entries)))
+  proof sum_by_groups(
+    owed,
+    entry => entry.problem.value.product_id,
+    groups,
+    entry => entry.owed.units,
+  )
+  prove debts.sum(each => each.1.owed.units)
+    == groups.entry_list().sum(group => group.value.sum(entry => entry.owed.units))
+  prove debts.any(each => each.1.is_estimate) == owed.any(entry => entry.is_estimate)
   debts.sorted_by(((id, debt)) => (-debt.owed, id)).map(((_, debt)) => debt)
 }
 
@@ -128,17 +145,24 @@ fn debt_of(entries: [Entry]) -> Debt {
 
 // All the items may fit though one fewer wouldn't, since a name can be shorter than the words that
 // replace it. So this counts down. It starts low, as no text has more items than characters.
-fn short_text(debts: [Debt], total: Str) -> Text {
+fn short_text(debts: [Debt], total: Euros, is_estimate: Bool) -> Text {
+  proved require cents_in(debts) == total.units, has_an_estimate(debts) == is_estimate
+  claim result.char_count() <= max_short_chars
+  claim rules.ends_in_total(result, euros(total), is_estimate)
+
   for kept in reverse 1..=min(debts.size, max_short_chars) {
-    text = one_line(keeping(kept, debts), total)
+    text = one_line(keeping(kept, debts), total, is_estimate)
     if text.char_count() <= max_short_chars { return text }
   }
 
-  one_line(keeping(0, debts), total)
+  one_line(keeping(0, debts), total, is_estimate)
 }
 
 // Keeps that many of the first debts, and gathers any others in a last one.
 fn keeping(kept: Int, debts: [Debt]) -> List<Debt> {
+  claim cents_in(result) == cents_in(debts), has_an_estimate(result) == has_an_estimate(debts)
+  claim if kept == 0 { surely_fit(result) }
+
   rest = debts[kept..]
   if rest.is_empty() { return debts }
 
@@ -154,12 +178,25 @@ fn keeping(kept: Int, debts: [Debt]) -> List<Debt> {
 }
 
 // It's sent without the long text, so it has to mark its own estimates.
-fn one_line(debts: [Debt], total: Str) -> Text {
-  items = debts.map(debt => "{debt.name} {marked(euros(debt.owed), debt.is_estimate)}")
-  "Bonjour, avoirs en attente : {items.join(", ")}. Total : {total}. Merci."
+fn one_line(debts: [Debt], total: Euros, is_estimate: Bool) -> Text {
+  proved require cents_in(debts) == total.units, has_an_estimate(debts) == is_estimate
+  claim rules.ends_in_total(result, euros(total), is_estimate)
+  claim if surely_fit(debts) { result.size <= max_short_chars }
+
+  items = debts.map(short_item).join(", ")
+  "Bonjour, avoirs en attente : {items}. Total : {before_tax(total, is_estimate)}. Merci."
+}
+
+fn short_item(debt: Debt) -> Text {
+  claim result.ends_with(euros(debt.owed) + if debt.is_estimate { " (estimation)" } else { "" })
+  claim result.size <= debt.name.size + 41
+
+  "{debt.name} {marked(euros(debt.owed), debt.is_estimate)}"
 }
 
 // ## Words and numbers
+
+fn before_tax(total: Euros, is_estimate: Bool) -> Text { marked("{euros(total)} HT", is_estimate) }
 
 fn marked(amount: Str, is_estimate: Bool) -> Text {
   if is_estimate { "{amount} (estimation)" } else { amount }
@@ -187,7 +224,11 @@ fn measure(quantity: Thousandths, unit: Unit) -> Text {
   "{with_comma(quantity.text().without_trailing_zeros())} {name}"
 }
 
-fn euros(amount: Euros) -> Text { "{with_comma(amount.text())} €" }
+fn euros(amount: Euros) -> Text {
+  claim result.size <= 27 by { number_reads_back(max(amount.units, -amount.units) / 100, 0) }
+
+  "{with_comma(amount.text())} €"
+}
 
 // It has two places, or more if it needs them.
 fn unit_price(price: UnitPrice) -> Text {

@@ -776,3 +776,11 @@ pub spec fn is_settled_by_nothing_unchecked(entry: Entry, books: Books) -> Bool 
     }
   }
 }
+
+// ## A reminder's short text
+
+pub spec fn ends_in_total(text: [u8], amount: [u8], is_estimate: Bool) -> Bool {
+  text.ends_with(
+    ". Total : " + amount + if is_estimate { " HT (estimation). Merci." } else { " HT. Merci." }
+  )
+}
