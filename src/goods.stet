@@ -206,6 +206,8 @@ fn hand_out(edit settlements: List<Settlement>, offers: [Offer], links: [Link]) 
 
   for at, link in links {
     invariant have_same_prices(settlements, old settlements)
+
+    // Each problem has just the goods that the links so far gave it.
     invariant every need, each in settlements {
       each.made_good.sum(part => part.goods) == given_to(need, links[..at])
     }
