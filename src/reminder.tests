@@ -67,6 +67,30 @@ test "a reminder's text asks for just what's still owed, and marks each estimate
 
 // ## The short text
 
+test "a short text's items add up to the reminder's total, and mark each estimate" (draw: Draw) {
+  account = statement.of(drawn.of_supplier(draw.any_books(), 1))
+  reminder = prepare(supplier, account) else return
+  (list, ending) =
+    reminder.short_text.trim_prefix("Bonjour, avoirs en attente : ").cut_text(". Total")
+  expect ending == "{reminder.subject.trim_prefix("Avoirs en attente")}. Merci."
+
+  items = list.split_text(", ").list()
+  var left = account.problems.filter(entry => entry.owed > 0), total: Euros = 0
+  for words in items {
+    name = words.cut_text(" €").0.cut_last(' ').0
+    is_gathered = name.contains("produit")
+    own = left.filter(entry => is_gathered or entry.product == name)
+    left.retain(entry => not own.has(entry))
+
+    asked = amount_after("{name} ", words)
+    expect asked == own.sum(entry => entry.owed)
+    expect words.ends_with("(estimation)") == own.any(entry => entry.is_estimate)
+    total += asked
+  }
+
+  expect left.is_empty() and total == reminder.total
+}
+
 // One piece was missing and billed. It's an estimate if it was billed by the kilo.
 data Shortage { cents: Int, is_estimate: Bool = false }
 data Article { name: Text, shortages: List<Shortage> }
