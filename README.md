@@ -54,7 +54,7 @@ all that those before it may. `ADMIN_TOKEN` is a manager's. A `?` marks an optio
 | `GET /invoices/:id`, `/credit-notes/:id` | kitchen | The document with its lines |
 | `GET /problems/:id` | kitchen | Its status, its matches and what's owed |
 | `GET /suppliers/:id/statement` | kitchen | The same for all its problems, or those of one `?status=`, and any credit that matches none |
-| `GET /reminders`, `/suppliers/:id/reminder` | kitchen | Reminders. The second is 404 if nothing is owed |
+| `GET /reminders`, `/suppliers/:id/reminder` | kitchen | Reminders, each with a `subject`, a `text` and a `short_text`. The second is 404 if nothing is owed |
 
 - A unit is `crate`, `piece` or `kilo`. Money is in euros before VAT, and a price is per `unit`.
 - `days` are those of the deliveries that a document or a line is for. A line's default to its
@@ -83,6 +83,12 @@ all that those before it may. `ADMIN_TOKEN` is a manager's. A `?` marks an optio
 | `awaiting_invoice` | No invoice covers its day yet |
 | `needs_ordered_total` | Its invoice line lumps several days, and has no `ordered` |
 | `billed_twice` | Several lines charge for that product on that day, so its price is unclear, and a replacement may not have been free. Merge them, or narrow their days |
+
+A reminder's `short_text` is one line of at most 160 characters, to send by itself as a text message. It
+gives what's owed for each product, largest first, gathers those that don't fit, and marks its estimates:
+
+    Bonjour, avoirs en attente : Tomates 38,00 €, Cèpes 30,00 €. Total : 68,00 € HT. Merci.
+    Bonjour, avoirs en attente : Bar 30,80 € (estimation), 3 autres produits 12,50 €. Total : 43,30 € HT (estimation). Merci.
 
 NOTES.md has the finer rules.
 
@@ -164,6 +170,9 @@ terms.
   off. There's a reminder just when something is owed, and its total is the sum. Its text has an item
   for each such problem, which ends in what's owed and says if that's an estimate. The subject says so
   if any is.
+- **Short texts.** One has at most 160 characters, whatever the names and the sums. It ends with the
+  reminder's total, which is marked just if part of it is an estimate. The items that it's written from add
+  up to that total, and at least one is marked just if the total is.
 - **Units.** Conversions agree with a product's sizes, and one that isn't called an estimate comes out
   the same whatever the average piece weighs (src/units.stet). The claims above use these conversions.
 
@@ -198,11 +207,14 @@ terms.
   has to agree. That exact figures aren't marked is only tested too.
 - **The rest of a reminder's text,** and how it writes numbers. Generated reminders are read back, and
   their sums and marks are compared with the matches (src/reminder.tests).
+- **The rest of a short text:** each item's name, sum and mark, their order, how many are kept, and that
+  the line shows just those. Generated ones are read back, and compared with a slow version of the rules
+  (src/reminder.tests).
 - **The database.** Generated books of two suppliers are entered through the real server. Its reports
   have to equal those worked out from all of that supplier's rows, so the invoice lines that its query
   skips change nothing, and no credit crosses suppliers (src/main.tests).
 - **Entering papers.** Unique keys in the database refuse a second entry, and each write checks its
   quantities at run time. Both are tested with callers who race. Roles are tested on every route.
 - **That matching doesn't panic,** and its size. test/large.py runs three years of four busy suppliers,
-  and the largest documents. With ten years (7,280 problems and 145,600 invoice lines), a statement took
-  under two seconds.
+  the largest documents, and a reminder for 3,000 products. With ten years (7,280 problems and 145,600
+  invoice lines), a statement took under two seconds.
