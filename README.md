@@ -126,61 +126,70 @@ fish as a light one isn't caught, down to half of the line's average. And **a cr
 several problems weighs none of them,** so enter a line for each day where the paper allows it.
 
 ## What's proved
-These hold for any books, whenever `match_up`, `statement.of` and `reminder.prepare` return. They start
-from the rows once they're loaded, and end before the reply becomes JSON. src/rules.stet has the exact
-terms.
+These hold for every statement and reminder, whatever is in the books. src/rules.stet has the exact
+terms. A problem's *open* goods are those that were neither left off nor replaced. A credit line *names*
+the problems of its days, and of its product if it has one.
 
-- **The price.** Each problem is in the statement once, given that its product is loaded once. Its
-  expected credit is its open goods at the price of the only line that charged for that product on that
-  day, rounded down to a cent. With no such line, nothing is owed. With several, nothing is owed and
-  it's never shown as settled.
-- **Counted lines.** A problem's goods are priced by the three rules above just if its line is counted,
-  and with just the credit lines that weigh it. The same open pieces are worth the same whatever the
-  product's sizes. Nothing is owed on a counted line that has one problem, is all in pieces and billed no
-  more than were kept. In the claims below, a counted line bills its pieces, and its unit is the piece.
-- **Goods that were left off or replaced.** While any of a problem is claimed, each of these has been
-  taken off it, or off other problems that it may be for:
-  - what its line billed below its `ordered` total, or below the order that was noted with the problem
-  - each of its replacements, less what the lines for that day can have billed on top of their orders.
-    A line that's overweight against its `ordered` counts for nothing there, and so does a line for one
-    day that has none and is overweight against the noted order. Other overweight is only tested.
-  - each free line that reaches it, less the replacements that were noted on that line's days. Two
-    free lines of one invoice are each covered, but their sum isn't.
-- **Goods that weren't.** A problem is claimed in full if its line billed the whole order, no
-  replacement was for it or came on that line's days, and no free line reaches it. That's only tested
-  if one of the line's days has both a shortage and a refusal, and doesn't hold if an estimate exceeds
-  its day's order. A problem only waits if no invoice covers it, if it was billed twice, or if its line
-  lumps days and has no total.
-- **Unchecked replacements.** Take a replacement that took goods off its problem, and is larger than the
-  free lines for its day. If a line that charged for that day has no known order, the problem has that
-  invoice to check, and isn't shown as settled. It has no invoice to check but those that charged without
-  `ordered` on the day of a replacement that took goods off it. The rest is owed and asked for
-  all the same, as Reminders says below.
-- **Estimates.** A problem and its matches are marked if two of these units only convert by an
-  average: its own, its line's, its replacements' and those of free lines that reach it. Once its
-  line's order is known, the units of that order and of the other problems that only it charged for
-  count too. If a credit is due, so do those of credits that name it and don't weigh it. It's also marked
-  if it has open pieces on a counted line, and neither that line nor the credits that weigh it count just
-  that many. A credit that names a marked claim marks the other claims that it names, and its own
-  unmatched rest.
-- **Credits.** Every cent of a credit line goes to one problem of its days, and of its product if it
-  has one, or is listed as unmatched. No problem gets more than it's due, and none is owed while a
-  credit that names it has an unmatched rest.
+The proofs cover the sums and the estimate marks. They don't cover loading the books from the database,
+writing a sum out as "18,00 €" or as JSON, or the names, document numbers and quantities that are shown
+beside it. Those are only tested.
+
+- **The price.** Each problem is in the statement once. Its expected credit is its open goods at the
+  price of the only line that charged for that product on that day, rounded down to a cent. With no such
+  line, nothing is owed. With several, nothing is owed and it's never shown as settled.
+- **Waiting.** A problem only waits if no invoice covers it, if it was billed twice, or if its line lumps
+  days and has no `ordered`.
+- **Counted lines.** Open pieces on a counted line are priced by the three rules above, whatever the
+  product's average weight. If the line has one problem, everything is in pieces, and it billed no more
+  than were kept, nothing is owed. Below, a counted line is measured by its pieces and not by its kilos,
+  even if it's free.
+- **Goods that were left off or replaced aren't claimed.** Before any of a problem is claimed, these are
+  taken off it, or off other problems that they may be for:
+  - what its line billed below `ordered`, or below the order that was noted with the problem
+  - each of its replacements, less anything that the lines for that day may have billed above their orders
+  - each free line of its day or the next 14, less the replacements that were noted on that line's days
+
+  That's proved for each paper by itself. It's only tested that one billed crate doesn't count against two
+  replacements, and that two free lines of one invoice both count.
+- **Overweight** doesn't count against a replacement, if it's measured against the line's `ordered`, or
+  against the kitchen's note on a line for one day. Other overweight is only tested.
+- **Goods that were billed are claimed.** A problem is claimed in full if its line billed the whole
+  order, no replacement was for it or came on that line's days, and no free line could be for it. That's
+  only tested if one of the line's days has both a shortage and a refusal. It doesn't hold if an estimate
+  exceeds its day's order.
+- **Unchecked replacements.** A replacement never makes a problem `settled` if a line that charged for
+  its day has no known order. The problem lists that invoice to check, and the rest of it is still asked
+  for. Only invoices that charged without `ordered` on a replacement's day are listed. If the day's free
+  lines are large enough to hold the replacement, whether it's unchecked is only tested.
+- **Estimates.** A problem and its matches are marked if any of these holds:
+  - Two of its units only convert by an average. Those are its own, its line's, its replacements' and
+    those of free lines that could be for it. Once its line's order is known, the units of that order and
+    of the other problems that only it charged for count too. If a credit is due, so do those of the
+    credits that name it and don't weigh it.
+  - It has open pieces on a counted line, and neither that line nor the credits that weigh it count just
+    that many.
+  - It's due a credit, and one credit line names both it and a marked claim. Any unmatched rest of a line
+    that names a marked claim is marked too.
+- **Credits.** Each cent of a credit line counts once: it goes to a problem that the line names, or is
+  listed as unmatched. No problem gets more than it's due, and none is owed while a credit that names it
+  has an unmatched rest.
 - **Reminders.** What's owed is the expected credit less what was credited, or nothing if it's written
-  off. There's a reminder just when something is owed, and its total is the sum. Its text has an item
-  for each such problem, which ends in what's owed and says if that's an estimate. The subject says so
-  if any is.
-- **Short texts.** One has at most 160 characters, whatever the names and the sums. It ends with the
-  reminder's total, which is marked just if part of it is an estimate. The items that it's written from add
-  up to that total, and at least one is marked just if the total is.
-- **Units.** Conversions agree with a product's sizes, and one that isn't called an estimate comes out
-  the same whatever the average piece weighs (src/units.stet). The claims above use these conversions.
+  off. There's a reminder just when something is owed, and its `total` is the sum. Its text has an item
+  for each problem that's owed, which ends in that amount and says if it's an estimate. The subject is
+  marked if any item is. That the subject and the text's closing request give the total is only tested.
+- **Short texts.** A short text has at most 160 characters, whatever the names and the sums. It ends with
+  the reminder's total, which is marked just if part of it is an estimate. The sums that are worked out
+  for its items add up to that total. That the line then shows each item, with its own sum and mark, is
+  only tested.
+- **Units.** The rates between crates, pieces and kilos agree with a product's sizes. A rate that isn't
+  called an estimate is the same whatever the average piece weighs (src/units.stet).
 
 ## What's only tested
 - **Which problem gets lumped goods and credits,** and that no more goods are taken off than the papers
-  show. So are the goods that a billed replacement hides, and the order of a line that has a problem on
-  each of its days and no total. src/stories.tests writes the papers of a supplier whose story is known,
-  with three products and ten fates for a crate.
+  show. That includes claiming the rest of a problem that was partly made good, or whose replacement was
+  billed. The goods that a billed replacement hides are only tested too, as is the order of a line that
+  has a problem on each of its days and no total. src/stories.tests writes the papers of a supplier whose
+  story is known, with three products and ten fates for a crate.
   - Papers that go day by day have to tell that very story, except for which problem of its day a lump
     sum pays.
   - Lumped papers have to give the right number of crates. They give the right sum too, to a few cents,
