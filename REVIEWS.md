@@ -66,3 +66,87 @@ or a supplier's goodwill.
 
 **In a short text,** a name that ends in a number runs into its sum, as the ticket's format requires.
 "Huîtres n° 3" at 120 € gives "Huîtres n° 3 120,00 €", which a French reader may take for 3 120 €.
+
+## 7 January 2027, again, at 74a45f8
+Three more bugs were found, and each involves free goods. The code hasn't changed since the review above,
+so this one looked elsewhere. These were tried on the running program:
+- About 50 sets of books by hand: replacements that are refused in turn, gifts, parts of a crate, and
+  write-offs that come before an invoice or a correction.
+- 3,000 generated stories, each read with one invoice missing, then without its `ordered`, then complete.
+  Four showed bug 2. The other differences were two limits that NOTES.md gives: a replacement whose day
+  has no invoice yet, and a free line on the day of another problem's replacement.
+- Upgrading a database that has 400 suppliers' books, by starting two copies at once. Every statement
+  was the same as at dfd1528, before `pieces`. Of the 200 that the first version (67286a5) had entered,
+  four have changed since then, in which problem gets a free line.
+- 900 invoices of 500 lines, sent to two copies with retries, while one copy was killed and the database's
+  connections were cut nine times. Each was saved once, and whole.
+- Odd numbers, dates and JSON, misspelled fields, a key that's reused for another request or by another
+  caller, and an ended token on the other copy. All held.
+- Ten years of daily free lines and overlapping credits, on one product and on 300. Each took 2 s at most.
+
+Days below are in November 2026, and crates are billed at 18 € unless another price is given.
+
+### Bugs
+**1. A free replacement that the kitchen refused still settles the claim.**
+- *Input:* two of five crates are refused on the 2nd, and five are billed. Two come on the 3rd to replace
+  them, and are spoiled too. The kitchen notes two of two as refused on the 3rd, and notes no replacement.
+  The invoice for the 3rd has just one line, of two crates at 0 €.
+- *Right answer:* 36.00 is owed. We paid for five crates and kept three, and the books show that both free
+  ones went back.
+- *What it did:* 36.00 was owed until that invoice was entered. Then both problems became `settled`, with
+  no reminder and no warning. The 2nd was settled by a free replacement of two crates, and the 3rd by a
+  smaller invoice.
+- With the free line left out, 36.00 stays owed. But README.md says that such a line is for "free goods
+  that came", and only says to leave out one that lists what's missing.
+
+**2. A problem whose line has no `ordered` takes another's free crate, and we claim the replaced goods.**
+- *Input:* one of five crates is refused on the 2nd, and five are billed. One of five is refused on the
+  4th, and left off. The invoice for the 4th and 5th bills nine crates, and is entered without `ordered`.
+  It also has a free line of one crate on the 5th, which replaces that of the 2nd.
+- *Right answer:* nothing is owed (rule 2), as the program says once the line has `ordered` 10. Until
+  then it should at least ask for that order, by `needs_ordered_total`, as it does with no free line.
+- *What it did:* the 4th was `settled` by the free crate, and a reminder asked for 18.00 for the 2nd, as
+  exact. `?status=needs_ordered_total` and both `invoices_to_check` were empty. So every paper is in, and
+  nothing tells the bookkeeper that the reminder rests on a missing figure.
+- If the line bills ten crates and the 4th is credited in full, 18.00 is asked for too, and the credit is
+  unmatched. With `ordered` 10, both are settled.
+
+**3. A problem that was written off before its invoice came takes free goods from one that's owed.**
+- *Input:* one of five crates is refused on the 2nd, and one of five on the 4th. Five are billed for the
+  2nd. Write off the 4th while it's `awaiting_invoice`. Then enter its invoice, for five crates, and a
+  free line of one crate on the 5th.
+- *Right answer:* the 2nd is `settled`, the 4th stays `written_off`, and there's no reminder. NOTES.md
+  says that a written-off problem only gets lumped goods if no other problem can use them. Its exception
+  doesn't apply, since this one shows a `credited_at_write_off`, of 0.00. The program gives that answer
+  if the write-off comes just after the 4th's invoice.
+- *What it did:* the 4th went from `written_off` to `settled` by the free crate, and a reminder asked for
+  18.00 for the 2nd. A written-off problem that's still waiting takes the crate too, whether for its
+  invoice, for `ordered`, or because it was billed twice.
+
+### For the owner to decide
+Each of these was seen, and isn't in the lists above. Each follows a rule in the notes, or could fairly be
+wanted.
+
+**We ask for too little, with no warning**
+
+| Case | What's lost |
+|-|-|
+| An order of five crates is billed as four, and one as a gift at 0 €. Two are refused | The gift counts both as left off and as a replacement, so it's `settled`. We paid for four and kept three |
+| The 2nd's crate is left off, and replaced on the 3rd for free all the same. One of five is refused on the 3rd, and five are billed at 20 € | 20.00. The replacement is taken to be billed, so the 3rd's crate shows as left off |
+| "Huile d'olive" is entered again with a curly apostrophe, and accepted. The problem is on one product, and the invoice line on the other | The whole claim, which shows as left off |
+| A price is mistyped as 0.18 €, and the 0.36 claim is written off. The invoice is then corrected to 18 € | All 36.00 stays written off |
+| A replacement is noted, and the invoice that bills it hasn't been entered | The problem is `settled`, with nothing to check, until it is |
+
+**We ask for too much**
+
+| Case | What the program says |
+|-|-|
+| A crate that was refused and billed on the 2nd is taken off the next bill, which has four crates for `ordered` 5 | 18.00 is still asked for. A negative invoice line is refused, so it has to be entered as a credit note |
+| A free crate for the 2nd comes on the 17th, and isn't noted at the door | 18.00 is asked for, and the statement doesn't show the unused free line |
+| Four pieces of a crate of 12 are refused and left off, so 4.667 of five crates are billed, at 36 € | A reminder for "0,004 pièce (0 caisse) à 36,00 € la caisse, soit 0,01 €" |
+
+**The kitchen can undo a write-off.** It gets 403 on that route, but it may delete the written-off problem
+and note it again, which puts the claim back in the reminder.
+
+**One estimate can mark a whole year.** One problem was noted in pieces, and then one a week in crates,
+each with a noted replacement on a free line. All 52 in crates were marked as estimates too.
