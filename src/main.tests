@@ -785,16 +785,20 @@ test "pieces are refused unless they're a whole number for a weight that convert
   })
 }
 
-// Notes that sea bass was refused on a day of November, and returns the problem's id.
-fn refuse_bass(quantity: Int = 1, of: Int = 6, on: Int = 2, unit: Str = "piece") -> Int {
+// Notes a problem on a day of November, and returns its id.
+fn note(product: Int, kind: Str, quantity: Int, of: Int, on: Int, unit: Str) -> Int {
   noted = json.object()
-    .put("product_id", bass)
+    .put("product_id", product)
     .put("day", "2026-11-{on.zero_pad(2)}")
-    .put("kind", "refused")
+    .put("kind", kind)
     .put("quantity", quantity)
     .put("unit", unit)
     .put("ordered", of)
   add("/problems", noted.finish())
+}
+
+fn refuse_bass(quantity: Int = 1, of: Int = 6, on: Int = 2, unit: Str = "piece") -> Int {
+  note(bass, "refused", quantity, of, on, unit)
 }
 
 // Enters an invoice for the length of the scene.
@@ -1093,6 +1097,42 @@ test "a short text marks a product and its total while part of what they ask for
     expect admin().put("/problems/{estimated}/write-off", "").status() == 204
     expect short_text()
       == "Bonjour, avoirs en attente : Bar 42,00 €, Tomates 18,00 €. Total : 60,00 € HT. Merci."
+  })
+}
+
+// ## Free goods
+
+fn refuse_crates(quantity: Int, of: Int, on: Int) -> Int {
+  note(1, "refused", quantity, of, on, "crate")
+}
+
+// Some of five crates are refused on the 2nd, and all are billed. Returns the problem's id.
+fn refuse_billed_crates(quantity: Int) -> Int {
+  _ = bill("F-2", on: 2, [line("5", "crate", 18)])
+  refuse_crates(quantity, of: 5, on: 2)
+}
+
+fn replace_on_the_3rd(id: Int, quantity: Int, unit: Str) {
+  brought = json.object().put("day", "2026-11-03").put("quantity", quantity).put("unit", unit)
+  _ = add("/problems/{id}/replacements", brought.finish())
+}
+
+test "free crates that were the day's whole order replace nothing if they were refused" {
+  (kind, quantity, ordered, noted, expected) = each(
+    ("refused", 2, 2, 0, "owed 36.00 exact"),
+    ("refused", 1, 2, 0, "owed 18.00 exact"),
+    ("refused", 1, 2, 1, "owed 18.00 exact"),
+    ("refused", 2, 2, 2, "settled 0.00 exact"),
+    ("refused", 2, 5, 0, "settled 0.00 exact"),
+    ("missing", 2, 2, 0, "settled 0.00 exact"),
+  )
+
+  with_products(() => {
+    first = refuse_billed_crates(2)
+    second = note(1, kind, quantity, ordered, on: 3, "crate")
+    if noted > 0 { replace_on_the_3rd(first, noted, "crate") }
+    _ = bill("F-3", on: 3, [line("2", "crate", 0)])
+    expect verdict(first) == expected and verdict(second) == "settled 0.00 exact"
   })
 }
 
