@@ -1,0 +1,65 @@
+// What the goods on a free line make up for.
+import ./books { Books, Problem, Product }
+import ./money { Euros }
+import ./samples { Measure, billed, invoice, replaced, short }
+import ./statement
+import ./units { Quantity, Sizes, Thousandths }
+
+type Few = Int where 1 <= it <= 4
+
+// ## Free goods that went back
+
+// A crate that was brought to make up for a problem.
+type Welcome = refused | kept | noted
+
+// A day when only free crates come. The supplier may list them on one line or on two.
+data Attempt { crates: [Welcome?; 3], is_noted_in_kilos: Bool, is_split: Bool }
+
+fn Attempt.count(self, is_counted: fn(Welcome) -> Bool) -> Int {
+  @crates.count(crate => crate is some(welcome) and is_counted(welcome))
+}
+
+fn crates(count: Int, in_kilos: Bool = false) -> Measure {
+  if in_kilos {
+    (Quantity(Thousandths(6 * count)), :kilo)
+  } else {
+    (Quantity(Thousandths(count)), :crate)
+  }
+}
+
+test "we're owed just the crates that we paid for and didn't get to keep" (
+  attempts: [Attempt; 4],
+  days_per_line: Few,
+) {
+  sizes = Sizes { kilos_per_crate: 6 }
+  var books = Books {
+    products: [Product { id: 1, supplier_id: 1, name: "", unit: :crate, sizes }],
+    problems: [short(9, crates(12), of: crates(12))],
+    invoices: [invoice(9, 20)],
+    invoice_lines: [billed(9, 9, crates(12), 18)],
+  }
+
+  for at, attempt in attempts {
+    on = 10 + at
+    (refused, noted) = (attempt.count(it => it == :refused), attempt.count(it => it == :noted))
+    if noted > 0 { books.replacements.push(replaced(9, on, crates(noted))) }
+    if refused == 0 { continue }
+    order = crates(attempt.count(_ => true))
+    problem = short(on, crates(refused, attempt.is_noted_in_kilos), of: order)
+    books.problems.push(Problem { ..problem, kind: :refused })
+  }
+
+  for first in 0..attempts.size by days_per_line {
+    end = min(first + days_per_line, attempts.size)
+    all = attempts[first..end].sum(attempt => attempt.count(_ => true))
+    part = if attempts[first].is_split { all / 2 } else { 0 }
+    for count in [part, all - part].filter(count => count > 0) {
+      books.invoice_lines.push(billed(10 + first, 9 + end, crates(count), 0))
+    }
+  }
+
+  kept = attempts.sum(attempt => attempt.count(it => it != :refused))
+  found = statement.of(books)
+  expect found.owed == Euros(18 * (12 - kept)) and not found.is_estimate
+  expect found.problems[1..].all(entry => entry.status == :settled)
+}
