@@ -1,9 +1,9 @@
 # Notes
 
 ## Open questions
-- Is "(estimation)" the mark that you want in a short text? Its ticket shows no estimate, but it's sent
-  by itself, so rules 3 and 12 need one. It's written as in the long text, and each mark takes 13 of the
-  160 characters. A shorter one would leave room for more names.
+- Free goods come to replace a problem and are refused, and more come later. If those are noted on the
+  refusal, should they count for the first problem? They don't, since a replacement only counts for the
+  problem that it's noted on, and so the first is still asked for. README.md says to note them on it.
 
 ## Rules that must always hold
 1. We claim at the price that was charged for that delivery, whatever the price is now.
@@ -22,6 +22,8 @@
     credit note's own.
 13. A short text is never longer than 160 characters.
 14. A short text's items add up to its total, which is the reminder's total.
+15. Free goods that we kept are never claimed, and those that went back settle nothing. README.md has the
+    rule for which went back, and that's how "replaced for free" is read here.
 
 ## Other rules
 **Products**
@@ -52,6 +54,8 @@
 - A free line is the replacement that was noted on its days. If it's too small for all of them, the
   others may be unchecked.
 - A free line that wasn't noted at the door makes up for problems of its own days and the 14 before.
+- A free line for several days counts in full toward each day's order, in telling whether refused goods
+  came from it. The refusal itself shows as left off.
 - Each claim is rounded down to a cent, and a reminder has no least sum.
 - A last cent isn't forgiven, as when several fish are each credited to the nearest cent. It's asked for
   until it's written off.

@@ -92,6 +92,22 @@ gives what's owed for each product, largest first, gathers those that don't fit,
 
 NOTES.md has the finer rules.
 
+## Free goods that are refused
+If no line charges for the product on a refusal's day, and that day's free lines hold the whole order that
+the kitchen noted, the refused goods came from those lines, and replace nothing. So if two crates come to
+replace others and are spoiled too, note two of two as refused, and the first two stay owed. A replacement
+that was noted at the door was kept, and still counts.
+
+The limit is that **the papers can't always say which goods went back.** In any other case, free lines are
+taken to have been kept. Enter the other stories like this:
+
+| What happened | How to enter it |
+|-|-|
+| Free goods went back on a day that also had an ordinary order | Enter only those that were kept on the free line, and leave the others out of that day's refusal |
+| An ordinary order was refused and left off, and as many free goods or more were kept that day | Note the free goods as a replacement, on the problem that they're for |
+| A noted replacement went back after all | Delete it, note what was kept, and then note the refusal |
+| Free goods went back, and more came later | Note those on the first problem, and not on the refusal |
+
 ## Pieces that are billed by weight
 One of six sea bass is refused, billed all the same, and then credited at its real weight:
 

@@ -78,9 +78,38 @@ fn weight_of(pieces: Pieces, edit rng: Rng) -> PositiveQuantity {
   PositiveQuantity.units(rng.between(200 * pieces, 700 * pieces))
 }
 
-// The test is run with and without pieces.
+// The same books, with or without pieces, where some lines are free and others have a small free
+// line beside them.
+pub fn Draw.books_with_free_goods(self) -> Books {
+  var rng = random.new(@seed)
+  var books = if rng.chance(0.5) { @books_with_pieces() } else { @books() }
+  var gifts = List<InvoiceLine>()
+  for edit line in books.invoice_lines {
+    if rng.chance(0.1) { line.unit_price = 0 }
+    if not rng.chance(0.2) { continue }
+    count = Pieces(rng.between(1, 3))
+    quantity = if line.pieces is none {
+      Quantity.units(1000 * count)
+    } else {
+      weight_of(count, edit rng)
+    }
+
+    pieces = line.pieces.map(_ => count)
+    gifts.push(InvoiceLine { ..line, quantity, pieces, unit_price: 0, ordered: none })
+  }
+
+  books.invoice_lines.append(gifts)
+  books.invoice_lines.sort_by(line => line.invoice_id)
+  books
+}
+
+// The test is run with each kind of books.
 pub fn Draw.any_books(self) -> Books {
-  if each(false, true) { @books_with_pieces() } else { @books() }
+  match each(0..3) {
+    0 => @books()
+    1 => @books_with_pieces()
+    else => @books_with_free_goods()
+  }
 }
 
 fn products() -> List<Product> {

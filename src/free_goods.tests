@@ -1,5 +1,5 @@
 // What the goods on a free line make up for.
-import ./books { Books, Problem, Product }
+import ./books { Books, InvoiceLine, Problem, Product }
 import ./money { Euros }
 import ./samples { Measure, billed, invoice, replaced, short }
 import ./statement
@@ -62,4 +62,38 @@ test "we're owed just the crates that we paid for and didn't get to keep" (
   found = statement.of(books)
   expect found.owed == Euros(18 * (12 - kept)) and not found.is_estimate
   expect found.problems[1..].all(entry => entry.status == :settled)
+}
+
+// Two of five crates were missing on day 2, and all five were billed.
+fn two_crates_short(lines: [InvoiceLine], problems: [Problem]) -> Books {
+  sizes = Sizes { kilos_per_crate: 6, average_piece_kilos: 1.2 }
+  Books {
+    products: [Product { id: 1, supplier_id: 1, name: "", unit: :crate, sizes }],
+    problems: [short(2, crates(2), of: crates(5))] + problems,
+    invoices: [invoice(2, 9)],
+    invoice_lines: [billed(2, 2, crates(5), 18)] + lines,
+  }
+}
+
+fn refused(on: Int, goods: Measure, of: Measure) -> Problem {
+  Problem { ..short(on, goods, of), kind: :refused }
+}
+
+test "a refusal isn't taken from free lines if a line charges for its day" {
+  lines = [billed(3, 3, crates(0), 18), billed(3, 3, crates(2), 0)]
+  expect statement.of(two_crates_short(lines, [refused(3, crates(2), of: crates(2))])).owed == 0
+}
+
+test "a noted replacement leaves a refusal the free line that it needs" {
+  lines = [billed(3, 4, crates(1), 0), billed(4, 4, crates(1), 0)]
+  var books = two_crates_short(lines, [refused(3, crates(1), of: crates(1))])
+  books.replacements.push(replaced(2, on: 4, crates(1)))
+  expect statement.of(books).owed == 18
+}
+
+test "if an average decides whether the free lines hold the order, the claim is an estimate" {
+  (pieces, owed) = each((Quantity(10), Euros(36)), (Quantity(11), Euros(0)))
+  refusal = refused(3, crates(2), of: (pieces, :piece))
+  entry = statement.of(two_crates_short([billed(3, 3, crates(2), 0)], [refusal])).problems[0]
+  expect entry.owed == owed and entry.is_estimate
 }

@@ -287,7 +287,8 @@ fn offers_of(
   replaced = free_replacements(history, invoiced.free)
   hidden =
     find_hidden(history, suspects_of(history, billings, balances, invoiced), smaller, replaced)
-  smaller + hidden + replaced + unnoted_goods(history, free_lines, invoiced.unnoted)
+  unnoted = kept_unnoted(history, billings, free_lines, invoiced.free_line_units)
+  smaller + hidden + replaced + unnoted_goods(history, free_lines, unnoted)
 }
 
 fn hold_of(billing: Billing, balances: [Balance?]) -> Hold? {
@@ -579,9 +580,14 @@ fn left_off(history: History, billings: [Billing], balances: [Balance?]) -> List
 // ## Free replacements
 
 // `free` has the part of each replacement that wasn't billed, and `unlisted` the part of that which
-// is on no free line. `billed` links a line to each replacement of its days. `unnoted` has the rest
-// of each free line.
-data Invoiced { free: List<Goods>, unlisted: List<Goods>, billed: List<Link>, unnoted: List<Goods> }
+// is on no free line. `billed` links a line to each replacement of its days. `free_line_units` has
+// those that each free line was compared with.
+data Invoiced {
+  free: List<Goods>,
+  unlisted: List<Goods>,
+  billed: List<Link>,
+  free_line_units: List<Set<Unit>>,
+}
 
 // The part of a replacement that's on free lines.
 fn Invoiced.listed(self, at: Size) -> Int { @free[at].grains - @unlisted[at].grains }
@@ -636,12 +642,6 @@ fn find_on_invoices(history: History, balances: [Balance?], free_lines: [Invoice
     billed_at_most(history, portions, listed.size, brought, shared, at)
   }
 
-  prove every at, line in free_lines {
-    given_by(at, shared.links) <= brought_during(line.days, history)
-  } by {
-    listed_at_most(history, line.days, portions, brought, shared, at)
-  }
-
   prove every at, each in replacements {
     given_to(at, shared.links) - given_from(listed.size, at, shared.links)
       <= free_on(each.day, history.lines, history)
@@ -649,7 +649,8 @@ fn find_on_invoices(history: History, balances: [Balance?], free_lines: [Invoice
     free_at_most(history, free_lines, portions, brought, shared, at)
   }
 
-  Invoiced { free, unlisted: shared.lacking, billed, unnoted: shared.left[..listed.size] }
+  free_line_units = shared.left[..listed.size].map(each => each.units)
+  Invoiced { free, unlisted: shared.lacking, billed, free_line_units }
 }
 
 fn free_replacements(history: History, free: [Goods]) -> List<Offer> {
@@ -670,6 +671,43 @@ fn replacement_offer(history: History, at: Size, goods: Goods) -> Offer {
   Replacement { id, problem_id, .. } = history.replacements[at]
   takers = positions(history.problems, problem => problem.id == problem_id)
   Offer { source: :replacement(id), portion: Portion { goods, takers } }
+}
+
+// What's left of each free line without the replacements that were noted at the door, and without
+// the goods that went back.
+fn kept_unnoted(
+  history: History,
+  billings: [Billing],
+  free_lines: [InvoiceLine],
+  units: [Set<Unit>],
+) -> List<Goods> {
+  History { sizes, problems, replacements, .. } = history
+  held = free_lines.map(line => Goods.on(line, history).grains)
+  refusals = positions(billings, each => each is :awaited | :not_charged(_))
+    .map(at => problems[at])
+    .filter(each => each.kind == :refused)
+
+  days = replacements.map(each => each.day) + refusals.map(each => each.day)
+  needs = replacements.map(each => Goods.of(sizes, each.quantity, each.unit))
+    + refusals.map(each => sent_back(each, free_lines, held, sizes))
+  portions = List.filled_by(free_lines.size, at => Portion {
+    goods: Goods { grains: held[at], units: units[at] },
+    takers: positions(days, day => free_lines[at].days.has(day)),
+  })
+
+  share(portions, needs).left
+}
+
+// The free goods in a refusal that no line charged for. The papers only show that they were free if
+// its day's free lines, which hold `held`, have its whole order. That rests on the order's unit
+// either way.
+fn sent_back(refusal: Problem, free_lines: [InvoiceLine], held: [Amount], sizes: Sizes) -> Goods {
+  free = positions(free_lines, line => line.days.has(refusal.day)).sum(at => i128(held[at]))
+  is_free = free >= sizes.grains(refusal.ordered, refusal.ordered_unit)
+  Goods {
+    grains: if is_free { sizes.grains(refusal.quantity, refusal.unit) } else { 0 },
+    units: Set.of([refusal.unit, refusal.ordered_unit]),
+  }
 }
 
 fn unnoted_goods(history: History, free_lines: [InvoiceLine], unnoted: [Goods]) -> List<Offer> {

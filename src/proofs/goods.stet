@@ -224,9 +224,9 @@ spec fn keeps_free_lines(unnoted: [Goods], free_lines: [InvoiceLine], history: H
 
 spec fn is_found_in(invoiced: Invoiced, free_lines: [InvoiceLine], history: History) -> Bool {
   keeps_replacements_free(invoiced.free, history)
-    and keeps_free_lines(invoiced.unnoted, free_lines, history)
+    and invoiced.free_line_units.size == free_lines.size
     and (every at, each in history.replacements { invoiced.free[at].units.has(each.unit) })
-    and (every at, line in free_lines { invoiced.unnoted[at].units.has(unit_of(line, history)) })
+    and (every at, line in free_lines { invoiced.free_line_units[at].has(unit_of(line, history)) })
     and every link in invoiced.billed { came_on_its_days(link, history) }
 }
 
