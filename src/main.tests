@@ -1136,6 +1136,62 @@ test "free crates that were the day's whole order replace nothing if they were r
   })
 }
 
+// A crate is refused on the 2nd and billed, another on the 4th, and one comes free on the 5th.
+fn with_a_free_crate(scene: fn(Int, Int)) {
+  with_products(() => {
+    (first, second) = (refuse_billed_crates(1), refuse_crates(1, of: 5, on: 4))
+    _ = bill("F-5", on: 5, [line("1", "crate", 0)])
+    scene(first, second)
+  })
+}
+
+fn bill_the_4th_and_5th(crates: Str, ordered: Int? = none) {
+  _ = add("/invoices", paper("F-4", line(crates, "crate", 18, ordered), 4, 5, product: 1))
+}
+
+test "a problem that lacks a paper leaves a free crate to one that would be owed" {
+  status = each("awaiting_invoice", "needs_ordered_total", "settled", "billed_twice")
+  with_a_free_crate((first, second) => {
+    match status {
+      "needs_ordered_total" => bill_the_4th_and_5th("9")
+      "settled" => bill_the_4th_and_5th("9", ordered: 10)
+      "billed_twice" => for crates in ["5", "1"] {
+        _ = bill("F-4/{crates}", on: 4, [line(crates, "crate", 18)])
+      }
+      else => {}
+    }
+
+    expect standing(first) == "settled 0.00" and standing(second) == "{status} 0.00"
+    expect problem(first).text_at("matches.0.document") == "F-5"
+    expect admin().get("/suppliers/1/reminder").status() == 404
+  })
+}
+
+test "once it stops waiting, the newest problem gets the free crate" {
+  with_a_free_crate((first, second) => {
+    bill_the_4th_and_5th("10", ordered: 10)
+    expect standing(first) == "owed 18.00" and standing(second) == "settled 0.00"
+  })
+}
+
+test "a problem that waits gets the free crate if the other was credited or written off" {
+  is_credited = each(true, false)
+  with_products(() => {
+    (first, second) = (refuse_billed_crates(1), refuse_crates(1, of: 5, on: 4))
+    bill_the_4th_and_5th("9")
+    if is_credited {
+      credit_the_2nd(1, 18)
+    } else {
+      expect admin().put("/problems/{first}/write-off", "").status() == 204
+    }
+
+    _ = bill("F-5", on: 5, [line("1", "crate", 0)])
+    expect standing(first) == if is_credited { "settled 0.00" } else { "written_off 0.00" }
+    expect standing(second) == "settled 0.00"
+    expect admin().get("/suppliers/1/statement").json_at("unmatched_credits") == "[]"
+  })
+}
+
 // ## Drawn books, through the database
 // The server has to answer as if it had read every one of the supplier's rows, and no others.
 
