@@ -1,5 +1,8 @@
 // What the goods on a free line make up for.
+import time
 import ./books { Books, InvoiceLine, Problem, Product }
+import ./drawn { Draw }
+import ./matching { Finding }
 import ./money { Euros }
 import ./samples { Measure, billed, invoice, replaced, short }
 import ./statement
@@ -96,4 +99,50 @@ test "if an average decides whether the free lines hold the order, the claim is 
   refusal = refused(3, crates(2), of: (pieces, :piece))
   entry = statement.of(two_crates_short([billed(3, 3, crates(2), 0)], [refusal])).problems[0]
   expect entry.owed == owed and entry.is_estimate
+}
+
+// ## Problems that wait
+
+fn is_owed(finding: Finding) -> Bool {
+  (finding.unpaid() else 0) > 0 and not finding.settlement.problem.is_written_off
+}
+
+fn reaches(free: InvoiceLine, problem: Problem) -> Bool {
+  free.product_id == problem.product_id
+    and problem.day <= free.days.last
+    and time.days_between(problem.day, free.days.first) <= 14
+}
+
+test "no problem is owed while one that waits has free goods that it could use" (draw: Draw) {
+  // A match only names its invoice, so each line gets its own.
+  var books = drawn.of_supplier(draw.books_with_free_goods(), each(1, 2))
+  for at, edit line in books.invoice_lines { line.invoice_id = at }
+
+  findings = matching.match_up(books).findings
+  for waiting in findings.filter(each => each.settlement.hold is not none) {
+    for part in waiting.settlement.made_good {
+      :free_line(at) = part.source else continue
+      free = books.invoice_lines[at]
+      expect not findings.any(each => is_owed(each) and reaches(free, each.settlement.problem))
+    }
+  }
+}
+
+test "problems that have no invoice yet don't change what the others are owed" (draw: Draw) {
+  // Another problem on a credit line's days would stop it from weighing one.
+  var books = drawn.of_supplier(draw.books_with_free_goods(), each(1, 2))
+  for edit line in books.credit_lines { line.pieces = none }
+
+  // A replacement bears on the lines of its own day.
+  is_awaited = books.problems.map(problem => {
+    not books.invoices.any(each => each.days.has(problem.day))
+      and not books.replacements.any(each => each.problem_id == problem.id)
+  })
+
+  var without = Books { ..books, problems: [] }
+  for at, problem in books.problems {
+    if not is_awaited[at] { without.problems.push(problem) }
+  }
+
+  expect statement.of(books).owed == statement.of(without).owed
 }
