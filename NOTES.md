@@ -54,6 +54,9 @@
 - A free line is the replacement that was noted on its days. If it's too small for all of them, the
   others may be unchecked.
 - A free line that wasn't noted at the door makes up for problems of its own days and the 14 before.
+- A problem that's waiting, for its invoice, for `ordered` or because it was billed twice, only gets those
+  goods of such a line that no problem which would otherwise be owed can use. So if a credit pays for part
+  of the other problem, it gets just that part.
 - A free line for several days counts in full toward each day's order, in telling whether refused goods
   came from it. The refusal itself shows as left off.
 - Each claim is rounded down to a cent, and a reminder has no least sum.

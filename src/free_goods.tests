@@ -1,10 +1,10 @@
 // What the goods on a free line make up for.
 import time
-import ./books { Books, InvoiceLine, Problem, Product }
+import ./books { Books, CreditLine, InvoiceLine, Problem, Product }
 import ./drawn { Draw }
 import ./matching { Finding }
 import ./money { Euros }
-import ./samples { Measure, billed, invoice, replaced, short }
+import ./samples { Measure, billed, credit, invoice, replaced, short }
 import ./statement
 import ./units { Quantity, Sizes, Thousandths }
 
@@ -145,4 +145,46 @@ test "problems that have no invoice yet don't change what the others are owed" (
   }
 
   expect statement.of(books).owed == statement.of(without).owed
+}
+
+// Day 12 has no invoice yet. Returns the goods that each problem has open, and the unmatched
+// credit.
+fn beside_one_that_waits(
+  take books: Books,
+  credit_lines: [CreditLine],
+) -> (List<Thousandths>, Euros) {
+  books.problems.push(short(12, crates(2), of: crates(5)))
+  books.invoices.push(invoice(13, 13))
+  books.invoice_lines.push(billed(13, 13, crates(2), 0))
+  books.credit_lines = credit_lines
+  matches = matching.match_up(books)
+  (
+    matches.findings.map(each => each.settlement.quantity(each.settlement.open())),
+    matches.unmatched.sum(each => each.amount),
+  )
+}
+
+test "a problem that waits only gets the free goods that a credit pays for" {
+  books = two_crates_short([], [])
+  expect beside_one_that_waits(books, []) == ([0, 2], 0)
+  expect beside_one_that_waits(books, [credit(2, 2, 18)]) == ([1, 1], 0)
+  expect beside_one_that_waits(books, [credit(2, 2, 10)]) == ([0.555, 1.445], 0.01)
+  expect beside_one_that_waits(books, [credit(2, 2, 40)]) == ([2, 0], 4)
+}
+
+test "a credit frees goods for a problem that waits, by way of what a lumped line left off" {
+  // The free line only reaches day 2, which is left off if the older problem is credited.
+  var books = two_crates_short([], [short(-5, crates(2), of: crates(5))])
+  books.invoices = [invoice(-5, 9)]
+  books.invoice_lines = [billed(-5, 2, crates(8), 18, ordered: crates(10))]
+  expect beside_one_that_waits(books, []) == ([0, 0, 2], 0)
+  expect beside_one_that_waits(books, [credit(-5, -5, 36)]) == ([2, 0, 0], 0)
+}
+
+test "a lump sum frees no more goods than it pays for" {
+  books = two_crates_short(
+    [billed(3, 3, crates(5), 18), billed(4, 4, crates(2), 0)],
+    [short(3, crates(2), of: crates(5))],
+  )
+  expect beside_one_that_waits(books, [credit(2, 3, 18, product_id: none)]) == ([1, 0, 1], 0)
 }

@@ -6,6 +6,7 @@ import ./billing { Billing }
 import ./books { CreditLine, Invoice, InvoiceLine, Problem, Replacement }
 import ./calendar { Days }
 import ./counts { Weighing }
+import ./dealing { Deal, Room }
 import ./money { Euros }
 import ./rules { Paper }
 import ./units { Grains, Pieces, Quantity, Sizes, Thousandths, Unit }
@@ -125,10 +126,37 @@ pub fn Settlement.may_be_credited(self) -> Bool {
   @hold is none and @line is not none and (@open() > 0 or @is_estimate or not @movable.is_empty())
 }
 
+// The goods that are open, or would be if all the movable ones went elsewhere.
+pub fn Settlement.most_open(self) -> Grains { @open() + @movable.sum(each => each.goods) }
+
+// What its line charged for these goods, unless it's held. No more pieces can come open than a
+// counted line billed, and valuing the rest could overflow.
+pub fn Settlement.worth(self, goods: Grains) -> Euros {
+  (some(line), none) = (@line, @hold) else return 0
+  weighing = @weighing else return @value_of(goods, line)
+  @value_of(min(goods, @sizes.grains_in(weighing.pieces)), line)
+}
+
+// How much of the movable goods it could do without, and expect no more than `covered`.
+pub fn Settlement.spare_goods(self, covered: Euros) -> Grains {
+  line = @line else return 0
+  if @worth(@most_open()) <= covered { return @most_open() - @open() }
+
+  // All of a line's pieces may weigh more than a credit says that they do.
+  goods = @goods_costing(covered, line, :floor)
+  if @worth(goods) <= covered { max(goods - @open(), 0) } else { 0 }
+}
+
 // Returns a settlement for each problem. `planned` has the credit that problems are likely to get,
 // by their ids, and their goods are left open if there's a choice. So are pieces that a credit line
 // weighs, even with no plan, since a plan is in money and theirs is at a weight of their own.
-pub fn settle(history: History, planned: Map<Int, Prospect>) -> List<Settlement> {
+// A problem that's held only gets the lumped goods that no other can use, or that another can
+// `spare`. That has every problem that's owed nothing, unless it's empty.
+pub fn settle(
+  history: History,
+  planned: Map<Int, Prospect>,
+  spare: Map<Int, Grains> = Map(),
+) -> List<Settlement> {
   proved require is_of_one_product(history)
   claim result.map(each => each.problem) == history.problems
   claim every each in result { follows_the_history(each, result, history) }
@@ -142,8 +170,7 @@ pub fn settle(history: History, planned: Map<Int, Prospect>) -> List<Settlement>
   offers = offers_of(history, billings, balances, free_lines, invoiced)
   portions = offers.map(offer => offer.portion)
   needs = shortfalls(history)
-  cramped = cramped_of(settlements, portions, needs)
-  shared = share(portions, needs, room_for_credits(settlements, planned, cramped))
+  shared = share(portions, needs, deal_out(settlements, portions, needs, planned, spare))
   hand_out(edit settlements, offers, shared.links)
 
   spec handed_out = settlements
@@ -332,20 +359,14 @@ data Offer { source: Source, portion: Portion }
 
 data Shared { links: List<Link>, left: List<Goods>, lacking: List<Goods> }
 
-// If there's a choice, the portions go where they leave room for `later` ones, which aren't given.
-fn share(portions: [Portion], needs: [Goods], later: [Portion] = []) -> Shared {
+// It starts from the amounts of the `deal`, if there is one.
+fn share(portions: [Portion], needs: [Goods], deal: Deal? = none) -> Shared {
   claim is_shared(result, portions, needs)
   claim passes_units_on(result, portions, needs)
 
   var links = links_of(portions, needs)
-  if not later.is_empty() {
-    all = portions + later
-    trial = allocation.allocate(
-      all.map(each => each.goods.grains),
-      needs.map(each => each.grains),
-      links_of(all, needs),
-    )
-    links = List.filled_by(links.size, at => Link { ..links[at], amount: trial.links[at].amount })
+  if deal is some(dealt) {
+    links = List.filled_by(links.size, at => Link { ..links[at], amount: dealt.links[at].amount })
   }
 
   share_along(links, portions.map(portion => portion.goods), needs)
@@ -914,20 +935,74 @@ fn find_hidden(
   hidden
 }
 
+// ## Who gets lumped goods
+
+// The problems that are held are left out, until the others have what they need.
+fn deal_out(
+  settlements: [Settlement],
+  portions: [Portion],
+  needs: [Goods],
+  planned: Map<Int, Prospect>,
+  spare: Map<Int, Grains>,
+) -> Deal {
+  var deal = Deal {
+    offers: portions.map(each => each.goods.grains),
+    links: links_of(portions, needs),
+  }
+
+  unheld = List<Amount>.filled_by(needs.size, at => if settlements[at].hold is none {
+    needs[at].grains
+  } else {
+    0
+  })
+
+  deal.round(unheld)
+  rooms = room_for_credits(settlements, planned, cramped_of(settlements, needs, deal))
+  if not rooms.is_empty() { deal.round(unheld, rooms) }
+  if not spare.is_empty() { serve_the_held(edit deal, settlements, needs, spare) }
+  deal
+}
+
+// Moves spare goods to the problems that are held, unless one that's owed could use those goods.
+fn serve_the_held(
+  edit deal: Deal,
+  settlements: [Settlement],
+  needs: [Goods],
+  spare: Map<Int, Grains>,
+) {
+  var limits = deal.given(needs.size), rooms = List<Room>(), owed = Set<Size>()
+  for need, each in settlements {
+    if each.hold is not none {
+      limits[need] = needs[need].grains
+    } else if spare.get(each.problem.id) is some(goods) {
+      rooms.push(Room { need, goods })
+    } else {
+      _ = owed.add(need)
+    }
+  }
+
+  wanted = Set.of(deal.links.filter(link => owed.has(link.need)).map(link => link.offer))
+  barred = positions(deal.links, link => {
+    wanted.has(link.offer) and settlements[link.need].hold is not none
+  })
+
+  deal.round(limits, rooms, Set.of(barred))
+}
+
 // ## Credited goods
 
-// These come after the real offers, so they only make those move to other problems. They ask first
-// for the goods that were open when a problem was written off, then for the pieces that were
-// weighed, then for those that each credit pays for, then for those that a spare credit could pay
-// for in full, and then for the rest of each problem that needed room. A credit that fits moves
-// nothing, or paying for what's open would open more.
+// These only make goods move to other problems. They ask first for the goods that were open when a
+// problem was written off, then for the pieces that were weighed, then for those that each credit
+// pays for, then for those that a spare credit could pay for in full, and then for the rest of each
+// problem that needed room. A credit that fits moves nothing, or paying for what's open would open
+// more.
 fn room_for_credits(
   settlements: [Settlement],
   planned: Map<Int, Prospect>,
   cramped: Set<Size>,
-) -> List<Portion> {
-  var closed = List<Portion>(), counted = List<Portion>(), paid_for = List<Portion>()
-  var hoped_for = List<Portion>(), rest = List<Portion>()
+) -> List<Room> {
+  var closed = List<Room>(), counted = List<Room>(), paid_for = List<Room>()
+  var hoped_for = List<Room>(), rest = List<Room>()
   for at, settlement in settlements {
     Settlement { problem, sizes, line, .. } = settlement
     pieces = settlement.weighed()
@@ -950,16 +1025,13 @@ fn room_for_credits(
 }
 
 // The problems that have fewer pieces open than were weighed, unless goods are moved.
-fn cramped_of(settlements: [Settlement], portions: [Portion], needs: [Goods]) -> Set<Size> {
+fn cramped_of(settlements: [Settlement], needs: [Goods], unmoved: Deal) -> Set<Size> {
   weighed = positions(settlements, each => each.weighed() > 0)
-  if weighed.is_empty() { return Set() }
-  unmoved = share(portions, needs).lacking
-  Set.of(weighed.filter(at => unmoved[at].grains < settlements[at].weighed()))
+  given = unmoved.given(needs.size)
+  Set.of(weighed.filter(at => needs[at].grains - given[at] < settlements[at].weighed()))
 }
 
-fn room(grains: Amount, need: Size) -> Portion {
-  Portion { goods: Goods { grains }, takers: [need] }
-}
+fn room(goods: Amount, need: Size) -> Room { Room { need, goods } }
 
 // This is rounded up, but not past the `open` goods if those are worth enough.
 fn goods_worth(amount: Euros, open: Grains, settlement: Settlement, price: InvoiceLine) -> Grains {

@@ -62,9 +62,15 @@ pub fn match_up(books: Books) -> Matches {
       -line.days.first.day_number(),
     )
   )
-  plan = plan_credits(lines, settle_goods(books, lines, Map()))
-  settlements = settle_goods(books, lines, plan.credits)
-  apply_credits(lines, settlements, plan.marks(lines, settlements))
+  plan = plan_credits(lines, settle_goods(books, lines, Map(), Map()))
+  settlements = settle_goods(books, lines, plan.credits, Map())
+  matches = apply_credits(lines, settlements, plan.marks(lines, settlements))
+
+  // Only now is it known which goods no problem needs, to keep it from being owed.
+  spare = spare_goods(matches, plan)
+  if not spare.any((_, goods) => goods > 0) { return matches }
+  again = settle_goods(books, lines, plan.credits, spare)
+  apply_credits(lines, again, plan.marks(lines, again))
 }
 
 fn apply_credits(lines: [CreditLine], settlements: [Settlement], planned: Marks<Mark>) -> Matches {
@@ -218,6 +224,7 @@ fn settle_goods(
   books: Books,
   credit_lines: [CreditLine],
   planned: Map<Int, Prospect>,
+  spare: Map<Int, Grains>,
 ) -> List<Settlement> {
   proved require is_permutation(credit_lines, books.credit_lines)
   claim rules.has_each_problem(result, books.products, books.problems)
@@ -238,7 +245,7 @@ fn settle_goods(
     prove are_problems_of(product, own_problems, books)
     if own_problems.is_empty() { continue }
     own_lines = lines.get(product.id) else []
-    own = settle_product(books, product, own_problems, own_lines, credit_lines, planned)
+    own = settle_product(books, product, own_problems, own_lines, credit_lines, planned, spare)
     proof joining_keeps_goods_out(settlements, own, books)
     settlements.append(own)
   }
@@ -256,6 +263,7 @@ fn settle_product(
   lines: [InvoiceLine],
   credit_lines: [CreditLine],
   planned: Map<Int, Prospect>,
+  spare: Map<Int, Grains>,
 ) -> List<Settlement> {
   proved require books.products.has(product)
   proved require is_permutation(credit_lines, books.credit_lines)
@@ -280,7 +288,7 @@ fn settle_product(
     credit_lines,
   }
 
-  settlements = goods.settle(history, planned)
+  settlements = goods.settle(history, planned, spare)
   prove every each in settlements {
     follows_the_books(each, books) and rules.claims_nothing_made_good(each, settlements, books)
   } by {
@@ -361,21 +369,29 @@ type Mark = exact | estimate
 // then, from `first_credit` on, the credit lines.
 data Plan { credits: Map<Int, Prospect>, links: List<Link>, first_credit: Size }
 
-fn plan_credits(lines: [CreditLine], drafts: [Settlement]) -> Plan {
-  var offers = List<Amount>(), needs = List<Amount>(), links = List<Link>()
+// The goods that may move, in cents, with each one's link to the problems that it could be for.
+fn movable_cents(settlements: [Settlement]) -> (List<Amount>, List<Link>) {
+  var offers = List<Amount>(), links = List<Link>()
   var offer_positions = Map<(Int, Size), Size>()
-  for need, draft in drafts {
-    // Each part is rounded by itself, so that what's lacking at first is just what's due.
-    movable_cents = draft.movable.sum(each => cents_for(each.goods, draft))
-    needs.push(cents_for(draft.open(), draft) + movable_cents)
-    for movable in draft.movable {
-      offer = offer_positions.get_or_insert((draft.problem.product_id, movable.offer), offers.size)
+  for need, each in settlements {
+    for movable in each.movable {
+      offer = offer_positions.get_or_insert((each.problem.product_id, movable.offer), offers.size)
       offers.grow_to(offer + 1, 0)
-      amount = cents_for(movable.goods, draft)
+      amount = each.worth(movable.goods).units
       offers[offer] += amount
       links.push(Link { offer, need, amount })
     }
   }
+
+  (offers, links)
+}
+
+fn plan_credits(lines: [CreditLine], drafts: [Settlement]) -> Plan {
+  var (offers, links) = movable_cents(drafts)
+
+  // Each part is rounded by itself, so that what's lacking at first is just what's due.
+  var needs = drafts.map(draft => Amount(draft.worth(draft.open()).units))
+  for link in links { needs[link.need] += link.amount }
 
   first_credit = offers.size
   offers.append(cents_of(lines))
@@ -422,13 +438,62 @@ fn Plan.marks(self, lines: [CreditLine], settlements: [Settlement]) -> Marks<Mar
   Marks { offers: marks.offers[@first_credit..], needs: marks.needs }
 }
 
-// No more pieces can come open than a counted line billed, and valuing the rest could overflow.
-fn cents_for(grains: Grains, draft: Settlement) -> Amount {
-  goods = if draft.weighing is some(line) {
-    min(grains, draft.sizes.grains_in(line.pieces))
-  } else {
-    grains
+// ## Goods for the problems that wait
+// Those are left out of the plan, so that they can't make another problem owed. They then get the
+// goods in whose place an unmatched credit can pay, or that a write-off had given up on.
+
+// The goods that each problem which is owed nothing can do without, by its id. It's empty if no
+// problem waits for any.
+fn spare_goods(matches: Matches, plan: Plan) -> Map<Int, Grains> {
+  var spare = Map<Int, Grains>()
+  if not matches.findings.any(each => waits_for_goods(each.settlement)) { return spare }
+
+  unused = unused_credit(matches)
+  for at, finding in matches.findings {
+    Settlement { problem, hold, .. } = finding.settlement
+    if hold is not none or (finding.unpaid() != 0 and not problem.is_written_off) { continue }
+    written_off = plan.credits.get(problem.id)?.written_off else 0
+    covered = max(finding.credited() + unused[at], written_off)
+    spare[problem.id] = finding.settlement.spare_goods(covered)
   }
 
-  draft.value_of(goods, draft.line else return 0).units
+  spare
+}
+
+fn waits_for_goods(settlement: Settlement) -> Bool {
+  settlement.hold is not none and settlement.open() > 0 and not settlement.movable.is_empty()
+}
+
+// The unmatched credit that each problem could use, if its goods went on to one that waits. That
+// one has no price yet, so in this trial it takes any sum.
+fn unused_credit(matches: Matches) -> List<Euros> {
+  settlements = matches.findings.map(each => each.settlement)
+  var (offers, links) = movable_cents(settlements)
+  (first_credit, all_goods) = (offers.size, offers.sum())
+  needs = settlements.map(
+    each => Amount(
+      if waits_for_goods(each) {
+        all_goods
+      } else {
+        (each.worth(each.most_open()) - each.worth(each.open())).units
+      }
+    )
+  )
+
+  for rest in matches.unmatched {
+    for need, each in settlements {
+      if rest.line.covers(each.problem) and each.may_be_credited() {
+        links.push(Link { offer: offers.size, need })
+      }
+    }
+
+    offers.push(rest.amount.units)
+  }
+
+  var unused = List<Euros>.filled(settlements.size, 0)
+  for link in allocation.allocate(offers, needs, links).links {
+    if link.offer >= first_credit { unused[link.need] += Euros.units(link.amount) }
+  }
+
+  unused
 }
