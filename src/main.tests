@@ -1192,6 +1192,34 @@ test "a problem that waits gets the free crate if the other was credited or writ
   })
 }
 
+test "against kilos, a free line counts for its own weight, whatever its pieces" {
+  (kilos, noted, expected) = each(
+    ("2", 0, "settled 0.00 exact"),
+    ("2", 2, "settled 0.00 exact"),
+    ("1", 0, "owed 28.00 exact"),
+  )
+
+  with_bass(() => {
+    id = refuse_bass(2, unit: "kilo")
+    _ = bill("F-2", on: 2, [line("6", "kilo", 28)], bass)
+    _ = bill("F-3", on: 3, [counted(kilos, 1, price: 0)], bass)
+    if noted > 0 { replace_on_the_3rd(id, noted, "kilo") }
+    for sizes in [`{"average_piece_kilos":1.2}`, `{"average_piece_kilos":3}`] {
+      expect admin().put("/products/{bass}/sizes", sizes).status() == 204
+      expect verdict(id) == expected
+    }
+  })
+}
+
+test "against pieces, a free line counts for its pieces, whatever its weight" {
+  with_bass(() => {
+    id = refuse_bass()
+    _ = bill("F-2", on: 2, [counted("6.6", 6)], bass)
+    _ = bill("F-3", on: 3, [counted("0.9", 1, price: 0)], bass)
+    expect verdict(id) == "settled 0.00 exact"
+  })
+}
+
 // ## Drawn books, through the database
 // The server has to answer as if it had read every one of the supplier's rows, and no others.
 
