@@ -1,12 +1,13 @@
 // What the goods on a free line make up for.
+import json
 import time
-import ./books { Books, CreditLine, InvoiceLine, Problem, Product }
+import ./books { Books, CreditLine, InvoiceLine, Problem, Product, Replacement }
 import ./drawn { Draw }
 import ./matching { Finding }
-import ./money { Euros }
-import ./samples { Measure, billed, credit, invoice, replaced, short }
+import ./money { Credit, Euros }
+import ./samples { Measure, billed, counted, credit, credit_note, invoice, replaced, short }
 import ./statement
-import ./units { Quantity, Sizes, Thousandths }
+import ./units { Pieces, Quantity, Sizes, Thousandths, Weight }
 
 type Few = Int where 1 <= it <= 4
 
@@ -187,4 +188,69 @@ test "a lump sum frees no more goods than it pays for" {
     [short(3, crates(2), of: crates(5))],
   )
   expect beside_one_that_waits(books, [credit(2, 3, 18, product_id: none)]) == ([1, 0, 1], 0)
+}
+
+// ## Free lines that have both a weight and pieces
+
+test "if the kitchen notes only kilos, a free line's pieces change nothing" (draw: Draw) {
+  var books = drawn.of_supplier(draw.books_with_free_goods(), each(1, 2))
+  for edit each in books.problems { each.unit = :kilo }
+  for edit each in books.replacements { each.unit = :kilo }
+
+  var plain = copy books
+  for edit line in plain.invoice_lines {
+    if line.unit_price == 0 { line.pieces = none }
+  }
+
+  expect json.encode(statement.of(books)) == json.encode(statement.of(plain))
+}
+
+type Fate = left_off | credited | forgotten | replaced | replaced_and_noted
+type FishGrams = Int where 300 <= it <= 3000
+
+data Refusal { count: Few, fate: Fate, is_in_kilos: Bool }
+
+test "a free fish makes up for just one fish, whether that was noted in kilos or in pieces" (
+  refusals: [Refusal; 6],
+  grams: FishGrams,
+  average: Weight,
+  is_split: Bool,
+) {
+  // The fish all weigh the same, and cost a cent a gram.
+  sizes = Sizes { average_piece_kilos: average }
+  var books = Books {
+    products: [Product { id: 1, supplier_id: 1, name: "", unit: :piece, sizes }],
+    invoices: [invoice(0, 9)],
+    credit_notes: [credit_note()],
+  }
+
+  for on, refusal in refusals {
+    kilos = Quantity.units(refusal.count * grams)
+    goods: Measure = if refusal.is_in_kilos {
+      (kilos, :kilo)
+    } else {
+      (Quantity(Thousandths(refusal.count)), :piece)
+    }
+
+    books.problems.push(short(on, goods, of: goods))
+    if refusal.fate == :left_off { continue }
+    books.invoice_lines.push(counted(on, on, refusal.count, kilos, 10))
+    if refusal.fate == :replaced_and_noted {
+      books.replacements.push(Replacement { ..replaced(on, on: 9, goods), id: on })
+    } else if refusal.fate == :credited {
+      books.credit_lines.push(credit(on, on, Credit.units(kilos.units)))
+    }
+  }
+
+  free = refusals
+    .filter(each => each.fate is :replaced | :replaced_and_noted)
+    .sum(each => Int(each.count))
+  part = if is_split { free / 2 } else { 0 }
+  for count in [part, free - part].filter(count => count > 0) {
+    books.invoice_lines.push(counted(9, 9, Pieces(count), Quantity.units(count * grams), 0))
+  }
+
+  forgotten = refusals.filter(each => each.fate == :forgotten).sum(each => Int(each.count))
+  found = statement.of(books)
+  expect found.owed.units == forgotten * grams and found.unmatched_credits.is_empty()
 }
