@@ -50,7 +50,7 @@ pub fn allocate(offers: [Amount], needs: [Amount], links: [Link]) -> Allocation 
 
   // The search isn't proved. Replaying it, and giving out anything that it missed, makes the claims
   // hold whatever it found.
-  var shared = as_suggested(offers, needs, links, best)
+  var shared = as_suggested(offers, needs, links, best.links.map(link => link.amount))
   for at, link in links {
     invariant is_balanced(shared, offers, needs, links)
     invariant every done in links[..at] {
@@ -101,7 +101,25 @@ fn Allocation.give(edit self, at: Size, most: Amount) {
 data Handover { gains: Size, loses: Size }
 
 // It begins at an offer with something left, and its `last` link is to a need that lacks something.
+// The handovers are listed from that end.
 data Route { handovers: List<Handover>, last: Size }
+
+// A need may measure an offer otherwise than the offer does, and get `gives` for each `per`.
+pub data Rate { gives: Amount, per: Amount }
+
+// By offer and need. A link that has none gives just what it takes.
+pub type Rates = Map<(Size, Size), Rate>
+
+// These two round up, so that no route is blocked by an amount too small to move.
+fn given_for(taken: Amount, link: Link, rates: Rates) -> Amount {
+  rate = rates.get((link.offer, link.need)) else return taken
+  taken.mul_div(rate.gives, rate.per, :ceiling) else panic("an offer fits in either measure")
+}
+
+fn taken_for(given: Amount, link: Link, rates: Rates) -> Amount {
+  rate = rates.get((link.offer, link.need)) else return given
+  given.mul_div(rate.per, rate.gives, :ceiling) else panic("an offer fits in either measure")
+}
 
 type Search {
   links_by_offer: List<List<Size>>,
@@ -109,8 +127,8 @@ type Search {
   dead_ends: Set<Size>,
 }
 
-// Returns an amount for each link.
-fn search_from(take shared: Allocation) -> List<Amount> {
+// Gives out as much as it can of what's left. Its result is only a suggestion for `allocate`.
+pub fn search_from(take shared: Allocation, rates: Rates = Map()) -> Allocation {
   var search = Search {
     links_by_offer: List.filled(shared.left.size, List<Size>()),
     links_by_need: List.filled(shared.lacking.size, List<Size>()),
@@ -123,14 +141,18 @@ fn search_from(take shared: Allocation) -> List<Amount> {
   }
 
   for offer in 0..shared.left.size {
-    for at in search.links_by_offer[offer] { shared.give(at, shared.left[offer]) }
+    for at in search.links_by_offer[offer] {
+      if shared.left[offer] == 0 or shared.lacking[shared.links[at].need] == 0 { continue }
+      shared.send(offer, Route { handovers: [], last: at }, rates)
+    }
+
     while shared.left[offer] > 0 {
       route = search.route_from(offer, shared) else break
-      shared.send(offer, route)
+      shared.send(offer, route, rates)
     }
   }
 
-  shared.links.map(link => link.amount)
+  shared
 }
 
 fn Search.route_from(edit self, start: Size, shared: Allocation) -> Route? {
@@ -169,19 +191,32 @@ fn route_to(last: Size, reached_by: Map<Size, Handover>, links: [Link]) -> Route
   Route { handovers, last }
 }
 
-fn Allocation.send(edit self, offer: Size, route: Route) {
-  need = @links[route.last].need
-  var amount = min(@left[offer], @lacking[need])
-  for handover in route.handovers { amount = min(amount, @links[handover.loses].amount) }
-
-  for handover in route.handovers {
-    @links[handover.gains].amount += amount
-    @links[handover.loses].amount -= amount
+fn Allocation.send(edit self, offer: Size, route: Route, rates: Rates) {
+  // Going forward finds the most that each offer can spare, and that each need can hand over.
+  var spare = @left[offer], limits = List<(Amount, Amount)>()
+  for handover in reverse route.handovers {
+    (gains, loses) = (@links[handover.gains], @links[handover.loses])
+    movable = min(given_for(spare, gains, rates), loses.amount)
+    limits.push((spare, movable))
+    spare = taken_for(movable, loses, rates)
   }
 
+  last = @links[route.last]
+  amount = min(given_for(spare, last, rates), @lacking[last.need])
   @links[route.last].amount += amount
-  @left[offer] -= amount
-  @lacking[need] -= amount
+  @lacking[last.need] -= amount
+
+  // Going back makes up to each offer what was taken from it.
+  var taken = min(taken_for(amount, last, rates), spare)
+  for handover in route.handovers {
+    (most, movable) = limits.pop() else panic("each handover has its limits")
+    moved = min(given_for(taken, @links[handover.loses], rates), movable)
+    @links[handover.gains].amount += moved
+    @links[handover.loses].amount -= moved
+    taken = min(taken_for(moved, @links[handover.gains], rates), most)
+  }
+
+  @left[offer] -= taken
 }
 
 // ## What a share depends on

@@ -68,6 +68,36 @@ test "a later offer takes nothing from an earlier one" (
   }
 }
 
+type Scale = Int where 1 <= it <= 9
+
+fn search(offers: [Amount], needs: [Amount], links: [Link], rates: Rates) -> Allocation {
+  search_from(Allocation { links, left: offers, lacking: needs }, rates)
+}
+
+test "needs that have measures of their own get the same shares" (
+  offered: [Small; 4],
+  needed: [Small; 4],
+  scales: [Scale; 4],
+  pairs: List<(Position, Position)>,
+) {
+  offers: List<Amount> = offered.map(n => Amount(n))
+  links = pairs.map(((offer, need)) => Link { offer, need })
+  plain = allocate(offers, needed.map(n => Amount(n)), links)
+
+  rates =
+    Map.of(links, link => ((link.offer, link.need), Rate { gives: scales[link.need], per: 1 }))
+  scaled = search(offers, List.filled_by(4, at => Amount(needed[at] * scales[at])), links, rates)
+  expect scaled.left == plain.left
+  expect scaled.links
+    == plain.links.map(link => Link { ..link, amount: link.amount * scales[link.need] })
+}
+
+test "an offer that makes way moves at its own rates" {
+  rates: Rates = Map.of_pairs([((0, 0), Rate { gives: 3, per: 2 })])
+  shared = search([6, 3], [9, 5], linked([(0, 0), (0, 1), (1, 0)]), rates)
+  expect shared.links.map(link => link.amount) == [6, 2, 3] and shared.lacking == [0, 3]
+}
+
 test "a mark spreads along links in both directions, and no further" {
   (marked, plain) = (Set.of([1]), Set<Int>())
   marks = Marks { offers: [plain, plain, plain], needs: [plain, marked, plain] }
