@@ -4,6 +4,9 @@
 - Free goods come to replace a problem and are refused, and more come later. If those are noted on the
   refusal, should they count for the first problem? They don't, since a replacement only counts for the
   problem that it's noted on, and so the first is still asked for. README.md says to note them on it.
+- Should a free line with `pieces` count for its weight against crates that have a weight and no count, as
+  it does against kilos? The ticket only names kilos. So it still goes by its pieces and the average, as an
+  estimate, and can leave part of a replaced crate owed. Leaving `pieces` off that line avoids this.
 
 ## Rules that must always hold
 1. We claim at the price that was charged for that delivery, whatever the price is now.
@@ -80,8 +83,10 @@
   until its write-off is sent again.
 
 **Counted lines**
-- Only the problems of a line's own days decide whether it's counted, even for a free line. If it's then
-  compared with kilos, of a replacement or an earlier problem, that takes the product's average.
+- Only the problems of a line's own days decide whether it's counted, even for a free line. If a line that
+  charges is then compared with a replacement in kilos, that takes the product's average.
+- If a counted free line is shared by kilos and pieces, each uses up its own proportion of it. So one of
+  two pieces leaves half of the weight. All the problems that it may be for are then estimates.
 - A shortage and a refusal on one day are two problems, so a credit line for that day weighs neither. A
   problem that's settled or written off counts there too.
 - A problem that waits for its line's `ordered` shows its weight by the same rules as a claim.

@@ -127,6 +127,8 @@ api /problems/2             # settled, and no estimate
 - An invoice line with `pieces` is *counted* if its `ordered`, and its days' problems with their orders,
   are all in pieces, or in crates whose count the product gives. Its goods are then judged as that many
   pieces, which is no estimate. Otherwise it's judged by its weight.
+- Against a problem or a replacement that's noted in kilos, a free line counts for its own weight, whatever
+  its `pieces`. That alone makes no estimate.
 - A credit line with `pieces` *weighs* a problem if that's its product's only one on the credit's days,
   its invoice line is counted, and the credit's kilos per piece are at least half of that line's. On any
   other credit line, `pieces` changes nothing. Every credit is still judged by its amount.

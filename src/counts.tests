@@ -1,4 +1,5 @@
 import json
+import time
 import ./books { Books, Product }
 import ./drawn { Draw }
 import ./matching
@@ -31,6 +32,18 @@ test "a line is counted if its order and the notes of its days are all counts" {
   expect pieces_of(InvoiceLine { ..line, ordered_unit: unit }, [plain], sizes) == 5
 }
 
+fn may_replace_kilos(line: InvoiceLine, books: Books) -> Bool {
+  books.problems.any(problem => {
+    is_in_reach =
+      problem.day <= line.days.last and time.days_between(problem.day, line.days.first) <= 14
+    brought =
+      books.replacements.filter(each => each.problem_id == problem.id and line.days.has(each.day))
+    problem.product_id == line.product_id
+      and ((is_in_reach and problem.unit == :kilo) or brought.any(each => each.unit == :kilo))
+  })
+}
+
+// A free line goes by its weight against kilos, which src/free_goods.tests checks.
 test "a counted line makes good just what that many pieces would" (draw: Draw) {
   books = Books { ..drawn.of_supplier(draw.books_with_pieces(), each(1, 2)), credit_lines: [] }
   var by_the_piece = copy books
@@ -38,6 +51,7 @@ test "a counted line makes good just what that many pieces would" (draw: Draw) {
     product = books.products.first_where(each => each.id == line.product_id) else never
     problems = books.problems.filter(each => each.product_id == product.id)
     pieces = pieces_of(line, problems, product.sizes) else continue
+    if line.unit_price == 0 and may_replace_kilos(line, books) { continue }
     line = InvoiceLine { ..line, quantity: whole(pieces).0, unit: :piece, pieces: none }
   }
 

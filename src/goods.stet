@@ -1,7 +1,7 @@
 // Finds how much of each problem with one product was left off an invoice or replaced for free.
 // Only the rest can be claimed.
 import time { Date }
-import ./allocation { Amount, Link, Marks }
+import ./allocation { Amount, Link, Marks, Rate, Rates }
 import ./billing { Billing }
 import ./books { CreditLine, Invoice, InvoiceLine, Problem, Replacement }
 import ./calendar { Days }
@@ -170,7 +170,7 @@ pub fn settle(
   offers = offers_of(history, billings, balances, free_lines, invoiced)
   portions = offers.map(offer => offer.portion)
   needs = shortfalls(history)
-  shared = share(portions, needs, deal_out(settlements, portions, needs, planned, spare))
+  shared = follow(deal_out(settlements, portions, needs, planned, spare), portions, needs)
   hand_out(edit settlements, offers, shared.links)
 
   spec handed_out = settlements
@@ -329,8 +329,28 @@ fn hold_of(billing: Billing, balances: [Balance?]) -> Hold? {
 
 // ## Sharing goods
 
-// `units` has the unit of every quantity that this one was worked out from.
-data Goods { grains: Amount, units: Set<Unit> = Set() }
+// `units` has the unit of every quantity that this one was worked out from. Goods that have
+// `measures` are part of a free line, and their `grains` are by the smaller of those.
+data Goods { grains: Amount, units: Set<Unit> = Set(), measures: Measures? = none }
+
+// What a whole free line counts for against kilos, and against other units.
+data Measures { weight: Grains, count: Grains }
+
+// They never make up for more than this.
+fn Goods.most(self) -> Amount {
+  both = @measures else return @grains
+  max(@grains, max(both.weight, both.count))
+}
+
+fn Goods.rate_for(self, need: Goods) -> Rate? {
+  Measures { weight, count } = try @measures
+  Rate { gives: if need.units.has(:kilo) { weight } else { count }, per: min(weight, count) }
+}
+
+fn Goods.are_just(self, need: Goods) -> Bool {
+  rate = @rate_for(need) else return @grains == need.grains
+  @grains.mul_div(rate.gives, rate.per, :half_up) == need.grains
+}
 
 fn Goods.of(sizes: Sizes, quantity: Quantity, unit: Unit) -> Goods {
   Goods { grains: sizes.grains(quantity, unit), units: Set.of([unit]) }
@@ -348,6 +368,22 @@ fn Goods.on(line: InvoiceLine, history: History) -> Goods {
   Goods.counted(sizes, pieces)
 }
 
+// A counted free line goes by its weight against kilos, and by its pieces against other units.
+fn Goods.free_on(line: InvoiceLine, history: History) -> Goods {
+  History { sizes, problems, replacements, .. } = history
+  weighed = Goods.of(sizes, line.quantity, line.unit)
+  counted = Goods.counted(sizes, counts.pieces_of(line, problems, sizes) else return weighed)
+  met = problems.filter(each => may_make_up_for(line.days, each)).map(each => each.unit)
+    + replacements.filter(each => line.days.has(each.day)).map(each => each.unit)
+  if not met.has(:kilo) { return counted }
+  if met.all(unit => unit == :kilo) { return weighed }
+  Goods {
+    grains: min(weighed.grains, counted.grains),
+    units: Set.of([line.unit, :piece]),
+    measures: Measures { weight: weighed.grains, count: counted.grains },
+  }
+}
+
 fn shortfalls(history: History) -> List<Goods> {
   history.problems.map(each => Goods.of(history.sizes, each.quantity, each.unit))
 }
@@ -359,17 +395,39 @@ data Offer { source: Source, portion: Portion }
 
 data Shared { links: List<Link>, left: List<Goods>, lacking: List<Goods> }
 
-// It starts from the amounts of the `deal`, if there is one.
-fn share(portions: [Portion], needs: [Goods], deal: Deal? = none) -> Shared {
+fn share(portions: [Portion], needs: [Goods]) -> Shared {
   claim is_shared(result, portions, needs)
   claim passes_units_on(result, portions, needs)
 
-  var links = links_of(portions, needs)
-  if deal is some(dealt) {
-    links = List.filled_by(links.size, at => Link { ..links[at], amount: dealt.links[at].amount })
+  var deal = new_deal(portions, needs)
+  deal.round(needs.map(each => each.grains))
+  follow(deal, portions, needs)
+}
+
+fn new_deal(portions: [Portion], needs: [Goods]) -> Deal {
+  links = links_of(portions, needs)
+  var rates: Rates = Map()
+  for link in links {
+    rates[(link.offer, link.need)] =
+      portions[link.offer].goods.rate_for(needs[link.need]) else continue
   }
 
-  share_along(links, portions.map(portion => portion.goods), needs)
+  Deal { links, left: portions.map(each => each.goods.grains), rates }
+}
+
+// Shares the portions as they were dealt. The claims hold whatever the deal says.
+fn follow(deal: Deal, portions: [Portion], needs: [Goods]) -> Shared {
+  claim is_shared(result, portions, needs)
+  claim passes_units_on(result, portions, needs)
+
+  (links, totals) = (links_of(portions, needs), deal.totals())
+  dealt = List.filled_by(links.size, at => Link { ..links[at], amount: deal.links[at].amount })
+  offers = List.filled_by(portions.size, at => {
+    goods = portions[at].goods
+    Goods { ..goods, grains: totals[at].clamp(goods.grains, goods.most()) }
+  })
+
+  share_along(dealt, offers, needs)
 }
 
 fn links_of(portions: [Portion], needs: [Goods]) -> List<Link> {
@@ -378,7 +436,7 @@ fn links_of(portions: [Portion], needs: [Goods]) -> List<Link> {
   var links = List<Link>()
   for offer, portion in portions {
     // The very same quantity is likelier still.
-    takers = portion.takers.sorted_by(at => needs[at].grains != portion.goods.grains)
+    takers = portion.takers.sorted_by(at => not portion.goods.are_just(needs[at]))
     links.append(takers.map(need => Link { offer, need }))
   }
 
@@ -408,6 +466,7 @@ fn share_along(links: [Link], offers: [Goods], needs: [Goods]) -> Shared {
   Shared {
     links: given.links,
     left: List.filled_by(offers.size, at => Goods {
+      ..offers[at],
       grains: given.left[at],
       units: marks.offers[at],
     }),
@@ -623,7 +682,7 @@ fn find_on_invoices(history: History, balances: [Balance?], free_lines: [Invoice
 
   (sizes, replacements) = (history.sizes, history.replacements)
   listed = free_lines.map(line => Portion {
-    goods: Goods.on(line, history),
+    goods: Goods.free_on(line, history),
     takers: brought_on(line.days, replacements),
   })
 
@@ -712,7 +771,7 @@ fn kept_unnoted(
   needs = replacements.map(each => Goods.of(sizes, each.quantity, each.unit))
     + refusals.map(each => sent_back(each, free_lines, held, sizes))
   portions = List.filled_by(free_lines.size, at => Portion {
-    goods: Goods { grains: held[at], units: units[at] },
+    goods: Goods { ..Goods.free_on(free_lines[at], history), units: units[at] },
     takers: positions(days, day => free_lines[at].days.has(day)),
   })
 
@@ -945,11 +1004,7 @@ fn deal_out(
   planned: Map<Int, Prospect>,
   spare: Map<Int, Grains>,
 ) -> Deal {
-  var deal = Deal {
-    offers: portions.map(each => each.goods.grains),
-    links: links_of(portions, needs),
-  }
-
+  var deal = new_deal(portions, needs)
   unheld = List<Amount>.filled_by(needs.size, at => if settlements[at].hold is none {
     needs[at].grains
   } else {

@@ -320,8 +320,20 @@ test "a counted free line makes up for its pieces, whatever they weighed" {
   expect only.expected() == 10 and not only.is_estimate
 }
 
-test "comparing a counted line with kilos still takes an average" {
-  lines = [billed(4, 4, (6, :kilo), 10), counted(5, 5, 1, 1.5, 0)]
-  [only] = settled([short(4, (2, :kilo), of: (6, :kilo))], lines) else panic("there's one")
-  expect only.expected() == 8 and only.is_estimate
+test "a counted free line only takes an average against crates that have no count" {
+  lines = [billed(4, 4, (30, :kilo), 10), counted(5, 5, 1, 1.5, 0)]
+  (goods, due) = each<(Measure, Euros)>(((2, :kilo), 5), ((1, :crate), 48))
+  [only] = settled([short(4, goods, of: (30, :kilo))], lines) else panic("there's one")
+  expect only.expected() == due and only.is_estimate == (goods.1 == :crate)
+}
+
+test "kilos and pieces share a counted free line in proportion" {
+  lines = [billed(3, 3, (6, :kilo), 10), billed(4, 4, (6, :piece), 20), counted(5, 5, 2, 4, 0)]
+  (kilos, piece) = (short(3, (3, :kilo), of: (6, :kilo)), short(4, (1, :piece), of: (6, :piece)))
+  expect claims([kilos, piece], lines) == [10, 0]
+  expect claims([kilos, piece], lines, [replaced(3, on: 5, (3, :kilo))]) == [0, 10]
+  expect settled([kilos, piece], lines).all(each => each.is_estimate)
+
+  // A problem of its very weight comes before a newer one.
+  expect claims([short(3, (4, :kilo), of: (6, :kilo)), piece], lines) == [0, 20]
 }
