@@ -254,3 +254,24 @@ test "a free fish makes up for just one fish, whether that was noted in kilos or
   found = statement.of(books)
   expect found.owed.units == forgotten * grams and found.unmatched_credits.is_empty()
 }
+
+test "kilos that wait get the weight that pieces have left of a free line" {
+  books = Books {
+    products: [
+      Product {
+        id: 1,
+        supplier_id: 1,
+        name: "",
+        unit: :piece,
+        sizes: Sizes { average_piece_kilos: 1.2 },
+      },
+    ],
+    problems: [short(2, (1, :piece), of: (6, :piece)), short(4, (3, :kilo), of: (6, :kilo))],
+    invoices: [invoice(2, 2), invoice(5, 5)],
+    invoice_lines: [billed(2, 2, (6, :piece), 20), counted(5, 5, 2, 4, 0)],
+  }
+
+  [piece, kilos] = statement.of(books).problems else panic("there are two")
+  expect piece.status == :settled and kilos.status == :awaiting_invoice
+  expect kilos.matches.map(each => each.quantity) == [2]
+}

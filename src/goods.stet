@@ -170,7 +170,10 @@ pub fn settle(
   offers = offers_of(history, billings, balances, free_lines, invoiced)
   portions = offers.map(offer => offer.portion)
   needs = shortfalls(history)
-  shared = follow(deal_out(settlements, portions, needs, planned, spare), portions, needs)
+  links = links_of(portions, needs)
+  var deal = new_deal(links, portions, needs)
+  deal_out(edit deal, settlements, needs, planned, spare)
+  shared = follow(deal, links, portions, needs)
   hand_out(edit settlements, offers, shared.links)
 
   spec handed_out = settlements
@@ -399,13 +402,14 @@ fn share(portions: [Portion], needs: [Goods]) -> Shared {
   claim is_shared(result, portions, needs)
   claim passes_units_on(result, portions, needs)
 
-  var deal = new_deal(portions, needs)
+  (links, offers) = (links_of(portions, needs), portions.map(portion => portion.goods))
+  if offers.all(each => each.measures is none) { return share_along(links, offers, needs) }
+  var deal = new_deal(links, portions, needs)
   deal.round(needs.map(each => each.grains))
-  follow(deal, portions, needs)
+  follow(deal, links, portions, needs)
 }
 
-fn new_deal(portions: [Portion], needs: [Goods]) -> Deal {
-  links = links_of(portions, needs)
+fn new_deal(links: [Link], portions: [Portion], needs: [Goods]) -> Deal {
   var rates: Rates = Map()
   for link in links {
     rates[(link.offer, link.need)] =
@@ -416,11 +420,12 @@ fn new_deal(portions: [Portion], needs: [Goods]) -> Deal {
 }
 
 // Shares the portions as they were dealt. The claims hold whatever the deal says.
-fn follow(deal: Deal, portions: [Portion], needs: [Goods]) -> Shared {
+fn follow(deal: Deal, links: [Link], portions: [Portion], needs: [Goods]) -> Shared {
+  proved require are_links_of(links, portions)
   claim is_shared(result, portions, needs)
   claim passes_units_on(result, portions, needs)
 
-  (links, totals) = (links_of(portions, needs), deal.totals())
+  totals = deal.totals()
   dealt = List.filled_by(links.size, at => Link { ..links[at], amount: deal.links[at].amount })
   offers = List.filled_by(portions.size, at => {
     goods = portions[at].goods
@@ -998,13 +1003,12 @@ fn find_hidden(
 
 // The problems that are held are left out, until the others have what they need.
 fn deal_out(
+  edit deal: Deal,
   settlements: [Settlement],
-  portions: [Portion],
   needs: [Goods],
   planned: Map<Int, Prospect>,
   spare: Map<Int, Grains>,
-) -> Deal {
-  var deal = new_deal(portions, needs)
+) {
   unheld = List<Amount>.filled_by(needs.size, at => if settlements[at].hold is none {
     needs[at].grains
   } else {
@@ -1015,7 +1019,7 @@ fn deal_out(
   rooms = room_for_credits(settlements, planned, cramped_of(settlements, needs, deal))
   if not rooms.is_empty() { deal.round(unheld, rooms) }
   if not spare.is_empty() { serve_the_held(edit deal, settlements, needs, spare) }
-  deal
+  if settlements.any(each => each.hold is not none) { deal.round(needs.map(each => each.grains)) }
 }
 
 // Moves spare goods to the problems that are held, unless one that's owed could use those goods.
