@@ -159,13 +159,15 @@ beside it. Those are only tested.
   days and has no `ordered`.
 - **Counted lines.** Open pieces on a counted line are priced by the three rules above, whatever the
   product's average weight. If the line has one problem, everything is in pieces, and it billed no more
-  than were kept, nothing is owed. Below, a counted line is measured by its pieces and not by its kilos,
-  even if it's free.
+  than were kept, nothing is owed. Below, a counted line is measured by its pieces and not by its kilos.
+  But a free one goes by its weight if all that it may be for was noted in kilos. If only some of that was,
+  it's proved to count for something between the two, and its proportions are only tested.
 - **Goods that were left off or replaced aren't claimed.** Before any of a problem is claimed, these are
   taken off it, or off other problems that they may be for:
   - what its line billed below `ordered`, or below the order that was noted with the problem
   - each of its replacements, less anything that the lines for that day may have billed above their orders
-  - each free line of its day or the next 14, less the replacements that were noted on that line's days
+  - each free line of its day or the next 14, less the replacements that were noted on that line's days,
+    and the refusals of those days that came from free lines
 
   That's proved for each paper by itself. It's only tested that one billed crate doesn't count against two
   replacements, and that two free lines of one invoice both count.

@@ -10,7 +10,7 @@ pub type Billing =
   | charged(line: Size)
   | charged_twice  // There's no telling which line's price the goods had.
 
-fn charges_for(line: InvoiceLine, problem: Problem) -> Bool {
+pub fn charges_for(line: InvoiceLine, problem: Problem) -> Bool {
   line.product_id == problem.product_id and line.days.has(problem.day) and line.unit_price > 0
 }
 

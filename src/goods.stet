@@ -317,7 +317,7 @@ fn offers_of(
   replaced = free_replacements(history, invoiced.free)
   hidden =
     find_hidden(history, suspects_of(history, billings, balances, invoiced), smaller, replaced)
-  unnoted = kept_unnoted(history, billings, free_lines, invoiced.free_line_units)
+  unnoted = kept_unnoted(history, free_lines, invoiced.free_line_units)
   smaller + hidden + replaced + unnoted_goods(history, free_lines, unnoted)
 }
 
@@ -365,6 +365,8 @@ fn Goods.counted(sizes: Sizes, pieces: Pieces) -> Goods {
 
 // A counted line is judged as if it had billed its pieces.
 fn Goods.on(line: InvoiceLine, history: History) -> Goods {
+  claim result.grains == rules.billed(line, history.problems, history.sizes)
+
   sizes = history.sizes
   pieces = counts.pieces_of(line, history.problems, sizes)
     else return Goods.of(sizes, line.quantity, line.unit)
@@ -373,18 +375,32 @@ fn Goods.on(line: InvoiceLine, history: History) -> Goods {
 
 // A counted free line goes by its weight against kilos, and by its pieces against other units.
 fn Goods.free_on(line: InvoiceLine, history: History) -> Goods {
-  History { sizes, problems, replacements, .. } = history
+  claim result.grains == free_range(line, history).0
+    and result.most() == free_range(line, history).1
+  claim result.units.has(free_unit(line, history))
+
+  History { sizes, problems, .. } = history
   weighed = Goods.of(sizes, line.quantity, line.unit)
   counted = Goods.counted(sizes, counts.pieces_of(line, problems, sizes) else return weighed)
-  met = problems.filter(each => may_make_up_for(line.days, each)).map(each => each.unit)
-    + replacements.filter(each => line.days.has(each.day)).map(each => each.unit)
-  if not met.has(:kilo) { return counted }
-  if met.all(unit => unit == :kilo) { return weighed }
+  if not meets(line, in_kilos: true, history) { return counted }
+  if not meets(line, in_kilos: false, history) { return weighed }
   Goods {
     grains: min(weighed.grains, counted.grains),
     units: Set.of([line.unit, :piece]),
     measures: Measures { weight: weighed.grains, count: counted.grains },
   }
+}
+
+// Whether the free line may be for a problem or a replacement that's in kilos, or one that isn't.
+fn meets(line: InvoiceLine, in_kilos: Bool, history: History) -> Bool {
+  claim result == rules.meets(line, in_kilos, history.problems, history.replacements)
+
+  history.problems.any(
+    each => (each.unit == :kilo) == in_kilos and may_make_up_for(line.days, each)
+  )
+    or history.replacements.any(
+      each => (each.unit == :kilo) == in_kilos and line.days.has(each.day)
+    )
 }
 
 fn shortfalls(history: History) -> List<Goods> {
@@ -729,7 +745,7 @@ fn find_on_invoices(history: History, balances: [Balance?], free_lines: [Invoice
 
   prove every at, each in replacements {
     given_to(at, shared.links) - given_from(listed.size, at, shared.links)
-      <= free_on(each.day, history.lines, history)
+      <= listed_on(each.day, history.lines, history)
   } by {
     free_at_most(history, free_lines, portions, brought, shared, at)
   }
@@ -758,48 +774,86 @@ fn replacement_offer(history: History, at: Size, goods: Goods) -> Offer {
   Offer { source: :replacement(id), portion: Portion { goods, takers } }
 }
 
+// Goods that the kitchen accounted for, and that may be on the free lines of their day.
+data DoorNote { day: Date, goods: Goods }
+
 // What's left of each free line without the replacements that were noted at the door, and without
 // the goods that went back.
-fn kept_unnoted(
-  history: History,
-  billings: [Billing],
-  free_lines: [InvoiceLine],
-  units: [Set<Unit>],
-) -> List<Goods> {
-  History { sizes, problems, replacements, .. } = history
-  held = free_lines.map(line => Goods.on(line, history).grains)
-  refusals = positions(billings, each => each is :awaited | :not_charged(_))
-    .map(at => problems[at])
-    .filter(each => each.kind == :refused)
+fn kept_unnoted(history: History, free_lines: [InvoiceLine], units: [Set<Unit>]) -> List<Goods> {
+  proved require free_lines == history.lines.filter(line => line.unit_price == 0)
+  proved require units.size == free_lines.size
+  claim keeps_free_lines(result, free_lines, history)
+  claim every at, own in units {
+    every unit in own { result[at].units.has(unit) }
+  }
 
-  days = replacements.map(each => each.day) + refusals.map(each => each.day)
-  needs = replacements.map(each => Goods.of(sizes, each.quantity, each.unit))
-    + refusals.map(each => sent_back(each, free_lines, held, sizes))
-  portions = List.filled_by(free_lines.size, at => Portion {
-    goods: Goods { ..Goods.free_on(free_lines[at], history), units: units[at] },
-    takers: positions(days, day => free_lines[at].days.has(day)),
+  brought = history.replacements.map(each => DoorNote {
+    day: each.day,
+    goods: Goods.of(history.sizes, each.quantity, each.unit),
   })
 
-  share(portions, needs).left
+  prove every days: Days {
+    noted_during(days, brought) == rules.brought_during(days, history.replacements, history.sizes)
+  }
+
+  notes = brought + sent_back(history, free_lines)
+  prove every line in free_lines {
+    least_unnoted(line, history) == free_range(line, history).0 - noted_during(line.days, notes)
+  }
+
+  portions = List.filled_by(free_lines.size, at => Portion {
+    goods: Goods { ..Goods.free_on(free_lines[at], history), units: units[at] },
+    takers: positions(notes, each => free_lines[at].days.has(each.day)),
+  })
+
+  shared = share(portions, notes.map(each => each.goods))
+  prove every at, line in free_lines {
+    given_by(at, shared.links) <= noted_during(line.days, notes)
+  } by {
+    noted_at_most(line.days, notes, portions, shared, Size(at))
+  }
+
+  shared.left
 }
 
-// The free goods in a refusal that no line charged for. The papers only show that they were free if
-// its day's free lines, which hold `held`, have its whole order. That rests on the order's unit
-// either way.
-fn sent_back(refusal: Problem, free_lines: [InvoiceLine], held: [Amount], sizes: Sizes) -> Goods {
-  free = positions(free_lines, line => line.days.has(refusal.day)).sum(at => i128(held[at]))
-  is_free = free >= sizes.grains(refusal.ordered, refusal.ordered_unit)
-  Goods {
-    grains: if is_free { sizes.grains(refusal.quantity, refusal.unit) } else { 0 },
-    units: Set.of([refusal.unit, refusal.ordered_unit]),
+// The free goods in each refusal that no line charged for. The papers only show that they were free
+// if its day's free lines hold its whole order. That rests on the order's unit either way.
+fn sent_back(history: History, free_lines: [InvoiceLine]) -> List<DoorNote> {
+  proved require free_lines == history.lines.filter(line => line.unit_price == 0)
+  claim every days: Days {
+    noted_during(days, result) == sent_back_during(days, history.problems, history)
   }
+
+  History { sizes, problems, lines, .. } = history
+  held = free_lines.map(line => (line.days, i128(Goods.on(line, history).grains)))
+  var notes = List<DoorNote>()
+  for at, problem in problems {
+    invariant every days: Days {
+      noted_during(days, notes) == sent_back_during(days, problems[..at], history)
+    }
+
+    Problem { day, kind, quantity, unit, ordered, ordered_unit, .. } = problem
+    if kind != :refused or lines.any(line => billing.charges_for(line, problem)) { continue }
+    free = held.sum(((days, goods)) => if days.has(day) { goods } else { 0 })
+    prove free == rules.free_on(day, free_lines, problems, sizes)
+    prove free == rules.free_on(day, lines, problems, sizes)
+    grains = if free >= sizes.grains(ordered, ordered_unit) {
+      sizes.grains(quantity, unit)
+    } else {
+      0
+    }
+
+    notes.push(DoorNote { day, goods: Goods { grains, units: Set.of([unit, ordered_unit]) } })
+  }
+
+  notes
 }
 
 fn unnoted_goods(history: History, free_lines: [InvoiceLine], unnoted: [Goods]) -> List<Offer> {
   proved require is_of_one_product(history)
   proved require free_lines == history.lines.filter(line => line.unit_price == 0)
   proved require keeps_free_lines(unnoted, free_lines, history)
-  proved require every at, line in free_lines { unnoted[at].units.has(unit_of(line, history)) }
+  proved require every at, line in free_lines { unnoted[at].units.has(free_unit(line, history)) }
   claim offer_the_free_lines(result, history)
   claim carry_the_free_lines_units(result, history)
   claim every offer in result {
@@ -813,7 +867,7 @@ fn unnoted_goods(history: History, free_lines: [InvoiceLine], unnoted: [Goods]) 
     List.filled_by(free_lines.size, at => unnoted_offer(history, free_lines[at], unnoted[at]))
   prove every at, line in free_lines {
     is_free_offer(offers[at], line, history)
-      and offers[at].portion.goods.units.has(unit_of(line, history))
+      and offers[at].portion.goods.units.has(free_unit(line, history))
   }
 
   offers

@@ -314,9 +314,88 @@ pub spec fn brought_during(days: Days, replacements: [Replacement], sizes: Sizes
   })
 }
 
+// The goods on the free lines for this day.
+pub spec fn free_on(day: Date, lines: [InvoiceLine], problems: [Problem], sizes: Sizes) -> Int {
+  lines.sum(line => if line.unit_price == 0 and is_during(day, line.days) {
+    billed(line, problems, sizes)
+  } else {
+    0
+  })
+}
+
+// No line charges for the refusal's day, and that day's free lines hold its whole order.
+pub spec fn refuses_free_goods(
+  problem: Problem,
+  lines: [InvoiceLine],
+  problems: [Problem],
+  sizes: Sizes,
+) -> Bool {
+  problem.kind == :refused
+    and not lines.any(line => is_its_line(line, problem))
+    and free_on(problem.day, lines, problems, sizes)
+      >= sizes.grains(problem.ordered, problem.ordered_unit)
+}
+
+// The most that the problem can have sent back, of a free line for these days.
+pub spec fn sent_back(
+  problem: Problem,
+  days: Days,
+  lines: [InvoiceLine],
+  problems: [Problem],
+  sizes: Sizes,
+) -> Int {
+  if is_during(problem.day, days) and refuses_free_goods(problem, lines, problems, sizes) {
+    sizes.grains(problem.quantity, problem.unit)
+  } else {
+    0
+  }
+}
+
+// The free line may be for a problem or a replacement that's in kilos, or for one that isn't.
+pub spec fn meets(
+  line: InvoiceLine,
+  in_kilos: Bool,
+  problems: [Problem],
+  replacements: [Replacement],
+) -> Bool {
+  (any each in problems {
+    is_in_reach(each, line.days) and (each.unit == :kilo) == in_kilos
+  })
+    or any each in replacements {
+      is_during(each.day, line.days) and (each.unit == :kilo) == in_kilos
+    }
+}
+
+// What a free line counts for. It's only a range if the line meets both kilos and other units.
+pub spec fn free_range(
+  line: InvoiceLine,
+  problems: [Problem],
+  replacements: [Replacement],
+  sizes: Sizes,
+) -> (Int, Int) {
+  (weight, count) = (sizes.grains(line.quantity, line.unit), billed(line, problems, sizes))
+  if not meets(line, true, problems, replacements) { return (count, count) }
+  if not meets(line, false, problems, replacements) { return (weight, weight) }
+  (min(weight, count), max(weight, count))
+}
+
+// The least of a free line that we kept, and didn't note at the door.
+pub spec fn kept_unnoted(
+  line: InvoiceLine,
+  lines: [InvoiceLine],
+  problems: [Problem],
+  replacements: [Replacement],
+  sizes: Sizes,
+) -> Int {
+  (least, _) = free_range(line, problems, replacements, sizes)
+  least
+    - brought_during(line.days, replacements, sizes)
+    - problems.sum(each => sent_back(each, line.days, lines, problems, sizes))
+}
+
 // While any of a problem is open, all that was left off its line, that replaced it for free or that
-// came free in the next 14 days has been taken off it, or off other problems that it may be for.
-// The last three lists are the product's.
+// came free in the next 14 days and was kept has been taken off it, or off other problems that it
+// may be for. The last three lists are the product's.
 pub spec fn keeps_goods_out(
   settlement: Settlement,
   all: [Settlement],
@@ -338,8 +417,7 @@ pub spec fn keeps_goods_out(
     })
     and every line in lines {
       if is_for(:free(line), problem) {
-        taken_off(:free(line), all)
-          >= billed(line, problems, sizes) - brought_during(line.days, replacements, sizes)
+        taken_off(:free(line), all) >= kept_unnoted(line, lines, problems, replacements, sizes)
       }
     }
 }
@@ -441,9 +519,15 @@ pub spec fn has_no_order(line: InvoiceLine, problems: [Problem], lines: [Invoice
 }
 
 // The most of a replacement that can be on the free lines for its day.
-pub spec fn free_on(day: Date, lines: [InvoiceLine], problems: [Problem], sizes: Sizes) -> Int {
+pub spec fn listed_on(
+  day: Date,
+  lines: [InvoiceLine],
+  problems: [Problem],
+  replacements: [Replacement],
+  sizes: Sizes,
+) -> Int {
   lines.sum(line => if line.unit_price == 0 and is_during(day, line.days) {
-    billed(line, problems, sizes)
+    free_range(line, problems, replacements, sizes).1
   } else {
     0
   })
@@ -454,13 +538,14 @@ pub spec fn may_hide(
   line: InvoiceLine,
   replacement: Replacement,
   problems: [Problem],
+  replacements: [Replacement],
   lines: [InvoiceLine],
   sizes: Sizes,
 ) -> Bool {
   line.unit_price != 0
     and is_during(replacement.day, line.days)
     and has_no_order(line, problems, lines)
-    and free_on(replacement.day, lines, problems, sizes)
+    and listed_on(replacement.day, lines, problems, replacements, sizes)
       < sizes.grains(replacement.quantity, replacement.unit)
 }
 
@@ -480,7 +565,7 @@ pub spec fn lists_what_may_hide(
   every each in replacements {
     every line in lines {
       if is_replaced_by(settlement, each)
-          and may_hide(line, each, problems, lines, settlement.sizes) {
+          and may_hide(line, each, problems, replacements, lines, settlement.sizes) {
         settlement.invoices_to_check.has(line.invoice_id)
       }
     }
@@ -572,6 +657,18 @@ pub spec fn is_only_on(line: InvoiceLine, problem: Problem, lines: [InvoiceLine]
   is_its_line(line, problem) and lines.count(other => is_its_line(other, problem)) == 1
 }
 
+// A free line's pieces don't matter if it only meets kilos.
+pub spec fn free_unit(
+  line: InvoiceLine,
+  problems: [Problem],
+  replacements: [Replacement],
+  sizes: Sizes,
+) -> Unit {
+  is_by_weight =
+    meets(line, true, problems, replacements) and not meets(line, false, problems, replacements)
+  if is_by_weight { line.unit } else { billed_unit(line, problems, sizes) }
+}
+
 // Whether the problem's goods are compared with a quantity in this unit. The lists are the
 // product's.
 pub spec fn is_compared_with(
@@ -588,7 +685,7 @@ pub spec fn is_compared_with(
         or (settlement.hold is none and is_in_order_of(line, unit, problems, lines))))
     or (any each in replacements { is_for(:noted(each), problem) and unit == each.unit })
     or any line in lines {
-      is_for(:free(line), problem) and unit == billed_unit(line, problems, sizes)
+      is_for(:free(line), problem) and unit == free_unit(line, problems, replacements, sizes)
     }
 }
 
@@ -768,10 +865,13 @@ pub spec fn is_settled_by_nothing_unchecked(entry: Entry, books: Books) -> Bool 
   problem = entry.problem.value
   problems = problems_of(problem.product_id, books)
   lines = lines_of(problem.product_id, books)
+  replacements = replacements_of(problems, books)
   entry.status != :settled or any product in books.products {
-    product.id == problem.product_id and every each in replacements_of(problems, books) {
+    product.id == problem.product_id and every each in replacements {
       if is_for(:noted(each), problem) and entry.matches.any(way => way.replacement_id == each.id) {
-        every line in lines { not may_hide(line, each, problems, lines, product.sizes) }
+        every line in lines {
+          not may_hide(line, each, problems, replacements, lines, product.sizes)
+        }
       }
     }
   }

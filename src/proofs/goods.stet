@@ -39,8 +39,12 @@ spec fn have_same_goods(a: [Settlement], b: [Settlement]) -> Bool {
 
 // ## Reading the invoices
 
-spec fn goods_on(line: InvoiceLine, history: History) -> Int {
-  rules.billed(line, history.problems, history.sizes)
+spec fn free_range(line: InvoiceLine, history: History) -> (Int, Int) {
+  rules.free_range(line, history.problems, history.replacements, history.sizes)
+}
+
+spec fn free_unit(line: InvoiceLine, history: History) -> Unit {
+  rules.free_unit(line, history.problems, history.replacements, history.sizes)
 }
 
 spec fn unit_of(line: InvoiceLine, history: History) -> Unit {
@@ -75,7 +79,7 @@ spec fn is_balance_of(found: Balance?, history: History, billings: [Billing], at
         and (line.days.first != line.days.last or every each in billings { not is_on(each, at) }))
 
   is_extra_of(balance, line, history)
-    and (balance.under.grains == 0
+    and (balance.under.most() == 0
       or not rules.bills_in_full(line, history.problems, history.sizes))
     and (every need in balance.problems { need < billings.size and is_on(billings[need], at) })
     and every need, each in billings {
@@ -92,7 +96,7 @@ spec fn extra(line: InvoiceLine, history: History) -> Int {
 }
 
 spec fn is_extra_of(balance: Balance, line: InvoiceLine, history: History) -> Bool {
-  line.unit_price != 0 and balance.over.grains <= extra(line, history)
+  line.unit_price != 0 and balance.over.most() <= extra(line, history)
 }
 
 proof fn extra_is_at_least(line: InvoiceLine, history: History, at: Size) {
@@ -190,7 +194,9 @@ spec fn is_shared(shared: Shared, portions: [Portion], needs: [Goods]) -> Bool {
         and portions[link.offer].takers.has(link.need)
     })
     and (every at, portion in portions {
-      shared.left[at].grains + given_by(at, shared.links) == portion.goods.grains
+      portion.goods.grains
+          <= shared.left[at].grains + given_by(at, shared.links)
+          <= portion.goods.most()
         and every need in portion.takers {
           need < needs.size and (shared.left[at].grains == 0 or shared.lacking[need].grains == 0)
         }
@@ -206,8 +212,8 @@ spec fn billed_on(day: Date, history: History) -> Int {
   rules.billed_on(day, history.lines, history.problems, history.replacements, history.sizes)
 }
 
-spec fn brought_during(days: Days, history: History) -> Int {
-  rules.brought_during(days, history.replacements, history.sizes)
+spec fn least_unnoted(line: InvoiceLine, history: History) -> Int {
+  rules.kept_unnoted(line, history.lines, history.problems, history.replacements, history.sizes)
 }
 
 spec fn keeps_replacements_free(free: [Goods], history: History) -> Bool {
@@ -217,16 +223,17 @@ spec fn keeps_replacements_free(free: [Goods], history: History) -> Bool {
 }
 
 spec fn keeps_free_lines(unnoted: [Goods], free_lines: [InvoiceLine], history: History) -> Bool {
-  unnoted.size == free_lines.size and every at, line in free_lines {
-    unnoted[at].grains >= goods_on(line, history) - brought_during(line.days, history)
-  }
+  unnoted.size == free_lines.size
+    and every at, line in free_lines { unnoted[at].grains >= least_unnoted(line, history) }
 }
 
 spec fn is_found_in(invoiced: Invoiced, free_lines: [InvoiceLine], history: History) -> Bool {
   keeps_replacements_free(invoiced.free, history)
     and invoiced.free_line_units.size == free_lines.size
     and (every at, each in history.replacements { invoiced.free[at].units.has(each.unit) })
-    and (every at, line in free_lines { invoiced.free_line_units[at].has(unit_of(line, history)) })
+    and (every at, line in free_lines {
+      invoiced.free_line_units[at].has(free_unit(line, history))
+    })
     and every link in invoiced.billed { came_on_its_days(link, history) }
 }
 
@@ -247,7 +254,7 @@ proof fn billed_at_most(
     if portions[first + at].takers.has(need) {
       line.unit_price != 0
         and rules.is_during(day, line.days)
-        and portions[first + at].goods.grains <= extra(line, history)
+        and portions[first + at].goods.most() <= extra(line, history)
     }
   }
 
@@ -269,29 +276,31 @@ proof fn billed_at_most(
   }
 }
 
-proof fn listed_at_most(
-  history: History,
+spec fn sent_back_during(days: Days, refusals: [Problem], history: History) -> Int {
+  refusals.sum(each => rules.sent_back(each, days, history.lines, history.problems, history.sizes))
+}
+
+spec fn noted_during(days: Days, notes: [DoorNote]) -> Int {
+  notes.sum(each => if rules.is_during(each.day, days) { each.goods.grains } else { 0 })
+}
+
+proof fn noted_at_most(
   days: Days,
+  notes: [DoorNote],
   portions: [Portion],
-  brought: [Goods],
   shared: Shared,
   offer: Size,
 ) {
-  require offer < portions.size, brought.size == history.replacements.size
-  require is_shared(shared, portions, brought)
-  require every at, each in history.replacements {
-    brought[at].grains == history.sizes.grains(each.quantity, each.unit)
-  }
-
+  require offer < portions.size, is_shared(shared, portions, notes.map(each => each.goods))
   require every at in portions[offer].takers {
-    at < brought.size and rules.is_during(history.replacements[at].day, days)
+    at < notes.size and rules.is_during(notes[at].day, days)
   }
 
-  claim given_by(offer, shared.links) <= brought_during(days, history)
+  claim given_by(offer, shared.links) <= noted_during(days, notes)
 
-  prove every end in 0..brought.size + 1 {
+  prove every end in 0..notes.size + 1 {
     shared.links.sum(link => if link.offer == offer and link.need < end { link.amount } else { 0 })
-      <= rules.brought_during(days, history.replacements[..end], history.sizes)
+      <= noted_during(days, notes[..end])
   }
 }
 
@@ -302,8 +311,8 @@ pub spec fn lists_its_invoices(settlement: Settlement, history: History) -> Bool
     and rules.lists_no_other(settlement, history.replacements, history.lines)
 }
 
-spec fn free_on(day: Date, lines: [InvoiceLine], history: History) -> Int {
-  rules.free_on(day, lines, history.problems, history.sizes)
+spec fn listed_on(day: Date, lines: [InvoiceLine], history: History) -> Int {
+  rules.listed_on(day, lines, history.problems, history.replacements, history.sizes)
 }
 
 spec fn knows_the_order(found: Balance?, line: InvoiceLine, history: History) -> Bool {
@@ -350,7 +359,7 @@ spec fn are_the_doubtful(
 ) -> Bool {
   History { sizes, lines, .. } = history
   (every each in doubtful { history.replacements.has(each) }) and every each in replacements {
-    if free_on(each.day, lines, history) < sizes.grains(each.quantity, each.unit) {
+    if listed_on(each.day, lines, history) < sizes.grains(each.quantity, each.unit) {
       doubtful.has(each)
     }
   }
@@ -399,7 +408,7 @@ spec fn fit_the_free_lines(invoiced: Invoiced, history: History) -> Bool {
     and invoiced.unlisted.size == history.replacements.size
     and every at, each in history.replacements {
       invoiced.free[at].grains - invoiced.unlisted[at].grains
-        <= free_on(each.day, history.lines, history)
+        <= listed_on(each.day, history.lines, history)
     }
 }
 
@@ -418,26 +427,26 @@ proof fn free_at_most(
   spec day = history.replacements[need].day
 
   require every at, line in free_lines {
-    portions[at].goods.grains == goods_on(line, history)
+    portions[at].goods.most() == free_range(line, history).1
       and if portions[at].takers.has(need) { rules.is_during(day, line.days) }
   }
 
   claim given_to(need, shared.links) - given_from(free_lines.size, need, shared.links)
-    <= free_on(day, history.lines, history)
+    <= listed_on(day, history.lines, history)
 
   prove every at, line in free_lines {
     shared.links.sum(link => if link.offer == at and link.need == need { link.amount } else { 0 })
       <= if line.unit_price == 0 and rules.is_during(day, line.days) {
-        goods_on(line, history)
+        free_range(line, history).1
       } else {
         0
       }
   }
 
-  prove free_on(day, free_lines, history) == free_on(day, history.lines, history)
+  prove listed_on(day, free_lines, history) == listed_on(day, history.lines, history)
   prove every end in 0..free_lines.size + 1 {
     shared.links.sum(link => if link.offer < end and link.need == need { link.amount } else { 0 })
-      <= free_on(day, free_lines[..end], history)
+      <= listed_on(day, free_lines[..end], history)
   }
 }
 
@@ -500,7 +509,7 @@ spec fn offer_the_replacements(offers: [Offer], history: History) -> Bool {
 }
 
 spec fn is_free_offer(offer: Offer, line: InvoiceLine, history: History) -> Bool {
-  least = goods_on(line, history) - brought_during(line.days, history)
+  least = least_unnoted(line, history)
   every need, problem in history.problems {
     if rules.is_for(:free(line), problem) {
       is_offer_for(offer, :free(line), least, Size(need), history.problems)
@@ -512,7 +521,7 @@ spec fn offer_the_free_lines(offers: [Offer], history: History) -> Bool {
   every need, problem in history.problems {
     every line in history.lines {
       if rules.is_for(:free(line), problem) {
-        least = goods_on(line, history) - brought_during(line.days, history)
+        least = least_unnoted(line, history)
         any offer in offers {
           is_offer_for(offer, :free(line), least, Size(need), history.problems)
         }
@@ -628,13 +637,12 @@ proof fn offers_are_taken_off(
 
   prove every line in history.lines {
     if rules.is_for(:free(line), own.problem) {
-      rules.taken_off(:free(line), settlements)
-        >= goods_on(line, history) - brought_during(line.days, history)
+      rules.taken_off(:free(line), settlements) >= least_unnoted(line, history)
     }
   } by {
     is_taken_off(
       :free(line),
-      goods_on(line, history) - brought_during(line.days, history),
+      least_unnoted(line, history),
       need,
       offers,
       shared,
@@ -664,7 +672,7 @@ spec fn is_untouched(need: Int, history: History, billings: [Billing]) -> Bool {
 spec fn spare_the_untouched(offers: [Offer], history: History, billings: [Billing]) -> Bool {
   every offer in offers {
     every need in offer.portion.takers {
-      offer.portion.goods.grains == 0 or not is_untouched(need, history, billings)
+      offer.portion.goods.most() == 0 or not is_untouched(need, history, billings)
     }
   }
 }
@@ -793,7 +801,7 @@ spec fn carry_the_free_lines_units(offers: [Offer], history: History) -> Bool {
   every need, problem in history.problems {
     every line in history.lines {
       if rules.is_for(:free(line), problem) {
-        any offer in offers { carries(offer.portion, unit_of(line, history), need) }
+        any offer in offers { carries(offer.portion, free_unit(line, history), need) }
       }
     }
   }

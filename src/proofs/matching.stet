@@ -39,6 +39,36 @@ proof fn are_counted_alike(a: [Problem], b: [Problem], sizes: Sizes) {
   }
 }
 
+proof fn free_lines_meet_the_same(
+  a: [Problem],
+  b: [Problem],
+  replacements: [Replacement],
+  sizes: Sizes,
+) {
+  require is_permutation(a, b)
+  claim every line: InvoiceLine {
+    rules.free_range(line, a, replacements, sizes) == rules.free_range(line, b, replacements, sizes)
+      and rules.free_unit(line, a, replacements, sizes)
+        == rules.free_unit(line, b, replacements, sizes)
+  }
+
+  are_counted_alike(a, b, sizes)
+}
+
+proof fn send_back_the_same(a: [Problem], b: [Problem], lines: [InvoiceLine], sizes: Sizes) {
+  require is_permutation(a, b)
+  claim every line in lines {
+    a.sum(each => rules.sent_back(each, line.days, lines, a, sizes))
+      == b.sum(each => rules.sent_back(each, line.days, lines, b, sizes))
+  }
+
+  are_counted_alike(a, b, sizes)
+  prove every each: Problem {
+    rules.refuses_free_goods(each, lines, a, sizes)
+      == rules.refuses_free_goods(each, lines, b, sizes)
+  }
+}
+
 proof fn order_of_problems_is_ignored(
   settlement: Settlement,
   all: [Settlement],
@@ -61,6 +91,8 @@ proof fn order_of_problems_is_ignored(
     == books.replacements.filter(each => own.any(problem => problem.id == each.problem_id))
 
   are_counted_alike(problems, own, settlement.sizes)
+  free_lines_meet_the_same(problems, own, replacements, settlement.sizes)
+  send_back_the_same(problems, own, lines, settlement.sizes)
   prove every line: InvoiceLine {
     rules.extra(line, problems, replacements, settlement.sizes)
       == rules.extra(line, own, replacements, settlement.sizes)
@@ -157,10 +189,11 @@ proof fn the_history_has_every_order(settlement: Settlement, history: History, b
   claim rules.lists_its_invoices_to_check(settlement, books)
 
   spec own = rules.problems_of(settlement.problem.product_id, books)
-  are_counted_alike(history.problems, own, settlement.sizes)
+  free_lines_meet_the_same(history.problems, own, history.replacements, settlement.sizes)
   prove every each in history.replacements {
-    rules.free_on(each.day, history.lines, history.problems, settlement.sizes)
-      == rules.free_on(each.day, history.lines, own, settlement.sizes)
+    rules.listed_on(
+      each.day, history.lines, history.problems, history.replacements, settlement.sizes,
+    ) == rules.listed_on(each.day, history.lines, own, history.replacements, settlement.sizes)
   }
 
   have_the_same_replacements(
@@ -199,6 +232,13 @@ proof fn the_history_has_every_unit(settlement: Settlement, history: History, bo
   are_counted_alike(
     history.problems,
     rules.problems_of(settlement.problem.product_id, books),
+    settlement.sizes,
+  )
+
+  free_lines_meet_the_same(
+    history.problems,
+    rules.problems_of(settlement.problem.product_id, books),
+    history.replacements,
     settlement.sizes,
   )
 

@@ -65,12 +65,13 @@ proof fn a_settled_problem_has_nothing_to_check(shown: Entry, finding: Finding, 
     spec id = settlement.problem.product_id
     spec problems = rules.problems_of(id, books)
     spec lines = rules.lines_of(id, books)
+    spec replacements = rules.replacements_of(problems, books)
     prove settlement.invoices_to_check.is_empty()
-    prove every each in rules.replacements_of(problems, books) {
+    prove every each in replacements {
       if rules.is_for(:noted(each), settlement.problem)
           and shown.matches.any(way => way.replacement_id == each.id) {
         rules.is_replaced_by(settlement, each) and every line in lines {
-          not rules.may_hide(line, each, problems, lines, settlement.sizes)
+          not rules.may_hide(line, each, problems, replacements, lines, settlement.sizes)
         }
       }
     }
