@@ -1220,6 +1220,37 @@ test "against pieces, a free line counts for its pieces, whatever its weight" {
   })
 }
 
+// ## Names that are entered twice
+
+test "a paper isn't taken again with another dash" {
+  with_products(() => {
+    id = refuse_billed_crates(2)
+    _ = add("/credit-notes", paper("AV-1", `"amount":18`, product: 1))
+    for (number, status) in [("AV–1", 409), ("av—1", 409), ("AV\u{2800}1", 400)] {
+      expect admin().post("/credit-notes", paper(number, `"amount":18`, product: 1)).status()
+        == status
+    }
+
+    expect standing(id) == "owed 18.00"
+
+    invoice = paper("F–9", line("5", "crate", 18), 9, 9, product: 1)
+    _ = add("/invoices", invoice)
+    expect admin().post("/invoices", invoice.replace("F–9", "F-9")).status() == 409
+  })
+}
+
+test "nor is a product or a supplier, and the first is shown as it was typed" {
+  with_supplier(() => {
+    _ = add_product("Huile d’olive")
+    again = `{"supplier_id":1,"name":"Huile d'olive","unit":"crate"}`
+    expect admin().post("/products", again).status() == 409
+    expect admin().get("/products").text_at("items.0.name") == "Huile d’olive"
+
+    _ = add("/suppliers", `{"name":"Primeurs – Rungis"}`)
+    expect admin().post("/suppliers", `{"name":"Primeurs - Rungis"}`).status() == 409
+  })
+}
+
 // ## Drawn books, through the database
 // The server has to answer as if it had read every one of the supplier's rows, and no others.
 
