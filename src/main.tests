@@ -1251,6 +1251,59 @@ test "nor is a product or a supplier, and the first is shown as it was typed" {
   })
 }
 
+// All that needs a name or a number of its own.
+table Named   | path: Str {
+  supplier    | "/suppliers"
+  product     | "/products"
+  invoice     | "/invoices"
+  credit_note | "/credit-notes"
+}
+
+fn Named.enter(self, name: Str, supplier: Int = 1) -> Reply {
+  fields = match self {
+    :supplier => `{"name":"NAME"}`.replace("NAME", name)
+    :product => `{"supplier_id":1,"name":"NAME","unit":"crate"}`.replace("NAME", name)
+    :invoice => paper(name, line("5", "crate", 18), product: 1)
+    :credit_note => paper(name, `"amount":18`, product: 1)
+  }
+
+  admin().post(@path, for_ids(fields, supplier, product: supplier))
+}
+
+// A character, and the ways to type it.
+table Sign   | ways: Str {
+  letter     | "éÉ"
+  dash       | "-–—"
+  apostrophe | "'’‘"
+}
+
+fn spell(signs: [Sign], choices: [u8]) -> Text {
+  var name = ""
+  for at, sign in signs {
+    ways = sign.ways.char_list()
+    name.push_char(ways[Int(choices[at]) % ways.size])
+  }
+
+  name
+}
+
+test "of those who enter a name at once, however they type it, just one adds it, if it's new" (
+  entries: [([Sign; 3], [[u8; 3]; 3]); 3],
+) {
+  with_products(() => {
+    for kind in Named.all {
+      for at, (signs, choices) in entries {
+        names = choices.map(each => spell(signs, each))
+        statuses = tasks.map_index(3, i => kind.enter(names[i]).status())
+        is_new = entries[..at].all(each => each.0 != signs)
+        expect statuses.sorted() == [if is_new { 201 } else { 409 }, 409, 409]
+        first = statuses.find(201) else continue
+        expect admin().get(kind.path).contains(names[first])
+      }
+    }
+  })
+}
+
 // ## Drawn books, through the database
 // The server has to answer as if it had read every one of the supplier's rows, and no others.
 
