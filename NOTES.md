@@ -14,7 +14,8 @@
 3. A match that relies on an average piece weight is always marked as an estimate.
 4. A credit counts once, and only toward the supplier, the product and the days that it names.
 5. A reminder asks for all that's still owed, and never for money that has been credited.
-6. A problem, an invoice or a credit note that's entered twice doesn't count twice.
+6. A problem, an invoice or a credit note that's entered twice doesn't count twice, even if its number
+   has another case, dash or apostrophe.
 7. We're never told that a problem is settled by a replacement whose invoice line couldn't be checked.
 8. An unchecked replacement never keeps money that's surely owed out of a reminder.
 9. An overweight line never makes us claim goods that were replaced for free.
@@ -129,6 +130,6 @@
 **Sizes**
 - A quantity is at most 10,000, to three places. A price is at most 10,000 €, to four. A crate holds at
   most 1,000 pieces, and a crate or a piece weighs at most 100 kg.
-- A document has at most 500 lines and spans at most 366 days. Its number is unique for its supplier,
-  whatever its case, as is a product's name. A name or a number is refused if it has an invisible
-  character, a double space, or a look-alike for a space or a hyphen.
+- A document has at most 500 lines and spans at most 366 days.
+- A name or a number is refused if it has an invisible character or the blank U+2800, a double space, a
+  space that isn't the plain one, or a hyphen such as U+2011 or the minus sign. `–` and `—` are allowed.

@@ -71,6 +71,11 @@ all that those before it may. `ADMIN_TOKEN` is a manager's. A `?` marks an optio
   billed just its order. So a replacement that's billed only in small part can go unseen. A counted line
   (below) is never overweight.
 - A line with a price of 0 is for free goods that came. Leave out one that only lists what's missing.
+- A supplier's name is unique, and so are each supplier's product names, invoice numbers and credit note
+  numbers. Case doesn't count. `-`, `–` and `—` count as one character, and so do `'`, `’` and `‘`. A repeat
+  gets 409, and the first is shown as it was typed. **Other likenesses aren't caught,** such as `AV 1` for
+  `AV-1`, or `O` for `0`. Books that already held a pair that differs by a dash or an apostrophe
+  keep both, so delete a paper that's there twice.
 - Papers may be entered in any order. A write that's repeated with the same `idempotency-key` header
   gets the first reply.
 

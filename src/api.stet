@@ -6,7 +6,7 @@ import server/http
 import server/owned
 
 // A name or a document's number. It has to be unique and is printed in reminders, so it has no
-// stray spaces or line breaks, and nothing that would let two of them look the same.
+// stray spaces or line breaks, and nothing invisible.
 pub type Name = Text
   where is_name(it), "must be one line of 1 to 100 characters, with no space around it",
     is_plain(it), "must have only plain hyphens, single plain spaces and visible characters"
@@ -19,11 +19,28 @@ fn is_name(text: Str) -> Bool {
 
 fn is_plain(text: Str) -> Bool {
   not text.contains("  ") and not text.char_list().any(c => {
-    (c.is_space() and c != ' ') or unicode.is_default_ignorable(c) or other_hyphens.has(c)
+    (c.is_space() and c != ' ') or is_invisible(c) or other_hyphens.has(c)
   })
 }
 
+// U+2800 is Braille's blank.
+fn is_invisible(c: Char) -> Bool { unicode.is_default_ignorable(c) or c == '\u{2800}' }
+
 const other_hyphens = ['\u{2010}', '\u{2011}', '\u{2012}', '\u{2212}', '\u{fe63}', '\u{ff0d}']
+
+// Two names or numbers are the same if they have the same key.
+pub fn key_of(name: Str) -> Text {
+  unicode.name_key(name).replace("–", "-").replace("—", "-").replace("’", "'").replace("‘", "'")
+}
+
+// An invoice or a credit note, with the key that keeps it from being entered again.
+pub data Keyed is Row { id: Int, supplier_id: Int, number: Text, number_key: Text }
+
+// Older books may have a paper twice, with another dash or apostrophe, and only one of the two has
+// the key. Returns the id of the one that should have it, now that this one is deleted.
+pub fn Keyed.heir_among(self, others: [Keyed]) -> Int? {
+  others.first_where(each => key_of(each.number) == @number_key)?.id
+}
 
 // The reply to a request that adds a row.
 pub data Added is Json, Row { id: Int }

@@ -3,12 +3,11 @@ import error
 import format
 import json { Json }
 import sql
-import unicode
 import server/db { Page, Tx }
 import server/http { Created }
 import server/verbs { Verbs }
 import ./access { Bookkeeper, Employee }
-import ./api { Added, BySupplier, Name, Paging }
+import ./api { Added, BySupplier, Keyed, Name, Paging }
 import ./books { CreditLine, CreditNote }
 import ./calendar { Days }
 import ./money { Credit }
@@ -59,7 +58,7 @@ fn add_credit_note(_: Bookkeeper, edit tx: Tx, new: NewCreditNote) -> Created<Ad
   added = tx.execute_one<Added>("""
     insert into credit_note (supplier_id, number, number_key, first_day, last_day)
     values (
-      {supplier.id}, {new.number}, {unicode.name_key(new.number)},
+      {supplier.id}, {new.number}, {api.key_of(new.number)},
       {new.days.first}, {new.days.last})
     on conflict do nothing returning id
     """)
@@ -91,5 +90,8 @@ fn stored_line(line: NewLine, credit_note_id: Int, note_days: Days) -> CreditLin
 }
 
 fn delete_credit_note(_: Bookkeeper, edit tx: Tx, id: Int) {
-  tx.must_change("delete from credit_note where id = {id}")
+  gone = error.found(tx.execute_one<Keyed>("delete from credit_note where id = {id} returning *"))
+  others = tx.all<Keyed>("select * from credit_note where supplier_id = {gone.supplier_id}")
+  heir = gone.heir_among(others) else return
+  tx.must_change("update credit_note set number_key = {gone.number_key} where id = {heir}")
 }

@@ -148,6 +148,53 @@ pub Migrations is db.Schema {
           check (pieces is null or (pieces > 0 and unit = 'kilo' and quantity is not null))
         """,
     ),
+
+    // These bring older keys in line with `api.key_of`. If several rows would have the same key,
+    // one of them gets it, and the others keep their own.
+    db.step(
+      "fold_supplier_keys",
+      """
+        update supplier set name_key = folded from (
+          select min(id) as first_id,
+            regexp_replace(regexp_replace(name_key, '–|—', '-', 'g'), '’|‘', '''', 'g') as folded,
+            array_agg(name_key) as taken
+          from supplier group by folded) alike
+        where id = first_id and folded <> all(taken)
+        """,
+    ),
+    db.step(
+      "fold_product_keys",
+      """
+        update product set name_key = folded from (
+          select min(id) as first_id,
+            regexp_replace(regexp_replace(name_key, '–|—', '-', 'g'), '’|‘', '''', 'g') as folded,
+            array_agg(name_key) as taken
+          from product group by supplier_id, folded) alike
+        where id = first_id and folded <> all(taken)
+        """,
+    ),
+    db.step(
+      "fold_invoice_keys",
+      """
+        update invoice set number_key = folded from (
+          select min(id) as first_id,
+            regexp_replace(regexp_replace(number_key, '–|—', '-', 'g'), '’|‘', '''', 'g') as folded,
+            array_agg(number_key) as taken
+          from invoice group by supplier_id, folded) alike
+        where id = first_id and folded <> all(taken)
+        """,
+    ),
+    db.step(
+      "fold_credit_note_keys",
+      """
+        update credit_note set number_key = folded from (
+          select min(id) as first_id,
+            regexp_replace(regexp_replace(number_key, '–|—', '-', 'g'), '’|‘', '''', 'g') as folded,
+            array_agg(number_key) as taken
+          from credit_note group by supplier_id, folded) alike
+        where id = first_id and folded <> all(taken)
+        """,
+    ),
   ]
 
   // These belong to the whole bistro, so any statement may name them.

@@ -3,12 +3,11 @@ import error
 import format
 import json { Json }
 import sql
-import unicode
 import server/db { Page, Tx }
 import server/http { Created }
 import server/verbs { Verbs }
 import ./access { Bookkeeper, Employee }
-import ./api { Added, BySupplier, Name, Paging }
+import ./api { Added, BySupplier, Keyed, Name, Paging }
 import ./books { Invoice, InvoiceLine }
 import ./calendar { Days }
 import ./money { UnitPrice }
@@ -60,7 +59,7 @@ fn add_invoice(_: Bookkeeper, edit tx: Tx, new: NewInvoice) -> Created<Added> {
   added = tx.execute_one<Added>("""
     insert into invoice (supplier_id, number, number_key, first_day, last_day)
     values (
-      {supplier.id}, {new.number}, {unicode.name_key(new.number)}, {new.days.first}, {new.days.last})
+      {supplier.id}, {new.number}, {api.key_of(new.number)}, {new.days.first}, {new.days.last})
     on conflict do nothing returning id
     """)
     else fail error.conflict("That invoice has already been entered.", code: "duplicate")
@@ -93,5 +92,8 @@ fn stored_line(line: NewLine, invoice_id: Int, invoice_days: Days) -> InvoiceLin
 }
 
 fn delete_invoice(_: Bookkeeper, edit tx: Tx, id: Int) {
-  tx.must_change("delete from invoice where id = {id}")
+  gone = error.found(tx.execute_one<Keyed>("delete from invoice where id = {id} returning *"))
+  others = tx.all<Keyed>("select * from invoice where supplier_id = {gone.supplier_id}")
+  heir = gone.heir_among(others) else return
+  tx.must_change("update invoice set number_key = {gone.number_key} where id = {heir}")
 }

@@ -2,6 +2,7 @@
 // clock starts on 2027-03-01.
 import json
 import keys { FakeKeys }
+import sql
 import tasks
 import server/access_test { Customer }
 import server/db { Schema }
@@ -1300,6 +1301,48 @@ test "of those who enter a name at once, however they type it, just one adds it,
         first = statuses.find(201) else continue
         expect admin().get(kind.path).contains(names[first])
       }
+    }
+  })
+}
+
+// Rows from before dashes and apostrophes were folded. Each list has two pairs and a single name.
+const older_books: Sql = """
+  insert into supplier (name, name_key) values
+    ('A–1', 'a–1'), ('A-1', 'a-1'), ('B’2', 'b’2'), ('B‘2', 'b‘2'), ('C—3', 'c—3');
+  insert into product (supplier_id, name, name_key, unit)
+    select n, name, name_key, 'crate' from generate_series(1, 2) n, supplier order by id, n;
+  insert into invoice (supplier_id, number, number_key, first_day, last_day)
+    select supplier_id, name, name_key, '2026-11-02', '2026-11-02' from product order by id;
+  insert into credit_note (supplier_id, number, number_key, first_day, last_day)
+    select supplier_id, name, name_key, '2026-11-02', '2026-11-02' from product order by id
+  """
+
+fn with_older_books(scene: fn()) {
+  test_db.run(main, database.Migrations.steps[..12], inserts: [older_books], scene)
+}
+
+test "older books keep both of a pair, and none of their names can be entered again" {
+  with_older_books(() => {
+    for kind in Named.all {
+      listed = admin().get(kind.path + if kind == :supplier { "" } else { "?supplier_id=2" })
+      expect ["A–1", "A-1", "B’2", "B‘2", "C—3"].all(name => listed.contains(name))
+      for name in ["A–1", "A-1", "A—1", "B’2", "B‘2", "B'2", "C—3", "C-3"] {
+        expect [1, 2].all(supplier => kind.enter(name, supplier).status() == 409)
+      }
+    }
+  })
+}
+
+test "an older paper can only be entered again once both of its pair are deleted" {
+  (kind, is_reversed) = (each(Named.invoice, Named.credit_note), each(false, true))
+  with_older_books(() => {
+    for (name, one, other) in [("A—1", 1, 3), ("B'2", 5, 7)] {
+      (first, second) = if is_reversed { (other, one) } else { (one, other) }
+      delete("{kind.path}/{first}")
+      expect kind.enter(name).status() == 409
+      delete("{kind.path}/{second}")
+      expect kind.enter(name).status() == 201
+      expect admin().delete("{kind.path}/{second}").status() == 404
     }
   })
 }

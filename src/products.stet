@@ -3,7 +3,6 @@
 import error
 import json { Json }
 import sql
-import unicode
 import server/db { Page, Tx }
 import server/http { Created }
 import server/verbs { Verbs }
@@ -66,7 +65,7 @@ fn add_product(_: Employee, edit tx: Tx, new: NewProduct) -> Created<Added> {
     insert into product
       (supplier_id, name, name_key, unit, pieces_per_crate, kilos_per_crate, average_piece_kilos)
     values (
-      {supplier.id}, {new.name}, {unicode.name_key(new.name)}, {new.unit},
+      {supplier.id}, {new.name}, {api.key_of(new.name)}, {new.unit},
       {new.sizes.pieces_per_crate}, {new.sizes.kilos_per_crate}, {new.sizes.average_piece_kilos})
     on conflict do nothing returning id
     """)

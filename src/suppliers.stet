@@ -2,7 +2,6 @@
 import error
 import json { Json }
 import sql { Row }
-import unicode
 import server/db { Page, Tx }
 import server/http { Created }
 import server/verbs { Verbs }
@@ -30,7 +29,7 @@ data NewSupplier is Json { name: Name }
 
 fn add_supplier(_: Employee, edit tx: Tx, new: NewSupplier) -> Created<Added> {
   added = tx.execute_one<Added>("""
-    insert into supplier (name, name_key) values ({new.name}, {unicode.name_key(new.name)})
+    insert into supplier (name, name_key) values ({new.name}, {api.key_of(new.name)})
     on conflict do nothing returning id
     """)
     else fail error.conflict("There's already a supplier of that name.", code: "duplicate")
