@@ -948,6 +948,46 @@ test "a credit line weighs a problem that's entered after it, until its days hav
   })
 }
 
+fn credit_a_fish(on: Int, kilos: Str, amount: Str) {
+  _ = add("/credit-notes", paper("AV-{on}", refund(kilos, amount), first: on, last: on))
+}
+
+test "after a heavy fish is credited, only what's left of its line is claimed" {
+  with_bass(() => {
+    (first, second) = (refuse_bass(of: 1), refuse_bass(of: 1, on: 4))
+    _ = add("/invoices", paper("F-1", counted("2.4", 2, ordered: 2), last: 6))
+    credit_a_fish(on: 2, "1.5", "42")
+    expect standing(first) == "settled 0.00" and verdict(second) == "owed 25.20 estimate"
+    expect reminder_text().contains("1 pièce (0,9 kg) à 28,00 € le kg, soit 25,20 €")
+
+    credit_a_fish(on: 4, "1.5", "42")
+    expect verdict(second) == "settled 0.00 estimate"
+    expect [first, second].map(id => problem(id).json_at("expected")) == ["42.00", "25.20"]
+    unmatched = admin().get("/suppliers/1/statement")
+    expect unmatched.int_at("unmatched_credits.size") == 1
+    expect unmatched.json_at("unmatched_credits.0.amount") == "16.80"
+  })
+}
+
+test "the fish that no credit weighs share what's left of their line, even an older one" {
+  with_bass(() => {
+    ids = [2, 4, 6].map(on => refuse_bass(of: 1, on: on))
+    _ = add("/invoices", paper("F-1", counted("3.6", 3, ordered: 3), last: 6))
+    credit_a_fish(on: 4, "1.6", "44.80")
+    expect standing(ids[1]) == "settled 0.00"
+    for id in [ids[0], ids[2]] { expect verdict(id) == "owed 28.00 estimate" }
+  })
+}
+
+test "a heavy fish changes no other's weight while their line holds both" {
+  with_bass(() => {
+    (_, second) = (refuse_bass(of: 3), refuse_bass(of: 3, on: 4))
+    _ = add("/invoices", paper("F-1", counted("7.2", 6, ordered: 6), last: 6))
+    credit_a_fish(on: 2, "1.5", "42")
+    expect verdict(second) == "owed 33.60 estimate"
+  })
+}
+
 // ## A reminder's short text
 
 fn with_supplier(scene: fn()) {
