@@ -184,3 +184,21 @@ test "if no fish was forgotten, each claim is for just what its credited fish we
     expect entry.owed == max(expected - paid, 0)
   }
 }
+
+test "a line's claims together are for no more than it billed" (
+  deliveries: [[Fish; 4]; 8],
+  days_per_line: Few,
+  is_overstated: Bool,
+) {
+  var books = papers(deliveries, days_per_line)
+  if is_overstated {
+    for edit line in books.credit_lines { line.quantity = 2 }
+  }
+
+  entries = statement.of(books).problems
+  for line in books.invoice_lines {
+    own = entries.filter(each => line.days.has(each.problem.value.day))
+    expect own.sum(each => each.expected else panic("nothing waits")).units * 100_000
+      <= line.quantity.units * per_kilo.units
+  }
+}

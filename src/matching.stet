@@ -34,6 +34,7 @@ pub fn match_up(books: Books) -> Matches {
 
   // Pieces on a counted line go by its weight, and by that of the credit lines that weigh them.
   claim every each in all { rules.is_weighed(each, books) }
+  claim every line: InvoiceLine { rules.holds_its_claims(line, all) }
 
   // Goods that were left off or replaced aren't claimed, and those that no paper made good are.
   claim every each in all { rules.claims_nothing_made_good(each, all, books) }

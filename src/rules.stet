@@ -202,6 +202,16 @@ pub spec fn has_an_average_weight(settlement: Settlement) -> Bool {
     and open(settlement) != credited_pieces(weighing) * piece
 }
 
+pub spec fn is_counted_on(line: InvoiceLine, settlement: Settlement) -> Bool {
+  settlement.line == line and settlement.weighing is not none
+}
+
+// The credits that are due for a counted line's pieces add up to no more than it billed.
+pub spec fn holds_its_claims(line: InvoiceLine, all: [Settlement]) -> Bool {
+  100_000 * all.sum(each => if is_counted_on(line, each) { due(each) } else { 0 })
+    <= line.quantity.units * line.unit_price.units
+}
+
 // ## Goods that aren't claimed
 
 // What may show that goods were left off or replaced.

@@ -29,7 +29,7 @@ test "across products, what isn't marked as an estimate is the same whatever pie
 }
 
 test "across products, no more is claimed than was charged" (draw: Draw) {
-  books = drawn.of_supplier(draw.books(), 1)
+  books = drawn.of_supplier(draw.any_books(), 1)
   found = of(books)
   for line in books.invoice_lines.filter(line => line.unit_price > 0) {
     own = found.problems.filter(entry => {
