@@ -28,6 +28,7 @@
 14. A short text's items add up to its total, which is the reminder's total.
 15. Free goods that we kept are never claimed, and those that went back settle nothing. README.md has the
     rule for which went back, and that's how "replaced for free" is read here.
+16. The credits that we expect on an invoice line never add up to more than it billed.
 
 ## Other rules
 **Products**
@@ -95,9 +96,8 @@
   after those of a write-off.
 - An average weight also marks the problems that its goods or its credits could have been for, even if
   they have nothing open. It doesn't mark one that only has a replacement on that line's days.
-- **Known fault, for a later ticket:** a line's claims together shouldn't exceed what it billed, but they
-  can. If a credit weighs one problem's fish as heavy, another's on that line is still estimated at the
-  line's average.
+- Pieces that were written off, or that wait for `ordered`, count among their line's open pieces. A problem
+  whose weight is cut to nothing is settled, as an estimate.
 
 **A reminder's short text**
 - Each product that's owed something has one item, with the sum for its problems. The largest comes

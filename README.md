@@ -143,6 +143,9 @@ api /problems/2             # settled, and no estimate
   2. If credit lines weigh the problem, each piece has their average weight, up to the whole line's in all.
      That's exact if they count just the open pieces, and otherwise an estimate.
   3. Each piece has the line's average weight. That's an estimate.
+- A line's open pieces together never weigh more than the line. Where those rules would make them, the
+  problems that credits weigh come first, oldest first, and the others share what's left equally by the
+  piece. A claim that's *cut* this way is an estimate.
 
 There are two limits. **We take a credit note's word for a weight,** so a supplier that credits a heavy
 fish as a light one isn't caught, down to half of the line's average. And **a credit line that covers
@@ -163,8 +166,12 @@ beside it. Those are only tested.
 - **Waiting.** A problem only waits if no invoice covers it, if it was billed twice, or if its line lumps
   days and has no `ordered`.
 - **Counted lines.** Open pieces on a counted line are priced by the three rules above, whatever the
-  product's average weight. If the line has one problem, everything is in pieces, and it billed no more
-  than were kept, nothing is owed. Below, a counted line is measured by its pieces and not by its kilos.
+  product's average weight, unless they're cut. The credits that are expected on the line add up to no more
+  than it billed, and a claim is only cut if the line's open pieces would weigh more than the line. Which
+  claims are cut, and by how much, is only tested. If the line has one problem, everything is in pieces,
+  and it billed no more than were kept, nothing is owed.
+
+  Below, a counted line is measured by its pieces and not by its kilos.
   But a free one goes by its weight if all that it may be for was noted in kilos. If only some of that was,
   it's proved to count for something between the two, and its proportions are only tested.
 - **Goods that were left off or replaced aren't claimed.** Before any of a problem is claimed, these are
@@ -193,6 +200,7 @@ beside it. Those are only tested.
     credits that name it and don't weigh it.
   - It has open pieces on a counted line, and neither that line nor the credits that weigh it count just
     that many.
+  - It was cut.
   - It's due a credit, and one credit line names both it and a marked claim. Any unmatched rest of a line
     that names a marked claim is marked too.
 - **Credits.** Each cent of a credit line counts once: it goes to a problem that the line names, or is

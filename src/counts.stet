@@ -73,7 +73,7 @@ pub fn Weighing.credited(self, sizes: Sizes) -> i128 {
   i128(@credits.sum(pieces_on)) * sizes.grains_in(1)
 }
 
-fn Weighing.is_credited(self) -> Bool { @credits.sum(pieces_on) > 0 }
+pub fn Weighing.is_credited(self) -> Bool { @credits.sum(pieces_on) > 0 }
 
 // It's a fraction, since only a claim is rounded.
 data Grams { numerator: i128, denominator: i128 }
@@ -106,12 +106,24 @@ pub fn Weighing.kilos_of(self, goods: Grains, sizes: Sizes) -> Thousandths {
   Thousandths.units(Int(weight.numerator.div_round(weight.denominator, :half_up) else never))
 }
 
+// In hundred-thousandths of a cent, which is a gram at the least price that a kilo can have.
+pub type Cost = Int where it >= 0
+
+// The same unit as a Cost, but pieces that wait for their line's order may be too many for one.
+pub fn Weighing.cost_of(self, goods: Grains, sizes: Sizes, per_kilo: UnitPrice) -> i128 {
+  claim result == rules.due_by_weight(goods, self, 100_000 * per_kilo.units, sizes)
+  claim result / 100_000 == rules.due_by_weight(goods, self, per_kilo.units, sizes)
+
+  weight = @weight_of(goods, sizes)
+  proof round_twice(weight.numerator * per_kilo.units, weight.denominator)
+  weight.numerator * per_kilo.units / weight.denominator
+}
+
 // It's rounded down, like any other claim.
 pub fn Weighing.value_of(self, goods: Grains, sizes: Sizes, per_kilo: UnitPrice) -> Euros {
   claim result.units == rules.due_by_weight(goods, self, per_kilo.units, sizes)
 
-  weight = @weight_of(goods, sizes)
-  Euros.units(Int(weight.numerator * per_kilo.units / (100_000 * weight.denominator)))
+  Euros.units(Int(@cost_of(goods, sizes, per_kilo) / 100_000))
 }
 
 // The pieces that cost this amount, to a thousandth, but no more than the line billed.

@@ -202,3 +202,54 @@ test "a line's claims together are for no more than it billed" (
       <= line.quantity.units * per_kilo.units
   }
 }
+
+// A day's refused fish, and what a credit says that each of them weighed.
+data Refused { count: Few, grams: FishGrams? }
+
+test "weighed fish get their weight first, oldest first, and the others share the rest" (
+  days: [Refused; 4],
+  kept: Few?,
+  is_ordered: Bool,
+) {
+  // The line's fish average 1.2 kilos, and cost a cent a gram.
+  pieces = Pieces(days.sum(each => Int(each.count)) + (kept else 0))
+  ordered: Measure? = if is_ordered { whole(pieces) } else { none }
+  var books = papers([], days_per_line: 1)
+  books.invoice_lines.push(counted(0, 9, pieces, Quantity.units(1200 * pieces), 10, ordered))
+
+  var left = 1200 * pieces, weights = [0; 4], unweighed = 0
+  for on, refused in days {
+    books.problems.insert(0, short(on, whole(refused.count), of: whole(refused.count)))
+    grams = refused.count * (refused.grams else {
+      unweighed += refused.count
+      continue
+    })
+
+    books.credit_lines.push(weighed(on, refused.count, Quantity.units(grams), Credit.units(grams)))
+    weights[on] = min(grams, left)
+    left -= weights[on]
+  }
+
+  for on, entry in statement.of(books).problems {
+    Refused { count, grams } = days[on]
+    weight = if grams is none { min(1200 * count, left * count / unweighed) } else { weights[on] }
+    expect entry.expected == if is_ordered { some(Euros.units(weight)) } else { none }
+    expect entry.is_estimate or grams.map(each => count * each) == weight
+
+    // The weight that's shown is rounded to the nearest gram.
+    shown = if grams is none {
+      min(1200 * count, (2 * left * count + unweighed) / (2 * unweighed))
+    } else {
+      weight
+    }
+
+    expect entry.charged?.open_quantity.units == shown
+  }
+}
+
+test "fish at their line's average aren't cut, even if that's no round weight" {
+  var books = papers([], days_per_line: 1)
+  books.problems = [1, 2, 3].map(on => short(on, whole(1), of: whole(1)))
+  books.invoice_lines = [counted(1, 3, 3, 3.5, 28)]
+  expect matching.match_up(books).findings.all(each => each.settlement.cut is none)
+}

@@ -5,7 +5,7 @@ import ./allocation { Amount, Link, Marks, Rate, Rates }
 import ./billing { Billing }
 import ./books { CreditLine, Invoice, InvoiceLine, Problem, Replacement }
 import ./calendar { Days }
-import ./counts { Weighing }
+import ./counts { Cost, Weighing }
 import ./dealing { Deal, Room }
 import ./money { Euros }
 import ./rules { Paper }
@@ -46,14 +46,16 @@ pub data Movable { offer: Size, goods: Grains }
 // problem is worth. `open` has its open goods if none are moved.
 pub data Prospect { open: Grains, written_off: Euros? = none, likely: Euros = 0, spare: Euros = 0 }
 
-// It has a `weighing` if its line is counted. `invoices_to_check` has the ids of those that may
-// have billed its replacements unseen.
+// It has a `weighing` if its line is counted, and a `cut` if that's all that the line has left for
+// its open pieces. `invoices_to_check` has the ids of those that may have billed its replacements
+// unseen.
 pub data Settlement {
   problem: Problem,
   sizes: Sizes,
   line: InvoiceLine?,
   weighing: Weighing?,
   hold: Hold?,
+  cut: Cost? = none,
   made_good: List<MadeGood> = [],
   movable: List<Movable> = [],
   earmarks: List<Earmark> = [],
@@ -82,7 +84,9 @@ pub fn Settlement.expected(self) -> Euros? {
   if @hold == :billed_twice { return none }
   if @open() == 0 { return 0 }
   if @hold is not none { return none }
-  @value_of(@open(), @line else panic("goods that weren't charged are all left off"))
+  whole = @value_of(@open(), @line else panic("goods that weren't charged are all left off"))
+  (some(_), some(cost)) = (@weighing, @cut) else return whole
+  min(whole, Euros.units(cost / 100_000))
 }
 
 // What its line charged for these goods.
@@ -104,7 +108,10 @@ fn Settlement.goods_costing(self, amount: Euros, line: InvoiceLine, rounding: Ro
 // The open goods, in the unit that its line has a price for.
 pub fn Settlement.open_quantity(self, line: InvoiceLine) -> Thousandths {
   weighing = @weighing else return @sizes.quantity(@open(), line.unit)
-  weighing.kilos_of(@open(), @sizes)
+  cost = @cut else return weighing.kilos_of(@open(), @sizes)
+  Thousandths.units(
+    cost.mul_div(1, line.unit_price.units, :half_up) else panic("it was charged for")
+  )
 }
 
 // How much of it the credit lines that weigh it count. While it's held, they wait.
@@ -206,6 +213,7 @@ fn priced(history: History, billings: [Billing], balances: [Balance?]) -> List<S
     each.problem == history.problems[at]
       and each.sizes == history.sizes
       and each.made_good.is_empty()
+      and each.cut is none
       and is_read_from(each, billings[at], history, balances)
       and rules.has_its_line(each, history.lines, history.invoices)
       and rules.has_its_weighing(each, history.problems, history.credit_lines)

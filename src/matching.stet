@@ -2,6 +2,7 @@
 // due for the rest.
 import ./allocation { Allocation, Amount, Link, Marks }
 import ./books { Books, CreditLine, Invoice, InvoiceLine, Problem, Product, Replacement }
+import ./cuts
 import ./goods { History, Prospect, Settlement }
 import ./money { Euros }
 import ./rules
@@ -34,7 +35,10 @@ pub fn match_up(books: Books) -> Matches {
 
   // Pieces on a counted line go by its weight, and by that of the credit lines that weigh them.
   claim every each in all { rules.is_weighed(each, books) }
+
+  // Together they're due no more than the line billed, and they're only cut to make that so.
   claim every line: InvoiceLine { rules.holds_its_claims(line, all) }
+  claim every each in all { rules.is_only_cut_to_fit(each, all) }
 
   // Goods that were left off or replaced aren't claimed, and those that no paper made good are.
   claim every each in all { rules.claims_nothing_made_good(each, all, books) }
@@ -231,6 +235,8 @@ fn settle_goods(
   claim rules.has_each_problem(result, books.products, books.problems)
   claim every each in result { follows_the_books(each, books) }
   claim keep_goods_out(result, books)
+  claim every line: InvoiceLine { rules.holds_its_claims(line, result) }
+  claim every each in result { rules.is_only_cut_to_fit(each, result) }
 
   in_order = books.problems.sorted_by(each => (each.day, each.id))
   problems = in_order.group_by(each => each.product_id)
@@ -254,6 +260,10 @@ fn settle_goods(
   spec unsorted = settlements
   settlements.sort_by(each => (each.problem.day, each.problem.id))
   proof sorting_keeps_goods_out(settlements, unsorted, books)
+
+  spec uncut = settlements
+  cuts.fit_to_their_lines(edit settlements)
+  proof cutting_keeps_the_rules(settlements, uncut, books)
   settlements
 }
 

@@ -74,12 +74,13 @@ pub spec fn is_waiting(settlement: Settlement) -> Bool {
   settlement.hold == :billed_twice or (settlement.hold is not none and open(settlement) > 0)
 }
 
-// The whole cents that the open goods cost at the settlement's line, unless it's held.
+// The whole cents that the open goods cost at the settlement's line, unless it's held or cut.
 pub spec fn due(settlement: Settlement) -> Int {
   line = settlement.line else return 0
   if settlement.hold is not none { return 0 }
   if settlement.weighing is some(weighing) {
-    return due_by_weight(open(settlement), weighing, line.unit_price.units, settlement.sizes)
+    whole = due_by_weight(open(settlement), weighing, line.unit_price.units, settlement.sizes)
+    return if settlement.cut is some(cost) { min(cost / 100_000, whole) } else { whole }
   }
 
   open(settlement) * line.unit_price.units / (100_000 * settlement.sizes.scale(line.unit))
@@ -206,10 +207,30 @@ pub spec fn is_counted_on(line: InvoiceLine, settlement: Settlement) -> Bool {
   settlement.line == line and settlement.weighing is not none
 }
 
+pub spec fn due_on(line: InvoiceLine, all: [Settlement]) -> Int {
+  all.sum(each => if is_counted_on(line, each) { due(each) } else { 0 })
+}
+
 // The credits that are due for a counted line's pieces add up to no more than it billed.
 pub spec fn holds_its_claims(line: InvoiceLine, all: [Settlement]) -> Bool {
-  100_000 * all.sum(each => if is_counted_on(line, each) { due(each) } else { 0 })
-    <= line.quantity.units * line.unit_price.units
+  100_000 * due_on(line, all) <= line.quantity.units * line.unit_price.units
+}
+
+// What its open pieces cost if they're weighed by themselves, in hundred-thousandths of a cent.
+pub spec fn uncut(settlement: Settlement) -> Int {
+  (some(line), some(weighing)) = (settlement.line, settlement.weighing) else return 0
+  due_by_weight(open(settlement), weighing, 100_000 * line.unit_price.units, settlement.sizes)
+}
+
+pub spec fn uncut_on(line: InvoiceLine, all: [Settlement]) -> Int {
+  all.sum(each => if is_counted_on(line, each) { uncut(each) } else { 0 })
+}
+
+// A claim is only cut if its line's open pieces would weigh more than the line.
+pub spec fn is_only_cut_to_fit(settlement: Settlement, all: [Settlement]) -> Bool {
+  settlement.cut is none
+    or (settlement.line is some(line)
+      and uncut_on(line, all) > line.quantity.units * line.unit_price.units)
 }
 
 // ## Goods that aren't claimed
@@ -721,9 +742,10 @@ pub spec fn bears_on(settlement: Settlement, unit: Unit, books: Books) -> Bool {
   ) or is_credited_in(settlement, unit, books.credit_lines)
 }
 
-// Two of the units that bear on the problem only convert by an average, or its weight is one.
+// Two of the units that bear on the problem only convert by an average, or its weight is one, or
+// it was cut to fit its line.
 pub spec fn relies_on_an_average(settlement: Settlement, books: Books) -> Bool {
-  has_an_average_weight(settlement) or any a: Unit {
+  settlement.cut is not none or has_an_average_weight(settlement) or any a: Unit {
     any b: Unit {
       bears_on(settlement, a, books)
         and bears_on(settlement, b, books)

@@ -15,6 +15,7 @@ pub spec fn follows_the_history(
 ) -> Bool {
   History { sizes, problems, replacements, invoices, lines, .. } = history
   settlement.sizes == sizes
+    and settlement.cut is none
     and rules.has_its_line(settlement, lines, invoices)
     and rules.has_its_weighing(settlement, problems, history.credit_lines)
     and rules.keeps_goods_out(settlement, all, problems, replacements, lines)
@@ -30,6 +31,7 @@ spec fn have_same_prices(a: [Settlement], b: [Settlement]) -> Bool {
       and each.line == b[at].line
       and each.weighing == b[at].weighing
       and each.hold == b[at].hold
+      and each.cut == b[at].cut
   }
 }
 

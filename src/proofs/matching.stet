@@ -148,6 +148,23 @@ spec fn follows_the_books(settlement: Settlement, books: Books) -> Bool {
     and (settlement.is_estimate or not rules.relies_on_an_average(settlement, books))
 }
 
+proof fn cutting_keeps_the_rules(after: [Settlement], before: [Settlement], books: Books) {
+  require cuts.are_cut_from(after, before)
+  require rules.has_each_problem(before, books.products, books.problems)
+  require keep_goods_out(before, books), every each in before { follows_the_books(each, books) }
+  claim rules.has_each_problem(after, books.products, books.problems)
+  claim every each in after { follows_the_books(each, books) }
+  claim keep_goods_out(after, books)
+
+  prove every paper: rules.Paper {
+    rules.taken_off(paper, after) == rules.taken_off(paper, before)
+  }
+
+  prove every at, each in after { rules.claims_nothing_made_good(each, after, books) } by {
+    more_takes_off_more(before[at], before, after, books)
+  }
+}
+
 spec fn is_drawn_from(history: History, id: Int, books: Books) -> Bool {
   is_permutation(history.problems, rules.problems_of(id, books))
     and history.replacements == rules.replacements_of(history.problems, books)
@@ -226,7 +243,7 @@ proof fn the_history_has_every_weight(settlement: Settlement, history: History, 
 
 proof fn the_history_has_every_unit(settlement: Settlement, history: History, books: Books) {
   require is_drawn_from(history, settlement.problem.product_id, books)
-  require goods.is_marked(settlement, history)
+  require goods.is_marked(settlement, history), settlement.cut is none
   claim settlement.is_estimate or not rules.relies_on_an_average(settlement, books)
 
   are_counted_alike(
