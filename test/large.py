@@ -142,6 +142,45 @@ def largest_fishmonger():
     return supplier, 366 * 100_000_000 - 500 * 10_000_000
 
 
+def overclaimed_line():
+    """Has a year of refusals on one counted line. Credits weigh every other one as the whole line."""
+    supplier = add("/suppliers", name="Overclaimed")
+    product = add("/products", supplier_id=supplier, name="P", unit="piece",
+                  sizes={"average_piece_kilos": 100})
+    for n in range(366):
+        add("/problems", product_id=product, day=day(n), kind="refused",
+            quantity=27, unit="piece", ordered=27)
+    header = dict(supplier_id=supplier, number="1", days=days(0, 365))
+    line = dict(product_id=product, quantity=10000, unit="kilo")
+    add("/invoices", **header, lines=[dict(line, pieces=366 * 27, unit_price=10000)])
+    add("/credit-notes", **header, lines=[
+        dict(line, days=days(n, n), pieces=27, amount=1) for n in range(0, 366, 2)])
+    return supplier, 100_000_000 - 1
+
+
+def generous_fishmonger():
+    """Has 500 free lines for a year of kilos and pieces. Half of those wait, and a quarter are credited."""
+    supplier = add("/suppliers", name="Generous")
+    product = add("/products", supplier_id=supplier, name="P", unit="piece",
+                  sizes={"average_piece_kilos": 1.2})
+    line = dict(product_id=product, unit="kilo")
+    for n in range(364):
+        for kind, unit in ("missing", "kilo"), ("refused", "piece"):
+            add("/problems", product_id=product, day=day(n + n // 14), kind=kind,
+                quantity=2, unit=unit, ordered=10, ordered_unit="kilo")
+        header = dict(supplier_id=supplier, number=f"{n}", days=days(n + n // 14, n + n // 14))
+        if n % 2 == 0:
+            add("/invoices", **header, lines=[dict(line, quantity=10, unit_price=10)])
+        if n % 4 == 0:
+            add("/credit-notes", **header, lines=[dict(amount=44)])
+
+    # Every fifteenth day has no problem, so its lines are counted.
+    add("/invoices", supplier_id=supplier, number="free", days=days(14, 374), lines=[
+        dict(line, days=days(14 + n % 25 * 15, 14 + n % 25 * 15), quantity=(1700 + n) / 1000,
+             pieces=1 + n % 3, unit_price=0) for n in range(500)])
+    return supplier, 4 * 44  # No free line reaches the last two weeks.
+
+
 def largest_supplier():
     """Has every number at its limit, and 500 credit lines that each cover a year of problems."""
     supplier = add("/suppliers", name="Largest")
@@ -207,9 +246,9 @@ try:
     call("PUT", f"/problems/{entry['id']}/write-off", status=204)
     assert timed(f"/suppliers/{supplier}/statement")["owed"] == owed - entry["owed"]
 
-    supplier, owed = largest_fishmonger()
-    statement = timed(f"/suppliers/{supplier}/statement")
-    assert statement["owed"] == owed and statement["is_estimate"]
+    for supplier, owed in largest_fishmonger(), overclaimed_line(), generous_fishmonger():
+        statement = timed(f"/suppliers/{supplier}/statement")
+        assert statement["owed"] == owed and statement["is_estimate"], (statement["owed"], owed)
 
     count = 1000 * years
     supplier, owed = wholesaler(count)
