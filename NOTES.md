@@ -27,7 +27,8 @@
 13. A short text is never longer than 160 characters.
 14. A short text's items add up to its total, which is the reminder's total.
 15. Free goods that we kept are never claimed, and those that went back settle nothing. README.md has the
-    rule for which went back, and that's how "replaced for free" is read here.
+    rule for which went back, and that's how "replaced for free" is read here. Its known limits have an
+    exception, for an early write-off.
 16. The credits that we expect on an invoice line never add up to more than it billed.
 
 ## Other rules
@@ -61,7 +62,7 @@
 - A free line that wasn't noted at the door makes up for problems of its own days and the 14 before.
 - A problem that's waiting, for its invoice, for `ordered` or because it was billed twice, only gets those
   goods of such a line that no problem which would otherwise be owed can use. So if a credit pays for part
-  of the other problem, it gets just that part.
+  of the other problem, it gets just that part, rounded down to a thousandth.
 - A free line for several days counts in full toward each day's order, in telling whether refused goods
   came from it. The refusal itself shows as left off.
 - Each claim is rounded down to a cent, and a reminder has no least sum.
@@ -81,8 +82,9 @@
   units takes an average. A crate's weight divided by its count is an average. Counted lines, below, has
   the rule for a paper's own average.
 - A written-off problem keeps the credit that it had then. It only gets more credit or lumped goods if
-  no other problem can use them. One that shows no `credited_at_write_off` takes them like any other,
-  until its write-off is sent again.
+  no other problem can use them, unless it was written off before its invoice came (README.md, Known
+  limits). One that shows no `credited_at_write_off` takes them like any other, until its write-off is
+  sent again.
 
 **Counted lines**
 - Only the problems of a line's own days decide whether it's counted, even for a free line. If a line that

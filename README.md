@@ -71,6 +71,7 @@ all that those before it may. `ADMIN_TOKEN` is a manager's. A `?` marks an optio
   billed just its order. So a replacement that's billed only in small part can go unseen. A counted line
   (below) is never overweight.
 - A line with a price of 0 is for free goods that came. Leave out one that only lists what's missing.
+  A problem that's still waiting for a paper doesn't take them from one that would be owed.
 - A supplier's name is unique, and so are each supplier's product names, invoice numbers and credit note
   numbers. Case doesn't count. `-`, `–` and `—` count as one character, and so do `'`, `’` and `‘`. A repeat
   gets 409, and the first is shown as it was typed. **Other likenesses aren't caught,** such as `AV 1` for
@@ -151,6 +152,17 @@ There are two limits. **We take a credit note's word for a weight,** so a suppli
 fish as a light one isn't caught, down to half of the line's average. And **a credit line that covers
 several problems weighs none of them,** so enter a line for each day where the paper allows it.
 
+## Known limits
+- **A credit that copies a reminder's rounded weight can leave a little owed.** A reminder asks for 32.66 for
+  one of six fish that weigh 7 kg, and shows it as 1.167 kg. A credit line with that weight and `pieces`
+  weighs the fish at 32.67, so a cent stays owed. With dear goods it can be more. Enter that line without
+  `pieces`, or write off the rest.
+- **A problem that's written off before its invoice comes can take another's free goods** once it stops
+  waiting, and the other is then claimed. So only write a problem off once it's `owed`, or note the free
+  goods as a replacement.
+
+NOTES.md has the other limits of matching.
+
 ## What's proved
 These hold for every statement and reminder, whatever is in the books. src/rules.stet has the exact
 terms. A problem's *open* goods are those that were neither left off nor replaced. A credit line *names*
@@ -229,9 +241,14 @@ beside it. Those are only tested.
     except in the cases that NOTES.md lists as limits of matching. A line that would pass for overweight
     is written by the crate.
   - A brute-force search checks that the sharing meets as much as any other could.
-- **That paying a reminder ends it,** and that a write-off takes nothing from other claims. Generated
-  reminders are paid by day, by item, by product or in one sum (src/reminder.tests). A first reminder
-  has to be settled to the cent. NOTES.md says when a later one may not be.
+- **That paying a reminder ends it,** and that a write-off takes nothing from other claims, apart from
+  the two known limits above. Generated reminders are paid by day, by item, by product or in one sum, with
+  no `pieces` (src/reminder.tests). A first reminder then has to be settled to the cent. NOTES.md says when
+  a later one may not be.
+- **That free goods which went back settle nothing,** that a waiting problem makes no other one owed, and
+  that a free line makes up for no more than it holds, in kilos and pieces together (src/free_goods.tests).
+- **That the credits expected on a line that isn't counted add up to no more than it billed**
+  (src/statement.tests).
 - **That lumping a delivery with good days doesn't change its claim,** unless the larger order makes its
   line overweight (src/goods.tests).
 - **That a line which isn't overweight keeps all of its surplus,** and that one which is gives just the
@@ -240,7 +257,8 @@ beside it. Those are only tested.
   which problem gets the pieces that a lumped line left off. src/counts.tests writes the papers of a
   fishmonger whose story is known. It also compares generated counted lines with lines by the piece, and
   checks that `pieces` changes nothing elsewhere, and that no more pieces are claimed than were billed.
-  The weight that `open_quantity` and a reminder show is only tested too.
+  Cuts are compared with a slow version of their rule. The weight that `open_quantity` and
+  a reminder show is only tested too.
 - **The rest of `invoices_to_check`:** its numbers and their order, that a free line or an order from the
   kitchen's notes keeps an invoice off it, and that a free line doesn't vouch for more replacements than
   it holds (src/statement.tests).
@@ -256,7 +274,8 @@ beside it. Those are only tested.
   have to equal those worked out from all of that supplier's rows, so the invoice lines that its query
   skips change nothing, and no credit crosses suppliers (src/main.tests).
 - **Entering papers.** Unique keys in the database refuse a second entry, and each write checks its
-  quantities at run time. Both are tested with callers who race. Roles are tested on every route.
+  quantities at run time. Both are tested with callers who race. Roles are tested on every route. Older
+  books that hold a name twice are opened in a test too.
 - **That matching doesn't panic,** and its size. test/large.py runs three years of four busy suppliers,
   the largest documents, and a reminder for 3,000 products. With ten years (7,280 problems and 145,600
   invoice lines), a statement took under two seconds.
