@@ -735,6 +735,7 @@ fn find_on_invoices(history: History, balances: [Balance?], free_lines: [Invoice
           - given_from(listed.size, need, shared.links[..at])
     }
 
+    // The units that make an estimate stay as they were.
     invariant every need, each in free { identical(each.units, shared.lacking[need].units) }
     invariant every each in billed { came_on_its_days(each, history) }
 
@@ -1195,6 +1196,7 @@ fn earmark_credits(history: History, edit settlements: List<Settlement>, open: [
 
   shared = share(portions, open)
   for link in shared.links {
+    // Earmarks change no goods.
     invariant have_same_goods(settlements, old settlements)
 
     if link.amount == 0 { continue }

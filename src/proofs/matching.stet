@@ -135,9 +135,7 @@ proof fn sorting_keeps_goods_out(sorted: [Settlement], all: [Settlement], books:
   require is_permutation(sorted, all), keep_goods_out(all, books)
   claim keep_goods_out(sorted, books)
 
-  prove every each in all { rules.claims_nothing_made_good(each, sorted, books) } by {
-    more_takes_off_more(each, all, sorted, books)
-  }
+  prove every each in all { rules.claims_nothing_made_good(each, sorted, books) }
 }
 
 spec fn follows_the_books(settlement: Settlement, books: Books) -> Bool {
@@ -190,7 +188,6 @@ proof fn the_history_has_every_paper(
   order_of_problems_is_ignored(settlement, all, history.problems, history.replacements, books)
   the_history_has_every_unit(settlement, history, books)
   the_history_has_every_weight(settlement, history, books)
-  are_counted_alike(history.problems, rules.problems_of(product.id, books), history.sizes)
   the_history_has_every_order(settlement, history, books)
   have_the_same_replacements(history.problems, rules.problems_of(product.id, books), books)
 }
