@@ -183,9 +183,9 @@ beside it. Those are only tested.
   claims are cut, and by how much, is only tested. If the line has one problem, everything is in pieces,
   and it billed no more than were kept, nothing is owed.
 
-  Below, a counted line is measured by its pieces and not by its kilos.
-  But a free one goes by its weight if all that it may be for was noted in kilos. If only some of that was,
-  it's proved to count for something between the two, and its proportions are only tested.
+  Below, a counted line is measured by its pieces and not by its kilos. But a free one goes by its weight
+  if all that it may be for was noted in kilos. If only some of that was, it's proved to count for at least
+  the smaller of the two, and its proportions are only tested.
 - **Goods that were left off or replaced aren't claimed.** Before any of a problem is claimed, these are
   taken off it, or off other problems that they may be for:
   - what its line billed below `ordered`, or below the order that was noted with the problem

@@ -109,7 +109,7 @@ pub fn Weighing.kilos_of(self, goods: Grains, sizes: Sizes) -> Thousandths {
 // In hundred-thousandths of a cent, which is a gram at the least price that a kilo can have.
 pub type Cost = Int where it >= 0
 
-// The same unit as a Cost, but pieces that wait for their line's order may be too many for one.
+// In a Cost's unit. It's wider, since far more pieces may wait on a line than it billed.
 pub fn Weighing.cost_of(self, goods: Grains, sizes: Sizes, per_kilo: UnitPrice) -> i128 {
   claim result == rules.due_by_weight(goods, self, 100_000 * per_kilo.units, sizes)
   claim result / 100_000 == rules.due_by_weight(goods, self, per_kilo.units, sizes)

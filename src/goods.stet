@@ -358,6 +358,7 @@ fn Goods.rate_for(self, need: Goods) -> Rate? {
   Rate { gives: if need.units.has(:kilo) { weight } else { count }, per: min(weight, count) }
 }
 
+// Whether they're the very quantity that's needed.
 fn Goods.are_just(self, need: Goods) -> Bool {
   rate = @rate_for(need) else return @grains == need.grains
   @grains.mul_div(rate.gives, rate.per, :half_up) == need.grains
@@ -403,12 +404,9 @@ fn Goods.free_on(line: InvoiceLine, history: History) -> Goods {
 fn meets(line: InvoiceLine, in_kilos: Bool, history: History) -> Bool {
   claim result == rules.meets(line, in_kilos, history.problems, history.replacements)
 
-  history.problems.any(
-    each => (each.unit == :kilo) == in_kilos and may_make_up_for(line.days, each)
-  )
-    or history.replacements.any(
-      each => (each.unit == :kilo) == in_kilos and line.days.has(each.day)
-    )
+  History { problems, replacements, .. } = history
+  problems.any(each => (each.unit == :kilo) == in_kilos and may_make_up_for(line.days, each))
+    or replacements.any(each => (each.unit == :kilo) == in_kilos and line.days.has(each.day))
 }
 
 fn shortfalls(history: History) -> List<Goods> {
