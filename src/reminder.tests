@@ -283,3 +283,7 @@ test "paying doesn't trade goods with a problem that was written off" {
   pay_a_later_reminder(Draw { seed: 360610102773891763, day_count: 28 }.books(), [], :by_item)
   pay_a_later_reminder(Draw { seed: 201, day_count: 27 }.books(), [], :by_item)
 }
+
+test "writing off a problem that a credit has split takes no cent off another" {
+  pay_a_later_reminder(Draw { seed: 1000, day_count: 21 }.books_with_pieces(), [3], :day_by_day)
+}
