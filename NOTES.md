@@ -127,8 +127,7 @@
 - If a credit moved what a line left off, and one of its problems is then written off, a later lump sum
   may move it again and leave part of a paid reminder owed. Entering that day by day avoids it too.
 - If an earlier credit split what a line left off, a supplier that pays in full may still be asked for a
-  cent or so, by rounding. Writing off such a split problem can also take a cent or so off another claim,
-  since a write-off only records money, and its goods are worked back from that.
+  cent or so, by rounding.
 
 **Sizes**
 - A quantity is at most 10,000, to three places. A price is at most 10,000 €, to four. A crate holds at

@@ -244,7 +244,7 @@ beside it. Those are only tested.
 - **That paying a reminder ends it,** and that a write-off takes nothing from other claims, apart from
   the two known limits above. Generated reminders are paid by day, by item, by product or in one sum, with
   no `pieces` (src/reminder.tests). A first reminder then has to be settled to the cent. NOTES.md says when
-  a later one may not be, and when a write-off can move a cent.
+  a later one may not be.
 - **That free goods which went back settle nothing,** that a waiting problem makes no other one owed, and
   that a free line makes up for no more than it holds, in kilos and pieces together (src/free_goods.tests).
 - **That the credits expected on a line that isn't counted add up to no more than it billed**

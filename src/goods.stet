@@ -1130,7 +1130,7 @@ fn room_for_credits(
     Prospect { open, written_off, likely, spare } =
       (planned.get(problem.id) else Prospect { open: 0 })
     price = line else panic("only what was charged is credited")
-    kept = goods_worth(written_off else 0, open, settlement, price)
+    kept = goods_written_off(written_off else 0, open, settlement, price)
     closed.push(room(kept, at))
     if pieces > kept { counted.push(room(pieces - kept, at)) }
     paid = goods_worth(likely, open, settlement, price)
@@ -1152,6 +1152,21 @@ fn cramped_of(settlements: [Settlement], needs: [Goods], unmoved: Deal) -> Set<S
 }
 
 fn room(goods: Amount, need: Size) -> Room { Room { need, goods } }
+
+// A write-off only records money. If that's for less than the `open` goods, some had been moved to
+// the problem, and rounding up would move a little of those on to another.
+fn goods_written_off(
+  amount: Euros,
+  open: Grains,
+  settlement: Settlement,
+  price: InvoiceLine,
+) -> Grains {
+  if amount < settlement.value_of(open, price) {
+    return min(settlement.goods_costing(amount, price, :floor), open)
+  }
+
+  goods_worth(amount, open, settlement, price)
+}
 
 // This is rounded up, but not past the `open` goods if those are worth enough.
 fn goods_worth(amount: Euros, open: Grains, settlement: Settlement, price: InvoiceLine) -> Grains {
