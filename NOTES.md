@@ -1,35 +1,22 @@
 # Notes
 
-## Open questions
-- Free goods come to replace a problem and are refused, and more come later. If those are noted on the
-  refusal, should they count for the first problem? They don't, since a replacement only counts for the
-  problem that it's noted on, and so the first is still asked for. README.md says to note them on it.
-- Should a free line with `pieces` count for its weight against crates that have a weight and no count, as
-  it does against kilos? The ticket only names kilos. So it still goes by its pieces and the average, as an
-  estimate, and can leave part of a replaced crate owed. Leaving `pieces` off that line avoids this.
-
 ## Rules that must always hold
 1. We claim at the price that was charged for that delivery, whatever the price is now.
-2. We never claim goods that were left off the invoice or replaced for free.
-3. A match that relies on an average piece weight is always marked as an estimate.
-4. A credit counts once, and only toward the supplier, the product and the days that it names.
-5. A reminder asks for all that's still owed, and never for money that has been credited.
-6. A problem, an invoice or a credit note that's entered twice doesn't count twice, even if its number
+2. We never claim goods that were left off the invoice, or replaced by free goods that we kept. Weight
+   doesn't change that, whether a line is overweight or a counted line's other pieces were heavy. Free
+   goods that went back settle nothing. README.md says how we tell which went back, and lists the limits.
+3. The credits that we expect on an invoice line never add up to more than it billed.
+4. A match or a claim that relies on an average piece weight is always marked as an estimate, even if the
+   average is an invoice's or a credit note's own.
+5. If the kitchen notes pieces, every invoice line is counted, and every credit line weighs a problem,
+   the product's average weight changes no figure.
+6. A credit counts once, and only toward the supplier, the product and the days that it names.
+7. A problem, an invoice or a credit note that's entered twice doesn't count twice, even if its number
    has another case, dash or apostrophe.
-7. We're never told that a problem is settled by a replacement whose invoice line couldn't be checked.
-8. An unchecked replacement never keeps money that's surely owed out of a reminder.
-9. An overweight line never makes us claim goods that were replaced for free.
-10. A piece that a counted line left off is never claimed, whatever the others weighed.
-11. If the kitchen notes pieces, every invoice line is counted, and every credit line weighs a problem,
-    the product's average weight changes no figure.
-12. A claim that rests on an average is marked as an estimate, even if the average is an invoice's or a
-    credit note's own.
-13. A short text is never longer than 160 characters.
-14. A short text's items add up to its total, which is the reminder's total.
-15. Free goods that we kept are never claimed, and those that went back settle nothing. README.md has the
-    rule for which went back, and that's how "replaced for free" is read here. Its known limits have an
-    exception, for an early write-off.
-16. The credits that we expect on an invoice line never add up to more than it billed.
+8. We're never told that a problem is settled by a replacement whose invoice line couldn't be checked.
+9. A reminder asks for all that's surely still owed, even beside an unchecked replacement, and never for
+   money that has been credited.
+10. A short text is never longer than 160 characters, and its items add up to the reminder's total.
 
 ## Other rules
 **Products**
@@ -42,6 +29,7 @@
   can't exceed it. A problem has at most one replacement a day, and those can't exceed the problem. Only
   the part that's an estimate may exceed either, and no more goods are claimed than were billed.
 - A day is from the year 2000 up to today in Paris.
+- A replacement only counts for the problem that it's noted on.
 - Deleting a problem deletes its replacements.
 
 **Matching**
@@ -89,6 +77,8 @@
 **Counted lines**
 - Only the problems of a line's own days decide whether it's counted, even for a free line. If a line that
   charges is then compared with a replacement in kilos, that takes the product's average.
+- A counted free line goes by its pieces against crates that have a weight and no count. That takes the
+  product's average, so it's an estimate.
 - If a counted free line is shared by kilos and pieces, each uses up its own proportion of it. So one of
   two pieces leaves half of the weight. All the problems that it may be for are then estimates.
 - A shortage and a refusal on one day are two problems, so a credit line for that day weighs neither. A
