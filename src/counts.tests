@@ -4,7 +4,7 @@ import ./books { Books, Product }
 import ./drawn { Draw }
 import ./matching
 import ./money { Credit }
-import ./samples { Measure, counted, credit_note, invoice, replaced, short, weighed }
+import ./samples { Measure, counted, credit_note, invoice, replaced, short, weighed, whole }
 import ./statement { Match }
 import ./units { Weight }
 
@@ -52,7 +52,7 @@ test "a counted line makes good just what that many pieces would" (draw: Draw) {
     problems = books.problems.filter(each => each.product_id == product.id)
     pieces = pieces_of(line, problems, product.sizes) else continue
     if line.unit_price == 0 and may_replace_kilos(line, books) { continue }
-    line = InvoiceLine { ..line, quantity: whole(pieces).0, unit: :piece, pieces: none }
+    line = InvoiceLine { ..line, quantity: whole(pieces, :piece).0, unit: :piece, pieces: none }
   }
 
   plain = statement.of(by_the_piece).problems
@@ -101,18 +101,16 @@ test "no more pieces are claimed than a line billed, and no claim is for more th
 
 type Fate = fine | left_off | replaced | credited | forgotten
 type FishGrams = Int where 800 <= it <= 1600
-type Few = Int where 1 <= it <= 8
+type UpToEight = Int where 1 <= it <= 8
 
 data Fish { grams: FishGrams, fate: Fate }
 
 const per_kilo: UnitPrice = 28.35
 
-fn whole(count: Int) -> Measure { (Quantity(Thousandths(count)), :piece) }
-
 fn papers(deliveries: [[Fish; 4]], days_per_line: Int, average: Weight = 1.2) -> Books {
   sizes = Sizes { average_piece_kilos: average }
   var books = Books {
-    products: [Product { id: 1, supplier_id: 1, name: "Bar", unit: :piece, sizes }],
+    products: [samples.product(:piece, sizes, name: "Bar")],
     invoices: [invoice(0, 30)],
     credit_notes: [credit_note()],
   }
@@ -120,12 +118,12 @@ fn papers(deliveries: [[Fish; 4]], days_per_line: Int, average: Weight = 1.2) ->
   for day, all in deliveries {
     refused = all.count(fish => fish.fate != :fine)
     if refused > 0 {
-      books.problems.push(short(day, whole(refused), of: whole(4)))
+      books.problems.push(short(day, whole(refused, :piece), of: whole(4, :piece)))
     }
 
     brought = all.count(fish => fish.fate == :replaced)
     if brought > 0 {
-      books.replacements.push(replaced(day, on: day + 1, whole(brought)))
+      books.replacements.push(replaced(day, on: day + 1, whole(brought, :piece)))
     }
 
     for fish in all.filter(fish => fish.fate == :credited) {
@@ -140,7 +138,7 @@ fn papers(deliveries: [[Fish; 4]], days_per_line: Int, average: Weight = 1.2) ->
     pieces = Pieces.of(billed.size) else continue
     kilos = Quantity.units(billed.sum(fish => Int(fish.grams)))
     books.invoice_lines.push(
-      counted(first, end - 1, pieces, kilos, per_kilo, whole(4 * (end - first)))
+      counted(first, end - 1, pieces, kilos, per_kilo, whole(4 * (end - first), :piece))
     )
   }
 
@@ -149,7 +147,7 @@ fn papers(deliveries: [[Fish; 4]], days_per_line: Int, average: Weight = 1.2) ->
 
 test "just the fish that were billed and not replaced are claimed, whatever the average is" (
   deliveries: [[Fish; 4]; 8],
-  days_per_line: Few,
+  days_per_line: UpToEight,
   average: Weight,
 ) {
   found = statement.of(papers(deliveries, days_per_line))
@@ -161,7 +159,7 @@ test "just the fish that were billed and not replaced are claimed, whatever the 
 
 test "if no fish was forgotten, each claim is for just what its credited fish weighed" (
   story: [[Fish; 4]; 8],
-  days_per_line: Few,
+  days_per_line: UpToEight,
 ) {
   var deliveries = story
   for edit all in deliveries {
@@ -187,7 +185,7 @@ test "if no fish was forgotten, each claim is for just what its credited fish we
 
 test "a line's claims together are for no more than it billed" (
   deliveries: [[Fish; 4]; 8],
-  days_per_line: Few,
+  days_per_line: UpToEight,
   is_overstated: Bool,
 ) {
   var books = papers(deliveries, days_per_line)
@@ -204,22 +202,25 @@ test "a line's claims together are for no more than it billed" (
 }
 
 // A day's refused fish, and what a credit says that each of them weighed.
-data Refused { count: Few, grams: FishGrams? }
+data Refused { count: UpToEight, grams: FishGrams? }
 
 test "weighed fish get their weight first, oldest first, and the others share the rest" (
   days: [Refused; 4],
-  kept: Few?,
+  kept: UpToEight?,
   is_ordered: Bool,
 ) {
   // The line's fish average 1.2 kilos, and cost a cent a gram.
   pieces = Pieces(days.sum(each => Int(each.count)) + (kept else 0))
-  ordered: Measure? = if is_ordered { whole(pieces) } else { none }
+  ordered: Measure? = if is_ordered { whole(pieces, :piece) } else { none }
   var books = papers([], days_per_line: 1)
   books.invoice_lines.push(counted(0, 9, pieces, Quantity.units(1200 * pieces), 10, ordered))
 
   var left = 1200 * pieces, weights = [0; 4], unweighed = 0
   for on, refused in days {
-    books.problems.insert(0, short(on, whole(refused.count), of: whole(refused.count)))
+    books.problems.insert(
+      0,
+      short(on, whole(refused.count, :piece), of: whole(refused.count, :piece)),
+    )
     grams = refused.count * (refused.grams else {
       unweighed += refused.count
       continue
@@ -249,7 +250,7 @@ test "weighed fish get their weight first, oldest first, and the others share th
 
 test "fish at their line's average aren't cut, even if that's no round weight" {
   var books = papers([], days_per_line: 1)
-  books.problems = [1, 2, 3].map(on => short(on, whole(1), of: whole(1)))
+  books.problems = [1, 2, 3].map(on => short(on, whole(1, :piece), of: whole(1, :piece)))
   books.invoice_lines = [counted(1, 3, 3, 3.5, 28)]
   expect matching.match_up(books).findings.all(each => each.settlement.cut is none)
 }

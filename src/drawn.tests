@@ -113,16 +113,20 @@ pub fn Draw.any_books(self) -> Books {
 }
 
 fn products() -> List<Product> {
-  kinds: List<(Int, Text, Unit, Sizes)> = [
-    (1, "Melons", :kilo, Sizes { kilos_per_crate: 2, average_piece_kilos: 0.7 }),
-    (1, "Salades", :piece, Sizes { pieces_per_crate: 3, average_piece_kilos: 0.4 }),
-    (2, "Truites", :piece, Sizes { kilos_per_crate: 3, average_piece_kilos: 1.1 }),
-    (1, "Choux", :crate, Sizes { pieces_per_crate: 3, kilos_per_crate: 2 }),
+  [
+    samples.product(:kilo, Sizes { kilos_per_crate: 2, average_piece_kilos: 0.7 }, 1, "Melons"),
+    samples.product(:piece, Sizes { pieces_per_crate: 3, average_piece_kilos: 0.4 }, 2, "Salades"),
+    Product {
+      ..samples.product(
+        :piece,
+        Sizes { kilos_per_crate: 3, average_piece_kilos: 1.1 },
+        3,
+        "Truites",
+      ),
+      supplier_id: 2,
+    },
+    samples.product(:crate, Sizes { pieces_per_crate: 3, kilos_per_crate: 2 }, 4, "Choux"),
   ]
-  List.filled_by(kinds.size, at => {
-    (supplier_id, name, unit, sizes) = kinds[at]
-    Product { id: at + 1, supplier_id, name, unit, sizes }
-  })
 }
 
 const daily_order = 6

@@ -5,11 +5,12 @@ import ./books { Books, CreditLine, InvoiceLine, Problem, Product, Replacement }
 import ./drawn { Draw }
 import ./matching { Finding }
 import ./money { Credit, Euros }
-import ./samples { Measure, billed, counted, credit, credit_note, invoice, replaced, short }
+import ./samples {
+  Few, Measure, SixKiloCrate, billed, counted, crates, credit, credit_note, invoice, product,
+  refused, replaced, short, whole,
+}
 import ./statement
 import ./units { Pieces, Quantity, Sizes, Thousandths, Weight }
-
-type Few = Int where 1 <= it <= 4
 
 // ## Free goods that went back
 
@@ -17,18 +18,10 @@ type Few = Int where 1 <= it <= 4
 type Welcome = refused | kept | noted
 
 // A day when only free crates come. The supplier may list them on one line or on two.
-data Attempt { crates: [Welcome?; 3], is_noted_in_kilos: Bool, is_split: Bool }
+data Attempt { crates: [Welcome?; 3], refusal: SixKiloCrate, is_split: Bool }
 
 fn Attempt.count(self, is_counted: fn(Welcome) -> Bool) -> Int {
   @crates.count(crate => crate is some(welcome) and is_counted(welcome))
-}
-
-fn crates(count: Int, in_kilos: Bool = false) -> Measure {
-  if in_kilos {
-    (Quantity(Thousandths(6 * count)), :kilo)
-  } else {
-    (Quantity(Thousandths(count)), :crate)
-  }
 }
 
 test "we're owed just the crates that we paid for and didn't get to keep" (
@@ -37,7 +30,7 @@ test "we're owed just the crates that we paid for and didn't get to keep" (
 ) {
   sizes = Sizes { kilos_per_crate: 6 }
   var books = Books {
-    products: [Product { id: 1, supplier_id: 1, name: "", unit: :crate, sizes }],
+    products: [product(:crate, sizes)],
     problems: [short(9, crates(12), of: crates(12))],
     invoices: [invoice(9, 20)],
     invoice_lines: [billed(9, 9, crates(12), 18)],
@@ -45,12 +38,11 @@ test "we're owed just the crates that we paid for and didn't get to keep" (
 
   for at, attempt in attempts {
     on = 10 + at
-    (refused, noted) = (attempt.count(it => it == :refused), attempt.count(it => it == :noted))
+    (sent_back, noted) = (attempt.count(it => it == :refused), attempt.count(it => it == :noted))
     if noted > 0 { books.replacements.push(replaced(9, on, crates(noted))) }
-    if refused == 0 { continue }
+    if sent_back == 0 { continue }
     order = crates(attempt.count(_ => true))
-    problem = short(on, crates(refused, attempt.is_noted_in_kilos), of: order)
-    books.problems.push(Problem { ..problem, kind: :refused })
+    books.problems.push(refused(on, crates(sent_back, attempt.refusal.holds), of: order))
   }
 
   for first in 0..attempts.size by days_per_line {
@@ -72,15 +64,11 @@ test "we're owed just the crates that we paid for and didn't get to keep" (
 fn two_crates_short(lines: [InvoiceLine], problems: [Problem]) -> Books {
   sizes = Sizes { kilos_per_crate: 6, average_piece_kilos: 1.2 }
   Books {
-    products: [Product { id: 1, supplier_id: 1, name: "", unit: :crate, sizes }],
+    products: [product(:crate, sizes)],
     problems: [short(2, crates(2), of: crates(5))] + problems,
     invoices: [invoice(2, 9)],
     invoice_lines: [billed(2, 2, crates(5), 18)] + lines,
   }
-}
-
-fn refused(on: Int, goods: Measure, of: Measure) -> Problem {
-  Problem { ..short(on, goods, of), kind: :refused }
 }
 
 test "a refusal isn't taken from free lines if a line charges for its day" {
@@ -219,18 +207,14 @@ test "a free fish makes up for just one fish, whether that was noted in kilos or
   // The fish all weigh the same, and cost a cent a gram.
   sizes = Sizes { average_piece_kilos: average }
   var books = Books {
-    products: [Product { id: 1, supplier_id: 1, name: "", unit: :piece, sizes }],
+    products: [product(:piece, sizes)],
     invoices: [invoice(0, 9)],
     credit_notes: [credit_note()],
   }
 
   for on, refusal in refusals {
     kilos = Quantity.units(refusal.count * grams)
-    goods: Measure = if refusal.is_in_kilos {
-      (kilos, :kilo)
-    } else {
-      (Quantity(Thousandths(refusal.count)), :piece)
-    }
+    goods: Measure = if refusal.is_in_kilos { (kilos, :kilo) } else { whole(refusal.count, :piece) }
 
     books.problems.push(short(on, goods, of: goods))
     if refusal.fate == :left_off { continue }
@@ -257,15 +241,7 @@ test "a free fish makes up for just one fish, whether that was noted in kilos or
 
 test "kilos that wait get the weight that pieces have left of a free line" {
   books = Books {
-    products: [
-      Product {
-        id: 1,
-        supplier_id: 1,
-        name: "",
-        unit: :piece,
-        sizes: Sizes { average_piece_kilos: 1.2 },
-      },
-    ],
+    products: [product(:piece, Sizes { average_piece_kilos: 1.2 })],
     problems: [short(2, (1, :piece), of: (6, :piece)), short(4, (3, :kilo), of: (6, :kilo))],
     invoices: [invoice(2, 2), invoice(5, 5)],
     invoice_lines: [billed(2, 2, (6, :piece), 20), counted(5, 5, 2, 4, 0)],

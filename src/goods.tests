@@ -1,4 +1,4 @@
-import ./samples { Count, Measure, Some, billed, counted, invoice, replaced, short }
+import ./samples { Count, Measure, Some, billed, counted, invoice, refused, replaced, short, whole }
 
 const crates_of_six_kilos = Sizes { kilos_per_crate: 6, average_piece_kilos: 1.2 }
 
@@ -55,7 +55,7 @@ test "later and earlier prices don't matter" {
 }
 
 test "a shortage and a refusal share one order" {
-  refusal = Problem { ..short(4, (6, :kilo), of: (30, :kilo)), id: 40, kind: :refused }
+  refusal = Problem { ..refused(4, (6, :kilo), of: (30, :kilo)), id: 40 }
   expect claims([monday(), refusal], [billed(4, 4, (24, :kilo), 1)]) == [12, 0]
 }
 
@@ -195,26 +195,22 @@ fn kilos(goods: Measure) -> Thousandths {
 test "lumping a delivery with days that went well doesn't change what's claimed for it" (
   order: Some,
   missing: Some,
-  refused: Some?,
+  refusal: Some?,
   replacement: Some?,
   charged: Count,
   others: Count,
 ) {
   var problems: List<Problem> = [short(4, missing.measure(), of: order.measure())]
-  if refused is some(goods) {
-    problems.push(Problem {
-      ..short(4, goods.measure(), of: order.measure()),
-      id: 40,
-      kind: :refused,
-    })
+  if refusal is some(goods) {
+    problems.push(Problem { ..refused(4, goods.measure(), of: order.measure()), id: 40 })
   }
 
   var replacements = List<Replacement>()
   if replacement is some(goods) { replacements.push(replaced(4, on: 4, goods.measure())) }
 
-  [own, all, total] = [Int(charged), charged + others, order.count + others].map(n => {
-    (Quantity(Thousandths(n)), order.unit)
-  }) else panic("there are three")
+  [own, all, total] = [Int(charged), charged + others, order.count + others].map(
+    n => whole(n, order.unit)
+  ) else panic("there are three")
 
   // The good days do add to the order, so they can make a surplus pass for overweight.
   var judged = own

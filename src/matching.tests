@@ -2,8 +2,7 @@ import ./samples { billed, counted, credit, invoice, short, weighed }
 import ./units { Sizes }
 
 fn product(id: Int) -> Product {
-  sizes = Sizes { kilos_per_crate: 6, average_piece_kilos: 1.2 }
-  Product { id, supplier_id: 1, name: "", unit: :kilo, sizes }
+  samples.product(:kilo, Sizes { kilos_per_crate: 6, average_piece_kilos: 1.2 }, id)
 }
 
 // Product 1 was 12 kilos short at 3 euros on day 4, and 6 kilos at 4 euros on day 6. Product 2 was
@@ -291,7 +290,7 @@ test "a weighed piece doesn't split what a counted line left off" {
 test "the most pieces that a line can leave off don't overflow, however dear its one piece is" {
   sizes = Sizes { pieces_per_crate: 1000, average_piece_kilos: 100 }
   books = Books {
-    products: [Product { ..product(1), sizes }],
+    products: [samples.product(:kilo, sizes)],
     problems: List.filled_by(366, on => short(on, (10_000, :crate), of: (10_000, :crate))),
     invoices: [invoice(0, 365)],
     invoice_lines: [counted(0, 365, 1, 10_000, 10_000)],

@@ -101,13 +101,7 @@ fn short_text_of(articles: [Article]) -> Text? {
   for at, article in articles {
     product_id = at + 1
     sizes = Sizes { average_piece_kilos: 1 }
-    books.products.push(Product {
-      id: product_id,
-      supplier_id: 1,
-      name: article.name,
-      unit: :piece,
-      sizes,
-    })
+    books.products.push(samples.product(:piece, sizes, id: product_id, name: article.name))
 
     for shortage in article.shortages {
       on = 365 - books.problems.size

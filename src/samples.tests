@@ -7,11 +7,31 @@ import ./units { Pieces, PositiveQuantity, Quantity, Sizes, Thousandths, Unit }
 
 pub type Measure = (Quantity, Unit)
 
-// A measure for a test to draw.
-pub data Some { count: Count, unit: Unit }
-pub type Count = Int where 1 <= it <= 12
+pub fn whole(count: Int, unit: Unit) -> Measure { (Quantity(Thousandths(count)), unit) }
 
-pub fn Some.measure(self) -> Measure { (Quantity(Thousandths(@count)), @unit) }
+// This many crates, measured by what each of them holds.
+pub fn crates(count: Int, each_holds: (Int, Unit) = (1, :crate)) -> Measure {
+  whole(count * each_holds.0, each_holds.1)
+}
+
+// The ways to measure a crate of six kilos.
+pub table SixKiloCrate | holds: (Int, Unit) {
+  by_the_crate         | (1, :crate)
+  by_the_kilo          | (6, :kilo)
+}
+
+// Numbers and measures for a test to draw.
+pub type Few = Int where 1 <= it <= 4
+pub type Count = Int where 1 <= it <= 12
+pub type Tenths = Int where 1 <= it <= 40
+pub data Some { count: Count, unit: Unit }
+
+pub fn Some.measure(self) -> Measure { whole(@count, @unit) }
+
+// One of supplier 1's products.
+pub fn product(unit: Unit, sizes: Sizes = Sizes {}, id: Int = 1, name: Str = "") -> Product {
+  Product { id, supplier_id: 1, name, unit, sizes }
+}
 
 // The test is run with each way of relating all three units.
 pub fn any_product() -> Product {
@@ -20,7 +40,7 @@ pub fn any_product() -> Product {
     Sizes { pieces_per_crate: 3, average_piece_kilos: 0.4 },
     Sizes { pieces_per_crate: 3, kilos_per_crate: 2 },
   )
-  Product { id: 1, supplier_id: 1, name: "", unit: :crate, sizes }
+  product(:crate, sizes)
 }
 
 pub fn day(n: Int) -> Date {
@@ -42,6 +62,11 @@ pub fn short(on: Int, missing: Measure, of: Measure) -> Problem {
     ordered_unit: of.1,
     note: "",
   }
+}
+
+// The same, for goods that came and were sent back.
+pub fn refused(on: Int, goods: Measure, of: Measure) -> Problem {
+  Problem { ..short(on, goods, of), kind: :refused }
 }
 
 pub fn replaced(problem_id: Int, on: Int, goods: Measure) -> Replacement {

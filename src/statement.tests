@@ -1,10 +1,8 @@
 import json
 import ./books { InvoiceLine, Product }
 import ./drawn { Draw }
-import ./samples { billed, counted, invoice, replaced, short }
+import ./samples { Tenths, billed, counted, invoice, replaced, short }
 import ./units { Sizes, Weight }
-
-type Tenths = Int where 1 <= it <= 40
 
 test "across products, what isn't marked as an estimate is the same whatever pieces weigh" (
   draw: Draw,
@@ -42,13 +40,7 @@ test "across products, no more is claimed than was charged" (draw: Draw) {
 }
 
 test "goods that are shown in the invoice's unit are an estimate, even while their claim waits" {
-  melons = Product {
-    id: 1,
-    supplier_id: 1,
-    name: "Melons",
-    unit: :kilo,
-    sizes: Sizes { average_piece_kilos: 1.2 },
-  }
+  melons = samples.product(:kilo, Sizes { average_piece_kilos: 1.2 }, name: "Melons")
 
   [entry] = of(Books {
     products: [melons],
@@ -64,7 +56,7 @@ test "goods that are shown in the invoice's unit are an estimate, even while the
 test "pieces that wait for a counted line's order are shown at that line's average" {
   sizes = Sizes { average_piece_kilos: 1.2 }
   [entry] = of(Books {
-    products: [Product { id: 1, supplier_id: 1, name: "Bar", unit: :piece, sizes }],
+    products: [samples.product(:piece, sizes, name: "Bar")],
     problems: [short(4, (3, :piece), of: (10, :piece))],
     invoices: [invoice(4, 8)],
     invoice_lines: [counted(4, 8, 30, 39, 28)],
@@ -134,7 +126,7 @@ test "a problem lists just the invoices that leave its replacements unchecked" (
 // Two of five crates were missing on day 4, and came on day 5.
 fn replaced_crates(lines: [InvoiceLine]) -> Books {
   Books {
-    products: [Product { id: 1, supplier_id: 1, name: "", unit: :crate, sizes: Sizes {} }],
+    products: [samples.product(:crate)],
     problems: [short(4, (2, :crate), of: (5, :crate))],
     replacements: [replaced(4, on: 5, (2, :crate))],
     invoices: [invoice(4, 8)],

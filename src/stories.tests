@@ -3,7 +3,9 @@
 import json
 import ./books { Books, CreditLine, InvoiceLine, Problem, Product, Replacement }
 import ./money { Credit, Euros, UnitPrice }
-import ./samples { Measure, billed, credit, credit_note, invoice, replaced, short }
+import ./samples {
+  Few, Measure, billed, crates, credit, credit_note, invoice, product, replaced, short,
+}
 import ./statement { Entry, Way }
 import ./units { Quantity, Sizes, Thousandths, Unit }
 import ./matching
@@ -19,10 +21,6 @@ table Article | sizes: Sizes                   | noted: (Int, Unit)             
 const daily_crates = 5
 
 fn Article.id(self) -> Int { Int(self) + 1 }
-
-fn crates(count: Int, each_holds: (Int, Unit) = (1, :crate)) -> Measure {
-  (Quantity(Thousandths(count * each_holds.0)), each_holds.1)
-}
 
 // A replacement comes the next day. The kitchen notes it, unless it's `unnoted`.
 type Comeback = nothing | free | unnoted | charged
@@ -47,8 +45,6 @@ table Fate                  | is_billed: Bool | comeback: Comeback | refund: Ref
 fn Fate.is_free(self) -> Bool { @comeback is :free | :unnoted }
 
 fn Fate.is_due(self) -> Bool { @is_billed and not @is_free() }
-
-type Few = Int where 1 <= it <= 4
 
 // Up to three crates of it are missing.
 data Delivery { crates: [Fate?; 3], is_noted_in_crates: Bool }
@@ -176,13 +172,7 @@ fn write_credit_note(edit books: Books, stories: [Story], layout: Layout) {
 fn papers(stories: [Story], layout: Layout) -> Books {
   var books = Books { products: [], invoices: [invoice(0, 365)], credit_notes: [credit_note()] }
   for article in Article.all {
-    books.products.push(Product {
-      id: article.id(),
-      supplier_id: 1,
-      name: "",
-      unit: :crate,
-      sizes: article.sizes,
-    })
+    books.products.push(product(:crate, article.sizes, id: article.id()))
 
     note_at_the_door(edit books, article, stories[Int(article)], layout)
     write_invoice(edit books, article, stories[Int(article)], layout)

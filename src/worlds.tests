@@ -2,10 +2,11 @@
 import ./books { Books, CreditLine, InvoiceLine, Problem, Product }
 import ./matching { Finding }
 import ./money { Credit, Euros, UnitPrice }
-import ./samples { Measure, billed, credit, invoice, replaced, short }
+import ./samples {
+  Few, Measure, SixKiloCrate, Tenths, billed, crates, credit, invoice, product, replaced, short,
+  whole,
+}
 import ./units { Quantity, Sizes, Thousandths, Unit, Weight }
-
-type Few = Int where 1 <= it <= 4
 
 // ## A supplier whose story is known
 // Five crates of six kilos are ordered each day. The test writes the papers that the supplier
@@ -13,15 +14,7 @@ type Few = Int where 1 <= it <= 4
 
 type Fate = fine | left_off | replaced | credited | forgotten
 
-data Delivery { crates_short: Few, fate: Fate, is_noted_in_kilos: Bool }
-
-fn crates(count: Int, in_kilos: Bool) -> Measure {
-  if in_kilos {
-    (Quantity(Thousandths(count * 6)), :kilo)
-  } else {
-    (Quantity(Thousandths(count)), :crate)
-  }
-}
+data Delivery { crates_short: Few, fate: Fate, noted: SixKiloCrate }
 
 fn crates_that_were(fate: Fate, deliveries: [Delivery]) -> Int {
   deliveries.sum(each => if each.fate == fate { Int(each.crates_short) } else { 0 })
@@ -34,20 +27,13 @@ test "only what the supplier forgot is owed, however its papers lump the days" (
   days_per_credit: Few,
   credits_have_quantities: Bool,
 ) {
-  product = Product {
-    id: 1,
-    supplier_id: 1,
-    name: "",
-    unit: :kilo,
-    sizes: Sizes { kilos_per_crate: 6 },
-  }
-
-  var books = Books { products: [product], invoices: [invoice(0, 11)] }
+  sizes = Sizes { kilos_per_crate: 6 }
+  var books = Books { products: [product(:kilo, sizes)], invoices: [invoice(0, 11)] }
   crate_prices = List.filled_by(12, day => 6 * kilo_prices[day / days_per_line])
   var forgotten = 0
   for day, each in deliveries {
     if each.fate == :fine { continue }
-    goods = crates(each.crates_short, each.is_noted_in_kilos)
+    goods = crates(each.crates_short, each.noted.holds)
     books.problems.push(short(day, goods, of: (5, :crate)))
     if each.fate == :replaced { books.replacements.push(replaced(day, on: day + 1, goods)) }
     if each.fate == :forgotten { forgotten += each.crates_short * crate_prices[day] }
@@ -58,7 +44,7 @@ test "only what the supplier forgot is owed, however its papers lump the days" (
     kept = ordered - crates_that_were(:left_off, deliveries[first..first + days_per_line])
     price = UnitPrice.units(kilo_prices[first / days_per_line] * 10_000)
     last = first + days_per_line - 1
-    books.invoice_lines.push(billed(first, last, crates(kept, true), price, crates(ordered, false)))
+    books.invoice_lines.push(billed(first, last, crates(kept, (6, :kilo)), price, crates(ordered)))
   }
 
   for first in 0..12 by days_per_credit {
@@ -70,7 +56,7 @@ test "only what the supplier forgot is owed, however its papers lump the days" (
     }
 
     if count == 0 { continue }
-    goods: Measure? = if credits_have_quantities { crates(count, false) } else { none }
+    goods: Measure? = if credits_have_quantities { crates(count) } else { none }
     books.credit_lines.push(
       credit(first, first + days_per_credit - 1, Credit.units(euros * 100), 1, goods)
     )
@@ -80,7 +66,7 @@ test "only what the supplier forgot is owed, however its papers lump the days" (
   expect matches.findings.all(each => each.unpaid() is not none and not each.is_estimate)
 
   // Each claim is rounded down to a cent, so this compares their values before rounding.
-  crate = product.sizes.grains(1, :crate)
+  crate = sizes.grains(1, :crate)
   settlements = matches.findings.map(each => each.settlement)
   credited = books.credit_lines.sum(line => Euros(line.amount)).to_int(:floor)
   expect settlements.sum(each => each.open() * crate_prices[each.problem.id])
@@ -96,35 +82,35 @@ test "only what the supplier forgot is owed, however its papers lump the days" (
 
 type Day = Int where 1 <= it <= 8
 type Extra = Int where 0 <= it <= 2
-type Tenths = Int where 1 <= it <= 40
 
-data Some { count: Few, unit: Unit }
+// These are smaller than a `samples.Some`, so that they often tie.
+type Goods = (Few, Unit)
 
-fn Some.measure(self, times: Int = 1) -> Measure { (Quantity(Thousandths(@count * times)), @unit) }
+fn measure(goods: Goods, times: Int = 1) -> Measure { whole(goods.0 * times, goods.1) }
 
 type Entry =
-  | problem(day: Day, goods: Some, ordered: Some)
-  | replacement(day: Day, goods: Some)
-  | line(day: Day, more_days: Extra, goods: Some, price: Extra, ordered: Some?)
-  | credit(day: Day, more_days: Extra, amount: Few, goods: Some?)
+  | problem(day: Day, goods: Goods, ordered: Goods)
+  | replacement(day: Day, goods: Goods)
+  | line(day: Day, more_days: Extra, goods: Goods, price: Extra, ordered: Goods?)
+  | credit(day: Day, more_days: Extra, amount: Few, goods: Goods?)
 
 fn books_of(entries: [Entry], sizes: Sizes) -> Books {
-  var books = Books { products: [Product { id: 1, supplier_id: 1, name: "", unit: :kilo, sizes }] }
+  var books = Books { products: [product(:kilo, sizes)] }
   for entry in entries {
     match entry {
       :problem(day, goods, ordered) => if not books.problems.any(each => each.id == day) {
-        books.problems.push(short(day, goods.measure(), of: ordered.measure(3)))
+        books.problems.push(short(day, measure(goods), of: measure(ordered, times: 3)))
       }
-      :replacement(day, goods) => books.replacements.push(replaced(day, on: day, goods.measure()))
+      :replacement(day, goods) => books.replacements.push(replaced(day, on: day, measure(goods)))
       :line(day, more_days, goods, price, ordered) => {
         books.invoices.push(invoice(day, day + more_days))
         books.invoice_lines.push(
           billed(
             day,
             day + more_days,
-            goods.measure(3),
+            measure(goods, times: 3),
             UnitPrice.units(price * 13_333),
-            ordered.map(each => each.measure(3)),
+            ordered.map(each => measure(each, times: 3)),
           )
         )
       }
@@ -134,7 +120,7 @@ fn books_of(entries: [Entry], sizes: Sizes) -> Books {
           day + more_days,
           Credit.units(amount * 150),
           1,
-          goods.map(each => each.measure()),
+          goods.map(each => measure(each)),
         )
       )
     }
