@@ -233,7 +233,7 @@ beside it. Those are only tested.
 - **Which problem gets lumped goods and credits,** and that no more goods are taken off than the papers
   show. That includes claiming the rest of a problem that was partly made good, or whose replacement was
   billed. The goods that a billed replacement hides are only tested too, as is the order of a line that
-  has a problem on each of its days and no total. src/stories.tests writes the papers of a supplier whose
+  has a problem on each of its days and no total. src/story_of_each_crate.tests writes the papers of a supplier whose
   story is known, with three products and ten fates for a crate.
   - Papers that go day by day have to tell that very story, except for which problem of its day a lump
     sum pays.

@@ -1,7 +1,7 @@
 import json
 import time
 import ./books { Books, Product }
-import ./drawn { Draw }
+import ./random_books { Draw }
 import ./matching
 import ./money { Credit }
 import ./samples { Measure, counted, credit_note, invoice, replaced, short, weighed, whole }
@@ -45,7 +45,11 @@ fn may_replace_kilos(line: InvoiceLine, books: Books) -> Bool {
 
 // A free line goes by its weight against kilos, which src/free_goods.tests checks.
 test "a counted line makes good just what that many pieces would" (draw: Draw) {
-  books = Books { ..drawn.of_supplier(draw.books_with_pieces(), each(1, 2)), credit_lines: [] }
+  books = Books {
+    ..random_books.of_supplier(draw.books_with_pieces(), each(1, 2)),
+    credit_lines: [],
+  }
+
   var by_the_piece = copy books
   for edit line in by_the_piece.invoice_lines {
     product = books.products.first_where(each => each.id == line.product_id) else never
@@ -65,7 +69,7 @@ test "a counted line makes good just what that many pieces would" (draw: Draw) {
 }
 
 test "pieces change nothing on a line that isn't counted, or that weighs no problem" (draw: Draw) {
-  books = drawn.of_supplier(draw.books_with_pieces(), each(1, 2))
+  books = random_books.of_supplier(draw.books_with_pieces(), each(1, 2))
   var plain = copy books
   for edit line in plain.invoice_lines {
     product = books.products.first_where(each => each.id == line.product_id) else never
@@ -84,7 +88,7 @@ test "pieces change nothing on a line that isn't counted, or that weighs no prob
 test "no more pieces are claimed than a line billed, and no claim is for more than it charged" (
   draw: Draw,
 ) {
-  books = drawn.of_supplier(draw.books_with_pieces(), each(1, 2))
+  books = random_books.of_supplier(draw.books_with_pieces(), each(1, 2))
   all = matching.match_up(books).findings.map(each => each.settlement)
   for own in all {
     (some(line), some(weighing), none) = (own.line, own.weighing, own.hold) else continue

@@ -2,7 +2,7 @@
 import json
 import time
 import ./books { Books, CreditLine, InvoiceLine, Problem, Product, Replacement }
-import ./drawn { Draw }
+import ./random_books { Draw }
 import ./matching { Finding }
 import ./money { Credit, Euros }
 import ./samples {
@@ -104,7 +104,7 @@ fn reaches(free: InvoiceLine, problem: Problem) -> Bool {
 
 test "no problem is owed while one that waits has free goods that it could use" (draw: Draw) {
   // A match only names its invoice, so each line gets its own.
-  var books = drawn.of_supplier(draw.books_with_free_goods(), each(1, 2))
+  var books = random_books.of_supplier(draw.books_with_free_goods(), each(1, 2))
   for at, edit line in books.invoice_lines { line.invoice_id = at }
 
   findings = matching.match_up(books).findings
@@ -119,7 +119,7 @@ test "no problem is owed while one that waits has free goods that it could use" 
 
 test "problems that have no invoice yet don't change what the others are owed" (draw: Draw) {
   // Another problem on a credit line's days would stop it from weighing one.
-  var books = drawn.of_supplier(draw.books_with_free_goods(), each(1, 2))
+  var books = random_books.of_supplier(draw.books_with_free_goods(), each(1, 2))
   for edit line in books.credit_lines { line.pieces = none }
 
   // A replacement bears on the lines of its own day.
@@ -181,7 +181,7 @@ test "a lump sum frees no more goods than it pays for" {
 // ## Free lines that have both a weight and pieces
 
 test "if the kitchen notes only kilos, a free line's pieces change nothing" (draw: Draw) {
-  var books = drawn.of_supplier(draw.books_with_free_goods(), each(1, 2))
+  var books = random_books.of_supplier(draw.books_with_free_goods(), each(1, 2))
   for edit each in books.problems { each.unit = :kilo }
   for edit each in books.replacements { each.unit = :kilo }
 

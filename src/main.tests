@@ -9,7 +9,7 @@ import server/db { Schema }
 import server/scenarios { Reply, TestClient, anonymous, as_user, kill, start, wait }
 import server/test_db
 import ./books { Books }
-import ./drawn { Draw }
+import ./random_books { Draw }
 import ./reminder { Reminder }
 import ./statement
 import ./suppliers { Supplier }
@@ -1103,7 +1103,7 @@ test "a short text may have just 160 characters" {
   })
 }
 
-test "with one character more, its last items are gathered" {
+test "a short text that would have 161 characters gathers its last items" {
   with_supplier(() => {
     expect short_text_of_four(last: "Topinambour")
       == "Bonjour, avoirs en attente : Tomates cœur de bœuf 40,00 €, Pommes de terre grenaille"
@@ -1208,14 +1208,14 @@ test "a problem that lacks a paper leaves a free crate to one that would be owed
   })
 }
 
-test "once it stops waiting, the newest problem gets the free crate" {
+test "a free crate goes to the newest problem once that one stops waiting" {
   with_a_free_crate((first, second) => {
     bill_the_4th_and_5th("10", ordered: 10)
     expect standing(first) == "owed 18.00" and standing(second) == "settled 0.00"
   })
 }
 
-test "a problem that waits gets the free crate if the other was credited or written off" {
+test "a problem that waits gets a free crate if the older one was credited or written off" {
   is_credited = each(true, false)
   with_products(() => {
     (first, second) = (refuse_billed_crates(1), refuse_crates(1, of: 5, on: 4))
@@ -1280,7 +1280,7 @@ test "a paper isn't taken again with another dash" {
   })
 }
 
-test "nor is a product or a supplier, and the first is shown as it was typed" {
+test "a product or a supplier isn't taken again with another dash or apostrophe, and keeps its name" {
   with_supplier(() => {
     _ = add_product("Huile d’olive")
     again = `{"supplier_id":1,"name":"Huile d'olive","unit":"crate"}`
@@ -1328,7 +1328,7 @@ fn spell(signs: [Sign], choices: [u8]) -> Text {
   name
 }
 
-test "of those who enter a name at once, however they type it, just one adds it, if it's new" (
+test "a new name that several enter at once is added just once, however they type it" (
   entries: [([Sign; 3], [[u8; 3]; 3]); 3],
 ) {
   with_products(() => {
@@ -1440,7 +1440,7 @@ fn expect_reports_of(books: Books) {
   var reminders = List<Reminder>()
   for at, name in ["one", "two"] {
     id = at + 1
-    account = statement.of(drawn.of_supplier(books, id))
+    account = statement.of(random_books.of_supplier(books, id))
     expect admin().get("/suppliers/{id}/statement").body == json.encode(account)
     if account.problems.last() is some(entry) {
       expect problem(entry.problem.value.id).body == json.encode(entry)

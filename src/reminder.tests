@@ -2,7 +2,7 @@
 import random { Rng }
 import ./books { Books, CreditLine, CreditNote, InvoiceLine, Problem, Product }
 import ./calendar { Days }
-import ./drawn { Draw }
+import ./random_books { Draw }
 import ./matching
 import ./money { Credit }
 import ./goods
@@ -19,7 +19,7 @@ fn amount_after(words: Str, text: Str) -> Euros {
 }
 
 test "a reminder's text asks for just what's still owed, and marks each estimate" (draw: Draw) {
-  books = drawn.of_supplier(draw.books(), 1)
+  books = random_books.of_supplier(draw.books(), 1)
   owed = matching.match_up(books).findings.filter(each => {
     (each.unpaid() else 0) > 0 and not each.settlement.problem.is_written_off
   })
@@ -68,7 +68,7 @@ test "a reminder's text asks for just what's still owed, and marks each estimate
 // ## The short text
 
 test "a short text's items add up to the reminder's total, and mark each estimate" (draw: Draw) {
-  account = statement.of(drawn.of_supplier(draw.any_books(), 1))
+  account = statement.of(random_books.of_supplier(draw.any_books(), 1))
   reminder = prepare(supplier, account) else return
   (list, ending) =
     reminder.short_text.trim_prefix("Bonjour, avoirs en attente : ").cut_text(". Total")
@@ -126,7 +126,7 @@ test "a mark counts toward the 160 characters, and follows its estimate into the
       + " Total : 54,50 € HT (estimation). Merci."
 }
 
-// The ticket's rules, written slowly and apart from the code.
+// The rules for a short text, written slowly and apart from the code.
 fn plain_short_text(articles: [Article]) -> Text? {
   var left = articles.filter(each => not each.shortages.is_empty()), named = List<Text>()
   if left.is_empty() { return none }
@@ -174,7 +174,7 @@ fn draw_article(edit rng: Rng, initial: Char) -> Article {
   Article { name, shortages }
 }
 
-test "a short text is just what the ticket's rules give" (seed: u64) {
+test "a short text is just what a slow version of its rules gives" (seed: u64) {
   var rng = random.new(seed), articles = List<Article>()
   for initial in "ABCDEFGHIJKLMNOP".chars {
     articles.push(draw_article(edit rng, initial))
@@ -231,7 +231,7 @@ test "paying a first reminder settles it to the cent, and moves no goods" (
   given_up: [u8?; 3],
   answer: Answer,
 ) {
-  var books = Books { ..drawn.of_supplier(draw.any_books(), 1), credit_lines: [] }
+  var books = Books { ..random_books.of_supplier(draw.any_books(), 1), credit_lines: [] }
   write_off(edit books, given_up)
   before = statement.of(books)
   pay(edit books, before.problems.filter(each => each.owed > 0), answer)
@@ -243,7 +243,7 @@ test "paying a first reminder settles it to the cent, and moves no goods" (
 // An earlier credit may have moved a free line to another price. NOTES.md has that limit,
 // so these books have no free lines.
 fn pay_a_later_reminder(all: Books, given_up: [u8?], answer: Answer) {
-  var books = drawn.of_supplier(all, 1)
+  var books = random_books.of_supplier(all, 1)
   books.invoice_lines.retain(line => line.unit_price > 0)
   write_off(edit books, given_up)
   pay(edit books, statement.of(books).problems.filter(each => each.owed > 0), answer)
@@ -264,7 +264,11 @@ test "a supplier that pays a later reminder isn't asked again" (
 
 // A credit line that weighs a problem gives its pieces a price of their own, so that limit holds
 // for those too, unless each sum names its day.
-test "nor is one whose lines are counted" (draw: Draw, given_up: [u8?; 3], answer: Answer) {
+test "a supplier whose lines are counted isn't asked again once it pays a later reminder" (
+  draw: Draw,
+  given_up: [u8?; 3],
+  answer: Answer,
+) {
   var books = draw.books_with_pieces()
   pay_a_later_reminder(books, given_up, :day_by_day)
 

@@ -1,6 +1,6 @@
 import json
 import ./books { InvoiceLine, Product }
-import ./drawn { Draw }
+import ./random_books { Draw }
 import ./samples { Tenths, billed, counted, invoice, replaced, short }
 import ./units { Sizes, Weight }
 
@@ -8,7 +8,7 @@ test "across products, what isn't marked as an estimate is the same whatever pie
   draw: Draw,
   averages: [Tenths; 3],
 ) {
-  books = drawn.of_supplier(draw.any_books(), 1)
+  books = random_books.of_supplier(draw.any_books(), 1)
   var reweighed = copy books
   for at, edit product in reweighed.products {
     if product.sizes.average_piece_kilos is none { continue }
@@ -27,7 +27,7 @@ test "across products, what isn't marked as an estimate is the same whatever pie
 }
 
 test "across products, no more is claimed than was charged" (draw: Draw) {
-  books = drawn.of_supplier(draw.any_books(), 1)
+  books = random_books.of_supplier(draw.any_books(), 1)
   found = of(books)
   for line in books.invoice_lines.filter(line => line.unit_price > 0) {
     own = found.problems.filter(entry => {
@@ -88,7 +88,7 @@ fn is_on_a_free_line(replacement: Replacement, product: Product, books: Books) -
   free = product.sizes.grains(line.quantity, line.unit)
   if free < product.sizes.grains(replacement.quantity, replacement.unit) { return false }
   brought = books.replacements.filter(each => {
-    line.days.has(each.day) and drawn.product_of(each, books) == product.id
+    line.days.has(each.day) and random_books.product_of(each, books) == product.id
   })
 
   if free < brought.sum(each => product.sizes.grains(each.quantity, each.unit)) { return none }
@@ -96,7 +96,7 @@ fn is_on_a_free_line(replacement: Replacement, product: Product, books: Books) -
 }
 
 test "a problem lists just the invoices that leave its replacements unchecked" (draw: Draw) {
-  books = drawn.of_supplier(draw.books(), 1)
+  books = random_books.of_supplier(draw.books(), 1)
   for entry in of(books).problems {
     product =
       books.products.first_where(each => each.id == entry.problem.value.product_id) else never

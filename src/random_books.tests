@@ -1,5 +1,6 @@
-// Draws a month of a bistro's books, which follow no story. They have two suppliers and four
-// products, and the server accepts all of them. Ids count from 1, as the database's do.
+// Draws a month of a bistro's books for other files' tests, and has none of its own. The books
+// follow no story. They have two suppliers and four products, and the server accepts all of them.
+// Ids count from 1, as the database's do.
 import random { Rng }
 import ./books {
   Books, CreditLine, CreditNote, Invoice, InvoiceLine, Problem, Product, ProblemKind, Replacement,

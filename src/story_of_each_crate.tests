@@ -1,5 +1,6 @@
-// A supplier whose story is known. Each test decides what became of every crate, writes the papers
-// that the supplier would, and expects the statement to tell the same story.
+// A supplier of three products, for which each missing crate has a fate of its own. Each test
+// decides what became of every crate, writes the papers that the supplier would, and expects the
+// statement to tell the same story.
 import json
 import ./books { Books, CreditLine, InvoiceLine, Problem, Product, Replacement }
 import ./money { Credit, Euros, UnitPrice }
