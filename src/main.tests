@@ -1,46 +1,23 @@
 // These tests run the real server beside an empty database, on a simulated network and clock. The
 // clock starts on 2027-03-01.
 import json
-import keys { FakeKeys }
 import sql
 import tasks
 import server/access_test { Customer }
 import server/db { Schema }
-import server/scenarios { Reply, TestClient, anonymous, as_user, kill, start, wait }
+import server/scenarios { Reply, anonymous }
 import server/test_db
 import ./books { Books }
 import ./random_books { Draw }
 import ./reminder { Reminder }
 import ./statement
 import ./suppliers { Supplier }
+import ./scenes/steps { add_at, admin, delete, hire, with_products, with_supplier }
 
 with scenarios
+with Keys, KeyChecks = steps.server_keys()
 
-// The test database accepts any client, so its password is empty.
-with Keys, KeyChecks =
-  FakeKeys.with_keys([("DATABASE_URL", "".bytes), ("ADMIN_TOKEN", admin_token.bytes)])
-
-fn with_server(scene: fn()) { test_db.run(main, database.Migrations.steps, scene) }
-
-const admin_token: Str = "the admin's token for tests"
-
-fn with_token(name: Str, token: Str) -> TestClient {
-  as_user(name).with_header("authorization", "Bearer {token}")
-}
-
-fn admin() -> TestClient { with_token("admin", admin_token) }
-
-// Adds a row as the admin, and returns its id.
-fn add(path: Str, body: Str) -> Int {
-  reply = admin().post(path, body)
-  expect reply.status() == 201
-  reply.int_at("id")
-}
-
-fn hire(name: Str, role: Str) -> TestClient {
-  id = add("/accounts", json.object().put("name", name).put("role", role).finish())
-  with_token(name, admin().post("/accounts/{id}/token", "").text_at("token"))
-}
+pub fn with_server(scene: fn()) { test_db.run(main, database.Migrations.steps, scene) }
 
 test "only a manager hands out tokens, and a new token ends the last one" {
   with_server(() => {
@@ -53,176 +30,11 @@ test "only a manager hands out tokens, and a new token ends the last one" {
   })
 }
 
-test "a supplier is added once, however its name is typed" {
-  with_server(() => {
-    _ = add("/suppliers", `{"name":"Primeurs Émile"}`)
-    expect admin().post("/suppliers", `{"name":"primeurs émile"}`).status() == 409
-    expect admin().get("/suppliers").json_at("items") == `[{"id":1,"name":"Primeurs Émile"}]`
-  })
-}
-
-// Supplier 1 sells tomatoes, which are product 1, and melons, which are product 2. Supplier 2 sells
-// eggs, which are product 3.
-fn with_products(scene: fn()) {
-  with_server(() => {
-    _ = add("/suppliers", `{"name":"Primeurs Émile"}`)
-    _ = add("/suppliers", `{"name":"Ferme du Vexin"}`)
-    for product in [
-      `{"supplier_id":1,"name":"Tomates","unit":"kilo","sizes":{"kilos_per_crate":6}}`,
-      `{"supplier_id":1,"name":"Melons","unit":"kilo","sizes":{"average_piece_kilos":1.2}}`,
-      `{"supplier_id":2,"name":"Œufs","unit":"piece","sizes":{"pieces_per_crate":180}}`,
-    ] {
-      _ = add("/products", product)
-    }
-
-    scene()
-  })
-}
-
-test "a product belongs to one supplier, and is added once" {
-  with_products(() => {
-    expect admin().post("/products", `{"supplier_id":1,"name":"MELONS","unit":"piece"}`).status()
-      == 409
-    expect admin().post("/products", `{"supplier_id":9,"name":"Melons","unit":"piece"}`).status()
-      == 404
-    _ = add("/products", `{"supplier_id":2,"name":"Melons","unit":"piece"}`)
-    listed = admin().get("/products?supplier_id=2")
-    expect listed.int_at("items.size") == 2
-      and listed.int_at("items.0.sizes.pieces_per_crate") == 180
-  })
-}
-
-test "sizes can be added, but a crate only changes as a correction" {
-  with_products(() => {
-    path = "/products/1/sizes"
-    expect admin().put(path, `{"kilos_per_crate":6,"average_piece_kilos":0.1}`).status() == 204
-    expect admin().put(path, `{"kilos_per_crate":6}`).contains("unit_dropped")
-    expect admin()
-        .put(path, `{"kilos_per_crate":6,"average_piece_kilos":0.1,"pieces_per_crate":9}`)
-        .status()
-      == 400
-
-    smaller = `{"kilos_per_crate":5,"average_piece_kilos":0.1}`
-    expect admin().put(path, smaller).contains("crate_changed")
-    expect admin().put("{path}?is_correction=true", smaller).status() == 204
-    expect admin().get("/products").json_at("items.0.sizes.kilos_per_crate") == "5.000"
-  })
-}
-
 // Two of the five crates of tomatoes that were ordered for Monday 4 January.
 const spoiled_tomatoes: Str =
   `{"product_id":1,"day":"2027-01-04","kind":"refused","quantity":2,"unit":"crate","ordered":5}`
 
-test "a problem is noted, listed and deleted" {
-  with_products(() => {
-    chef = hire("ann", "kitchen")
-    id = chef.post("/problems", spoiled_tomatoes).int_at("id")
-    expect chef.get("/problems?supplier_id=1").text_at("items.0.ordered_unit") == "crate"
-    expect chef.get("/problems?supplier_id=2").int_at("items.size") == 0
-    expect chef.delete("/problems/{id}").status() == 204
-    expect chef.get("/problems").int_at("items.size") == 0
-  })
-}
-
-test "a problem that can't be right is refused, and isn't saved" {
-  with_products(() => {
-    for (right, wrong, reason) in [
-      (`"quantity":2`, `"quantity":0`, "quantity"),
-      (`"quantity":2`, `"quantity":5.001`, "more_than_ordered"),
-      (`"ordered":5`, `"ordered":11,"ordered_unit":"kilo"`, "more_than_ordered"),
-      ("crate", "piece", "unknown_size"),
-      ("2027-01-04", "2027-03-02", "bad_day"),
-      ("2027-01-04", "0027-01-04", "bad_day"),
-    ] {
-      reply = admin().post("/problems", spoiled_tomatoes.replace(right, wrong))
-      expect reply.status() == 400 and reply.contains(reason)
-    }
-
-    expect admin().get("/problems").int_at("items.size") == 0
-  })
-}
-
-test "a shortage and a refusal on one day share an order" {
-  with_products(() => {
-    _ = add("/problems", spoiled_tomatoes)
-    missing = spoiled_tomatoes.replace("refused", "missing")
-    expect admin().post("/problems", missing.replace(":5", ":6")).contains("orders_differ")
-    expect admin().post("/problems", missing.replace(":2", ":4")).contains("more_than_ordered")
-    _ = add("/problems", missing.replace(":5", `:30,"ordered_unit":"kilo"`))
-  })
-}
-
-test "the day changes at midnight in Paris" {
-  with_products(() => {
-    kill()
-    wait(14h + 10m)  // It's now 23:10 in UTC.
-    start([])
-    _ = add("/problems", spoiled_tomatoes.replace("2027-01-04", "2027-03-02"))
-  })
-}
-
-test "when two cooks note the same problem at once, it counts once" {
-  with_products(() => {
-    cooks = [hire("ann", "kitchen"), hire("bo", "kitchen")]
-    statuses = tasks.map_index(2, i => cooks[i].post("/problems", spoiled_tomatoes).status())
-    expect statuses.sorted() == [201, 409]
-  })
-}
-
-test "a retry gets the first answer, even if a reply is lost" {
-  with_products(() => {
-    chef = hire("ann", "kitchen").with_header("idempotency-key", "k")
-    _ = simulate(only: [:lost_reply], () => chef.post("/problems", spoiled_tomatoes))
-    expect chef.post("/problems", spoiled_tomatoes).status() == 201
-    expect chef.get("/problems").int_at("items.size") == 1
-  })
-}
-
 const one_crate_on_tuesday: Str = `{"day":"2027-01-05","quantity":6,"unit":"kilo"}`
-
-test "a replacement comes after its problem, counts once, and doesn't exceed it" {
-  with_products(() => {
-    path = "/problems/{add("/problems", spoiled_tomatoes)}/replacements"
-    expect admin().post(path, one_crate_on_tuesday.replace("-05", "-03")).contains("bad_day")
-    id = add(path, one_crate_on_tuesday)
-    expect admin().post(path, one_crate_on_tuesday).contains("duplicate")
-
-    rest = `{"day":"2027-01-06","quantity":1.5,"unit":"crate"}`
-    expect admin().post(path, rest).contains("more_than_short")
-    expect admin().delete("/replacements/{id}").status() == 204
-    _ = add(path, rest)
-  })
-}
-
-test "a note in pieces doesn't let in kilos that can't be right" {
-  with_products(() => {
-    melons = `{"product_id":2,"day":"2027-01-04","kind":"missing","quantity":2,"unit":"piece",`
-      + `"ordered":10,"ordered_unit":"kilo"}`
-    path = "/problems/{add("/problems", melons)}/replacements"
-    mistyped = melons.replace("missing", "refused").replace(`2,"unit":"piece"`, `50,"unit":"kilo"`)
-    expect admin().post("/problems", mistyped).contains("more_than_ordered")
-
-    _ = add(path, `{"day":"2027-01-05","quantity":1,"unit":"kilo"}`)
-    expect admin()
-      .post(path, `{"day":"2027-01-06","quantity":10,"unit":"piece"}`)
-      .contains("more_than_short")
-  })
-}
-
-test "notes that only fit one at a time aren't both saved when they come at once" {
-  with_products(() => {
-    three_crates = spoiled_tomatoes.replace(":2", ":3")
-    problems = [copy three_crates, three_crates.replace("refused", "missing")]
-    replies = tasks.map_index(2, i => admin().post("/problems", problems[i]))
-    expect replies.map(reply => reply.status()).sorted() == [201, 400]
-
-    path = "/problems/{admin().get("/problems").int_at("items.0.id")}/replacements"
-    two_crates = one_crate_on_tuesday.replace(":6", ":12")
-    replacements = [copy two_crates, two_crates.replace("-05", "-06")]
-    expect tasks.map_index(2, i => admin().post(path, replacements[i]).status()).sorted()
-      == [201, 400]
-  })
-}
 
 // This bills all 30 kilos of Monday's tomatoes.
 const full_invoice: Str = `
@@ -232,97 +44,11 @@ const full_invoice: Str = `
     "quantity":30, "unit":"kilo", "unit_price":3.5}]}
   `
 
-test "a bookkeeper enters and deletes an invoice, and the kitchen can only read it" {
-  with_products(() => {
-    (chef, bookkeeper) = (hire("ann", "kitchen"), hire("bo", "bookkeeper"))
-    expect chef.post("/invoices", full_invoice).status() == 403
-    path = "/invoices/{bookkeeper.post("/invoices", full_invoice).int_at("id")}"
-    expect chef.get(path).json_at("lines.0.unit_price") == "3.5000"
-    expect chef.get("/invoices?supplier_id=1").text_at("items.0.number") == "F-101"
-    expect chef.delete(path).status() == 403
-    expect bookkeeper.delete(path).status() == 204
-    expect chef.get(path).status() == 404
-  })
-}
-
-test "an invoice with a mistake isn't saved" {
-  with_products(() => {
-    for (right, wrong, status) in [
-      (`"product_id":1`, `"product_id":3`, 404),
-      (`"unit":"kilo"`, `"unit":"piece"`, 400),
-      (`"quantity":30`, `"quantity":30,"ordered":9,"ordered_unit":"piece"`, 400),
-      ("3.5", "-3.5", 400),
-      (`"last":"2027-01-04"`, `"last":"2027-01-09"`, 400),
-      ("2027-01-08", "2027-01-03", 400),
-      ("2027-01-08", "2027-04-01", 400),
-    ] {
-      expect admin().post("/invoices", full_invoice.replace(right, wrong)).status() == status
-    }
-
-    expect admin().get("/invoices").int_at("items.size") == 0
-  })
-}
-
-test "an invoice that's entered twice at once counts once" {
-  with_products(() => {
-    bodies = [copy full_invoice, full_invoice.replace("F-101", "f-101")]
-    statuses = tasks.map_index(2, i => admin().post("/invoices", bodies[i]).status())
-    expect statuses.sorted() == [201, 409]
-  })
-}
-
 // This credits Monday's two crates, but at 3 euros a kilo and not 3.50.
 const cheap_credit: Str = `
   {"supplier_id":1, "number":"AV-7", "days":{"first":"2027-01-04","last":"2027-01-08"},
   "lines":[{"product_id":1, "quantity":12, "unit":"kilo", "amount":36}]}
   `
-
-test "a bookkeeper enters and deletes a credit note, and the kitchen can only read it" {
-  with_products(() => {
-    (chef, bookkeeper) = (hire("ann", "kitchen"), hire("bo", "bookkeeper"))
-    expect chef.post("/credit-notes", cheap_credit).status() == 403
-    path = "/credit-notes/{bookkeeper.post("/credit-notes", cheap_credit).int_at("id")}"
-    expect chef.get(path).text_at("lines.0.days.last") == "2027-01-08"
-    expect chef.get("/credit-notes?supplier_id=1").text_at("items.0.number") == "AV-7"
-    expect chef.delete(path).status() == 403
-    expect bookkeeper.delete(path).status() == 204
-    expect chef.get(path).status() == 404
-  })
-}
-
-test "a credit note with a mistake isn't saved" {
-  with_products(() => {
-    for (right, wrong, status) in [
-      (`"product_id":1`, `"product_id":3`, 404),
-      (`"product_id":1,`, "", 400),
-      (`"unit":"kilo",`, "", 400),
-      ("kilo", "piece", 400),
-      ("36", "-36", 400),
-      ("36", "36.001", 400),
-      ("36", `36,"days":{"first":"2027-01-03","last":"2027-01-04"}`, 400),
-    ] {
-      expect admin().post("/credit-notes", cheap_credit.replace(right, wrong)).status() == status
-    }
-
-    expect admin().get("/credit-notes").int_at("items.size") == 0
-  })
-}
-
-test "a credit note that's entered twice at once counts once" {
-  with_products(() => {
-    statuses = tasks.map_index(2, _ => admin().post("/credit-notes", cheap_credit).status())
-    expect statuses.sorted() == [201, 409]
-  })
-}
-
-test "a credit note doesn't count again because its number was pasted" {
-  with_products(() => {
-    _ = add("/credit-notes", cheap_credit.replace("AV-7", "AV 2027-7"))
-    for pasted in ["AV\u{a0}2027-7", "AV  2027-7", "AV 2027\u{2011}7", "AV 2027-7\u{200b}"] {
-      expect admin().post("/credit-notes", cheap_credit.replace("AV-7", pasted)).status() == 400
-    }
-  })
-}
 
 fn problem(id: Int) -> Reply { admin().get("/problems/{id}") }
 
@@ -332,22 +58,22 @@ fn standing(id: Int) -> Text {
 
 test "a promise is followed from the back door until it's been credited in full" {
   with_products(() => {
-    id = add("/problems", spoiled_tomatoes)
+    id = add_at("/problems", spoiled_tomatoes)
     expect standing(id) == "awaiting_invoice 0.00"
 
-    _ = add("/invoices", full_invoice)
+    _ = add_at("/invoices", full_invoice)
     next_week = full_invoice.replace("-01-0", "-01-1").replace("F-101", "F-102")
-    _ = add("/invoices", next_week.replace("3.5", "3"))
+    _ = add_at("/invoices", next_week.replace("3.5", "3"))
     expect standing(id) == "owed 42.00"
     expect problem(id).json_at("charged")
       == `{"invoice":"F-101","unit_price":3.5000,"unit":"kilo","open_quantity":12.000}`
 
-    first_credit = add("/credit-notes", cheap_credit)
+    first_credit = add_at("/credit-notes", cheap_credit)
     expect standing(id) == "owed 6.00"
     expect problem(id).json_at("matches")
       == `[{"by":"credit","document":"AV-7","amount":36.00,"is_estimate":false}]`
 
-    _ = add("/credit-notes", cheap_credit.replace("AV-7", "AV-8").replace("36", "10"))
+    _ = add_at("/credit-notes", cheap_credit.replace("AV-7", "AV-8").replace("36", "10"))
     expect standing(id) == "settled 0.00"
     expect admin().get("/suppliers/1/statement").json_at("unmatched_credits.0.amount") == "4.00"
 
@@ -358,9 +84,9 @@ test "a promise is followed from the back door until it's been credited in full"
 
 test "a promise may be met by a smaller invoice and a replacement together" {
   with_products(() => {
-    id = add("/problems", spoiled_tomatoes)
-    _ = add("/problems/{id}/replacements", one_crate_on_tuesday)
-    _ = add("/invoices", full_invoice.replace(":30", ":24"))
+    id = add_at("/problems", spoiled_tomatoes)
+    _ = add_at("/problems/{id}/replacements", one_crate_on_tuesday)
+    _ = add_at("/invoices", full_invoice.replace(":30", ":24"))
     expect standing(id) == "settled 0.00"
     expect problem(id).json_at("matches.0")
       == `{"by":"smaller_invoice","document":"F-101","quantity":1.000,"is_estimate":false}`
@@ -379,50 +105,50 @@ fn friday_invoice(fields: Str) -> Text {
 
 test "a line on a day with no problem can show a free or a billed replacement" {
   with_products(() => {
-    id = add("/problems", spoiled_tomatoes)
-    _ = add("/invoices", full_invoice)
-    free = add("/invoices", friday_invoice(`"unit_price":0`))
+    id = add_at("/problems", spoiled_tomatoes)
+    _ = add_at("/invoices", full_invoice)
+    free = add_at("/invoices", friday_invoice(`"unit_price":0`))
     expect standing(id) == "owed 21.00"
     expect problem(id).text_at("matches.0.document") == "F-102"
 
     expect admin().delete("/invoices/{free}").status() == 204
-    _ = add("/problems/{id}/replacements", one_crate_on_tuesday.replace("-05", "-08"))
-    _ = add("/invoices", friday_invoice(`"unit_price":25,"ordered":0`))
+    _ = add_at("/problems/{id}/replacements", one_crate_on_tuesday.replace("-05", "-08"))
+    _ = add_at("/invoices", friday_invoice(`"unit_price":25,"ordered":0`))
     expect standing(id) == "owed 42.00"
   })
 }
 
 test "a line that lumps days waits for its ordered total" {
   with_products(() => {
-    id = add("/problems", spoiled_tomatoes)
+    id = add_at("/problems", spoiled_tomatoes)
     lumped = full_invoice.replace(`"last":"2027-01-04"`, `"last":"2027-01-08"`)
-    first_try = add("/invoices", lumped.replace(":30", ":54"))
+    first_try = add_at("/invoices", lumped.replace(":30", ":54"))
     expect standing(id) == "needs_ordered_total 0.00"
 
-    _ = add("/invoices", full_invoice.replace("F-101", "F-100"))
+    _ = add_at("/invoices", full_invoice.replace("F-101", "F-100"))
     expect standing(id) == "billed_twice 0.00"
 
     for invoice in [first_try, first_try + 1] { _ = admin().delete("/invoices/{invoice}") }
-    _ = add("/invoices", lumped.replace(":30", `:54,"ordered":10,"ordered_unit":"crate"`))
+    _ = add_at("/invoices", lumped.replace(":30", `:54,"ordered":10,"ordered_unit":"crate"`))
     expect standing(id) == "owed 21.00"
   })
 }
 
 test "a replacement that's billed on a second line doesn't settle its problem" {
   with_products(() => {
-    id = add("/problems", spoiled_tomatoes)
-    _ = add("/problems/{id}/replacements", `{"day":"2027-01-04","quantity":2,"unit":"crate"}`)
-    _ = add("/invoices", full_invoice)
+    id = add_at("/problems", spoiled_tomatoes)
+    _ = add_at("/problems/{id}/replacements", `{"day":"2027-01-04","quantity":2,"unit":"crate"}`)
+    _ = add_at("/invoices", full_invoice)
     expect standing(id) == "settled 0.00"
 
-    _ = add("/invoices", full_invoice.replace("F-101", "F-102").replace(":30", ":12"))
+    _ = add_at("/invoices", full_invoice.replace("F-101", "F-102").replace(":30", ":12"))
     expect standing(id) == "billed_twice 0.00"
   })
 }
 
 // Three of ten melons, which are billed by weight at 4 euros a kilo. Returns the problem's id.
 fn add_melons() -> Int {
-  _ = add(
+  _ = add_at(
     "/invoices",
     full_invoice
       .replace("F-101", "F-200")
@@ -430,7 +156,7 @@ fn add_melons() -> Int {
       .replace(":30", ":12")
       .replace("3.5", "4"),
   )
-  add(
+  add_at(
     "/problems",
     `{"product_id":2,"day":"2027-01-04","kind":"missing","quantity":3,"unit":"piece","ordered":10}`,
   )
@@ -438,11 +164,11 @@ fn add_melons() -> Int {
 
 test "a statement marks estimates, and keeps suppliers apart" {
   with_products(() => {
-    (melons, _) = (add_melons(), add("/problems", spoiled_tomatoes.replace("-04", "-20")))
+    (melons, _) = (add_melons(), add_at("/problems", spoiled_tomatoes.replace("-04", "-20")))
     for_any_product = `"product_id":1, "quantity":12, "unit":"kilo",`
     lump_sum = cheap_credit.replace(for_any_product, "").replace("36", "4")
-    _ = add("/credit-notes", lump_sum)
-    _ = add("/credit-notes", lump_sum.replace(`"supplier_id":1`, `"supplier_id":2`))
+    _ = add_at("/credit-notes", lump_sum)
+    _ = add_at("/credit-notes", lump_sum.replace(`"supplier_id":1`, `"supplier_id":2`))
     expect standing(melons) == "owed 10.40"
     expect problem(melons).json_at("matches.0.is_estimate") == "true"
 
@@ -457,9 +183,9 @@ test "a statement marks estimates, and keeps suppliers apart" {
 
 test "a bookkeeper writes off the rest of a claim, which keeps its credit" {
   with_products(() => {
-    id = add("/problems", spoiled_tomatoes)
-    _ = add("/invoices", full_invoice)
-    _ = add("/credit-notes", cheap_credit)
+    id = add_at("/problems", spoiled_tomatoes)
+    _ = add_at("/invoices", full_invoice)
+    _ = add_at("/credit-notes", cheap_credit)
     (path, bookkeeper) = ("/problems/{id}/write-off", hire("bo", "bookkeeper"))
     expect hire("ann", "kitchen").put(path, "").status() == 403
     expect bookkeeper.put(path, "").status() == 204
@@ -471,16 +197,16 @@ test "a bookkeeper writes off the rest of a claim, which keeps its credit" {
 
 test "a write-off keeps its credit through a repeat, a race and a corrected credit note" {
   with_products(() => {
-    (tomatoes, melons) = (add("/problems", spoiled_tomatoes), add_melons())
-    _ = add("/invoices", full_invoice)
+    (tomatoes, melons) = (add_at("/problems", spoiled_tomatoes), add_melons())
+    _ = add_at("/invoices", full_invoice)
     lump_sum = cheap_credit.replace(`"product_id":1, "quantity":12, "unit":"kilo",`, "")
-    note = add("/credit-notes", lump_sum)
+    note = add_at("/credit-notes", lump_sum)
     path = "/problems/{tomatoes}/write-off"
     expect tasks.map_index(2, _ => admin().put(path, "").status()) == [204, 204]
 
     delete("/credit-notes/{note}")
     expect admin().put(path, "").status() == 204
-    _ = add("/credit-notes", lump_sum.replace("36", "37"))
+    _ = add_at("/credit-notes", lump_sum.replace("36", "37"))
     expect standing(melons) == "owed 13.40"
 
     delete(path)
@@ -491,19 +217,19 @@ test "a write-off keeps its credit through a repeat, a race and a corrected cred
 
 test "the credit that answers a reminder isn't taken by a problem that was written off" {
   with_products(() => {
-    (tomatoes, melons) = (add("/problems", spoiled_tomatoes), add_melons())
-    _ = add("/invoices", full_invoice)
+    (tomatoes, melons) = (add_at("/problems", spoiled_tomatoes), add_melons())
+    _ = add_at("/invoices", full_invoice)
     lump_sum = cheap_credit.replace(`"product_id":1, "quantity":12, "unit":"kilo",`, "")
-    _ = add("/credit-notes", lump_sum)
+    _ = add_at("/credit-notes", lump_sum)
     expect admin().put("/problems/{tomatoes}/write-off", "").status() == 204
     expect admin().get("/suppliers/1/reminder").json_at("total") == "14.40"
 
-    _ = add("/credit-notes", lump_sum.replace("AV-7", "AV-8").replace("36", "12"))
+    _ = add_at("/credit-notes", lump_sum.replace("AV-7", "AV-8").replace("36", "12"))
     expect standing(melons) == "owed 2.40"
     expect problem(tomatoes).json_at("credited") == "36.00"
 
     // It still gets what nothing else can use.
-    _ = add("/credit-notes", lump_sum.replace("AV-7", "AV-9").replace("36", "3"))
+    _ = add_at("/credit-notes", lump_sum.replace("AV-7", "AV-9").replace("36", "3"))
     expect standing(melons) == "settled 0.00"
     expect problem(tomatoes).json_at("credited") == "36.60"
   })
@@ -511,13 +237,13 @@ test "the credit that answers a reminder isn't taken by a problem that was writt
 
 test "a reminder asks for what's still owed, and marks its estimates" {
   with_products(() => {
-    id = add("/problems", spoiled_tomatoes.replace("}", `,"note":"Livreur désagréable"}`))
-    _ = add("/problems/{id}/replacements", one_crate_on_tuesday)
-    _ = add("/invoices", full_invoice)
-    _ = add("/credit-notes", cheap_credit.replace(":12", ":6").replace("36", "18"))
+    id = add_at("/problems", spoiled_tomatoes.replace("}", `,"note":"Livreur désagréable"}`))
+    _ = add_at("/problems/{id}/replacements", one_crate_on_tuesday)
+    _ = add_at("/invoices", full_invoice)
+    _ = add_at("/credit-notes", cheap_credit.replace(":12", ":6").replace("36", "18"))
     _ = add_melons()
-    _ = add("/problems", spoiled_tomatoes.replace("-04", "-05"))  // It wasn't billed.
-    _ = add("/problems", spoiled_tomatoes.replace("-04", "-20"))  // It has no invoice yet.
+    _ = add_at("/problems", spoiled_tomatoes.replace("-04", "-05"))  // It wasn't billed.
+    _ = add_at("/problems", spoiled_tomatoes.replace("-04", "-20"))  // It has no invoice yet.
 
     reply = admin().get("/suppliers/1/reminder")
     expect reply.json_at("total") == "17.40" and reply.json_at("problem_ids") == "[1,2]"
@@ -544,13 +270,13 @@ test "a reminder asks for what's still owed, and marks its estimates" {
 
 test "each supplier that owes something gets its own reminder" {
   with_products(() => {
-    tomatoes = add("/problems", spoiled_tomatoes)
-    _ = add("/problems", spoiled_tomatoes.replace(":1,", ":3,"))
+    tomatoes = add_at("/problems", spoiled_tomatoes)
+    _ = add_at("/problems", spoiled_tomatoes.replace(":1,", ":3,"))
     expect admin().get("/reminders").json_at("items") == "[]"
 
-    _ = add("/invoices", full_invoice)
+    _ = add_at("/invoices", full_invoice)
     eggs = full_invoice.replace(`"supplier_id":1`, `"supplier_id":2`).replace(":1,", ":3,")
-    _ = add(
+    _ = add_at(
       "/invoices",
       eggs.replace(":30", ":900").replace("kilo", "piece").replace("3.5", "0.235"),
     )
@@ -576,7 +302,7 @@ fn line(quantity: Str, unit: Str, price: Int, ordered: Int? = none) -> Text {
 fn bill(number: Str, on: Int, lines: [Text], product: Int = 1) -> Int {
   day = "\"2026-11-{on.zero_pad(2)}\""
   items = lines.map(fields => "\{\"product_id\":{product},{fields}}").join(",")
-  add(
+  add_at(
     "/invoices",
     "\{\"supplier_id\":1,\"number\":\"{number}\",\"days\":\{\"first\":{day},\"last\":{day}},"
       + "\"lines\":[{items}]}",
@@ -588,10 +314,10 @@ fn bill(number: Str, on: Int, lines: [Text], product: Int = 1) -> Int {
 fn replace_tomatoes(missing: Int = 2, replaced: Int = 2, billed: Str = "5") -> Int {
   noted = `{"product_id":1,"day":"2026-11-02","kind":"missing","quantity":N,"unit":"crate",`
     + `"ordered":5}`
-  id = add("/problems", noted.replace("N", "{missing}"))
+  id = add_at("/problems", noted.replace("N", "{missing}"))
   _ = bill("F-1", on: 2, [line(billed, "crate", 18)])
   brought = `{"day":"2026-11-03","quantity":N,"unit":"crate"}`
-  _ = add("/problems/{id}/replacements", brought.replace("N", "{replaced}"))
+  _ = add_at("/problems/{id}/replacements", brought.replace("N", "{replaced}"))
   id
 }
 
@@ -643,7 +369,7 @@ test "beside an unchecked replacement, the rest is still asked for and credited"
     expect standing(id) == "owed 18.00" and to_check(id) == `["F-2"]`
     expect admin().get("/suppliers/1/reminder").json_at("total") == "18.00"
 
-    _ = add(
+    _ = add_at(
       "/credit-notes",
       `
         {"supplier_id":1, "number":"AV-1", "days":{"first":"2026-11-02","last":"2026-11-02"},
@@ -666,7 +392,7 @@ test "a replacement for goods that were left off needs no checking" {
 test "each invoice to check is listed once, in the order that they were entered" {
   with_products(() => {
     id = replace_tomatoes(replaced: 1)
-    _ = add("/problems/{id}/replacements", `{"day":"2026-11-04","quantity":1,"unit":"crate"}`)
+    _ = add_at("/problems/{id}/replacements", `{"day":"2026-11-04","quantity":1,"unit":"crate"}`)
     _ = bill("F-9", on: 4, [line("5", "crate", 20), line("1", "crate", 20)])
     _ = bill("F-2", on: 3, [line("6", "crate", 20)])
     _ = bill("F-3", on: 3, [line("6", "kilo", 4)], product: 2)
@@ -695,13 +421,13 @@ test "a little overweight isn't claimed as a billed replacement" {
   )
 
   with_products(() => {
-    product = add("/products", `{"supplier_id":1,"name":"Bavette","unit":"kilo"}`)
+    product = add_at("/products", `{"supplier_id":1,"name":"Bavette","unit":"kilo"}`)
     noted = `{"product_id":1,"day":"2026-11-02","kind":"refused","quantity":N,"unit":"kilo",`
       + `"ordered":5}`
-    id = add("/problems", for_ids(noted, 1, product).replace("N", refused))
+    id = add_at("/problems", for_ids(noted, 1, product).replace("N", refused))
     _ = bill("F-1", on: 2, [line("5", "kilo", 20)], product)
     brought = `{"day":"2026-11-03","quantity":N,"unit":"kilo"}`
-    _ = add("/problems/{id}/replacements", brought.replace("N", refused))
+    _ = add_at("/problems/{id}/replacements", brought.replace("N", refused))
     _ = bill("F-2", on: 3, [line(weighed, "kilo", 22, ordered: 5)], product)
     expect standing(id) == expected
   })
@@ -714,7 +440,7 @@ const bass = 4
 fn with_bass(scene: fn()) {
   with_products(() => {
     product = `{"supplier_id":1,"name":"Bar","unit":"piece","sizes":{"average_piece_kilos":1.2}}`
-    expect add("/products", product) == bass
+    expect add_at("/products", product) == bass
     scene()
   })
 }
@@ -739,17 +465,17 @@ fn refund(kilos: Str, amount: Str, pieces: Int = 1) -> Text {
 
 test "a line shows its pieces, and its order is then in pieces unless it says otherwise" {
   with_bass(() => {
-    with_pieces = admin().get("/invoices/{add("/invoices", paper("F-1", counted("6.6", 5)))}")
+    with_pieces = admin().get("/invoices/{add_at("/invoices", paper("F-1", counted("6.6", 5)))}")
     expect with_pieces.int_at("lines.0.pieces") == 5
     expect with_pieces.text_at("lines.0.ordered_unit") == "piece"
 
-    id = add("/invoices", paper("F-2", counted("6.6", 10_000) + `,"ordered_unit":"kilo"`))
+    id = add_at("/invoices", paper("F-2", counted("6.6", 10_000) + `,"ordered_unit":"kilo"`))
     expect admin().get("/invoices/{id}").text_at("lines.0.ordered_unit") == "kilo"
 
-    without = admin().get("/invoices/{add("/invoices", paper("F-3", line("6.6", "kilo", 28)))}")
+    without = admin().get("/invoices/{add_at("/invoices", paper("F-3", line("6.6", "kilo", 28)))}")
     expect not without.contains("piece")
 
-    note = add("/credit-notes", paper("AV-1", refund("0.95", "26.60")))
+    note = add_at("/credit-notes", paper("AV-1", refund("0.95", "26.60")))
     expect admin().get("/credit-notes/{note}").int_at("lines.0.pieces") == 1
   })
 }
@@ -770,7 +496,7 @@ test "pieces are refused unless they're a whole number for a weight that convert
 
     expect admin().post("/credit-notes", paper("AV-1", `"amount":28,"pieces":1`)).status() == 400
 
-    product = add("/products", `{"supplier_id":1,"name":"Bavette","unit":"kilo"}`)
+    product = add_at("/products", `{"supplier_id":1,"name":"Bavette","unit":"kilo"}`)
     for (path, fields) in [
       ("/invoices", counted("6", 4)),
       ("/invoices", counted("6", 4) + `,"ordered_unit":"kilo"`),
@@ -795,7 +521,7 @@ fn note(product: Int, kind: Str, quantity: Int, of: Int, on: Int, unit: Str) -> 
     .put("quantity", quantity)
     .put("unit", unit)
     .put("ordered", of)
-  add("/problems", noted.finish())
+  add_at("/problems", noted.finish())
 }
 
 fn refuse_bass(quantity: Int = 1, of: Int = 6, on: Int = 2, unit: Str = "piece") -> Int {
@@ -804,7 +530,7 @@ fn refuse_bass(quantity: Int = 1, of: Int = 6, on: Int = 2, unit: Str = "piece")
 
 // Enters an invoice for the length of the scene.
 fn with_invoice(body: Str, scene: fn()) {
-  id = add("/invoices", body)
+  id = add_at("/invoices", body)
   scene()
   delete("/invoices/{id}")
 }
@@ -822,7 +548,7 @@ test "a piece that a counted line left off isn't claimed" {
         == `[{"by":"smaller_invoice","document":"F-1","quantity":1.000,"is_estimate":false}]`
     })
 
-    _ = add("/invoices", paper("F-1", line("6.6", "kilo", 28)))
+    _ = add_at("/invoices", paper("F-1", line("6.6", "kilo", 28)))
     expect verdict(id) == "owed 16.80 estimate"
   })
 }
@@ -830,7 +556,7 @@ test "a piece that a counted line left off isn't claimed" {
 test "a line with pieces is judged by its weight if the kitchen noted kilos" {
   with_bass(() => {
     id = refuse_bass(2, unit: "kilo")
-    _ = add("/invoices", paper("F-1", counted("6", 4)))
+    _ = add_at("/invoices", paper("F-1", counted("6", 4)))
     expect verdict(id) == "owed 56.00 exact"
   })
 }
@@ -849,7 +575,7 @@ test "an open piece is claimed at its line's average weight, and only the claim 
       }
     })
 
-    _ = add("/invoices", paper("F-1", counted("7", 6)))
+    _ = add_at("/invoices", paper("F-1", counted("7", 6)))
     expect verdict(id) == "owed 32.66 estimate"
     expect problem(id).json_at("charged.open_quantity") == "1.167"
   })
@@ -858,13 +584,16 @@ test "an open piece is claimed at its line's average weight, and only the claim 
 test "a counted line billed a replacement only if it has more pieces than were ordered" {
   with_bass(() => {
     id = refuse_bass()
-    _ = add("/invoices", paper("F-1", counted("6.6", 6)))
-    _ = add("/problems/{id}/replacements", `{"day":"2026-11-03","quantity":1,"unit":"piece"}`)
+    _ = add_at("/invoices", paper("F-1", counted("6.6", 6)))
+    _ = add_at("/problems/{id}/replacements", `{"day":"2026-11-03","quantity":1,"unit":"piece"}`)
     with_invoice(paper("F-2", counted("6", 4, price: 30, ordered: 4), first: 3, last: 3), () => {
       expect verdict(id) == "settled 0.00 exact"
     })
 
-    _ = add("/invoices", paper("F-2", counted("4.9", 5, price: 30, ordered: 4), first: 3, last: 3))
+    _ = add_at(
+      "/invoices",
+      paper("F-2", counted("4.9", 5, price: 30, ordered: 4), first: 3, last: 3),
+    )
     expect verdict(id) == "owed 30.80 estimate"
   })
 }
@@ -876,10 +605,10 @@ test "a counted line may lump days, and a credit for several problems weighs non
       for id in ids { expect verdict(id) == "settled 0.00 exact" }
     })
 
-    _ = add("/invoices", paper("F-1", counted("39", 30, ordered: 30), last: 6))
+    _ = add_at("/invoices", paper("F-1", counted("39", 30, ordered: 30), last: 6))
     for id in ids { expect verdict(id) == "owed 36.40 estimate" }
 
-    _ = add("/credit-notes", paper("AV-1", refund("2.4", "67.20", pieces: 2), last: 6))
+    _ = add_at("/credit-notes", paper("AV-1", refund("2.4", "67.20", pieces: 2), last: 6))
     whole = admin().get("/suppliers/1/statement")
     expect whole.json_at("owed") == "5.60" and whole.json_at("is_estimate") == "true"
   })
@@ -888,7 +617,7 @@ test "a counted line may lump days, and a credit for several problems weighs non
 test "a credit line gives its piece's weight, unless that's under half of the line's average" {
   with_bass(() => {
     id = refuse_bass()
-    _ = add("/invoices", paper("F-1", counted("6.6", 6)))
+    _ = add_at("/invoices", paper("F-1", counted("6.6", 6)))
     for (kilos, amount, expected, outcome) in [
       ("0.95", "26.60", "26.60", "settled 0.00 exact"),
       ("1.3", "36.40", "36.40", "settled 0.00 exact"),
@@ -897,7 +626,7 @@ test "a credit line gives its piece's weight, unless that's under half of the li
       ("0.549", "15.37", "30.80", "owed 15.43 estimate"),
       ("0.5", "14", "30.80", "owed 16.80 estimate"),
     ] {
-      note = add("/credit-notes", paper("AV-1", refund(kilos, amount)))
+      note = add_at("/credit-notes", paper("AV-1", refund(kilos, amount)))
       expect verdict(id) == outcome and problem(id).json_at("expected") == expected
       expect admin().get("/suppliers/1/statement").json_at("unmatched_credits") == "[]"
 
@@ -910,14 +639,14 @@ test "a credit line gives its piece's weight, unless that's under half of the li
 test "credit lines' weight is an average until they count all the open pieces" {
   with_bass(() => {
     id = refuse_bass(2)
-    _ = add("/invoices", paper("F-1", counted("6.6", 6)))
+    _ = add_at("/invoices", paper("F-1", counted("6.6", 6)))
     expect verdict(id) == "owed 61.60 estimate"
 
-    _ = add("/credit-notes", paper("AV-1", refund("1", "28")))
+    _ = add_at("/credit-notes", paper("AV-1", refund("1", "28")))
     expect verdict(id) == "owed 28.00 estimate" and problem(id).json_at("expected") == "56.00"
     expect reminder_text().contains("2 pièces (2 kg) à 28,00 € le kg, soit 56,00 €")
 
-    _ = add("/credit-notes", paper("AV-2", refund("1.25", "35")))
+    _ = add_at("/credit-notes", paper("AV-2", refund("1.25", "35")))
     expect verdict(id) == "settled 0.00 exact" and problem(id).json_at("expected") == "63.00"
   })
 }
@@ -925,22 +654,22 @@ test "credit lines' weight is an average until they count all the open pieces" {
 test "all of a line's pieces weigh what it says, whatever a credit note does" {
   with_bass(() => {
     id = refuse_bass(of: 1)
-    _ = add("/invoices", paper("F-1", counted("1.5", 1)))
+    _ = add_at("/invoices", paper("F-1", counted("1.5", 1)))
     expect verdict(id) == "owed 42.00 exact"
 
-    _ = add("/credit-notes", paper("AV-1", refund("1.2", "33.60")))
+    _ = add_at("/credit-notes", paper("AV-1", refund("1.2", "33.60")))
     expect verdict(id) == "owed 8.40 exact"
   })
 }
 
 test "a credit line weighs a problem that's entered after it, until its days have another" {
   with_bass(() => {
-    _ = add("/credit-notes", paper("AV-1", refund("0.95", "26.60"), last: 6))
-    _ = add("/invoices", paper("F-1", counted("6.6", 6)))
+    _ = add_at("/credit-notes", paper("AV-1", refund("0.95", "26.60"), last: 6))
+    _ = add_at("/invoices", paper("F-1", counted("6.6", 6)))
     id = refuse_bass()
     expect verdict(id) == "settled 0.00 exact"
 
-    _ = add("/problems", spoiled_tomatoes.replace("2027-01-04", "2026-11-04"))
+    _ = add_at("/problems", spoiled_tomatoes.replace("2027-01-04", "2026-11-04"))
     expect verdict(id) == "settled 0.00 exact"
 
     _ = refuse_bass(on: 4)
@@ -949,13 +678,13 @@ test "a credit line weighs a problem that's entered after it, until its days hav
 }
 
 fn credit_a_fish(on: Int, kilos: Str, amount: Str) {
-  _ = add("/credit-notes", paper("AV-{on}", refund(kilos, amount), first: on, last: on))
+  _ = add_at("/credit-notes", paper("AV-{on}", refund(kilos, amount), first: on, last: on))
 }
 
 test "after a heavy fish is credited, only what's left of its line is claimed" {
   with_bass(() => {
     (first, second) = (refuse_bass(of: 1), refuse_bass(of: 1, on: 4))
-    _ = add("/invoices", paper("F-1", counted("2.4", 2, ordered: 2), last: 6))
+    _ = add_at("/invoices", paper("F-1", counted("2.4", 2, ordered: 2), last: 6))
     credit_a_fish(on: 2, "1.5", "42")
     expect standing(first) == "settled 0.00" and verdict(second) == "owed 25.20 estimate"
     expect reminder_text().contains("1 pièce (0,9 kg) à 28,00 € le kg, soit 25,20 €")
@@ -972,7 +701,7 @@ test "after a heavy fish is credited, only what's left of its line is claimed" {
 test "the fish that no credit weighs share what's left of their line, even an older one" {
   with_bass(() => {
     ids = [2, 4, 6].map(on => refuse_bass(of: 1, on: on))
-    _ = add("/invoices", paper("F-1", counted("3.6", 3, ordered: 3), last: 6))
+    _ = add_at("/invoices", paper("F-1", counted("3.6", 3, ordered: 3), last: 6))
     credit_a_fish(on: 4, "1.6", "44.80")
     expect standing(ids[1]) == "settled 0.00"
     for id in [ids[0], ids[2]] { expect verdict(id) == "owed 28.00 estimate" }
@@ -982,7 +711,7 @@ test "the fish that no credit weighs share what's left of their line, even an ol
 test "a heavy fish changes no other's weight while their line holds both" {
   with_bass(() => {
     (_, second) = (refuse_bass(of: 3), refuse_bass(of: 3, on: 4))
-    _ = add("/invoices", paper("F-1", counted("7.2", 6, ordered: 6), last: 6))
+    _ = add_at("/invoices", paper("F-1", counted("7.2", 6, ordered: 6), last: 6))
     credit_a_fish(on: 2, "1.5", "42")
     expect verdict(second) == "owed 33.60 estimate"
   })
@@ -990,20 +719,13 @@ test "a heavy fish changes no other's weight while their line holds both" {
 
 // ## A reminder's short text
 
-fn with_supplier(scene: fn()) {
-  with_server(() => {
-    _ = add("/suppliers", `{"name":"Primeurs Émile"}`)
-    scene()
-  })
-}
-
 fn add_product(name: Str) -> Int {
-  add("/products", `{"supplier_id":1,"name":"NAME","unit":"crate"}`.replace("NAME", name))
+  add_at("/products", `{"supplier_id":1,"name":"NAME","unit":"crate"}`.replace("NAME", name))
 }
 
 // One of five crates is missing on a day of November. Returns the problem's id.
 fn miss_a_crate(product: Int, on: Int) -> Int {
-  add(
+  add_at(
     "/problems",
     "\{\"product_id\":{product},\"day\":\"2026-11-{on.zero_pad(2)}\","
       + `"kind":"missing","quantity":1,"unit":"crate","ordered":5}`,
@@ -1017,7 +739,7 @@ fn owe(product: Int, price: Int, on: Int = 2) {
 }
 
 fn credit_the_2nd(product: Int, amount: Int) {
-  _ = add(
+  _ = add_at(
     "/credit-notes",
     `{"supplier_id":1,"days":{"first":"2026-11-02","last":"2026-11-02"},`
       + "\"number\":\"AV-{product}\",\"lines\":[\{\"product_id\":{product},\"amount\":{amount}}]}",
@@ -1155,7 +877,7 @@ fn refuse_billed_crates(quantity: Int) -> Int {
 
 fn replace_on_the_3rd(id: Int, quantity: Int, unit: Str) {
   brought = json.object().put("day", "2026-11-03").put("quantity", quantity).put("unit", unit)
-  _ = add("/problems/{id}/replacements", brought.finish())
+  _ = add_at("/problems/{id}/replacements", brought.finish())
 }
 
 test "free crates that were the day's whole order replace nothing if they were refused" {
@@ -1187,7 +909,7 @@ fn with_a_free_crate(scene: fn(Int, Int)) {
 }
 
 fn bill_the_4th_and_5th(crates: Str, ordered: Int? = none) {
-  _ = add("/invoices", paper("F-4", line(crates, "crate", 18, ordered), 4, 5, product: 1))
+  _ = add_at("/invoices", paper("F-4", line(crates, "crate", 18, ordered), 4, 5, product: 1))
 }
 
 test "a problem that lacks a paper leaves a free crate to one that would be owed" {
@@ -1266,7 +988,7 @@ test "against pieces, a free line counts for its pieces, whatever its weight" {
 test "a paper isn't taken again with another dash" {
   with_products(() => {
     id = refuse_billed_crates(2)
-    _ = add("/credit-notes", paper("AV-1", `"amount":18`, product: 1))
+    _ = add_at("/credit-notes", paper("AV-1", `"amount":18`, product: 1))
     for (number, status) in [("AV–1", 409), ("av—1", 409), ("AV\u{2800}1", 400)] {
       expect admin().post("/credit-notes", paper(number, `"amount":18`, product: 1)).status()
         == status
@@ -1275,7 +997,7 @@ test "a paper isn't taken again with another dash" {
     expect standing(id) == "owed 18.00"
 
     invoice = paper("F–9", line("5", "crate", 18), 9, 9, product: 1)
-    _ = add("/invoices", invoice)
+    _ = add_at("/invoices", invoice)
     expect admin().post("/invoices", invoice.replace("F–9", "F-9")).status() == 409
   })
 }
@@ -1287,7 +1009,7 @@ test "a product or a supplier isn't taken again with another dash or apostrophe,
     expect admin().post("/products", again).status() == 409
     expect admin().get("/products").text_at("items.0.name") == "Huile d’olive"
 
-    _ = add("/suppliers", `{"name":"Primeurs – Rungis"}`)
+    _ = add_at("/suppliers", `{"name":"Primeurs – Rungis"}`)
     expect admin().post("/suppliers", `{"name":"Primeurs - Rungis"}`).status() == 409
   })
 }
@@ -1403,16 +1125,16 @@ fn with_lines(document: json.Tree, lines: [json.Tree]) -> Text {
 
 fn enter(books: Books) {
   for name in ["one", "two"] {
-    _ = add("/suppliers", json.object().put("name", name).finish())
+    _ = add_at("/suppliers", json.object().put("name", name).finish())
   }
 
   for product in books.products {
-    expect add("/products", json.encode(body(product, ["id"]))) == product.id
+    expect add_at("/products", json.encode(body(product, ["id"]))) == product.id
   }
 
   for problem in books.problems {
     new = body(problem, ["id", "is_written_off", "expected_at_write_off", "credited_at_write_off"])
-    expect add("/problems", json.encode(new)) == problem.id
+    expect add_at("/problems", json.encode(new)) == problem.id
     if problem.is_written_off {
       expect admin().put("/problems/{problem.id}/write-off", "").status() == 204
     }
@@ -1420,19 +1142,19 @@ fn enter(books: Books) {
 
   for each in books.replacements {
     path = "/problems/{each.problem_id}/replacements"
-    expect add(path, json.encode(body(each, ["id", "problem_id"]))) == each.id
+    expect add_at(path, json.encode(body(each, ["id", "problem_id"]))) == each.id
   }
 
   for invoice in books.invoices {
     own = books.invoice_lines.filter(line => line.invoice_id == invoice.id)
     lines = own.map(line => body(line, ["invoice_id"]))
-    expect add("/invoices", with_lines(body(invoice, ["id"]), lines)) == invoice.id
+    expect add_at("/invoices", with_lines(body(invoice, ["id"]), lines)) == invoice.id
   }
 
   for note in books.credit_notes {
     own = books.credit_lines.filter(line => line.credit_note_id == note.id)
     lines = own.map(line => body(line, ["credit_note_id"]))
-    expect add("/credit-notes", with_lines(body(note, ["id"]), lines)) == note.id
+    expect add_at("/credit-notes", with_lines(body(note, ["id"]), lines)) == note.id
   }
 }
 
@@ -1454,8 +1176,6 @@ fn expect_reports_of(books: Books) {
 
   expect admin().get("/reminders").json_at("items") == json.encode(reminders)
 }
-
-fn delete(path: Str) { expect admin().delete(path).status() == 204 }
 
 test "the database gives the same reports as the whole books do" (seed: u64) {
   set_time_limit(120s)
