@@ -12,7 +12,9 @@ import ./random_books { Draw }
 import ./reminder { Reminder }
 import ./statement
 import ./suppliers { Supplier }
-import ./scenes/steps { add_at, admin, delete, hire, with_products, with_supplier }
+import ./scenes/steps {
+  add_at, admin, delete, entry, hire, listed_as, standing, with_products, with_supplier,
+}
 
 with scenarios
 with Keys, KeyChecks = steps.server_keys()
@@ -50,246 +52,6 @@ const cheap_credit: Str = `
   "lines":[{"product_id":1, "quantity":12, "unit":"kilo", "amount":36}]}
   `
 
-fn problem(id: Int) -> Reply { admin().get("/problems/{id}") }
-
-fn standing(id: Int) -> Text {
-  "{problem(id).text_at("status")} {problem(id).json_at("owed")}"
-}
-
-test "a promise is followed from the back door until it's been credited in full" {
-  with_products(() => {
-    id = add_at("/problems", spoiled_tomatoes)
-    expect standing(id) == "awaiting_invoice 0.00"
-
-    _ = add_at("/invoices", full_invoice)
-    next_week = full_invoice.replace("-01-0", "-01-1").replace("F-101", "F-102")
-    _ = add_at("/invoices", next_week.replace("3.5", "3"))
-    expect standing(id) == "owed 42.00"
-    expect problem(id).json_at("charged")
-      == `{"invoice":"F-101","unit_price":3.5000,"unit":"kilo","open_quantity":12.000}`
-
-    first_credit = add_at("/credit-notes", cheap_credit)
-    expect standing(id) == "owed 6.00"
-    expect problem(id).json_at("matches")
-      == `[{"by":"credit","document":"AV-7","amount":36.00,"is_estimate":false}]`
-
-    _ = add_at("/credit-notes", cheap_credit.replace("AV-7", "AV-8").replace("36", "10"))
-    expect standing(id) == "settled 0.00"
-    expect admin().get("/suppliers/1/statement").json_at("unmatched_credits.0.amount") == "4.00"
-
-    expect admin().delete("/credit-notes/{first_credit}").status() == 204
-    expect standing(id) == "owed 32.00"
-  })
-}
-
-test "a promise may be met by a smaller invoice and a replacement together" {
-  with_products(() => {
-    id = add_at("/problems", spoiled_tomatoes)
-    _ = add_at("/problems/{id}/replacements", one_crate_on_tuesday)
-    _ = add_at("/invoices", full_invoice.replace(":30", ":24"))
-    expect standing(id) == "settled 0.00"
-    expect problem(id).json_at("matches.0")
-      == `{"by":"smaller_invoice","document":"F-101","quantity":1.000,"is_estimate":false}`
-    expect problem(id).json_at("matches.1")
-      == `{"by":"free_replacement","replacement_id":1,"quantity":1.000,"is_estimate":false}`
-  })
-}
-
-// Friday's invoice, with one line of tomatoes that ends in these fields.
-fn friday_invoice(fields: Str) -> Text {
-  `{"supplier_id":1,"number":"F-102","days":{"first":"2027-01-08","last":"2027-01-08"},`
-    + `"lines":[{"product_id":1,"quantity":1,"unit":"crate",`
-    + fields
-    + "}]}"
-}
-
-test "a line on a day with no problem can show a free or a billed replacement" {
-  with_products(() => {
-    id = add_at("/problems", spoiled_tomatoes)
-    _ = add_at("/invoices", full_invoice)
-    free = add_at("/invoices", friday_invoice(`"unit_price":0`))
-    expect standing(id) == "owed 21.00"
-    expect problem(id).text_at("matches.0.document") == "F-102"
-
-    expect admin().delete("/invoices/{free}").status() == 204
-    _ = add_at("/problems/{id}/replacements", one_crate_on_tuesday.replace("-05", "-08"))
-    _ = add_at("/invoices", friday_invoice(`"unit_price":25,"ordered":0`))
-    expect standing(id) == "owed 42.00"
-  })
-}
-
-test "a line that lumps days waits for its ordered total" {
-  with_products(() => {
-    id = add_at("/problems", spoiled_tomatoes)
-    lumped = full_invoice.replace(`"last":"2027-01-04"`, `"last":"2027-01-08"`)
-    first_try = add_at("/invoices", lumped.replace(":30", ":54"))
-    expect standing(id) == "needs_ordered_total 0.00"
-
-    _ = add_at("/invoices", full_invoice.replace("F-101", "F-100"))
-    expect standing(id) == "billed_twice 0.00"
-
-    for invoice in [first_try, first_try + 1] { _ = admin().delete("/invoices/{invoice}") }
-    _ = add_at("/invoices", lumped.replace(":30", `:54,"ordered":10,"ordered_unit":"crate"`))
-    expect standing(id) == "owed 21.00"
-  })
-}
-
-test "a replacement that's billed on a second line doesn't settle its problem" {
-  with_products(() => {
-    id = add_at("/problems", spoiled_tomatoes)
-    _ = add_at("/problems/{id}/replacements", `{"day":"2027-01-04","quantity":2,"unit":"crate"}`)
-    _ = add_at("/invoices", full_invoice)
-    expect standing(id) == "settled 0.00"
-
-    _ = add_at("/invoices", full_invoice.replace("F-101", "F-102").replace(":30", ":12"))
-    expect standing(id) == "billed_twice 0.00"
-  })
-}
-
-// Three of ten melons, which are billed by weight at 4 euros a kilo. Returns the problem's id.
-fn add_melons() -> Int {
-  _ = add_at(
-    "/invoices",
-    full_invoice
-      .replace("F-101", "F-200")
-      .replace(`"product_id":1`, `"product_id":2`)
-      .replace(":30", ":12")
-      .replace("3.5", "4"),
-  )
-  add_at(
-    "/problems",
-    `{"product_id":2,"day":"2027-01-04","kind":"missing","quantity":3,"unit":"piece","ordered":10}`,
-  )
-}
-
-test "a statement marks estimates, and keeps suppliers apart" {
-  with_products(() => {
-    (melons, _) = (add_melons(), add_at("/problems", spoiled_tomatoes.replace("-04", "-20")))
-    for_any_product = `"product_id":1, "quantity":12, "unit":"kilo",`
-    lump_sum = cheap_credit.replace(for_any_product, "").replace("36", "4")
-    _ = add_at("/credit-notes", lump_sum)
-    _ = add_at("/credit-notes", lump_sum.replace(`"supplier_id":1`, `"supplier_id":2`))
-    expect standing(melons) == "owed 10.40"
-    expect problem(melons).json_at("matches.0.is_estimate") == "true"
-
-    whole = admin().get("/suppliers/1/statement")
-    expect whole.json_at("owed") == "10.40" and whole.json_at("is_estimate") == "true"
-    expect whole.int_at("problems.size") == 2 and whole.int_at("unmatched_credits.size") == 0
-    expect admin().get("/suppliers/1/statement?status=owed").int_at("problems.size") == 1
-    expect admin().get("/suppliers/2/statement").json_at("unmatched_credits.0.amount") == "4.00"
-    expect admin().get("/suppliers/3/statement").status() == 404
-  })
-}
-
-test "a bookkeeper writes off the rest of a claim, which keeps its credit" {
-  with_products(() => {
-    id = add_at("/problems", spoiled_tomatoes)
-    _ = add_at("/invoices", full_invoice)
-    _ = add_at("/credit-notes", cheap_credit)
-    (path, bookkeeper) = ("/problems/{id}/write-off", hire("bo", "bookkeeper"))
-    expect hire("ann", "kitchen").put(path, "").status() == 403
-    expect bookkeeper.put(path, "").status() == 204
-    expect standing(id) == "written_off 0.00" and problem(id).json_at("credited") == "36.00"
-    expect bookkeeper.delete(path).status() == 204
-    expect standing(id) == "owed 6.00"
-  })
-}
-
-test "a write-off keeps its credit through a repeat, a race and a corrected credit note" {
-  with_products(() => {
-    (tomatoes, melons) = (add_at("/problems", spoiled_tomatoes), add_melons())
-    _ = add_at("/invoices", full_invoice)
-    lump_sum = cheap_credit.replace(`"product_id":1, "quantity":12, "unit":"kilo",`, "")
-    note = add_at("/credit-notes", lump_sum)
-    path = "/problems/{tomatoes}/write-off"
-    expect tasks.map_index(2, _ => admin().put(path, "").status()) == [204, 204]
-
-    delete("/credit-notes/{note}")
-    expect admin().put(path, "").status() == 204
-    _ = add_at("/credit-notes", lump_sum.replace("36", "37"))
-    expect standing(melons) == "owed 13.40"
-
-    delete(path)
-    expect standing(tomatoes) == "owed 5.00" and standing(melons) == "owed 14.40"
-    expect admin().put("/problems/99/write-off", "").status() == 404
-  })
-}
-
-test "the credit that answers a reminder isn't taken by a problem that was written off" {
-  with_products(() => {
-    (tomatoes, melons) = (add_at("/problems", spoiled_tomatoes), add_melons())
-    _ = add_at("/invoices", full_invoice)
-    lump_sum = cheap_credit.replace(`"product_id":1, "quantity":12, "unit":"kilo",`, "")
-    _ = add_at("/credit-notes", lump_sum)
-    expect admin().put("/problems/{tomatoes}/write-off", "").status() == 204
-    expect admin().get("/suppliers/1/reminder").json_at("total") == "14.40"
-
-    _ = add_at("/credit-notes", lump_sum.replace("AV-7", "AV-8").replace("36", "12"))
-    expect standing(melons) == "owed 2.40"
-    expect problem(tomatoes).json_at("credited") == "36.00"
-
-    // It still gets what nothing else can use.
-    _ = add_at("/credit-notes", lump_sum.replace("AV-7", "AV-9").replace("36", "3"))
-    expect standing(melons) == "settled 0.00"
-    expect problem(tomatoes).json_at("credited") == "36.60"
-  })
-}
-
-test "a reminder asks for what's still owed, and marks its estimates" {
-  with_products(() => {
-    id = add_at("/problems", spoiled_tomatoes.replace("}", `,"note":"Livreur désagréable"}`))
-    _ = add_at("/problems/{id}/replacements", one_crate_on_tuesday)
-    _ = add_at("/invoices", full_invoice)
-    _ = add_at("/credit-notes", cheap_credit.replace(":12", ":6").replace("36", "18"))
-    _ = add_melons()
-    _ = add_at("/problems", spoiled_tomatoes.replace("-04", "-05"))  // It wasn't billed.
-    _ = add_at("/problems", spoiled_tomatoes.replace("-04", "-20"))  // It has no invoice yet.
-
-    reply = admin().get("/suppliers/1/reminder")
-    expect reply.json_at("total") == "17.40" and reply.json_at("problem_ids") == "[1,2]"
-    expect reply.text_at("subject") == "Avoirs en attente : 17,40 € HT (estimation)"
-    expect reply.text_at("text").split_text("\n\n").list()[2..].join("\n\n") == """
-      - Livraison du 04/01/2027, Tomates : refus de 2 caisses
-        Facture F-101 : 1 caisse (6 kg) à 3,50 € le kg, soit 21,00 €
-        Le reste a été remplacé ou n'a pas été facturé
-        Avoir AV-7 déjà reçu : 18,00 €
-        Reste dû : 3,00 €
-
-      - Livraison du 04/01/2027, Melons : manque de 3 pièces
-        Facture F-200 : 3 pièces (3,6 kg) à 4,00 € le kg, soit 14,40 €
-        Reste dû : 14,40 € (estimation)
-
-      Merci de nous adresser un avoir de 17,40 € HT (estimation).
-
-      Les estimations reposent sur un poids moyen par pièce.
-
-      Cordialement,
-      """
-  })
-}
-
-test "each supplier that owes something gets its own reminder" {
-  with_products(() => {
-    tomatoes = add_at("/problems", spoiled_tomatoes)
-    _ = add_at("/problems", spoiled_tomatoes.replace(":1,", ":3,"))
-    expect admin().get("/reminders").json_at("items") == "[]"
-
-    _ = add_at("/invoices", full_invoice)
-    eggs = full_invoice.replace(`"supplier_id":1`, `"supplier_id":2`).replace(":1,", ":3,")
-    _ = add_at(
-      "/invoices",
-      eggs.replace(":30", ":900").replace("kilo", "piece").replace("3.5", "0.235"),
-    )
-    all = admin().get("/reminders")
-    expect all.json_at("items.0.total") == "42.00" and all.json_at("items.1.total") == "84.60"
-    expect not all.contains("estimation")
-
-    _ = admin().put("/problems/{tomatoes}/write-off", "")
-    expect admin().get("/reminders").text_at("items.0.supplier.name") == "Ferme du Vexin"
-    expect admin().get("/suppliers/1/reminder").contains("nothing_owed")
-  })
-}
-
 // ## Whether a replacement was really free
 
 // The fields of an invoice line, apart from its product.
@@ -321,9 +83,7 @@ fn replace_tomatoes(missing: Int = 2, replaced: Int = 2, billed: Str = "5") -> I
   id
 }
 
-fn to_check(id: Int) -> Text { problem(id).json_at("invoices_to_check") }
-
-fn listed_as(status: Str) -> Reply { admin().get("/suppliers/1/statement?status={status}") }
+fn to_check(id: Int) -> Text { entry(id).json_at("invoices_to_check") }
 
 test "a replacement is unchecked until its day's line has an order" {
   with_products(() => {
@@ -332,7 +92,7 @@ test "a replacement is unchecked until its day's line has an order" {
 
     unordered = bill("F-2", on: 3, [line("7", "crate", 20)])
     expect standing(id) == "replacement_unchecked 0.00" and to_check(id) == `["F-2"]`
-    expect listed_as("replacement_unchecked").json_at("problems") == "[{problem(id).body}]"
+    expect listed_as("replacement_unchecked").json_at("problems") == "[{entry(id).body}]"
     expect listed_as("settled").json_at("problems") == "[]"
     expect admin().get("/suppliers/1/reminder").status() == 404
 
@@ -377,7 +137,7 @@ test "beside an unchecked replacement, the rest is still asked for and credited"
         `,
     )
     expect standing(id) == "replacement_unchecked 0.00"
-    expect problem(id).json_at("expected") == "18.00" and problem(id).json_at("credited") == "18.00"
+    expect entry(id).json_at("expected") == "18.00" and entry(id).json_at("credited") == "18.00"
   })
 }
 
@@ -536,7 +296,7 @@ fn with_invoice(body: Str, scene: fn()) {
 }
 
 fn verdict(id: Int) -> Text {
-  "{standing(id)} {if problem(id).json_at("is_estimate") == "true" { "estimate" } else { "exact" }}"
+  "{standing(id)} {if entry(id).json_at("is_estimate") == "true" { "estimate" } else { "exact" }}"
 }
 
 test "a piece that a counted line left off isn't claimed" {
@@ -544,7 +304,7 @@ test "a piece that a counted line left off isn't claimed" {
     id = refuse_bass()
     with_invoice(paper("F-1", counted("6.6", 5)), () => {
       expect verdict(id) == "settled 0.00 exact"
-      expect problem(id).json_at("matches")
+      expect entry(id).json_at("matches")
         == `[{"by":"smaller_invoice","document":"F-1","quantity":1.000,"is_estimate":false}]`
     })
 
@@ -570,14 +330,14 @@ test "an open piece is claimed at its line's average weight, and only the claim 
       for sizes in [`{"average_piece_kilos":1.2}`, `{"average_piece_kilos":2}`] {
         expect admin().put("/products/{bass}/sizes", sizes).status() == 204
         expect verdict(id) == "owed 30.80 estimate"
-        expect problem(id).json_at("charged.open_quantity") == "1.100"
+        expect entry(id).json_at("charged.open_quantity") == "1.100"
         expect reminder_text().contains("1 pièce (1,1 kg) à 28,00 € le kg, soit 30,80 €")
       }
     })
 
     _ = add_at("/invoices", paper("F-1", counted("7", 6)))
     expect verdict(id) == "owed 32.66 estimate"
-    expect problem(id).json_at("charged.open_quantity") == "1.167"
+    expect entry(id).json_at("charged.open_quantity") == "1.167"
   })
 }
 
@@ -627,7 +387,7 @@ test "a credit line gives its piece's weight, unless that's under half of the li
       ("0.5", "14", "30.80", "owed 16.80 estimate"),
     ] {
       note = add_at("/credit-notes", paper("AV-1", refund(kilos, amount)))
-      expect verdict(id) == outcome and problem(id).json_at("expected") == expected
+      expect verdict(id) == outcome and entry(id).json_at("expected") == expected
       expect admin().get("/suppliers/1/statement").json_at("unmatched_credits") == "[]"
 
       delete("/credit-notes/{note}")
@@ -643,11 +403,11 @@ test "credit lines' weight is an average until they count all the open pieces" {
     expect verdict(id) == "owed 61.60 estimate"
 
     _ = add_at("/credit-notes", paper("AV-1", refund("1", "28")))
-    expect verdict(id) == "owed 28.00 estimate" and problem(id).json_at("expected") == "56.00"
+    expect verdict(id) == "owed 28.00 estimate" and entry(id).json_at("expected") == "56.00"
     expect reminder_text().contains("2 pièces (2 kg) à 28,00 € le kg, soit 56,00 €")
 
     _ = add_at("/credit-notes", paper("AV-2", refund("1.25", "35")))
-    expect verdict(id) == "settled 0.00 exact" and problem(id).json_at("expected") == "63.00"
+    expect verdict(id) == "settled 0.00 exact" and entry(id).json_at("expected") == "63.00"
   })
 }
 
@@ -691,7 +451,7 @@ test "after a heavy fish is credited, only what's left of its line is claimed" {
 
     credit_a_fish(on: 4, "1.5", "42")
     expect verdict(second) == "settled 0.00 estimate"
-    expect [first, second].map(id => problem(id).json_at("expected")) == ["42.00", "25.20"]
+    expect [first, second].map(id => entry(id).json_at("expected")) == ["42.00", "25.20"]
     unmatched = admin().get("/suppliers/1/statement")
     expect unmatched.int_at("unmatched_credits.size") == 1
     expect unmatched.json_at("unmatched_credits.0.amount") == "16.80"
@@ -925,7 +685,7 @@ test "a problem that lacks a paper leaves a free crate to one that would be owed
     }
 
     expect standing(first) == "settled 0.00" and standing(second) == "{status} 0.00"
-    expect problem(first).text_at("matches.0.document") == "F-5"
+    expect entry(first).text_at("matches.0.document") == "F-5"
     expect admin().get("/suppliers/1/reminder").status() == 404
   })
 }
@@ -1165,7 +925,7 @@ fn expect_reports_of(books: Books) {
     account = statement.of(random_books.of_supplier(books, id))
     expect admin().get("/suppliers/{id}/statement").body == json.encode(account)
     if account.problems.last() is some(entry) {
-      expect problem(entry.problem.value.id).body == json.encode(entry)
+      expect steps.entry(entry.problem.value.id).body == json.encode(entry)
     }
 
     if reminder.prepare(Supplier { id, name }, account) is some(prepared) {

@@ -47,6 +47,24 @@ pub fn add_at(path: Str, body: Str) -> Int {
 
 pub fn delete(path: Str) { expect admin().delete(path).status() == 204 }
 
+pub fn write_off(id: Int) {
+  expect admin().put("/problems/{id}/write-off", "").status() == 204
+}
+
+// ## Reading the reports
+// The statement and the reminder are supplier 1's.
+
+pub fn entry(id: Int) -> Reply { admin().get("/problems/{id}") }
+
+// A problem's status, and what it's owed.
+pub fn standing(id: Int) -> Text { "{entry(id).text_at("status")} {entry(id).json_at("owed")}" }
+
+pub fn get_statement() -> Reply { admin().get("/suppliers/1/statement") }
+
+pub fn listed_as(status: Str) -> Reply { admin().get("/suppliers/1/statement?status={status}") }
+
+pub fn get_reminder() -> Reply { admin().get("/suppliers/1/reminder") }
+
 // ## Scenes
 
 // Supplier 1 has no products yet.
