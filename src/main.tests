@@ -12,8 +12,9 @@ import ./random_books { Draw }
 import ./reminder { Reminder }
 import ./statement
 import ./suppliers { Supplier }
+import ./scenes/bodies { bass }
 import ./scenes/steps {
-  add_at, admin, delete, entry, hire, listed_as, standing, with_products, with_supplier,
+  add_at, admin, delete, entry, hire, standing, verdict, with_bass, with_products, with_supplier,
 }
 
 with scenarios
@@ -71,139 +72,7 @@ fn bill(number: Str, on: Int, lines: [Text], product: Int = 1) -> Int {
   )
 }
 
-// Some of five crates are missing on the 2nd, and F-1 bills that day at 18 euros. The replacement
-// comes on the 3rd. Returns the problem's id.
-fn replace_tomatoes(missing: Int = 2, replaced: Int = 2, billed: Str = "5") -> Int {
-  noted = `{"product_id":1,"day":"2026-11-02","kind":"missing","quantity":N,"unit":"crate",`
-    + `"ordered":5}`
-  id = add_at("/problems", noted.replace("N", "{missing}"))
-  _ = bill("F-1", on: 2, [line(billed, "crate", 18)])
-  brought = `{"day":"2026-11-03","quantity":N,"unit":"crate"}`
-  _ = add_at("/problems/{id}/replacements", brought.replace("N", "{replaced}"))
-  id
-}
-
-fn to_check(id: Int) -> Text { entry(id).json_at("invoices_to_check") }
-
-test "a replacement is unchecked until its day's line has an order" {
-  with_products(() => {
-    id = replace_tomatoes()
-    expect standing(id) == "settled 0.00"
-
-    unordered = bill("F-2", on: 3, [line("7", "crate", 20)])
-    expect standing(id) == "replacement_unchecked 0.00" and to_check(id) == `["F-2"]`
-    expect listed_as("replacement_unchecked").json_at("problems") == "[{entry(id).body}]"
-    expect listed_as("settled").json_at("problems") == "[]"
-    expect admin().get("/suppliers/1/reminder").status() == 404
-
-    delete("/invoices/{unordered}")
-    ordered = bill("F-2", on: 3, [line("7", "crate", 20, ordered: 5)])
-    expect standing(id) == "owed 36.00" and to_check(id) == "[]"
-
-    delete("/invoices/{ordered}")
-    _ = bill("F-2", on: 3, [line("7", "crate", 20, ordered: 7)])
-    expect standing(id) == "settled 0.00" and to_check(id) == "[]"
-  })
-}
-
-test "one line with no order leaves a replacement unchecked, even beside one that has it" {
-  with_products(() => {
-    id = replace_tomatoes()
-    _ = bill("F-2", on: 3, [line("5", "crate", 20, ordered: 5), line("2", "crate", 20)])
-    expect standing(id) == "replacement_unchecked 0.00" and to_check(id) == `["F-2"]`
-  })
-}
-
-test "a replacement on a free line needs no checking" {
-  with_products(() => {
-    id = replace_tomatoes()
-    _ = bill("F-2", on: 3, [line("5", "crate", 20), line("2", "crate", 0)])
-    expect standing(id) == "settled 0.00" and to_check(id) == "[]"
-  })
-}
-
-test "beside an unchecked replacement, the rest is still asked for and credited" {
-  with_products(() => {
-    id = replace_tomatoes(missing: 3)
-    _ = bill("F-2", on: 3, [line("7", "crate", 20)])
-    expect standing(id) == "owed 18.00" and to_check(id) == `["F-2"]`
-    expect admin().get("/suppliers/1/reminder").json_at("total") == "18.00"
-
-    _ = add_at(
-      "/credit-notes",
-      `
-        {"supplier_id":1, "number":"AV-1", "days":{"first":"2026-11-02","last":"2026-11-02"},
-        "lines":[{"product_id":1, "amount":18}]}
-        `,
-    )
-    expect standing(id) == "replacement_unchecked 0.00"
-    expect entry(id).json_at("expected") == "18.00" and entry(id).json_at("credited") == "18.00"
-  })
-}
-
-test "a replacement for goods that were left off needs no checking" {
-  with_products(() => {
-    id = replace_tomatoes(billed: "3")
-    _ = bill("F-2", on: 3, [line("7", "crate", 20)])
-    expect standing(id) == "settled 0.00" and to_check(id) == "[]"
-  })
-}
-
-test "each invoice to check is listed once, in the order that they were entered" {
-  with_products(() => {
-    id = replace_tomatoes(replaced: 1)
-    _ = add_at("/problems/{id}/replacements", `{"day":"2026-11-04","quantity":1,"unit":"crate"}`)
-    _ = bill("F-9", on: 4, [line("5", "crate", 20), line("1", "crate", 20)])
-    _ = bill("F-2", on: 3, [line("6", "crate", 20)])
-    _ = bill("F-3", on: 3, [line("6", "kilo", 4)], product: 2)
-    _ = bill("F-4", on: 5, [line("5", "crate", 20)])
-    expect standing(id) == "replacement_unchecked 0.00" and to_check(id) == `["F-9","F-2"]`
-  })
-}
-
-test "a line that isn't by the kilo is never overweight" {
-  with_products(() => {
-    id = replace_tomatoes(missing: 3, replaced: 3)
-    _ = bill("F-2", on: 3, [line("21", "crate", 20, ordered: 20)])
-    expect standing(id) == "owed 18.00"
-  })
-}
-
-test "a little overweight isn't claimed as a billed replacement" {
-  (refused, weighed, expected) = each(
-    ("2", "5.3", "settled 0.00"),
-    ("2", "5.5", "settled 0.00"),
-    ("2", "5.6", "owed 12.00"),
-    ("2", "7.2", "owed 40.00"),
-    ("0.4", "5.1", "settled 0.00"),
-    ("0.4", "5.2", "owed 4.00"),
-    ("0.4", "5.4", "owed 8.00"),
-  )
-
-  with_products(() => {
-    product = add_at("/products", `{"supplier_id":1,"name":"Bavette","unit":"kilo"}`)
-    noted = `{"product_id":1,"day":"2026-11-02","kind":"refused","quantity":N,"unit":"kilo",`
-      + `"ordered":5}`
-    id = add_at("/problems", for_ids(noted, 1, product).replace("N", refused))
-    _ = bill("F-1", on: 2, [line("5", "kilo", 20)], product)
-    brought = `{"day":"2026-11-03","quantity":N,"unit":"kilo"}`
-    _ = add_at("/problems/{id}/replacements", brought.replace("N", refused))
-    _ = bill("F-2", on: 3, [line(weighed, "kilo", 22, ordered: 5)], product)
-    expect standing(id) == expected
-  })
-}
-
 // ## Pieces that are billed by weight
-
-const bass = 4
-
-fn with_bass(scene: fn()) {
-  with_products(() => {
-    product = `{"supplier_id":1,"name":"Bar","unit":"piece","sizes":{"average_piece_kilos":1.2}}`
-    expect add_at("/products", product) == bass
-    scene()
-  })
-}
 
 // An invoice or a credit note for days of November, whose one line has these fields.
 fn paper(number: Str, fields: Str, first: Int = 2, last: Int = 2, product: Int = bass) -> Text {
@@ -217,59 +86,6 @@ fn paper(number: Str, fields: Str, first: Int = 2, last: Int = 2, product: Int =
 
 fn counted(kilos: Str, pieces: Int, price: Int = 28, ordered: Int? = none) -> Text {
   "{line(kilos, "kilo", price, ordered)},\"pieces\":{pieces}"
-}
-
-fn refund(kilos: Str, amount: Str, pieces: Int = 1) -> Text {
-  "\"quantity\":{kilos},\"unit\":\"kilo\",\"amount\":{amount},\"pieces\":{pieces}"
-}
-
-test "a line shows its pieces, and its order is then in pieces unless it says otherwise" {
-  with_bass(() => {
-    with_pieces = admin().get("/invoices/{add_at("/invoices", paper("F-1", counted("6.6", 5)))}")
-    expect with_pieces.int_at("lines.0.pieces") == 5
-    expect with_pieces.text_at("lines.0.ordered_unit") == "piece"
-
-    id = add_at("/invoices", paper("F-2", counted("6.6", 10_000) + `,"ordered_unit":"kilo"`))
-    expect admin().get("/invoices/{id}").text_at("lines.0.ordered_unit") == "kilo"
-
-    without = admin().get("/invoices/{add_at("/invoices", paper("F-3", line("6.6", "kilo", 28)))}")
-    expect not without.contains("piece")
-
-    note = add_at("/credit-notes", paper("AV-1", refund("0.95", "26.60")))
-    expect admin().get("/credit-notes/{note}").int_at("lines.0.pieces") == 1
-  })
-}
-
-test "pieces are refused unless they're a whole number for a weight that converts" {
-  with_bass(() => {
-    for fields in [
-      counted("6", 0),
-      counted("6", 2) + ".5",
-      counted("6", 10_001),
-      counted("6", 6).replace("kilo", "piece"),
-      counted("0", 6),
-    ] {
-      expect admin().post("/invoices", paper("F-1", fields)).status() == 400
-      credited = fields.replace("unit_price", "amount")
-      expect admin().post("/credit-notes", paper("AV-1", credited)).status() == 400
-    }
-
-    expect admin().post("/credit-notes", paper("AV-1", `"amount":28,"pieces":1`)).status() == 400
-
-    product = add_at("/products", `{"supplier_id":1,"name":"Bavette","unit":"kilo"}`)
-    for (path, fields) in [
-      ("/invoices", counted("6", 4)),
-      ("/invoices", counted("6", 4) + `,"ordered_unit":"kilo"`),
-      ("/credit-notes", refund("1", "28")),
-    ] {
-      reply = admin().post(path, paper("1", fields, product: product))
-      expect reply.status() == 400 and reply.contains("unknown_size")
-    }
-
-    for path in ["/invoices", "/credit-notes"] {
-      expect admin().get(path).int_at("items.size") == 0
-    }
-  })
 }
 
 // Notes a problem on a day of November, and returns its id.
@@ -288,194 +104,7 @@ fn refuse_bass(quantity: Int = 1, of: Int = 6, on: Int = 2, unit: Str = "piece")
   note(bass, "refused", quantity, of, on, unit)
 }
 
-// Enters an invoice for the length of the scene.
-fn with_invoice(body: Str, scene: fn()) {
-  id = add_at("/invoices", body)
-  scene()
-  delete("/invoices/{id}")
-}
-
-fn verdict(id: Int) -> Text {
-  "{standing(id)} {if entry(id).json_at("is_estimate") == "true" { "estimate" } else { "exact" }}"
-}
-
-test "a piece that a counted line left off isn't claimed" {
-  with_bass(() => {
-    id = refuse_bass()
-    with_invoice(paper("F-1", counted("6.6", 5)), () => {
-      expect verdict(id) == "settled 0.00 exact"
-      expect entry(id).json_at("matches")
-        == `[{"by":"smaller_invoice","document":"F-1","quantity":1.000,"is_estimate":false}]`
-    })
-
-    _ = add_at("/invoices", paper("F-1", line("6.6", "kilo", 28)))
-    expect verdict(id) == "owed 16.80 estimate"
-  })
-}
-
-test "a line with pieces is judged by its weight if the kitchen noted kilos" {
-  with_bass(() => {
-    id = refuse_bass(2, unit: "kilo")
-    _ = add_at("/invoices", paper("F-1", counted("6", 4)))
-    expect verdict(id) == "owed 56.00 exact"
-  })
-}
-
 fn reminder_text() -> Text { admin().get("/suppliers/1/reminder").text_at("text") }
-
-test "an open piece is claimed at its line's average weight, and only the claim is rounded" {
-  with_bass(() => {
-    id = refuse_bass()
-    with_invoice(paper("F-1", counted("6.6", 6)), () => {
-      for sizes in [`{"average_piece_kilos":1.2}`, `{"average_piece_kilos":2}`] {
-        expect admin().put("/products/{bass}/sizes", sizes).status() == 204
-        expect verdict(id) == "owed 30.80 estimate"
-        expect entry(id).json_at("charged.open_quantity") == "1.100"
-        expect reminder_text().contains("1 pièce (1,1 kg) à 28,00 € le kg, soit 30,80 €")
-      }
-    })
-
-    _ = add_at("/invoices", paper("F-1", counted("7", 6)))
-    expect verdict(id) == "owed 32.66 estimate"
-    expect entry(id).json_at("charged.open_quantity") == "1.167"
-  })
-}
-
-test "a counted line billed a replacement only if it has more pieces than were ordered" {
-  with_bass(() => {
-    id = refuse_bass()
-    _ = add_at("/invoices", paper("F-1", counted("6.6", 6)))
-    _ = add_at("/problems/{id}/replacements", `{"day":"2026-11-03","quantity":1,"unit":"piece"}`)
-    with_invoice(paper("F-2", counted("6", 4, price: 30, ordered: 4), first: 3, last: 3), () => {
-      expect verdict(id) == "settled 0.00 exact"
-    })
-
-    _ = add_at(
-      "/invoices",
-      paper("F-2", counted("4.9", 5, price: 30, ordered: 4), first: 3, last: 3),
-    )
-    expect verdict(id) == "owed 30.80 estimate"
-  })
-}
-
-test "a counted line may lump days, and a credit for several problems weighs none of them" {
-  with_bass(() => {
-    ids = [refuse_bass(), refuse_bass(on: 4)]
-    with_invoice(paper("F-1", counted("39", 28, ordered: 30), last: 6), () => {
-      for id in ids { expect verdict(id) == "settled 0.00 exact" }
-    })
-
-    _ = add_at("/invoices", paper("F-1", counted("39", 30, ordered: 30), last: 6))
-    for id in ids { expect verdict(id) == "owed 36.40 estimate" }
-
-    _ = add_at("/credit-notes", paper("AV-1", refund("2.4", "67.20", pieces: 2), last: 6))
-    whole = admin().get("/suppliers/1/statement")
-    expect whole.json_at("owed") == "5.60" and whole.json_at("is_estimate") == "true"
-  })
-}
-
-test "a credit line gives its piece's weight, unless that's under half of the line's average" {
-  with_bass(() => {
-    id = refuse_bass()
-    _ = add_at("/invoices", paper("F-1", counted("6.6", 6)))
-    for (kilos, amount, expected, outcome) in [
-      ("0.95", "26.60", "26.60", "settled 0.00 exact"),
-      ("1.3", "36.40", "36.40", "settled 0.00 exact"),
-      ("0.95", "23.75", "26.60", "owed 2.85 exact"),
-      ("0.55", "15.40", "15.40", "settled 0.00 exact"),
-      ("0.549", "15.37", "30.80", "owed 15.43 estimate"),
-      ("0.5", "14", "30.80", "owed 16.80 estimate"),
-    ] {
-      note = add_at("/credit-notes", paper("AV-1", refund(kilos, amount)))
-      expect verdict(id) == outcome and entry(id).json_at("expected") == expected
-      expect admin().get("/suppliers/1/statement").json_at("unmatched_credits") == "[]"
-
-      delete("/credit-notes/{note}")
-      expect verdict(id) == "owed 30.80 estimate"
-    }
-  })
-}
-
-test "credit lines' weight is an average until they count all the open pieces" {
-  with_bass(() => {
-    id = refuse_bass(2)
-    _ = add_at("/invoices", paper("F-1", counted("6.6", 6)))
-    expect verdict(id) == "owed 61.60 estimate"
-
-    _ = add_at("/credit-notes", paper("AV-1", refund("1", "28")))
-    expect verdict(id) == "owed 28.00 estimate" and entry(id).json_at("expected") == "56.00"
-    expect reminder_text().contains("2 pièces (2 kg) à 28,00 € le kg, soit 56,00 €")
-
-    _ = add_at("/credit-notes", paper("AV-2", refund("1.25", "35")))
-    expect verdict(id) == "settled 0.00 exact" and entry(id).json_at("expected") == "63.00"
-  })
-}
-
-test "all of a line's pieces weigh what it says, whatever a credit note does" {
-  with_bass(() => {
-    id = refuse_bass(of: 1)
-    _ = add_at("/invoices", paper("F-1", counted("1.5", 1)))
-    expect verdict(id) == "owed 42.00 exact"
-
-    _ = add_at("/credit-notes", paper("AV-1", refund("1.2", "33.60")))
-    expect verdict(id) == "owed 8.40 exact"
-  })
-}
-
-test "a credit line weighs a problem that's entered after it, until its days have another" {
-  with_bass(() => {
-    _ = add_at("/credit-notes", paper("AV-1", refund("0.95", "26.60"), last: 6))
-    _ = add_at("/invoices", paper("F-1", counted("6.6", 6)))
-    id = refuse_bass()
-    expect verdict(id) == "settled 0.00 exact"
-
-    _ = add_at("/problems", spoiled_tomatoes.replace("2027-01-04", "2026-11-04"))
-    expect verdict(id) == "settled 0.00 exact"
-
-    _ = refuse_bass(on: 4)
-    expect verdict(id) == "owed 4.20 estimate"
-  })
-}
-
-fn credit_a_fish(on: Int, kilos: Str, amount: Str) {
-  _ = add_at("/credit-notes", paper("AV-{on}", refund(kilos, amount), first: on, last: on))
-}
-
-test "after a heavy fish is credited, only what's left of its line is claimed" {
-  with_bass(() => {
-    (first, second) = (refuse_bass(of: 1), refuse_bass(of: 1, on: 4))
-    _ = add_at("/invoices", paper("F-1", counted("2.4", 2, ordered: 2), last: 6))
-    credit_a_fish(on: 2, "1.5", "42")
-    expect standing(first) == "settled 0.00" and verdict(second) == "owed 25.20 estimate"
-    expect reminder_text().contains("1 pièce (0,9 kg) à 28,00 € le kg, soit 25,20 €")
-
-    credit_a_fish(on: 4, "1.5", "42")
-    expect verdict(second) == "settled 0.00 estimate"
-    expect [first, second].map(id => entry(id).json_at("expected")) == ["42.00", "25.20"]
-    unmatched = admin().get("/suppliers/1/statement")
-    expect unmatched.int_at("unmatched_credits.size") == 1
-    expect unmatched.json_at("unmatched_credits.0.amount") == "16.80"
-  })
-}
-
-test "the fish that no credit weighs share what's left of their line, even an older one" {
-  with_bass(() => {
-    ids = [2, 4, 6].map(on => refuse_bass(of: 1, on: on))
-    _ = add_at("/invoices", paper("F-1", counted("3.6", 3, ordered: 3), last: 6))
-    credit_a_fish(on: 4, "1.6", "44.80")
-    expect standing(ids[1]) == "settled 0.00"
-    for id in [ids[0], ids[2]] { expect verdict(id) == "owed 28.00 estimate" }
-  })
-}
-
-test "a heavy fish changes no other's weight while their line holds both" {
-  with_bass(() => {
-    (_, second) = (refuse_bass(of: 3), refuse_bass(of: 3, on: 4))
-    _ = add_at("/invoices", paper("F-1", counted("7.2", 6, ordered: 6), last: 6))
-    credit_a_fish(on: 2, "1.5", "42")
-    expect verdict(second) == "owed 33.60 estimate"
-  })
-}
 
 // ## A reminder's short text
 

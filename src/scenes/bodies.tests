@@ -73,6 +73,15 @@ pub fn problem(
   NewProblem { product_id: product, day: november(on), kind, quantity, unit, ordered: of }
 }
 
+pub fn refused_bass(
+  quantity: F64 = 1,
+  of: F64 = 6,
+  on: Int = 2,
+  unit: Unit = :piece,
+) -> NewProblem {
+  problem(:refused, quantity, of, on, unit, bass)
+}
+
 pub data NewReplacement { problem_id: Int = 0, day: Text, quantity: F64, unit: Unit }
 pub NewReplacement is Json { skip problem_id }
 

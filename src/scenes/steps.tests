@@ -59,6 +59,11 @@ pub fn entry(id: Int) -> Reply { admin().get("/problems/{id}") }
 // A problem's status, and what it's owed.
 pub fn standing(id: Int) -> Text { "{entry(id).text_at("status")} {entry(id).json_at("owed")}" }
 
+// The same, and whether that's an estimate.
+pub fn verdict(id: Int) -> Text {
+  "{standing(id)} {if entry(id).json_at("is_estimate") == "true" { "estimate" } else { "exact" }}"
+}
+
 pub fn get_statement() -> Reply { admin().get("/suppliers/1/statement") }
 
 pub fn listed_as(status: Str) -> Reply { admin().get("/suppliers/1/statement?status={status}") }
@@ -90,6 +95,15 @@ pub fn with_products(scene: fn()) {
       },
     ].map(each => add(each)) == [tomatoes, melons, eggs]
 
+    scene()
+  })
+}
+
+// Supplier 1 sells bass too.
+pub fn with_bass(scene: fn()) {
+  with_products(() => {
+    sizes = Sizes { average_piece_kilos: 1.2 }
+    expect add(NewProduct { name: "Bar", unit: :piece, sizes }) == bass
     scene()
   })
 }
