@@ -3,7 +3,7 @@
 // Ids count from 1, as the database's do.
 import random { Rng }
 import ./books {
-  Books, CreditLine, CreditNote, Invoice, InvoiceLine, Problem, Product, ProblemKind, Replacement,
+  Books, CreditLine, CreditNote, Invoice, InvoiceLine, Problem, ProblemKind, Product, Replacement,
 }
 import ./money { Credit, UnitPrice }
 import ./samples { Measure, billed, credit, day, days, replaced, short, weighed }

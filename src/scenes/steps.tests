@@ -5,7 +5,9 @@ import keys { FakeKeys }
 import server/scenarios { Reply, TestClient, as_user }
 import ../main { with_server }
 import ../units { Sizes }
-import ./bodies { Body, NewProduct, NewSupplier, bass, eggs, melons, tomatoes }
+import ./bodies {
+  Body, NewInvoice, NewProblem, NewProduct, NewSupplier, Period, bass, eggs, line, melons, tomatoes,
+}
 
 // ## Callers
 
@@ -46,6 +48,19 @@ pub fn add_at(path: Str, body: Str) -> Int {
 }
 
 pub fn delete(path: Str) { expect admin().delete(path).status() == 204 }
+
+// Adds the problem, and an invoice for its day that bills its whole order. Returns the problem's
+// id.
+pub fn add_billed(noted: NewProblem, price: F64 = 18) -> Int {
+  id = add(noted)
+  _ = add(NewInvoice {
+    number: "For problem {id}",
+    days: Period { first: noted.day, last: noted.day },
+    lines: [line(noted.ordered, price, ordered: none, noted.unit, noted.product_id)],
+  })
+
+  id
+}
 
 pub fn write_off(id: Int) {
   expect admin().put("/problems/{id}/write-off", "").status() == 204
