@@ -3,13 +3,14 @@ import keys
 import tasks
 import server/scenarios
 import ./bodies {
-  Line, NewCreditNote, NewInvoice, NewProblem, NewReplacement, Refund, cheap_refund, eggs,
-  full_line, in_january, january, line, melons, one_crate_on_tuesday, refund, spoiled_tomatoes,
-  weeks_credit_note, weeks_invoice,
+  Line, NewCreditNote, NewInvoice, NewProblem, NewProduct, NewReplacement, Refund, cheap_refund,
+  credit_note, eggs, full_line, in_january, invoice, january, line, melons, november,
+  one_crate_on_tuesday, problem, refund, replacement, spoiled_tomatoes, weeks_credit_note,
+  weeks_invoice,
 }
 import ./steps {
-  add, admin, delete, entry, get_reminder, get_statement, hire, listed_as, standing, with_products,
-  write_off,
+  add, add_billed, admin, delete, entry, get_reminder, get_statement, hire, listed_as, post_as,
+  standing, with_products, with_tomatoes, write_off,
 }
 
 with scenarios
@@ -133,6 +134,33 @@ test "a statement marks estimates, and keeps suppliers apart" {
   })
 }
 
+test "a statement for one status lists only those problems, but still has all that's owed" {
+  with_tomatoes(() => {
+    _ = add_billed(problem(:refused, 2, of: 5))
+    _ = add(problem(:refused, 1, of: 5, on: 4))
+    _ = add(invoice("F-4", on: 4, [line(4, price: 18)]))
+
+    settled = listed_as("settled")
+    expect settled.int_at("problems.size") == 1 and settled.text_at("problems.0.day") == november(4)
+    expect settled.json_at("owed") == "36.00"
+    expect listed_as("paid").status() == 400
+  })
+}
+
+test "a whole order that's refused is claimed as it was noted, even if it was billed heavier" {
+  with_tomatoes(() => {
+    product = add(NewProduct { name: "Bavette", unit: :kilo })
+    id = add(problem(:refused, 5, of: 5, on: 2, :kilo, product))
+    _ = add(invoice("F-1", on: 2, [line(5.4, price: 30, unit: :kilo, product: product)]))
+    expect standing(id) == "owed 150.00"
+
+    _ = add(credit_note("AV-1", on: 2, [refund(162, product)]))
+    expect standing(id) == "settled 0.00"
+    expect get_statement().int_at("unmatched_credits.size") == 1
+    expect get_statement().json_at("unmatched_credits.0.amount") == "12.00"
+  })
+}
+
 // ## Write-offs
 
 test "a bookkeeper writes off the rest of a claim, which keeps its credit" {
@@ -184,6 +212,21 @@ test "the credit that answers a reminder isn't taken by a problem that was writt
     _ = add(lump_sum(3, "AV-9"))
     expect standing(other) == "settled 0.00"
     expect entry(given_up).json_at("credited") == "36.60"
+  })
+}
+
+test "the kitchen can delete a problem, which takes its replacement and its write-off with it" {
+  with_tomatoes(() => {
+    refusal = problem(:refused, 2, of: 5)
+    id = add_billed(refusal)
+    brought = add(replacement(id, 1, on: 3))
+    write_off(id)
+    expect standing(id) == "written_off 0.00"
+
+    chef = hire("ann", "kitchen")
+    expect chef.delete("/problems/{id}").status() == 204
+    expect chef.delete("/replacements/{brought}").status() == 404
+    expect standing(post_as(chef, refusal).int_at("id")) == "owed 36.00"
   })
 }
 

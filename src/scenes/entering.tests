@@ -5,10 +5,13 @@ import server/scenarios { kill, start, wait }
 import ../main { with_server }
 import ./bodies {
   Line, NewInvoice, NewProblem, NewProduct, NewReplacement, NewSupplier, Period, Refund,
-  cheap_refund, eggs, full_line, in_january, january, melons, one_crate_on_tuesday, problem,
-  replacement, spoiled_tomatoes, weeks_credit_note, weeks_invoice,
+  cheap_refund, credit_note, eggs, full_line, in_january, in_november, invoice, january, line,
+  melons, november, one_crate_on_tuesday, problem, refund, replacement, spoiled_tomatoes,
+  weeks_credit_note, weeks_invoice,
 }
-import ./steps { add, admin, delete, hire, post, post_as, with_products }
+import ./steps {
+  add, admin, delete, entry, hire, post, post_as, standing, with_products, with_tomatoes,
+}
 
 with scenarios
 with Keys, keys.KeyChecks = steps.server_keys()
@@ -62,6 +65,21 @@ test "a problem is noted, listed and deleted" {
     expect chef.get("/problems?supplier_id=2").int_at("items.size") == 0
     expect chef.delete("/problems/{id}").status() == 204
     expect chef.get("/problems").int_at("items.size") == 0
+  })
+}
+
+test "problems are listed by pages of up to 100, with the latest day first" {
+  with_tomatoes(() => {
+    for on in [4, 2, 6] { _ = add(problem(:refused, 1, of: 5, on)) }
+    first = admin().get("/problems?limit=2")
+    expect first.int_at("items.size") == 2
+    expect [0, 1].map(at => first.text_at("items.{at}.day")) == [november(6), november(4)]
+
+    rest = admin().get("/problems?limit=2&after={first.text_at("next").percent_encode()}")
+    expect rest.int_at("items.size") == 1 and rest.text_at("items.0.day") == november(2)
+    expect not rest.body.contains(`"next"`)
+
+    expect [100, 0, 101].map(n => admin().get("/problems?limit={n}").status()) == [200, 400, 400]
   })
 }
 
@@ -247,5 +265,35 @@ test "a credit note doesn't count again because its number was pasted" {
     for pasted in ["AV\u{a0}2027-7", "AV  2027-7", "AV 2027\u{2011}7", "AV 2027-7\u{200b}"] {
       expect post(weeks_credit_note(number: pasted)).status() == 400
     }
+  })
+}
+
+test "an invoice may have no lines, but a credit note needs one, and may have an invoice's number" {
+  with_tomatoes(() => {
+    id = add(problem(:refused, 2, of: 5))
+    _ = add(invoice("F-1", on: 2, []))
+    expect standing(id) == "settled 0.00" and entry(id).text_at("matches.0.by") == "smaller_invoice"
+
+    expect post(credit_note("AV-1", on: 2, [])).status() == 400
+    _ = add(credit_note("F-1", on: 2, [refund(18)]))
+  })
+}
+
+test "a paper has at most 500 lines" {
+  (count, status) = each((500, 201), (501, 400))
+  with_tomatoes(() => {
+    expect post(invoice("F-1", on: 2, List.filled(count, line(5, price: 18)))).status() == status
+    expect post(credit_note("AV-1", on: 2, List.filled(count, refund(18)))).status() == status
+  })
+}
+
+test "an invoice's line is checked for its product first, and a credit note's for its days" {
+  with_products(() => {
+    days = in_november(3, 3)
+    billed = Line { ..line(5, price: 18, product: eggs), days }
+    expect post(invoice("F-1", on: 2, [billed])).status() == 404
+
+    reply = post(credit_note("AV-1", on: 2, [Refund { ..refund(18, eggs), days }]))
+    expect reply.status() == 400 and reply.contains("bad_day")
   })
 }

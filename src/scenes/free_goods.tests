@@ -7,7 +7,7 @@ import ./bodies {
 }
 import ./steps {
   add, add_billed, admin, entry, get_reminder, get_statement, standing, verdict, with_bass,
-  with_products, write_off,
+  with_products, with_tomatoes, write_off,
 }
 
 with scenarios
@@ -29,6 +29,17 @@ test "free crates that were the day's whole order replace nothing if they were r
     if noted > 0 { _ = add(replacement(first, noted, on: 3)) }
     _ = add(invoice("F-3", on: 3, [line(2, price: 0)]))
     expect verdict(first) == expected and verdict(second) == "settled 0.00 exact"
+  })
+}
+
+test "after free goods are refused, a later replacement only counts for the problem that it's on" {
+  (is_on_the_first, expected) = each((false, "owed 36.00"), (true, "settled 0.00"))
+  with_tomatoes(() => {
+    first = add_billed(problem(:refused, 2, of: 5))
+    second = add(problem(:refused, 2, of: 2, on: 3))
+    _ = add(invoice("F-3", on: 3, [line(2, price: 0)]))
+    _ = add(replacement(if is_on_the_first { first } else { second }, 2, on: 4))
+    expect standing(first) == expected and standing(second) == "settled 0.00"
   })
 }
 

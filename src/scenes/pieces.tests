@@ -165,6 +165,16 @@ test "a credit line gives its piece's weight, unless that's under half of the li
   })
 }
 
+test "a credit that copies a reminder's rounded weight leaves a cent owed, if it has pieces" {
+  (pieces, expected) = each<(F64?, Str)>((1, "owed 0.01 exact"), (none, "settled 0.00 estimate"))
+  with_bass(() => {
+    id = add(refused_bass())
+    _ = add(invoice("F-1", on: 2, [counted(7, 6)]))
+    _ = add(credit_note("AV-1", on: 2, [Refund { ..weighed(1.167, 32.66), pieces }]))
+    expect verdict(id) == expected
+  })
+}
+
 test "credit lines' weight is an average until they count all the open pieces" {
   with_bass(() => {
     id = add(refused_bass(2))

@@ -95,6 +95,14 @@ pub fn with_supplier(scene: fn()) {
   })
 }
 
+// Supplier 1 only sells tomatoes, by the crate.
+pub fn with_tomatoes(scene: fn()) {
+  with_supplier(() => {
+    expect add(NewProduct { name: "Tomates" }) == tomatoes
+    scene()
+  })
+}
+
 // Supplier 1 sells tomatoes and melons, and supplier 2 sells eggs.
 pub fn with_products(scene: fn()) {
   with_supplier(() => {
