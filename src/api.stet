@@ -33,15 +33,6 @@ pub fn key_of(name: Str) -> Text {
   unicode.name_key(name).replace("–", "-").replace("—", "-").replace("’", "'").replace("‘", "'")
 }
 
-// An invoice or a credit note, with the key that keeps it from being entered again.
-pub data Keyed is Row { id: Int, supplier_id: Int, number: Text, number_key: Text }
-
-// Older books may have a paper twice, with another dash or apostrophe, and only one of the two has
-// the key. Returns the id of the one that should have it, now that this one is deleted.
-pub fn Keyed.heir_among(self, others: [Keyed]) -> Int? {
-  others.first_where(each => key_of(each.number) == @number_key)?.id
-}
-
 // The reply to a request that adds a row.
 pub data Added is Json, Row { id: Int }
 

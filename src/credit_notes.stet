@@ -7,10 +7,11 @@ import server/db { Page, Tx }
 import server/http { Created }
 import server/verbs { Verbs }
 import ./access { Bookkeeper, Employee }
-import ./api { Added, BySupplier, Keyed, Name, Paging }
+import ./api { Added, BySupplier, Name, Paging }
 import ./books { CreditLine, CreditNote }
 import ./calendar { Days }
 import ./money { Credit }
+import ./papers
 import ./products
 import ./suppliers
 import ./units { Pieces, PositiveQuantity, Unit }
@@ -90,8 +91,5 @@ fn stored_line(line: NewLine, credit_note_id: Int, note_days: Days) -> CreditLin
 }
 
 fn delete_credit_note(_: Bookkeeper, edit tx: Tx, id: Int) {
-  gone = error.found(tx.execute_one<Keyed>("delete from credit_note where id = {id} returning *"))
-  others = tx.all<Keyed>("select * from credit_note where supplier_id = {gone.supplier_id}")
-  heir = gone.heir_among(others) else return
-  tx.must_change("update credit_note set number_key = {gone.number_key} where id = {heir}")
+  papers.delete(edit tx, :credit_note, id)
 }

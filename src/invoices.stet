@@ -7,10 +7,11 @@ import server/db { Page, Tx }
 import server/http { Created }
 import server/verbs { Verbs }
 import ./access { Bookkeeper, Employee }
-import ./api { Added, BySupplier, Keyed, Name, Paging }
+import ./api { Added, BySupplier, Name, Paging }
 import ./books { Invoice, InvoiceLine }
 import ./calendar { Days }
 import ./money { UnitPrice }
+import ./papers
 import ./products
 import ./suppliers
 import ./units { Pieces, Quantity, Unit }
@@ -91,9 +92,4 @@ fn stored_line(line: NewLine, invoice_id: Int, invoice_days: Days) -> InvoiceLin
   }
 }
 
-fn delete_invoice(_: Bookkeeper, edit tx: Tx, id: Int) {
-  gone = error.found(tx.execute_one<Keyed>("delete from invoice where id = {id} returning *"))
-  others = tx.all<Keyed>("select * from invoice where supplier_id = {gone.supplier_id}")
-  heir = gone.heir_among(others) else return
-  tx.must_change("update invoice set number_key = {gone.number_key} where id = {heir}")
-}
+fn delete_invoice(_: Bookkeeper, edit tx: Tx, id: Int) { papers.delete(edit tx, :invoice, id) }
