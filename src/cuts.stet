@@ -2,8 +2,8 @@
 // compared by what they cost at the line's price, so that only a claim is rounded to a cent.
 import ./books { InvoiceLine }
 import ./counts { Cost }
-import ./goods { Settlement }
 import ./rules
+import ./settlement { Settlement }
 
 part proofs/cuts
 

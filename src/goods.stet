@@ -5,11 +5,14 @@ import ./allocation { Amount, Link, Marks, Rate, Rates }
 import ./billing { Billing }
 import ./books { CreditLine, Invoice, InvoiceLine, Problem, Replacement }
 import ./calendar { Days }
-import ./counts { Cost, Weighing }
+import ./counts
 import ./dealing { Deal, Room }
 import ./money { Euros }
 import ./rules { Paper }
-import ./units { Grains, Pieces, Quantity, Sizes, Thousandths, Unit }
+import ./settlement {
+  Earmark, Hold, MadeGood, Movable, Settlement, Source, have_same_goods, have_same_prices,
+}
+import ./units { Grains, Pieces, Quantity, Sizes, Unit }
 
 part proofs/goods
 
@@ -27,132 +30,10 @@ pub data History {
   credit_lines: [CreditLine],
 }
 
-pub type Source = left_off(invoice_id: Int) | replacement(id: Int) | free_line(invoice_id: Int)
-
-pub data MadeGood { source: Source, goods: Grains }
-
-// Why it can't yet be told how much was left off, or at what price.
-pub type Hold = awaiting_invoice | needs_ordered_total | billed_twice
-
-// The part of a credit line that its quantity says is for a problem. `line` is its position.
-pub data Earmark { line: Size, amount: Euros }
-
-// A problem's part of goods that could be for other problems too, even if that part is nothing.
-// `offer` tells them from the product's other such goods.
-pub data Movable { offer: Size, goods: Grains }
-
 // The credit that a problem is likely to get, and any more that covers it and has no other use.
 // `written_off` is what was expected when it was written off. None of those is more than the
 // problem is worth. `open` has its open goods if none are moved.
 pub data Prospect { open: Grains, written_off: Euros? = none, likely: Euros = 0, spare: Euros = 0 }
-
-// It has a `weighing` if its line is counted, and a `cut` if that's all that the line has left for
-// its open pieces. `invoices_to_check` has the ids of those that may have billed its replacements
-// unseen.
-pub data Settlement {
-  problem: Problem,
-  sizes: Sizes,
-  line: InvoiceLine?,
-  weighing: Weighing?,
-  hold: Hold?,
-  cut: Cost? = none,
-  made_good: List<MadeGood> = [],
-  movable: List<Movable> = [],
-  earmarks: List<Earmark> = [],
-  invoices_to_check: List<Int> = [],
-  is_estimate: Bool = false,
-}
-
-// The goods that were neither left off nor replaced.
-pub fn Settlement.open(self) -> Grains {
-  claim result == rules.open(self)
-
-  @sizes.grains(@problem.quantity, @problem.unit) - @made_good.sum(each => each.goods)
-}
-
-// In the unit that the problem was noted in.
-pub fn Settlement.quantity(self, goods: Grains) -> Thousandths {
-  @sizes.quantity(goods, @problem.unit)
-}
-
-// The credit that's due for the open goods, or none if that isn't known yet.
-pub fn Settlement.expected(self) -> Euros? {
-  claim (result?.units else 0) == rules.due(self)
-  claim (result is none) == rules.is_waiting(self)
-
-  // One of the lines may be for the replacement.
-  if @hold == :billed_twice { return none }
-  if @open() == 0 { return 0 }
-  if @hold is not none { return none }
-  whole = @value_of(@open(), @line else panic("goods that weren't charged are all left off"))
-  (some(_), some(cost)) = (@weighing, @cut) else return whole
-  min(whole, Euros.units(cost / 100_000))
-}
-
-// What its line charged for these goods.
-pub fn Settlement.value_of(self, goods: Grains, line: InvoiceLine) -> Euros {
-  weighing = @weighing else return billing.value_of(goods, @sizes, line)
-  weighing.value_of(goods, @sizes, line.unit_price)
-}
-
-// The goods that its line charged this amount for.
-fn Settlement.goods_costing(self, amount: Euros, line: InvoiceLine, rounding: Round) -> Grains {
-  if @weighing is some(weighing) {
-    return weighing.goods_worth(amount, @sizes, line.unit_price, rounding)
-  }
-
-  unit = @problem.unit
-  @sizes.grains(billing.quantity_worth(amount, unit, @sizes, line, rounding), unit)
-}
-
-// The open goods, in the unit that its line has a price for.
-pub fn Settlement.open_quantity(self, line: InvoiceLine) -> Thousandths {
-  weighing = @weighing else return @sizes.quantity(@open(), line.unit)
-  cost = @cut else return weighing.kilos_of(@open(), @sizes)
-  Thousandths.units(
-    cost.mul_div(1, line.unit_price.units, :half_up) else panic("it was charged for")
-  )
-}
-
-// How much of it the credit lines that weigh it count. While it's held, they wait.
-fn Settlement.weighed(self) -> Grains {
-  (some(weighing), none) = (@weighing, @hold) else return 0
-  Grains(min(weighing.credited(@sizes), @sizes.grains(@problem.quantity, @problem.unit)))
-}
-
-fn Settlement.is_weighed_by(self, line: CreditLine) -> Bool {
-  @weighing is some(weighing) and weighing.credits.has(line)
-}
-
-fn Settlement.is_weighed_by_average(self) -> Bool {
-  @weighing is some(weighing) and weighing.needs_average(@open(), @sizes)
-}
-
-// Whether a credit is due, or might be with another average or with the movable goods elsewhere.
-pub fn Settlement.may_be_credited(self) -> Bool {
-  @hold is none and @line is not none and (@open() > 0 or @is_estimate or not @movable.is_empty())
-}
-
-// The goods that are open, or would be if all the movable ones went elsewhere.
-pub fn Settlement.most_open(self) -> Grains { @open() + @movable.sum(each => each.goods) }
-
-// What its line charged for these goods, unless it's held. No more pieces can come open than a
-// counted line billed, and valuing the rest could overflow.
-pub fn Settlement.worth(self, goods: Grains) -> Euros {
-  (some(line), none) = (@line, @hold) else return 0
-  weighing = @weighing else return @value_of(goods, line)
-  @value_of(min(goods, @sizes.grains_in(weighing.pieces)), line)
-}
-
-// How much of the movable goods it could do without, and expect no more than `covered`.
-pub fn Settlement.spare_goods(self, covered: Euros) -> Grains {
-  line = @line else return 0
-  if @worth(@most_open()) <= covered { return @most_open() - @open() }
-
-  // All of a line's pieces may weigh more than a credit says that they do.
-  goods = @goods_costing(covered, line, :floor)
-  if @worth(goods) <= covered { max(goods - @open(), 0) } else { 0 }
-}
 
 // Returns a settlement for each problem. `planned` has the credit that problems are likely to get,
 // by their ids, and their goods are left open if there's a choice. So are pieces that a credit line

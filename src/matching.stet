@@ -3,9 +3,10 @@
 import ./allocation { Allocation, Amount, Link, Marks }
 import ./books { Books, CreditLine, Invoice, InvoiceLine, Problem, Product, Replacement }
 import ./cuts
-import ./goods { History, Prospect, Settlement }
+import ./goods { History, Prospect }
 import ./money { Euros }
 import ./rules
+import ./settlement { Settlement }
 import ./sums
 import ./units { Grains, Sizes }
 

@@ -5,8 +5,8 @@ import ./calendar { Days }
 import ./random_books { Draw }
 import ./matching
 import ./money { Credit }
-import ./goods
 import ./samples
+import ./settlement { Settlement }
 import ./units { Sizes }
 
 const supplier = Supplier { id: 1, name: "Primeurs Émile" }
@@ -32,7 +32,7 @@ test "a reminder's text asks for just what's still owed, and marks each estimate
   items = paragraphs.filter(each => each.starts_with("- "))
   expect items.size == owed.size
   for at, finding in owed {
-    goods.Settlement { problem, sizes, line: its_line, .. } = finding.settlement
+    Settlement { problem, sizes, line: its_line, .. } = finding.settlement
     line = its_line else panic("what's owed has a line")
     product = books.products.first_where(each => each.id == problem.product_id) else never
     fault = if problem.kind == :missing { "manque" } else { "refus" }

@@ -4,8 +4,8 @@ import time { Date }
 import ./books { Books, CreditLine, Invoice, InvoiceLine, Problem, Product, Replacement }
 import ./calendar { Days }
 import ./counts { Weighing }
-import ./goods { Settlement, Source }
 import ./matching { Finding, Matches, Unmatched }
+import ./settlement { Settlement, Source }
 import ./statement { Entry, Statement }
 import ./units { Sizes, Unit }
 

@@ -1,13 +1,13 @@
 // Presents what became of one supplier's promises.
 import format
 import json { Json }
-import ./books { Books, CreditLine, InvoiceLine, Problem, Replacement }
+import ./books { Books, InvoiceLine, Problem, Replacement }
 import ./calendar { Days }
 import ./counts
-import ./goods { MadeGood, Settlement }
 import ./matching { Finding }
 import ./money { Euros, UnitPrice }
 import ./rules
+import ./settlement { MadeGood, Settlement }
 import ./units { Thousandths, Unit }
 
 part proofs/statement
