@@ -43,7 +43,7 @@ pub fn billing_of(problem: Problem, invoices: [Invoice], lines: [InvoiceLine]) -
 
 // What the line charged for these goods. It's rounded down, so that a credit which adds up several
 // days before rounding never seems a cent short.
-pub fn value_of(goods: Grains, sizes: Sizes, line: InvoiceLine) -> Euros {
+pub fn euros_for(goods: Grains, sizes: Sizes, line: InvoiceLine) -> Euros {
   spec per_unit = sizes.grains(1, line.unit)
   claim result.units * 100 * per_unit <= goods * line.unit_price.units
   claim goods * line.unit_price.units < (result.units + 1) * 100 * per_unit
@@ -53,7 +53,7 @@ pub fn value_of(goods: Grains, sizes: Sizes, line: InvoiceLine) -> Euros {
 }
 
 // How much costs this amount at the line's price. The amount is at most a problem's value.
-pub fn quantity_worth(
+pub fn quantity_for(
   amount: Euros,
   unit: Unit,
   sizes: Sizes,

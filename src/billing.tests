@@ -12,10 +12,10 @@ test "a delivery's line is the one that charged for its day" {
 
 test "a piece of a crate is priced without rounding the quantity" {
   sizes = Sizes { pieces_per_crate: 12 }
-  expect value_of(sizes.grains(1, :piece), sizes, billed(1, 1, (1, :crate), 24)) == 2
+  expect euros_for(sizes.grains(1, :piece), sizes, billed(1, 1, (1, :crate), 24)) == 2
 }
 
 test "a part of a cent isn't claimed" {
   sizes = Sizes {}
-  expect value_of(sizes.grains(2.5, :kilo), sizes, billed(1, 1, (5, :kilo), 3.25)) == 8.12
+  expect euros_for(sizes.grains(2.5, :kilo), sizes, billed(1, 1, (5, :kilo), 3.25)) == 8.12
 }

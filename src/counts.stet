@@ -120,14 +120,14 @@ pub fn Weighing.cost_of(self, goods: Grains, sizes: Sizes, per_kilo: UnitPrice) 
 }
 
 // It's rounded down, like any other claim.
-pub fn Weighing.value_of(self, goods: Grains, sizes: Sizes, per_kilo: UnitPrice) -> Euros {
+pub fn Weighing.euros_for(self, goods: Grains, sizes: Sizes, per_kilo: UnitPrice) -> Euros {
   claim result.units == rules.due_by_weight(goods, self, per_kilo.units, sizes)
 
   Euros.units(Int(@cost_of(goods, sizes, per_kilo) / 100_000))
 }
 
 // The pieces that cost this amount, to a thousandth, but no more than the line billed.
-pub fn Weighing.goods_worth(
+pub fn Weighing.goods_for(
   self,
   amount: Euros,
   sizes: Sizes,

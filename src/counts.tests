@@ -91,7 +91,7 @@ test "no more pieces are claimed than a line billed, and no claim is for more th
   books = random_books.of_supplier(draw.books_with_pieces(), each(1, 2))
   all = matching.match_up(books).findings.map(each => each.settlement)
   for own in all {
-    (some(line), some(weighing), none) = (own.line, own.weighing, own.hold) else continue
+    (some(line), some(weighing), none) = (own.line, own.weighing, own.wait) else continue
     expect all.filter(each => each.line == line).sum(each => Int(each.open()))
       <= own.sizes.grains_in(weighing.pieces)
     expect (own.expected() else never).units * 100_000

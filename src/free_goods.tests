@@ -108,7 +108,7 @@ test "no problem is owed while one that waits has free goods that it could use" 
   for at, edit line in books.invoice_lines { line.invoice_id = at }
 
   findings = matching.match_up(books).findings
-  for waiting in findings.filter(each => each.settlement.hold is not none) {
+  for waiting in findings.filter(each => each.settlement.wait is not none) {
     for part in waiting.settlement.made_good {
       :free_line(at) = part.source else continue
       free = books.invoice_lines[at]

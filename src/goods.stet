@@ -10,7 +10,7 @@ import ./dealing { Deal, Room }
 import ./money { Euros }
 import ./rules { Paper }
 import ./settlement {
-  Earmark, Hold, MadeGood, Movable, Settlement, Source, have_same_goods, have_same_prices,
+  Earmark, MadeGood, Movable, Settlement, Source, Wait, have_same_goods, have_same_prices,
 }
 import ./units { Grains, Pieces, Quantity, Sizes, Unit }
 
@@ -38,7 +38,7 @@ pub data Prospect { open: Grains, written_off: Euros? = none, likely: Euros = 0,
 // Returns a settlement for each problem. `planned` has the credit that problems are likely to get,
 // by their ids, and their goods are left open if there's a choice. So are pieces that a credit line
 // weighs, even with no plan, since a plan is in money and theirs is at a weight of their own.
-// A problem that's held only gets the lumped goods that no other can use, or that another can
+// A problem that waits only gets the lumped goods that no other can use, or that another can
 // `spare`. That has every problem that's owed nothing, unless it's empty.
 pub fn settle(
   history: History,
@@ -113,7 +113,7 @@ fn priced(history: History, billings: [Billing], balances: [Balance?]) -> List<S
       } else {
         none
       },
-      hold: hold_of(billings[at], balances),
+      wait: wait_of(billings[at], balances),
     }
   })
 }
@@ -149,7 +149,7 @@ fn hand_out(edit settlements: List<Settlement>, offers: [Offer], links: [Link]) 
   }
 }
 
-// The open goods are shown in their line's unit too, even if they're held. A counted line weighs
+// The open goods are shown in their line's unit too, even if they wait. A counted line weighs
 // them as pieces.
 fn open_goods(settlements: [Settlement], lacking: [Goods]) -> List<Goods> {
   proved require lacking.size == settlements.size
@@ -210,7 +210,7 @@ fn offers_of(
   smaller + hidden + replaced + unnoted_goods(history, free_lines, unnoted)
 }
 
-fn hold_of(billing: Billing, balances: [Balance?]) -> Hold? {
+fn wait_of(billing: Billing, balances: [Balance?]) -> Wait? {
   match billing {
     :awaited => :awaiting_invoice
     :charged_twice => :billed_twice
@@ -943,7 +943,7 @@ fn find_hidden(
 
 // ## Who gets lumped goods
 
-// The problems that are held are left out, until the others have what they need.
+// The problems that wait are left out, until the others have what they need.
 fn deal_out(
   edit deal: Deal,
   settlements: [Settlement],
@@ -951,21 +951,21 @@ fn deal_out(
   planned: Map<Int, Prospect>,
   spare: Map<Int, Grains>,
 ) {
-  unheld = List<Amount>.filled_by(needs.size, at => if settlements[at].hold is none {
+  ready = List<Amount>.filled_by(needs.size, at => if settlements[at].wait is none {
     needs[at].grains
   } else {
     0
   })
 
-  deal.round(unheld)
+  deal.round(ready)
   rooms = room_for_credits(settlements, planned, cramped_of(settlements, needs, deal))
-  if not rooms.is_empty() { deal.round(unheld, rooms) }
-  if not spare.is_empty() { serve_the_held(edit deal, settlements, needs, spare) }
-  if settlements.any(each => each.hold is not none) { deal.round(needs.map(each => each.grains)) }
+  if not rooms.is_empty() { deal.round(ready, rooms) }
+  if not spare.is_empty() { serve_the_waiting(edit deal, settlements, needs, spare) }
+  if settlements.any(each => each.wait is not none) { deal.round(needs.map(each => each.grains)) }
 }
 
-// Moves spare goods to the problems that are held, unless one that's owed could use those goods.
-fn serve_the_held(
+// Moves spare goods to the problems that wait, unless one that's owed could use those goods.
+fn serve_the_waiting(
   edit deal: Deal,
   settlements: [Settlement],
   needs: [Goods],
@@ -973,7 +973,7 @@ fn serve_the_held(
 ) {
   var limits = deal.given(needs.size), rooms = List<Room>(), owed = Set<Size>()
   for need, each in settlements {
-    if each.hold is not none {
+    if each.wait is not none {
       limits[need] = needs[need].grains
     } else if spare.get(each.problem.id) is some(goods) {
       rooms.push(Room { need, goods })
@@ -984,7 +984,7 @@ fn serve_the_held(
 
   wanted = Set.of(deal.links.filter(link => owed.has(link.need)).map(link => link.offer))
   barred = positions(deal.links, link => {
-    wanted.has(link.offer) and settlements[link.need].hold is not none
+    wanted.has(link.offer) and settlements[link.need].wait is not none
   })
 
   deal.round(limits, rooms, Set.of(barred))
@@ -1014,10 +1014,10 @@ fn room_for_credits(
     kept = goods_written_off(written_off else 0, open, settlement, price)
     closed.push(room(kept, at))
     if pieces > kept { counted.push(room(pieces - kept, at)) }
-    paid = goods_worth(likely, open, settlement, price)
+    paid = goods_paid_by(likely, open, settlement, price)
     paid_for.push(room(max(paid - max(kept, pieces), 0), at))
-    hoped_for.push(room(settlement.goods_costing(spare, price, :floor), at))
-    if (written_off else likely) > settlement.value_of(open, price) or cramped.has(at) {
+    hoped_for.push(room(settlement.goods_for(spare, price, :floor), at))
+    if (written_off else likely) > settlement.euros_for(open, price) or cramped.has(at) {
       rest.push(room(sizes.grains(problem.quantity, problem.unit), at))
     }
   }
@@ -1042,17 +1042,22 @@ fn goods_written_off(
   settlement: Settlement,
   price: InvoiceLine,
 ) -> Grains {
-  if amount < settlement.value_of(open, price) {
-    return min(settlement.goods_costing(amount, price, :floor), open)
+  if amount < settlement.euros_for(open, price) {
+    return min(settlement.goods_for(amount, price, :floor), open)
   }
 
-  goods_worth(amount, open, settlement, price)
+  goods_paid_by(amount, open, settlement, price)
 }
 
 // This is rounded up, but not past the `open` goods if those are worth enough.
-fn goods_worth(amount: Euros, open: Grains, settlement: Settlement, price: InvoiceLine) -> Grains {
-  goods = settlement.goods_costing(amount, price, :ceiling)
-  if amount <= settlement.value_of(open, price) { min(goods, open) } else { goods }
+fn goods_paid_by(
+  amount: Euros,
+  open: Grains,
+  settlement: Settlement,
+  price: InvoiceLine,
+) -> Grains {
+  goods = settlement.goods_for(amount, price, :ceiling)
+  if amount <= settlement.euros_for(open, price) { min(goods, open) } else { goods }
 }
 
 // Splits each credit line that has a quantity among the open goods that it covers. One that weighs

@@ -30,7 +30,7 @@ fn claims(
   lines: [InvoiceLine],
   replacements: [Replacement] = [],
 ) -> List<Euros> {
-  settled(problems, lines, replacements).map(each => each.expected() else panic("it's held"))
+  settled(problems, lines, replacements).map(each => each.expected() else panic("it waits"))
 }
 
 test "only what was billed and not received is claimed" {
@@ -59,17 +59,17 @@ test "a shortage and a refusal share one order" {
   expect claims([monday(), refusal], [billed(4, 4, (24, :kilo), 1)]) == [12, 0]
 }
 
-fn hold_on(problem: Problem, lines: [InvoiceLine]) -> Hold? {
+fn wait_on(problem: Problem, lines: [InvoiceLine]) -> Wait? {
   only = settled([problem], lines)[0]
   expect only.expected() is none
-  only.hold
+  only.wait
 }
 
 test "nothing is claimed until the invoice can be read" {
-  expect hold_on(short(40, (1, :kilo), of: (2, :kilo)), []) == :awaiting_invoice
-  expect hold_on(monday(), [billed(4, 5, (60, :kilo), 1)]) == :needs_ordered_total
+  expect wait_on(short(40, (1, :kilo), of: (2, :kilo)), []) == :awaiting_invoice
+  expect wait_on(monday(), [billed(4, 5, (60, :kilo), 1)]) == :needs_ordered_total
   halves = [billed(4, 4, (15, :kilo), 1), billed(4, 4, (15, :kilo), 2)]
-  expect hold_on(monday(), halves) == :billed_twice
+  expect wait_on(monday(), halves) == :billed_twice
 }
 
 test "a line for several days is compared with their whole order" {

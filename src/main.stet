@@ -1,5 +1,5 @@
 // Tracks the credits that a bistro's suppliers owe it for missing and refused goods. NOTES.md lists
-// the rules that must always hold, and README.md says what checks each of them.
+// the rules that must always wait, and README.md says what checks each of them.
 
 import cores
 import keys

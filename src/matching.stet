@@ -389,7 +389,7 @@ fn movable_cents(settlements: [Settlement]) -> (List<Amount>, List<Link>) {
     for movable in each.movable {
       offer = offer_positions.get_or_insert((each.problem.product_id, movable.offer), offers.size)
       offers.grow_to(offer + 1, 0)
-      amount = each.worth(movable.goods).units
+      amount = each.due_if_open(movable.goods).units
       offers[offer] += amount
       links.push(Link { offer, need, amount })
     }
@@ -402,7 +402,7 @@ fn plan_credits(lines: [CreditLine], drafts: [Settlement]) -> Plan {
   var (offers, links) = movable_cents(drafts)
 
   // Each part is rounded by itself, so that what's lacking at first is just what's due.
-  var needs = drafts.map(draft => Amount(draft.worth(draft.open()).units))
+  var needs = drafts.map(draft => Amount(draft.due_if_open(draft.open()).units))
   for link in links { needs[link.need] += link.amount }
 
   first_credit = offers.size
@@ -419,7 +419,7 @@ fn plan_credits(lines: [CreditLine], drafts: [Settlement]) -> Plan {
 
     // If it was still waiting then, it gave up all that it turned out to be due.
     expected =
-      draft.problem.expected_at_write_off else (draft.expected() else panic("it isn't held"))
+      draft.problem.expected_at_write_off else (draft.expected() else panic("it doesn't wait"))
     written_off = min(expected, Euros.units(needs[need]))
     credits[draft.problem.id] = Prospect { open: draft.open(), written_off }
   }
@@ -462,8 +462,8 @@ fn spare_goods(matches: Matches, plan: Plan) -> Map<Int, Grains> {
 
   unused = unused_credit(matches)
   for at, finding in matches.findings {
-    Settlement { problem, hold, .. } = finding.settlement
-    if hold is not none or (finding.unpaid() != 0 and not problem.is_written_off) { continue }
+    Settlement { problem, wait, .. } = finding.settlement
+    if wait is not none or (finding.unpaid() != 0 and not problem.is_written_off) { continue }
     written_off = plan.credits.get(problem.id)?.written_off else 0
     covered = max(finding.credited() + unused[at], written_off)
     spare[problem.id] = finding.settlement.spare_goods(covered)
@@ -473,7 +473,7 @@ fn spare_goods(matches: Matches, plan: Plan) -> Map<Int, Grains> {
 }
 
 fn waits_for_goods(settlement: Settlement) -> Bool {
-  settlement.hold is not none and settlement.open() > 0 and not settlement.movable.is_empty()
+  settlement.wait is not none and settlement.open() > 0 and not settlement.movable.is_empty()
 }
 
 // The unmatched credit that each problem could use, if its goods went on to one that waits. That
@@ -487,7 +487,7 @@ fn unused_credit(matches: Matches) -> List<Euros> {
       if waits_for_goods(each) {
         all_goods
       } else {
-        (each.worth(each.most_open()) - each.worth(each.open())).units
+        (each.due_if_open(each.most_open()) - each.due_if_open(each.open())).units
       }
     )
   )

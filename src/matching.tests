@@ -27,7 +27,7 @@ fn week() -> Books {
 // What's unpaid for each problem, and what's left of the credits.
 fn after(credit_lines: [CreditLine], books: Books = week()) -> (List<Euros>, Euros) {
   matches = match_up(Books { ..books, credit_lines })
-  unpaid = matches.findings.map(finding => finding.unpaid() else panic("it's held"))
+  unpaid = matches.findings.map(finding => finding.unpaid() else panic("it waits"))
   (unpaid, matches.unmatched.sum(each => each.amount))
 }
 

@@ -35,7 +35,7 @@ pub spec fn is_its_line(line: InvoiceLine, problem: Problem) -> Bool {
     and is_during(problem.day, line.days)
 }
 
-// It has a line if just one charged for its product on its day. It's only held for a true reason.
+// It has a line if just one charged for its product on its day. It only waits for a true reason.
 pub spec fn has_its_line(
   settlement: Settlement,
   lines: [InvoiceLine],
@@ -43,18 +43,18 @@ pub spec fn has_its_line(
 ) -> Bool {
   problem = settlement.problem
   count = lines.count(line => is_its_line(line, problem))
-  match (settlement.line, settlement.hold) {
-    (some(line), hold) => count == 1
+  match (settlement.line, settlement.wait) {
+    (some(line), wait) => count == 1
       and lines.has(line)
       and is_its_line(line, problem)
-      and (hold is none
-        or (hold == :needs_ordered_total
+      and (wait is none
+        or (wait == :needs_ordered_total
           and line.ordered is none
           and line.days.first != line.days.last))
     (none, some(:billed_twice)) => count > 1
     (none, some(:needs_ordered_total)) => false
-    (none, hold) =>
-      count == 0 and (hold is none) == invoices.any(each => is_during(problem.day, each.days))
+    (none, wait) =>
+      count == 0 and (wait is none) == invoices.any(each => is_during(problem.day, each.days))
   }
 }
 
@@ -70,14 +70,15 @@ pub spec fn open(settlement: Settlement) -> Int {
   sizes.grains(problem.quantity, problem.unit) - made_good.sum(each => each.goods)
 }
 
-pub spec fn is_waiting(settlement: Settlement) -> Bool {
-  settlement.hold == :billed_twice or (settlement.hold is not none and open(settlement) > 0)
+// A problem that waits still gets a figure if nothing of it is open, unless it was billed twice.
+pub spec fn has_no_figure_yet(settlement: Settlement) -> Bool {
+  settlement.wait == :billed_twice or (settlement.wait is not none and open(settlement) > 0)
 }
 
-// The whole cents that the open goods cost at the settlement's line, unless it's held or cut.
+// The whole cents that the open goods cost at the settlement's line, unless it waits or is cut.
 pub spec fn due(settlement: Settlement) -> Int {
   line = settlement.line else return 0
-  if settlement.hold is not none { return 0 }
+  if settlement.wait is not none { return 0 }
   if settlement.weighing is some(weighing) {
     whole = due_by_weight(open(settlement), weighing, line.unit_price.units, settlement.sizes)
     return if settlement.cut is some(cost) { min(cost / 100_000, whole) } else { whole }
@@ -436,7 +437,7 @@ pub spec fn keeps_goods_out(
 ) -> Bool {
   Settlement { problem, sizes, .. } = settlement
   if open(settlement) == 0 { return true }
-  (if settlement.line is some(line) and settlement.hold is none {
+  (if settlement.line is some(line) and settlement.wait is none {
     taken_off(:charged(line), all) >= left_off(line, problem, problems, sizes)
   })
     and (every each in replacements {
@@ -713,7 +714,7 @@ pub spec fn is_compared_with(
   unit == problem.unit
     or (settlement.line is some(line)
       and (unit == billed_unit(line, problems, sizes)
-        or (settlement.hold is none and is_in_order_of(line, unit, problems, lines))))
+        or (settlement.wait is none and is_in_order_of(line, unit, problems, lines))))
     or (any each in replacements { is_for(:noted(each), problem) and unit == each.unit })
     or any line in lines {
       is_for(:free(line), problem) and unit == free_unit(line, problems, replacements, sizes)
@@ -786,13 +787,13 @@ pub spec fn owed(finding: Finding) -> Int {
 }
 
 pub spec fn shows(entry: Entry, finding: Finding) -> Bool {
-  Settlement { problem, line, hold, invoices_to_check, .. } = finding.settlement
-  waits = is_waiting(finding.settlement)
-  is_met = not waits and credited(finding) == due(finding.settlement)
+  Settlement { problem, line, wait, invoices_to_check, .. } = finding.settlement
+  is_unknown = has_no_figure_yet(finding.settlement)
+  is_met = not is_unknown and credited(finding) == due(finding.settlement)
   entry.problem.value == problem
     and entry.charged?.unit_price == line?.unit_price
     and entry.charged?.unit == line?.unit
-    and (entry.expected is none) == waits
+    and (entry.expected is none) == is_unknown
     and (entry.expected?.units else 0) == due(finding.settlement)
     and entry.credited.units == credited(finding)
     and entry.owed.units == owed(finding)
@@ -800,7 +801,7 @@ pub spec fn shows(entry: Entry, finding: Finding) -> Bool {
     and (entry.status == :settled) == (is_met and invoices_to_check.is_empty())
     and (entry.status == :replacement_unchecked) == (is_met and not invoices_to_check.is_empty())
     and entry.invoices_to_check.size == invoices_to_check.size
-    and (if hold == :billed_twice {
+    and (if wait == :billed_twice {
       entry.status == if problem.is_written_off { :written_off } else { :billed_twice }
     })
     and (every each in entry.matches {

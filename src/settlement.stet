@@ -12,8 +12,9 @@ pub type Source = left_off(invoice_id: Int) | replacement(id: Int) | free_line(i
 
 pub data MadeGood { source: Source, goods: Grains }
 
-// Why it can't yet be told how much was left off, or at what price.
-pub type Hold = awaiting_invoice | needs_ordered_total | billed_twice
+// Why a problem waits. Until that's mended, it can't be told how much was left off, or at what
+// price.
+pub type Wait = awaiting_invoice | needs_ordered_total | billed_twice
 
 // The part of a credit line that its quantity says is for a problem. `line` is its position.
 pub data Earmark { line: Size, amount: Euros }
@@ -30,7 +31,7 @@ pub data Settlement {
   sizes: Sizes,
   line: InvoiceLine?,
   weighing: Weighing?,
-  hold: Hold?,
+  wait: Wait?,
   cut: Cost? = none,
   made_good: List<MadeGood> = [],
   movable: List<Movable> = [],
@@ -39,6 +40,10 @@ pub data Settlement {
   is_estimate: Bool = false,
 }
 
+pub fn Settlement.waits(self) -> Bool { @wait is not none }
+
+// ## Its goods
+
 // The goods that were neither left off nor replaced.
 pub fn Settlement.open(self) -> Grains {
   claim result == rules.open(self)
@@ -46,39 +51,12 @@ pub fn Settlement.open(self) -> Grains {
   @sizes.grains(@problem.quantity, @problem.unit) - @made_good.sum(each => each.goods)
 }
 
+// The goods that are open, or would be if all the movable ones went elsewhere.
+pub fn Settlement.most_open(self) -> Grains { @open() + @movable.sum(each => each.goods) }
+
 // In the unit that the problem was noted in.
 pub fn Settlement.quantity(self, goods: Grains) -> Thousandths {
   @sizes.quantity(goods, @problem.unit)
-}
-
-// The credit that's due for the open goods, or none if that isn't known yet.
-pub fn Settlement.expected(self) -> Euros? {
-  claim (result?.units else 0) == rules.due(self)
-  claim (result is none) == rules.is_waiting(self)
-
-  // One of the lines may be for the replacement.
-  if @hold == :billed_twice { return none }
-  if @open() == 0 { return 0 }
-  if @hold is not none { return none }
-  whole = @value_of(@open(), @line else panic("goods that weren't charged are all left off"))
-  (some(_), some(cost)) = (@weighing, @cut) else return whole
-  min(whole, Euros.units(cost / 100_000))
-}
-
-// What its line charged for these goods.
-pub fn Settlement.value_of(self, goods: Grains, line: InvoiceLine) -> Euros {
-  weighing = @weighing else return billing.value_of(goods, @sizes, line)
-  weighing.value_of(goods, @sizes, line.unit_price)
-}
-
-// The goods that its line charged this amount for.
-pub fn Settlement.goods_costing(self, amount: Euros, line: InvoiceLine, rounding: Round) -> Grains {
-  if @weighing is some(weighing) {
-    return weighing.goods_worth(amount, @sizes, line.unit_price, rounding)
-  }
-
-  unit = @problem.unit
-  @sizes.grains(billing.quantity_worth(amount, unit, @sizes, line, rounding), unit)
 }
 
 // The open goods, in the unit that its line has a price for.
@@ -90,9 +68,9 @@ pub fn Settlement.open_quantity(self, line: InvoiceLine) -> Thousandths {
   )
 }
 
-// How much of it the credit lines that weigh it count. While it's held, they wait.
+// How much of it the credit lines that weigh it count. While it waits, so do they.
 pub fn Settlement.weighed(self) -> Grains {
-  (some(weighing), none) = (@weighing, @hold) else return 0
+  (some(weighing), none) = (@weighing, @wait) else return 0
   Grains(min(weighing.credited(@sizes), @sizes.grains(@problem.quantity, @problem.unit)))
 }
 
@@ -104,28 +82,57 @@ pub fn Settlement.is_weighed_by_average(self) -> Bool {
   @weighing is some(weighing) and weighing.needs_average(@open(), @sizes)
 }
 
-// Whether a credit is due, or might be with another average or with the movable goods elsewhere.
-pub fn Settlement.may_be_credited(self) -> Bool {
-  @hold is none and @line is not none and (@open() > 0 or @is_estimate or not @movable.is_empty())
+// ## What they're worth
+// `euros_for` and `goods_for` only convert, each way, at the price of its line. `expected` is the
+// claim as it stands, and `due_if_open` is for trying out others.
+
+pub fn Settlement.euros_for(self, goods: Grains, line: InvoiceLine) -> Euros {
+  weighing = @weighing else return billing.euros_for(goods, @sizes, line)
+  weighing.euros_for(goods, @sizes, line.unit_price)
 }
 
-// The goods that are open, or would be if all the movable ones went elsewhere.
-pub fn Settlement.most_open(self) -> Grains { @open() + @movable.sum(each => each.goods) }
+pub fn Settlement.goods_for(self, euros: Euros, line: InvoiceLine, rounding: Round) -> Grains {
+  if @weighing is some(weighing) {
+    return weighing.goods_for(euros, @sizes, line.unit_price, rounding)
+  }
 
-// What its line charged for these goods, unless it's held. No more pieces can come open than a
-// counted line billed, and valuing the rest could overflow.
-pub fn Settlement.worth(self, goods: Grains) -> Euros {
-  (some(line), none) = (@line, @hold) else return 0
-  weighing = @weighing else return @value_of(goods, line)
-  @value_of(min(goods, @sizes.grains_in(weighing.pieces)), line)
+  unit = @problem.unit
+  @sizes.grains(billing.quantity_for(euros, unit, @sizes, line, rounding), unit)
+}
+
+// The credit that's due for the open goods, or none if that isn't known yet.
+pub fn Settlement.expected(self) -> Euros? {
+  claim (result?.units else 0) == rules.due(self)
+  claim (result is none) == rules.has_no_figure_yet(self)
+
+  // One of the lines may be for the replacement.
+  if @wait == :billed_twice { return none }
+  if @open() == 0 { return 0 }
+  if @waits() { return none }
+  whole = @euros_for(@open(), @line else panic("goods that weren't charged are all left off"))
+  (some(_), some(cost)) = (@weighing, @cut) else return whole
+  min(whole, Euros.units(cost / 100_000))
+}
+
+// What would be due, before any cut, if these were its open goods. It's nothing while it waits. No
+// more pieces can come open than a counted line billed, and pricing the rest could overflow.
+pub fn Settlement.due_if_open(self, goods: Grains) -> Euros {
+  (some(line), none) = (@line, @wait) else return 0
+  weighing = @weighing else return @euros_for(goods, line)
+  @euros_for(min(goods, @sizes.grains_in(weighing.pieces)), line)
+}
+
+// Whether a credit is due, or might be with another average or with the movable goods elsewhere.
+pub fn Settlement.may_be_credited(self) -> Bool {
+  not @waits() and @line is not none and (@open() > 0 or @is_estimate or not @movable.is_empty())
 }
 
 // How much of the movable goods it could do without, and expect no more than `covered`.
 pub fn Settlement.spare_goods(self, covered: Euros) -> Grains {
   line = @line else return 0
-  if @worth(@most_open()) <= covered { return @most_open() - @open() }
+  if @due_if_open(@most_open()) <= covered { return @most_open() - @open() }
 
   // All of a line's pieces may weigh more than a credit says that they do.
-  goods = @goods_costing(covered, line, :floor)
-  if @worth(goods) <= covered { max(goods - @open(), 0) } else { 0 }
+  goods = @goods_for(covered, line, :floor)
+  if @due_if_open(goods) <= covered { max(goods - @open(), 0) } else { 0 }
 }

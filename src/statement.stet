@@ -156,14 +156,14 @@ fn entry(finding: Finding, replacements: [Replacement], names: Names) -> Entry {
 
 // Returns a problem's status, and what the supplier is asked for.
 fn standing(unpaid: Euros?, settlement: Settlement) -> (Status, Euros) {
-  Settlement { problem, hold, invoices_to_check, .. } = settlement
+  Settlement { problem, wait, invoices_to_check, .. } = settlement
   if unpaid == 0 {
     return (if invoices_to_check.is_empty() { :settled } else { :replacement_unchecked }, 0)
   }
 
   if problem.is_written_off { return (:written_off, 0) }
   if unpaid is some(amount) { return (:owed, amount) }
-  match hold else panic("only a hold leaves the amount unknown") {
+  match wait else panic("only a wait leaves the amount unknown") {
     :awaiting_invoice => (:awaiting_invoice, 0)
     :needs_ordered_total => (:needs_ordered_total, 0)
     :billed_twice => (:billed_twice, 0)

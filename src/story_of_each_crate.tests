@@ -289,7 +289,7 @@ fn outcome(stories: [Story], layout: Layout) -> Outcome {
   }
 
   Outcome {
-    unpaid: matches.findings.sum(each => each.unpaid() else panic("nothing is held")),
+    unpaid: matches.findings.sum(each => each.unpaid() else panic("nothing waits")),
     unmatched: matches.unmatched.sum(each => each.amount),
     splits,
   }

@@ -9,8 +9,8 @@ pub proof fn values_ignore_the_average(
   one: Sizes,
   other: Sizes,
 ) {
-  claim weighing.value_of(one.grains(pieces, :piece), one, per_kilo)
-    == weighing.value_of(other.grains(pieces, :piece), other, per_kilo)
+  claim weighing.euros_for(one.grains(pieces, :piece), one, per_kilo)
+    == weighing.euros_for(other.grains(pieces, :piece), other, per_kilo)
 
   the_scale_cancels(weighing, pieces.units, per_kilo.units, one)
   the_scale_cancels(weighing, pieces.units, per_kilo.units, other)

@@ -123,7 +123,7 @@ spec fn is_read_from(
       and at < history.lines.size
       and at < balances.size
       and history.lines[at] == line
-      and (settlement.hold is not none or balances[at] is not none)
+      and (settlement.wait is not none or balances[at] is not none)
   }
 }
 
@@ -591,7 +591,7 @@ proof fn offers_are_taken_off(
   )
 
   if rules.open(own) == 0 { return }
-  if own.line is some(line) and own.hold is none {
+  if own.line is some(line) and own.wait is none {
     is_taken_off(
       :charged(line),
       rules.left_off(line, own.problem, history.problems, own.sizes),

@@ -7,7 +7,7 @@ pub spec fn have_same_prices(a: [Settlement], b: [Settlement]) -> Bool {
       and each.sizes == b[at].sizes
       and each.line == b[at].line
       and each.weighing == b[at].weighing
-      and each.hold == b[at].hold
+      and each.wait == b[at].wait
       and each.cut == b[at].cut
   }
 }
