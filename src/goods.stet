@@ -1,34 +1,31 @@
 // Finds how much of each problem with one product was left off an invoice or replaced for free.
 // Only the rest can be claimed.
 import time { Date }
-import ./allocation { Amount, Link, Marks, Rate, Rates }
+import ./allocation { Amount, Link }
 import ./billing { Billing }
-import ./books { CreditLine, Invoice, InvoiceLine, Problem, Replacement }
+import ./books { CreditLine, InvoiceLine, Problem, Replacement }
 import ./calendar { Days }
 import ./counts
 import ./dealing { Deal, Room }
+import ./goods/history {
+  History, Offer, billed_goods, is_of_one_product, is_offer_for, is_untouched, shortfalls,
+  spare_the_untouched,
+}
+import ./goods/sharing {
+  Goods, Measures, Portion, Shared, carries, given_by, given_from, given_to, is_shared,
+  passes_units_on, positions,
+}
 import ./money { Euros }
 import ./rules { Paper }
 import ./settlement {
-  Earmark, MadeGood, Movable, Settlement, Source, Wait, have_same_goods, have_same_prices,
+  Earmark, MadeGood, Movable, Settlement, Wait, have_same_goods, have_same_prices,
 }
-import ./units { Grains, Pieces, Quantity, Sizes, Unit }
+import ./units { Grains, Sizes, Unit }
 
 part proofs/goods
 
 // Free goods that nobody noted at the door make up for problems of up to this many days before.
 const free_goods_reach = 14
-
-// What's been entered about one product. Its problems are in order of their days, and the credit
-// lines, which may be for other products too, in the order that they choose.
-pub data History {
-  sizes: Sizes,
-  problems: [Problem],
-  replacements: [Replacement],
-  invoices: [Invoice],
-  lines: [InvoiceLine],
-  credit_lines: [CreditLine],
-}
 
 // The credit that a problem is likely to get, and any more that covers it and has no other use.
 // `written_off` is what was expected when it was written off. None of those is more than the
@@ -58,10 +55,10 @@ pub fn settle(
   offers = offers_of(history, billings, balances, free_lines, invoiced)
   portions = offers.map(offer => offer.portion)
   needs = shortfalls(history)
-  links = links_of(portions, needs)
-  var deal = new_deal(links, portions, needs)
+  links = sharing.links_of(portions, needs)
+  var deal = sharing.new_deal(links, portions, needs)
   deal_out(edit deal, settlements, needs, planned, spare)
-  shared = follow(deal, links, portions, needs)
+  shared = sharing.follow(deal, links, portions, needs)
   hand_out(edit settlements, offers, shared.links)
 
   spec handed_out = settlements
@@ -221,50 +218,8 @@ fn wait_of(billing: Billing, balances: [Balance?]) -> Wait? {
 
 // ## Sharing goods
 
-// `units` has the unit of every quantity that this one was worked out from. Goods that have
-// `measures` are part of a free line, and their `grains` are by the smaller of those.
-data Goods { grains: Amount, units: Set<Unit> = Set(), measures: Measures? = none }
-
-// What a whole free line counts for against kilos, and against other units.
-data Measures { weight: Grains, count: Grains }
-
-// They never make up for more than this.
-fn Goods.most(self) -> Amount {
-  both = @measures else return @grains
-  max(@grains, max(both.weight, both.count))
-}
-
-fn Goods.rate_for(self, need: Goods) -> Rate? {
-  Measures { weight, count } = try @measures
-  Rate { gives: if need.units.has(:kilo) { weight } else { count }, per: min(weight, count) }
-}
-
-// Whether they're the very quantity that's needed.
-fn Goods.are_just(self, need: Goods) -> Bool {
-  rate = @rate_for(need) else return @grains == need.grains
-  @grains.mul_div(rate.gives, rate.per, :half_up) == need.grains
-}
-
-fn Goods.of(sizes: Sizes, quantity: Quantity, unit: Unit) -> Goods {
-  Goods { grains: sizes.grains(quantity, unit), units: Set.of([unit]) }
-}
-
-fn Goods.counted(sizes: Sizes, pieces: Pieces) -> Goods {
-  Goods { grains: sizes.grains_in(pieces), units: Set.of([Unit.piece]) }
-}
-
-// A counted line is judged as if it had billed its pieces.
-fn Goods.on(line: InvoiceLine, history: History) -> Goods {
-  claim result.grains == rules.billed(line, history.problems, history.sizes)
-
-  sizes = history.sizes
-  pieces = counts.pieces_of(line, history.problems, sizes)
-    else return Goods.of(sizes, line.quantity, line.unit)
-  Goods.counted(sizes, pieces)
-}
-
 // A counted free line goes by its weight against kilos, and by its pieces against other units.
-fn Goods.free_on(line: InvoiceLine, history: History) -> Goods {
+fn free_goods_on(line: InvoiceLine, history: History) -> Goods {
   claim result.grains == free_range(line, history).0
     and result.most() == free_range(line, history).1
   claim result.units.has(free_unit(line, history))
@@ -288,113 +243,6 @@ fn meets(line: InvoiceLine, in_kilos: Bool, history: History) -> Bool {
   History { problems, replacements, .. } = history
   problems.any(each => (each.unit == :kilo) == in_kilos and may_make_up_for(line.days, each))
     or replacements.any(each => (each.unit == :kilo) == in_kilos and line.days.has(each.day))
-}
-
-fn shortfalls(history: History) -> List<Goods> {
-  history.problems.map(each => Goods.of(history.sizes, each.quantity, each.unit))
-}
-
-// Goods, and the positions of the needs that they may go to, with the likeliest first.
-data Portion { goods: Goods, takers: List<Size> }
-
-data Offer { source: Source, portion: Portion }
-
-data Shared { links: List<Link>, left: List<Goods>, lacking: List<Goods> }
-
-fn share(portions: [Portion], needs: [Goods]) -> Shared {
-  claim is_shared(result, portions, needs)
-  claim passes_units_on(result, portions, needs)
-
-  (links, offers) = (links_of(portions, needs), portions.map(portion => portion.goods))
-  if offers.all(each => each.measures is none) { return share_along(links, offers, needs) }
-  var deal = new_deal(links, portions, needs)
-  deal.round(needs.map(each => each.grains))
-  follow(deal, links, portions, needs)
-}
-
-fn new_deal(links: [Link], portions: [Portion], needs: [Goods]) -> Deal {
-  var rates: Rates = Map()
-  for link in links {
-    rates[(link.offer, link.need)] =
-      portions[link.offer].goods.rate_for(needs[link.need]) else continue
-  }
-
-  Deal { links, left: portions.map(each => each.goods.grains), rates }
-}
-
-// Shares the portions as they were dealt. The claims hold whatever the deal says.
-fn follow(deal: Deal, links: [Link], portions: [Portion], needs: [Goods]) -> Shared {
-  proved require are_links_of(links, portions)
-  claim is_shared(result, portions, needs)
-  claim passes_units_on(result, portions, needs)
-
-  totals = deal.totals()
-  dealt = List.filled_by(links.size, at => Link { ..links[at], amount: deal.links[at].amount })
-  offers = List.filled_by(portions.size, at => {
-    goods = portions[at].goods
-    Goods { ..goods, grains: totals[at].clamp(goods.grains, goods.most()) }
-  })
-
-  share_along(dealt, offers, needs)
-}
-
-fn links_of(portions: [Portion], needs: [Goods]) -> List<Link> {
-  claim are_links_of(result, portions)
-
-  var links = List<Link>()
-  for offer, portion in portions {
-    // The very same quantity is likelier still.
-    takers = portion.takers.sorted_by(at => not portion.goods.are_just(needs[at]))
-    links.append(takers.map(need => Link { offer, need }))
-  }
-
-  links
-}
-
-fn share_along(links: [Link], offers: [Goods], needs: [Goods]) -> Shared {
-  claim is_shared_along(result, links, offers, needs)
-  claim every at, offer in offers {
-    every unit in offer.units { result.left[at].units.has(unit) }
-  }
-
-  claim every at, need in needs {
-    every unit in need.units { result.lacking[at].units.has(unit) }
-  }
-
-  claim every link in links {
-    identical(result.left[link.offer].units, result.lacking[link.need].units)
-  }
-
-  given =
-    allocation.allocate(offers.map(each => each.grains), needs.map(each => each.grains), links)
-  marks = allocation.spread(
-    Marks { offers: offers.map(each => each.units), needs: needs.map(each => each.units) },
-    links,
-  )
-  Shared {
-    links: given.links,
-    left: List.filled_by(offers.size, at => Goods {
-      ..offers[at],
-      grains: given.left[at],
-      units: marks.offers[at],
-    }),
-    lacking: List.filled_by(needs.size, at => Goods {
-      grains: given.lacking[at],
-      units: marks.needs[at],
-    }),
-  }
-}
-
-fn positions<T>(items: [T], is_wanted: fn(T) -> Bool) -> List<Size> {
-  claim every at: Size { result.has(at) == (at < items.size and is_wanted(items[at])) }
-  claim every at in 1..result.size { result[at - 1] < result[at] }
-
-  var found = List<Size>()
-  for at, item in items {
-    if is_wanted(item) { found.push(at) }
-  }
-
-  found
 }
 
 // ## Smaller invoices
@@ -427,7 +275,7 @@ fn balance_of(history: History, billings: [Billing], at: Size) -> Balance? {
   }
 
   prove problems.all(each => rules.is_during(each.day, line.days))
-  billed = Goods.on(line, history)
+  billed = billed_goods(line, history)
   used = units_of(line, billed, problems)
   prove every need, each in history.problems {
     if rules.is_only_on(line, each, history.lines) { problems.has(each) }
@@ -590,7 +438,7 @@ fn find_on_invoices(history: History, balances: [Balance?], free_lines: [Invoice
 
   (sizes, replacements) = (history.sizes, history.replacements)
   listed = free_lines.map(line => Portion {
-    goods: Goods.free_on(line, history),
+    goods: free_goods_on(line, history),
     takers: brought_on(line.days, replacements),
   })
 
@@ -604,7 +452,7 @@ fn find_on_invoices(history: History, balances: [Balance?], free_lines: [Invoice
 
   brought = replacements.map(each => Goods.of(sizes, each.quantity, each.unit))
   portions = listed + extras
-  shared = share(portions, brought)
+  shared = sharing.share(portions, brought)
   var free = shared.lacking, billed = List<Link>()
   for at, link in shared.links {
     invariant free.size == replacements.size and every need, each in free {
@@ -690,11 +538,11 @@ fn kept_unnoted(history: History, free_lines: [InvoiceLine], units: [Set<Unit>])
   }
 
   portions = List.filled_by(free_lines.size, at => Portion {
-    goods: Goods { ..Goods.free_on(free_lines[at], history), units: units[at] },
+    goods: Goods { ..free_goods_on(free_lines[at], history), units: units[at] },
     takers: positions(notes, each => free_lines[at].days.has(each.day)),
   })
 
-  shared = share(portions, notes.map(each => each.goods))
+  shared = sharing.share(portions, notes.map(each => each.goods))
   prove every at, line in free_lines {
     given_by(at, shared.links) <= noted_during(line.days, notes)
   } by {
@@ -713,7 +561,7 @@ fn sent_back(history: History, free_lines: [InvoiceLine]) -> List<DoorNote> {
   }
 
   History { sizes, problems, lines, .. } = history
-  held = free_lines.map(line => (line.days, i128(Goods.on(line, history).grains)))
+  held = free_lines.map(line => (line.days, i128(billed_goods(line, history).grains)))
   var notes = List<DoorNote>()
   for at, problem in problems {
     invariant every days: Days {
@@ -914,7 +762,7 @@ fn find_hidden(
 
   var needs = shortfalls(history)
   portions = (hidden + left_off + replaced).map(offer => offer.portion)
-  var links = links_of(portions, needs), in_bills = List<Size>()
+  var links = sharing.links_of(portions, needs), in_bills = List<Size>()
   for each in suspects {
     for offer in each.offers {
       in_bills.push(links.size)
@@ -932,7 +780,7 @@ fn find_hidden(
     needs.push(Goods { grains: each.offers.sum(offer => offer.portion.goods.grains) })
   }
 
-  trial = share_along(links, portions.map(portion => portion.goods), needs)
+  trial = sharing.share_along(links, portions.map(portion => portion.goods), needs)
   for at, edit offer in hidden {
     offer.portion.goods.grains -= trial.links[in_bills[at]].amount
     offer.portion.goods.units = trial.left[at].units
@@ -1093,7 +941,7 @@ fn earmark_credits(history: History, edit settlements: List<Settlement>, open: [
     portions.push(Portion { goods, takers })
   }
 
-  shared = share(portions, open)
+  shared = sharing.share(portions, open)
   for link in shared.links {
     // Earmarks change no goods.
     invariant have_same_goods(settlements, old settlements)

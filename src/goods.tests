@@ -1,4 +1,7 @@
+import ./books { InvoiceLine, Problem, Replacement }
+import ./money { Euros }
 import ./samples { Count, Measure, Some, billed, counted, invoice, refused, replaced, short, whole }
+import ./units { Quantity, Sizes, Thousandths, Unit }
 
 const crates_of_six_kilos = Sizes { kilos_per_crate: 6, average_piece_kilos: 1.2 }
 
@@ -188,7 +191,7 @@ test "an estimate claims no more than its delivery was billed, even on a line fo
   expect claims([problem], [billed(4, 8, (50, :kilo), 3, ordered: (50, :kilo))]) == [30]
 }
 
-fn kilos(goods: Measure) -> units.Thousandths {
+fn kilos(goods: Measure) -> Thousandths {
   crates_of_six_kilos.quantity(crates_of_six_kilos.grains(goods.0, goods.1), :kilo)
 }
 
@@ -215,11 +218,10 @@ test "lumping a delivery with days that went well doesn't change what's claimed 
   // The good days do add to the order, so they can make a surplus pass for overweight.
   var judged = own
   if order.unit == :kilo and replacement is some(goods) {
-    ordered =
-      max(units.Thousandths(order.count), problems.sum(each => kilos((each.quantity, each.unit))))
+    ordered = max(Thousandths(order.count), problems.sum(each => kilos((each.quantity, each.unit))))
     above = own.0 - ordered
     if above > 0
-        and above * 10 <= ordered + units.Thousandths(others)
+        and above * 10 <= ordered + Thousandths(others)
         and above * 2 < kilos(goods.measure()) {
       judged = (Quantity(ordered), :kilo)
     }

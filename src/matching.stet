@@ -3,7 +3,8 @@
 import ./allocation { Allocation, Amount, Link, Marks }
 import ./books { Books, CreditLine, Invoice, InvoiceLine, Problem, Product, Replacement }
 import ./cuts
-import ./goods { History, Prospect }
+import ./goods { Prospect }
+import ./goods/history { History }
 import ./money { Euros }
 import ./rules
 import ./settlement { Settlement }

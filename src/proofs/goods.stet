@@ -1,13 +1,6 @@
 // What each step of goods.stet is proved to hand on to the next.
 part of goods
 
-pub spec fn is_of_one_product(history: History) -> Bool {
-  every problem in history.problems {
-    (every other in history.problems { other.product_id == problem.product_id })
-      and every line in history.lines { line.product_id == problem.product_id }
-  }
-}
-
 pub spec fn follows_the_history(
   settlement: Settlement,
   all: [Settlement],
@@ -125,72 +118,6 @@ spec fn is_read_from(
       and history.lines[at] == line
       and (settlement.wait is not none or balances[at] is not none)
   }
-}
-
-// ## Sharing
-
-spec fn given_by(offer: Int, links: [Link]) -> Int {
-  links.sum(link => if link.offer == offer { link.amount } else { 0 })
-}
-
-spec fn given_to(need: Int, links: [Link]) -> Int {
-  links.sum(link => if link.need == need { link.amount } else { 0 })
-}
-
-// What the need got from the offers from `first` on.
-spec fn given_from(first: Int, need: Int, links: [Link]) -> Int {
-  links.sum(link => if link.offer >= first and link.need == need { link.amount } else { 0 })
-}
-
-spec fn are_links_of(links: [Link], portions: [Portion]) -> Bool {
-  (every link in links {
-    link.offer < portions.size and portions[link.offer].takers.has(link.need)
-  })
-    and every offer, portion in portions {
-      every need in portion.takers {
-        any link in links { link.offer == offer and link.need == need }
-      }
-    }
-}
-
-spec fn is_shared_along(shared: Shared, links: [Link], offers: [Goods], needs: [Goods]) -> Bool {
-  shared.left.size == offers.size
-    and shared.lacking.size == needs.size
-    and shared.links.size == links.size
-    and (every at, link in links {
-      shared.links[at].offer == link.offer
-        and shared.links[at].need == link.need
-        and link.offer < offers.size
-        and link.need < needs.size
-        and (shared.left[link.offer].grains == 0 or shared.lacking[link.need].grains == 0)
-    })
-    and (every at, offer in offers {
-      shared.left[at].grains + given_by(at, shared.links) == offer.grains
-    })
-    and every at, need in needs {
-      shared.lacking[at].grains + given_to(at, shared.links) == need.grains
-    }
-}
-
-spec fn is_shared(shared: Shared, portions: [Portion], needs: [Goods]) -> Bool {
-  shared.left.size == portions.size
-    and shared.lacking.size == needs.size
-    and (every link in shared.links {
-      link.offer < portions.size
-        and link.need < needs.size
-        and portions[link.offer].takers.has(link.need)
-    })
-    and (every at, portion in portions {
-      portion.goods.grains
-          <= shared.left[at].grains + given_by(at, shared.links)
-          <= portion.goods.most()
-        and every need in portion.takers {
-          need < needs.size and (shared.left[at].grains == 0 or shared.lacking[need].grains == 0)
-        }
-    })
-    and every at, need in needs {
-      shared.lacking[at].grains + given_to(at, shared.links) == need.grains
-    }
 }
 
 // ## Replacements on invoices
@@ -439,23 +366,6 @@ proof fn free_at_most(
 
 // ## From papers to offers, and on to problems
 
-// The offer is in the paper's name, is at least this large, and may go to this problem but to none
-// that the paper isn't for.
-spec fn is_offer_for(
-  offer: Offer,
-  paper: Paper,
-  least: Int,
-  need: Size,
-  problems: [Problem],
-) -> Bool {
-  offer.source == rules.source_of(paper)
-    and offer.portion.goods.grains >= least
-    and offer.portion.takers.has(need)
-    and every at in offer.portion.takers {
-      at < problems.size and rules.is_for(paper, problems[at])
-    }
-}
-
 spec fn offer_what_was_left_off(
   offers: [Offer],
   history: History,
@@ -642,28 +552,6 @@ proof fn offers_are_taken_off(
 
 // ## Problems that no paper made good
 
-spec fn is_untouched(need: Int, history: History, billings: [Billing]) -> Bool {
-  0 <= need < billings.size
-    and need < history.problems.size
-    and billings[need] is :charged(at)
-    and at < history.lines.size
-    and rules.bills_in_full(history.lines[at], history.problems, history.sizes)
-    and rules.nothing_came(
-      history.problems[need],
-      history.lines[at],
-      history.replacements,
-      history.lines,
-    )
-}
-
-spec fn spare_the_untouched(offers: [Offer], history: History, billings: [Billing]) -> Bool {
-  every offer in offers {
-    every need in offer.portion.takers {
-      offer.portion.goods.most() == 0 or not is_untouched(need, history, billings)
-    }
-  }
-}
-
 // Each of the offer's problems has a replacement, or one came on its line's days.
 spec fn follows_a_replacement(offer: Offer, history: History, billings: [Billing]) -> Bool {
   every need in offer.portion.takers { not is_untouched(need, history, billings) }
@@ -721,21 +609,6 @@ proof fn nothing_is_taken_off(
 
 // ## From papers to the estimate mark
 
-spec fn passes_units_on(shared: Shared, portions: [Portion], needs: [Goods]) -> Bool {
-  shared.left.size == portions.size
-    and shared.lacking.size == needs.size
-    and (every at, need in needs {
-      every unit in need.units { shared.lacking[at].units.has(unit) }
-    })
-    and every at, portion in portions {
-      every unit in portion.goods.units {
-        shared.left[at].units.has(unit) and every need in portion.takers {
-          need < needs.size and shared.lacking[need].units.has(unit)
-        }
-      }
-    }
-}
-
 proof fn is_charged_on(history: History, billings: [Billing], need: Size, at: Size) {
   require are_billings_of(history, billings), need < billings.size, at < history.lines.size
   require rules.is_only_on(history.lines[at], history.problems[need], history.lines)
@@ -748,10 +621,6 @@ spec fn has_the_orders_units(balance: Balance, line: InvoiceLine, history: Histo
       balance.under.units.has(unit)
     }
   }
-}
-
-spec fn carries(portion: Portion, unit: Unit, need: Int) -> Bool {
-  portion.goods.units.has(unit) and any at in portion.takers { at == need }
 }
 
 spec fn carry_the_orders_units(

@@ -1,0 +1,37 @@
+// What's been entered about one product, and the form in which its papers offer goods to problems.
+import ../billing { Billing }
+import ../books { CreditLine, Invoice, InvoiceLine, Problem, Replacement }
+import ../counts
+import ../rules { Paper }
+import ../settlement { Source }
+import ../units { Sizes }
+import ./sharing { Goods, Portion }
+
+part proofs/history
+
+// What's been entered about one product. Its problems are in order of their days, and the credit
+// lines, which may be for other products too, in the order that they choose.
+pub data History {
+  sizes: Sizes,
+  problems: [Problem],
+  replacements: [Replacement],
+  invoices: [Invoice],
+  lines: [InvoiceLine],
+  credit_lines: [CreditLine],
+}
+
+pub fn shortfalls(history: History) -> List<Goods> {
+  history.problems.map(each => Goods.of(history.sizes, each.quantity, each.unit))
+}
+
+// A counted line is judged as if it had billed its pieces.
+pub fn billed_goods(line: InvoiceLine, history: History) -> Goods {
+  claim result.grains == rules.billed(line, history.problems, history.sizes)
+
+  sizes = history.sizes
+  pieces = counts.pieces_of(line, history.problems, sizes)
+    else return Goods.of(sizes, line.quantity, line.unit)
+  Goods.counted(sizes, pieces)
+}
+
+pub data Offer { source: Source, portion: Portion }
