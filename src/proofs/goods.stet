@@ -19,14 +19,6 @@ pub spec fn follows_the_history(
 
 // ## Reading the invoices
 
-spec fn free_range(line: InvoiceLine, history: History) -> (Int, Int) {
-  rules.free_range(line, history.problems, history.replacements, history.sizes)
-}
-
-spec fn free_unit(line: InvoiceLine, history: History) -> Unit {
-  rules.free_unit(line, history.problems, history.replacements, history.sizes)
-}
-
 spec fn unit_of(line: InvoiceLine, history: History) -> Unit {
   rules.billed_unit(line, history.problems, history.sizes)
 }
@@ -52,19 +44,10 @@ spec fn billed_on(day: Date, history: History) -> Int {
   rules.billed_on(day, history.lines, history.problems, history.replacements, history.sizes)
 }
 
-spec fn least_unnoted(line: InvoiceLine, history: History) -> Int {
-  rules.kept_unnoted(line, history.lines, history.problems, history.replacements, history.sizes)
-}
-
 spec fn keeps_replacements_free(free: [Goods], history: History) -> Bool {
   free.size == history.replacements.size and every at, each in history.replacements {
     free[at].grains >= history.sizes.grains(each.quantity, each.unit) - billed_on(each.day, history)
   }
-}
-
-spec fn keeps_free_lines(unnoted: [Goods], free_lines: [InvoiceLine], history: History) -> Bool {
-  unnoted.size == free_lines.size
-    and every at, line in free_lines { unnoted[at].grains >= least_unnoted(line, history) }
 }
 
 spec fn is_found_in(invoiced: Invoiced, free_lines: [InvoiceLine], history: History) -> Bool {
@@ -113,34 +96,6 @@ proof fn billed_at_most(
         history.replacements,
         history.sizes,
       )
-  }
-}
-
-spec fn sent_back_during(days: Days, refusals: [Problem], history: History) -> Int {
-  refusals.sum(each => rules.sent_back(each, days, history.lines, history.problems, history.sizes))
-}
-
-spec fn noted_during(days: Days, notes: [DoorNote]) -> Int {
-  notes.sum(each => if rules.is_during(each.day, days) { each.goods.grains } else { 0 })
-}
-
-proof fn noted_at_most(
-  days: Days,
-  notes: [DoorNote],
-  portions: [Portion],
-  shared: Shared,
-  offer: Size,
-) {
-  require offer < portions.size, is_shared(shared, portions, notes.map(each => each.goods))
-  require every at in portions[offer].takers {
-    at < notes.size and rules.is_during(notes[at].day, days)
-  }
-
-  claim given_by(offer, shared.links) <= noted_during(days, notes)
-
-  prove every end in 0..notes.size + 1 {
-    shared.links.sum(link => if link.offer == offer and link.need < end { link.amount } else { 0 })
-      <= noted_during(days, notes[..end])
   }
 }
 
@@ -277,28 +232,6 @@ spec fn offer_the_replacements(offers: [Offer], history: History) -> Bool {
         least = history.sizes.grains(each.quantity, each.unit) - billed_on(each.day, history)
         any offer in offers {
           is_offer_for(offer, :noted(each), least, Size(need), history.problems)
-        }
-      }
-    }
-  }
-}
-
-spec fn is_free_offer(offer: Offer, line: InvoiceLine, history: History) -> Bool {
-  least = least_unnoted(line, history)
-  every need, problem in history.problems {
-    if rules.is_for(:free(line), problem) {
-      is_offer_for(offer, :free(line), least, Size(need), history.problems)
-    }
-  }
-}
-
-spec fn offer_the_free_lines(offers: [Offer], history: History) -> Bool {
-  every need, problem in history.problems {
-    every line in history.lines {
-      if rules.is_for(:free(line), problem) {
-        least = least_unnoted(line, history)
-        any offer in offers {
-          is_offer_for(offer, :free(line), least, Size(need), history.problems)
         }
       }
     }
@@ -466,16 +399,6 @@ spec fn carry_the_replacements_units(offers: [Offer], history: History) -> Bool 
     every each in history.replacements {
       if rules.is_for(:noted(each), problem) {
         any offer in offers { carries(offer.portion, each.unit, need) }
-      }
-    }
-  }
-}
-
-spec fn carry_the_free_lines_units(offers: [Offer], history: History) -> Bool {
-  every need, problem in history.problems {
-    every line in history.lines {
-      if rules.is_for(:free(line), problem) {
-        any offer in offers { carries(offer.portion, free_unit(line, history), need) }
       }
     }
   }

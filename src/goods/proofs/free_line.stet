@@ -1,0 +1,79 @@
+// The terms and lemmas of free_line.stet.
+part of free_line
+
+pub spec fn free_range(line: InvoiceLine, history: History) -> (Int, Int) {
+  rules.free_range(line, history.problems, history.replacements, history.sizes)
+}
+
+pub spec fn free_unit(line: InvoiceLine, history: History) -> Unit {
+  rules.free_unit(line, history.problems, history.replacements, history.sizes)
+}
+
+pub spec fn least_unnoted(line: InvoiceLine, history: History) -> Int {
+  rules.kept_unnoted(line, history.lines, history.problems, history.replacements, history.sizes)
+}
+
+spec fn keeps_free_lines(unnoted: [Goods], free_lines: [InvoiceLine], history: History) -> Bool {
+  unnoted.size == free_lines.size
+    and every at, line in free_lines { unnoted[at].grains >= least_unnoted(line, history) }
+}
+
+spec fn sent_back_during(days: Days, refusals: [Problem], history: History) -> Int {
+  refusals.sum(each => rules.sent_back(each, days, history.lines, history.problems, history.sizes))
+}
+
+spec fn noted_during(days: Days, notes: [DoorNote]) -> Int {
+  notes.sum(each => if rules.is_during(each.day, days) { each.goods.grains } else { 0 })
+}
+
+proof fn noted_at_most(
+  days: Days,
+  notes: [DoorNote],
+  portions: [Portion],
+  shared: Shared,
+  offer: Size,
+) {
+  require offer < portions.size, is_shared(shared, portions, notes.map(each => each.goods))
+  require every at in portions[offer].takers {
+    at < notes.size and rules.is_during(notes[at].day, days)
+  }
+
+  claim given_by(offer, shared.links) <= noted_during(days, notes)
+
+  prove every end in 0..notes.size + 1 {
+    shared.links.sum(link => if link.offer == offer and link.need < end { link.amount } else { 0 })
+      <= noted_during(days, notes[..end])
+  }
+}
+
+spec fn is_free_offer(offer: Offer, line: InvoiceLine, history: History) -> Bool {
+  least = least_unnoted(line, history)
+  every need, problem in history.problems {
+    if rules.is_for(:free(line), problem) {
+      is_offer_for(offer, :free(line), least, Size(need), history.problems)
+    }
+  }
+}
+
+pub spec fn offer_the_free_lines(offers: [Offer], history: History) -> Bool {
+  every need, problem in history.problems {
+    every line in history.lines {
+      if rules.is_for(:free(line), problem) {
+        least = least_unnoted(line, history)
+        any offer in offers {
+          is_offer_for(offer, :free(line), least, Size(need), history.problems)
+        }
+      }
+    }
+  }
+}
+
+pub spec fn carry_the_free_lines_units(offers: [Offer], history: History) -> Bool {
+  every need, problem in history.problems {
+    every line in history.lines {
+      if rules.is_for(:free(line), problem) {
+        any offer in offers { carries(offer.portion, free_unit(line, history), need) }
+      }
+    }
+  }
+}
