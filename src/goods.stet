@@ -1,25 +1,23 @@
 // Finds how much of each problem with one product was left off an invoice or replaced for free.
 // Only the rest can be claimed.
-import time { Date }
 import ./allocation { Amount, Link }
 import ./billing { Billing }
 import ./books { CreditLine, InvoiceLine, Problem, Replacement }
-import ./calendar { Days }
 import ./counts
 import ./dealing { Deal, Room }
-import ./goods/free_line {
-  carry_the_free_lines_units, free_range, free_unit, least_unnoted, offer_the_free_lines,
+import ./goods/free_line { carry_the_free_lines_units, least_unnoted, offer_the_free_lines }
+import ./goods/free_replacements {
+  Invoiced, billed_on, came_on_its_days, carry_the_replacements_units, fit_the_free_lines,
+  is_found_in, listed_on, offer_the_replacements,
 }
 import ./goods/history {
   History, Offer, is_of_one_product, is_offer_for, is_untouched, shortfalls, spare_the_untouched,
 }
 import ./goods/sharing {
-  Goods, Portion, Shared, carries, given_by, given_from, given_to, is_shared, passes_units_on,
-  positions,
+  Goods, Portion, Shared, carries, given_by, given_to, is_shared, passes_units_on, positions,
 }
 import ./goods/smaller_invoices {
-  Balance, are_extras_of, are_read_from, carry_the_orders_units, extra, knows_the_order,
-  offer_what_was_left_off,
+  Balance, are_read_from, carry_the_orders_units, knows_the_order, offer_what_was_left_off,
 }
 import ./money { Euros }
 import ./rules { Paper }
@@ -55,7 +53,7 @@ pub fn settle(
   var settlements = priced(history, billings, balances)
 
   free_lines = history.lines.filter(line => line.unit_price == 0)
-  invoiced = find_on_invoices(history, balances, free_lines)
+  invoiced = free_replacements.find_on_invoices(history, balances, free_lines)
   offers = offers_of(history, billings, balances, free_lines, invoiced)
   portions = offers.map(offer => offer.portion)
   needs = shortfalls(history)
@@ -204,7 +202,7 @@ fn offers_of(
   claim carry_the_free_lines_units(result, history)
 
   smaller = smaller_invoices.offers_of(history, billings, balances)
-  replaced = free_replacements(history, invoiced.free)
+  replaced = free_replacements.offers_of(history, invoiced.free)
   hidden =
     find_hidden(history, suspects_of(history, billings, balances, invoiced), smaller, replaced)
   unnoted = free_line.kept_unnoted(history, free_lines, invoiced.free_line_units)
@@ -218,107 +216,6 @@ fn wait_of(billing: Billing, balances: [Balance?]) -> Wait? {
     :charged(line) => if balances[line] is none { :needs_ordered_total } else { none }
     :not_charged(_) => none
   }
-}
-
-// ## Free replacements
-
-// `free` has the part of each replacement that wasn't billed, and `unlisted` the part of that which
-// is on no free line. `billed` links a line to each replacement of its days. `free_line_units` has
-// those that each free line was compared with.
-data Invoiced {
-  free: List<Goods>,
-  unlisted: List<Goods>,
-  billed: List<Link>,
-  free_line_units: List<Set<Unit>>,
-}
-
-// The part of a replacement that's on free lines.
-fn Invoiced.listed(self, at: Size) -> Int { @free[at].grains - @unlisted[at].grains }
-
-// A replacement that was noted at the door may also be on an invoice. If it's there as a free line,
-// the two are the same goods. If it's billed on top of the order, it wasn't free.
-fn find_on_invoices(history: History, balances: [Balance?], free_lines: [InvoiceLine]) -> Invoiced {
-  proved require are_extras_of(history, balances)
-  proved require free_lines == history.lines.filter(line => line.unit_price == 0)
-  claim is_found_in(result, free_lines, history)
-  claim fit_the_free_lines(result, history)
-
-  (sizes, replacements) = (history.sizes, history.replacements)
-  listed = free_lines.map(line => Portion {
-    goods: free_line.free_goods_on(line, history),
-    takers: brought_on(line.days, replacements),
-  })
-
-  extras = List.filled_by(history.lines.size, at => match balances[at] {
-    some(balance) => Portion {
-      goods: balance.over,
-      takers: brought_on(history.lines[at].days, replacements),
-    }
-    none => Portion { goods: Goods { grains: 0 }, takers: [] }
-  })
-
-  brought = replacements.map(each => Goods.of(sizes, each.quantity, each.unit))
-  portions = listed + extras
-  shared = sharing.share(portions, brought)
-  var free = shared.lacking, billed = List<Link>()
-  for at, link in shared.links {
-    invariant free.size == replacements.size and every need, each in free {
-      each.grains
-        == shared.lacking[need].grains
-          + given_to(need, shared.links[..at])
-          - given_from(listed.size, need, shared.links[..at])
-    }
-
-    // The units that make an estimate stay as they were.
-    invariant every need, each in free { identical(each.units, shared.lacking[need].units) }
-    invariant every each in billed { came_on_its_days(each, history) }
-
-    if link.offer < listed.size {
-      free[link.need].grains += link.amount
-    } else {
-      billed.push(Link { ..link, offer: link.offer - listed.size })
-    }
-  }
-
-  prove every at, each in replacements {
-    given_from(listed.size, at, shared.links) <= billed_on(each.day, history)
-  } by {
-    billed_at_most(history, portions, listed.size, brought, shared, at)
-  }
-
-  prove every at, each in replacements {
-    given_to(at, shared.links) - given_from(listed.size, at, shared.links)
-      <= listed_on(each.day, history.lines, history)
-  } by {
-    free_at_most(history, free_lines, portions, brought, shared, at)
-  }
-
-  free_line_units = shared.left[..listed.size].map(each => each.units)
-  Invoiced { free, unlisted: shared.lacking, billed, free_line_units }
-}
-
-fn free_replacements(history: History, free: [Goods]) -> List<Offer> {
-  proved require keeps_replacements_free(free, history)
-  proved require every at, each in history.replacements { free[at].units.has(each.unit) }
-  claim offer_the_replacements(result, history)
-  claim carry_the_replacements_units(result, history)
-  claim every offer in result {
-    every need in offer.portion.takers { was_replaced(need, history) }
-  }
-
-  List.filled_by(free.size, at => replacement_offer(history, at, free[at]))
-}
-
-fn replacement_offer(history: History, at: Size, goods: Goods) -> Offer {
-  claim every need in result.portion.takers { was_replaced(need, history) }
-
-  Replacement { id, problem_id, .. } = history.replacements[at]
-  takers = positions(history.problems, problem => problem.id == problem_id)
-  Offer { source: :replacement(id), portion: Portion { goods, takers } }
-}
-
-fn brought_on(days: Days, replacements: [Replacement]) -> List<Size> {
-  positions(replacements, replacement => days.has(replacement.day))
 }
 
 // ## Replacements that can't be checked
@@ -424,7 +321,9 @@ fn suspects_of(
       takers: balance.problems,
     }
 
-    others = links.map(link => replacement_offer(history, link.need, Goods { grains: link.amount }))
+    others = links.map(link => free_replacements.offer_of(history, link.need, Goods {
+      grains: link.amount,
+    }))
 
     all.push(Suspects {
       replacements: links.map(link => link.need),
