@@ -2,14 +2,14 @@
 // Only the rest can be claimed.
 import ./allocation { Amount, Link }
 import ./billing { Billing }
-import ./books { CreditLine, InvoiceLine, Problem, Replacement }
+import ./books { CreditLine, InvoiceLine, Problem }
 import ./counts
 import ./dealing { Deal, Room }
 import ./goods/free_line { carry_the_free_lines_units, least_unnoted, offer_the_free_lines }
 import ./goods/free_replacements {
-  Invoiced, billed_on, came_on_its_days, carry_the_replacements_units, fit_the_free_lines,
-  is_found_in, listed_on, offer_the_replacements,
+  Invoiced, billed_on, carry_the_replacements_units, is_found_in, offer_the_replacements,
 }
+import ./goods/hidden_goods
 import ./goods/history {
   History, Offer, is_of_one_product, is_offer_for, is_untouched, shortfalls, spare_the_untouched,
 }
@@ -17,8 +17,9 @@ import ./goods/sharing {
   Goods, Portion, Shared, carries, given_by, given_to, is_shared, passes_units_on, positions,
 }
 import ./goods/smaller_invoices {
-  Balance, are_read_from, carry_the_orders_units, knows_the_order, offer_what_was_left_off,
+  Balance, are_read_from, carry_the_orders_units, offer_what_was_left_off,
 }
+import ./goods/unchecked { lists_its_invoices }
 import ./money { Euros }
 import ./rules { Paper }
 import ./settlement {
@@ -78,7 +79,7 @@ pub fn settle(
   open = open_goods(settlements, shared.lacking)
   mark_estimates(edit settlements, open)
   earmark_credits(history, edit settlements, open)
-  mark_unchecked(history, edit settlements, balances, invoiced)
+  unchecked.list_invoices(history, edit settlements, balances, invoiced)
   prove every paper: Paper {
     rules.taken_off(paper, settlements) == rules.taken_off(paper, handed_out)
   }
@@ -203,8 +204,12 @@ fn offers_of(
 
   smaller = smaller_invoices.offers_of(history, billings, balances)
   replaced = free_replacements.offers_of(history, invoiced.free)
-  hidden =
-    find_hidden(history, suspects_of(history, billings, balances, invoiced), smaller, replaced)
+  hidden = hidden_goods.find_hidden(
+    history,
+    hidden_goods.suspects_of(history, billings, balances, invoiced),
+    smaller,
+    replaced,
+  )
   unnoted = free_line.kept_unnoted(history, free_lines, invoiced.free_line_units)
   smaller + hidden + replaced + free_line.unnoted_goods(history, free_lines, unnoted)
 }
@@ -216,168 +221,6 @@ fn wait_of(billing: Billing, balances: [Balance?]) -> Wait? {
     :charged(line) => if balances[line] is none { :needs_ordered_total } else { none }
     :not_charged(_) => none
   }
-}
-
-// ## Replacements that can't be checked
-// A line with no known order doesn't show whether it billed a replacement of its days. The
-// replacement counts as free, and its problem names the invoice.
-
-fn mark_unchecked(
-  history: History,
-  edit settlements: List<Settlement>,
-  balances: [Balance?],
-  invoiced: Invoiced,
-) {
-  proved require fit_the_free_lines(invoiced, history) and balances.size == history.lines.size
-  proved require every at, line in history.lines { knows_the_order(balances[at], line, history) }
-  proved require every each in settlements { each.sizes == history.sizes }
-  claim have_same_goods(settlements, old settlements)
-  claim every at, each in settlements { each.is_estimate == (old settlements)[at].is_estimate }
-  claim every each in settlements { lists_its_invoices(each, history) }
-
-  var doubtful = List<Replacement>()
-  for at, each in history.replacements {
-    if invoiced.listed(at) < history.sizes.grains(each.quantity, each.unit) { doubtful.push(each) }
-  }
-
-  var unordered = List<InvoiceLine>()
-  for at, line in history.lines {
-    invariant are_the_unordered(unordered, history.lines[..at], history)
-
-    if line.unit_price > 0 and balances[at] is none { unordered.push(line) }
-  }
-
-  for at, edit settlement in settlements {
-    invariant every each in settlements[..at] { lists_its_invoices(each, history) }
-
-    settlement.invoices_to_check = invoices_to_check(settlement, doubtful, unordered)
-    proof doubts_are_listed(settlement, doubtful, unordered, history)
-  }
-}
-
-// Ids rise in the order that invoices were entered.
-fn invoices_to_check(
-  settlement: Settlement,
-  doubtful: [Replacement],
-  unordered: [InvoiceLine],
-) -> List<Int> {
-  claim are_the_invoices_of(result, settlement, doubtful, unordered)
-
-  used = doubtful.filter(each => {
-    each.problem_id == settlement.problem.id
-      and settlement.made_good.any(part => part.source == :replacement(each.id))
-  })
-
-  lines = unordered.filter(line => used.any(each => line.days.has(each.day)))
-  prove every line in lines {
-    unordered.has(line) and is_on_a_replacements_day(line, settlement, doubtful)
-  }
-
-  var ids = lines.map(line => line.invoice_id).sorted()
-  ids.dedup()
-  prove every id in ids {
-    any line in lines { line.invoice_id == id }
-  }
-
-  ids
-}
-
-// ## What a billed replacement hides
-// A supplier may leave goods off and bill their replacement. That makes the later line larger,
-// which can hide that it left other goods off, or that another replacement was free. So a
-// replacement that its problem doesn't need is taken to be billed, in place of goods that only
-// seemed to be.
-
-// The goods that a line seems to have billed, and may not have if it billed one of `replacements`.
-data Suspects { replacements: List<Size>, offers: List<Offer> }
-
-fn suspects_of(
-  history: History,
-  billings: [Billing],
-  balances: [Balance?],
-  invoiced: Invoiced,
-) -> List<Suspects> {
-  proved require are_read_from(history, billings, balances)
-  proved require every link in invoiced.billed { came_on_its_days(link, history) }
-  claim every each in result {
-    every offer in each.offers { follows_a_replacement(offer, history, billings) }
-  }
-
-  needs = shortfalls(history)
-  var all = List<Suspects>()
-  for at, links in invoiced.billed.group_by(link => link.offer) {
-    invariant every each in all {
-      every offer in each.offers { follows_a_replacement(offer, history, billings) }
-    }
-
-    prove links[0].offer == at and came_on_its_days(links[0], history)
-    balance = balances[at] else panic("only a line whose order is known bills a replacement")
-
-    // A line can't have left off more than was short on its days.
-    unlisted = links.sum(link => i128(invoiced.unlisted[link.need].grains))
-    most = balance.problems.sum(need => needs[need].grains)
-    short = Portion {
-      goods: Goods { grains: Amount(min(unlisted, most)) },
-      takers: balance.problems,
-    }
-
-    others = links.map(link => free_replacements.offer_of(history, link.need, Goods {
-      grains: link.amount,
-    }))
-
-    all.push(Suspects {
-      replacements: links.map(link => link.need),
-      offers: [Offer { source: :left_off(history.lines[at].invoice_id), portion: short }] + others,
-    })
-  }
-
-  all
-}
-
-// In a trial, each line's bill is a need that its suspects start by filling. Returns the part of
-// each that a spare replacement then pushes out, toward a problem that lacks it.
-fn find_hidden(
-  history: History,
-  suspects: [Suspects],
-  left_off: [Offer],
-  replaced: [Offer],
-) -> List<Offer> {
-  claim every offer in result {
-    any each in suspects {
-      any other in each.offers { offer.portion.takers == other.portion.takers }
-    }
-  }
-
-  var hidden = suspects.flat_map(each => each.offers)
-  if hidden.is_empty() { return hidden }
-
-  var needs = shortfalls(history)
-  portions = (hidden + left_off + replaced).map(offer => offer.portion)
-  var links = sharing.links_of(portions, needs), in_bills = List<Size>()
-  for each in suspects {
-    for offer in each.offers {
-      in_bills.push(links.size)
-      links.push(Link {
-        offer: in_bills.size - 1,
-        need: needs.size,
-        amount: offer.portion.goods.grains,
-      })
-    }
-
-    for at in each.replacements {
-      links.push(Link { offer: hidden.size + left_off.size + at, need: needs.size })
-    }
-
-    needs.push(Goods { grains: each.offers.sum(offer => offer.portion.goods.grains) })
-  }
-
-  trial = sharing.share_along(links, portions.map(portion => portion.goods), needs)
-  for at, edit offer in hidden {
-    offer.portion.goods.grains -= trial.links[in_bills[at]].amount
-    offer.portion.goods.units = trial.left[at].units
-  }
-
-  hidden
 }
 
 // ## Who gets lumped goods

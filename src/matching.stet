@@ -5,6 +5,7 @@ import ./books { Books, CreditLine, Invoice, InvoiceLine, Problem, Product, Repl
 import ./cuts
 import ./goods { Prospect }
 import ./goods/history { History }
+import ./goods/unchecked
 import ./money { Euros }
 import ./rules
 import ./settlement { Settlement }

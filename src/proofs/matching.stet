@@ -199,7 +199,7 @@ proof fn have_the_same_replacements(a: [Problem], b: [Problem], books: Books) {
 
 proof fn the_history_has_every_order(settlement: Settlement, history: History, books: Books) {
   require is_drawn_from(history, settlement.problem.product_id, books)
-  require goods.lists_its_invoices(settlement, history)
+  require unchecked.lists_its_invoices(settlement, history)
   claim rules.lists_its_invoices_to_check(settlement, books)
 
   spec own = rules.problems_of(settlement.problem.product_id, books)
