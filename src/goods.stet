@@ -2,9 +2,11 @@
 // Only the rest can be claimed.
 import ./allocation { Amount, Link }
 import ./billing { Billing }
-import ./books { CreditLine, InvoiceLine, Problem }
+import ./books { InvoiceLine, Problem }
 import ./counts
 import ./dealing { Deal, Room }
+import ./goods/earmarks
+import ./goods/estimates { has_its_units, is_marked }
 import ./goods/free_line { carry_the_free_lines_units, least_unnoted, offer_the_free_lines }
 import ./goods/free_replacements {
   Invoiced, billed_on, carry_the_replacements_units, is_found_in, offer_the_replacements,
@@ -14,7 +16,7 @@ import ./goods/history {
   History, Offer, is_of_one_product, is_offer_for, is_untouched, shortfalls, spare_the_untouched,
 }
 import ./goods/sharing {
-  Goods, Portion, Shared, carries, given_by, given_to, is_shared, passes_units_on, positions,
+  Goods, Shared, carries, given_by, given_to, is_shared, passes_units_on, positions,
 }
 import ./goods/smaller_invoices {
   Balance, are_read_from, carry_the_orders_units, offer_what_was_left_off,
@@ -22,9 +24,7 @@ import ./goods/smaller_invoices {
 import ./goods/unchecked { lists_its_invoices }
 import ./money { Euros }
 import ./rules { Paper }
-import ./settlement {
-  Earmark, MadeGood, Movable, Settlement, Wait, have_same_goods, have_same_prices,
-}
+import ./settlement { MadeGood, Movable, Settlement, Wait, have_same_prices }
 import ./units { Grains, Unit }
 
 part proofs/goods
@@ -76,9 +76,9 @@ pub fn settle(
   }
 
   // An estimate may be credited even if nothing is open, so the marks come first.
-  open = open_goods(settlements, shared.lacking)
-  mark_estimates(edit settlements, open)
-  earmark_credits(history, edit settlements, open)
+  open = estimates.open_goods(settlements, shared.lacking)
+  estimates.mark(edit settlements, open)
+  earmarks.earmark_credits(history, edit settlements, open)
   unchecked.list_invoices(history, edit settlements, balances, invoiced)
   prove every paper: Paper {
     rules.taken_off(paper, settlements) == rules.taken_off(paper, handed_out)
@@ -146,41 +146,6 @@ fn hand_out(edit settlements: List<Settlement>, offers: [Offer], links: [Link]) 
     if offer.portion.takers.size > 1 {
       settlement.movable.push(Movable { offer: link.offer, goods })
     }
-  }
-}
-
-// The open goods are shown in their line's unit too, even if they wait. A counted line weighs
-// them as pieces.
-fn open_goods(settlements: [Settlement], lacking: [Goods]) -> List<Goods> {
-  proved require lacking.size == settlements.size
-  claim result.size == lacking.size
-  claim every at, each in result {
-    (every unit in lacking[at].units { each.units.has(unit) })
-      and if settlements[at].line is some(line) {
-        each.units.has(if settlements[at].weighing is none { line.unit } else { :piece })
-      }
-  }
-
-  var open = copy lacking
-  for at, settlement in settlements {
-    line = settlement.line else continue
-    _ = open[at].units.add(if settlement.weighing is none { line.unit } else { :piece })
-  }
-
-  open
-}
-
-fn mark_estimates(edit settlements: List<Settlement>, open: [Goods]) {
-  claim have_same_goods(settlements, old settlements)
-  claim every at, each in settlements {
-    at < open.size
-      and each.is_estimate
-        == (each.sizes.needs_average(open[at].units) or rules.has_an_average_weight(each))
-  }
-
-  for at, edit settlement in settlements {
-    settlement.is_estimate =
-      settlement.sizes.needs_average(open[at].units) or settlement.is_weighed_by_average()
   }
 }
 
@@ -340,63 +305,4 @@ fn goods_paid_by(
 ) -> Grains {
   goods = settlement.goods_for(amount, price, :ceiling)
   if amount <= settlement.euros_for(open, price) { min(goods, open) } else { goods }
-}
-
-// Splits each credit line that has a quantity among the open goods that it covers. One that weighs
-// a problem covers no other, and goes by its pieces.
-fn earmark_credits(history: History, edit settlements: List<Settlement>, open: [Goods]) {
-  proved require open.size == settlements.size
-  proved require every at, each in settlements {
-    each.sizes == history.sizes and knows_its_units(open[at].units, each, history)
-  }
-
-  claim have_same_goods(settlements, old settlements)
-  claim every each in settlements { is_marked(each, history) }
-
-  is_creditable = settlements.map(each => each.may_be_credited())
-  prove every at, each in settlements { rules.due(each) <= 0 or is_creditable[at] }
-
-  var lines = List<Size>(), portions = List<Portion>()
-  for at, line in history.credit_lines {
-    invariant carry_the_credits_units(portions, settlements, history.credit_lines[..at])
-
-    (some(quantity), some(unit)) = (line.quantity, line.unit) else continue
-    takers =
-      positions(settlements, each => line.covers(each.problem)).filter(need => is_creditable[need])
-    if takers.is_empty() { continue }
-    lines.push(at)
-    goods = if line.pieces is some(pieces)
-        and takers.all(need => settlements[need].is_weighed_by(line)) {
-      Goods.counted(history.sizes, pieces)
-    } else {
-      Goods.of(history.sizes, quantity, unit)
-    }
-
-    portions.push(Portion { goods, takers })
-  }
-
-  shared = sharing.share(portions, open)
-  for link in shared.links {
-    // Earmarks change no goods.
-    invariant have_same_goods(settlements, old settlements)
-
-    if link.amount == 0 { continue }
-    line = lines[link.offer]
-    amount = history.credit_lines[line].amount.mul_div(
-      link.amount,
-      portions[link.offer].goods.grains,
-      :floor,
-    ) else panic("it's only a part of the line")
-    settlements[link.need].earmarks.push(Earmark { line, amount })
-  }
-
-  prove every at, each in settlements {
-    every unit: Unit {
-      if bears_on(each, unit, history) { shared.lacking[at].units.has(unit) }
-    }
-  } by {
-    credits_bring_their_units(history, portions, open, shared, old settlements, each, Size(at))
-  }
-
-  mark_estimates(edit settlements, shared.lacking)
 }

@@ -4,6 +4,7 @@ import ./allocation { Allocation, Amount, Link, Marks }
 import ./books { Books, CreditLine, Invoice, InvoiceLine, Problem, Product, Replacement }
 import ./cuts
 import ./goods { Prospect }
+import ./goods/estimates
 import ./goods/history { History }
 import ./goods/unchecked
 import ./money { Euros }

@@ -19,10 +19,6 @@ pub spec fn follows_the_history(
 
 // ## Reading the invoices
 
-spec fn unit_of(line: InvoiceLine, history: History) -> Unit {
-  rules.billed_unit(line, history.problems, history.sizes)
-}
-
 spec fn is_read_from(
   settlement: Settlement,
   found: Billing,
@@ -180,55 +176,6 @@ proof fn nothing_is_taken_off(
 
 // ## From papers to the estimate mark
 
-spec fn carry_the_credits_units(
-  portions: [Portion],
-  settlements: [Settlement],
-  lines: [CreditLine],
-) -> Bool {
-  every need, each in settlements {
-    every unit: Unit {
-      if rules.is_credited_in(each, unit, lines) {
-        any portion in portions { carries(portion, unit, need) }
-      }
-    }
-  }
-}
-
-spec fn is_compared_with(settlement: Settlement, unit: Unit, history: History) -> Bool {
-  rules.is_compared_with(settlement, unit, history.problems, history.replacements, history.lines)
-}
-
-// The line's own unit is added later.
-spec fn has_its_units(units: Set<Unit>, settlement: Settlement, history: History) -> Bool {
-  every unit: Unit {
-    if is_compared_with(settlement, unit, history) {
-      units.has(unit) or (settlement.line is some(line) and unit == unit_of(line, history))
-    }
-  }
-}
-
-spec fn knows_its_units(units: Set<Unit>, settlement: Settlement, history: History) -> Bool {
-  every unit: Unit {
-    if is_compared_with(settlement, unit, history) { units.has(unit) }
-  }
-}
-
-spec fn bears_on(settlement: Settlement, unit: Unit, history: History) -> Bool {
-  is_compared_with(settlement, unit, history)
-    or rules.is_credited_in(settlement, unit, history.credit_lines)
-}
-
-pub spec fn is_marked(settlement: Settlement, history: History) -> Bool {
-  settlement.is_estimate
-    or (not rules.has_an_average_weight(settlement) and every a: Unit {
-      every b: Unit {
-        if bears_on(settlement, a, history) and bears_on(settlement, b, history) {
-          settlement.sizes.is_exact(a, b)
-        }
-      }
-    })
-}
-
 proof fn offers_bring_their_units(
   history: History,
   billings: [Billing],
@@ -250,33 +197,6 @@ proof fn offers_bring_their_units(
   prove every unit: Unit {
     every offer in offers {
       if carries(offer.portion, unit, need) { shared.lacking[need].units.has(unit) }
-    }
-  }
-}
-
-proof fn credits_bring_their_units(
-  history: History,
-  portions: [Portion],
-  open: [Goods],
-  shared: Shared,
-  before: [Settlement],
-  own: Settlement,
-  need: Size,
-) {
-  require need < before.size, need < open.size, have_same_goods([own], [before[need]])
-  require knows_its_units(open[need].units, before[need], history)
-  require carry_the_credits_units(portions, before, history.credit_lines)
-  require passes_units_on(shared, portions, open)
-  claim every unit: Unit {
-    if bears_on(own, unit, history) { shared.lacking[need].units.has(unit) }
-  }
-
-  // These steps save a long search.
-  prove rules.due(own) == rules.due(before[need])
-
-  prove every unit: Unit {
-    every portion in portions {
-      if carries(portion, unit, need) { shared.lacking[need].units.has(unit) }
     }
   }
 }

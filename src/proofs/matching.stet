@@ -240,7 +240,7 @@ proof fn the_history_has_every_weight(settlement: Settlement, history: History, 
 
 proof fn the_history_has_every_unit(settlement: Settlement, history: History, books: Books) {
   require is_drawn_from(history, settlement.problem.product_id, books)
-  require goods.is_marked(settlement, history), settlement.cut is none
+  require estimates.is_marked(settlement, history), settlement.cut is none
   claim settlement.is_estimate or not rules.relies_on_an_average(settlement, books)
 
   are_counted_alike(
