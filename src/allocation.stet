@@ -121,21 +121,30 @@ fn taken_for(given: Amount, link: Link, rates: Rates) -> Amount {
   given.mul_div(rate.per, rate.gives, :ceiling) else panic("an offer fits in either measure")
 }
 
+// No route gets past the offers and needs that a search has failed among, now or later.
 type Search {
   links_by_offer: List<List<Size>>,
   links_by_need: List<List<Size>>,
-  dead_ends: Set<Size>,
+  dead_offers: Set<Size> = Set(),
+  dead_needs: Set<Size> = Set(),
 }
 
-// Gives out as much as it can of what's left. Its result is only a suggestion for `allocate`.
-pub fn search_from(take shared: Allocation, rates: Rates = Map()) -> Allocation {
+// Gives out as much as it can of what's left, without the `barred` links, which are positions. Its
+// result is only a suggestion for `allocate`.
+pub fn search_from(
+  take shared: Allocation,
+  rates: Rates = Map(),
+  barred: Set<Size> = Set(),
+) -> Allocation {
+  if shared.left.all(each => each == 0) or shared.lacking.all(each => each == 0) { return shared }
+
   var search = Search {
     links_by_offer: List.filled(shared.left.size, List<Size>()),
     links_by_need: List.filled(shared.lacking.size, List<Size>()),
-    dead_ends: Set(),
   }
 
   for at, link in shared.links {
+    if barred.has(at) { continue }
     search.links_by_offer[link.offer].push(at)
     search.links_by_need[link.need].push(at)
   }
@@ -163,13 +172,13 @@ fn Search.route_from(edit self, start: Size, shared: Allocation) -> Route? {
     for gains in @links_by_offer[offer] {
       need = shared.links[gains].need
       if shared.lacking[need] > 0 { return route_to(gains, reached_by, shared.links) }
-      if not seen_needs.add(need) { continue }
+      if @dead_needs.has(need) or not seen_needs.add(need) { continue }
       for loses in @links_by_need[need] {
         Link { offer: other, amount, .. } = shared.links[loses]
         if amount > 0
             and other != start
             and not reached_by.has(other)
-            and not @dead_ends.has(other) {
+            and not @dead_offers.has(other) {
           reached_by[other] = Handover { gains, loses }
           queue.push(other)
         }
@@ -177,7 +186,8 @@ fn Search.route_from(edit self, start: Size, shared: Allocation) -> Route? {
     }
   }
 
-  @dead_ends.extend(queue)
+  @dead_offers.extend(queue)
+  @dead_needs.add_all(seen_needs)
   none
 }
 

@@ -4,7 +4,6 @@ import ./allocation { Amount, Link }
 import ./billing { Billing }
 import ./books { InvoiceLine, Problem }
 import ./counts
-import ./dealing { Deal, Room }
 import ./goods/earmarks
 import ./goods/estimates { has_its_units, is_marked }
 import ./goods/free_line { carry_the_free_lines_units, least_unnoted, offer_the_free_lines }
@@ -16,7 +15,7 @@ import ./goods/history {
   History, Offer, is_of_one_product, is_offer_for, is_untouched, shortfalls, spare_the_untouched,
 }
 import ./goods/sharing {
-  Goods, Shared, carries, given_by, given_to, is_shared, passes_units_on, positions,
+  Deal, Goods, Room, Shared, carries, given_by, given_to, is_shared, passes_units_on, positions,
 }
 import ./goods/smaller_invoices {
   Balance, are_read_from, carry_the_orders_units, offer_what_was_left_off,
@@ -58,10 +57,11 @@ pub fn settle(
   offers = offers_of(history, billings, balances, free_lines, invoiced)
   portions = offers.map(offer => offer.portion)
   needs = shortfalls(history)
-  links = sharing.links_of(portions, needs)
-  var deal = sharing.new_deal(links, portions, needs)
-  deal_out(edit deal, settlements, needs, planned, spare)
-  shared = sharing.follow(deal, links, portions, needs)
+  shared = sharing.share_by(
+    portions,
+    needs,
+    deal => deal_out(edit deal, settlements, needs, planned, spare),
+  )
   hand_out(edit settlements, offers, shared.links)
 
   spec handed_out = settlements
@@ -218,7 +218,7 @@ fn serve_the_waiting(
   needs: [Goods],
   spare: Map<Int, Grains>,
 ) {
-  var limits = deal.given(needs.size), rooms = List<Room>(), owed = Set<Size>()
+  var limits = deal.given(), rooms = List<Room>(), owed = Set<Size>()
   for need, each in settlements {
     if each.wait is not none {
       limits[need] = needs[need].grains
@@ -275,7 +275,7 @@ fn room_for_credits(
 // The problems that have fewer pieces open than were weighed, unless goods are moved.
 fn cramped_of(settlements: [Settlement], needs: [Goods], unmoved: Deal) -> Set<Size> {
   weighed = positions(settlements, each => each.weighed() > 0)
-  given = unmoved.given(needs.size)
+  given = unmoved.given()
   Set.of(weighed.filter(at => needs[at].grains - given[at] < settlements[at].weighed()))
 }
 

@@ -1,7 +1,6 @@
 // Shares goods among the needs that they may be for, and keeps track of the units that each share
 // rests on.
-import ../allocation { Amount, Link, Marks, Rate, Rates }
-import ../dealing { Deal }
+import ../allocation { Allocation, Amount, Link, Marks, Rate, Rates }
 import ../units { Grains, Pieces, Quantity, Sizes, Unit }
 
 part proofs/sharing
@@ -47,28 +46,18 @@ pub fn share(portions: [Portion], needs: [Goods]) -> Shared {
   claim is_shared(result, portions, needs)
   claim passes_units_on(result, portions, needs)
 
-  (links, offers) = (links_of(portions, needs), portions.map(portion => portion.goods))
-  if offers.all(each => each.measures is none) { return share_along(links, offers, needs) }
-  var deal = new_deal(links, portions, needs)
-  deal.round(needs.map(each => each.grains))
-  follow(deal, links, portions, needs)
+  share_by(portions, needs, deal => deal.round(deal.needs))
 }
 
-pub fn new_deal(links: [Link], portions: [Portion], needs: [Goods]) -> Deal {
-  var rates: Rates = Map()
-  for link in links {
-    rates[(link.offer, link.need)] =
-      portions[link.offer].goods.rate_for(needs[link.need]) else continue
-  }
-
-  Deal { links, left: portions.map(each => each.goods.grains), rates }
-}
-
-// Shares the portions as they were dealt. The claims hold whatever the deal says.
-pub fn follow(deal: Deal, links: [Link], portions: [Portion], needs: [Goods]) -> Shared {
-  proved require are_links_of(links, portions)
+// `deal_out` suggests who gets what. Its deal is then replayed, and whatever it missed is given
+// out, so the claims hold whatever it does.
+pub fn share_by(portions: [Portion], needs: [Goods], deal_out: fn(edit Deal)) -> Shared {
   claim is_shared(result, portions, needs)
   claim passes_units_on(result, portions, needs)
+
+  links = links_of(portions, needs)
+  var deal = Deal(links, portions, needs)
+  deal_out(edit deal)
 
   totals = deal.totals()
   dealt = List.filled_by(links.size, at => Link { ..links[at], amount: deal.links[at].amount })
@@ -137,4 +126,65 @@ pub fn positions<T>(items: [T], is_wanted: fn(T) -> Bool) -> List<Size> {
   }
 
   found
+}
+
+// ## Dealing in rounds
+// Nothing here is proved, since a deal is only a suggestion.
+
+// `links` has what's been given so far, and `left` the rest of each portion.
+pub data Deal { needs: List<Amount>, links: List<Link>, left: List<Amount>, rates: Rates }
+
+// Goods of a need that had better stay open.
+pub data Room { need: Size, goods: Amount }
+
+fn Deal.new(links: [Link], portions: [Portion], needs: [Goods]) -> Deal {
+  var rates: Rates = Map()
+  for link in links {
+    rates[(link.offer, link.need)] =
+      portions[link.offer].goods.rate_for(needs[link.need]) else continue
+  }
+
+  Deal {
+    needs: needs.map(each => each.grains),
+    links,
+    left: portions.map(each => each.goods.grains),
+    rates,
+  }
+}
+
+// What each need has been given.
+pub fn Deal.given(self) -> List<Amount> {
+  var given = List<Amount>.filled(@needs.size, 0)
+  for link in @links { given[link.need] += link.amount }
+  given
+}
+
+// What each portion comes to, at the rates that it's been given at.
+fn Deal.totals(self) -> List<Amount> {
+  var totals = copy @left
+  for link in @links { totals[link.offer] += link.amount }
+  totals
+}
+
+// Meets each need up to its limit, as far as it can, from where the last round left off. Goods then
+// move to other needs to make the `rooms`, in their order. The `barred` links, by position, are
+// left out.
+pub fn Deal.round(edit self, limits: [Amount], rooms: [Room] = [], barred: Set<Size> = Set()) {
+  given = @given()
+  var trial = Allocation {
+    links: replace(edit @links, []),
+    left: replace(edit @left, []),
+    lacking: List<Amount>.filled_by(limits.size, at => limits[at] - given[at]),
+  }
+
+  (link_count, portion_count) = (trial.links.size, trial.left.size)
+  for room in rooms {
+    trial.links.push(Link { offer: trial.left.size, need: room.need })
+    trial.left.push(room.goods)
+  }
+
+  Allocation { links, left, .. } = take allocation.search_from(trial, @rates, barred)
+  (@links, @left) = (links, left)
+  @links.truncate(link_count)
+  @left.truncate(portion_count)
 }
