@@ -6,7 +6,9 @@ import ./books { InvoiceLine, Problem }
 import ./counts
 import ./goods/earmarks
 import ./goods/estimates { has_its_units, is_marked }
-import ./goods/free_line { carry_the_free_lines_units, least_unnoted, offer_the_free_lines }
+import ./goods/free_line {
+  FreeLine, are_the_free_lines, carry_the_free_lines_units, least_unnoted, offer_the_free_lines,
+}
 import ./goods/free_replacements {
   Invoiced, billed_on, carry_the_replacements_units, is_found_in, offer_the_replacements,
 }
@@ -52,7 +54,7 @@ pub fn settle(
     List.filled_by(history.lines.size, at => smaller_invoices.balance_of(history, billings, at))
   var settlements = priced(history, billings, balances)
 
-  free_lines = history.lines.filter(line => line.unit_price == 0)
+  free_lines = free_line.all_in(history)
   invoiced = free_replacements.find_on_invoices(history, balances, free_lines)
   offers = offers_of(history, billings, balances, free_lines, invoiced)
   portions = offers.map(offer => offer.portion)
@@ -153,12 +155,12 @@ fn offers_of(
   history: History,
   billings: [Billing],
   balances: [Balance?],
-  free_lines: [InvoiceLine],
+  free_lines: [FreeLine],
   invoiced: Invoiced,
 ) -> List<Offer> {
   proved require are_read_from(history, billings, balances)
-  proved require free_lines == history.lines.filter(line => line.unit_price == 0)
-  proved require is_found_in(invoiced, free_lines, history)
+  proved require are_the_free_lines(free_lines, history)
+  proved require is_found_in(invoiced, history)
   claim offer_what_was_left_off(result, history, billings, balances)
   claim offer_the_replacements(result, history)
   claim offer_the_free_lines(result, history)
@@ -175,8 +177,7 @@ fn offers_of(
     smaller,
     replaced,
   )
-  unnoted = free_line.kept_unnoted(history, free_lines, invoiced.free_line_units)
-  smaller + hidden + replaced + free_line.unnoted_goods(history, free_lines, unnoted)
+  smaller + hidden + replaced + free_line.offers_of(history, free_lines, invoiced.free)
 }
 
 fn wait_of(billing: Billing, balances: [Balance?]) -> Wait? {

@@ -4,8 +4,7 @@ import ../allocation { Link }
 import ../books { InvoiceLine, Replacement }
 import ../calendar { Days }
 import ../rules
-import ../units { Unit }
-import ./free_line { free_range, free_unit }
+import ./free_line { FreeLine, are_the_free_lines, free_lines_of, free_range }
 import ./history { History, Offer, is_offer_for }
 import ./sharing { Goods, Portion, Shared, carries, given_from, given_to, is_shared, positions }
 import ./smaller_invoices { Balance, are_extras_of, extra }
@@ -13,14 +12,8 @@ import ./smaller_invoices { Balance, are_extras_of, extra }
 part proofs/free_replacements
 
 // `free` has the part of each replacement that wasn't billed, and `unlisted` the part of that which
-// is on no free line. `billed` links a line to each replacement of its days. `free_line_units` has
-// those that each free line was compared with.
-pub data Invoiced {
-  free: List<Goods>,
-  unlisted: List<Goods>,
-  billed: List<Link>,
-  free_line_units: List<Set<Unit>>,
-}
+// is on no free line. `billed` links a line to each replacement of its days.
+pub data Invoiced { free: List<Goods>, unlisted: List<Goods>, billed: List<Link> }
 
 // The part of a replacement that's on free lines.
 pub fn Invoiced.listed(self, at: Size) -> Int { @free[at].grains - @unlisted[at].grains }
@@ -30,19 +23,16 @@ pub fn Invoiced.listed(self, at: Size) -> Int { @free[at].grains - @unlisted[at]
 pub fn find_on_invoices(
   history: History,
   balances: [Balance?],
-  free_lines: [InvoiceLine],
+  free_lines: [FreeLine],
 ) -> Invoiced {
   proved require are_extras_of(history, balances)
-  proved require free_lines == history.lines.filter(line => line.unit_price == 0)
-  claim is_found_in(result, free_lines, history)
+  proved require are_the_free_lines(free_lines, history)
+  claim is_found_in(result, history)
   claim fit_the_free_lines(result, history)
 
-  (sizes, replacements) = (history.sizes, history.replacements)
-  listed = free_lines.map(line => Portion {
-    goods: free_line.free_goods_on(line, history),
-    takers: brought_on(line.days, replacements),
-  })
-
+  replacements = history.replacements
+  notes = replacements.map(each => free_line.note_of(each, history.sizes))
+  listed = free_line.portions_for(notes, free_lines)
   extras = List.filled_by(history.lines.size, at => match balances[at] {
     some(balance) => Portion {
       goods: balance.over,
@@ -51,7 +41,7 @@ pub fn find_on_invoices(
     none => Portion { goods: Goods { grains: 0 }, takers: [] }
   })
 
-  brought = replacements.map(each => Goods.of(sizes, each.quantity, each.unit))
+  brought = notes.map(each => each.goods)
   portions = listed + extras
   shared = sharing.share(portions, brought)
   var free = shared.lacking, billed = List<Link>()
@@ -84,11 +74,10 @@ pub fn find_on_invoices(
     given_to(at, shared.links) - given_from(listed.size, at, shared.links)
       <= listed_on(each.day, history.lines, history)
   } by {
-    free_at_most(history, free_lines, portions, brought, shared, at)
+    free_at_most(history, free_lines_of(history), portions, brought, shared, at)
   }
 
-  free_line_units = shared.left[..listed.size].map(each => each.units)
-  Invoiced { free, unlisted: shared.lacking, billed, free_line_units }
+  Invoiced { free, unlisted: shared.lacking, billed }
 }
 
 fn brought_on(days: Days, replacements: [Replacement]) -> List<Size> {

@@ -1,7 +1,6 @@
 // What's been entered about one product, and the form in which its papers offer goods to problems.
 import ../billing { Billing }
 import ../books { CreditLine, Invoice, InvoiceLine, Problem, Replacement }
-import ../counts
 import ../rules { Paper }
 import ../settlement { Source }
 import ../units { Sizes }
@@ -22,16 +21,6 @@ pub data History {
 
 pub fn shortfalls(history: History) -> List<Goods> {
   history.problems.map(each => Goods.of(history.sizes, each.quantity, each.unit))
-}
-
-// A counted line is judged as if it had billed its pieces.
-pub fn billed_goods(line: InvoiceLine, history: History) -> Goods {
-  claim result.grains == rules.billed(line, history.problems, history.sizes)
-
-  sizes = history.sizes
-  pieces = counts.pieces_of(line, history.problems, sizes)
-    else return Goods.of(sizes, line.quantity, line.unit)
-  Goods.counted(sizes, pieces)
 }
 
 pub data Offer { source: Source, portion: Portion }

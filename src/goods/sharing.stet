@@ -1,33 +1,12 @@
 // Shares goods among the needs that they may be for, and keeps track of the units that each share
 // rests on.
 import ../allocation { Allocation, Amount, Link, Marks, Rate, Rates }
-import ../units { Grains, Pieces, Quantity, Sizes, Unit }
+import ../units { Pieces, Quantity, Sizes, Unit }
 
 part proofs/sharing
 
-// `units` has the unit of every quantity that this one was worked out from. Goods that have
-// `measures` are part of a free line, and their `grains` are by the smaller of those.
-pub data Goods { grains: Amount, units: Set<Unit> = Set(), measures: Measures? = none }
-
-// What a whole free line counts for against kilos, and against other units.
-pub data Measures { weight: Grains, count: Grains }
-
-// They never make up for more than this.
-pub fn Goods.most(self) -> Amount {
-  both = @measures else return @grains
-  max(@grains, max(both.weight, both.count))
-}
-
-fn Goods.rate_for(self, need: Goods) -> Rate? {
-  Measures { weight, count } = try @measures
-  Rate { gives: if need.units.has(:kilo) { weight } else { count }, per: min(weight, count) }
-}
-
-// Whether they're the very quantity that's needed.
-fn Goods.are_just(self, need: Goods) -> Bool {
-  rate = @rate_for(need) else return @grains == need.grains
-  @grains.mul_div(rate.gives, rate.per, :half_up) == need.grains
-}
+// `units` has the unit of every quantity that this one was worked out from.
+pub data Goods { grains: Amount, units: Set<Unit> = Set() }
 
 pub fn Goods.of(sizes: Sizes, quantity: Quantity, unit: Unit) -> Goods {
   Goods { grains: sizes.grains(quantity, unit), units: Set.of([unit]) }
@@ -37,9 +16,25 @@ pub fn Goods.counted(sizes: Sizes, pieces: Pieces) -> Goods {
   Goods { grains: sizes.grains_in(pieces), units: Set.of([Unit.piece]) }
 }
 
-// Goods, and the positions of the needs that they may go to, with the likeliest first.
-pub data Portion { goods: Goods, takers: List<Size> }
+// Goods, and the positions of the needs that they may go to, with the likeliest first. A taker that
+// has one of the `rates` gets more for each grain, but all of them together get no more than the
+// goods and the `margin`.
+pub data Portion {
+  goods: Goods,
+  takers: List<Size>,
+  rates: Map<Size, Rate> = Map(),
+  margin: Amount = 0,
+}
 
+pub fn Portion.most(self) -> Amount { @goods.grains + @margin }
+
+// What it would make up for, if this taker got all of it.
+fn Portion.all_for(self, taker: Size) -> Int? {
+  rate = @rates.get(taker) else return @goods.grains
+  @goods.grains.mul_div(rate.gives, rate.per, :half_up)
+}
+
+// `links` has what was given, `left` the rest of each portion, and `lacking` the rest of each need.
 pub data Shared { links: List<Link>, left: List<Goods>, lacking: List<Goods> }
 
 pub fn share(portions: [Portion], needs: [Goods]) -> Shared {
@@ -63,7 +58,7 @@ pub fn share_by(portions: [Portion], needs: [Goods], deal_out: fn(edit Deal)) ->
   dealt = List.filled_by(links.size, at => Link { ..links[at], amount: deal.links[at].amount })
   offers = List.filled_by(portions.size, at => {
     goods = portions[at].goods
-    Goods { ..goods, grains: totals[at].clamp(goods.grains, goods.most()) }
+    Goods { ..goods, grains: totals[at].clamp(goods.grains, portions[at].most()) }
   })
 
   share_along(dealt, offers, needs)
@@ -75,7 +70,7 @@ pub fn links_of(portions: [Portion], needs: [Goods]) -> List<Link> {
   var links = List<Link>()
   for offer, portion in portions {
     // The very same quantity is likelier still.
-    takers = portion.takers.sorted_by(at => not portion.goods.are_just(needs[at]))
+    takers = portion.takers.sorted_by(at => portion.all_for(at) != needs[at].grains)
     links.append(takers.map(need => Link { offer, need }))
   }
 
@@ -105,7 +100,6 @@ pub fn share_along(links: [Link], offers: [Goods], needs: [Goods]) -> Shared {
   Shared {
     links: given.links,
     left: List.filled_by(offers.size, at => Goods {
-      ..offers[at],
       grains: given.left[at],
       units: marks.offers[at],
     }),
@@ -139,9 +133,8 @@ pub data Room { need: Size, goods: Amount }
 
 fn Deal.new(links: [Link], portions: [Portion], needs: [Goods]) -> Deal {
   var rates: Rates = Map()
-  for link in links {
-    rates[(link.offer, link.need)] =
-      portions[link.offer].goods.rate_for(needs[link.need]) else continue
+  for offer, portion in portions {
+    for need, rate in portion.rates { rates[(offer, need)] = rate }
   }
 
   Deal {

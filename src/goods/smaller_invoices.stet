@@ -4,11 +4,10 @@ import ../allocation { Amount }
 import ../billing { Billing }
 import ../books { InvoiceLine, Problem }
 import ../calendar { Days }
+import ../counts
 import ../rules
 import ../units { Grains, Sizes, Unit }
-import ./history {
-  History, Offer, billed_goods, is_of_one_product, is_offer_for, spare_the_untouched,
-}
+import ./history { History, Offer, is_of_one_product, is_offer_for, spare_the_untouched }
 import ./sharing { Goods, Portion, carries, positions }
 
 part proofs/smaller_invoices
@@ -59,6 +58,16 @@ pub fn balance_of(history: History, billings: [Billing], at: Size) -> Balance? {
     },
     problems: charged,
   }
+}
+
+// A counted line is judged as if it had billed its pieces.
+fn billed_goods(line: InvoiceLine, history: History) -> Goods {
+  claim result.grains == rules.billed(line, history.problems, history.sizes)
+
+  sizes = history.sizes
+  pieces = counts.pieces_of(line, history.problems, sizes)
+    else return Goods.of(sizes, line.quantity, line.unit)
+  Goods.counted(sizes, pieces)
 }
 
 // Cut goods never weigh just what was ordered, so a little more isn't a billed replacement.

@@ -1,7 +1,7 @@
 // The terms and lemmas of estimates.stet.
 part of estimates
 
-spec fn unit_of(line: InvoiceLine, history: History) -> Unit {
+pub spec fn unit_of(line: InvoiceLine, history: History) -> Unit {
   rules.billed_unit(line, history.problems, history.sizes)
 }
 

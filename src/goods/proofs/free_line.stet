@@ -9,13 +9,46 @@ pub spec fn free_unit(line: InvoiceLine, history: History) -> Unit {
   rules.free_unit(line, history.problems, history.replacements, history.sizes)
 }
 
+pub spec fn free_lines_of(history: History) -> [InvoiceLine] {
+  history.lines.filter(line => line.unit_price == 0)
+}
+
+// An order of the line's own days is compared with just what the line is judged to have billed.
+spec fn is_measured(free: FreeLine, history: History) -> Bool {
+  (min(free.against_kilos, free.against_others), max(free.against_kilos, free.against_others))
+      == free_range(free.line, history)
+    and free.units.has(free_unit(free.line, history))
+    and every each in history.problems {
+      if rules.is_during(each.day, free.line.days) {
+        free.against(each.ordered_unit) == rules.billed(free.line, history.problems, history.sizes)
+      }
+    }
+}
+
+pub spec fn are_the_free_lines(free_lines: [FreeLine], history: History) -> Bool {
+  free_lines.size == free_lines_of(history).size and every at, free in free_lines {
+    free.line == free_lines_of(history)[at] and is_measured(free, history)
+  }
+}
+
+spec fn is_offered_to(notes: [DoorNote], portion: Portion, free: FreeLine) -> Bool {
+  portion.goods.grains == min(free.against_kilos, free.against_others)
+    and portion.goods.grains + portion.margin == max(free.against_kilos, free.against_others)
+    and identical(portion.goods.units, free.units)
+    and every at in portion.takers {
+      at < notes.size and rules.is_during(notes[at].day, free.line.days)
+    }
+}
+
 pub spec fn least_unnoted(line: InvoiceLine, history: History) -> Int {
   rules.kept_unnoted(line, history.lines, history.problems, history.replacements, history.sizes)
 }
 
-spec fn keeps_free_lines(unnoted: [Goods], free_lines: [InvoiceLine], history: History) -> Bool {
-  unnoted.size == free_lines.size
-    and every at, line in free_lines { unnoted[at].grains >= least_unnoted(line, history) }
+spec fn keeps_free_lines(unnoted: [Goods], free_lines: [FreeLine], history: History) -> Bool {
+  unnoted.size == free_lines.size and every at, free in free_lines {
+    unnoted[at].grains >= least_unnoted(free.line, history)
+      and unnoted[at].units.has(free_unit(free.line, history))
+  }
 }
 
 spec fn sent_back_during(days: Days, refusals: [Problem], history: History) -> Int {

@@ -21,13 +21,9 @@ pub spec fn came_on_its_days(link: Link, history: History) -> Bool {
     and rules.is_during(history.replacements[link.need].day, history.lines[link.offer].days)
 }
 
-pub spec fn is_found_in(invoiced: Invoiced, free_lines: [InvoiceLine], history: History) -> Bool {
+pub spec fn is_found_in(invoiced: Invoiced, history: History) -> Bool {
   keeps_replacements_free(invoiced.free, history)
-    and invoiced.free_line_units.size == free_lines.size
     and (every at, each in history.replacements { invoiced.free[at].units.has(each.unit) })
-    and (every at, line in free_lines {
-      invoiced.free_line_units[at].has(free_unit(line, history))
-    })
     and every link in invoiced.billed { came_on_its_days(link, history) }
 }
 
@@ -57,7 +53,7 @@ proof fn billed_at_most(
     if portions[first + at].takers.has(need) {
       line.unit_price != 0
         and rules.is_during(day, line.days)
-        and portions[first + at].goods.most() <= extra(line, history)
+        and portions[first + at].most() <= extra(line, history)
     }
   }
 
@@ -94,7 +90,7 @@ proof fn free_at_most(
   spec day = history.replacements[need].day
 
   require every at, line in free_lines {
-    portions[at].goods.most() == free_range(line, history).1
+    portions[at].most() == free_range(line, history).1
       and if portions[at].takers.has(need) { rules.is_during(day, line.days) }
   }
 

@@ -42,7 +42,7 @@ pub spec fn is_untouched(need: Int, history: History, billings: [Billing]) -> Bo
 pub spec fn spare_the_untouched(offers: [Offer], history: History, billings: [Billing]) -> Bool {
   every offer in offers {
     every need in offer.portion.takers {
-      offer.portion.goods.most() == 0 or not is_untouched(need, history, billings)
+      offer.portion.most() == 0 or not is_untouched(need, history, billings)
     }
   }
 }

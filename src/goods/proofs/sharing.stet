@@ -53,9 +53,7 @@ pub spec fn is_shared(shared: Shared, portions: [Portion], needs: [Goods]) -> Bo
         and portions[link.offer].takers.has(link.need)
     })
     and (every at, portion in portions {
-      portion.goods.grains
-          <= shared.left[at].grains + given_by(at, shared.links)
-          <= portion.goods.most()
+      portion.goods.grains <= shared.left[at].grains + given_by(at, shared.links) <= portion.most()
         and every need in portion.takers {
           need < needs.size and (shared.left[at].grains == 0 or shared.lacking[need].grains == 0)
         }

@@ -35,7 +35,7 @@ spec fn is_balance_of(found: Balance?, history: History, billings: [Billing], at
         and (line.days.first != line.days.last or every each in billings { not is_on(each, at) }))
 
   is_extra_of(balance, line, history)
-    and (balance.under.most() == 0
+    and (balance.under.grains == 0
       or not rules.bills_in_full(line, history.problems, history.sizes))
     and (every need in balance.problems { need < billings.size and is_on(billings[need], at) })
     and every need, each in billings {
@@ -52,7 +52,7 @@ pub spec fn extra(line: InvoiceLine, history: History) -> Int {
 }
 
 spec fn is_extra_of(balance: Balance, line: InvoiceLine, history: History) -> Bool {
-  line.unit_price != 0 and balance.over.most() <= extra(line, history)
+  line.unit_price != 0 and balance.over.grains <= extra(line, history)
 }
 
 proof fn extra_is_at_least(line: InvoiceLine, history: History, at: Size) {
