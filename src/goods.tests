@@ -24,7 +24,7 @@ fn settled(
       lines,
       credit_lines: [],
     },
-    Map(),
+    :draft,
   )
 }
 
@@ -145,7 +145,7 @@ test "the largest replacements don't overflow, however many came on one line" {
     credit_lines: [],
   }
 
-  expect settle(history, Map()).all(each => each.expected() == 0)
+  expect settle(history, :draft).all(each => each.expected() == 0)
 }
 
 test "a line with a problem on each of its days needs no ordered total" {

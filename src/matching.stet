@@ -3,15 +3,16 @@
 import ./allocation { Allocation, Amount, Link, Marks }
 import ./books { Books, CreditLine, Invoice, InvoiceLine, Problem, Product, Replacement }
 import ./cuts
-import ./goods { Prospect }
+import ./goods
 import ./goods/estimates
 import ./goods/history { History }
 import ./goods/unchecked
+import ./lumped_goods { Pass }
 import ./money { Euros }
 import ./rules
 import ./settlement { Settlement }
 import ./sums
-import ./units { Grains, Sizes }
+import ./units { Sizes }
 
 part proofs/matching
 
@@ -71,14 +72,13 @@ pub fn match_up(books: Books) -> Matches {
       -line.days.first.day_number(),
     )
   )
-  plan = plan_credits(lines, settle_goods(books, lines, Map(), Map()))
-  settlements = settle_goods(books, lines, plan.credits, Map())
-  matches = apply_credits(lines, settlements, plan.marks(lines, settlements))
 
-  // Only now is it known which goods no problem needs, to keep it from being owed.
-  spare = spare_goods(matches, plan)
-  if not spare.any((_, goods) => goods > 0) { return matches }
-  again = settle_goods(books, lines, plan.credits, spare)
+  // lumped_goods.stet says why this takes up to three passes.
+  plan = lumped_goods.plan(lines, settle_goods(books, lines, :draft))
+  settlements = settle_goods(books, lines, :around_credits(plan.forecasts))
+  matches = apply_credits(lines, settlements, plan.marks(lines, settlements))
+  spare = lumped_goods.find_spare(matches, plan) else return matches
+  again = settle_goods(books, lines, :for_the_waiting(plan.forecasts, spare))
   apply_credits(lines, again, plan.marks(lines, again))
 }
 
@@ -135,7 +135,9 @@ fn spread_marks(
   allocation.spread(Marks { offers, needs }, links)
 }
 
-fn mark_if(is_estimate: Bool) -> Set<Mark> {
+pub type Mark = exact | estimate
+
+pub fn mark_if(is_estimate: Bool) -> Set<Mark> {
   Set.of([if is_estimate { Mark.estimate } else { :exact }])
 }
 
@@ -148,7 +150,7 @@ fn cents_due(settlements: [Settlement]) -> List<Amount> {
 
 // Shares among the needs without what was written off of each. Sharing again from the result only
 // gives that part what no other claim can use.
-fn serve_the_owed(
+pub fn serve_the_owed(
   offers: [Amount],
   needs: [Amount],
   links: [Link],
@@ -229,12 +231,7 @@ fn unmatched_of(lines: [CreditLine], left: [Amount], marks: [Set<Mark>]) -> List
   unmatched
 }
 
-fn settle_goods(
-  books: Books,
-  credit_lines: [CreditLine],
-  planned: Map<Int, Prospect>,
-  spare: Map<Int, Grains>,
-) -> List<Settlement> {
+fn settle_goods(books: Books, credit_lines: [CreditLine], pass: Pass) -> List<Settlement> {
   proved require is_permutation(credit_lines, books.credit_lines)
   claim rules.has_each_problem(result, books.products, books.problems)
   claim every each in result { follows_the_books(each, books) }
@@ -256,7 +253,7 @@ fn settle_goods(
     prove are_problems_of(product, own_problems, books)
     if own_problems.is_empty() { continue }
     own_lines = lines.get(product.id) else []
-    own = settle_product(books, product, own_problems, own_lines, credit_lines, planned, spare)
+    own = settle_product(books, product, own_problems, own_lines, credit_lines, pass)
     proof joining_keeps_goods_out(settlements, own, books)
     settlements.append(own)
   }
@@ -277,8 +274,7 @@ fn settle_product(
   problems: [Problem],
   lines: [InvoiceLine],
   credit_lines: [CreditLine],
-  planned: Map<Int, Prospect>,
-  spare: Map<Int, Grains>,
+  pass: Pass,
 ) -> List<Settlement> {
   proved require books.products.has(product)
   proved require is_permutation(credit_lines, books.credit_lines)
@@ -303,7 +299,7 @@ fn settle_product(
     credit_lines,
   }
 
-  settlements = goods.settle(history, planned, spare)
+  settlements = goods.settle(history, pass)
   prove every each in settlements {
     follows_the_books(each, books) and rules.claims_nothing_made_good(each, settlements, books)
   } by {
@@ -315,7 +311,7 @@ fn settle_product(
 
 // Links each line to the problems that it may pay for: one of that very amount, and then the
 // oldest.
-fn credit_links(lines: [CreditLine], settlements: [Settlement], needs: [Amount]) -> List<Link> {
+pub fn credit_links(lines: [CreditLine], settlements: [Settlement], needs: [Amount]) -> List<Link> {
   claim every link in result {
     link.offer < lines.size
       and link.need < settlements.size
@@ -370,145 +366,6 @@ fn links_from(
   links.sorted_by(link => needs[link.need] != line.amount.units)
 }
 
-fn cents_of(lines: [CreditLine]) -> List<Amount> { lines.map(line => Amount(line.amount.units)) }
-
-// ## Making room for credits
-// If a line for the week is two kilos smaller, that could be Monday's shortage or Wednesday's. If
-// Monday's was credited, it must be Wednesday's. So credits are first shared in a trial where such
-// goods may move. It's in money, since a credit may span several prices and products. A free line
-// keeps its value there even if it moves to another price, so a leftover credit may yet fit.
-
-type Mark = exact | estimate
-
-// `credits` is by problem id. `links` are the trial's, whose offers are the goods that may move and
-// then, from `first_credit` on, the credit lines.
-data Plan { credits: Map<Int, Prospect>, links: List<Link>, first_credit: Size }
-
-// The goods that may move, in cents, with each one's link to the problems that it could be for.
-fn movable_cents(settlements: [Settlement]) -> (List<Amount>, List<Link>) {
-  var offers = List<Amount>(), links = List<Link>()
-  var offer_positions = Map<(Int, Size), Size>()
-  for need, each in settlements {
-    for movable in each.movable {
-      offer = offer_positions.get_or_insert((each.problem.product_id, movable.offer), offers.size)
-      offers.grow_to(offer + 1, 0)
-      amount = each.due_if_open(movable.goods).units
-      offers[offer] += amount
-      links.push(Link { offer, need, amount })
-    }
-  }
-
-  (offers, links)
-}
-
-fn plan_credits(lines: [CreditLine], drafts: [Settlement]) -> Plan {
-  var (offers, links) = movable_cents(drafts)
-
-  // Each part is rounded by itself, so that what's lacking at first is just what's due.
-  var needs = drafts.map(draft => Amount(draft.due_if_open(draft.open()).units))
-  for link in links { needs[link.need] += link.amount }
-
-  first_credit = offers.size
-  offers.append(cents_of(lines))
-  for link in credit_links(lines, drafts, needs) {
-    // The drafts' earmarks are left out, since they assume that nothing moves.
-    links.push(Link { offer: first_credit + link.offer, need: link.need })
-  }
-
-  trial = allocation.allocate(offers, needs, serve_the_owed(offers, needs, links, drafts))
-  var credits = Map<Int, Prospect>()
-  for need, draft in drafts {
-    if draft.problem.credited_at_write_off is none or not draft.may_be_credited() { continue }
-
-    // If it was still waiting then, it gave up all that it turned out to be due.
-    expected =
-      draft.problem.expected_at_write_off else (draft.expected() else panic("it doesn't wait"))
-    written_off = min(expected, Euros.units(needs[need]))
-    credits[draft.problem.id] = Prospect { open: draft.open(), written_off }
-  }
-
-  for link in trial.links {
-    if link.offer < first_credit { continue }
-    (given, left) = (link.amount, trial.left[link.offer])
-    if given == 0 and left == 0 { continue }
-    draft = drafts[link.need]
-    edit prospect = credits.get_or_insert(draft.problem.id, Prospect { open: draft.open() })
-    prospect.likely += Euros.units(given)
-    prospect.spare = Euros.units(min(prospect.spare.units + left, needs[link.need]))
-  }
-
-  Plan { credits, links, first_credit }
-}
-
-// Marks each credit line and problem that an estimate can affect. The drafts won't do for this,
-// since whether a weight is an average depends on the pieces that end up open.
-fn Plan.marks(self, lines: [CreditLine], settlements: [Settlement]) -> Marks<Mark> {
-  require @links.all(
-    link => link.offer < @first_credit + lines.size and link.need < settlements.size
-  )
-
-  offers = List.filled(@first_credit + lines.size, Set<Mark>())
-  needs = settlements.map(each => mark_if(each.is_estimate))
-  marks = allocation.spread(Marks { offers, needs }, @links)
-  Marks { offers: marks.offers[@first_credit..], needs: marks.needs }
-}
-
-// ## Goods for the problems that wait
-// Those are left out of the plan, so that they can't make another problem owed. They then get the
-// goods in whose place an unmatched credit can pay, or that a write-off had given up on.
-
-// The goods that each problem which is owed nothing can do without, by its id. It's empty if no
-// problem waits for any.
-fn spare_goods(matches: Matches, plan: Plan) -> Map<Int, Grains> {
-  var spare = Map<Int, Grains>()
-  if not matches.findings.any(each => waits_for_goods(each.settlement)) { return spare }
-
-  unused = unused_credit(matches)
-  for at, finding in matches.findings {
-    Settlement { problem, wait, .. } = finding.settlement
-    if wait is not none or (finding.unpaid() != 0 and not problem.is_written_off) { continue }
-    written_off = plan.credits.get(problem.id)?.written_off else 0
-    covered = max(finding.credited() + unused[at], written_off)
-    spare[problem.id] = finding.settlement.spare_goods(covered)
-  }
-
-  spare
-}
-
-fn waits_for_goods(settlement: Settlement) -> Bool {
-  settlement.wait is not none and settlement.open() > 0 and not settlement.movable.is_empty()
-}
-
-// The unmatched credit that each problem could use, if its goods went on to one that waits. That
-// one has no price yet, so in this trial it takes any sum.
-fn unused_credit(matches: Matches) -> List<Euros> {
-  settlements = matches.findings.map(each => each.settlement)
-  var (offers, links) = movable_cents(settlements)
-  (first_credit, all_goods) = (offers.size, offers.sum())
-  needs = settlements.map(
-    each => Amount(
-      if waits_for_goods(each) {
-        all_goods
-      } else {
-        (each.due_if_open(each.most_open()) - each.due_if_open(each.open())).units
-      }
-    )
-  )
-
-  for rest in matches.unmatched {
-    for need, each in settlements {
-      if rest.line.covers(each.problem) and each.may_be_credited() {
-        links.push(Link { offer: offers.size, need })
-      }
-    }
-
-    offers.push(rest.amount.units)
-  }
-
-  var unused = List<Euros>.filled(settlements.size, 0)
-  for link in allocation.allocate(offers, needs, links).links {
-    if link.offer >= first_credit { unused[link.need] += Euros.units(link.amount) }
-  }
-
-  unused
+pub fn cents_of(lines: [CreditLine]) -> List<Amount> {
+  lines.map(line => Amount(line.amount.units))
 }

@@ -126,13 +126,3 @@ pub fn Settlement.due_if_open(self, goods: Grains) -> Euros {
 pub fn Settlement.may_be_credited(self) -> Bool {
   not @waits() and @line is not none and (@open() > 0 or @is_estimate or not @movable.is_empty())
 }
-
-// How much of the movable goods it could do without, and expect no more than `covered`.
-pub fn Settlement.spare_goods(self, covered: Euros) -> Grains {
-  line = @line else return 0
-  if @due_if_open(@most_open()) <= covered { return @most_open() - @open() }
-
-  // All of a line's pieces may weigh more than a credit says that they do.
-  goods = @goods_for(covered, line, :floor)
-  if @due_if_open(goods) <= covered { max(goods - @open(), 0) } else { 0 }
-}
