@@ -48,7 +48,7 @@ pub fn euros_for(goods: Grains, sizes: Sizes, line: InvoiceLine) -> Euros {
   claim result.units * 100 * per_unit <= goods * line.unit_price.units
   claim goods * line.unit_price.units < (result.units + 1) * 100 * per_unit
 
-  cents = goods.mul_div(line.unit_price.units, sizes.scale(line.unit) * 100_000, :floor)
+  cents = goods.mul_div(line.unit_price.units, sizes.scale(line.unit) * money.cent, :floor)
   Euros.units(cents else panic("the limits on goods and prices keep this in range"))
 }
 
@@ -60,7 +60,7 @@ pub fn quantity_for(
   line: InvoiceLine,
   rounding: Round,
 ) -> Quantity {
-  thousandths = (amount.units * 100_000).mul_div(
+  thousandths = (amount.units * money.cent).mul_div(
     sizes.scale(line.unit),
     line.unit_price.units * sizes.scale(unit),
     rounding,

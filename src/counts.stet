@@ -1,6 +1,6 @@
 // Lines that are billed by weight, and say how many pieces that is.
 import ./books { CreditLine, InvoiceLine, Problem }
-import ./money { Euros, UnitPrice }
+import ./money { Cost, Euros, UnitPrice }
 import ./rules
 import ./units { Grains, Pieces, Quantity, Sizes, Thousandths, Unit }
 
@@ -23,6 +23,41 @@ pub fn pieces_of(line: InvoiceLine, problems: [Problem], sizes: Sizes) -> Pieces
 
 fn is_a_count(unit: Unit, sizes: Sizes) -> Bool {
   unit == :piece or (unit == :crate and sizes.pieces_per_crate is not none)
+}
+
+// ## Weights
+
+// It's a fraction, since only a claim is rounded.
+pub data Grams { numerator: i128, denominator: i128 } where numerator >= 0 and denominator > 0
+
+// The weight that costs just this much.
+pub fn Grams.costing(cost: Cost, per_kilo: UnitPrice) -> Grams {
+  require per_kilo > 0
+  claim rules.cents_for(result, per_kilo.units) == cost / 100_000
+
+  proof cancel(cost, 100_000, per_kilo.units)
+  Grams { numerator: cost, denominator: per_kilo.units }
+}
+
+// In a Cost's unit. It's wider, since far more pieces may wait on a line than it billed.
+pub fn Grams.cost_at(self, per_kilo: UnitPrice) -> i128 {
+  claim result == rules.cents_for(self, 100_000 * per_kilo.units)
+  claim result / 100_000 == rules.cents_for(self, per_kilo.units)
+
+  proof round_twice(@numerator * per_kilo.units, @denominator)
+  @numerator * per_kilo.units / @denominator
+}
+
+// It's rounded down, like any other claim.
+pub fn Grams.euros_at(self, per_kilo: UnitPrice) -> Euros {
+  claim result.units == rules.cents_for(self, per_kilo.units)
+
+  Euros.units(Int(@cost_at(per_kilo) / money.cent))
+}
+
+// Rounds to three places, so it's only for showing.
+pub fn Grams.kilos(self) -> Thousandths {
+  Thousandths.units(Int(@numerator.div_round(@denominator, :half_up) else never))
 }
 
 // ## What pieces weigh
@@ -75,9 +110,6 @@ pub fn Weighing.credited(self, sizes: Sizes) -> i128 {
 
 pub fn Weighing.is_credited(self) -> Bool { @credits.sum(pieces_on) > 0 }
 
-// It's a fraction, since only a claim is rounded.
-data Grams { numerator: i128, denominator: i128 }
-
 fn Weighing.of_one_piece(self) -> Grams {
   if not @is_credited() {
     return Grams { numerator: @kilos.units, denominator: @pieces }
@@ -86,7 +118,11 @@ fn Weighing.of_one_piece(self) -> Grams {
   Grams { numerator: @credits.sum(grams_on), denominator: @credits.sum(pieces_on) }
 }
 
-fn Weighing.weight_of(self, goods: Grains, sizes: Sizes) -> Grams {
+pub fn Weighing.weight_of(self, goods: Grains, sizes: Sizes) -> Grams {
+  claim every price: Int {
+    rules.cents_for(result, price) == rules.due_by_weight(goods, self, price, sizes)
+  }
+
   piece = @of_one_piece()
   (numerator, denominator) = (piece.numerator * goods, piece.denominator * sizes.grains_in(1))
   is_whole_line =
@@ -100,30 +136,10 @@ pub fn Weighing.needs_average(self, goods: Grains, sizes: Sizes) -> Bool {
   goods != 0 and goods != sizes.grains_in(@pieces) and goods != @credited(sizes)
 }
 
-// Rounds to three places, so it's only for showing.
-pub fn Weighing.kilos_of(self, goods: Grains, sizes: Sizes) -> Thousandths {
-  weight = @weight_of(goods, sizes)
-  Thousandths.units(Int(weight.numerator.div_round(weight.denominator, :half_up) else never))
-}
-
-// In hundred-thousandths of a cent, which is a gram at the least price that a kilo can have.
-pub type Cost = Int where it >= 0
-
-// In a Cost's unit. It's wider, since far more pieces may wait on a line than it billed.
-pub fn Weighing.cost_of(self, goods: Grains, sizes: Sizes, per_kilo: UnitPrice) -> i128 {
-  claim result == rules.due_by_weight(goods, self, 100_000 * per_kilo.units, sizes)
-  claim result / 100_000 == rules.due_by_weight(goods, self, per_kilo.units, sizes)
-
-  weight = @weight_of(goods, sizes)
-  proof round_twice(weight.numerator * per_kilo.units, weight.denominator)
-  weight.numerator * per_kilo.units / weight.denominator
-}
-
-// It's rounded down, like any other claim.
 pub fn Weighing.euros_for(self, goods: Grains, sizes: Sizes, per_kilo: UnitPrice) -> Euros {
   claim result.units == rules.due_by_weight(goods, self, per_kilo.units, sizes)
 
-  Euros.units(Int(@cost_of(goods, sizes, per_kilo) / 100_000))
+  @weight_of(goods, sizes).euros_at(per_kilo)
 }
 
 // The pieces that cost this amount, to a thousandth, but no more than the line billed.
@@ -135,7 +151,7 @@ pub fn Weighing.goods_for(
   rounding: Round,
 ) -> Grains {
   piece = @of_one_piece()
-  thousandths = (piece.denominator * amount.units * 100_000_000).div_round(
+  thousandths = (piece.denominator * amount.units * money.cent * 1000).div_round(
     piece.numerator * per_kilo.units,
     rounding,
   ) else panic("pieces that were charged for have a weight and a price")

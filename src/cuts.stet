@@ -1,7 +1,8 @@
 // Keeps a counted line's open pieces from weighing more than the line, all together. Weights are
 // compared by what they cost at the line's price, so that only a claim is rounded to a cent.
 import ./books { InvoiceLine }
-import ./counts { Cost }
+import ./counts { Grams }
+import ./money { Cost }
 import ./rules
 import ./settlement { Settlement }
 
@@ -23,10 +24,10 @@ pub fn fit_to_their_lines(edit all: List<Settlement>) {
       own.cut is none or (own.line is some(line) and rests.has(line))
     }
 
-    invariant every own in all[..at] { is_within_its_cost(own) }
+    invariant every own in all[..at] { rules.is_within_its_weight(own) }
     invariant every line: InvoiceLine {
       if rests.has(line) {
-        100_000 * rules.due_on(line, all[..at]) <= (taken.get(line) else 0) <= billed(line)
+        cost_due_on(line, all[..at]) <= (taken.get(line) else 0) <= billed(line)
       }
     }
 
@@ -38,12 +39,12 @@ pub fn fit_to_their_lines(edit all: List<Settlement>) {
     most = if weighing.is_credited() { left } else { min(rest.share_of(each), left) }
     taken[line] = Cost(used + min(cost, most))
     if cost <= most { continue }
-    each.cut = Cost(most)
+    each.cut = Grams.costing(Cost(most), line.unit_price)
     each.is_estimate = true
   }
 
   prove every line: InvoiceLine {
-    100_000 * rules.due_on(line, all) <= rules.uncut_on(line, all)
+    cost_due_on(line, all) <= rules.uncut_on(line, all)
       and rules.uncut_on(line, all) == rules.uncut_on(line, before)
   } by {
     a_cut_only_takes_off(line, all, before)
@@ -54,10 +55,10 @@ fn billed(line: InvoiceLine) -> Cost { line.quantity.units * line.unit_price.uni
 
 fn uncut(settlement: Settlement) -> i128 {
   claim result == rules.uncut(settlement) and result >= 0
-  claim is_within_its_cost(settlement)
+  claim settlement.cut is not none or rules.is_within_its_weight(settlement)
 
   (some(line), some(weighing)) = (settlement.line, settlement.weighing) else return 0
-  weighing.cost_of(settlement.open(), settlement.sizes, line.unit_price)
+  weighing.weight_of(settlement.open(), settlement.sizes).cost_at(line.unit_price)
 }
 
 // What the problems that credits weigh leave of a line, and the open goods of the others.

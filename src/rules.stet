@@ -3,7 +3,7 @@
 import time { Date }
 import ./books { Books, CreditLine, Invoice, InvoiceLine, Problem, Product, Replacement }
 import ./calendar { Days }
-import ./counts { Weighing }
+import ./counts { Grams, Weighing }
 import ./matching { Finding, Matches, Unmatched }
 import ./settlement { Settlement, Source }
 import ./statement { Entry, Statement }
@@ -75,13 +75,17 @@ pub spec fn has_no_figure_yet(settlement: Settlement) -> Bool {
   settlement.wait == :billed_twice or (settlement.wait is not none and open(settlement) > 0)
 }
 
-// The whole cents that the open goods cost at the settlement's line, unless it waits or is cut.
+// The whole cents that the open goods cost at the settlement's line, unless it waits. If it's cut,
+// they go by that weight.
 pub spec fn due(settlement: Settlement) -> Int {
   line = settlement.line else return 0
   if settlement.wait is not none { return 0 }
   if settlement.weighing is some(weighing) {
-    whole = due_by_weight(open(settlement), weighing, line.unit_price.units, settlement.sizes)
-    return if settlement.cut is some(cost) { min(cost / 100_000, whole) } else { whole }
+    if settlement.cut is some(weight) and open(settlement) > 0 {
+      return cents_for(weight, line.unit_price.units)
+    }
+
+    return due_by_weight(open(settlement), weighing, line.unit_price.units, settlement.sizes)
   }
 
   open(settlement) * line.unit_price.units / (100_000 * settlement.sizes.scale(line.unit))
@@ -180,7 +184,12 @@ pub spec fn credited_grams(weighing: Weighing) -> Int {
   weighing.credits.sum(each => each.quantity?.units else 0)
 }
 
-// The whole cents that these pieces cost. The price is in ten-thousandths of a euro for a kilo.
+// The whole cents that this weight costs. The price is in ten-thousandths of a euro for a kilo.
+pub spec fn cents_for(weight: Grams, price: Int) -> Int {
+  weight.numerator * price / (100_000 * weight.denominator)
+}
+
+// The same for these pieces.
 pub spec fn due_by_weight(goods: Int, weighing: Weighing, price: Int, sizes: Sizes) -> Int {
   (piece, grams) = (sizes.grains_in(1), weighing.kilos.units)
   whole_line = grams * price / 100_000
@@ -227,11 +236,17 @@ pub spec fn uncut_on(line: InvoiceLine, all: [Settlement]) -> Int {
   all.sum(each => if is_counted_on(line, each) { uncut(each) } else { 0 })
 }
 
-// A claim is only cut if its line's open pieces would weigh more than the line.
+pub spec fn is_within_its_weight(settlement: Settlement) -> Bool {
+  settlement.weighing is none or 100_000 * due(settlement) <= uncut(settlement)
+}
+
+// A claim is only cut if its line's open pieces would weigh more than the line, and that never
+// makes it larger.
 pub spec fn is_only_cut_to_fit(settlement: Settlement, all: [Settlement]) -> Bool {
   settlement.cut is none
     or (settlement.line is some(line)
-      and uncut_on(line, all) > line.quantity.units * line.unit_price.units)
+      and uncut_on(line, all) > line.quantity.units * line.unit_price.units
+      and is_within_its_weight(settlement))
 }
 
 // ## Goods that aren't claimed

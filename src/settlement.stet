@@ -1,7 +1,7 @@
 // What became of one problem's goods, and what the rest of them are worth.
 import ./billing
 import ./books { CreditLine, InvoiceLine, Problem }
-import ./counts { Cost, Weighing }
+import ./counts { Grams, Weighing }
 import ./money { Euros }
 import ./rules
 import ./units { Grains, Sizes, Thousandths }
@@ -23,16 +23,16 @@ pub data Earmark { line: Size, amount: Euros }
 // `offer` tells them from the product's other such goods.
 pub data Movable { offer: Size, goods: Grains }
 
-// It has a `weighing` if its line is counted, and a `cut` if that's all that the line has left for
-// its open pieces. `invoices_to_check` has the ids of those that may have billed its replacements
-// unseen.
+// It has a `weighing` if its line is counted, and a `cut` if that weight is all that the line has
+// left for its open pieces. `invoices_to_check` has the ids of those that may have billed its
+// replacements unseen.
 pub data Settlement {
   problem: Problem,
   sizes: Sizes,
   line: InvoiceLine?,
   weighing: Weighing?,
   wait: Wait?,
-  cut: Cost? = none,
+  cut: Grams? = none,
   made_good: List<MadeGood> = [],
   movable: List<Movable> = [],
   earmarks: List<Earmark> = [],
@@ -59,13 +59,15 @@ pub fn Settlement.quantity(self, goods: Grains) -> Thousandths {
   @sizes.quantity(goods, @problem.unit)
 }
 
+// What the open goods weigh, if its line is counted. Both its claim and what's shown go by this.
+fn Settlement.open_weight(self) -> Grams? {
+  weighing = try @weighing
+  @cut else weighing.weight_of(@open(), @sizes)
+}
+
 // The open goods, in the unit that its line has a price for.
 pub fn Settlement.open_quantity(self, line: InvoiceLine) -> Thousandths {
-  weighing = @weighing else return @sizes.quantity(@open(), line.unit)
-  cost = @cut else return weighing.kilos_of(@open(), @sizes)
-  Thousandths.units(
-    cost.mul_div(1, line.unit_price.units, :half_up) else panic("it was charged for")
-  )
+  @open_weight()?.kilos() else @sizes.quantity(@open(), line.unit)
 }
 
 // How much of it the credit lines that weigh it count. While it waits, so do they.
@@ -109,9 +111,8 @@ pub fn Settlement.expected(self) -> Euros? {
   if @wait == :billed_twice { return none }
   if @open() == 0 { return 0 }
   if @waits() { return none }
-  whole = @euros_for(@open(), @line else panic("goods that weren't charged are all left off"))
-  (some(_), some(cost)) = (@weighing, @cut) else return whole
-  min(whole, Euros.units(cost / 100_000))
+  line = @line else panic("goods that weren't charged are all left off")
+  @open_weight()?.euros_at(line.unit_price) else billing.euros_for(@open(), @sizes, line)
 }
 
 // What would be due, before any cut, if these were its open goods. It's nothing while it waits. No

@@ -12,12 +12,12 @@ pub spec fn are_cut_from(after: [Settlement], before: [Settlement]) -> Bool {
   }
 }
 
-spec fn is_within_its_cost(settlement: Settlement) -> Bool {
-  settlement.weighing is none or 100_000 * rules.due(settlement) <= rules.uncut(settlement)
+spec fn cost_due_on(line: InvoiceLine, all: [Settlement]) -> Int {
+  100_000 * rules.due_on(line, all)
 }
 
 proof fn a_cut_only_takes_off(line: InvoiceLine, after: [Settlement], before: [Settlement]) {
-  require are_cut_from(after, before), every each in after { is_within_its_cost(each) }
-  claim 100_000 * rules.due_on(line, after) <= rules.uncut_on(line, after)
+  require are_cut_from(after, before), every each in after { rules.is_within_its_weight(each) }
+  claim cost_due_on(line, after) <= rules.uncut_on(line, after)
   claim rules.uncut_on(line, after) == rules.uncut_on(line, before)
 }
