@@ -52,11 +52,13 @@ pub fn match_up(books: Books) -> Matches {
   // A replacement that may have been billed comes with the invoices to check.
   claim every each in all { rules.lists_its_invoices_to_check(each, books) }
 
-  // Estimates are marked. That the mark passes along a chain of shared lines is only tested.
+  // Estimates are marked, and so are cuts. That the mark passes along a chain of shared lines is
+  // only tested.
   claim every finding in result.findings {
     finding.is_estimate or not rules.relies_on_an_average(finding.settlement, books)
   }
 
+  claim every finding in result.findings { finding.is_estimate or finding.settlement.cut is none }
   claim rules.share_their_marks(result, books.credit_lines)
 
   // A credit counts once, toward problems that it names, and is used before they're asked for.

@@ -758,10 +758,9 @@ pub spec fn bears_on(settlement: Settlement, unit: Unit, books: Books) -> Bool {
   ) or is_credited_in(settlement, unit, books.credit_lines)
 }
 
-// Two of the units that bear on the problem only convert by an average, or its weight is one, or
-// it was cut to fit its line.
+// Two of the units that bear on the problem only convert by an average, or its weight is one.
 pub spec fn relies_on_an_average(settlement: Settlement, books: Books) -> Bool {
-  settlement.cut is not none or has_an_average_weight(settlement) or any a: Unit {
+  has_an_average_weight(settlement) or any a: Unit {
     any b: Unit {
       bears_on(settlement, a, books)
         and bears_on(settlement, b, books)
@@ -865,8 +864,7 @@ pub spec fn asks_no_more_than_was_charged(entry: Entry, books: Books) -> Bool {
   }
 }
 
-// No invoice says what some of a counted line's pieces weighed, so there the limit is the whole
-// line, whatever a credit note says.
+// A counted line's pieces go by weight, so `holds_its_claims` has the limit for those.
 pub spec fn is_within_its_charge(
   cents: Int,
   problem: Problem,
@@ -875,12 +873,8 @@ pub spec fn is_within_its_charge(
   sizes: Sizes,
 ) -> Bool {
   goods = sizes.grains(problem.quantity, problem.unit)
-  if not is_counted(line, problems, sizes) {
-    return cents * 100_000 * sizes.scale(line.unit) <= goods * line.unit_price.units
-  }
-
-  all = billed(line, problems, sizes)
-  cents * 100_000 * all <= max(goods, all) * line.quantity.units * line.unit_price.units
+  is_counted(line, problems, sizes)
+    or cents * 100_000 * sizes.scale(line.unit) <= goods * line.unit_price.units
 }
 
 // A supplier that billed only the pieces that were kept isn't asked for anything, whatever they

@@ -144,6 +144,7 @@ spec fn follows_the_books(settlement: Settlement, books: Books) -> Bool {
     and rules.claims_what_was_billed(settlement, books)
     and rules.lists_its_invoices_to_check(settlement, books)
     and (settlement.is_estimate or not rules.relies_on_an_average(settlement, books))
+    and (settlement.is_estimate or settlement.cut is none)
 }
 
 proof fn cutting_keeps_the_rules(after: [Settlement], before: [Settlement], books: Books) {
@@ -240,7 +241,7 @@ proof fn the_history_has_every_weight(settlement: Settlement, history: History, 
 
 proof fn the_history_has_every_unit(settlement: Settlement, history: History, books: Books) {
   require is_drawn_from(history, settlement.problem.product_id, books)
-  require estimates.is_marked(settlement, history), settlement.cut is none
+  require estimates.is_marked(settlement, history)
   claim settlement.is_estimate or not rules.relies_on_an_average(settlement, books)
 
   are_counted_alike(

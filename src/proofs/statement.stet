@@ -11,17 +11,6 @@ proof fn a_priced_claim_is_within_its_charge(shown: Entry, finding: Finding, boo
   claim rules.asks_no_more_than_was_charged(shown, books)
 
   if shown.owed != 0 and settlement.line is some(line) {
-    spec whole = settlement.sizes.grains(settlement.problem.quantity, settlement.problem.unit)
-    if settlement.weighing is some(weighing) {
-      a_weight_is_within_its_line(
-        rules.open(settlement),
-        whole,
-        weighing,
-        line.unit_price.units,
-        settlement.sizes,
-      )
-    }
-
     spec problems = rules.problems_of(settlement.problem.product_id, books)
     prove rules.is_within_its_charge(
       rules.due(settlement),
@@ -31,26 +20,6 @@ proof fn a_priced_claim_is_within_its_charge(shown: Entry, finding: Finding, boo
       settlement.sizes,
     )
   }
-}
-
-proof fn a_weight_is_within_its_line(
-  goods: Int,
-  whole: Int,
-  weighing: counts.Weighing,
-  price: Int,
-  sizes: units.Sizes,
-) {
-  require goods <= whole, price >= 0
-
-  spec all = sizes.grains_in(weighing.pieces)
-  spec due = rules.due_by_weight(goods, weighing, price, sizes)
-
-  claim due * 100_000 * all <= max(whole, all) * weighing.kilos.units * price
-
-  spec charged = weighing.kilos.units * price
-  spec credited = rules.credited_pieces(weighing) * sizes.grains_in(1)
-  if due <= 0 { return }
-  if goods == all or credited > 0 { prove due * 100_000 <= charged }
 }
 
 proof fn a_settled_problem_has_nothing_to_check(shown: Entry, finding: Finding, books: Books) {
