@@ -41,6 +41,7 @@ pub fn fit_to_their_lines(edit all: List<Settlement>) {
     if cost <= most { continue }
     each.cut = Grams.costing(Cost(most), line.unit_price)
     each.is_estimate = true
+    prove rules.due(each) <= most / money.cent and rules.uncut(each) == cost
   }
 
   prove every line: InvoiceLine {

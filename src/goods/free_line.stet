@@ -87,7 +87,7 @@ fn FreeLine.portion(
   unit_of: fn(Size) -> Unit,
 ) -> Portion {
   claim identical(result.goods, goods) and result.takers == takers
-  claim goods.grains + result.margin == max(goods.grains, @most())
+  claim result.most() == max(goods.grains, @most())
 
   var rates = Map<Size, Rate>()
   for at in takers {
@@ -149,6 +149,8 @@ fn sent_back(history: History, free_lines: [FreeLine]) -> List<DoorNote> {
       0
     })
 
+    prove free == rules.free_on(day, free_lines.map(each => each.line), problems, sizes)
+    prove free_lines.map(each => each.line) == free_lines_of(history)
     prove free == rules.free_on(day, free_lines_of(history), problems, sizes)
     prove free == rules.free_on(day, lines, problems, sizes)
     grains = if free >= sizes.grains(ordered, ordered_unit) {
@@ -207,21 +209,13 @@ pub fn offers_of(history: History, free_lines: [FreeLine], replacements: [Goods]
   proved require is_of_one_product(history), are_the_free_lines(free_lines, history)
   claim offer_the_free_lines(result, history)
   claim carry_the_free_lines_units(result, history)
-  claim every offer in result {
-    every need in offer.portion.takers {
-      need < history.problems.size
-        and any line in history.lines { rules.is_for(:free(line), history.problems[need]) }
-    }
-  }
+  claim are_for_free_lines(result, history)
 
   if free_lines.is_empty() { return [] }
   unnoted = kept_unnoted(history, free_lines, replacements)
   offers = List.filled_by(free_lines.size, at => offer_of(history, free_lines[at], unnoted[at]))
-  prove every at, line in free_lines_of(history) {
-    is_free_offer(offers[at], line, history)
-      and offers[at].portion.goods.units.has(free_unit(line, history))
-  }
-
+  prove every at, free in free_lines { is_the_offer_of(offers[at], free.line, history) }
+  proof each_line_is_offered(offers, history)
   offers
 }
 

@@ -26,8 +26,6 @@ pub data Portion {
   margin: Amount = 0,
 }
 
-pub fn Portion.most(self) -> Amount { @goods.grains + @margin }
-
 // What it would make up for, if this taker got all of it.
 fn Portion.all_for(self, taker: Size) -> Int? {
   rate = @rates.get(taker) else return @goods.grains
@@ -57,8 +55,8 @@ pub fn share_by(portions: [Portion], needs: [Goods], deal_out: fn(edit Deal)) ->
   totals = deal.totals()
   dealt = List.filled_by(links.size, at => Link { ..links[at], amount: deal.links[at].amount })
   offers = List.filled_by(portions.size, at => {
-    goods = portions[at].goods
-    Goods { ..goods, grains: totals[at].clamp(goods.grains, portions[at].most()) }
+    Portion { goods, margin, .. } = portions[at]
+    Goods { ..goods, grains: totals[at].clamp(goods.grains, goods.grains + margin) }
   })
 
   share_along(dealt, offers, needs)

@@ -33,7 +33,7 @@ pub spec fn are_the_free_lines(free_lines: [FreeLine], history: History) -> Bool
 
 spec fn is_offered_to(notes: [DoorNote], portion: Portion, free: FreeLine) -> Bool {
   portion.goods.grains == min(free.against_kilos, free.against_others)
-    and portion.goods.grains + portion.margin == max(free.against_kilos, free.against_others)
+    and portion.most() == max(free.against_kilos, free.against_others)
     and identical(portion.goods.units, free.units)
     and every at in portion.takers {
       at < notes.size and rules.is_during(notes[at].day, free.line.days)
@@ -108,5 +108,47 @@ pub spec fn carry_the_free_lines_units(offers: [Offer], history: History) -> Boo
         any offer in offers { carries(offer.portion, free_unit(line, history), need) }
       }
     }
+  }
+}
+
+// Each of their takers is a problem that some free line may be for.
+pub spec fn are_for_free_lines(offers: [Offer], history: History) -> Bool {
+  every offer in offers {
+    every need in offer.portion.takers {
+      need < history.problems.size
+        and any line in history.lines { rules.is_for(:free(line), history.problems[need]) }
+    }
+  }
+}
+
+spec fn is_the_offer_of(offer: Offer, line: InvoiceLine, history: History) -> Bool {
+  offer.source == :free_line(line.invoice_id)
+    and offer.portion.goods.grains >= least_unnoted(line, history)
+    and offer.portion.goods.units.has(free_unit(line, history))
+    and every at: Size {
+      offer.portion.takers.has(at)
+        == (at < history.problems.size and rules.is_in_reach(history.problems[at], line.days))
+    }
+}
+
+proof fn each_line_is_offered(offers: [Offer], history: History) {
+  spec lines = free_lines_of(history)
+
+  require is_of_one_product(history), offers.size == lines.size
+  require every at, line in lines { is_the_offer_of(offers[at], line, history) }
+
+  claim offer_the_free_lines(offers, history), carry_the_free_lines_units(offers, history)
+  claim are_for_free_lines(offers, history)
+
+  prove every at, line in lines {
+    history.lines.has(line) and line.unit_price == 0 and is_free_offer(offers[at], line, history)
+  }
+
+  prove every line in history.lines {
+    if line.unit_price == 0 {
+      any offer in offers { is_the_offer_of(offer, line, history) }
+    }
+  } by {
+    if lines.find(line) is some(at) { prove is_the_offer_of(offers[at], line, history) }
   }
 }

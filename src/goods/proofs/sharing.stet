@@ -1,6 +1,8 @@
 // The terms and lemmas of sharing.stet.
 part of sharing
 
+pub spec fn Portion.most(self) -> Int { @goods.grains + @margin }
+
 pub spec fn given_by(offer: Int, links: [Link]) -> Int {
   links.sum(link => if link.offer == offer { link.amount } else { 0 })
 }
