@@ -52,7 +52,10 @@ pub fn allocate(offers: [Amount], needs: [Amount], links: [Link]) -> Allocation 
   // hold whatever it found.
   var shared = as_suggested(offers, needs, links, best.links.map(link => link.amount))
   for at, link in links {
+    // Giving keeps the balance.
     invariant is_balanced(shared, offers, needs, links)
+
+    // Each link so far has used up its offer or met its need.
     invariant every done in links[..at] {
       shared.left[done.offer] == 0 or shared.lacking[done.need] == 0
     }
@@ -76,6 +79,7 @@ fn as_suggested(offers: [Amount], needs: [Amount], links: [Link], amounts: [Amou
   }
 
   for at, amount in amounts {
+    // Giving keeps the balance.
     invariant is_balanced(shared, offers, needs, links)
 
     shared.give(at, amount)

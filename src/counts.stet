@@ -35,7 +35,6 @@ pub fn Grams.costing(cost: Cost, per_kilo: UnitPrice) -> Grams {
   require per_kilo > 0
   claim rules.cents_for(result, per_kilo.units) == cost / 100_000
 
-  proof cancel(cost, 100_000, per_kilo.units)
   Grams { numerator: cost, denominator: per_kilo.units }
 }
 
@@ -44,7 +43,6 @@ pub fn Grams.cost_at(self, per_kilo: UnitPrice) -> i128 {
   claim result == rules.cents_for(self, 100_000 * per_kilo.units)
   claim result / 100_000 == rules.cents_for(self, per_kilo.units)
 
-  proof round_twice(@numerator * per_kilo.units, @denominator)
   @numerator * per_kilo.units / @denominator
 }
 

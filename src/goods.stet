@@ -135,6 +135,7 @@ fn hand_out(edit settlements: List<Settlement>, offers: [Offer], links: [Link]) 
   }
 }
 
+// The earlier offers are used first.
 fn offers_of(
   history: History,
   billings: [Billing],

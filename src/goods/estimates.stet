@@ -8,8 +8,8 @@ import ./sharing { Goods }
 
 part proofs/estimates
 
-// The open goods are shown in their line's unit too, even if they wait. A counted line weighs
-// them as pieces.
+// The open goods are shown in their line's unit too, even if the problem waits. A counted line
+// weighs them as pieces.
 pub fn open_goods(settlements: [Settlement], lacking: [Goods]) -> List<Goods> {
   proved require lacking.size == settlements.size
   claim result.size == lacking.size

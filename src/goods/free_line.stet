@@ -150,7 +150,6 @@ fn sent_back(history: History, free_lines: [FreeLine]) -> List<DoorNote> {
     })
 
     prove free == rules.free_on(day, free_lines.map(each => each.line), problems, sizes)
-    prove free_lines.map(each => each.line) == free_lines_of(history)
     prove free == rules.free_on(day, free_lines_of(history), problems, sizes)
     prove free == rules.free_on(day, lines, problems, sizes)
     grains = if free >= sizes.grains(ordered, ordered_unit) {
@@ -214,7 +213,6 @@ pub fn offers_of(history: History, free_lines: [FreeLine], replacements: [Goods]
   if free_lines.is_empty() { return [] }
   unnoted = kept_unnoted(history, free_lines, replacements)
   offers = List.filled_by(free_lines.size, at => offer_of(history, free_lines[at], unnoted[at]))
-  prove every at, free in free_lines { is_the_offer_of(offers[at], free.line, history) }
   proof each_line_is_offered(offers, history)
   offers
 }

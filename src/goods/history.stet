@@ -19,8 +19,10 @@ pub data History {
   credit_lines: [CreditLine],
 }
 
+// The goods that each problem was short of.
 pub fn shortfalls(history: History) -> List<Goods> {
   history.problems.map(each => Goods.of(history.sizes, each.quantity, each.unit))
 }
 
+// Goods that a paper left off or replaced. Its takers are positions among the problems.
 pub data Offer { source: Source, portion: Portion }

@@ -38,8 +38,3 @@ proof fn cancel(a: Int, b: Int, factor: Int) {
   claim (a * factor > b * factor) == (a > b) and (a * factor == b * factor) == (a == b)
   claim if b > 0 { a * factor / (b * factor) == a / b }
 }
-
-proof fn round_twice(a: Int, b: Int) {
-  require a >= 0, b > 0
-  claim a / b / 100_000 == a / (100_000 * b)
-}

@@ -9,17 +9,6 @@ proof fn a_priced_claim_is_within_its_charge(shown: Entry, finding: Finding, boo
   require 0 <= rules.credited(finding) <= rules.due(settlement)
 
   claim rules.asks_no_more_than_was_charged(shown, books)
-
-  if shown.owed != 0 and settlement.line is some(line) {
-    spec problems = rules.problems_of(settlement.problem.product_id, books)
-    prove rules.is_within_its_charge(
-      rules.due(settlement),
-      settlement.problem,
-      line,
-      problems,
-      settlement.sizes,
-    )
-  }
 }
 
 proof fn a_settled_problem_has_nothing_to_check(shown: Entry, finding: Finding, books: Books) {

@@ -148,7 +148,5 @@ proof fn each_line_is_offered(offers: [Offer], history: History) {
     if line.unit_price == 0 {
       any offer in offers { is_the_offer_of(offer, line, history) }
     }
-  } by {
-    if lines.find(line) is some(at) { prove is_the_offer_of(offers[at], line, history) }
   }
 }
