@@ -4,7 +4,8 @@
 1. We claim at the price that was charged for that delivery, whatever the price is now.
 2. We never claim goods that were left off the invoice, or replaced by free goods that we kept. Weight
    doesn't change that, whether a line is overweight or a counted line's other pieces were heavy. Free
-   goods that went back settle nothing. README.md says how we tell which went back, and lists the limits.
+   goods that went back settle nothing. LIMITS.md says how we tell which went back, and where the papers
+   can mislead us.
 3. The credits that we expect on an invoice line never add up to more than it billed.
 4. A match or a claim that relies on an average piece weight is always marked as an estimate, even if the
    average is an invoice's or a credit note's own.
@@ -70,8 +71,8 @@
   units takes an average. A crate's weight divided by its count is an average. Counted lines, below, has
   the rule for a paper's own average.
 - A written-off problem keeps the credit that it had then. It only gets more credit or lumped goods if
-  no other problem can use them, unless it was written off before its invoice came (README.md, Known
-  limits). One that shows no `credited_at_write_off` takes them like any other, until its write-off is
+  no other problem can use them, unless it was written off before its invoice came (see
+  LIMITS.md). One that shows no `credited_at_write_off` takes them like any other, until its write-off is
   sent again.
 
 **Counted lines**
@@ -98,26 +99,6 @@
   A name is never cut. Characters are counted as a name's are, so "é" and "€" are one each.
 - An amount is followed by "(estimation)" if any of what it asks for is one. That goes for a product, the
   gathered item and the total, and the marks count toward the 160.
-
-**Limits of matching**
-- A line only gives a total, so billing a replacement and leaving other goods off can cancel out. The
-  replacement is then taken to be free, unless its own problem was left off. Credits don't show which
-  replacement was billed. So if the guess is wrong, the reminder claims the wrong problem, and any credit
-  for the right one comes with it as unmatched.
-- If a free line on a replacement's days was really for another problem, that one is still claimed. If
-  it's dated otherwise than the note, the goods count twice. So give it the day that its goods came.
-- If prices changed, what's owed depends on which problem a free line was for. A credit for one product
-  and one day nearly always settles that. One that lumps days or products may not, and the reminder then
-  asks for the difference in price, sometimes with no unmatched credit to show it. That can also follow a
-  reminder that was paid in full, if an earlier credit had moved the free line. Noting each replacement
-  at the door avoids this.
-- Weighed pieces have a price of their own, so the same goes for what a counted line left off, if a
-  credit weighs one of its problems. A later credit that lumps days can then leave the difference in
-  weight owed. Entering each credit for its own day avoids this.
-- If a credit moved what a line left off, and one of its problems is then written off, a later lump sum
-  may move it again and leave part of a paid reminder owed. Entering that day by day avoids it too.
-- If an earlier credit split what a line left off, a supplier that pays in full may still be asked for a
-  cent or so, by rounding.
 
 **Sizes**
 - A quantity is at most 10,000, to three places. A price is at most 10,000 €, to four. A crate holds at

@@ -104,16 +104,6 @@ the kitchen noted, the refused goods came from those lines, and replace nothing.
 replace others and are spoiled too, note two of two as refused, and the first two stay owed. A replacement
 that was noted at the door was kept, and still counts.
 
-The limit is that **the papers can't always say which goods went back.** In any other case, free lines are
-taken to have been kept. Enter the other stories like this:
-
-| What happened | How to enter it |
-|-|-|
-| Free goods went back on a day that also had an ordinary order | Enter only those that were kept on the free line, and leave the others out of that day's refusal |
-| An ordinary order was refused and left off, and as many free goods or more were kept that day | Note the free goods as a replacement, on the problem that they're for |
-| A noted replacement went back after all | Delete it, note what was kept, and then note the refusal |
-| Free goods went back, and more came later | Note those on the first problem, and not on the refusal |
-
 ## Pieces that are billed by weight
 One of six sea bass is refused, billed all the same, and then credited at its real weight:
 
@@ -148,20 +138,8 @@ api /problems/2             # settled, and no estimate
   problems that credits weigh come first, oldest first, and the others share what's left equally by the
   piece. A claim that's *cut* this way is an estimate.
 
-There are two limits. **We take a credit note's word for a weight,** so a supplier that credits a heavy
-fish as a light one isn't caught, down to half of the line's average. And **a credit line that covers
-several problems weighs none of them,** so enter a line for each day where the paper allows it.
-
 ## Known limits
-- **A credit that copies a reminder's rounded weight can leave a little owed.** A reminder asks for 32.66 for
-  one of six fish that weigh 7 kg, and shows it as 1.167 kg. A credit line with that weight and `pieces`
-  weighs the fish at 32.67, so a cent stays owed. With dear goods it can be more. Enter that line without
-  `pieces`, or write off the rest.
-- **A problem that's written off before its invoice comes can take another's free goods** once it stops
-  waiting, and the other is then claimed. So only write a problem off once it's `owed`, or note the free
-  goods as a replacement.
-
-NOTES.md has the other limits of matching.
+LIMITS.md lists the cases in which the answer is known to be wrong, each with its way round.
 
 ## What's proved
 These hold for every statement and reminder, whatever is in the books. src/rules.stet has the exact
@@ -238,12 +216,12 @@ beside it. Those are only tested.
   - Papers that go day by day have to tell that very story, except for which problem of its day a lump
     sum pays.
   - Lumped papers have to give the right number of crates. They give the right sum too, to a few cents,
-    except in the cases that NOTES.md lists as limits of matching. A line that would pass for overweight
+    except in the cases that LIMITS.md lists. A line that would pass for overweight
     is written by the crate.
   - A brute-force search checks that the sharing meets as much as any other could.
 - **That paying a reminder ends it,** and that a write-off takes nothing from other claims, apart from
-  the two known limits above. Generated reminders are paid by day, by item, by product or in one sum, with
-  no `pieces` (src/reminder.tests). A first reminder then has to be settled to the cent. NOTES.md says when
+  the cases in LIMITS.md. Generated reminders are paid by day, by item, by product or in one sum, with
+  no `pieces` (src/reminder.tests). A first reminder then has to be settled to the cent. LIMITS.md says when
   a later one may not be.
 - **That free goods which went back settle nothing,** that a waiting problem makes no other one owed, and
   that a free line makes up for no more than it holds, in kilos and pieces together (src/free_goods.tests).

@@ -240,7 +240,7 @@ test "paying a first reminder settles it to the cent, and moves no goods" (
   expect after.problems.map(each => each.expected) == before.problems.map(each => each.expected)
 }
 
-// An earlier credit may have moved a free line to another price. NOTES.md has that limit,
+// An earlier credit may have moved a free line to another price. LIMITS.md has that limit,
 // so these books have no free lines.
 fn pay_a_later_reminder(all: Books, given_up: [u8?], answer: Answer) {
   var books = random_books.of_supplier(all, 1)

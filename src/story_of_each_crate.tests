@@ -329,7 +329,7 @@ test "a credit for one product and one day is matched, even if free lines cross 
 }
 
 // The totals don't show which replacement was billed, so a credit may end up unmatched beside a
-// claim of the same size. NOTES.md has that limit.
+// claim of the same size. LIMITS.md has that limit.
 test "lumped papers tell how many crates are due, even if replacements were billed" (
   drawn: [Story; 3],
   lumping: Lumping,
