@@ -184,6 +184,21 @@ test "comparing pieces with kilos is an estimate, and so is what shares a line w
   expect not settled([melons], [billed(6, 6, (10, :piece), 4)])[0].is_estimate
 }
 
+test "the rest of a free line is an estimate if its replacement was compared with pieces" {
+  // The free line doesn't reach day 2, so only the replacement can pass the mark on to day 19.
+  problems = [2, 19].map(on => short(on, (2, :kilo), of: (5, :kilo)))
+  unit = each(Unit.kilo, :piece)
+  lines = [
+    billed(2, 2, (5, :kilo), 3),
+    billed(19, 19, (5, :kilo), 3),
+    billed(20, 20, (5, unit), 3, ordered: (5, unit)),
+    billed(20, 20, (3, :kilo), 0),
+  ]
+
+  later = settled(problems, lines, [replaced(2, on: 20, (2, :kilo))])[1]
+  expect later.expected() == 3 and later.is_estimate == (unit == :piece)
+}
+
 test "an estimate claims no more than its delivery was billed, even on a line for the week" {
   // All 10 kilos were refused. They were 10 light pieces, which would average 12 kilos.
   problem = short(4, (10, :piece), of: (10, :kilo))
